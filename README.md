@@ -1,0 +1,3 @@
+# knockon
+
+A library for Rust that predicts how a train delay spreads. SPEC.md says what it's for.

@@ -1,0 +1,1 @@
+// Predicts how a delay spreads through a railway.
