@@ -1,0 +1,194 @@
+// The timetable, checked and numbered.
+//
+// A *move* is one arrival or departure. A *resource* is a platform, a single-track section or one
+// line of a double-track section. A train's moves are numbered consecutively, and each takes it off
+// one resource and onto the next. So the resource that move m enters is left by move m + 1.
+
+import ../timetable { BadTimetable, Call, Margin, Priority, Section, Station, Timetable, Visit }
+
+pub type MoveId = Int
+pub type ResourceId = Int
+pub type TrainId = Int
+
+pub type Kind = platform | single_track | double_track
+
+pub data Resource {
+  kind: Kind,
+  margin: Margin,
+  // The moves that enter it, in timetable order.
+  users: List<MoveId> = [],
+}
+
+pub data Move {
+  train: TrainId,
+  scheduled: Int,
+  // The least time since the train's previous move.
+  min_time: Int,
+  // This is none for a train's last move, which takes it off the railway.
+  enters: ResourceId?,
+  // Whether it runs from a section's `to` toward its `from`.
+  is_reversed: Bool = false,
+}
+
+// A train's moves are first..=last.
+pub data Route { first: MoveId, last: MoveId, priority: Priority }
+
+// Says that a move can't be made until `gap` seconds after another.
+pub data Wait { after: MoveId, gap: Int }
+
+// A section as it's run in one direction.
+data Line { resource: ResourceId, is_reversed: Bool }
+
+pub type Network {
+  pub readonly timetable: Timetable,
+  pub readonly resources: List<Resource> = [],
+  pub readonly moves: List<Move> = [],
+  pub readonly routes: List<Route> = [],
+  train_ids: Map<Text, TrainId> = Map(),
+  // By station, and then by platform.
+  platforms: Map<Text, Map<Text, ResourceId>> = Map(),
+  lines: Map<(Text, Text), Line> = Map(),
+}
+
+pub fn Network.new(timetable: Timetable) -> Network fails BadTimetable {
+  var network = Network { timetable }
+  for station in timetable.stations { network.add_station(station) }
+  for section in timetable.sections { network.add_section(section) }
+  for train in 0..timetable.trains.size { network.add_train(train) }
+  network.order_users()
+  network.refuse_conflicts()
+  network
+}
+
+fn Network.add_resource(edit self, kind: Kind, margin: Margin) -> ResourceId {
+  @resources.push(Resource { kind, margin })
+  @resources.size - 1
+}
+
+fn Network.add_station(edit self, station: Station) fails BadTimetable {
+  if @platforms.has(station.name) { fail :duplicate_station(station.name) }
+
+  var platforms = Map<Text, ResourceId>()
+  for name in station.platforms {
+    platforms[name] = @add_resource(:platform, station.platform_gap)
+  }
+
+  @platforms[station.name] = platforms
+}
+
+fn Network.add_section(edit self, section: Section) fails BadTimetable {
+  Section { from, to, track, headway } = section
+  if not @platforms.has(from) { fail :unknown_station(from) }
+  if not @platforms.has(to) { fail :unknown_station(to) }
+  if @lines.has((from, to)) { fail :duplicate_section(from, to) }
+
+  forward = @add_resource(if track is :single { :single_track } else { :double_track }, headway)
+  backward = if track is :single { forward } else { @add_resource(:double_track, headway) }
+  @lines[(from, to)] = Line { resource: forward, is_reversed: false }
+  @lines[(to, from)] = Line { resource: backward, is_reversed: true }
+}
+
+fn Network.add_train(edit self, id: TrainId) fails BadTimetable {
+  train = @timetable.trains[id]
+  if @train_ids.has(train.name) { fail :duplicate_train(train.name) }
+  if train.calls.size < 2 { fail :too_few_calls(train.name) }
+
+  @train_ids[train.name] = id
+  first = @moves.size
+  @routes.push(Route { first, last: first + 2 * train.calls.size - 1, priority: train.priority })
+  for index, call in train.calls {
+    @add_call(id, call)
+    if index > 0 { @add_run(train.calls[index - 1], call) }
+  }
+}
+
+fn Network.add_call(edit self, train: TrainId, call: Call) fails BadTimetable {
+  platforms = @platforms.get(call.station) else fail :unknown_station(call.station)
+  platform = platforms.get(call.platform)
+  arrival = @moves.size
+  @moves.push(Move { train, scheduled: call.arrival, min_time: call.min_run, enters: platform })
+  @moves.push(Move { train, scheduled: call.departure, min_time: call.min_dwell, enters: none })
+  if platform is none { fail :unknown_platform(@visit(arrival)) }
+  if call.departure - call.arrival < call.min_dwell { fail :too_fast(@visit(arrival)) }
+}
+
+// Joins the two calls that were added last.
+fn Network.add_run(edit self, previous: Call, call: Call) fails BadTimetable {
+  arrival = @moves.size - 2
+  line = @lines.get((previous.station, call.station)) else fail :no_section(@visit(arrival))
+  if call.arrival - previous.departure < call.min_run { fail :too_fast(@visit(arrival)) }
+
+  @moves[arrival - 1].enters = line.resource
+  @moves[arrival - 1].is_reversed = line.is_reversed
+}
+
+fn Network.order_users(edit self) {
+  for id in @moves_by_schedule() {
+    if @moves[id].enters is some(resource) { @resources[resource].users.push(id) }
+  }
+}
+
+// A timetable with a conflict would make trains late with no incident to blame, and its order of
+// trains might end in a gridlock.
+fn Network.refuse_conflicts(self) fails BadTimetable {
+  for resource in @resources {
+    for slot in 1..resource.users.size {
+      ahead = resource.users[slot - 1]
+      behind = resource.users[slot]
+      if not @is_timetabled(behind, @entry_wait(ahead, behind))
+          or not @is_timetabled(behind + 1, @exit_wait(ahead, behind)) {
+        fail :conflict(@visit(ahead), @visit(behind))
+      }
+    }
+  }
+}
+
+fn Network.is_timetabled(self, id: MoveId, wait: Wait) -> Bool {
+  @moves[id].scheduled >= @moves[wait.after].scheduled + wait.gap
+}
+
+pub fn Network.moves_by_schedule(self) -> List<MoveId> {
+  var ids = List.filled_by(@moves.size, id => Int(id))
+  ids.sort_by_int(id => @moves[id].scheduled)
+  ids
+}
+
+pub fn Network.route(self, id: MoveId) -> Route { @routes[@moves[id].train] }
+
+// The resource that a move enters. It mustn't be a train's last move.
+pub fn Network.resource(self, id: MoveId) -> ResourceId {
+  @moves[id].enters else panic("a train's last move enters nothing")
+}
+
+pub fn Network.kind(self, id: MoveId) -> Kind { @resources[@resource(id)].kind }
+
+// Whether two moves onto one resource may be on it together, one behind the other.
+pub fn Network.can_follow(self, ahead: MoveId, behind: MoveId) -> Bool {
+  @kind(ahead) is not :platform and @moves[ahead].is_reversed == @moves[behind].is_reversed
+}
+
+// What the move `behind` waits for, if `ahead` enters the same resource before it.
+pub fn Network.entry_wait(self, ahead: MoveId, behind: MoveId) -> Wait {
+  after = if @can_follow(ahead, behind) { ahead } else { ahead + 1 }
+  Wait { after, gap: @gap(ahead, behind) }
+}
+
+// What that train then waits for before it leaves the resource.
+pub fn Network.exit_wait(self, ahead: MoveId, behind: MoveId) -> Wait {
+  Wait { after: ahead + 1, gap: @gap(ahead, behind) }
+}
+
+// A train that turns back needs no margin from itself.
+fn Network.gap(self, ahead: MoveId, behind: MoveId) -> Int {
+  is_same_train = @moves[ahead].train == @moves[behind].train
+  if is_same_train { 0 } else { @resources[@resource(ahead)].margin }
+}
+
+// The caller's name for the call that a move belongs to.
+pub fn Network.visit(self, id: MoveId) -> Visit {
+  train = @timetable.trains[@moves[id].train]
+  index = (id - @route(id).first) / 2
+  station = train.calls[index].station
+  earlier_visits = train.calls[..index].count(call => call.station == station)
+  Visit { train: train.name, station, earlier_visits }
+}

@@ -1,0 +1,46 @@
+// Small railways for the tests. Stations are named by one letter.
+
+import ../timetable { Call, Section, Station, Timetable, Track, Train, Visit }
+
+pub const headway = 60
+pub const platform_gap = 30
+
+// A line through the stations in `names`, each of which has platforms 1, 2 and 3.
+pub fn line(names: Str, track: Track, trains: List<Train>) -> Timetable {
+  letters = names.char_list().map(letter => "{letter}")
+  stations = letters.map(name => Station { name, platforms: ["1", "2", "3"], platform_gap })
+  var sections = List<Section>()
+  for index in 1..letters.size {
+    sections.push(Section { from: letters[index - 1], to: letters[index], track, headway })
+  }
+
+  Timetable { stations, sections, trains }
+}
+
+// Reads calls such as "A1 0 30, B2 330", each with a station and platform, an arrival, and a
+// departure if the train stops. A stop takes at least 30 s, and each run has `slack` to spare.
+pub fn train(name: Str, calls: Str, priority: Int = 1, slack: Int = 0) -> Train {
+  var parsed = List<Call>()
+  for text in calls.split(',') {
+    words = text.words().list()
+    times = words[1..].map(word => word.to_int() else panic("a time is a number"))
+    is_passenger_stop = times.size == 2
+    parsed.push(Call {
+      station: words[0][..1],
+      platform: words[0][1..],
+      is_passenger_stop,
+      arrival: times[0],
+      departure: times[times.size - 1],
+      min_run: if parsed.last() is some(last) {
+        max(times[0] - last.departure - slack, 0)
+      } else {
+        0
+      },
+      min_dwell: if is_passenger_stop { 30 } else { 0 },
+    })
+  }
+
+  Train { name, priority, calls: parsed }
+}
+
+pub fn visit(train_name: Str, station: Str) -> Visit { Visit { train: train_name, station } }
