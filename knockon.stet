@@ -1,6 +1,12 @@
 // Predicts how a delay spreads through a railway.
 
+import ./engine/dispatch { Dispatcher }
+import ./engine/incidents { Incidents }
 import ./engine/network { Network }
+import ./engine/order { Order }
+import ./engine/publish { Results }
+import ./forecast { Forecast }
+import ./situation { BadSituation, Situation }
 import ./timetable { BadTimetable, Timetable }
 
 // A railway and its timetable for one day.
@@ -9,4 +15,12 @@ pub type Railway { network: Network }
 // Checks a timetable, which has to be one that the trains could keep.
 export fn Railway.new(timetable: Timetable) -> Railway fails BadTimetable {
   Railway { network: Network.new(timetable) }
+}
+
+// Predicts the rest of the day. It remembers nothing from one call to the next.
+export fn Railway.forecast(self, situation: Situation) -> Forecast fails BadSituation {
+  incidents = Incidents.new(@network, situation.incidents)
+  var dispatcher = Dispatcher.new(@network, incidents, Order.new(@network))
+  dispatcher.run()
+  Results { network: @network, times: dispatcher.times }.forecast()
 }

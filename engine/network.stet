@@ -4,6 +4,7 @@
 // line of a double-track section. A train's moves are numbered consecutively, and each takes it off
 // one resource and onto the next. So the resource that move m enters is left by move m + 1.
 
+import ../situation { Side }
 import ../timetable { BadTimetable, Call, Margin, Priority, Section, Station, Timetable, Visit }
 
 pub type MoveId = Int
@@ -191,4 +192,22 @@ pub fn Network.visit(self, id: MoveId) -> Visit {
   station = train.calls[index].station
   earlier_visits = train.calls[..index].count(call => call.station == station)
   Visit { train: train.name, station, earlier_visits }
+}
+
+// The move that makes an event, or none if the timetable has no such call.
+pub fn Network.find(self, visit: Visit, side: Side) -> MoveId? {
+  train = try @train_ids.get(visit.train)
+  var visits_to_skip = visit.earlier_visits
+  for index, call in @timetable.trains[train].calls {
+    if call.station != visit.station { continue }
+    if visits_to_skip == 0 { return @routes[train].first + 2 * index + Int(side) }
+    visits_to_skip -= 1
+  }
+
+  none
+}
+
+// The resource that a train uses to run between two neighboring stations.
+pub fn Network.find_line(self, from: Str, to: Str) -> ResourceId? {
+  @lines.get((from, to))?.resource
 }

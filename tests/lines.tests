@@ -1,5 +1,8 @@
 // Small railways for the tests. Stations are named by one letter.
 
+import ../forecast { Forecast, Timing }
+import ../knockon { Railway }
+import ../situation { Event, Incident, Situation }
 import ../timetable { Call, Section, Station, Timetable, Track, Train, Visit }
 
 pub const headway = 60
@@ -44,3 +47,35 @@ pub fn train(name: Str, calls: Str, priority: Int = 1, slack: Int = 0) -> Train 
 }
 
 pub fn visit(train_name: Str, station: Str) -> Visit { Visit { train: train_name, station } }
+
+pub fn arrival(train_name: Str, station: Str) -> Event {
+  Event { visit: visit(train_name, station), side: :arrival }
+}
+
+pub fn departure(train_name: Str, station: Str) -> Event {
+  Event { visit: visit(train_name, station), side: :departure }
+}
+
+pub fn fault(name: Str, event: Event, until: Int) -> Incident {
+  Incident { name, effect: :holds(event, until) }
+}
+
+pub fn closure(name: Str, from: Str, to: Str, since: Int, until: Int) -> Incident {
+  Incident { name, effect: :closes(from, to, since, until) }
+}
+
+pub fn predict(timetable: Timetable, incidents: List<Incident>) -> Forecast {
+  Railway.new(timetable).forecast(Situation { incidents })
+}
+
+pub fn timing(forecast: Forecast, event: Event) -> Timing {
+  found = forecast.trains.first_where(each => each.name == event.visit.train) else panic("no train")
+  call = found.calls.filter(each => each.station == event.visit.station)[event.visit.earlier_visits]
+  if event.side is :arrival { call.arrival } else { call.departure }
+}
+
+// A train's delay at each arrival and departure, as in "A 0 60, B 40 10".
+pub fn delays(forecast: Forecast, train_name: Str) -> Text {
+  found = forecast.trains.first_where(each => each.name == train_name) else panic("no train")
+  found.calls.map(call => "{call.station} {call.arrival.delay} {call.departure.delay}").join(", ")
+}
