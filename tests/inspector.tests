@@ -1,0 +1,149 @@
+// Judges a forecast by the rules of the railway, slowly, and without any of the library's code.
+
+import ../forecast { Forecast, Timing }
+import ../situation { Event, Situation }
+import ../timetable { Section, Timetable }
+import ./worlds { visit_at }
+
+// A platform of a station, or a section as it's run from one station to the next.
+type Place = platform(station: Text, name: Text) | line(from: Text, to: Text)
+
+data Step { event: Event, timing: Timing, min_time: Int }
+
+// One train's time in one place.
+data Stay { train: Text, place: Place, start: Step, end: Step }
+
+pub fn inspect(timetable: Timetable, situation: Situation, forecast: Forecast) {
+  stays = all_stays(timetable, forecast)
+  for stay in stays {
+    expect stay.end.timing.expected - stay.start.timing.expected >= stay.end.min_time
+    for step in [stay.start, stay.end] {
+      expect step.timing.expected >= step.timing.scheduled
+      expect step.timing.delay == step.timing.expected - step.timing.scheduled
+      expect has_reason(timetable, situation, stays, step)
+    }
+
+    for incident in situation.incidents {
+      match incident.effect {
+        :holds(event, until) => for step in [stay.start, stay.end] {
+          if step.event == event { expect step.timing.expected >= until }
+        }
+        :closes(from, to, since, until) => if is_between(stay.place, from, to) {
+          expect not since <= stay.start.timing.expected < until
+        }
+      }
+    }
+
+    for other in stays {
+      if other.train == stay.train { continue }
+      expect is_safely_ahead(timetable, stay, other) or is_safely_ahead(timetable, other, stay)
+    }
+  }
+}
+
+fn all_stays(timetable: Timetable, forecast: Forecast) -> List<Stay> {
+  expect forecast.trains.map(train => train.name) == timetable.trains.map(train => train.name)
+
+  var stays = List<Stay>()
+  for number, train in timetable.trains {
+    for index, call in train.calls {
+      visit = visit_at(train, index)
+      found = forecast.trains[number].calls[index]
+      expect found.station == call.station
+      expect found.arrival.scheduled == call.arrival and found.departure.scheduled == call.departure
+
+      start = Step {
+        event: Event { visit, side: :arrival },
+        timing: found.arrival,
+        min_time: call.min_run,
+      }
+
+      end = Step {
+        event: Event { visit, side: :departure },
+        timing: found.departure,
+        min_time: call.min_dwell,
+      }
+
+      if index > 0 {
+        place = Place.line(train.calls[index - 1].station, call.station)
+        stays.push(Stay { train: train.name, place, start: stays[stays.size - 1].end, end: start })
+      }
+
+      place = Place.platform(call.station, call.platform)
+      stays.push(Stay { train: train.name, place, start, end })
+    }
+  }
+
+  stays
+}
+
+fn is_between(place: Place, a: Str, b: Str) -> Bool { place == :line(a, b) or place == :line(b, a) }
+
+fn section_of(timetable: Timetable, place: Place) -> Section {
+  timetable.sections.first_where(each => is_between(place, each.from, each.to))
+    else panic("no section")
+}
+
+// The earliest that `behind` could start and end, if `ahead` goes first. It's none if the two have
+// no track in common.
+fn earliest_behind(timetable: Timetable, ahead: Stay, behind: Stay) -> (Int, Int)? {
+  start = ahead.start.timing.expected
+  end = ahead.end.timing.expected
+  match ahead.place {
+    :platform(name, _) => {
+      if behind.place != ahead.place { return none }
+      station = timetable.stations.first_where(each => each.name == name) else panic("no station")
+      (end + station.platform_gap, end + station.platform_gap)
+    }
+    :line(from, to) => {
+      if not is_between(behind.place, from, to) { return none }
+      section = section_of(timetable, ahead.place)
+      if behind.place == ahead.place { return (start + section.headway, end + section.headway) }
+      if section.track is :single { (end + section.headway, end + section.headway) } else { none }
+    }
+  }
+}
+
+fn is_safely_ahead(timetable: Timetable, ahead: Stay, behind: Stay) -> Bool {
+  (start, end) = earliest_behind(timetable, ahead, behind) else return true
+  behind.start.timing.expected >= start and behind.end.timing.expected >= end
+}
+
+// A train never stands idle: it moves at the very second that something lets it.
+fn has_reason(timetable: Timetable, situation: Situation, stays: [Stay], step: Step) -> Bool {
+  time = step.timing.expected
+  if time == step.timing.scheduled { return true }
+
+  for incident in situation.incidents {
+    if incident.effect == :holds(step.event, time) { return true }
+  }
+
+  for stay in stays {
+    if stay.end.event == step.event {
+      if time == stay.start.timing.expected + step.min_time { return true }
+      if stays.any(
+        ahead => earliest_behind(timetable, ahead, stay) is some((_, end)) and end == time
+      ) {
+        return true
+      }
+    }
+
+    if stay.start.event == step.event {
+      if stays.any(
+        ahead => earliest_behind(timetable, ahead, stay) is some((start, _)) and start == time
+      ) {
+        return true
+      }
+
+      for incident in situation.incidents {
+        if incident.effect is :closes(from, to, _, until)
+            and is_between(stay.place, from, to)
+            and until == time {
+          return true
+        }
+      }
+    }
+  }
+
+  false
+}

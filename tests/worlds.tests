@@ -1,0 +1,112 @@
+// Random railways, which are small and crowded so that their trains often get in each other's way.
+
+import random { Rng }
+import ../knockon { Railway }
+import ../situation { Event, Incident, Side }
+import ../timetable { Call, Section, Station, Timetable, Track, Train, Visit }
+
+pub data World { timetable: Timetable, incidents: List<Incident> }
+
+pub fn random_world(edit rng: Rng) -> World {
+  var timetable = random_tracks(edit rng)
+  for attempt in 0..80 {
+    if timetable.trains.size == 9 { break }
+    timetable.trains.push(random_train(edit rng, timetable, "t{attempt}"))
+    _ = Railway.new(timetable) catch :conflict(_, _) {
+      _ = timetable.trains.pop()
+      continue
+    }
+  }
+
+  var incidents = List<Incident>()
+  for index in 0..=rng.below(4) {
+    incidents.push(random_incident(edit rng, timetable, "i{index}"))
+  }
+
+  World { timetable, incidents }
+}
+
+// A line, which may have branches and a loop.
+fn random_tracks(edit rng: Rng) -> Timetable {
+  var timetable = Timetable { stations: [], sections: [], trains: [] }
+  count = 3 + rng.below(5)
+  for index in 0..count {
+    platforms = List.filled_by(1 + rng.below(3), number => "{number}")
+    timetable.stations.push(Station { name: "s{index}", platforms, platform_gap: 1 + rng.below(2) })
+    if index == 0 { continue }
+    parent = if rng.below(5) == 0 { rng.below(index) } else { index - 1 }
+    timetable.sections.push(random_section(edit rng, "s{parent}", "s{index}"))
+  }
+
+  if rng.below(4) == 0 and not neighbors(timetable, "s0").has("s{count - 1}") {
+    timetable.sections.push(random_section(edit rng, "s{count - 1}", "s0"))
+  }
+
+  timetable
+}
+
+fn random_section(edit rng: Rng, from: Str, to: Str) -> Section {
+  track = if rng.below(3) == 0 { Track.double } else { :single }
+  Section { from, to, track, headway: 1 + rng.below(3) }
+}
+
+fn neighbors(timetable: Timetable, station: Str) -> List<Text> {
+  timetable.sections
+    .filter(each => each.from == station or each.to == station)
+    .map(each => if each.from == station { each.to } else { each.from })
+}
+
+// It mostly goes onward, and sometimes turns back.
+fn random_train(edit rng: Rng, timetable: Timetable, name: Str) -> Train {
+  var calls = List<Call>(), station = pick(edit rng, timetable.stations).name, previous = ""
+  var time = rng.below(120)
+  for _ in 0..2 + rng.below(6) {
+    run = rng.below(8)
+    dwell = if rng.below(4) == 0 { rng.below(20) } else { rng.below(3) }
+    here = timetable.stations.first_where(each => each.name == station) else panic("no station")
+    calls.push(Call {
+      station,
+      platform: pick(edit rng, here.platforms),
+      is_passenger_stop: rng.below(5) > 0,
+      arrival: time + run,
+      departure: time + run + dwell,
+      min_run: run - rng.below(min(run, 2) + 1),
+      min_dwell: rng.below(min(dwell, 2) + 1),
+    })
+
+    time += run + dwell
+
+    onward = neighbors(timetable, station).filter(each => each != previous)
+    next = if onward.is_empty() or calls.size > 1 and rng.below(12) == 0 {
+      previous
+    } else {
+      pick(edit rng, onward)
+    }
+
+    (previous, station) = (station, next)
+  }
+
+  Train { name, priority: 1 + rng.below(4), calls }
+}
+
+fn random_incident(edit rng: Rng, timetable: Timetable, name: Str) -> Incident {
+  length = 1 + rng.below(if rng.below(2) == 0 { 15 } else { 100 })
+  if rng.below(4) == 0 {
+    section = pick(edit rng, timetable.sections)
+    since = rng.below(120)
+    return Incident { name, effect: :closes(section.from, section.to, since, since + length) }
+  }
+
+  train = pick(edit rng, timetable.trains)
+  index = rng.below(train.calls.size)
+  event = Event { visit: visit_at(train, index), side: pick(edit rng, Side.all) }
+  Incident { name, effect: :holds(event, train.calls[index].departure + length) }
+}
+
+pub fn visit_at(train: Train, index: Int) -> Visit {
+  station = train.calls[index].station
+  earlier_visits = train.calls[..index].count(call => call.station == station)
+  Visit { train: train.name, station, earlier_visits }
+}
+
+fn pick<T: Copy + Owned>(edit rng: Rng, choices: [T]) -> T { choices[rng.below(choices.size)] }
