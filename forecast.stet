@@ -1,16 +1,60 @@
 // What the library tells the caller.
 
+import ./situation { Event }
+
+// Where a delay began.
+pub type Origin =
+  // The incident of this name.
+  | incident(Text)
+  // Time was lost here, and nothing that the library was told accounts for it.
+  | unexplained(Event)
+
+// Why one train waited for another.
+pub type Reason =
+  // The other was ahead of it on the line.
+  | following
+  // The other was coming toward it on single track.
+  | single_track
+  // The other was at its platform.
+  | platform
+
+// One link in a chain of causes: `waiting` was put off for `other_train`.
+pub data KnockOn {
+  waiting: Event,
+  other_train: Text,
+  reason: Reason,
+  // The link before this one, as a position in the forecast's `knock_ons`. It's none in the link
+  // that's nearest to the origin.
+  previous: Size?,
+}
+
+// One origin's part in a delay.
+pub data Cause {
+  origin: Origin,
+  seconds: Int,
+  // The end of the chain from the origin to this train, as a position in the forecast's
+  // `knock_ons`. It's none if the origin struck this train itself.
+  last_knock_on: Size?,
+}
+
 // One arrival or departure, on the timetable's clock.
 pub data Timing {
   scheduled: Int,
   expected: Int,
   // Seconds late.
   delay: Int,
+  // One for each origin, with the largest first. Their seconds add up to `delay`.
+  causes: List<Cause>,
 }
 
 pub data CallForecast { station: Text, arrival: Timing, departure: Timing }
 
 pub data TrainForecast { name: Text, calls: List<CallForecast> }
 
-// Trains and their calls are in the timetable's order.
-pub data Forecast { trains: List<TrainForecast> }
+pub data Forecast {
+  // Trains and their calls are in the timetable's order.
+  trains: List<TrainForecast>,
+  // The links of every chain of causes. They're kept in one list because long chains share most of
+  // them.
+  knock_ons: List<KnockOn>,
+}

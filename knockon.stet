@@ -1,6 +1,7 @@
 // Predicts how a delay spreads through a railway.
 
 import ./engine/dispatch { Dispatcher }
+import ./engine/explain { Explanation }
 import ./engine/incidents { Incidents }
 import ./engine/network { Network }
 import ./engine/order { Order }
@@ -22,5 +23,6 @@ export fn Railway.forecast(self, situation: Situation) -> Forecast fails BadSitu
   incidents = Incidents.new(@network, situation.incidents)
   var dispatcher = Dispatcher.new(@network, incidents, Order.new(@network))
   dispatcher.run()
-  Results { network: @network, times: dispatcher.times }.forecast()
+  explanation = Explanation.new(@network, incidents, dispatcher.order, dispatcher.times)
+  Results { network: @network, situation, explanation }.forecast()
 }

@@ -3,8 +3,9 @@
 // A *move* is one arrival or departure. A *resource* is a platform, a single-track section or one
 // line of a double-track section. A train's moves are numbered consecutively, and each takes it off
 // one resource and onto the next. So the resource that move m enters is left by move m + 1.
+// Arrivals have even numbers.
 
-import ../situation { Side }
+import ../situation { Event, Side }
 import ../timetable { BadTimetable, Call, Margin, Priority, Section, Station, Timetable, Visit }
 
 pub type MoveId = Int
@@ -194,13 +195,23 @@ pub fn Network.visit(self, id: MoveId) -> Visit {
   Visit { train: train.name, station, earlier_visits }
 }
 
+pub fn Network.event(self, id: MoveId) -> Event {
+  Event { visit: @visit(id), side: if id % 2 == 0 { :arrival } else { :departure } }
+}
+
+pub fn Network.train_name(self, id: MoveId) -> Str { @timetable.trains[@moves[id].train].name }
+
 // The move that makes an event, or none if the timetable has no such call.
 pub fn Network.find(self, visit: Visit, side: Side) -> MoveId? {
   train = try @train_ids.get(visit.train)
   var visits_to_skip = visit.earlier_visits
   for index, call in @timetable.trains[train].calls {
     if call.station != visit.station { continue }
-    if visits_to_skip == 0 { return @routes[train].first + 2 * index + Int(side) }
+    arrival = @routes[train].first + 2 * index
+    if visits_to_skip == 0 {
+      return if side is :arrival { arrival } else { arrival + 1 }
+    }
+
     visits_to_skip -= 1
   }
 

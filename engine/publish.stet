@@ -1,12 +1,18 @@
 // Puts the dispatcher's results in the caller's terms.
 
-import ../forecast { CallForecast, Forecast, Timing, TrainForecast }
-import ./network { MoveId, Network, TrainId }
+import ../forecast { CallForecast, Cause, Forecast, KnockOn, Origin, Timing, TrainForecast }
+import ../situation { Situation }
+import ./blame { Account, Share }
+import ./explain { Explanation, Link }
+import ./network { Network, TrainId }
 
-pub data Results { network: read Network, times: [Int] }
+pub data Results { network: read Network, situation: read Situation, explanation: read Explanation }
 
 pub fn Results.forecast(self) -> Forecast {
-  Forecast { trains: List.filled_by(@network.routes.size, train => @train(train)) }
+  Forecast {
+    trains: List.filled_by(@network.routes.size, train => @train(train)),
+    knock_ons: @explanation.links.map(link => @knock_on(link)),
+  }
 }
 
 fn Results.train(self, id: TrainId) -> TrainForecast {
@@ -15,15 +21,42 @@ fn Results.train(self, id: TrainId) -> TrainForecast {
     arrival = @network.routes[id].first + 2 * index
     CallForecast {
       station: train.calls[index].station,
-      arrival: @timing(arrival),
-      departure: @timing(arrival + 1),
+      arrival: @timing(@explanation.account(arrival)),
+      departure: @timing(@explanation.account(arrival + 1)),
     }
   })
 
   TrainForecast { name: train.name, calls }
 }
 
-fn Results.timing(self, id: MoveId) -> Timing {
-  scheduled = @network.moves[id].scheduled
-  Timing { scheduled, expected: @times[id], delay: @times[id] - scheduled }
+fn Results.timing(self, account: Account) -> Timing {
+  claim result.delay == max(result.expected - result.scheduled, 0)
+  claim result.causes.sum(cause => cause.seconds) == result.delay
+
+  var causes = account.blame.shares.map(share => @cause(share))
+  causes.sort_by_int(cause => -cause.seconds)
+  Timing {
+    scheduled: account.scheduled,
+    expected: account.time,
+    delay: account.blame.total,
+    causes,
+  }
+}
+
+fn Results.cause(self, share: Share) -> Cause {
+  origin: Origin = match share.source {
+    :incident(id) => :incident(@situation.incidents[id].name)
+    :unexplained(id) => :unexplained(@network.event(id))
+  }
+
+  Cause { origin, seconds: share.seconds, last_knock_on: share.link }
+}
+
+fn Results.knock_on(self, link: Link) -> KnockOn {
+  KnockOn {
+    waiting: @network.event(link.waiting),
+    other_train: @network.train_name(link.awaited),
+    reason: link.reason,
+    previous: link.previous,
+  }
 }

@@ -20,6 +20,7 @@ pub fn inspect(timetable: Timetable, situation: Situation, forecast: Forecast) {
     for step in [stay.start, stay.end] {
       expect step.timing.expected >= step.timing.scheduled
       expect step.timing.delay == step.timing.expected - step.timing.scheduled
+      inspect_causes(situation, forecast, step)
       expect has_reason(timetable, situation, stays, step)
     }
 
@@ -146,4 +147,25 @@ fn has_reason(timetable: Timetable, situation: Situation, stays: [Stay], step: S
   }
 
   false
+}
+
+// The causes add up, and each has an unbroken chain of trains back to one that its origin struck.
+fn inspect_causes(situation: Situation, forecast: Forecast, step: Step) {
+  causes = step.timing.causes
+  expect causes.sum(cause => cause.seconds) == step.timing.delay
+  for cause in causes {
+    expect cause.seconds > 0 and causes.count(other => other.origin == cause.origin) == 1
+
+    var train = step.event.visit.train, position = cause.last_knock_on
+    while position is some(index) {
+      link = forecast.knock_ons[index]
+      expect link.waiting.visit.train == train and link.other_train != train
+      train = link.other_train
+      position = link.previous
+    }
+
+    :incident(name) = cause.origin else panic("a delay has no incident behind it")
+    incident = situation.incidents.first_where(each => each.name == name) else panic("no incident")
+    if incident.effect is :holds(event, _) { expect event.visit.train == train }
+  }
 }

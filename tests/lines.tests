@@ -79,3 +79,20 @@ pub fn delays(forecast: Forecast, train_name: Str) -> Text {
   found = forecast.trains.first_where(each => each.name == train_name) else panic("no train")
   found.calls.map(call => "{call.station} {call.arrival.delay} {call.departure.delay}").join(", ")
 }
+
+// An event's causes, as in "60 s door > y at B: single_track x", with a `>` before each knock-on.
+pub fn causes(forecast: Forecast, event: Event) -> List<Text> {
+  timing(forecast, event).causes.map(cause => {
+    var chain = "", position = cause.last_knock_on
+    while position is some(index) {
+      link = forecast.knock_ons[index]
+      chain = " > {link.waiting.visit}: {link.reason} {link.other_train}{chain}"
+      position = link.previous
+    }
+
+    match cause.origin {
+      :incident(name) => "{cause.seconds} s {name}{chain}"
+      :unexplained(place) => "{cause.seconds} s lost by {place}{chain}"
+    }
+  })
+}

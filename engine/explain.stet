@@ -1,0 +1,144 @@
+// Traces each delay back to its origins, once all the times are known.
+//
+// A move's delay is built up from its scheduled time. First comes what the train brought with it,
+// then incidents on the spot, and then other trains in the order that they got out of its way. Each
+// is blamed only for the seconds that it adds.
+
+import ../forecast { Reason }
+import ./blame { Account, Blame, Share }
+import ./incidents { Incidents }
+import ./network { MoveId, Network, Wait }
+import ./order { Order }
+
+// One move waited for another train's. `previous` is the link before this one in its chain.
+pub data Link { waiting: MoveId, awaited: MoveId, reason: Reason, previous: Size? }
+
+// Another train's move kept this one from being made before `until`.
+data Holdup { awaited: MoveId, until: Int, reason: Reason }
+
+pub type Explanation {
+  network: read Network,
+  incidents: read Incidents,
+  order: read Order,
+  times: [Int],
+  accounts: List<Account?>,
+  pub readonly links: List<Link> = [],
+}
+
+pub fn Explanation.new(
+  network: Network,
+  incidents: Incidents,
+  order: Order,
+  times: [Int],
+) -> Explanation {
+  accounts = List.filled<Account?>(times.size, none)
+  var explanation = Explanation { network, incidents, order, times, accounts }
+
+  // In this order, whatever a move waited for has been explained before it.
+  var ids = List.filled_by(times.size, id => Int(id))
+  ids.sort_by_int(id => times[id])
+  for id in ids { explanation.explain(id) }
+  explanation
+}
+
+pub fn Explanation.account(self, id: MoveId) -> read Account {
+  @accounts[id] else panic("a move is explained before it's asked about")
+}
+
+fn Explanation.explain(edit self, id: MoveId) {
+  scheduled = @network.moves[id].scheduled
+  var blame = Blame.new()
+  if @times[id] > scheduled {
+    blame = @carried(id)
+    @blame_incidents(id, edit blame)
+    for holdup in @holdups(id, scheduled + blame.total) {
+      @blame_holdup(id, holdup, edit blame)
+      @blame_incidents(id, edit blame)
+    }
+  }
+
+  @accounts[id] = Account.new(scheduled, @times[id], blame, :unexplained(id))
+}
+
+// How much of a move's delay up to `until` is left once `blame` is counted.
+fn Explanation.unblamed(self, id: MoveId, until: Int, blame: Blame) -> Int {
+  min(until, @times[id]) - @network.moves[id].scheduled - blame.total
+}
+
+// What's left of the train's earlier delay after it has used its slack.
+fn Explanation.carried(self, id: MoveId) -> Blame {
+  if id == @network.route(id).first { return Blame.new() }
+
+  seconds = @unblamed(id, @times[id - 1] + @network.moves[id].min_time, Blame.new())
+  if seconds > 0 { @account(id - 1).blame.scaled(seconds) } else { Blame.new() }
+}
+
+fn Explanation.blame_incidents(self, id: MoveId, edit blame: Blame) {
+  while @incidents.stoppage_at(id, @network.moves[id].scheduled + blame.total) is some(stoppage) {
+    seconds = @unblamed(id, stoppage.until, blame)
+    if seconds <= 0 { return }
+    blame.add(Share { source: :incident(stoppage.incident), seconds })
+  }
+}
+
+// Passes on a part of the other train's delay, with one more link in each chain.
+fn Explanation.blame_holdup(edit self, id: MoveId, holdup: Holdup, edit blame: Blame) {
+  seconds = @unblamed(id, holdup.until, blame)
+  if seconds <= 0 { return }
+
+  awaited = @accounts[holdup.awaited] else return
+  if awaited.blame.total == 0 { return }
+
+  for share in awaited.blame.scaled(seconds).shares {
+    if blame.add(Share { ..share, link: @links.size }) {
+      link = Link {
+        waiting: id,
+        awaited: holdup.awaited,
+        reason: holdup.reason,
+        previous: share.link,
+      }
+
+      @links.push(link)
+    }
+  }
+}
+
+// The other trains that were still in a move's way at `ready`, in the order that they're blamed.
+fn Explanation.holdups(self, id: MoveId, ready: Int) -> List<Holdup> {
+  var holdups = List<Holdup>()
+  if id > @network.route(id).first {
+    for ahead in @recent_users(id - 1, ready) {
+      holdups.push(@holdup(ahead, id - 1, @network.exit_wait(ahead, id - 1)))
+    }
+  }
+
+  if id < @network.route(id).last {
+    for ahead in @recent_users(id, ready) {
+      holdups.push(@holdup(ahead, id, @network.entry_wait(ahead, id)))
+    }
+  }
+
+  holdups.sort_by_int(holdup => holdup.until)
+  holdups
+}
+
+// The moves that entered the same resource before this one, and weren't clear of it by `ready`.
+fn Explanation.recent_users(self, id: MoveId, ready: Int) -> [MoveId] {
+  resource = @network.resource(id)
+  earlier = @order.queues[resource][..@order.slots[id]]
+  margin = @network.resources[resource].margin
+  last_clear = earlier.find_last_where(ahead => @times[ahead + 1] + margin <= ready)
+  if last_clear is some(slot) { earlier[slot + 1..] } else { earlier }
+}
+
+fn Explanation.holdup(self, ahead: MoveId, behind: MoveId, wait: Wait) -> Holdup {
+  reason: Reason = if @network.kind(behind) is :platform {
+    :platform
+  } else if @network.can_follow(ahead, behind) {
+    :following
+  } else {
+    :single_track
+  }
+
+  Holdup { awaited: wait.after, until: @times[wait.after] + wait.gap, reason }
+}
