@@ -17,6 +17,8 @@ pub type Reason =
   | single_track
   // The other was at its platform.
   | platform
+  // It was held for the other's passengers.
+  | connection
 
 // One link in a chain of causes: `waiting` was put off for `other_train`.
 pub data KnockOn {
@@ -51,9 +53,19 @@ pub data CallForecast { station: Text, arrival: Timing, departure: Timing }
 
 pub data TrainForecast { name: Text, calls: List<CallForecast> }
 
+// What becomes of a connection.
+pub type Outcome =
+  // Passengers make it, and the onward train doesn't have to wait for them.
+  | made
+  // The onward train is held for them until this many seconds after its timetabled departure.
+  | held(Int)
+  | missed
+
 pub data Forecast {
   // Trains and their calls are in the timetable's order.
   trains: List<TrainForecast>,
+  // One for each of the timetable's connections, in its order.
+  connections: List<Outcome>,
   // The links of every chain of causes. They're kept in one list because long chains share most of
   // them.
   knock_ons: List<KnockOn>,

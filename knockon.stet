@@ -24,5 +24,5 @@ export fn Railway.forecast(self, situation: Situation) -> Forecast fails BadSitu
   var dispatcher = Dispatcher.new(@network, incidents, Order.new(@network))
   dispatcher.run()
   explanation = Explanation.new(@network, incidents, dispatcher.order, dispatcher.times)
-  Results { network: @network, situation, explanation }.forecast()
+  Results { network: @network, situation, incidents, explanation }.forecast()
 }

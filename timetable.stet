@@ -52,8 +52,6 @@ pub data Call {
 // A train has a call at every station on its route.
 pub data Train { name: Text, priority: Priority, calls: List<Call> }
 
-pub data Timetable { stations: List<Station>, sections: List<Section>, trains: List<Train> }
-
 // Names one of a train's calls.
 pub data Visit {
   train: Text,
@@ -69,6 +67,23 @@ Visit is Shown {
   }
 }
 
+// Passengers change from the feeder to the onward train, which may wait for them.
+pub data Connection {
+  feeder: Visit,
+  onward: Visit,
+  // The time that they need from the feeder's arrival to the onward train's departure.
+  transfer: Margin,
+  // How long after its timetabled departure the onward train may be held.
+  max_wait: Seconds,
+}
+
+pub data Timetable {
+  stations: List<Station>,
+  sections: List<Section>,
+  trains: List<Train>,
+  connections: List<Connection> = [],
+}
+
 pub type BadTimetable =
   | duplicate_station(Text)
   | duplicate_train(Text)
@@ -82,6 +97,10 @@ pub type BadTimetable =
   | too_fast(Visit)
   // Even on time, these two would be too close at a platform, or on the section that they leave by.
   | conflict(first: Visit, second: Visit)
+  // A connection names a call that isn't a passenger stop, or that doesn't exist.
+  | no_such_stop(Visit)
+  // Even on time, passengers couldn't change between these two.
+  | impossible_connection(feeder: Visit, onward: Visit)
 
 BadTimetable is Shown {
   fn text(self) -> Text {
@@ -95,6 +114,8 @@ BadTimetable is Shown {
       :too_few_calls(name) => "{name} has fewer than two calls"
       :too_fast(visit) => "{visit} is given less than its minimum run or dwell"
       :conflict(first, second) => "{second} is timetabled too close to {first}"
+      :no_such_stop(visit) => "a connection needs {visit} to be a passenger stop"
+      :impossible_connection(feeder, onward) => "passengers can't change from {feeder} to {onward}"
     }
   }
 }

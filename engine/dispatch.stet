@@ -36,6 +36,8 @@ fn Dispatcher.settle(edit self, goal: MoveId) {
       _ = pending.pop()
     } else if @order.blocker(id) is some(blocker) {
       pending.push(blocker)
+    } else if @awaited_feeder(id) is some(arrival) {
+      pending.push(arrival)
     } else {
       @postpone(id, @ready_time(id))
       @order.book(id)
@@ -43,11 +45,24 @@ fn Dispatcher.settle(edit self, goal: MoveId) {
   }
 }
 
-// When the trains ahead let a move be made.
+// A feeder's arrival that has to be known before this departure is. Nothing is lost by looking,
+// since a train whose feeder turns out too late is booked as if it had never waited.
+fn Dispatcher.awaited_feeder(self, id: MoveId) -> MoveId? {
+  @network.transfers_into(id)
+    .first_where(transfer => not @order.is_booked(transfer.arrival))?.arrival
+}
+
+// When the trains ahead and the connecting passengers let a move be made.
 fn Dispatcher.ready_time(self, id: MoveId) -> Int {
   var time = @times[id]
   for found in @order.waits(id) {
     if found is some(wait) { time = max(time, @times[wait.after] + wait.gap) }
+  }
+
+  for transfer in @network.transfers_into(id) {
+    if transfer.policy.hold_until(@times[transfer.arrival]) is some(until) {
+      time = max(time, until)
+    }
   }
 
   time

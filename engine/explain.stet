@@ -118,6 +118,13 @@ fn Explanation.holdups(self, id: MoveId, ready: Int) -> List<Holdup> {
     }
   }
 
+  for transfer in @network.transfers_into(id) {
+    until = transfer.policy.hold_until(@times[transfer.arrival]) else continue
+    if until <= @times[id] {
+      holdups.push(Holdup { awaited: transfer.arrival, until, reason: :connection })
+    }
+  }
+
   holdups.sort_by_int(holdup => holdup.until)
   holdups
 }

@@ -6,7 +6,10 @@
 // Arrivals have even numbers.
 
 import ../situation { Event, Side }
-import ../timetable { BadTimetable, Call, Margin, Priority, Section, Station, Timetable, Visit }
+import ../timetable {
+  BadTimetable, Call, Connection, Margin, Priority, Section, Station, Timetable, Visit,
+}
+import ./holding { Policy }
 
 pub type MoveId = Int
 pub type ResourceId = Int
@@ -38,6 +41,9 @@ pub data Route { first: MoveId, last: MoveId, priority: Priority }
 // Says that a move can't be made until `gap` seconds after another.
 pub data Wait { after: MoveId, gap: Int }
 
+// A connection, from the feeder's arrival to the onward train's departure.
+pub data Transfer { arrival: MoveId, departure: MoveId, policy: Policy }
+
 // A section as it's run in one direction.
 data Line { resource: ResourceId, is_reversed: Bool }
 
@@ -46,6 +52,9 @@ pub type Network {
   pub readonly resources: List<Resource> = [],
   pub readonly moves: List<Move> = [],
   pub readonly routes: List<Route> = [],
+  // One for each of the timetable's connections.
+  pub readonly transfers: List<Transfer> = [],
+  transfers_by_departure: Map<MoveId, List<Transfer>> = Map(),
   train_ids: Map<Text, TrainId> = Map(),
   // By station, and then by platform.
   platforms: Map<Text, Map<Text, ResourceId>> = Map(),
@@ -57,6 +66,7 @@ pub fn Network.new(timetable: Timetable) -> Network fails BadTimetable {
   for station in timetable.stations { network.add_station(station) }
   for section in timetable.sections { network.add_section(section) }
   for train in 0..timetable.trains.size { network.add_train(train) }
+  for connection in timetable.connections { network.add_connection(connection) }
   network.order_users()
   network.refuse_conflicts()
   network
@@ -124,6 +134,27 @@ fn Network.add_run(edit self, previous: Call, call: Call) fails BadTimetable {
   @moves[arrival - 1].is_reversed = line.is_reversed
 }
 
+fn Network.add_connection(edit self, connection: Connection) fails BadTimetable {
+  Connection { feeder, onward, transfer, max_wait } = connection
+  arrival = @passenger_move(feeder, :arrival)
+  departure = @passenger_move(onward, :departure)
+  if feeder.train == onward.train
+      or not @is_timetabled(departure, Wait { after: arrival, gap: transfer }) {
+    fail :impossible_connection(feeder, onward)
+  }
+
+  policy = Policy { transfer_time: transfer, scheduled: @moves[departure].scheduled, max_wait }
+  added = Transfer { arrival, departure, policy }
+  @transfers.push(added)
+  @transfers_by_departure.get_or_insert(departure, []).push(added)
+}
+
+fn Network.passenger_move(self, visit: Visit, side: Side) -> MoveId fails BadTimetable {
+  id = @find(visit, side) else fail :no_such_stop(visit)
+  if not @call(id).is_passenger_stop { fail :no_such_stop(visit) }
+  id
+}
+
 fn Network.order_users(edit self) {
   for id in @moves_by_schedule() {
     if @moves[id].enters is some(resource) { @resources[resource].users.push(id) }
@@ -184,6 +215,15 @@ pub fn Network.exit_wait(self, ahead: MoveId, behind: MoveId) -> Wait {
 fn Network.gap(self, ahead: MoveId, behind: MoveId) -> Int {
   is_same_train = @moves[ahead].train == @moves[behind].train
   if is_same_train { 0 } else { @resources[@resource(ahead)].margin }
+}
+
+// The connections that a departure may wait for.
+pub fn Network.transfers_into(self, id: MoveId) -> [Transfer] {
+  @transfers_by_departure.get(id) else []
+}
+
+fn Network.call(self, id: MoveId) -> read Call {
+  @timetable.trains[@moves[id].train].calls[(id - @route(id).first) / 2]
 }
 
 // The caller's name for the call that a move belongs to.

@@ -1,16 +1,25 @@
 // Puts the dispatcher's results in the caller's terms.
 
-import ../forecast { CallForecast, Cause, Forecast, KnockOn, Origin, Timing, TrainForecast }
+import ../forecast {
+  CallForecast, Cause, Forecast, KnockOn, Origin, Outcome, Timing, TrainForecast,
+}
 import ../situation { Situation }
 import ./blame { Account, Share }
 import ./explain { Explanation, Link }
-import ./network { Network, TrainId }
+import ./incidents { Incidents }
+import ./network { Network, TrainId, Transfer }
 
-pub data Results { network: read Network, situation: read Situation, explanation: read Explanation }
+pub data Results {
+  network: read Network,
+  situation: read Situation,
+  incidents: read Incidents,
+  explanation: read Explanation,
+}
 
 pub fn Results.forecast(self) -> Forecast {
   Forecast {
     trains: List.filled_by(@network.routes.size, train => @train(train)),
+    connections: @network.transfers.map(transfer => @outcome(transfer)),
     knock_ons: @explanation.links.map(link => @knock_on(link)),
   }
 }
@@ -50,6 +59,17 @@ fn Results.cause(self, share: Share) -> Cause {
   }
 
   Cause { origin, seconds: share.seconds, last_knock_on: share.link }
+}
+
+fn Results.outcome(self, transfer: Transfer) -> Outcome {
+  id = transfer.departure
+  move = @network.moves[id]
+  dwell_end = @explanation.account(id - 1).time + move.min_time
+  transfer.policy.outcome(
+    feeder_arrival: @explanation.account(transfer.arrival).time,
+    ready: @incidents.clear_time(id, max(move.scheduled, dwell_end)),
+    departure: @explanation.account(id).time,
+  )
 }
 
 fn Results.knock_on(self, link: Link) -> KnockOn {

@@ -2,7 +2,8 @@
 
 import ../forecast { Forecast, Timing }
 import ../situation { Event, Situation }
-import ../timetable { Section, Timetable }
+import ../timetable { Connection, Section, Timetable }
+import ./lines { timing }
 import ./worlds { visit_at }
 
 // A platform of a station, or a section as it's run from one station to the next.
@@ -14,6 +15,7 @@ data Step { event: Event, timing: Timing, min_time: Int }
 data Stay { train: Text, place: Place, start: Step, end: Step }
 
 pub fn inspect(timetable: Timetable, situation: Situation, forecast: Forecast) {
+  inspect_connections(timetable, forecast)
   stays = all_stays(timetable, forecast)
   for stay in stays {
     expect stay.end.timing.expected - stay.start.timing.expected >= stay.end.min_time
@@ -21,7 +23,7 @@ pub fn inspect(timetable: Timetable, situation: Situation, forecast: Forecast) {
       expect step.timing.expected >= step.timing.scheduled
       expect step.timing.delay == step.timing.expected - step.timing.scheduled
       inspect_causes(situation, forecast, step)
-      expect has_reason(timetable, situation, stays, step)
+      expect has_reason(timetable, situation, stays, step) or is_held(timetable, forecast, step)
     }
 
     for incident in situation.incidents {
@@ -147,6 +149,33 @@ fn has_reason(timetable: Timetable, situation: Situation, stays: [Stay], step: S
   }
 
   false
+}
+
+fn passengers_ready(forecast: Forecast, connection: Connection) -> Int {
+  timing(forecast, Event { visit: connection.feeder, side: :arrival }).expected
+    + connection.transfer
+}
+
+// The train leaves as soon as a connection's passengers are aboard, and within its allowed wait.
+fn is_held(timetable: Timetable, forecast: Forecast, step: Step) -> Bool {
+  timetable.connections.any(connection => {
+    step.event == Event { visit: connection.onward, side: :departure }
+      and step.timing.expected == passengers_ready(forecast, connection)
+      and step.timing.delay <= connection.max_wait
+  })
+}
+
+fn inspect_connections(timetable: Timetable, forecast: Forecast) {
+  expect forecast.connections.size == timetable.connections.size
+  for index, connection in timetable.connections {
+    onward = timing(forecast, Event { visit: connection.onward, side: :departure })
+    ready = passengers_ready(forecast, connection)
+    outcome = forecast.connections[index]
+    expect (outcome is :missed) == (onward.expected < ready)
+    if outcome is :held(wait) {
+      expect wait == ready - onward.scheduled and 0 < wait <= connection.max_wait
+    }
+  }
 }
 
 // The causes add up, and each has an unbroken chain of trains back to one that its origin struck.

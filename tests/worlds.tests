@@ -3,7 +3,7 @@
 import random { Rng }
 import ../knockon { Railway }
 import ../situation { Event, Incident, Side }
-import ../timetable { Call, Section, Station, Timetable, Track, Train, Visit }
+import ../timetable { Call, Connection, Section, Station, Timetable, Track, Train, Visit }
 
 pub data World { timetable: Timetable, incidents: List<Incident> }
 
@@ -18,6 +18,7 @@ pub fn random_world(edit rng: Rng) -> World {
     }
   }
 
+  timetable.connections = random_connections(edit rng, timetable.trains)
   var incidents = List<Incident>()
   for index in 0..=rng.below(4) {
     incidents.push(random_incident(edit rng, timetable, "i{index}"))
@@ -87,6 +88,32 @@ fn random_train(edit rng: Rng, timetable: Timetable, name: Str) -> Train {
   }
 
   Train { name, priority: 1 + rng.below(4), calls }
+}
+
+fn random_connections(edit rng: Rng, trains: [Train]) -> List<Connection> {
+  var stops = List<(Visit, Call)>()
+  for train in trains {
+    for index, call in train.calls {
+      if call.is_passenger_stop { stops.push((visit_at(train, index), call)) }
+    }
+  }
+
+  var connections = List<Connection>()
+  for (feeder, from) in stops {
+    for (onward, to) in stops {
+      spare = to.departure - from.arrival
+      if feeder.train == onward.train or from.station != to.station or not 0 < spare < 30 {
+        continue
+      }
+
+      if rng.below(2) == 0 {
+        transfer = 1 + rng.below(spare)
+        connections.push(Connection { feeder, onward, transfer, max_wait: rng.below(40) })
+      }
+    }
+  }
+
+  connections
 }
 
 fn random_incident(edit rng: Rng, timetable: Timetable, name: Str) -> Incident {
