@@ -19,6 +19,9 @@ pub type Reason =
   | platform
   // It was held for the other's passengers.
   | connection
+  // It was so late that the other went first, against the timetable. The chain goes on through the
+  // waiting train's own delay, and not the other's.
+  | lost_turn
 
 // One link in a chain of causes: `waiting` was put off for `other_train`.
 pub data KnockOn {

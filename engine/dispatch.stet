@@ -3,6 +3,7 @@
 // There's no clock. A move is booked once all that it waits for has been, at the earliest time that
 // they allow.
 
+import ./contest
 import ./incidents { Incidents }
 import ./network { MoveId, Network }
 import ./order { Order }
@@ -13,6 +14,9 @@ pub type Dispatcher {
   pub readonly order: Order,
   // For a move that isn't booked yet, this is an estimate, which can only rise.
   pub readonly times: List<Int>,
+  // A move gives way to each rival at most once, so two trains can't hand a turn back and forth
+  // forever.
+  concessions: Set<(MoveId, MoveId)> = Set(),
 }
 
 pub fn Dispatcher.new(network: Network, incidents: Incidents, take order: Order) -> Dispatcher {
@@ -30,26 +34,52 @@ pub fn Dispatcher.run(edit self) {
 fn Dispatcher.settle(edit self, goal: MoveId) {
   var pending: List<MoveId> = [goal]
   while pending.last() is some(id) {
-    if pending.size > @times.size { panic("no move waits for itself") }
-
     if @order.is_booked(id) {
       _ = pending.pop()
-    } else if @order.blocker(id) is some(blocker) {
-      pending.push(blocker)
-    } else if @awaited_feeder(id) is some(arrival) {
-      pending.push(arrival)
+    } else if @prerequisite(id) is some(earlier) {
+      if pending.size > 2 * @times.size { panic("no move waits for itself") }
+      pending.push(earlier)
     } else {
       @postpone(id, @ready_time(id))
-      @order.book(id)
+      if @gives_way(id) { pending.truncate(1) } else { @order.book(id) }
     }
   }
 }
 
-// A feeder's arrival that has to be known before this departure is. Nothing is lost by looking,
+// A move whose time has to be known before this one's is. Nothing is lost by looking at a feeder,
 // since a train whose feeder turns out too late is booked as if it had never waited.
-fn Dispatcher.awaited_feeder(self, id: MoveId) -> MoveId? {
-  @network.transfers_into(id)
-    .first_where(transfer => not @order.is_booked(transfer.arrival))?.arrival
+fn Dispatcher.prerequisite(self, id: MoveId) -> MoveId? {
+  @order.blocker(id) else @order.feeders(id, @times).first()
+}
+
+// Lets another train go first, if that's better and can be done. The move is next in its queue, and
+// has its time. Rivals' times are only estimates, so a rival may hand the turn back when its own
+// comes.
+fn Dispatcher.gives_way(edit self, id: MoveId) -> Bool {
+  move = @network.moves[id]
+  resource = move.enters else return false
+  for slot in @order.slots[id] + 1..@order.queues[resource].size {
+    rival = @order.queues[resource][slot]
+    if @network.moves[rival].train == move.train { continue }
+
+    // Everyone further back is stuck behind this rival too.
+    if contest.is_stuck_behind(@network, id, rival) { return false }
+
+    if @order.ahead_of(id) is some(ahead) {
+      wait = @network.entry_wait(ahead, rival)
+      @postpone(rival, @times[wait.after] + wait.gap)
+    }
+
+    match contest.judge(@network, @times, id, rival) {
+      :no_contest => return false
+      :go_first => {}
+      :give_way => if @concessions.add((id, rival)) {
+        return @order.give_way(move.train, rival, @times)
+      }
+    }
+  }
+
+  false
 }
 
 // When the trains ahead and the connecting passengers let a move be made.
@@ -60,6 +90,7 @@ fn Dispatcher.ready_time(self, id: MoveId) -> Int {
   }
 
   for transfer in @network.transfers_into(id) {
+    if not @order.is_booked(transfer.arrival) { continue }
     if transfer.policy.hold_until(@times[transfer.arrival]) is some(until) {
       time = max(time, until)
     }

@@ -1,8 +1,8 @@
 // Traces each delay back to its origins, once all the times are known.
 //
 // A move's delay is built up from its scheduled time. First comes what the train brought with it,
-// then incidents on the spot, and then other trains in the order that they got out of its way. Each
-// is blamed only for the seconds that it adds.
+// then incidents on the spot, then other trains in the order that they got out of its way, and last
+// the trains that it lost its turn to. Each is blamed only for the seconds that it adds.
 
 import ../forecast { Reason }
 import ./blame { Account, Blame, Share }
@@ -81,15 +81,13 @@ fn Explanation.blame_incidents(self, id: MoveId, edit blame: Blame) {
   }
 }
 
-// Passes on a part of the other train's delay, with one more link in each chain.
+// Passes on a part of the delay behind a holdup, with one more link in each chain.
 fn Explanation.blame_holdup(edit self, id: MoveId, holdup: Holdup, edit blame: Blame) {
   seconds = @unblamed(id, holdup.until, blame)
   if seconds <= 0 { return }
 
-  awaited = @accounts[holdup.awaited] else return
-  if awaited.blame.total == 0 { return }
-
-  for share in awaited.blame.scaled(seconds).shares {
+  basis = @basis(id, holdup, blame) else return
+  for share in basis.scaled(seconds).shares {
     if blame.add(Share { ..share, link: @links.size }) {
       link = Link {
         waiting: id,
@@ -101,6 +99,22 @@ fn Explanation.blame_holdup(edit self, id: MoveId, holdup: Holdup, edit blame: B
       @links.push(link)
     }
   }
+}
+
+// The delay that a holdup is blamed on. A train that lost its turn has its own lateness to blame,
+// even if it had made that up since. It's none if reports have left no delay to blame.
+fn Explanation.basis(self, id: MoveId, holdup: Holdup, blame: Blame) -> Blame? {
+  if holdup.reason is not :lost_turn {
+    awaited = try @accounts[holdup.awaited]
+    return if awaited.blame.total > 0 { awaited.blame } else { none }
+  }
+
+  if blame.total > 0 { return blame }
+  for earlier in reverse @network.route(id).first..id {
+    if @account(earlier).blame.total > 0 { return @account(earlier).blame }
+  }
+
+  none
 }
 
 // The other trains that were still in a move's way at `ready`, in the order that they're blamed.
@@ -125,7 +139,7 @@ fn Explanation.holdups(self, id: MoveId, ready: Int) -> List<Holdup> {
     }
   }
 
-  holdups.sort_by_int(holdup => holdup.until)
+  holdups.sort_by(holdup => (holdup.reason is :lost_turn, holdup.until))
   holdups
 }
 
@@ -139,7 +153,9 @@ fn Explanation.recent_users(self, id: MoveId, ready: Int) -> [MoveId] {
 }
 
 fn Explanation.holdup(self, ahead: MoveId, behind: MoveId, wait: Wait) -> Holdup {
-  reason: Reason = if @network.kind(behind) is :platform {
+  reason: Reason = if @network.moves[ahead].scheduled > @network.moves[behind].scheduled {
+    :lost_turn
+  } else if @network.kind(behind) is :platform {
     :platform
   } else if @network.can_follow(ahead, behind) {
     :following

@@ -4,7 +4,7 @@
 // No move ever waits for itself, however indirectly, and that's what rules out a gridlock. It's
 // true of the order that this starts with, and every change here has to keep it so.
 
-import ./network { MoveId, Network, Wait }
+import ./network { MoveId, Network, ResourceId, TrainId, Wait }
 
 pub type Order {
   network: read Network,
@@ -35,7 +35,7 @@ pub fn Order.book(edit self, id: MoveId) {
 }
 
 // The move that enters the same resource just before this one.
-fn Order.ahead_of(self, id: MoveId) -> MoveId? {
+pub fn Order.ahead_of(self, id: MoveId) -> MoveId? {
   resource = try @network.moves[id].enters
   @queues[resource].get(@slots[id] - 1)
 }
@@ -59,4 +59,94 @@ pub fn Order.blocker(self, id: MoveId) -> MoveId? {
   }
 
   none
+}
+
+// The feeders' arrivals that aren't booked yet, and that a departure might still be held for.
+pub fn Order.feeders(self, id: MoveId, times: [Int]) -> List<MoveId> {
+  @network.transfers_into(id).filter_map(transfer => {
+    is_in_time = transfer.policy.hold_until(times[transfer.arrival]) is not none
+    if is_in_time and not @is_booked(transfer.arrival) { transfer.arrival } else { none }
+  })
+}
+
+// Reorders the queues so that `rival` is made while `train` stays where it is. Returns false, and
+// changes nothing, if the train is in the way.
+//
+// All the moves that this takes keep their order, and so do all the others, which come after them.
+// So the new order can't have a gridlock if the old one had none.
+pub fn Order.give_way(edit self, train: TrainId, rival: MoveId, times: [Int]) -> Bool {
+  places = @queue_places(train)
+  progress = @progress_without(train, places, rival, times) else return false
+  for resource, first in places {
+    edit queue = @queues[resource]
+    untouched = queue[first..].find_where(id => {
+      user = @network.moves[id].train
+      user != train and id >= progress[user]
+    })
+
+    end = first + (untouched else queue.size - first)
+    queue[first..end].sort_by(id => @network.moves[id].train == train)
+    for slot in first..end { @slots[queue[slot]] = slot }
+  }
+
+  true
+}
+
+// For each resource that a train has yet to enter, its first slot in that queue.
+fn Order.queue_places(self, train: TrainId) -> Map<ResourceId, Int> {
+  var places = Map<ResourceId, Int>()
+  for id in reverse @next_moves[train]..@network.routes[train].last {
+    places[@network.resource(id)] = @slots[id]
+  }
+
+  places
+}
+
+// How far each train has to go for `goal` to be made while `idle` stays where it is, as the first
+// move that it needn't make. It's none if that can't be done.
+fn Order.progress_without(
+  self,
+  idle: TrainId,
+  places: Map<ResourceId, Int>,
+  goal: MoveId,
+  times: [Int],
+) -> List<MoveId>? {
+  var progress = copy @next_moves, needed: List<MoveId> = [goal]
+  while needed.pop() is some(target) {
+    train = @network.moves[target].train
+    if target < progress[train] { continue }
+    if train == idle { return none }
+
+    for id in progress[train]..=target {
+      needed.extend(@feeders(id, times))
+      if id > @network.routes[train].first and @ahead_skipping(idle, id - 1) is some(ahead) {
+        needed.push(@network.exit_wait(ahead, id - 1).after)
+      }
+
+      if @ahead_skipping(idle, id) is some(ahead) {
+        needed.push(@network.entry_wait(ahead, id).after)
+      }
+
+      // A train that takes the idle one's turn has to go on until it's out of its way.
+      if @network.moves[id].enters is some(resource)
+          and places.get(resource) is some(slot)
+          and slot < @slots[id] {
+        needed.push(id + 1)
+      }
+    }
+
+    progress[train] = target + 1
+  }
+
+  progress
+}
+
+// The move ahead of this one in its queue, apart from those that `idle` has yet to make.
+fn Order.ahead_skipping(self, idle: TrainId, id: MoveId) -> MoveId? {
+  var ahead = try @ahead_of(id)
+  while @network.moves[ahead].train == idle and not @is_booked(ahead) {
+    ahead = try @ahead_of(ahead)
+  }
+
+  ahead
 }

@@ -189,7 +189,7 @@ fn inspect_causes(situation: Situation, forecast: Forecast, step: Step) {
     while position is some(index) {
       link = forecast.knock_ons[index]
       expect link.waiting.visit.train == train and link.other_train != train
-      train = link.other_train
+      if link.reason is not :lost_turn { train = link.other_train }
       position = link.previous
     }
 

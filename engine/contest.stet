@@ -1,0 +1,66 @@
+// Which of two trains should go first, where both want the same track.
+//
+// Once one of them has gone, the other can't get past until their routes part, at a station where
+// they have different platforms. So they're compared over all of that stretch.
+
+import ./network { MoveId, Network, Wait }
+
+pub type Verdict =
+  | go_first
+  | give_way
+  // The rival is on time and won't be held up, so trains behind it needn't be considered.
+  | no_contest
+
+// `id` is next in its queue, and `rival` is further back. The order that costs less delay wins,
+// with each train's seconds multiplied by its priority. A tie changes nothing.
+pub fn judge(network: Network, times: [Int], id: MoveId, rival: MoveId) -> Verdict {
+  scheduled = network.moves[id].scheduled
+  rival_scheduled = network.moves[rival].scheduled
+  (own_loss, rival_loss) = losses(network, times, id, rival)
+  if rival_loss == 0 and times[rival] == rival_scheduled { return :no_contest }
+
+  // A train that's on time keeps the turn that the timetable gave it.
+  if times[id] == scheduled and scheduled < rival_scheduled { return :go_first }
+
+  own_cost = own_loss * network.route(id).priority
+  rival_cost = rival_loss * network.route(rival).priority
+  if own_cost < rival_cost { :give_way } else { :go_first }
+}
+
+// The seconds that each of the two would lose by going second.
+fn losses(network: Network, times: [Int], id: MoveId, rival: MoveId) -> (Int, Int) {
+  var own_loss = 0, rival_loss = 0
+  rival_route = network.route(rival)
+
+  // An opposing rival meets the stretch's resources in reverse.
+  for step in [1, -1] {
+    var own = id, other = rival
+    while rival_route.first <= other < rival_route.last
+        and network.moves[own].enters == network.moves[other].enters {
+      own_loss = max(own_loss, loss_behind(network, times, other, own))
+      rival_loss = max(rival_loss, loss_behind(network, times, own, other))
+      own += 1
+      other += step
+    }
+  }
+
+  (own_loss, rival_loss)
+}
+
+fn loss_behind(network: Network, times: [Int], ahead: MoveId, behind: MoveId) -> Int {
+  entry = wait_end(times, network.entry_wait(ahead, behind)) - times[behind]
+  exit = wait_end(times, network.exit_wait(ahead, behind)) - times[behind + 1]
+  max(entry, exit)
+}
+
+fn wait_end(times: [Int], wait: Wait) -> Int { times[wait.after] + wait.gap }
+
+// Whether the rival needs the resource that the train is on, just before or after the contested
+// one.
+pub fn is_stuck_behind(network: Network, id: MoveId, rival: MoveId) -> Bool {
+  if id == network.route(id).first { return false }
+
+  held = network.moves[id - 1].enters
+  held == network.moves[rival + 1].enters
+    or (rival > network.route(rival).first and held == network.moves[rival - 1].enters)
+}
