@@ -1,6 +1,7 @@
 // What the library tells the caller.
 
 import ./situation { Event }
+import ./timetable { Visit }
 
 // Where a delay began.
 pub type Origin =
@@ -64,11 +65,21 @@ pub type Outcome =
   | held(Int)
   | missed
 
+// One train passes another at a station.
+pub data Overtake {
+  passing: Visit,
+  passed: Visit,
+  // Whether the timetable has it here too.
+  is_timetabled: Bool,
+}
+
 pub data Forecast {
   // Trains and their calls are in the timetable's order.
   trains: List<TrainForecast>,
   // One for each of the timetable's connections, in its order.
   connections: List<Outcome>,
+  // In the order that they happen.
+  overtakes: List<Overtake>,
   // The links of every chain of causes. They're kept in one list because long chains share most of
   // them.
   knock_ons: List<KnockOn>,

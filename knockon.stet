@@ -5,6 +5,7 @@ import ./engine/explain { Explanation }
 import ./engine/incidents { Incidents }
 import ./engine/network { Network }
 import ./engine/order { Order }
+import ./engine/overtakes
 import ./engine/publish { Results }
 import ./forecast { Forecast }
 import ./situation { BadSituation, Situation }
@@ -24,5 +25,6 @@ export fn Railway.forecast(self, situation: Situation) -> Forecast fails BadSitu
   var dispatcher = Dispatcher.new(@network, incidents, Order.new(@network))
   dispatcher.run()
   explanation = Explanation.new(@network, incidents, dispatcher.order, dispatcher.times)
-  Results { network: @network, situation, incidents, explanation }.forecast()
+  passings = overtakes.find(@network, dispatcher.order, dispatcher.times)
+  Results { network: @network, situation, incidents, explanation, passings }.forecast()
 }

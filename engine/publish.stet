@@ -1,25 +1,28 @@
 // Puts the dispatcher's results in the caller's terms.
 
 import ../forecast {
-  CallForecast, Cause, Forecast, KnockOn, Origin, Outcome, Timing, TrainForecast,
+  CallForecast, Cause, Forecast, KnockOn, Origin, Outcome, Overtake, Timing, TrainForecast,
 }
 import ../situation { Situation }
 import ./blame { Account, Share }
 import ./explain { Explanation, Link }
 import ./incidents { Incidents }
 import ./network { Network, TrainId, Transfer }
+import ./overtakes { Passing }
 
 pub data Results {
   network: read Network,
   situation: read Situation,
   incidents: read Incidents,
   explanation: read Explanation,
+  passings: List<Passing>,
 }
 
 pub fn Results.forecast(self) -> Forecast {
   Forecast {
     trains: List.filled_by(@network.routes.size, train => @train(train)),
     connections: @network.transfers.map(transfer => @outcome(transfer)),
+    overtakes: @passings.map(passing => @overtake(passing)),
     knock_ons: @explanation.links.map(link => @knock_on(link)),
   }
 }
@@ -70,6 +73,17 @@ fn Results.outcome(self, transfer: Transfer) -> Outcome {
     ready: @incidents.clear_time(id, max(move.scheduled, dwell_end)),
     departure: @explanation.account(id).time,
   )
+}
+
+fn Results.overtake(self, found: Passing) -> Overtake {
+  Passing { passing, passed } = found
+  moves = @network.moves
+  Overtake {
+    passing: @network.visit(passing),
+    passed: @network.visit(passed),
+    is_timetabled: moves[passed - 1].scheduled < moves[passing - 1].scheduled
+      and moves[passing].scheduled < moves[passed].scheduled,
+  }
 }
 
 fn Results.knock_on(self, link: Link) -> KnockOn {

@@ -1,6 +1,6 @@
 // When trains change their order.
 
-import ../forecast { Forecast }
+import ../forecast { Forecast, Overtake }
 import ../timetable { Connection, Timetable }
 import ./lines { arrival, causes, delays, departure, fault, line, predict, train, visit }
 
@@ -50,6 +50,17 @@ test "a local waits for an express that's a little late, and not for one that's 
   expect delays(later, "local") == "A 0 0, B 0 0, C 0 0, D 0 0"
 }
 
+fn overtake(passing: Str, passed: Str, station: Str, is_timetabled: Bool) -> Overtake {
+  Overtake { passing: visit(passing, station), passed: visit(passed, station), is_timetabled }
+}
+
+test "the forecast says where the express overtakes" {
+  expect predict(main_line(), []).overtakes == [overtake("express", "local", "C", true)]
+  expect with_local_held_at_b(main_line(), 500).overtakes
+    == [overtake("express", "local", "B", false)]
+  expect predict(main_line(), [fault("door", departure("express", "A"), 900)]).overtakes.is_empty()
+}
+
 // The two are due to cross at C.
 fn branch_line(down_platform_at_b: Str) -> Timetable {
   line("ABCD", :single, [
@@ -62,6 +73,7 @@ test "a crossing moves to another loop when one train is very late" {
   forecast = predict(branch_line("2"), [fault("door", departure("up", "A"), 720)])
   expect delays(forecast, "down") == "D 0 0, C 0 0, B 0 0, A 0 0"
   expect delays(forecast, "up") == "A 0 690, B 690 720, C 720 690, D 690 690"
+  expect forecast.overtakes.is_empty()
 }
 
 test "a crossing doesn't move to a station where both need the same platform" {

@@ -17,6 +17,7 @@ data Stay { train: Text, place: Place, start: Step, end: Step }
 pub fn inspect(timetable: Timetable, situation: Situation, forecast: Forecast) {
   inspect_connections(timetable, forecast)
   stays = all_stays(timetable, forecast)
+  inspect_overtakes(stays, forecast)
   for stay in stays {
     expect stay.end.timing.expected - stay.start.timing.expected >= stay.end.min_time
     for step in [stay.start, stay.end] {
@@ -176,6 +177,33 @@ fn inspect_connections(timetable: Timetable, forecast: Forecast) {
       expect wait == ready - onward.scheduled and 0 < wait <= connection.max_wait
     }
   }
+}
+
+// An overtake is listed exactly when two trains swap their order between one line and the next.
+fn inspect_overtakes(stays: [Stay], forecast: Forecast) {
+  stops = List.filled_by(stays.size, index => Int(index)).filter(index => {
+    0 < index < stays.size - 1
+      and stays[index - 1].place is :line(_, _)
+      and stays[index + 1].place is :line(_, _)
+  })
+
+  var count = 0
+  for a in stops {
+    for b in stops {
+      (passing, passed) = (stays[a], stays[b])
+      if stays[a - 1].place == stays[b - 1].place
+          and stays[a + 1].place == stays[b + 1].place
+          and passed.start.timing.expected < passing.start.timing.expected
+          and passing.end.timing.expected < passed.end.timing.expected {
+        count += 1
+        expect forecast.overtakes.any(
+          each => each.passing == passing.end.event.visit and each.passed == passed.end.event.visit
+        )
+      }
+    }
+  }
+
+  expect forecast.overtakes.size == count
 }
 
 // The causes add up, and each has an unbroken chain of trains back to one that its origin struck.
