@@ -14,13 +14,8 @@ pub type Verdict =
 // `id` is next in its queue, and `rival` is further back. The order that costs less delay wins,
 // with each train's seconds multiplied by its priority. A tie changes nothing.
 pub fn judge(network: Network, times: [Int], id: MoveId, rival: MoveId) -> Verdict {
-  scheduled = network.moves[id].scheduled
-  rival_scheduled = network.moves[rival].scheduled
   (own_loss, rival_loss) = losses(network, times, id, rival)
-  if rival_loss == 0 and times[rival] == rival_scheduled { return :no_contest }
-
-  // A train that's on time keeps the turn that the timetable gave it.
-  if times[id] == scheduled and scheduled < rival_scheduled { return :go_first }
+  if rival_loss == 0 and times[rival] == network.moves[rival].scheduled { return :no_contest }
 
   own_cost = own_loss * network.route(id).priority
   rival_cost = rival_loss * network.route(rival).priority

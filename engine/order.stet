@@ -70,7 +70,7 @@ pub fn Order.feeders(self, id: MoveId, times: [Int]) -> List<MoveId> {
 }
 
 // Reorders the queues so that `rival` is made while `train` stays where it is. Returns false, and
-// changes nothing, if the train is in the way.
+// changes nothing, if the train is in the way or is owed its turn.
 //
 // All the moves that this takes keep their order, and so do all the others, which come after them.
 // So the new order can't have a gridlock if the old one had none.
@@ -111,6 +111,10 @@ fn Order.progress_without(
   goal: MoveId,
   times: [Int],
 ) -> List<MoveId>? {
+  // A train that's on time keeps every turn that the timetable gave it. If it lost one, its delay
+  // would have no cause.
+  is_on_time = times[@next_moves[idle]] == @network.moves[@next_moves[idle]].scheduled
+
   var progress = copy @next_moves, needed: List<MoveId> = [goal]
   while needed.pop() is some(target) {
     train = @network.moves[target].train
@@ -131,6 +135,8 @@ fn Order.progress_without(
       if @network.moves[id].enters is some(resource)
           and places.get(resource) is some(slot)
           and slot < @slots[id] {
+        turn = @network.moves[@queues[resource][slot]].scheduled
+        if is_on_time and turn < @network.moves[id].scheduled { return none }
         needed.push(id + 1)
       }
     }

@@ -15,9 +15,15 @@ test "with no incidents, the forecast is the timetable" (seed: u64) {
   }
 }
 
-test "a forecast keeps every rule of the railway" (seed: u64) {
+fn inspect_random_world(seed: u64) {
   var rng = random.new(seed)
   world = random_world(edit rng)
   situation = Situation { incidents: world.incidents }
   inspect(world.timetable, situation, Railway.new(world.timetable).forecast(situation))
+}
+
+test "a forecast keeps every rule of the railway" (seed: u64) { inspect_random_world(seed) }
+
+test "a punctual train that hands back a turn doesn't lose its own to a third train" {
+  inspect_random_world(13529047397888678257)
 }
