@@ -47,13 +47,16 @@ pub data Cause {
 pub data Timing {
   scheduled: Int,
   expected: Int,
-  // Seconds late.
+  // If so, it has happened, and `expected` is the time that was reported.
+  is_reported: Bool,
+  // Seconds late, which is 0 for a train that's reported early.
   delay: Int,
   // One for each origin, with the largest first. Their seconds add up to `delay`.
   causes: List<Cause>,
 }
 
-pub data CallForecast { station: Text, arrival: Timing, departure: Timing }
+// A timing is none if the train has gone by without a report of it.
+pub data CallForecast { station: Text, arrival: Timing?, departure: Timing? }
 
 pub data TrainForecast { name: Text, calls: List<CallForecast> }
 
@@ -64,6 +67,8 @@ pub type Outcome =
   // The onward train is held for them until this many seconds after its timetabled departure.
   | held(Int)
   | missed
+  // The onward train has left, and a report that would settle it is missing.
+  | unknown
 
 // One train passes another at a station.
 pub data Overtake {
@@ -78,7 +83,7 @@ pub data Forecast {
   trains: List<TrainForecast>,
   // One for each of the timetable's connections, in its order.
   connections: List<Outcome>,
-  // In the order that they happen.
+  // Those where the passed train has yet to leave, in the order that they happen.
   overtakes: List<Overtake>,
   // The links of every chain of causes. They're kept in one list because long chains share most of
   // them.

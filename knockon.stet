@@ -6,6 +6,8 @@ import ./engine/incidents { Incidents }
 import ./engine/network { Network }
 import ./engine/order { Order }
 import ./engine/overtakes
+import ./engine/past { Past }
+import ./engine/positions { Positions }
 import ./engine/publish { Results }
 import ./forecast { Forecast }
 import ./situation { BadSituation, Situation }
@@ -22,9 +24,15 @@ export fn Railway.new(timetable: Timetable) -> Railway fails BadTimetable {
 // Predicts the rest of the day. It remembers nothing from one call to the next.
 export fn Railway.forecast(self, situation: Situation) -> Forecast fails BadSituation {
   incidents = Incidents.new(@network, situation.incidents)
-  var dispatcher = Dispatcher.new(@network, incidents, Order.new(@network))
+  past = Past.new(@network, incidents, situation)
+  positions = Positions.new(@network, past)
+  if positions.trains_out_of_turn().first() is some(train) {
+    fail :gridlock(@network.timetable.trains[train].name)
+  }
+
+  var dispatcher = Dispatcher.new(@network, incidents, past, Order.new(@network, past, positions))
   dispatcher.run()
   explanation = Explanation.new(@network, incidents, dispatcher.order, dispatcher.times)
-  passings = overtakes.find(@network, dispatcher.order, dispatcher.times)
-  Results { network: @network, situation, incidents, explanation, passings }.forecast()
+  passings = overtakes.find(@network, past, dispatcher.order, dispatcher.times)
+  Results { network: @network, situation, incidents, past, explanation, passings }.forecast()
 }

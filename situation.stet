@@ -22,13 +22,32 @@ pub type Effect =
 // Something that went wrong. Its name is how the forecast refers to it.
 pub data Incident { name: Text, effect: Effect }
 
-pub data Situation { incidents: List<Incident> }
+// A train arrived or departed at this time.
+pub data Report { event: Event, time: Time }
+
+pub data Situation {
+  // The reports are complete up to this time. So each train is still where its furthest report left
+  // it, and one with no report hasn't set out.
+  now: Time,
+  // These may be in any order, and may leave out a train's earlier events. If two give the same
+  // event, the later one in the list counts.
+  reports: List<Report>,
+  // Include those that are over, for as long as delays should be traced to them.
+  incidents: List<Incident>,
+}
 
 pub type BadSituation =
   | unknown_visit(Visit)
   | unknown_section(from: Text, to: Text)
   // This incident's closure ends before it begins.
   | backward_closure(Text)
+  | report_after_now(Event)
+  // This is reported as earlier than something that the train did before it.
+  | report_out_of_order(Event)
+  // These two trains are reported to be facing each other on one single-track section.
+  | head_on(Text, Text)
+  // No way was found for this train to get past the others, on its timetabled platforms.
+  | gridlock(Text)
 
 BadSituation is Shown {
   fn text(self) -> Text {
@@ -36,6 +55,10 @@ BadSituation is Shown {
       :unknown_visit(visit) => "the timetable doesn't have {visit}"
       :unknown_section(from, to) => "there's no section between {from} and {to}"
       :backward_closure(name) => "{name} ends before it begins"
+      :report_after_now(event) => "{event} is reported in the future"
+      :report_out_of_order(event) => "{event} is reported before an earlier event of that train"
+      :head_on(one, other) => "{one} and {other} are reported head-on on single track"
+      :gridlock(train) => "no way was found for {train} to get past the other trains"
     }
   }
 }

@@ -7,6 +7,7 @@ import ./contest
 import ./incidents { Incidents }
 import ./network { MoveId, Network }
 import ./order { Order }
+import ./past { Past }
 
 pub type Dispatcher {
   network: read Network,
@@ -19,10 +20,27 @@ pub type Dispatcher {
   concessions: Set<(MoveId, MoveId)> = Set(),
 }
 
-pub fn Dispatcher.new(network: Network, incidents: Incidents, take order: Order) -> Dispatcher {
-  times = network.moves.map(move => move.scheduled)
-  var dispatcher = Dispatcher { network, incidents, order, times }
-  for id, move in network.moves { dispatcher.postpone(id, move.scheduled) }
+pub fn Dispatcher.new(
+  network: Network,
+  incidents: Incidents,
+  past: Past,
+  take order: Order,
+) -> Dispatcher {
+  var dispatcher = Dispatcher { network, incidents, order, times: past.times }
+  for id, move in network.moves {
+    if past.has(id) { continue }
+
+    // A feed needn't say that a train has been brought to its first platform, so that may be before
+    // now.
+    earliest = if id == network.route(id).first {
+      move.scheduled
+    } else {
+      max(past.now, dispatcher.times[id - 1] + move.min_time)
+    }
+
+    dispatcher.postpone(id, earliest)
+  }
+
   dispatcher
 }
 

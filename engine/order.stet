@@ -5,6 +5,8 @@
 // true of the order that this starts with, and every change here has to keep it so.
 
 import ./network { MoveId, Network, ResourceId, TrainId, Wait }
+import ./past { Past }
+import ./positions { Positions }
 
 pub type Order {
   network: read Network,
@@ -16,14 +18,19 @@ pub type Order {
   next_moves: List<MoveId>,
 }
 
-pub fn Order.new(network: Network) -> Order {
-  queues = network.resources.map(resource => resource.users)
-  var slots = List.filled(network.moves.size, 0)
-  for queue in queues {
+// Starts with the past booked, and the rest in timetable order. Every train has to be in turn.
+pub fn Order.new(network: Network, past: Past, positions: Positions) -> Order {
+  var queues = List<List<MoveId>>(), slots = List.filled(network.moves.size, 0)
+  for index, resource in network.resources {
+    var queue = resource.users.filter(id => past.has(id + 1))
+    queue.sort_by_int(id => past.times[id + 1])
+    queue.extend(positions.occupants[index])
+    queue.extend(resource.users.filter(id => not past.has(id)))
     for slot, id in queue { slots[id] = slot }
+    queues.push(queue)
   }
 
-  Order { network, queues, slots, next_moves: network.routes.map(route => route.first) }
+  Order { network, queues, slots, next_moves: past.next_moves }
 }
 
 pub fn Order.is_booked(self, id: MoveId) -> Bool { id < @next_moves[@network.moves[id].train] }

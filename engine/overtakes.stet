@@ -2,17 +2,19 @@
 
 import ./network { MoveId, Network }
 import ./order { Order }
+import ./past { Past }
 
 // Two departures by trains that came in on one line, and leave on one line in the other order.
 pub data Passing { passing: MoveId, passed: MoveId }
 
-// They're in the order that they happen.
-pub fn find(network: Network, order: Order, times: [Int]) -> List<Passing> {
+// Those that aren't over, in the order that they happen.
+pub fn find(network: Network, past: Past, order: Order, times: [Int]) -> List<Passing> {
   var found = List<Passing>()
   for resource, queue in order.queues {
     if network.resources[resource].kind is :platform { continue }
 
     for slot, passed in queue {
+      if past.has(passed) { continue }
       for passing in reverse queue[..slot] {
         // Nobody that left before this train arrived can have passed it.
         if times[passing] < times[passed - 1] { break }

@@ -7,13 +7,15 @@ import ../situation { Situation }
 import ./blame { Account, Share }
 import ./explain { Explanation, Link }
 import ./incidents { Incidents }
-import ./network { Network, TrainId, Transfer }
+import ./network { MoveId, Network, TrainId, Transfer }
 import ./overtakes { Passing }
+import ./past { Past }
 
 pub data Results {
   network: read Network,
   situation: read Situation,
   incidents: read Incidents,
+  past: read Past,
   explanation: read Explanation,
   passings: List<Passing>,
 }
@@ -33,15 +35,19 @@ fn Results.train(self, id: TrainId) -> TrainForecast {
     arrival = @network.routes[id].first + 2 * index
     CallForecast {
       station: train.calls[index].station,
-      arrival: @timing(@explanation.account(arrival)),
-      departure: @timing(@explanation.account(arrival + 1)),
+      arrival: @known_timing(arrival),
+      departure: @known_timing(arrival + 1),
     }
   })
 
   TrainForecast { name: train.name, calls }
 }
 
-fn Results.timing(self, account: Account) -> Timing {
+fn Results.known_timing(self, id: MoveId) -> Timing? {
+  if @past.is_gap(id) { none } else { @timing(@explanation.account(id), @past.is_reported[id]) }
+}
+
+fn Results.timing(self, account: Account, is_reported: Bool) -> Timing {
   claim result.delay == max(result.expected - result.scheduled, 0)
   claim result.causes.sum(cause => cause.seconds) == result.delay
 
@@ -50,6 +56,7 @@ fn Results.timing(self, account: Account) -> Timing {
   Timing {
     scheduled: account.scheduled,
     expected: account.time,
+    is_reported,
     delay: account.blame.total,
     causes,
   }
@@ -66,6 +73,8 @@ fn Results.cause(self, share: Share) -> Cause {
 
 fn Results.outcome(self, transfer: Transfer) -> Outcome {
   id = transfer.departure
+  if @past.has(id) and (@past.is_gap(id) or @past.is_gap(transfer.arrival)) { return :unknown }
+
   move = @network.moves[id]
   dwell_end = @explanation.account(id - 1).time + move.min_time
   transfer.policy.outcome(

@@ -11,14 +11,14 @@ test "with no incidents, the forecast is the timetable" (seed: u64) {
   var rng = random.new(seed)
   forecast = predict(random_world(edit rng).timetable, [])
   for train in forecast.trains {
-    expect train.calls.all(call => call.arrival.delay == 0 and call.departure.delay == 0)
+    expect train.calls.all(call => call.arrival?.delay == 0 and call.departure?.delay == 0)
   }
 }
 
 fn inspect_random_world(seed: u64) {
   var rng = random.new(seed)
   world = random_world(edit rng)
-  situation = Situation { incidents: world.incidents }
+  situation = Situation { now: 0, reports: [], incidents: world.incidents }
   inspect(world.timetable, situation, Railway.new(world.timetable).forecast(situation))
 }
 

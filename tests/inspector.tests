@@ -54,17 +54,19 @@ fn all_stays(timetable: Timetable, forecast: Forecast) -> List<Stay> {
       visit = visit_at(train, index)
       found = forecast.trains[number].calls[index]
       expect found.station == call.station
-      expect found.arrival.scheduled == call.arrival and found.departure.scheduled == call.departure
+      arrival = found.arrival else panic("no arrival")
+      departure = found.departure else panic("no departure")
+      expect arrival.scheduled == call.arrival and departure.scheduled == call.departure
 
       start = Step {
         event: Event { visit, side: :arrival },
-        timing: found.arrival,
+        timing: arrival,
         min_time: call.min_run,
       }
 
       end = Step {
         event: Event { visit, side: :departure },
-        timing: found.departure,
+        timing: departure,
         min_time: call.min_dwell,
       }
 

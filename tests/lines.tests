@@ -2,7 +2,7 @@
 
 import ../forecast { Forecast, Timing }
 import ../knockon { Railway }
-import ../situation { Event, Incident, Situation }
+import ../situation { Event, Incident, Report, Situation }
 import ../timetable { Call, Section, Station, Timetable, Track, Train, Visit }
 
 pub const headway = 60
@@ -65,10 +65,24 @@ pub fn closure(name: Str, from: Str, to: Str, since: Int, until: Int) -> Inciden
 }
 
 pub fn predict(timetable: Timetable, incidents: List<Incident>) -> Forecast {
-  Railway.new(timetable).forecast(Situation { incidents })
+  Railway.new(timetable).forecast(Situation { now: 0, reports: [], incidents })
+}
+
+pub fn predict_from(
+  timetable: Timetable,
+  now: Int,
+  reports: List<(Event, Int)>,
+  incidents: List<Incident> = [],
+) -> Forecast {
+  listed = reports.map(((event, time)) => Report { event, time })
+  Railway.new(timetable).forecast(Situation { now, reports: listed, incidents })
 }
 
 pub fn timing(forecast: Forecast, event: Event) -> Timing {
+  known_timing(forecast, event) else panic("no timing")
+}
+
+pub fn known_timing(forecast: Forecast, event: Event) -> Timing? {
   found = forecast.trains.first_where(each => each.name == event.visit.train) else panic("no train")
   call = found.calls.filter(each => each.station == event.visit.station)[event.visit.earlier_visits]
   if event.side is :arrival { call.arrival } else { call.departure }
@@ -77,7 +91,11 @@ pub fn timing(forecast: Forecast, event: Event) -> Timing {
 // A train's delay at each arrival and departure, as in "A 0 60, B 40 10".
 pub fn delays(forecast: Forecast, train_name: Str) -> Text {
   found = forecast.trains.first_where(each => each.name == train_name) else panic("no train")
-  found.calls.map(call => "{call.station} {call.arrival.delay} {call.departure.delay}").join(", ")
+  found.calls.map(call => "{call.station} {delay(call.arrival)} {delay(call.departure)}").join(", ")
+}
+
+fn delay(found: Timing?) -> Text {
+  if found is some(known) { "{known.delay}" } else { "-" }
 }
 
 // An event's causes, as in "60 s door > y at B: single_track x", with a `>` before each knock-on.

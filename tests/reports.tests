@@ -1,0 +1,98 @@
+// Forecasts that start from where the trains are reported to be.
+
+import ../situation { Event }
+import ../timetable { Connection, Timetable }
+import ./lines {
+  arrival, causes, delays, departure, fault, line, predict_from, timing, train, visit,
+}
+
+// They're due to cross at B, where the down train takes passengers from the up train.
+fn crossing() -> Timetable {
+  trains = [
+    train("up", "A1 0 30, B1 330 390, C1 690 720"),
+    train("down", "C2 0 30, B2 330 390, A2 690 720"),
+  ]
+  change = Connection {
+    feeder: visit("up", "B"),
+    onward: visit("down", "B"),
+    transfer: 30,
+    max_wait: 60,
+  }
+
+  Timetable { ..line("ABC", :single, trains), connections: [change] }
+}
+
+test "a reported delay spreads, and is unexplained if no incident is known" {
+  forecast =
+    predict_from(crossing(), 200, [(departure("up", "A"), 130), (departure("down", "C"), 30)])
+  expect delays(forecast, "up") == "A - 100, B 100 70, C 70 70"
+  expect timing(forecast, departure("up", "A")).is_reported
+  expect not timing(forecast, arrival("up", "B")).is_reported
+  expect causes(forecast, arrival("down", "A"))
+    == ["100 s lost by the departure of up at A > down at B: single_track up"]
+}
+
+test "a train that's overdue is expected no sooner than now" {
+  forecast =
+    predict_from(crossing(), 340, [(departure("up", "A"), 30), (arrival("down", "B"), 330)])
+  expect causes(forecast, arrival("up", "B")) == ["10 s lost by the arrival of up at B"]
+}
+
+test "a train with no report hasn't set out, and is taken to be ready at its platform" {
+  reports: List<(Event, Int)> = [(departure("down", "C"), 30)]
+  expect delays(predict_from(crossing(), 30, reports), "up") == "A 0 0, B 0 0, C 0 0"
+  expect delays(predict_from(crossing(), 40, reports), "up") == "A 0 10, B 10 0, C 0 0"
+}
+
+test "a reported delay is traced to its incident, even if only the latest positions are given" {
+  forecast = predict_from(
+    crossing(),
+    500,
+    [(departure("up", "B"), 460), (departure("down", "B"), 495)],
+    [fault("door", departure("up", "A"), 130)],
+  )
+  expect causes(forecast, arrival("up", "C")) == ["70 s door"]
+  expect causes(forecast, arrival("down", "A"))
+    == ["100 s door > down at B: single_track up", "5 s lost by the departure of down at B"]
+  expect forecast.connections == [:unknown]
+}
+
+test "a report overrules an incident that ended early" {
+  reports = [(departure("up", "A"), 50), (departure("down", "C"), 30)]
+  forecast = predict_from(crossing(), 60, reports, [fault("door", departure("up", "A"), 600)])
+  expect causes(forecast, arrival("up", "B")) == ["20 s door"]
+}
+
+test "an early report is repeated as it is, and the train then waits for its time" {
+  forecast =
+    predict_from(crossing(), 30, [(departure("up", "A"), 20), (departure("down", "C"), 30)])
+  expect timing(forecast, departure("up", "A")).expected == 20
+  expect delays(forecast, "up") == "A - 0, B 0 0, C 0 0"
+  expect timing(forecast, departure("up", "B")).expected == 390
+}
+
+test "a train that has reached its last station clears the platform by itself" {
+  timetable =
+    line("AB", :double, [train("x", "A1 0 30, B1 330 360"), train("y", "A1 600 630, B1 930 960")])
+  forecast = predict_from(timetable, 900, [(arrival("x", "B"), 330), (departure("y", "A"), 630)])
+  expect delays(forecast, "x") == "A - -, B 0 -"
+  expect delays(forecast, "y") == "A - 0, B 0 0"
+}
+
+test "a later report of the same event corrects an earlier one" {
+  forecast = predict_from(crossing(), 50, [(departure("up", "A"), 900), (departure("up", "A"), 40)])
+  expect timing(forecast, departure("up", "A")).expected == 40
+}
+
+test "reports that can't be true are refused" {
+  expect predict_from(crossing(), 50, [(departure("up", "Z"), 30)]) fails :unknown_visit(_)
+  expect predict_from(crossing(), 50, [(departure("up", "A"), 51)]) fails :report_after_now(_)
+  expect predict_from(crossing(), 50, [
+    (arrival("up", "B"), 39),
+    (departure("up", "A"), 40),
+  ]) fails :report_out_of_order(_)
+  expect predict_from(crossing(), 400, [
+    (departure("up", "A"), 30),
+    (departure("down", "B"), 390),
+  ]) fails :head_on("up", "down")
+}
