@@ -9,6 +9,7 @@ import ./engine/overtakes
 import ./engine/past { Past }
 import ./engine/positions { Positions }
 import ./engine/publish { Results }
+import ./engine/untangle
 import ./forecast { Forecast }
 import ./situation { BadSituation, Situation }
 import ./timetable { BadTimetable, Timetable }
@@ -26,11 +27,8 @@ export fn Railway.forecast(self, situation: Situation) -> Forecast fails BadSitu
   incidents = Incidents.new(@network, situation.incidents)
   past = Past.new(@network, incidents, situation)
   positions = Positions.new(@network, past)
-  if positions.trains_out_of_turn().first() is some(train) {
-    fail :gridlock(@network.timetable.trains[train].name)
-  }
-
-  var dispatcher = Dispatcher.new(@network, incidents, past, Order.new(@network, past, positions))
+  order = Order.new(@network, past, positions, untangle.moves_back_to_order(@network, positions))
+  var dispatcher = Dispatcher.new(@network, incidents, past, order)
   dispatcher.run()
   explanation = Explanation.new(@network, incidents, dispatcher.order, dispatcher.times)
   passings = overtakes.find(@network, past, dispatcher.order, dispatcher.times)

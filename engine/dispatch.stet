@@ -67,7 +67,11 @@ fn Dispatcher.settle(edit self, goal: MoveId) {
 // A move whose time has to be known before this one's is. Nothing is lost by looking at a feeder,
 // since a train whose feeder turns out too late is booked as if it had never waited.
 fn Dispatcher.prerequisite(self, id: MoveId) -> MoveId? {
-  @order.blocker(id) else @order.feeders(id, @times).first()
+  if @order.blocker(id) is some(blocker) { return blocker }
+
+  // Reports may have left a feeder stuck behind the train that would wait for it.
+  train = @network.moves[id].train
+  @order.feeders(id, @times).first_where(arrival => @order.can_precede(arrival, train, @times))
 }
 
 // Lets another train go first, if that's better and can be done. The move is next in its queue, and

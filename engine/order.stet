@@ -18,14 +18,23 @@ pub type Order {
   next_moves: List<MoveId>,
 }
 
-// Starts with the past booked, and the rest in timetable order. Every train has to be in turn.
-pub fn Order.new(network: Network, past: Past, positions: Positions) -> Order {
+// Starts with the past booked. Next come `first_moves`, which have to leave every train in turn,
+// and then the rest in timetable order.
+pub fn Order.new(
+  network: Network,
+  past: Past,
+  positions: Positions,
+  first_moves: [MoveId],
+) -> Order {
+  var ranks = List.filled(network.moves.size, first_moves.size)
+  for rank, id in first_moves { ranks[id] = rank }
+
   var queues = List<List<MoveId>>(), slots = List.filled(network.moves.size, 0)
   for index, resource in network.resources {
     var queue = resource.users.filter(id => past.has(id + 1))
     queue.sort_by_int(id => past.times[id + 1])
     queue.extend(positions.occupants[index])
-    queue.extend(resource.users.filter(id => not past.has(id)))
+    queue.extend(resource.users.filter(id => not past.has(id)).sorted_by(id => ranks[id]))
     for slot, id in queue { slots[id] = slot }
     queues.push(queue)
   }
@@ -76,6 +85,11 @@ pub fn Order.feeders(self, id: MoveId, times: [Int]) -> List<MoveId> {
   })
 }
 
+// Whether a move can be made, in the present order, before a train goes any further.
+pub fn Order.can_precede(self, id: MoveId, train: TrainId, times: [Int]) -> Bool {
+  @progress_without(train, Map(), id, times) is not none
+}
+
 // Reorders the queues so that `rival` is made while `train` stays where it is. Returns false, and
 // changes nothing, if the train is in the way or is owed its turn.
 //
@@ -110,7 +124,8 @@ fn Order.queue_places(self, train: TrainId) -> Map<ResourceId, Int> {
 }
 
 // How far each train has to go for `goal` to be made while `idle` stays where it is, as the first
-// move that it needn't make. It's none if that can't be done.
+// move that it needn't make. It's none if that can't be done. The idle train gives up its turns on
+// the resources in `places`, and no others.
 fn Order.progress_without(
   self,
   idle: TrainId,
@@ -130,11 +145,12 @@ fn Order.progress_without(
 
     for id in progress[train]..=target {
       needed.extend(@feeders(id, times))
-      if id > @network.routes[train].first and @ahead_skipping(idle, id - 1) is some(ahead) {
+      if id > @network.routes[train].first
+          and @ahead_skipping(idle, places, id - 1) is some(ahead) {
         needed.push(@network.exit_wait(ahead, id - 1).after)
       }
 
-      if @ahead_skipping(idle, id) is some(ahead) {
+      if @ahead_skipping(idle, places, id) is some(ahead) {
         needed.push(@network.entry_wait(ahead, id).after)
       }
 
@@ -154,9 +170,11 @@ fn Order.progress_without(
   progress
 }
 
-// The move ahead of this one in its queue, apart from those that `idle` has yet to make.
-fn Order.ahead_skipping(self, idle: TrainId, id: MoveId) -> MoveId? {
+// The move ahead of this one in its queue, apart from the turns that `idle` gives up.
+fn Order.ahead_skipping(self, idle: TrainId, places: Map<ResourceId, Int>, id: MoveId) -> MoveId? {
   var ahead = try @ahead_of(id)
+  if not places.has(@network.resource(id)) { return ahead }
+
   while @network.moves[ahead].train == idle and not @is_booked(ahead) {
     ahead = try @ahead_of(ahead)
   }

@@ -9,7 +9,9 @@ import ./past { Past }
 
 pub type Positions {
   network: read Network,
-  next_moves: List<MoveId>,
+  pub readonly next_moves: List<MoveId>,
+  // The moves that have been tried out since the reports.
+  pub readonly made: List<MoveId> = [],
   // For each resource, the moves that brought the trains that are on it, from front to back.
   // Reports can put several on a platform, and those leave in the order that they came.
   pub readonly occupants: List<List<MoveId>> = [],
@@ -35,23 +37,34 @@ pub fn Positions.new(network: Network, past: Past) -> Positions fails BadSituati
   positions
 }
 
+// The trains that have set out and haven't finished.
+pub fn Positions.running_trains(self) -> List<TrainId> {
+  @occupants.flat_map(entries => entries.map(entry => @network.moves[entry].train))
+}
+
 pub fn Positions.trains_out_of_turn(self) -> List<TrainId> {
-  List.filled_by(@next_moves.size, train => Int(train)).filter(train => not @is_in_turn(train))
+  @running_trains().filter(train => not @is_in_turn(train))
+}
+
+// A train's latest move, and how many trains are ahead of it on that resource, if it's on one.
+pub fn Positions.place_of(self, train: TrainId) -> (MoveId, Int?) {
+  entry = @next_moves[train] - 1
+  route = @network.routes[train]
+  if not route.first <= entry < route.last { return (entry, none) }
+  (entry, @occupants[@network.resource(entry)].find(entry))
 }
 
 pub fn Positions.is_in_turn(self, train: TrainId) -> Bool {
-  route = @network.routes[train]
-  entry = @next_moves[train] - 1
-  if not route.first <= entry < route.last { return true }
-
-  occupants = @occupants[@network.resource(entry)]
-  place = occupants.find(entry) else panic("a train is on the resource that it last entered")
-  @has_turn(entry) and not occupants[place + 1..].any(behind => @is_due_before(behind, entry))
+  (entry, place) = @place_of(train)
+  ahead = place else return true
+  behind = @occupants[@network.resource(entry)][ahead + 1..]
+  @has_turn(entry) and not behind.any(other => @is_due_before(other, entry))
 }
 
 // Whether no other train is still to enter a resource before this move does, by the timetable.
-fn Positions.has_turn(self, id: MoveId) -> Bool {
-  for other in @expected[@network.resource(id)] {
+pub fn Positions.has_turn(self, id: MoveId) -> Bool {
+  resource = @network.moves[id].enters else return true
+  for other in @expected[resource] {
     if not @is_due_before(other, id) { break }
 
     train = @network.moves[other].train
@@ -63,4 +76,42 @@ fn Positions.has_turn(self, id: MoveId) -> Bool {
 
 fn Positions.is_due_before(self, a: MoveId, b: MoveId) -> Bool {
   @network.moves[a].scheduled < @network.moves[b].scheduled
+}
+
+// The other trains that would stop a train from making one of its later moves, if they stayed put.
+pub fn Positions.blockers(self, id: MoveId) -> List<TrainId> {
+  var blocking = List<MoveId>()
+  if id > @network.route(id).first {
+    occupants = @occupants[@network.resource(id - 1)]
+    blocking.extend(occupants[..occupants.find(id - 1) else occupants.size])
+  }
+
+  if @network.moves[id].enters is some(resource) {
+    blocking.extend(@occupants[resource].filter(ahead => not @network.can_follow(ahead, id)))
+  }
+
+  blocking
+    .map(entry => @network.moves[entry].train)
+    .filter(train => train != @network.moves[id].train)
+}
+
+// Makes a train's moves up to and including `last`, none of which may have blockers.
+pub fn Positions.run_to(edit self, last: MoveId) {
+  train = @network.moves[last].train
+  for id in @next_moves[train]..=last {
+    if id > @network.routes[train].first { _ = @occupants[@network.resource(id - 1)].remove(0) }
+    if @network.moves[id].enters is some(resource) { @occupants[resource].push(id) }
+    @made.push(id)
+  }
+
+  @next_moves[train] = last + 1
+}
+
+// Takes back all but the first `count` of the moves that have been tried out.
+pub fn Positions.undo_to(edit self, count: Size) {
+  for id in reverse @made.split_off(count) {
+    if @network.moves[id].enters is some(resource) { _ = @occupants[resource].pop() }
+    if id > @network.route(id).first { @occupants[@network.resource(id - 1)].insert(0, id - 1) }
+    @next_moves[@network.moves[id].train] = id
+  }
 }

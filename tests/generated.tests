@@ -1,11 +1,13 @@
 // The rules, on random railways.
 
-import random
+import random { Rng }
+import ../forecast { Forecast }
 import ../knockon { Railway }
-import ../situation { Situation }
+import ../situation { Event, Report, Side, Situation }
 import ./inspector { inspect }
 import ./lines { predict }
-import ./worlds { random_world }
+import ./wandering { wander }
+import ./worlds { World, random_world, visit_at }
 
 test "with no incidents, the forecast is the timetable" (seed: u64) {
   var rng = random.new(seed)
@@ -26,4 +28,71 @@ test "a forecast keeps every rule of the railway" (seed: u64) { inspect_random_w
 
 test "a punctual train that hands back a turn doesn't lose its own to a third train" {
   inspect_random_world(13529047397888678257)
+}
+
+// Reports the events that a forecast puts at or before `now`. Each train's latest is always
+// reported, and one in `keep_one_in` of the others.
+fn reports_of(
+  edit rng: Rng,
+  world: World,
+  forecast: Forecast,
+  now: Int,
+  keep_one_in: Int,
+) -> List<Report> {
+  var reports = List<Report>()
+  for number, train in world.timetable.trains {
+    var made = List<Report>()
+    for index, call in forecast.trains[number].calls {
+      for (side, found) in [(Side.arrival, call.arrival), (Side.departure, call.departure)] {
+        if found is some(timing) and timing.expected <= now {
+          made.push(Report {
+            event: Event { visit: visit_at(train, index), side },
+            time: timing.expected,
+          })
+        }
+      }
+    }
+
+    for index, report in made {
+      if index == made.size - 1 or rng.below(keep_one_in) == 0 { reports.push(report) }
+    }
+  }
+
+  rng.shuffle(edit reports)
+  reports
+}
+
+test "trains that are reported on time are predicted on time" (seed: u64) {
+  var rng = random.new(seed)
+  world = random_world(edit rng)
+  now = rng.below(200)
+  reports = reports_of(edit rng, world, predict(world.timetable, []), now, 1 + rng.below(3))
+  forecast = Railway.new(world.timetable).forecast(Situation { now, reports, incidents: [] })
+  for train in forecast.trains {
+    for call in train.calls {
+      expect (call.arrival?.delay else 0) + (call.departure?.delay else 0) == 0
+    }
+  }
+}
+
+test "the rules still hold part of the way through a disrupted day" (seed: u64) {
+  var rng = random.new(seed)
+  world = random_world(edit rng)
+  now = 1 + rng.below(250)
+  reports =
+    reports_of(edit rng, world, predict(world.timetable, world.incidents), now, 1 + rng.below(2))
+  situation = Situation { now, reports, incidents: world.incidents.filter(_ => rng.below(3) > 0) }
+  inspect(world.timetable, situation, Railway.new(world.timetable).forecast(situation))
+}
+
+test "wherever trains have got to, there's a forecast exactly if they can all finish" (seed: u64) {
+  var rng = random.new(seed)
+  world = random_world(edit rng)
+  (state, situation) = wander(edit rng, world)
+  railway = Railway.new(world.timetable)
+  if state.can_finish(world.timetable) {
+    inspect(world.timetable, situation, railway.forecast(situation))
+  } else {
+    expect railway.forecast(situation) fails :gridlock(_)
+  }
 }

@@ -1,7 +1,7 @@
 // Judges a forecast by the rules of the railway, slowly, and without any of the library's code.
 
 import ../forecast { Forecast, Timing }
-import ../situation { Event, Situation }
+import ../situation { Event, Incident, Side, Situation }
 import ../timetable { Connection, Section, Timetable }
 import ./lines { timing }
 import ./worlds { visit_at }
@@ -15,26 +15,33 @@ data Step { event: Event, timing: Timing, min_time: Int }
 data Stay { train: Text, place: Place, start: Step, end: Step }
 
 pub fn inspect(timetable: Timetable, situation: Situation, forecast: Forecast) {
-  inspect_connections(timetable, forecast)
   stays = all_stays(timetable, forecast)
-  inspect_overtakes(stays, forecast)
+
+  // Where a report is missing, so may be the reason for a wait.
+  is_complete = stays.size == timetable.trains.sum(train => 2 * train.calls.size - 1)
+  if is_complete {
+    inspect_connections(timetable, forecast)
+    inspect_overtakes(stays, forecast)
+  }
+
   for stay in stays {
-    expect stay.end.timing.expected - stay.start.timing.expected >= stay.end.min_time
-    for step in [stay.start, stay.end] {
-      expect step.timing.expected >= step.timing.scheduled
-      expect step.timing.delay == step.timing.expected - step.timing.scheduled
-      inspect_causes(situation, forecast, step)
-      expect has_reason(timetable, situation, stays, step) or is_held(timetable, forecast, step)
+    if not stay.end.timing.is_reported {
+      expect stay.end.timing.expected - stay.start.timing.expected >= stay.end.min_time
+      expect stay.end.timing.expected >= situation.now
     }
 
-    for incident in situation.incidents {
-      match incident.effect {
-        :holds(event, until) => for step in [stay.start, stay.end] {
-          if step.event == event { expect step.timing.expected >= until }
-        }
-        :closes(from, to, since, until) => if is_between(stay.place, from, to) {
-          expect not since <= stay.start.timing.expected < until
-        }
+    for step in [stay.start, stay.end] {
+      expect step.timing.delay == max(step.timing.expected - step.timing.scheduled, 0)
+      inspect_causes(situation, forecast, step)
+
+      report = situation.reports.last_where(each => each.event == step.event)
+      expect report?.time == if step.timing.is_reported { step.timing.expected } else { none }
+      if step.timing.is_reported { continue }
+
+      expect step.timing.expected >= step.timing.scheduled
+      expect not situation.incidents.any(incident => forbids(incident, stay, step))
+      if is_complete {
+        expect has_reason(timetable, situation, stays, step) or is_held(timetable, forecast, step)
       }
     }
 
@@ -45,38 +52,45 @@ pub fn inspect(timetable: Timetable, situation: Situation, forecast: Forecast) {
   }
 }
 
+fn forbids(incident: Incident, stay: Stay, step: Step) -> Bool {
+  time = step.timing.expected
+  match incident.effect {
+    :holds(event, until) => step.event == event and time < until
+    :closes(from, to, since, until) =>
+      step.event == stay.start.event and is_between(stay.place, from, to) and since <= time < until
+  }
+}
+
+// Those whose times are both in the forecast.
 fn all_stays(timetable: Timetable, forecast: Forecast) -> List<Stay> {
   expect forecast.trains.map(train => train.name) == timetable.trains.map(train => train.name)
 
   var stays = List<Stay>()
   for number, train in timetable.trains {
+    var steps = List<Step?>(), places = List<Place>()
     for index, call in train.calls {
-      visit = visit_at(train, index)
       found = forecast.trains[number].calls[index]
       expect found.station == call.station
-      arrival = found.arrival else panic("no arrival")
-      departure = found.departure else panic("no departure")
-      expect arrival.scheduled == call.arrival and departure.scheduled == call.departure
-
-      start = Step {
-        event: Event { visit, side: :arrival },
-        timing: arrival,
-        min_time: call.min_run,
-      }
-
-      end = Step {
-        event: Event { visit, side: :departure },
-        timing: departure,
-        min_time: call.min_dwell,
+      for (side, known, scheduled, min_time) in [
+        (Side.arrival, found.arrival, call.arrival, call.min_run),
+        (Side.departure, found.departure, call.departure, call.min_dwell),
+      ] {
+        if known is some(each) { expect each.scheduled == scheduled }
+        event = Event { visit: visit_at(train, index), side }
+        steps.push(known.map(each => Step { event, timing: each, min_time }))
       }
 
       if index > 0 {
-        place = Place.line(train.calls[index - 1].station, call.station)
-        stays.push(Stay { train: train.name, place, start: stays[stays.size - 1].end, end: start })
+        places.push(:line(train.calls[index - 1].station, call.station))
       }
 
-      place = Place.platform(call.station, call.platform)
-      stays.push(Stay { train: train.name, place, start, end })
+      places.push(:platform(call.station, call.platform))
+    }
+
+    for index, place in places {
+      if steps[index] is some(start) and steps[index + 1] is some(end) {
+        stays.push(Stay { train: train.name, place, start, end })
+      }
     }
   }
 
@@ -118,7 +132,7 @@ fn is_safely_ahead(timetable: Timetable, ahead: Stay, behind: Stay) -> Bool {
 // A train never stands idle: it moves at the very second that something lets it.
 fn has_reason(timetable: Timetable, situation: Situation, stays: [Stay], step: Step) -> Bool {
   time = step.timing.expected
-  if time == step.timing.scheduled { return true }
+  if time == step.timing.scheduled or time == situation.now { return true }
 
   for incident in situation.incidents {
     if incident.effect == :holds(step.event, time) { return true }
@@ -193,7 +207,8 @@ fn inspect_overtakes(stays: [Stay], forecast: Forecast) {
   for a in stops {
     for b in stops {
       (passing, passed) = (stays[a], stays[b])
-      if stays[a - 1].place == stays[b - 1].place
+      if not passed.end.timing.is_reported
+          and stays[a - 1].place == stays[b - 1].place
           and stays[a + 1].place == stays[b + 1].place
           and passed.start.timing.expected < passing.start.timing.expected
           and passing.end.timing.expected < passed.end.timing.expected {
@@ -223,8 +238,14 @@ fn inspect_causes(situation: Situation, forecast: Forecast, step: Step) {
       position = link.previous
     }
 
-    :incident(name) = cause.origin else panic("a delay has no incident behind it")
-    incident = situation.incidents.first_where(each => each.name == name) else panic("no incident")
-    if incident.effect is :holds(event, _) { expect event.visit.train == train }
+    match cause.origin {
+      :incident(name) => {
+        incident =
+          situation.incidents.first_where(each => each.name == name) else panic("no incident")
+        if incident.effect is :holds(event, _) { expect event.visit.train == train }
+      }
+      // Only reports, or the lack of them, can show a delay that has no incident.
+      :unexplained(event) => expect event.visit.train == train and situation.now > 0
+    }
   }
 }

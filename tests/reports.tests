@@ -96,3 +96,22 @@ test "reports that can't be true are refused" {
     (departure("down", "B"), 390),
   ]) fails :head_on("up", "down")
 }
+
+test "a train that has been sent on out of turn keeps going" {
+  reports = [(departure("down", "B"), 390), (arrival("up", "A"), 0)]
+  forecast = predict_from(crossing(), 400, reports)
+  expect delays(forecast, "down") == "C - -, B - 0, A 0 0"
+  expect timing(forecast, departure("up", "A")).expected == 750
+  expect forecast.connections == [:missed]
+}
+
+test "trains that can't get past each other on their platforms are refused" {
+  timetable = line("ABC", :single, [
+    train("up", "A1 0 30, B1 330 360, C1 660 690"),
+    train("down", "C2 690 720, B1 1020 1050, A2 1350 1380"),
+  ])
+  expect predict_from(timetable, 730, [
+    (departure("up", "A"), 700),
+    (departure("down", "C"), 720),
+  ]) fails :gridlock("down")
+}

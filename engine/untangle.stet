@@ -1,0 +1,117 @@
+// Finds a way back to timetable order, when reports show trains out of turn.
+//
+// The timetable's order may then lead to a gridlock, so some moves have to come first. This only
+// finds an order that works. The dispatcher improves on it.
+
+import ../situation { BadSituation }
+import ./network { MoveId, Network, TrainId }
+import ./positions { Positions }
+
+// Whether a gridlock can be avoided is an NP-complete question, so one train's search has to stop
+// somewhere.
+const max_positions_tried = 20_000
+
+// Moves that can be made one after another, and that leave every train in turn.
+pub fn moves_back_to_order(network: Network, start: Positions) -> List<MoveId> fails BadSituation {
+  var trains = start.trains_out_of_turn(), promoted = Set<TrainId>()
+  loop {
+    var positions = copy start
+    stuck = settle_one_by_one(network, edit positions, trains) else return positions.made
+
+    // An earlier train may have been sent into this one's way, so try again with this one first.
+    if stuck != trains[0] and promoted.add(stuck) {
+      trains.sort_by(train => train != stuck)
+      continue
+    }
+
+    // The last resort considers every move of every train, which only a small tangle allows.
+    positions.undo_to(0)
+    everyone = Search { targets: trains, helpers: start.running_trains() }
+    if not everyone.run(network, edit positions) {
+      fail :gridlock(network.timetable.trains[stuck].name)
+    }
+
+    return positions.made
+  }
+}
+
+// Returns the first train that couldn't be got back in turn.
+fn settle_one_by_one(network: Network, edit positions: Positions, trains: [TrainId]) -> TrainId? {
+  for index, train in trains {
+    search = Search { targets: [train], left_for_later: trains[index + 1..] }
+    if not search.run(network, edit positions) { return train }
+  }
+
+  none
+}
+
+// Looks for moves that put the targets in turn, along with any other train that it moves.
+data Search {
+  targets: List<TrainId>,
+  // These may stay out of turn.
+  left_for_later: [TrainId] = [],
+  // These may be moved even if they're in nobody's way.
+  helpers: List<TrainId> = [],
+}
+
+// A point in a search: how many moves had been made, and the runs still to try from there, each
+// given by its last move.
+data Fork { made: Size, runs: Deque<MoveId> }
+
+// Goes depth first. If it succeeds, it leaves the moves made.
+fn Search.run(self, network: Network, edit positions: Positions) -> Bool {
+  start = positions.made.size
+  var forks = List<Fork>(), tried = Set<List<(MoveId, Int?)>>()
+  while tried.size < max_positions_tried {
+    var trains = Set.of(@targets)
+    for id in positions.made[start..] { trains.add(network.moves[id].train) }
+    var unsettled = trains.keys()
+      .filter(train => not positions.is_in_turn(train) and not @left_for_later.has(train))
+    if unsettled.is_empty() { return true }
+
+    if tried.add(trains.map(train => positions.place_of(train)).sorted_by(place => place.0)) {
+      for helper in @helpers { unsettled.push_unique(helper) }
+      forks.push(Fork {
+        made: positions.made.size,
+        runs: useful_runs(network, positions, unsettled),
+      })
+    }
+
+    while forks.last() is some(fork) and fork.runs.is_empty() { _ = forks.pop() }
+    edit fork = forks.last() else return false
+    positions.undo_to(fork.made)
+    positions.run_to(fork.runs.pop_front() else panic("empty forks were dropped"))
+  }
+
+  false
+}
+
+// What the unsettled trains could do, and the trains in their way, and so on. A clear run to where
+// a train is in turn nearly always works, so those come before single steps.
+fn useful_runs(
+  network: Network,
+  positions: Positions,
+  take involved: List<TrainId>,
+) -> Deque<MoveId> {
+  var runs = Deque<MoveId>(), steps = List<MoveId>(), index = 0
+  while involved.get(index) is some(train) {
+    first = positions.next_moves[train]
+    for id in first..=network.routes[train].last {
+      blockers = positions.blockers(id)
+      for blocker in blockers { involved.push_unique(blocker) }
+      if not blockers.is_empty() { break }
+
+      if positions.has_turn(id) {
+        runs.push_back(id)
+        break
+      }
+
+      if id == first { steps.push(id) }
+    }
+
+    index += 1
+  }
+
+  for id in steps { runs.push_back(id) }
+  runs
+}
