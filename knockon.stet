@@ -30,7 +30,7 @@ export fn Railway.forecast(self, situation: Situation) -> Forecast fails BadSitu
   order = Order.new(@network, past, positions, untangle.moves_back_to_order(@network, positions))
   var dispatcher = Dispatcher.new(@network, incidents, past, order)
   dispatcher.run()
-  explanation = Explanation.new(@network, incidents, dispatcher.order, dispatcher.times)
+  explanation = Explanation.new(@network, incidents, dispatcher.order, dispatcher.times, past.now)
   passings = overtakes.find(@network, past, dispatcher.order, dispatcher.times)
   Results { network: @network, situation, incidents, past, explanation, passings }.forecast()
 }

@@ -3,7 +3,7 @@
 // Once one of them has gone, the other can't get past until their routes part, at a station where
 // they have different platforms. So they're compared over all of that stretch.
 
-import ./network { MoveId, Network, Wait }
+import ./network { MoveId, Network }
 
 pub type Verdict =
   | go_first
@@ -14,7 +14,7 @@ pub type Verdict =
 // `id` is next in its queue, and `rival` is further back. The order that costs less delay wins,
 // with each train's seconds multiplied by its priority. A tie changes nothing.
 pub fn judge(network: Network, times: [Int], id: MoveId, rival: MoveId) -> Verdict {
-  (own_loss, rival_loss) = losses(network, times, id, rival)
+  (own_loss, rival_loss) = losses(network, id, rival, move => times[move])
   if rival_loss == 0 and times[rival] == network.moves[rival].scheduled { return :no_contest }
 
   own_cost = own_loss * network.route(id).priority
@@ -22,8 +22,18 @@ pub fn judge(network: Network, times: [Int], id: MoveId, rival: MoveId) -> Verdi
   if own_cost < rival_cost { :give_way } else { :go_first }
 }
 
+// Whether a train would have held up a rival by going first, if it had run `delay` seconds late.
+pub fn would_hinder(network: Network, times: [Int], id: MoveId, delay: Int, rival: MoveId) -> Bool {
+  (_, rival_loss) = losses(network, id, rival, other => {
+    move = network.moves[other]
+    if move.train == network.moves[id].train { move.scheduled + delay } else { times[other] }
+  })
+
+  rival_loss > 0
+}
+
 // The seconds that each of the two would lose by going second.
-fn losses(network: Network, times: [Int], id: MoveId, rival: MoveId) -> (Int, Int) {
+fn losses(network: Network, id: MoveId, rival: MoveId, time_of: fn(MoveId) -> Int) -> (Int, Int) {
   var own_loss = 0, rival_loss = 0
   rival_route = network.route(rival)
 
@@ -32,8 +42,8 @@ fn losses(network: Network, times: [Int], id: MoveId, rival: MoveId) -> (Int, In
     var own = id, other = rival
     while rival_route.first <= other < rival_route.last
         and network.moves[own].enters == network.moves[other].enters {
-      own_loss = max(own_loss, loss_behind(network, times, other, own))
-      rival_loss = max(rival_loss, loss_behind(network, times, own, other))
+      own_loss = max(own_loss, loss_behind(network, other, own, time_of))
+      rival_loss = max(rival_loss, loss_behind(network, own, other, time_of))
       own += 1
       other += step
     }
@@ -42,13 +52,14 @@ fn losses(network: Network, times: [Int], id: MoveId, rival: MoveId) -> (Int, In
   (own_loss, rival_loss)
 }
 
-fn loss_behind(network: Network, times: [Int], ahead: MoveId, behind: MoveId) -> Int {
-  entry = wait_end(times, network.entry_wait(ahead, behind)) - times[behind]
-  exit = wait_end(times, network.exit_wait(ahead, behind)) - times[behind + 1]
-  max(entry, exit)
+fn loss_behind(network: Network, ahead: MoveId, behind: MoveId, time_of: fn(MoveId) -> Int) -> Int {
+  entry = network.entry_wait(ahead, behind)
+  exit = network.exit_wait(ahead, behind)
+  max(
+    time_of(entry.after) + entry.gap - time_of(behind),
+    time_of(exit.after) + exit.gap - time_of(behind + 1),
+  )
 }
-
-fn wait_end(times: [Int], wait: Wait) -> Int { times[wait.after] + wait.gap }
 
 // Whether the rival needs the resource that the train is on, just before or after the contested
 // one.

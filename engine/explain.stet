@@ -5,7 +5,8 @@
 // the trains that it lost its turn to. Each is blamed only for the seconds that it adds.
 
 import ../forecast { Reason }
-import ./blame { Account, Blame, Share }
+import ./blame { Account, Blame, Share, Source }
+import ./contest
 import ./incidents { Incidents }
 import ./network { MoveId, Network, Wait }
 import ./order { Order }
@@ -13,14 +14,16 @@ import ./order { Order }
 // One move waited for another train's. `previous` is the link before this one in its chain.
 pub data Link { waiting: MoveId, awaited: MoveId, reason: Reason, previous: Size? }
 
-// Another train's move kept this one from being made before `until`.
-data Holdup { awaited: MoveId, until: Int, reason: Reason }
+// One train's move `ahead` came before another's move `behind`, and so the second train had to wait
+// until `until`.
+data Holdup { ahead: MoveId, behind: MoveId, awaited: MoveId, until: Int, reason: Reason }
 
 pub type Explanation {
   network: read Network,
   incidents: read Incidents,
   order: read Order,
   times: [Int],
+  now: Int,
   accounts: List<Account?>,
   pub readonly links: List<Link> = [],
 }
@@ -30,9 +33,10 @@ pub fn Explanation.new(
   incidents: Incidents,
   order: Order,
   times: [Int],
+  now: Int,
 ) -> Explanation {
   accounts = List.filled<Account?>(times.size, none)
-  var explanation = Explanation { network, incidents, order, times, accounts }
+  var explanation = Explanation { network, incidents, order, times, now, accounts }
 
   // In this order, whatever a move waited for has been explained before it.
   var ids = List.filled_by(times.size, id => Int(id))
@@ -52,12 +56,32 @@ fn Explanation.explain(edit self, id: MoveId) {
     blame = @carried(id)
     @blame_incidents(id, edit blame)
     for holdup in @holdups(id, scheduled + blame.total) {
+      if @was_stopped_anyway(holdup, blame) { @blame_standstill(id, edit blame) }
       @blame_holdup(id, holdup, edit blame)
       @blame_incidents(id, edit blame)
     }
   }
 
-  @accounts[id] = Account.new(scheduled, @times[id], blame, :unexplained(id))
+  @accounts[id] = Account.new(scheduled, @times[id], blame, @fallback(id))
+}
+
+// What's blamed for time that only the reports show. A fault on the spot is taken to have lasted
+// longer than was expected.
+fn Explanation.fallback(self, id: MoveId) -> Source {
+  if @incidents.longest_hold(id) is some(incident) { :incident(incident) } else { :unexplained(id) }
+}
+
+// Whether a train that another passed had no need to wait for it, given the delay that's known so
+// far. It was then standing for a reason of its own, which an earlier incident mustn't be blamed
+// for.
+fn Explanation.was_stopped_anyway(self, holdup: Holdup, blame: Blame) -> Bool {
+  holdup.reason is :lost_turn
+    and not contest.would_hinder(@network, @times, holdup.behind, blame.total, holdup.ahead)
+}
+
+fn Explanation.blame_standstill(self, id: MoveId, edit blame: Blame) {
+  seconds = @unblamed(id, @now, blame)
+  if seconds > 0 { blame.add(Share { source: @fallback(id), seconds }) }
 }
 
 // How much of a move's delay up to `until` is left once `blame` is counted.
@@ -135,7 +159,13 @@ fn Explanation.holdups(self, id: MoveId, ready: Int) -> List<Holdup> {
   for transfer in @network.transfers_into(id) {
     until = transfer.policy.hold_until(@times[transfer.arrival]) else continue
     if until <= @times[id] {
-      holdups.push(Holdup { awaited: transfer.arrival, until, reason: :connection })
+      holdups.push(Holdup {
+        ahead: transfer.arrival,
+        behind: id,
+        awaited: transfer.arrival,
+        until,
+        reason: :connection,
+      })
     }
   }
 
@@ -163,5 +193,5 @@ fn Explanation.holdup(self, ahead: MoveId, behind: MoveId, wait: Wait) -> Holdup
     :single_track
   }
 
-  Holdup { awaited: wait.after, until: @times[wait.after] + wait.gap, reason }
+  Holdup { ahead, behind, awaited: wait.after, until: @times[wait.after] + wait.gap, reason }
 }

@@ -55,3 +55,8 @@ pub fn Incidents.clear_time(self, id: MoveId, ready: Int) -> Int {
   while @stoppage_at(id, time) is some(stoppage) { time = stoppage.until }
   time
 }
+
+// The incident that holds this very move for longest.
+pub fn Incidents.longest_hold(self, id: MoveId) -> IncidentId? {
+  (try @holds.get(id)).max_by(hold => hold.until)?.incident
+}

@@ -115,3 +115,29 @@ test "trains that can't get past each other on their platforms are refused" {
     (departure("down", "C"), 720),
   ]) fails :gridlock("down")
 }
+
+test "a fault that outlasts its estimate is still the cause" {
+  reports = [(departure("down", "C"), 30)]
+  forecast = predict_from(crossing(), 90, reports, [fault("door", departure("up", "A"), 60)])
+  expect causes(forecast, departure("up", "A")) == ["60 s door"]
+}
+
+// The express passes B at 2580, and the local leaves there a headway later.
+fn passed_local_causes(door_fault_until: Int) -> List<Text> {
+  timetable = line("ABC", :double, [
+    train("local", "A2 0 30, B2 330 360, C2 660 690"),
+    train("express", "A1 2350 2380, B1 2580, C1 2780 2810"),
+  ])
+  reports = [
+    (arrival("local", "B"), door_fault_until + 300),
+    (departure("express", "B"), 2580),
+    (departure("local", "B"), 2640),
+  ]
+  door = fault("door", departure("local", "A"), door_fault_until)
+  causes(predict_from(timetable, 2640, reports, [door]), departure("local", "B"))
+}
+
+test "an earlier incident is blamed for a lost turn only if it put the train in the other's way" {
+  expect passed_local_causes(2130) == ["2280 s door"]
+  expect passed_local_causes(40) == ["2270 s lost by the departure of local at B", "10 s door"]
+}
