@@ -11,6 +11,7 @@ import ./engine/positions { Positions }
 import ./engine/publish { Results }
 import ./engine/untangle
 import ./forecast { Forecast }
+import ./rules
 import ./situation { BadSituation, Situation }
 import ./timetable { BadTimetable, Timetable }
 
@@ -24,6 +25,32 @@ export fn Railway.new(timetable: Timetable) -> Railway fails BadTimetable {
 
 // Predicts the rest of the day. It remembers nothing from one call to the next.
 export fn Railway.forecast(self, situation: Situation) -> Forecast fails BadSituation {
+  claim if succeeds { rules.causes_add_up(result) }
+  claim if succeeds { rules.leaves_nowhere_early(@network.timetable, result) }
+  claim if succeeds { rules.holds_within_allowed_waits(@network.timetable, result) }
+  claim if succeeds {
+    every a in rules.unfinished_runs(result) {
+      every b in rules.unfinished_runs(result) { not rules.meet_head_on(@network.timetable, a, b) }
+    }
+  }
+
+  timetable = @network.timetable
+  forecast = @predict(situation)
+  if not rules.leaves_nowhere_early(timetable, forecast) { panic("a train would leave early") }
+  if not rules.holds_within_allowed_waits(timetable, forecast) {
+    panic("a connection would be held too long")
+  }
+
+  if not rules.keeps_opposing_trains_apart(timetable, rules.unfinished_runs(forecast)) {
+    panic("opposing trains would share a single track")
+  }
+
+  forecast
+}
+
+fn Railway.predict(self, situation: Situation) -> Forecast fails BadSituation {
+  claim if succeeds { rules.causes_add_up(result) }
+
   incidents = Incidents.new(@network, situation.incidents)
   past = Past.new(@network, incidents, situation)
   positions = Positions.new(@network, past)

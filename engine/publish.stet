@@ -3,6 +3,7 @@
 import ../forecast {
   CallForecast, Cause, Forecast, KnockOn, Origin, Outcome, Overtake, Timing, TrainForecast,
 }
+import ../rules
 import ../situation { Situation }
 import ./blame { Account, Share }
 import ./explain { Explanation, Link }
@@ -21,6 +22,8 @@ pub data Results {
 }
 
 pub fn Results.forecast(self) -> Forecast {
+  claim rules.causes_add_up(result)
+
   Forecast {
     trains: List.filled_by(@network.routes.size, train => @train(train)),
     connections: @network.transfers.map(transfer => @outcome(transfer)),
@@ -48,8 +51,7 @@ fn Results.known_timing(self, id: MoveId) -> Timing? {
 }
 
 fn Results.timing(self, account: Account, is_reported: Bool) -> Timing {
-  claim result.delay == max(result.expected - result.scheduled, 0)
-  claim result.causes.sum(cause => cause.seconds) == result.delay
+  claim rules.is_accounted_for(result)
 
   var causes = account.blame.shares.map(share => @cause(share))
   causes.sort_by_int(cause => -cause.seconds)

@@ -1,0 +1,55 @@
+// The last check has to refuse a bad forecast, and the engine never gives it one.
+
+import ./tests/lines { line, predict, train, visit }
+import ./timetable { Connection, Track }
+
+fn there_and_back(track: Track) -> Timetable {
+  trains = [train("up", "A1 0 30, B1 330 360"), train("down", "B2 360 390, A2 690 720")]
+  change = Connection {
+    feeder: visit("up", "B"),
+    onward: visit("down", "B"),
+    transfer: 30,
+    max_wait: 60,
+  }
+
+  Timetable { ..line("AB", track, trains), connections: [change] }
+}
+
+fn leaving_b_at(time: Int) -> Forecast {
+  var forecast = predict(there_and_back(:single), [])
+  if edit forecast.trains[1].calls[0].departure is some(timing) { timing.expected = time }
+  forecast
+}
+
+test "an early departure is caught, and so is a missing train or call" {
+  timetable = there_and_back(:single)
+  expect leaves_nowhere_early(timetable, leaving_b_at(390))
+  expect not leaves_nowhere_early(timetable, leaving_b_at(389))
+
+  var forecast = leaving_b_at(390)
+  _ = forecast.trains[1].calls.pop()
+  expect not leaves_nowhere_early(timetable, forecast)
+  _ = forecast.trains.pop()
+  expect not leaves_nowhere_early(timetable, forecast)
+}
+
+test "opposing trains are caught on single track only" {
+  expect keeps_opposing_trains_apart(there_and_back(:single), unfinished_runs(leaving_b_at(330)))
+  expect not keeps_opposing_trains_apart(
+    there_and_back(:single),
+    unfinished_runs(leaving_b_at(329)),
+  )
+  expect keeps_opposing_trains_apart(there_and_back(:double), unfinished_runs(leaving_b_at(329)))
+}
+
+test "a hold that's too long is caught" {
+  timetable = there_and_back(:single)
+  forecast = predict(timetable, [])
+  expect holds_within_allowed_waits(timetable, Forecast { ..forecast, connections: [:held(60)] })
+  expect not holds_within_allowed_waits(timetable, Forecast {
+    ..forecast,
+    connections: [:held(61)],
+  })
+
+  expect not holds_within_allowed_waits(timetable, Forecast { ..forecast, connections: [] })
+}
