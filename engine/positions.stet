@@ -95,6 +95,22 @@ pub fn Positions.blockers(self, id: MoveId) -> List<TrainId> {
     .filter(train => train != @network.moves[id].train)
 }
 
+// Whether a train that goes as far as this move would then be in the way only of trains that are
+// already stuck behind it. Those that haven't set out don't count, since they can wait.
+pub fn Positions.is_refuge(self, id: MoveId) -> Bool {
+  resource = @network.moves[id].enters else return true
+  train = @network.moves[id].train
+  held = @network.moves[@next_moves[train] - 1].enters
+  @expected[resource].all(other => {
+    user = @network.moves[other].train
+    next = @next_moves[user]
+    user == train
+      or other < next
+      or next == @network.routes[user].first
+      or @network.moves[next - 1..other].any(move => move.enters == held)
+  })
+}
+
 // Makes a train's moves up to and including `last`, none of which may have blockers.
 pub fn Positions.run_to(edit self, last: MoveId) {
   train = @network.moves[last].train

@@ -65,16 +65,12 @@ fn Search.run(self, network: Network, edit positions: Positions) -> Bool {
   while tried.size < max_positions_tried {
     var trains = Set.of(@targets)
     for id in positions.made[start..] { trains.add(network.moves[id].train) }
-    var unsettled = trains.keys()
+    unsettled = trains.keys()
       .filter(train => not positions.is_in_turn(train) and not @left_for_later.has(train))
     if unsettled.is_empty() { return true }
 
     if tried.add(trains.map(train => positions.place_of(train)).sorted_by(place => place.0)) {
-      for helper in @helpers { unsettled.push_unique(helper) }
-      forks.push(Fork {
-        made: positions.made.size,
-        runs: useful_runs(network, positions, unsettled),
-      })
+      forks.push(Fork { made: positions.made.size, runs: @choices(network, positions, unsettled) })
     }
 
     while forks.last() is some(fork) and fork.runs.is_empty() { _ = forks.pop() }
@@ -84,6 +80,45 @@ fn Search.run(self, network: Network, edit positions: Positions) -> Bool {
   }
 
   false
+}
+
+// A run to a refuge almost never does harm, so only the last resort looks for alternatives to one.
+fn Search.choices(
+  self,
+  network: Network,
+  positions: Positions,
+  take unsettled: List<TrainId>,
+) -> Deque<MoveId> {
+  if @helpers.is_empty() and run_to_refuge(network, positions, unsettled) is some(id) {
+    return Deque.of([id])
+  }
+
+  for helper in @helpers { unsettled.push_unique(helper) }
+  useful_runs(network, positions, unsettled)
+}
+
+// A clear run to a refuge, for an unsettled train or else for one that's in its way, and so on. It
+// goes to the first refuge where the train is in turn, or to the last that it can reach.
+fn run_to_refuge(network: Network, positions: Positions, take involved: List<TrainId>) -> MoveId? {
+  var index = 0
+  while involved.get(index) is some(train) {
+    var refuge: MoveId? = none
+    for id in positions.next_moves[train]..=network.routes[train].last {
+      blockers = positions.blockers(id)
+      for blocker in blockers { involved.push_unique(blocker) }
+      if not blockers.is_empty() { break }
+
+      if positions.is_refuge(id) {
+        refuge = id
+        if positions.has_turn(id) { break }
+      }
+    }
+
+    if refuge is not none { return refuge }
+    index += 1
+  }
+
+  none
 }
 
 // What the unsettled trains could do, and the trains in their way, and so on. A clear run to where
