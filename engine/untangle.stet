@@ -24,7 +24,7 @@ pub fn moves_back_to_order(network: Network, start: Positions) -> List<MoveId> f
       continue
     }
 
-    // The last resort considers every move of every train, which only a small tangle allows.
+    // The last resort considers every move of every train.
     positions.undo_to(0)
     everyone = Search { targets: trains, helpers: start.running_trains() }
     if not everyone.run(network, edit positions) {
@@ -94,7 +94,24 @@ fn Search.choices(
   }
 
   for helper in @helpers { unsettled.push_unique(helper) }
+
+  // Getting a train off the railway can't do any harm at all, and leaves fewer moves to consider.
+  if @helpers.first_where(train => can_finish(network, positions, train)) is some(train) {
+    return Deque.of([network.routes[train].last])
+  }
+
   useful_runs(network, positions, unsettled)
+}
+
+// Whether a train that hasn't finished has a clear run to its end.
+fn can_finish(network: Network, positions: Positions, train: TrainId) -> Bool {
+  next = positions.next_moves[train]
+  last = network.routes[train].last
+  for id in next..=last {
+    if not positions.blockers(id).is_empty() { return false }
+  }
+
+  next <= last
 }
 
 // A clear run to a refuge, for an unsettled train or else for one that's in its way, and so on. It

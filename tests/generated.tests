@@ -96,3 +96,22 @@ test "wherever trains have got to, there's a forecast exactly if they can all fi
     expect railway.forecast(situation) fails :gridlock(_)
   }
 }
+
+// Reports a forecast coming true, at many times of the day. Those positions can all be cleared.
+fn replay(seed: u64, scale: Int) {
+  var rng = random.new(seed)
+  world = random_world(edit rng, scale)
+  railway = Railway.new(world.timetable)
+  first = predict(world.timetable, world.incidents)
+  for now in 20..250 * scale by 17 {
+    reports = reports_of(edit rng, world, first, now, 1)
+    expect railway.forecast(Situation { now, reports, incidents: world.incidents }) succeeds
+  }
+}
+
+test "a forecast that comes true is never called a gridlock" (seed: u64) { replay(seed, 2) }
+
+test "a tangle is cleared even with many other trains running" {
+  set_time_limit(120s)
+  replay(each(4, 369), 4)
+}

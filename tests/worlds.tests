@@ -7,11 +7,12 @@ import ../timetable { Call, Connection, Section, Station, Timetable, Track, Trai
 
 pub data World { timetable: Timetable, incidents: List<Incident> }
 
-pub fn random_world(edit rng: Rng) -> World {
-  var timetable = random_tracks(edit rng)
-  for attempt in 0..80 {
-    if timetable.trains.size == 9 { break }
-    timetable.trains.push(random_train(edit rng, timetable, "t{attempt}"))
+// `scale` multiplies the length of the line, of the trains' routes and of the day.
+pub fn random_world(edit rng: Rng, scale: Int = 1) -> World {
+  var timetable = random_tracks(edit rng, scale)
+  for attempt in 0..80 * scale * scale {
+    if timetable.trains.size == 9 * scale { break }
+    timetable.trains.push(random_train(edit rng, timetable, "t{attempt}", scale))
     _ = Railway.new(timetable) catch :conflict(_, _) {
       _ = timetable.trains.pop()
       continue
@@ -20,17 +21,17 @@ pub fn random_world(edit rng: Rng) -> World {
 
   timetable.connections = random_connections(edit rng, timetable.trains)
   var incidents = List<Incident>()
-  for index in 0..=rng.below(4) {
-    incidents.push(random_incident(edit rng, timetable, "i{index}"))
+  for index in 0..=rng.below(4 * scale) {
+    incidents.push(random_incident(edit rng, timetable, "i{index}", scale))
   }
 
   World { timetable, incidents }
 }
 
 // A line, which may have branches and a loop.
-fn random_tracks(edit rng: Rng) -> Timetable {
+fn random_tracks(edit rng: Rng, scale: Int) -> Timetable {
   var timetable = Timetable { stations: [], sections: [], trains: [] }
-  count = 3 + rng.below(5)
+  count = 3 + rng.below(5 * scale)
   for index in 0..count {
     platforms = List.filled_by(1 + rng.below(3), number => "{number}")
     timetable.stations.push(Station { name: "s{index}", platforms, platform_gap: 1 + rng.below(2) })
@@ -58,10 +59,10 @@ fn neighbors(timetable: Timetable, station: Str) -> List<Text> {
 }
 
 // It mostly goes onward, and sometimes turns back.
-fn random_train(edit rng: Rng, timetable: Timetable, name: Str) -> Train {
+fn random_train(edit rng: Rng, timetable: Timetable, name: Str, scale: Int) -> Train {
   var calls = List<Call>(), station = pick(edit rng, timetable.stations).name, previous = ""
-  var time = rng.below(120)
-  for _ in 0..2 + rng.below(6) {
+  var time = rng.below(120 * scale)
+  for _ in 0..2 + rng.below(6 * scale) {
     run = rng.below(8)
     dwell = if rng.below(4) == 0 { rng.below(20) } else { rng.below(3) }
     here = timetable.stations.first_where(each => each.name == station) else panic("no station")
@@ -116,11 +117,11 @@ fn random_connections(edit rng: Rng, trains: [Train]) -> List<Connection> {
   connections
 }
 
-fn random_incident(edit rng: Rng, timetable: Timetable, name: Str) -> Incident {
-  length = 1 + rng.below(if rng.below(2) == 0 { 15 } else { 100 })
+fn random_incident(edit rng: Rng, timetable: Timetable, name: Str, scale: Int) -> Incident {
+  length = 1 + rng.below(if rng.below(2) == 0 { 15 } else { 100 * scale })
   if rng.below(4) == 0 {
     section = pick(edit rng, timetable.sections)
-    since = rng.below(120)
+    since = rng.below(120 * scale)
     return Incident { name, effect: :closes(section.from, section.to, since, since + length) }
   }
 
