@@ -4,9 +4,10 @@
 mod region;
 
 use std::time::Instant;
+use stet_knockon::stet::Error;
 use stet_knockon::{
-    Effect, Event, Forecast, Incident, Origin, Railway, Report, Side, Situation, Timetable, Timing,
-    Visit,
+    BadSituation, Effect, Event, Forecast, Incident, Origin, Railway, Report, Side, Situation,
+    Timetable, Timing, Visit,
 };
 
 fn timings(forecast: &Forecast) -> impl Iterator<Item = (Event, &Timing)> {
@@ -34,8 +35,9 @@ fn total_delay(forecast: &Forecast) -> i64 {
 fn forecast(title: &str, railway: &Railway, situation: &Situation) -> Forecast {
     let start = Instant::now();
     let forecast = railway.forecast(situation).unwrap();
-    let (time, delay, links) = (start.elapsed(), total_delay(&forecast), forecast.knock_ons.len());
-    println!("{title}, at {}: {time:.0?}, {delay} s of delay, {links} knock-ons", situation.now);
+    let (time, delay) = (start.elapsed(), total_delay(&forecast));
+    let causes: usize = timings(&forecast).map(|(_, timing)| timing.causes.len()).sum();
+    println!("{title}, at {}: {time:.0?}, {delay} s of delay, {causes} causes", situation.now);
     forecast
 }
 
@@ -112,4 +114,64 @@ fn a_storm_closes_every_tenth_section_for_three_hours() {
         },
     });
     assert!(play_day("storm", &timetable, closures.collect()) > 0);
+}
+
+/// Real reports are all a few seconds off, so nearly every one is the origin of a small delay.
+#[test]
+fn every_report_is_a_little_late() {
+    let timetable = region::timetable();
+    let railway = Railway::new(&timetable).unwrap();
+    let mut situation =
+        Situation { now: 0, reports: vec![], incidents: faults(&timetable, 300, 7200) };
+    let first = railway.forecast(&situation).unwrap();
+
+    situation.now = 22 * 3600;
+    situation.incidents.clear();
+    situation.reports = timings(&first)
+        .map(|(event, timing)| {
+            let lag = timing.expected % 7 + 7 * i64::from(event.side == Side::Departure);
+            Report { event, time: timing.expected + lag }
+        })
+        .filter(|report| report.time <= situation.now)
+        .collect();
+    forecast("ragged reports", &railway, &situation);
+}
+
+#[test]
+fn nothing_has_run_all_day() {
+    let railway = Railway::new(&region::timetable()).unwrap();
+    let situation = Situation { now: 24 * 3600, reports: vec![], incidents: vec![] };
+    assert!(total_delay(&forecast("nothing has run", &railway, &situation)) > 0);
+}
+
+#[test]
+fn the_last_second_of_the_clock_does_not_overflow() {
+    let railway = Railway::new(&region::timetable()).unwrap();
+    let situation = Situation { now: u32::MAX.into(), reports: vec![], incidents: vec![] };
+    assert!(total_delay(&forecast("end of the clock", &railway, &situation)) > 0);
+}
+
+#[test]
+fn a_real_gridlock_is_refused_while_other_trains_are_running() {
+    let timetable = region::timetable();
+    let railway = Railway::new(&timetable).unwrap();
+    let mut situation = Situation { now: 0, reports: vec![], incidents: vec![] };
+    let first = railway.forecast(&situation).unwrap();
+
+    // One train is still at a halt, and an opposing one has been let into the section before it.
+    let stopped = "M3 branch down 36180";
+    situation.reports = timings(&first)
+        .filter(|(event, timing)| {
+            timing.expected <= if event.visit.train == stopped { 37_380 } else { 37_500 }
+        })
+        .map(|(event, timing)| Report { event, time: timing.expected })
+        .collect();
+    situation.now = 37_760;
+    let visit =
+        Visit { train: "M3 branch up 36180".into(), station: "M3-5".into(), earlier_visits: 0 };
+    situation.reports.push(Report { event: Event { visit, side: Side::Departure }, time: 37_740 });
+    let start = Instant::now();
+    let result = railway.forecast(&situation);
+    println!("gridlock: {:.0?}", start.elapsed());
+    assert!(matches!(result, Err(Error::Failed(BadSituation::Gridlock(_)))));
 }
