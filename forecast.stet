@@ -36,7 +36,8 @@ pub data KnockOn {
 
 // One origin's part in a delay.
 pub data Cause {
-  origin: Origin,
+  // A position in the forecast's `origins`.
+  origin: Size,
   seconds: Int,
   // The end of the chain from the origin to this train, as a position in the forecast's
   // `knock_ons`. It's none if the origin struck this train itself.
@@ -85,6 +86,8 @@ pub data Forecast {
   connections: List<Outcome>,
   // Those where the passed train has yet to leave, in the order that they happen.
   overtakes: List<Overtake>,
+  // Where the delays began. Each is listed once.
+  origins: List<Origin>,
   // The links of every chain of causes. They're kept in one list because long chains share most of
   // them.
   knock_ons: List<KnockOn>,

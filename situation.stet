@@ -19,7 +19,8 @@ pub type Effect =
   // `until`. Trains that are already on it carry on.
   | closes(from: Text, to: Text, since: Time, until: Time)
 
-// Something that went wrong. Its name is how the forecast refers to it.
+// Something that went wrong. Its name is how the forecast refers to it, so to give one incident
+// several effects, repeat the name.
 pub data Incident { name: Text, effect: Effect }
 
 // A train arrived or departed at this time.

@@ -26,6 +26,8 @@ pub type Explanation {
   now: Int,
   accounts: List<Account?>,
   pub readonly links: List<Link> = [],
+  // Those that are blamed for anything, in the order that they struck.
+  pub readonly sources: Set<Source> = Set(),
 }
 
 pub fn Explanation.new(
@@ -62,7 +64,9 @@ fn Explanation.explain(edit self, id: MoveId) {
     }
   }
 
-  @accounts[id] = Account.new(scheduled, @times[id], blame, @fallback(id))
+  account = Account.new(scheduled, @times[id], blame, @fallback(id))
+  for share in account.blame.shares { @sources.add(share.source) }
+  @accounts[id] = account
 }
 
 // What's blamed for time that only the reports show. A fault on the spot is taken to have lasted

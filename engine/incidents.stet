@@ -3,7 +3,7 @@
 import ../situation { BadSituation, Incident }
 import ./network { MoveId, Network, ResourceId }
 
-// A position in the caller's list of incidents.
+// The first position in the caller's list that has an incident's name.
 pub type IncidentId = Int
 
 // A move can't be made from `since` up to `until`.
@@ -17,7 +17,9 @@ pub type Incidents {
 
 pub fn Incidents.new(network: Network, incidents: [Incident]) -> Incidents fails BadSituation {
   var indexed = Incidents { network }
-  for id, incident in incidents {
+  var ids = Map<Text, IncidentId>()
+  for index, incident in incidents {
+    id = ids.get_or_insert(incident.name, index)
     match incident.effect {
       :holds(event, until) => {
         held = network.find(event.visit, event.side) else fail :unknown_visit(event.visit)

@@ -5,7 +5,7 @@ import ../forecast {
 }
 import ../rules
 import ../situation { Situation }
-import ./blame { Account, Share }
+import ./blame { Account, Share, Source }
 import ./explain { Explanation, Link }
 import ./incidents { Incidents }
 import ./network { MoveId, Network, TrainId, Transfer }
@@ -28,6 +28,7 @@ pub fn Results.forecast(self) -> Forecast {
     trains: List.filled_by(@network.routes.size, train => @train(train)),
     connections: @network.transfers.map(transfer => @outcome(transfer)),
     overtakes: @passings.map(passing => @overtake(passing)),
+    origins: @explanation.sources.map(source => @origin(source)),
     knock_ons: @explanation.links.map(link => @knock_on(link)),
   }
 }
@@ -65,12 +66,15 @@ fn Results.timing(self, account: Account, is_reported: Bool) -> Timing {
 }
 
 fn Results.cause(self, share: Share) -> Cause {
-  origin: Origin = match share.source {
+  origin = @explanation.sources.position(share.source) else panic("every source is listed")
+  Cause { origin, seconds: share.seconds, last_knock_on: share.link }
+}
+
+fn Results.origin(self, source: Source) -> Origin {
+  match source {
     :incident(id) => :incident(@situation.incidents[id].name)
     :unexplained(id) => :unexplained(@network.event(id))
   }
-
-  Cause { origin, seconds: share.seconds, last_knock_on: share.link }
 }
 
 fn Results.outcome(self, transfer: Transfer) -> Outcome {

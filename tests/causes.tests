@@ -49,3 +49,11 @@ test "recovered time comes off each cause in proportion" {
   expect causes(forecast, departure("x", "B")) == ["60 s door", "30 s wind"]
   expect causes(forecast, arrival("x", "C")) == ["40 s door", "20 s wind"]
 }
+
+test "an incident with several effects is one cause" {
+  timetable = line("ABC", :double, [train("x", "A1 0 30, B1 330 360, C1 660 690")])
+  forecast =
+    predict(timetable, [closure("storm", "A", "B", 0, 100), closure("storm", "B", "C", 0, 500)])
+  expect causes(forecast, arrival("x", "C")) == ["140 s storm"]
+  expect forecast.origins == [:incident("storm")]
+}

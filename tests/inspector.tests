@@ -15,6 +15,7 @@ data Step { event: Event, timing: Timing, min_time: Int }
 data Stay { train: Text, place: Place, start: Step, end: Step }
 
 pub fn inspect(timetable: Timetable, situation: Situation, forecast: Forecast) {
+  expect Set.of(forecast.origins).size == forecast.origins.size
   stays = all_stays(timetable, forecast)
 
   // Where a report is missing, so may be the reason for a wait.
@@ -238,7 +239,7 @@ fn inspect_causes(situation: Situation, forecast: Forecast, step: Step) {
       position = link.previous
     }
 
-    match cause.origin {
+    match forecast.origins[cause.origin] {
       :incident(name) => {
         incident =
           situation.incidents.first_where(each => each.name == name) else panic("no incident")

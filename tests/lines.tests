@@ -108,7 +108,7 @@ pub fn causes(forecast: Forecast, event: Event) -> List<Text> {
       position = link.previous
     }
 
-    match cause.origin {
+    match forecast.origins[cause.origin] {
       :incident(name) => "{cause.seconds} s {name}{chain}"
       :unexplained(place) => "{cause.seconds} s lost by {place}{chain}"
     }

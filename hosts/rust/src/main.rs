@@ -60,7 +60,11 @@ fn print_final_arrivals(forecast: &Forecast) {
         );
 
         for cause in &arrival.causes {
-            println!("  {} s from {}", cause.seconds, describe_origin(&cause.origin));
+            println!(
+                "  {} s from {}",
+                cause.seconds,
+                describe_origin(&forecast.origins[cause.origin])
+            );
             for link in chain(forecast, cause) {
                 println!("    then {}", describe_knock_on(link));
             }

@@ -46,9 +46,7 @@ fn play_day(title: &str, timetable: &Timetable, incidents: Vec<Incident>) -> i64
     let railway = Railway::new(timetable).unwrap();
     let mut situation = Situation { now: 0, reports: vec![], incidents };
     let first = forecast(title, &railway, &situation);
-    for (_, timing) in timings(&first) {
-        assert!(timing.causes.iter().all(|cause| matches!(cause.origin, Origin::Incident(_))));
-    }
+    assert!(first.origins.iter().all(|origin| matches!(origin, Origin::Incident(_))));
 
     for now in (8 * 3600..24 * 3600).step_by(5000) {
         situation.now = now;
