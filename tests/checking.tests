@@ -2,7 +2,7 @@
 
 import ../knockon { Railway }
 import ../timetable { Section, Timetable, Track, Visit }
-import ./lines { line, train, visit }
+import ./lines { line, predict, train, visit }
 
 fn one_train(calls: Str) -> Timetable { line("ABC", :single, [train("x", calls)]) }
 
@@ -68,4 +68,8 @@ test "a platform holds one train, and the refusal names both" {
 
 test "a train can turn back on single track without waiting a headway for itself" {
   expect Railway.new(one_train("A1 0 30, B1 330 360, A1 660 690")) succeeds
+}
+
+test "a railway with no trains has an empty forecast" {
+  expect predict(line("", :single, []), []).trains.is_empty()
 }

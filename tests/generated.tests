@@ -3,7 +3,7 @@
 import random { Rng }
 import ../forecast { Forecast }
 import ../knockon { Railway }
-import ../situation { Event, Report, Side, Situation }
+import ../situation { BadSituation, Event, Report, Side, Situation }
 import ./inspector { inspect }
 import ./lines { predict }
 import ./wandering { wander }
@@ -114,4 +114,25 @@ test "a forecast that comes true is never called a gridlock" (seed: u64) { repla
 test "a tangle is cleared even with many other trains running" {
   set_time_limit(120s)
   replay(each(4, 369), 4)
+}
+
+test "reports that ignore every other train get a forecast or a refusal" (seed: u64) {
+  var rng = random.new(seed)
+  world = random_world(edit rng)
+  var situation = Situation { now: rng.below(200), reports: [], incidents: world.incidents }
+  for train in world.timetable.trains {
+    var time = rng.below(200)
+    for made in 0..rng.below(2 * train.calls.size + 1) {
+      time += rng.below(6)
+      if time > situation.now or rng.below(3) == 0 { continue }
+      event = Event { visit: visit_at(train, made / 2), side: Side.all[made % 2] }
+      situation.reports.push(Report { event, time })
+    }
+  }
+
+  // The library checks its own answer, and would panic if that broke a rule.
+  _ = Railway.new(world.timetable).forecast(situation) catch problem {
+    expect problem is BadSituation(:head_on(_, _) | :gridlock(_))
+    return
+  }
 }

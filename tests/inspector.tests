@@ -21,7 +21,7 @@ pub fn inspect(timetable: Timetable, situation: Situation, forecast: Forecast) {
   // Where a report is missing, so may be the reason for a wait.
   is_complete = stays.size == timetable.trains.sum(train => 2 * train.calls.size - 1)
   if is_complete {
-    inspect_connections(timetable, forecast)
+    inspect_connections(timetable, situation, forecast)
     inspect_overtakes(stays, forecast)
   }
 
@@ -183,13 +183,19 @@ fn is_held(timetable: Timetable, forecast: Forecast, step: Step) -> Bool {
   })
 }
 
-fn inspect_connections(timetable: Timetable, forecast: Forecast) {
+fn inspect_connections(timetable: Timetable, situation: Situation, forecast: Forecast) {
   expect forecast.connections.size == timetable.connections.size
   for index, connection in timetable.connections {
     onward = timing(forecast, Event { visit: connection.onward, side: :departure })
     ready = passengers_ready(forecast, connection)
     outcome = forecast.connections[index]
     expect (outcome is :missed) == (onward.expected < ready)
+
+    // Only what has really happened can lose a connection that could be held.
+    if situation.reports.is_empty() and ready - onward.scheduled <= connection.max_wait {
+      expect outcome is not :missed
+    }
+
     if outcome is :held(wait) {
       expect wait == ready - onward.scheduled and 0 < wait <= connection.max_wait
     }

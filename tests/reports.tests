@@ -141,3 +141,15 @@ test "an earlier incident is blamed for a lost turn only if it put the train in 
   expect passed_local_causes(2130) == ["2280 s door"]
   expect passed_local_causes(40) == ["2270 s lost by the departure of local at B", "10 s door"]
 }
+
+test "two trains that are reported at one platform leave it in order, before a third comes in" {
+  timetable = line("ABC", :double, [
+    train("x", "A1 0 30, B1 330 360, C1 660 690"),
+    train("y", "A1 120 150, B1 450 480, C1 780 810"),
+    train("z", "A1 240 270, B1 570 600, C1 900 930"),
+  ])
+  reports = [(arrival("x", "B"), 330), (arrival("y", "B"), 450), (departure("z", "A"), 270)]
+  forecast = predict_from(timetable, 560, reports)
+  events = [departure("x", "B"), departure("y", "B"), arrival("z", "B")]
+  expect events.map(event => timing(forecast, event).expected) == [560, 620, 650]
+}
