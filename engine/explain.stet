@@ -16,7 +16,15 @@ pub data Link { waiting: MoveId, awaited: MoveId, reason: Reason, previous: Size
 
 // One train's move `ahead` came before another's move `behind`, and so the second train had to wait
 // until `until`.
-data Holdup { ahead: MoveId, behind: MoveId, awaited: MoveId, until: Int, reason: Reason }
+data Holdup {
+  ahead: MoveId,
+  behind: MoveId,
+  awaited: MoveId,
+  until: Int,
+  reason: Reason,
+  // Whether the timetable has the two the other way around.
+  is_out_of_turn: Bool = false,
+}
 
 pub type Explanation {
   network: read Network,
@@ -79,7 +87,7 @@ fn Explanation.fallback(self, id: MoveId) -> Source {
 // far. It was then standing for a reason of its own, which an earlier incident mustn't be blamed
 // for.
 fn Explanation.was_stopped_anyway(self, holdup: Holdup, blame: Blame) -> Bool {
-  holdup.reason is :lost_turn
+  holdup.is_out_of_turn
     and not contest.would_hinder(@network, @times, holdup.behind, blame.total, holdup.ahead)
 }
 
@@ -150,13 +158,13 @@ fn Explanation.holdups(self, id: MoveId, ready: Int) -> List<Holdup> {
   var holdups = List<Holdup>()
   if id > @network.route(id).first {
     for ahead in @recent_users(id - 1, ready) {
-      holdups.push(@holdup(ahead, id - 1, @network.exit_wait(ahead, id - 1)))
+      holdups.append(@holdups_by(ahead, id - 1, @network.exit_wait(ahead, id - 1)))
     }
   }
 
   if id < @network.route(id).last {
     for ahead in @recent_users(id, ready) {
-      holdups.push(@holdup(ahead, id, @network.entry_wait(ahead, id)))
+      holdups.append(@holdups_by(ahead, id, @network.entry_wait(ahead, id)))
     }
   }
 
@@ -173,7 +181,7 @@ fn Explanation.holdups(self, id: MoveId, ready: Int) -> List<Holdup> {
     }
   }
 
-  holdups.sort_by(holdup => (holdup.reason is :lost_turn, holdup.until))
+  holdups.sort_by(holdup => (holdup.is_out_of_turn, holdup.until))
   holdups
 }
 
@@ -186,10 +194,10 @@ fn Explanation.recent_users(self, id: MoveId, ready: Int) -> [MoveId] {
   if last_clear is some(slot) { earlier[slot + 1..] } else { earlier }
 }
 
-fn Explanation.holdup(self, ahead: MoveId, behind: MoveId, wait: Wait) -> Holdup {
-  reason: Reason = if @network.moves[ahead].scheduled > @network.moves[behind].scheduled {
-    :lost_turn
-  } else if @network.kind(behind) is :platform {
+// A train that went ahead out of turn is only blamed for its own lateness. The wait that would be
+// left if it were on time is a lost turn.
+fn Explanation.holdups_by(self, ahead: MoveId, behind: MoveId, wait: Wait) -> List<Holdup> {
+  reason: Reason = if @network.kind(behind) is :platform {
     :platform
   } else if @network.can_follow(ahead, behind) {
     :following
@@ -197,5 +205,11 @@ fn Explanation.holdup(self, ahead: MoveId, behind: MoveId, wait: Wait) -> Holdup
     :single_track
   }
 
-  Holdup { ahead, behind, awaited: wait.after, until: @times[wait.after] + wait.gap, reason }
+  is_out_of_turn = @network.moves[ahead].scheduled > @network.moves[behind].scheduled
+  until = @times[wait.after] + wait.gap
+  holdup = Holdup { ahead, behind, awaited: wait.after, until, reason, is_out_of_turn }
+  if not is_out_of_turn { return [holdup] }
+
+  if_on_time = min(until, @network.moves[wait.after].scheduled + wait.gap)
+  [Holdup { ..holdup, until: if_on_time, reason: :lost_turn }, holdup]
 }

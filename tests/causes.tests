@@ -57,3 +57,16 @@ test "an incident with several effects is one cause" {
   expect causes(forecast, arrival("x", "C")) == ["140 s storm"]
   expect forecast.origins == [:incident("storm")]
 }
+
+test "a train that lost its turn isn't blamed for the other train's own fault" {
+  timetable = line("AB", :single, [
+    train("up", "A1 0 30, B1 330 360"),
+    train("down", "B2 360 390, A2 690 720", priority: 100),
+  ])
+  forecast = predict(timetable, [
+    fault("door", departure("up", "A"), 630),
+    fault("motor", arrival("down", "A"), 890),
+  ])
+  expect causes(forecast, departure("up", "A"))
+    == ["720 s door", "200 s motor > up at A: single_track down"]
+}
