@@ -3,16 +3,62 @@
 ## Open questions
 - **May a train run early where passengers don't board?** The spec only forbids leaving a passenger
   stop early. We never predict an early time anywhere, so a train doesn't pass a station early either.
+- **What if a report shows a train breaking a rule?** We repeat a reported time as it's given, even
+  an early departure, and mark it as reported. The rules below are about predictions.
 - **From when is a connection's allowed wait measured?** We measure it from the timetabled
   departure. A train that's already later than that isn't held any further.
 - **May the library change a platform?** We assume not, since the service announces platforms. So
   trains can only overtake or cross where the timetable gives them different platforms.
+- **Do delays pass from one train to the next that its carriages form?** The spec doesn't list that,
+  so they don't. To get that effect, give the trip out and back as one train.
 
 ## Rules that must always hold
 1. No train is predicted to leave a passenger stop early.
 2. Opposing trains are never predicted to share a single-track section.
 3. A connection is held only within its allowed wait.
 4. The causes of a delay add up to exactly its length in seconds.
-5. No train is shown as late without a reason: with no incidents and no late reports, the forecast
-   is the timetable.
+5. No train is shown as late without a reason: with no incidents and no late or overdue reports, the
+   forecast is the timetable.
 6. Every train gets to the end of its journey. The forecast never sends trains into a gridlock.
+
+## Other rules
+
+### Timetables
+- A timetable is refused if its trains couldn't keep it, by their own minimum times, headways,
+  platform gaps and transfer times.
+- Two stations have at most one section between them. A connection joins two trains' passenger stops.
+- To cancel a train or change a platform, make a new Railway.
+
+### Reports
+- A train is where its furthest report left it, and one with no report hasn't set out. So a finished
+  train still needs the report of its last arrival. A train between stations is given by its departure.
+- Nothing is predicted before `now`, except that a train may be taken to be at its first platform
+  already. A train is taken to have cleared its last platform when it was due to.
+- An event that has gone by with no report has no time in the forecast.
+- A report overrules an incident. Of two reports of one event, the later in the list counts.
+- Reports are refused if one is after `now`, if a train's times go backward, or if two trains are
+  head-on on single track. Two trains at one platform are accepted, and leave in the order they came.
+- Reports are refused as a gridlock if no way is found for every train to finish. Each search stops
+  after 20,000 positions, so a very large tangle could be refused although it has a way out.
+
+### Dispatching
+- A late train runs and stops for its minimum times until it's on time again.
+- A train whose platform is in use waits on the section outside the station.
+- Trains go in timetable order, unless changing it costs less delay over the track that the two share.
+  Each train's seconds are multiplied by its priority, and a tie changes nothing.
+- A train that's on time never gives up a turn that the timetable gave it.
+- A connection is held if its passengers will be aboard within the allowed wait. Otherwise the train
+  doesn't wait at all. A held train may then be delayed further by other trains.
+- A feeder doesn't give way if that would lose a connection that could still be held.
+
+### Causes
+- Where causes overlap, each second goes to the first of these: the delay that the train brought with
+  it, an incident on the spot, and then other trains in the order that they got out of its way.
+- Time that's recovered comes off every cause in proportion, and a wait for another train is divided
+  among that train's causes in the same way.
+- A train that loses its turn has its own lateness to blame, apart from any time by which the other
+  train is late too.
+- An origin that reaches a train by several routes is one cause, with the chain of the larger part.
+  Incidents with the same name are one origin.
+- Time that only the reports show is blamed on an incident that holds that very arrival or departure,
+  and is otherwise `unexplained`. Where reports have gaps, more of it is unexplained.
