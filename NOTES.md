@@ -1,17 +1,5 @@
 # Notes
 
-## Open questions
-- **May a train run early where passengers don't board?** The spec only forbids leaving a passenger
-  stop early. We never predict an early time anywhere, so a train doesn't pass a station early either.
-- **What if a report shows a train breaking a rule?** We repeat a reported time as it's given, even
-  an early departure, and mark it as reported. The rules below are about predictions.
-- **From when is a connection's allowed wait measured?** We measure it from the timetabled
-  departure. A train that's already later than that isn't held any further.
-- **May the library change a platform?** We assume not, since the service announces platforms. So
-  trains can only overtake or cross where the timetable gives them different platforms.
-- **Do delays pass from one train to the next that its carriages form?** The spec doesn't list that,
-  so they don't. To get that effect, give the trip out and back as one train.
-
 ## Rules that must always hold
 1. No train is predicted to leave a passenger stop early.
 2. Opposing trains are never predicted to share a single-track section.
@@ -27,13 +15,18 @@
 - A timetable is refused if its trains couldn't keep it, by their own minimum times, headways,
   platform gaps and transfer times.
 - Two stations have at most one section between them. A connection joins two trains' passenger stops.
-- To cancel a train or change a platform, make a new Railway.
+- To cancel a train or change a platform, make a new Railway. The library never changes one, so
+  trains can only overtake or cross where the timetable gives them different platforms.
+- Delays don't pass from one train to the next that its carriages form. To get that effect, give the
+  trip out and back as one train.
 
 ### Reports
 - A train is where its furthest report left it, and one with no report hasn't set out. So a finished
   train still needs the report of its last arrival. A train between stations is given by its departure.
 - Nothing is predicted before `now`, except that a train may be taken to be at its first platform
   already. A train is taken to have cleared its last platform when it was due to.
+- A reported time is repeated as it's given, even an early departure, and is marked as reported. The
+  rules that must always hold are about predictions, apart from those on causes.
 - An event that has gone by with no report has no time in the forecast.
 - A report overrules an incident. Of two reports of one event, the later in the list counts.
 - Reports are refused if one is after `now`, if a train's times go backward, or if two trains are
@@ -42,6 +35,7 @@
   after 20,000 positions, so a very large tangle could be refused although it has a way out.
 
 ### Dispatching
+- No time is predicted early anywhere, so a train doesn't pass a station early either.
 - A late train runs and stops for its minimum times until it's on time again.
 - A train whose platform is in use waits on the section outside the station.
 - Trains go in timetable order, unless changing it costs less delay over the track that the two share.
@@ -49,6 +43,8 @@
 - A train that's on time never gives up a turn that the timetable gave it.
 - A connection is held if its passengers will be aboard within the allowed wait. Otherwise the train
   doesn't wait at all. A held train may then be delayed further by other trains.
+- The allowed wait is measured from the timetabled departure. A train that's already later than that
+  isn't held any further.
 - A feeder doesn't give way if that would lose a connection that could still be held.
 
 ### Causes
