@@ -46,6 +46,20 @@ pub fn train(name: Str, calls: Str, priority: Int = 1, slack: Int = 0) -> Train 
   Train { name, priority, calls: parsed }
 }
 
+// Copies of a train, `interval` seconds apart, with their names numbered from 0.
+pub fn repeated(first: Train, count: Size, interval: Int) -> List<Train> {
+  List.filled_by(count, number => {
+    shift = number * interval
+    calls = first.calls.map(call => Call {
+      ..call,
+      arrival: call.arrival + shift,
+      departure: call.departure + shift,
+    })
+
+    Train { name: "{first.name}{number}", priority: first.priority, calls }
+  })
+}
+
 pub fn visit(train_name: Str, station: Str) -> Visit { Visit { train: train_name, station } }
 
 pub fn arrival(train_name: Str, station: Str) -> Event {
