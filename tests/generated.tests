@@ -62,6 +62,13 @@ fn reports_of(
   reports
 }
 
+// The forecast at `now`, if the one from the start of the day has come true so far.
+pub fn forecast_again(world: World, now: Int) -> Forecast {
+  var rng = random.new(0)
+  reports = reports_of(edit rng, world, predict(world.timetable, world.incidents), now, 1)
+  Railway.new(world.timetable).forecast(Situation { now, reports, incidents: world.incidents })
+}
+
 test "trains that are reported on time are predicted on time" (seed: u64) {
   var rng = random.new(seed)
   world = random_world(edit rng)
