@@ -1,5 +1,10 @@
 # Notes
 
+## Open questions
+- **May what a train has already lost take an earlier train's turn?** If it did, the earlier train
+  could be put back for less than that costs it. So we count it when a train defends its turn, or asks
+  for its timetabled one back, and not when it asks to pass an earlier train.
+
 ## Rules that must always hold
 1. No train is predicted to leave a passenger stop early.
 2. Opposing trains are never predicted to share a single-track section.
@@ -40,7 +45,11 @@
 - A train whose platform is in use waits on the section outside the station.
 - Trains go in timetable order, unless changing it costs less delay over the track that the two share.
   Each train's seconds are multiplied by its priority, and a tie changes nothing.
-- A train that's on time never gives up a turn that the timetable gave it.
+- A train's side counts what it would lose now, and what it has already lost at that arrival or
+  departure by letting trains that are later in the timetable go first, whether they're predicted or
+  reported. That runs from when it could otherwise have gone, given incidents, earlier trains and its
+  connections, until it could follow the last of them. `now` moves neither end.
+ gives up a turn that the timetable gave it.
 - A connection is held if its passengers will be aboard within the allowed wait. Otherwise the train
   doesn't wait at all. A held train may then be delayed further by other trains.
 - The allowed wait is measured from the timetabled departure. A train that's already later than that

@@ -4,6 +4,7 @@
 // they have different platforms. So they're compared over all of that stretch.
 
 import ./network { MoveId, Network }
+import ./outlook { Outlook }
 
 pub type Verdict =
   | go_first
@@ -11,15 +12,32 @@ pub type Verdict =
   // The rival is on time and won't be held up, so trains behind it needn't be considered.
   | no_contest
 
-// `id` is next in its queue, and `rival` is further back. The order that costs less delay wins,
-// with each train's seconds multiplied by its priority. A tie changes nothing.
-pub fn judge(network: Network, times: [Int], id: MoveId, rival: MoveId) -> Verdict {
+// `rival` is behind `id` in a queue. The order that costs less wins, and a tie changes nothing.
+pub fn judge(outlook: Outlook, id: MoveId, rival: MoveId) -> Verdict {
+  Outlook { network, times, .. } = outlook
   (own_loss, rival_loss) = losses(network, id, rival, move => times[move])
   if rival_loss == 0 and times[rival] == network.moves[rival].scheduled { return :no_contest }
 
-  own_cost = own_loss * network.route(id).priority
-  rival_cost = rival_loss * network.route(rival).priority
-  if own_cost < rival_cost { :give_way } else { :go_first }
+  is_cheaper = cost(outlook, id, own_loss) < saving(outlook, id, rival, rival_loss)
+  if is_cheaper { :give_way } else { :go_first }
+}
+
+// What counts on a train's side if it would lose `loss` seconds now.
+fn cost(outlook: Outlook, id: MoveId, loss: Int) -> Int {
+  (loss + outlook.already_lost(id)) * outlook.network.route(id).priority
+}
+
+// What counts on the side of a rival that would lose `loss` seconds behind `id`. What it has
+// already lost can win back its timetabled turn, but can't take an earlier train's, which is only
+// put back for seconds that are really saved.
+fn saving(outlook: Outlook, id: MoveId, rival: MoveId, loss: Int) -> Int {
+  network = outlook.network
+  is_earlier = network.moves[rival].scheduled < network.moves[id].scheduled
+  if is_earlier and loss > 0 {
+    cost(outlook, rival, loss)
+  } else {
+    loss * network.route(rival).priority
+  }
 }
 
 // Whether a train would have held up a rival by going first, if it had run `delay` seconds late.

@@ -7,6 +7,7 @@ import ./contest
 import ./incidents { Incidents }
 import ./network { MoveId, Network }
 import ./order { Order }
+import ./outlook { Outlook }
 import ./past { Past }
 
 pub type Dispatcher {
@@ -92,7 +93,7 @@ fn Dispatcher.gives_way(edit self, id: MoveId) -> Bool {
       @postpone(rival, @times[wait.after] + wait.gap)
     }
 
-    match contest.judge(@network, @times, id, rival) {
+    match contest.judge(@outlook(), id, rival) {
       :no_contest => return false
       :go_first => {}
       :give_way => if @concessions.add((id, rival)) {
@@ -102,6 +103,10 @@ fn Dispatcher.gives_way(edit self, id: MoveId) -> Bool {
   }
 
   false
+}
+
+fn Dispatcher.outlook(self) -> Outlook {
+  Outlook { network: @network, incidents: @incidents, order: @order, times: @times }
 }
 
 // When the trains ahead and the connecting passengers let a move be made.

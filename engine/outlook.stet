@@ -1,0 +1,57 @@
+// What the present order means for a train, without booking anything.
+
+import ./incidents { Incidents }
+import ./network { MoveId, Network }
+import ./order { Order }
+
+pub data Outlook {
+  network: read Network,
+  incidents: read Incidents,
+  order: read Order,
+  times: [Int],
+}
+
+// The seconds that a move has lost by letting trains that are later in the timetable go first. It's
+// read from the queues, and takes no account of `now`, so reported trains count as predicted ones
+// do.
+pub fn Outlook.already_lost(self, id: MoveId) -> Int {
+  move = @network.moves[id]
+  is_first = id == @network.route(id).first
+  var free = @after_connections(id, move.scheduled), passed_until = 0
+  if not is_first { free = max(free, @times[id - 1] + move.min_time) }
+
+  // It may have waited on the resource that it leaves, as well as for the one that it enters.
+  for entry in (if is_first { id } else { id - 1 })..=id {
+    for ahead in reverse @order.queues[@network.resource(entry)][..@order.slots[entry]] {
+      wait = if entry == id {
+        @network.entry_wait(ahead, entry)
+      } else {
+        @network.exit_wait(ahead, entry)
+      }
+
+      until = @times[wait.after] + wait.gap
+      if @network.moves[ahead].scheduled <= @network.moves[entry].scheduled {
+        // This earlier train held it anyway, for longer than any further ahead did.
+        free = max(free, until)
+        break
+      }
+
+      if @order.is_booked(ahead) { passed_until = max(passed_until, until) }
+    }
+  }
+
+  held_until = min(@incidents.clear_time(id, passed_until), @times[id])
+  max(held_until - @incidents.clear_time(id, free), 0)
+}
+
+// When a move that's ready at `ready` can be made, if it's held for the feeders that seem in time.
+fn Outlook.after_connections(self, id: MoveId, ready: Int) -> Int {
+  var time = ready
+  for transfer in @network.transfers_into(id) {
+    if transfer.policy.hold_until(@times[transfer.arrival]) is some(until) {
+      time = max(time, until)
+    }
+  }
+
+  time
+}
