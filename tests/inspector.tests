@@ -7,12 +7,12 @@ import ./lines { timing }
 import ./worlds { visit_at }
 
 // A platform of a station, or a section as it's run from one station to the next.
-type Place = platform(station: Text, name: Text) | line(from: Text, to: Text)
+pub type Place = platform(station: Text, name: Text) | line(from: Text, to: Text)
 
-data Step { event: Event, timing: Timing, min_time: Int }
+pub data Step { event: Event, timing: Timing, min_time: Int }
 
 // One train's time in one place.
-data Stay { train: Text, place: Place, start: Step, end: Step }
+pub data Stay { train: Text, place: Place, start: Step, end: Step }
 
 pub fn inspect(timetable: Timetable, situation: Situation, forecast: Forecast) {
   expect Set.of(forecast.origins).size == forecast.origins.size
@@ -53,7 +53,7 @@ pub fn inspect(timetable: Timetable, situation: Situation, forecast: Forecast) {
   }
 }
 
-fn forbids(incident: Incident, stay: Stay, step: Step) -> Bool {
+pub fn forbids(incident: Incident, stay: Stay, step: Step) -> Bool {
   time = step.timing.expected
   match incident.effect {
     :holds(event, until) => step.event == event and time < until
@@ -63,7 +63,7 @@ fn forbids(incident: Incident, stay: Stay, step: Step) -> Bool {
 }
 
 // Those whose times are both in the forecast.
-fn all_stays(timetable: Timetable, forecast: Forecast) -> List<Stay> {
+pub fn all_stays(timetable: Timetable, forecast: Forecast) -> List<Stay> {
   expect forecast.trains.map(train => train.name) == timetable.trains.map(train => train.name)
 
   var stays = List<Stay>()
@@ -107,7 +107,7 @@ fn section_of(timetable: Timetable, place: Place) -> Section {
 
 // The earliest that `behind` could start and end, if `ahead` goes first. It's none if the two have
 // no track in common.
-fn earliest_behind(timetable: Timetable, ahead: Stay, behind: Stay) -> (Int, Int)? {
+pub fn earliest_behind(timetable: Timetable, ahead: Stay, behind: Stay) -> (Int, Int)? {
   start = ahead.start.timing.expected
   end = ahead.end.timing.expected
   match ahead.place {
@@ -169,7 +169,7 @@ fn has_reason(timetable: Timetable, situation: Situation, stays: [Stay], step: S
   false
 }
 
-fn passengers_ready(forecast: Forecast, connection: Connection) -> Int {
+pub fn passengers_ready(forecast: Forecast, connection: Connection) -> Int {
   timing(forecast, Event { visit: connection.feeder, side: :arrival }).expected
     + connection.transfer
 }

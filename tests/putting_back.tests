@@ -1,8 +1,11 @@
 // Putting a train behind later ones has to pay for all the waiting that it brings.
 
+import random
 import ../forecast { Forecast }
 import ../timetable { Timetable }
-import ./lines { arrival, delays, fault, line, predict, repeated, train }
+import ./fairness { unfair_waits }
+import ./lines { arrival, delays, departure, fault, line, predict, repeated, train }
+import ./worlds { World, random_corridor, random_world }
 
 // Expresses overtake at B and C, which ties each local to the next and leaves no room between them.
 fn commuter_line(count: Size) -> Timetable {
@@ -23,4 +26,32 @@ test "a local that's 13 minutes late isn't put behind the rest of the day's loca
       expect found is some(known) and known.delay <= 1800
     }
   }
+}
+
+test "whatever fault strikes the commuter line, a train waits for later ones only where that pays" (
+  seed: u64,
+) {
+  var rng = random.new(seed)
+  timetable = commuter_line(8)
+  struck = timetable.trains[rng.below(timetable.trains.size)]
+  call = struck.calls[rng.below(struck.calls.size)]
+  event = [arrival(struck.name, call.station), departure(struck.name, call.station)][rng.below(2)]
+  until = call.departure + rng.below(3000)
+  world = World { timetable, incidents: [fault("fault", event, until)] }
+  for now in [0, rng.below(until + 1000)] { expect unfair_waits(world, now) == [] }
+}
+
+test "on random railways, a train waits for later ones only where that pays" {
+  set_time_limit(120s)
+  var found = List<Text>()
+  for seed in 0..400 {
+    var one = random.new(u64(seed)), other = random.new(u64(seed))
+    for world in [random_corridor(edit one), random_world(edit other)] {
+      for now in [0, 90] {
+        for wait in unfair_waits(world, now) { found.push_unique("{seed}: {wait}") }
+      }
+    }
+  }
+
+  expect found == []
 }

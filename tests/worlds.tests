@@ -28,6 +28,69 @@ pub fn random_world(edit rng: Rng, scale: Int = 1) -> World {
   World { timetable, incidents }
 }
 
+// A few trains that run the same way along a double track, repeated at an interval that leaves
+// little room between them.
+pub fn random_corridor(edit rng: Rng) -> World {
+  var timetable = Timetable { stations: [], sections: [], trains: [] }
+  for index in 0..3 + rng.below(3) {
+    timetable.stations.push(Station { name: "s{index}", platforms: ["0", "1"], platform_gap: 1 })
+    if index == 0 { continue }
+    timetable.sections.push(Section {
+      from: "s{index - 1}",
+      to: "s{index}",
+      track: :double,
+      headway: 2,
+    })
+  }
+
+  (repeats, interval) = (8, 12 + rng.below(20))
+  for attempt in 0..40 {
+    if timetable.trains.size == 3 * repeats { break }
+    pattern = through_train(edit rng, timetable.stations, rng.below(interval))
+    var fuller = copy timetable
+    for round in 0..repeats {
+      shift = round * interval
+      calls = pattern.calls.map(call => Call {
+        ..call,
+        arrival: call.arrival + shift,
+        departure: call.departure + shift,
+      })
+
+      fuller.trains.push(Train { name: "t{attempt}-{round}", priority: pattern.priority, calls })
+    }
+
+    _ = Railway.new(fuller) catch :conflict(_, _) { continue }
+    timetable = fuller
+  }
+
+  var incidents = List<Incident>()
+  for index in 0..=rng.below(3) {
+    incidents.push(random_incident(edit rng, timetable, "i{index}", 1))
+  }
+
+  World { timetable, incidents }
+}
+
+fn through_train(edit rng: Rng, stations: [Station], start: Int) -> Train {
+  platform = "{rng.below(2)}"
+  (run, dwell) = (5 + rng.below(16), rng.below(8))
+  var calls = List<Call>()
+  for index, station in stations {
+    arrival = start + index * (run + dwell)
+    calls.push(Call {
+      station: station.name,
+      platform,
+      is_passenger_stop: dwell > 0,
+      arrival,
+      departure: arrival + dwell,
+      min_run: run,
+      min_dwell: min(dwell, 1),
+    })
+  }
+
+  Train { name: "", priority: 1 + rng.below(4), calls }
+}
+
 // A line, which may have branches and a loop.
 fn random_tracks(edit rng: Rng, scale: Int) -> Timetable {
   var timetable = Timetable { stations: [], sections: [], trains: [] }

@@ -1,0 +1,130 @@
+// A train only waits for later ones where that saves them more than it costs the train. This judges
+// that from a finished forecast, slowly, and without any of the library's code.
+
+import ../forecast { Forecast }
+import ../situation { Event }
+import ./inspector { Stay, all_stays, earliest_behind, forbids, passengers_ready }
+import ./generated { forecast_again }
+import ./worlds { World }
+
+data Day { world: World, now: Int, forecast: Forecast, stays: List<Stay> }
+
+// Where the forecast at `now` has a train wait for later ones, and shouldn't.
+pub fn unfair_waits(world: World, now: Int) -> List<Text> {
+  forecast = forecast_again(world, now)
+  day = Day { world, now, forecast, stays: all_stays(world.timetable, forecast) }
+  var found = List<Text>()
+  for train in world.timetable.trains {
+    journey = day.stays.filter(stay => stay.train == train.name)
+    for index, stay in journey {
+      if stay.start.timing.is_reported { continue }
+      lost = stay.start.timing.expected - day.earliest(journey, journey, index, 0)
+      if lost > 0 and not day.saves_more(journey, index, lost * train.priority) {
+        found.push("{lost} s at {stay.start.event}")
+      }
+    }
+  }
+
+  found
+}
+
+// Whether the train could have stopped giving way at some point, up to stay `last`, and that would
+// have cost the trains that it let by from then on more than `cost`.
+fn Day.saves_more(self, journey: [Stay], last: Int, cost: Int) -> Bool {
+  for first in reverse 0..=last {
+    for passing in @ahead_of(journey[first]).filter(other => is_later(other, journey[first])) {
+      var sooner = copy journey
+      for index in first..=journey.size {
+        time = @earliest(journey, sooner, index, passing.start.timing.expected)
+        if index < journey.size { sooner[index].start.timing.expected = time }
+        if index > 0 { sooner[index - 1].end.timing.expected = time }
+      }
+
+      if @hindrance(journey[first..], sooner[first..]) > cost { return true }
+    }
+  }
+
+  false
+}
+
+// What the later trains that passed a journey would have lost behind a sooner one, by priority.
+fn Day.hindrance(self, journey: [Stay], sooner: [Stay]) -> Int {
+  var losses = Map.of(@world.timetable.trains, train => (train.name, 0))
+  for index, stay in journey {
+    for other in @ahead_of(stay).filter(each => is_later(each, stay)) {
+      (start, end) =
+        earliest_behind(@world.timetable, sooner[index], other) else panic("no track in common")
+      loss = max(start - other.start.timing.expected, end - other.end.timing.expected)
+      losses[other.train] = max(losses[other.train], loss)
+    }
+  }
+
+  @world.timetable.trains.sum(train => losses[train.name] * train.priority)
+}
+
+// When a train could begin stay `index`, or end its last, if it had run as in `sooner` so far and
+// let no later train by from the time `since` on.
+fn Day.earliest(self, journey: [Stay], sooner: [Stay], index: Int, since: Int) -> Int {
+  stay = journey[min(index, journey.size - 1)]
+  var step = if index < journey.size { stay.start } else { stay.end }
+  if step.timing.is_reported { return step.timing.expected }
+
+  var time = step.timing.scheduled
+  if index > 0 {
+    time = max(max(time, @now), sooner[index - 1].start.timing.expected + step.min_time)
+  }
+
+  for place in [index - 1, index] {
+    own = journey.get(place) else continue
+    for other in @ahead_of(own) {
+      is_by_choice = is_later(other, own)
+        and not other.start.timing.is_reported
+        and not @makes_room(other, journey[..place])
+      if is_by_choice and other.start.timing.expected >= since { continue }
+
+      (start, end) = earliest_behind(@world.timetable, other, own) else panic("no track in common")
+      time = max(time, if place == index { start } else { end })
+    }
+  }
+
+  for connection in @world.timetable.connections {
+    if step.event != (Event { visit: connection.onward, side: :departure }) { continue }
+    ready = passengers_ready(@forecast, connection)
+    if ready - step.timing.scheduled <= connection.max_wait { time = max(time, ready) }
+  }
+
+  step.timing.expected = time
+  while @world.incidents.any(incident => forbids(incident, stay, step)) {
+    step.timing.expected += 1
+  }
+
+  step.timing.expected
+}
+
+// Whether a train has to begin this stay before a journey can go on, because an earlier train
+// that's ahead of the journey needs the place that it leaves.
+fn Day.makes_room(self, stay: Stay, so_far: [Stay]) -> Bool {
+  left = @stays.first_where(each => each.end.event == stay.start.event) else return false
+  @stays.any(next => {
+    next.place == left.place
+      and next.start.timing.expected > stay.start.timing.expected
+      and left.place is :platform(_, _)
+      and @stays.first_where(each => each.end.event == next.start.event) is some(approach)
+      and so_far.any(
+        own => own.place == approach.place
+          and is_later(own, approach)
+          and approach.start.timing.expected < own.start.timing.expected
+      )
+  })
+}
+
+// The other trains' stays that came before this one on the same track.
+fn Day.ahead_of(self, stay: Stay) -> List<Stay> {
+  @stays.filter(other => {
+    other.start.timing.expected < stay.start.timing.expected
+      and other.train != stay.train
+      and earliest_behind(@world.timetable, other, stay) is not none
+  })
+}
+
+fn is_later(a: Stay, b: Stay) -> Bool { a.start.timing.scheduled > b.start.timing.scheduled }
