@@ -1,9 +1,10 @@
 # Notes
 
 ## Open questions
-- **May what a train has already lost take an earlier train's turn?** If it did, the earlier train
-  could be put back for less than that costs it. So we count it when a train defends its turn, or asks
-  for its timetabled one back, and not when it asks to pass an earlier train.
+- **Must rule 7 hold in hindsight too?** Each change of order is weighed on the times that are known
+  when it's made. A later choice for other trains can take its gain away, and the way out of a tangle
+  of reports is chosen only to avoid a gridlock. The turn is then handed back if it still can be, and
+  now and then it can't. Ruling that out would take forecasting again until none is left, so we don't.
 
 ## Rules that must always hold
 1. No train is predicted to leave a passenger stop early.
@@ -13,6 +14,8 @@
 5. No train is shown as late without a reason: with no incidents and no late or overdue reports, the
    forecast is the timetable.
 6. Every train gets to the end of its journey. The forecast never sends trains into a gridlock.
+7. A train is put behind later ones only where that saves them more than it costs the train, by
+   priority, counting all that it waits there for them.
 
 ## Other rules
 
@@ -49,7 +52,11 @@
   departure by letting trains that are later in the timetable go first, whether they're predicted or
   reported. That runs from when it could otherwise have gone, given incidents, earlier trains and its
   connections, until it could follow the last of them. `now` moves neither end.
- gives up a turn that the timetable gave it.
+- What a train has already lost doesn't count when it asks to pass an earlier train.
+- A train that's let past brings along all those that it has to wait for. So the change is made only
+  if the trains that pass there save more than it costs the one that's put back. That cost is the most
+  that it's made later anywhere that it waits for any of them, with both orders run forward.
+- A train that's on time never gives up a turn that the timetable gave it.
 - A connection is held if its passengers will be aboard within the allowed wait. Otherwise the train
   doesn't wait at all. A held train may then be delayed further by other trains.
 - The allowed wait is measured from the timetabled departure. A train that's already later than that

@@ -40,6 +40,41 @@ fn saving(outlook: Outlook, id: MoveId, rival: MoveId, loss: Int) -> Int {
   }
 }
 
+// A change that puts `id` behind the moves in `passing`, with the times that are projected for that
+// train and all that it waits for, before and after the change.
+pub data Trial {
+  id: MoveId,
+  passing: List<MoveId>,
+  before: Map<MoveId, Int>,
+  after: Map<MoveId, Int>,
+}
+
+// Whether the change saves the passing trains more than it costs the one that's put back.
+pub fn Trial.pays(self, outlook: Outlook) -> Bool {
+  Outlook { network, times, .. } = outlook
+  train = network.moves[@id].train
+  var own_loss = 0
+  for move, time in @before {
+    if network.moves[move].train == train { own_loss = max(own_loss, @after[move] - time) }
+  }
+
+  saved = @passing.sum(rival => {
+    (_, rival_loss) = losses(network, @id, rival, move => {
+      projected = if network.moves[move].train == train {
+        @before.get(move)
+      } else {
+        @after.get(move)
+      }
+
+      projected else times[move]
+    })
+
+    saving(outlook, @id, rival, rival_loss)
+  })
+
+  cost(outlook, @id, own_loss) < saved
+}
+
 // Whether a train would have held up a rival by going first, if it had run `delay` seconds late.
 pub fn would_hinder(network: Network, times: [Int], id: MoveId, delay: Int, rival: MoveId) -> Bool {
   (_, rival_loss) = losses(network, id, rival, other => {

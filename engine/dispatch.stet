@@ -3,7 +3,7 @@
 // There's no clock. A move is booked once all that it waits for has been, at the earliest time that
 // they allow.
 
-import ./contest
+import ./contest { Trial }
 import ./incidents { Incidents }
 import ./network { MoveId, Network }
 import ./order { Order }
@@ -96,12 +96,35 @@ fn Dispatcher.gives_way(edit self, id: MoveId) -> Bool {
     match contest.judge(@outlook(), id, rival) {
       :no_contest => return false
       :go_first => {}
-      :give_way => if @concessions.add((id, rival)) {
-        return @order.give_way(move.train, rival, @times)
+      :give_way => if @concessions.add((id, rival)) { return @lets_past(id, rival) }
+    }
+  }
+
+  false
+}
+
+// Puts a move behind a rival, if that can be done and pays. The rival brings along every train that
+// it has to wait for, and those bring others, so this can cost far more than the two alone suggest.
+fn Dispatcher.lets_past(edit self, id: MoveId, rival: MoveId) -> Bool {
+  train = @network.moves[id].train
+  change = @order.way_past(train, rival, @times) else return false
+  var last_put_back = id, passing = List<MoveId>()
+  for span in change {
+    for move in span.moves {
+      if @network.moves[move].train == train {
+        last_put_back = max(last_put_back, move)
+      } else if span.resource == @network.resource(id) {
+        passing.push(move)
       }
     }
   }
 
+  before = @outlook().project(last_put_back + 1)
+  undo = @order.apply(change)
+  trial = Trial { id, passing, before, after: @outlook().project(last_put_back + 1) }
+  if trial.pays(@outlook()) { return true }
+
+  @order.apply(undo)
   false
 }
 

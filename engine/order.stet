@@ -18,6 +18,9 @@ pub type Order {
   next_moves: List<MoveId>,
 }
 
+// A new order for part of a resource's queue, from the slot `first` on.
+pub data Span { resource: ResourceId, first: Int, moves: List<MoveId> }
+
 // Starts with the past booked. Next come `first_moves`, which have to leave every train in turn,
 // and then the rest in timetable order.
 pub fn Order.new(
@@ -90,27 +93,43 @@ pub fn Order.can_precede(self, id: MoveId, train: TrainId, times: [Int]) -> Bool
   @progress_without(train, Map(), id, times) is not none
 }
 
-// Reorders the queues so that `rival` is made while `train` stays where it is. Returns false, and
-// changes nothing, if the train is in the way or is owed its turn.
+// How to reorder the queues so that `rival` is made while `train` stays where it is. It's none if
+// the train is in the way or is owed its turn.
 //
 // All the moves that this takes keep their order, and so do all the others, which come after them.
 // So the new order can't have a gridlock if the old one had none.
-pub fn Order.give_way(edit self, train: TrainId, rival: MoveId, times: [Int]) -> Bool {
+pub fn Order.way_past(self, train: TrainId, rival: MoveId, times: [Int]) -> List<Span>? {
   places = @queue_places(train)
-  progress = @progress_without(train, places, rival, times) else return false
+  progress = try @progress_without(train, places, rival, times)
+  var change = List<Span>()
   for resource, first in places {
-    edit queue = @queues[resource]
-    untouched = queue[first..].find_where(id => {
+    rest = @queues[resource][first..]
+    untouched = rest.find_where(id => {
       user = @network.moves[id].train
       user != train and id >= progress[user]
     })
 
-    end = first + (untouched else queue.size - first)
-    queue[first..end].sort_by(id => @network.moves[id].train == train)
-    for slot in first..end { @slots[queue[slot]] = slot }
+    touched = rest[..untouched else rest.size]
+    if touched.any(id => @network.moves[id].train != train) {
+      moves = touched.sorted_by(id => @network.moves[id].train == train)
+      change.push(Span { resource, first, moves })
+    }
   }
 
-  true
+  change
+}
+
+// Makes a change that's just been worked out, and returns the one that would undo it.
+pub fn Order.apply(edit self, take change: List<Span>) -> ignorable List<Span> {
+  for edit span in change {
+    for index in 0..span.moves.size {
+      slot = span.first + index
+      @slots[span.moves[index]] = slot
+      swap(edit span.moves[index], edit @queues[span.resource][slot])
+    }
+  }
+
+  change
 }
 
 // For each resource that a train has yet to enter, its first slot in that queue.

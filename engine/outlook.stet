@@ -1,7 +1,7 @@
 // What the present order means for a train, without booking anything.
 
 import ./incidents { Incidents }
-import ./network { MoveId, Network }
+import ./network { MoveId, Network, Wait }
 import ./order { Order }
 
 pub data Outlook {
@@ -9,6 +9,34 @@ pub data Outlook {
   incidents: read Incidents,
   order: read Order,
   times: [Int],
+}
+
+// The times that a move, and every unbooked one that it waits for, would have if no more trains
+// gave way.
+pub fn Outlook.project(self, goal: MoveId) -> Map<MoveId, Int> {
+  var projected = Map<MoveId, Int>(), pending: List<MoveId> = [goal]
+  while pending.last() is some(id) {
+    own = Wait { after: id - 1, gap: @network.moves[id].min_time }
+    [leaving, entering] = @order.waits(id)
+    var time = @after_connections(id, @times[id])
+    for found in [if id > @network.route(id).first { own } else { none }, leaving, entering] {
+      wait = found else continue
+      if @order.is_booked(wait.after) {
+        time = max(time, @times[wait.after] + wait.gap)
+      } else if projected.get(wait.after) is some(known) {
+        time = max(time, known + wait.gap)
+      } else {
+        pending.push(wait.after)
+      }
+    }
+
+    if pending.last() == id {
+      projected[id] = @incidents.clear_time(id, time)
+      _ = pending.pop()
+    }
+  }
+
+  projected
 }
 
 // The seconds that a move has lost by letting trains that are later in the timetable go first. It's
