@@ -75,10 +75,9 @@ fn Dispatcher.prerequisite(self, id: MoveId) -> MoveId? {
   @order.feeders(id, @times).first_where(arrival => @order.can_precede(arrival, train, @times))
 }
 
-// Lets another train go first, if that's better and can be done. The move is next in its queue, and
-// has its time. Rivals' times are only estimates, so a rival may hand the turn back when its own
-// comes.
-fn Dispatcher.gives_way(edit self, id: MoveId) -> Bool {
+// Lets another train go first, if that's better and can be done, and returns whether the order
+// changed. Rivals' times are only estimates, so a rival may hand the turn back when its own comes.
+fn Dispatcher.gives_way(edit self, id: MoveId, may_ask_others: Bool = true) -> Bool {
   move = @network.moves[id]
   resource = move.enters else return false
   for slot in @order.slots[id] + 1..@order.queues[resource].size {
@@ -88,7 +87,7 @@ fn Dispatcher.gives_way(edit self, id: MoveId) -> Bool {
     // Everyone further back is stuck behind this rival too.
     if contest.is_stuck_behind(@network, id, rival) { return false }
 
-    if @order.ahead_of(id) is some(ahead) {
+    if @order.ahead_of(id) is some(ahead) and @order.is_booked(ahead) {
       wait = @network.entry_wait(ahead, rival)
       @postpone(rival, @times[wait.after] + wait.gap)
     }
@@ -96,7 +95,9 @@ fn Dispatcher.gives_way(edit self, id: MoveId) -> Bool {
     match contest.judge(@outlook(), id, rival) {
       :no_contest => return false
       :go_first => {}
-      :give_way => if @concessions.add((id, rival)) { return @lets_past(id, rival) }
+      :give_way => if not @concessions.has((id, rival)) {
+        return @lets_past(id, rival, may_ask_others)
+      }
     }
   }
 
@@ -105,9 +106,9 @@ fn Dispatcher.gives_way(edit self, id: MoveId) -> Bool {
 
 // Puts a move behind a rival, if that can be done and pays. The rival brings along every train that
 // it has to wait for, and those bring others, so this can cost far more than the two alone suggest.
-fn Dispatcher.lets_past(edit self, id: MoveId, rival: MoveId) -> Bool {
+fn Dispatcher.lets_past(edit self, id: MoveId, rival: MoveId, may_ask_others: Bool) -> Bool {
   train = @network.moves[id].train
-  change = @order.way_past(train, rival, @times) else return false
+  change = @order.way_past(id, rival, @times) else return false
   var last_put_back = id, passing = List<MoveId>()
   for span in change {
     for move in span.moves {
@@ -122,11 +123,32 @@ fn Dispatcher.lets_past(edit self, id: MoveId, rival: MoveId) -> Bool {
   before = @outlook().project(last_put_back + 1)
   undo = @order.apply(change)
   trial = Trial { id, passing, before, after: @outlook().project(last_put_back + 1) }
-  if trial.pays(@outlook()) { return true }
+  if trial.pays(@outlook()) {
+    @concessions.add((id, rival))
+    return true
+  }
 
   @order.apply(undo)
-  false
+  if not may_ask_others { return false }
+
+  // The trial may have had everyone waiting for a train that just hasn't been asked to give way
+  // yet.
+  stragglers = trial.after
+    .filter_map((move, _) => @straggler_ahead_of(move))
+    .filter(move => @network.moves[move].train != train)
+  latest = stragglers.max_by(move => @delay(move)) else return false
+  @gives_way(latest, may_ask_others: false)
 }
+
+// The move just ahead of this one, if it would more than double this one's delay and might give
+// way.
+fn Dispatcher.straggler_ahead_of(self, id: MoveId) -> MoveId? {
+  ahead = try @order.ahead_of(id)
+  if @times[ahead] - @times[id] <= @delay(id) or @order.is_booked(ahead) { return none }
+  if contest.is_stuck_behind(@network, ahead, id) { none } else { ahead }
+}
+
+fn Dispatcher.delay(self, id: MoveId) -> Int { @times[id] - @network.moves[id].scheduled }
 
 fn Dispatcher.outlook(self) -> Outlook {
   Outlook { network: @network, incidents: @incidents, order: @order, times: @times }

@@ -90,17 +90,18 @@ pub fn Order.feeders(self, id: MoveId, times: [Int]) -> List<MoveId> {
 
 // Whether a move can be made, in the present order, before a train goes any further.
 pub fn Order.can_precede(self, id: MoveId, train: TrainId, times: [Int]) -> Bool {
-  @progress_without(train, Map(), id, times) is not none
+  @progress_without(@next_moves[train], Map(), id, times) is not none
 }
 
-// How to reorder the queues so that `rival` is made while `train` stays where it is. It's none if
-// the train is in the way or is owed its turn.
+// How to reorder the queues so that `rival` is made before `held`. It's none if the held move's
+// train is in the way or is owed its turn.
 //
 // All the moves that this takes keep their order, and so do all the others, which come after them.
 // So the new order can't have a gridlock if the old one had none.
-pub fn Order.way_past(self, train: TrainId, rival: MoveId, times: [Int]) -> List<Span>? {
-  places = @queue_places(train)
-  progress = try @progress_without(train, places, rival, times)
+pub fn Order.way_past(self, held: MoveId, rival: MoveId, times: [Int]) -> List<Span>? {
+  train = @network.moves[held].train
+  places = @queue_places(held)
+  progress = try @progress_without(held, places, rival, times)
   var change = List<Span>()
   for resource, first in places {
     rest = @queues[resource][first..]
@@ -132,44 +133,43 @@ pub fn Order.apply(edit self, take change: List<Span>) -> ignorable List<Span> {
   change
 }
 
-// For each resource that a train has yet to enter, its first slot in that queue.
-fn Order.queue_places(self, train: TrainId) -> Map<ResourceId, Int> {
+// For each resource that a train enters from the move `first` on, its first slot in that queue.
+fn Order.queue_places(self, first: MoveId) -> Map<ResourceId, Int> {
   var places = Map<ResourceId, Int>()
-  for id in reverse @next_moves[train]..@network.routes[train].last {
-    places[@network.resource(id)] = @slots[id]
-  }
+  for id in reverse first..@network.route(first).last { places[@network.resource(id)] = @slots[id] }
 
   places
 }
 
-// How far each train has to go for `goal` to be made while `idle` stays where it is, as the first
-// move that it needn't make. It's none if that can't be done. The idle train gives up its turns on
-// the resources in `places`, and no others.
+// How far each train has to go for `goal` to be made before `held`, as the first move that it
+// needn't make. It's none if that can't be done. The held move's train is *idle*, and gives up its
+// turns on the resources in `places`, and no others.
 fn Order.progress_without(
   self,
-  idle: TrainId,
+  held: MoveId,
   places: Map<ResourceId, Int>,
   goal: MoveId,
   times: [Int],
 ) -> List<MoveId>? {
   // A train that's on time keeps every turn that the timetable gave it. If it lost one, its delay
   // would have no cause.
-  is_on_time = times[@next_moves[idle]] == @network.moves[@next_moves[idle]].scheduled
+  is_on_time = times[held] == @network.moves[held].scheduled
+  idle = @network.moves[held].train
 
   var progress = copy @next_moves, needed: List<MoveId> = [goal]
   while needed.pop() is some(target) {
     train = @network.moves[target].train
     if target < progress[train] { continue }
-    if train == idle { return none }
+    if train == idle and target >= held { return none }
 
     for id in progress[train]..=target {
       needed.extend(@feeders(id, times))
       if id > @network.routes[train].first
-          and @ahead_skipping(idle, places, id - 1) is some(ahead) {
+          and @ahead_skipping(held, places, id - 1) is some(ahead) {
         needed.push(@network.exit_wait(ahead, id - 1).after)
       }
 
-      if @ahead_skipping(idle, places, id) is some(ahead) {
+      if @ahead_skipping(held, places, id) is some(ahead) {
         needed.push(@network.entry_wait(ahead, id).after)
       }
 
@@ -189,12 +189,12 @@ fn Order.progress_without(
   progress
 }
 
-// The move ahead of this one in its queue, apart from the turns that `idle` gives up.
-fn Order.ahead_skipping(self, idle: TrainId, places: Map<ResourceId, Int>, id: MoveId) -> MoveId? {
+// The move ahead of this one in its queue, apart from the turns that the idle train gives up.
+fn Order.ahead_skipping(self, held: MoveId, places: Map<ResourceId, Int>, id: MoveId) -> MoveId? {
   var ahead = try @ahead_of(id)
   if not places.has(@network.resource(id)) { return ahead }
 
-  while @network.moves[ahead].train == idle and not @is_booked(ahead) {
+  while @network.moves[ahead].train == @network.moves[held].train and ahead >= held {
     ahead = try @ahead_of(ahead)
   }
 

@@ -41,6 +41,20 @@ test "a train doesn't give up a single track to one that would be stuck on it" {
   expect delays(forecast, "up") == "B 0 370, C 370 370"
 }
 
+test "an express gets past two late locals, and the less late one goes next" {
+  timetable = line("ABC", :double, [
+    train("first", "B2 0 30, C2 630 660"),
+    train("second", "A3 100 130, B3 430 460, C3 1060 1090"),
+    train("express", "A1 600 630, B1 830, C1 1130 1160", priority: each(1, 3)),
+  ])
+  forecast = predict(timetable, [
+    fault("door", departure("first", "B"), 3000),
+    fault("motor", departure("second", each("A", "B")), 9000),
+  ])
+  expect delays(forecast, "express") == "A 0 0, B 0 0, C 0 0"
+  expect delays(forecast, "first") == "B 0 2970, C 2970 2970"
+}
+
 test "whatever fault strikes the commuter line, a train waits for later ones only where that pays" (
   seed: u64,
 ) {
