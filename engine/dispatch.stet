@@ -19,6 +19,9 @@ pub type Dispatcher {
   // A move gives way to each rival at most once, so two trains can't hand a turn back and forth
   // forever.
   concessions: Set<(MoveId, MoveId)> = Set(),
+  // For each resource, the moves that untangling the reports has put behind later ones, without
+  // weighing anything.
+  passed: List<List<MoveId>>,
 }
 
 pub fn Dispatcher.new(
@@ -27,7 +30,8 @@ pub fn Dispatcher.new(
   past: Past,
   take order: Order,
 ) -> Dispatcher {
-  var dispatcher = Dispatcher { network, incidents, order, times: past.times }
+  passed = order.passed_moves()
+  var dispatcher = Dispatcher { network, incidents, order, times: past.times, passed }
   for id, move in network.moves {
     if past.has(id) { continue }
 
@@ -60,7 +64,11 @@ fn Dispatcher.settle(edit self, goal: MoveId) {
       pending.push(earlier)
     } else {
       @postpone(id, @ready_time(id))
-      if @gives_way(id) { pending.truncate(1) } else { @order.book(id) }
+      if @gives_way(id) or @brings_passed_train_up(id) {
+        pending.truncate(1)
+      } else {
+        @order.book(id)
+      }
     }
   }
 }
@@ -149,6 +157,24 @@ fn Dispatcher.straggler_ahead_of(self, id: MoveId) -> MoveId? {
 }
 
 fn Dispatcher.delay(self, id: MoveId) -> Int { @times[id] - @network.moves[id].scheduled }
+
+// A move can't hand a passed train its turn back until those between them have given way, so this
+// asks them before the move is booked. Returns whether the order changed.
+fn Dispatcher.brings_passed_train_up(edit self, id: MoveId) -> Bool {
+  move = @network.moves[id]
+  resource = move.enters else return false
+  owed = @passed[resource].filter(
+    other => @order.slots[other] > @order.slots[id] + 1
+      and @network.moves[other].scheduled < move.scheduled
+      and contest.judge(@outlook(), id, other) is :give_way
+  )
+  for other in owed {
+    between = @order.queues[resource][@order.slots[other] - 1]
+    if @gives_way(between, may_ask_others: false) { return true }
+  }
+
+  false
+}
 
 fn Dispatcher.outlook(self) -> Outlook {
   Outlook { network: @network, incidents: @incidents, order: @order, times: @times }

@@ -59,6 +59,21 @@ pub fn Order.ahead_of(self, id: MoveId) -> MoveId? {
   @queues[resource].get(@slots[id] - 1)
 }
 
+// For each resource, the moves that are queued behind an unbooked one that's later in the
+// timetable.
+pub fn Order.passed_moves(self) -> List<List<MoveId>> {
+  @queues.map(queue => {
+    var passed = List<MoveId>(), latest = 0
+    for id in queue {
+      if @is_booked(id) { continue }
+      due = @network.moves[id].scheduled
+      if due < latest { passed.push(id) } else { latest = due }
+    }
+
+    passed
+  })
+}
+
 // What a move waits for on the resource that it leaves, and on the one that it enters.
 pub fn Order.waits(self, id: MoveId) -> [Wait?; 2] {
   left_behind = if id > @network.route(id).first { @ahead_of(id - 1) } else { none }

@@ -68,6 +68,16 @@ test "whatever fault strikes the commuter line, a train waits for later ones onl
   for now in [0, rng.below(until + 1000)] { expect unfair_waits(world, now) == [] }
 }
 
+test "locals that are reported past a late one don't take a punctual express's turn" {
+  (late, until, now) = each(("L1", 3036, 3562), ("L0", 2727, 3678))
+  world = World {
+    timetable: commuter_line(8),
+    incidents: [fault("depot", arrival(late, "A"), until)],
+  }
+
+  expect unfair_waits(world, now) == []
+}
+
 // The seeds are fixed so that the few exceptions can be listed. A change is weighed on the order as
 // it stands, so one that's made afterward for other trains can undo its gain, when it's too late to
 // hand the turn back. NOTES.md has this as an open question.
