@@ -12,14 +12,30 @@ pub type Verdict =
   // The rival is on time and won't be held up, so trains behind it needn't be considered.
   | no_contest
 
-// `rival` is behind `id` in a queue. The order that costs less wins, and a tie changes nothing.
+// `rival` is behind `id` in a queue. The order that costs less wins.
 pub fn judge(outlook: Outlook, id: MoveId, rival: MoveId) -> Verdict {
   Outlook { network, times, .. } = outlook
   (own_loss, rival_loss) = losses(network, id, rival, move => times[move])
   if rival_loss == 0 and times[rival] == network.moves[rival].scheduled { return :no_contest }
 
-  is_cheaper = cost(outlook, id, own_loss) < saving(outlook, id, rival, rival_loss)
-  if is_cheaper { :give_way } else { :go_first }
+  pays = outweighs(
+    network,
+    id,
+    [rival],
+    saving(outlook, id, rival, rival_loss),
+    cost(outlook, id, own_loss),
+  )
+  if pays { :give_way } else { :go_first }
+}
+
+// A tie leaves the timetable's order as it is, so it goes to the passing trains if they're earlier.
+fn outweighs(network: Network, id: MoveId, passing: [MoveId], saved: Int, lost: Int) -> Bool {
+  saved > lost
+    or (saved == lost and saved > 0 and passing.all(rival => is_earlier(network, rival, id)))
+}
+
+fn is_earlier(network: Network, a: MoveId, b: MoveId) -> Bool {
+  network.moves[a].scheduled < network.moves[b].scheduled
 }
 
 // What counts on a train's side if it would lose `loss` seconds now.
@@ -32,8 +48,7 @@ fn cost(outlook: Outlook, id: MoveId, loss: Int) -> Int {
 // put back for seconds that are really saved.
 fn saving(outlook: Outlook, id: MoveId, rival: MoveId, loss: Int) -> Int {
   network = outlook.network
-  is_earlier = network.moves[rival].scheduled < network.moves[id].scheduled
-  if is_earlier and loss > 0 {
+  if is_earlier(network, rival, id) and loss > 0 {
     cost(outlook, rival, loss)
   } else {
     loss * network.route(rival).priority
@@ -72,7 +87,7 @@ pub fn Trial.pays(self, outlook: Outlook) -> Bool {
     saving(outlook, @id, rival, rival_loss)
   })
 
-  cost(outlook, @id, own_loss) < saved
+  outweighs(network, @id, @passing, saved, cost(outlook, @id, own_loss))
 }
 
 // Whether a train would have held up a rival by going first, if it had run `delay` seconds late.

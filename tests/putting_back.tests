@@ -2,9 +2,11 @@
 
 import random
 import ../forecast { Forecast }
+import ../situation { Incident }
 import ../timetable { Timetable }
 import ./fairness { unfair_waits }
-import ./lines { arrival, delays, departure, fault, line, predict, repeated, train }
+import ./generated { forecast_again }
+import ./lines { arrival, closure, delays, departure, fault, line, predict, repeated, train }
 import ./worlds { World, random_corridor, random_world }
 
 // Expresses overtake at B and C, which ties each local to the next and leaves no room between them.
@@ -76,6 +78,20 @@ test "locals that are reported past a late one don't take a punctual express's t
   }
 
   expect unfair_waits(world, now) == []
+}
+
+test "a tie keeps the timetable's order, even if reports have the later train out of turn" {
+  timetable = line("AB", :double, [
+    train("missing", "A1 0 30, B1 330 360"),
+    train("earlier", "A2 300 330, B2 630 660"),
+    train("later", "A1 360 390, B1 690 720"),
+  ])
+  incidents: List<Incident> = [
+    fault("depot", arrival("missing", "A"), 5000),
+    closure("wind", "A", "B", 100, 1000),
+  ]
+  forecast = forecast_again(World { timetable, incidents }, each(0, 500))
+  expect delays(forecast, "earlier") == "A 0 670, B 670 670"
 }
 
 // The seeds are fixed so that the few exceptions can be listed. A change is weighed on the order as
