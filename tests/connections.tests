@@ -3,7 +3,9 @@
 import ../forecast { Forecast, Outcome }
 import ../knockon { Railway }
 import ../timetable { Connection, Timetable }
-import ./lines { arrival, causes, departure, fault, line, predict, timing, train, visit }
+import ./lines {
+  arrival, causes, departure, fault, line, predict, predict_from, timing, train, visit,
+}
 
 fn change(from: Str, to: Str, station: Str, transfer: Int = 60, max_wait: Int = 120) -> Connection {
   Connection { feeder: visit(from, station), onward: visit(to, station), transfer, max_wait }
@@ -70,4 +72,38 @@ test "a connection has to be one that passengers could make" {
   expect Railway.new(junction([change("feeder", "branch", "A")])) fails :no_such_stop(_)
   passing = Connection { ..change("feeder", "branch", "B"), onward: visit("branch", "C") }
   expect Railway.new(junction([passing])) fails :no_such_stop(_)
+}
+
+// F's door fault lasts until `repaired`, and it reaches B 300 s later. O is due to leave at 450.
+fn with_onward_reported(repaired: Int, left: Int) -> Forecast {
+  trains = [train("F", "A1 0 30, B1 330 360"), train("O", "B2 300 450, C1 750 780")]
+  timetable = Timetable { ..line("ABC", :double, trains), connections: [change("F", "O", "B")] }
+  reports = [
+    (arrival("F", "A"), 0),
+    (departure("F", "A"), repaired),
+    (arrival("F", "B"), repaired + 300),
+    (arrival("O", "B"), 300),
+    (departure("O", "B"), left),
+  ]
+  predict_from(timetable, 600, reports, [fault("door", departure("F", "A"), repaired)])
+}
+
+fn reported_hold(repaired: Int, left: Int) -> (Outcome, Text) {
+  forecast = with_onward_reported(repaired, left)
+  (forecast.connections[0], causes(forecast, arrival("O", "C")).join(", "))
+}
+
+test reported_hold {
+  200, 560 => (:held(110), "110 s door > O at B: connection F")
+  200, 559 => (:missed, "109 s door > O at B: connection F")
+  200, 501 => (:missed, "51 s door > O at B: connection F")
+  200, 500 => (:missed, "50 s lost by the departure of O at B")
+  200, 565 => (:held(110), "110 s door > O at B: connection F, 5 s lost by the departure of O at B")
+  215, 575 => (:made, "125 s lost by the departure of O at B")
+}
+
+test "a held train that leaves a second sooner than expected has nothing unexplained" {
+  forecast = with_onward_reported(200, 559)
+  expect timing(forecast, arrival("O", "C")).expected == 859
+  expect forecast.origins == [:incident("door")]
 }
