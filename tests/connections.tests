@@ -1,7 +1,9 @@
 // Which connections wait.
 
+import random
 import ../forecast { Forecast, Outcome }
 import ../knockon { Railway }
+import ../situation { Event, Incident }
 import ../timetable { Connection, Timetable }
 import ./lines {
   arrival, causes, departure, fault, line, predict, predict_from, timing, train, visit,
@@ -106,4 +108,42 @@ test "a held train that leaves a second sooner than expected has nothing unexpla
   forecast = with_onward_reported(200, 559)
   expect timing(forecast, arrival("O", "C")).expected == 859
   expect forecast.origins == [:incident("door")]
+}
+
+test "a reported wait is traced to the feeders, in the order that their passengers are aboard" (
+  seed: u64,
+) {
+  var rng = random.new(seed)
+  trains = [
+    train("x", "A1 0 30, B1 330 360"),
+    train("y", "C3 0 30, B3 330 360"),
+    train("O", "B2 300 450, C1 750 780"),
+  ]
+  var timetable = line("ABC", :double, trains)
+  (ready, left) = (450 + rng.below(30), 480 + rng.below(150))
+  var reports: List<(Event, Int)> = [(arrival("O", "B"), ready - 30), (departure("O", "B"), left)]
+  var incidents: List<Incident> = [fault("depot", arrival("O", "B"), ready - 30)]
+  var waits: List<(Int, Text)> = [(ready, "depot")]
+  for name in ["x", "y"] {
+    (arrived, transfer, max_wait) = (400 + rng.below(200), 1 + rng.below(120), rng.below(240))
+    timetable.connections.push(change(name, "O", "B", transfer, max_wait))
+    reports.push((arrival(name, "B"), arrived))
+    incidents.push(fault("{name}'s fault", arrival(name, "B"), arrived))
+    if arrived < left and arrived + transfer <= 450 + max_wait {
+      waits.push((arrived + transfer, "{name}'s fault > O at B: connection {name}"))
+    }
+  }
+
+  // Each second goes to the first wait that hadn't ended by then.
+  waits[1..].sort()
+  var seconds = Map<Text, Int>()
+  for second in 450..left {
+    seconds.increment(
+      waits.first_where(wait => second < wait.0)?.1 else "lost by the departure of O at B"
+    )
+  }
+
+  forecast = predict_from(timetable, 700, reports, incidents)
+  expect causes(forecast, departure("O", "B")).sorted()
+    == seconds.map((cause, count) => "{count} s {cause}").sorted()
 }
