@@ -72,5 +72,7 @@
   train is late too.
 - An origin that reaches a train by several routes is one cause, with the chain of the larger part.
   Incidents with the same name are one origin.
+- A wait can be traced to a feeder although the connection is listed as missed, which it is whenever
+  the train left before the transfer time was up.
 - Time that only the reports show is blamed on an incident that holds that very arrival or departure,
   and is otherwise `unexplained`. Where reports have gaps, more of it is unexplained.

@@ -32,6 +32,10 @@ Times are whole seconds, on a clock of your choice. The types are described in t
 situation.stet and forecast.stet, and by `cargo doc`. NOTES.md says how trains are dispatched and
 delays are blamed.
 
+A train that's reported leaving after its feeder arrived is taken to have waited for it, until it left
+or the transfer time ran out. If it left at or before the feeder's arrival, or the feeder was too late
+for the allowed wait, it isn't taken to have waited, and that time may be unexplained.
+
 A day of 2,600 trains and 52,000 calls takes about 50 ms to forecast, or 150 ms when it's badly
 disrupted. The worst that we measured were 1 s and 700 MB when nearly every report was the origin of
 a delay, and 2 s to refuse a gridlock.

@@ -57,7 +57,7 @@ fn Railway.predict(self, situation: Situation) -> Forecast fails BadSituation {
   order = Order.new(@network, past, positions, untangle.moves_back_to_order(@network, positions))
   var dispatcher = Dispatcher.new(@network, incidents, past, order)
   dispatcher.run()
-  explanation = Explanation.new(@network, incidents, dispatcher.order, dispatcher.times, past.now)
+  explanation = Explanation.new(@network, incidents, dispatcher.order, dispatcher.times, past)
   passings = overtakes.find(@network, past, dispatcher.order, dispatcher.times)
   Results { network: @network, situation, incidents, past, explanation, passings }.forecast()
 }

@@ -10,6 +10,7 @@ import ./contest
 import ./incidents { Incidents }
 import ./network { MoveId, Network, Wait }
 import ./order { Order }
+import ./past { Past }
 
 // One move waited for another train's. `previous` is the link before this one in its chain.
 pub data Link { waiting: MoveId, awaited: MoveId, reason: Reason, previous: Size? }
@@ -31,7 +32,7 @@ pub type Explanation {
   incidents: read Incidents,
   order: read Order,
   times: [Int],
-  now: Int,
+  past: read Past,
   accounts: List<Account?>,
   pub readonly links: List<Link> = [],
   // Those that are blamed for anything, in the order that they struck.
@@ -43,10 +44,10 @@ pub fn Explanation.new(
   incidents: Incidents,
   order: Order,
   times: [Int],
-  now: Int,
+  past: Past,
 ) -> Explanation {
   accounts = List.filled<Account?>(times.size, none)
-  var explanation = Explanation { network, incidents, order, times, now, accounts }
+  var explanation = Explanation { network, incidents, order, times, past, accounts }
 
   // In this order, whatever a move waited for has been explained before it.
   var ids = List.filled_by(times.size, id => Int(id))
@@ -92,7 +93,7 @@ fn Explanation.was_stopped_anyway(self, holdup: Holdup, blame: Blame) -> Bool {
 }
 
 fn Explanation.blame_standstill(self, id: MoveId, edit blame: Blame) {
-  seconds = @unblamed(id, @now, blame)
+  seconds = @unblamed(id, @past.now, blame)
   if seconds > 0 { blame.add(Share { source: @fallback(id), seconds }) }
 }
 
@@ -170,7 +171,11 @@ fn Explanation.holdups(self, id: MoveId, ready: Int) -> List<Holdup> {
 
   for transfer in @network.transfers_into(id) {
     until = transfer.policy.hold_until(@times[transfer.arrival]) else continue
-    if until <= @times[id] {
+
+    // A real train leaves once the passengers are aboard, which may take less than the transfer
+    // time.
+    left_after_feeder = @past.is_reported[id] and @times[transfer.arrival] < @times[id]
+    if until <= @times[id] or left_after_feeder {
       holdups.push(Holdup {
         ahead: transfer.arrival,
         behind: id,
