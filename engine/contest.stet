@@ -15,7 +15,7 @@ pub type Verdict =
 // `rival` is behind `id` in a queue. The order that costs less wins.
 pub fn judge(outlook: Outlook, id: MoveId, rival: MoveId) -> Verdict {
   Outlook { network, times, .. } = outlook
-  (own_loss, rival_loss) = losses(network, id, rival, move => times[move])
+  (own_loss, rival_loss) = losses(network, id, rival, ignoring_closures, move => times[move])
   if rival_loss == 0 and times[rival] == network.moves[rival].scheduled { return :no_contest }
 
   pays = outweighs(
@@ -66,7 +66,7 @@ pub data Trial {
 
 // Whether the change saves the passing trains more than it costs the one that's put back.
 pub fn Trial.pays(self, outlook: Outlook) -> Bool {
-  Outlook { network, times, .. } = outlook
+  Outlook { network, incidents, times, .. } = outlook
   train = network.moves[@id].train
   var own_loss = 0
   for move, time in @before {
@@ -74,15 +74,21 @@ pub fn Trial.pays(self, outlook: Outlook) -> Bool {
   }
 
   saved = @passing.sum(rival => {
-    (_, rival_loss) = losses(network, @id, rival, move => {
-      projected = if network.moves[move].train == train {
-        @before.get(move)
-      } else {
-        @after.get(move)
-      }
+    (_, rival_loss) = losses(
+      network,
+      @id,
+      rival,
+      (move, ready) => incidents.clear_time(move, ready),
+      move => {
+        projected = if network.moves[move].train == train {
+          @before.get(move)
+        } else {
+          @after.get(move)
+        }
 
-      projected else times[move]
-    })
+        projected else times[move]
+      },
+    )
 
     saving(outlook, @id, rival, rival_loss)
   })
@@ -92,7 +98,7 @@ pub fn Trial.pays(self, outlook: Outlook) -> Bool {
 
 // Whether a train would have held up a rival by going first, if it had run `delay` seconds late.
 pub fn would_hinder(network: Network, times: [Int], id: MoveId, delay: Int, rival: MoveId) -> Bool {
-  (_, rival_loss) = losses(network, id, rival, other => {
+  (_, rival_loss) = losses(network, id, rival, ignoring_closures, other => {
     move = network.moves[other]
     if move.train == network.moves[id].train { move.scheduled + delay } else { times[other] }
   })
@@ -100,8 +106,15 @@ pub fn would_hinder(network: Network, times: [Int], id: MoveId, delay: Int, riva
   rival_loss > 0
 }
 
-// The seconds that each of the two would lose by going second.
-fn losses(network: Network, id: MoveId, rival: MoveId, time_of: fn(MoveId) -> Int) -> (Int, Int) {
+// The seconds that each of the two would lose by going second. `clear_time` says when a move
+// can be made if it's put off until a given time.
+fn losses(
+  network: Network,
+  id: MoveId,
+  rival: MoveId,
+  clear_time: fn(MoveId, Int) -> Int,
+  time_of: fn(MoveId) -> Int,
+) -> (Int, Int) {
   var own_loss = 0, rival_loss = 0
   rival_route = network.route(rival)
 
@@ -110,8 +123,8 @@ fn losses(network: Network, id: MoveId, rival: MoveId, time_of: fn(MoveId) -> In
     var own = id, other = rival
     while rival_route.first <= other < rival_route.last
         and network.moves[own].enters == network.moves[other].enters {
-      own_loss = max(own_loss, loss_behind(network, other, own, time_of))
-      rival_loss = max(rival_loss, loss_behind(network, own, other, time_of))
+      own_loss = max(own_loss, loss_behind(network, other, own, clear_time, time_of))
+      rival_loss = max(rival_loss, loss_behind(network, own, other, clear_time, time_of))
       own += 1
       other += step
     }
@@ -120,14 +133,22 @@ fn losses(network: Network, id: MoveId, rival: MoveId, time_of: fn(MoveId) -> In
   (own_loss, rival_loss)
 }
 
-fn loss_behind(network: Network, ahead: MoveId, behind: MoveId, time_of: fn(MoveId) -> Int) -> Int {
+fn loss_behind(
+  network: Network,
+  ahead: MoveId,
+  behind: MoveId,
+  clear_time: fn(MoveId, Int) -> Int,
+  time_of: fn(MoveId) -> Int,
+) -> Int {
   entry = network.entry_wait(ahead, behind)
   exit = network.exit_wait(ahead, behind)
   max(
-    time_of(entry.after) + entry.gap - time_of(behind),
-    time_of(exit.after) + exit.gap - time_of(behind + 1),
+    clear_time(behind, time_of(entry.after) + entry.gap) - time_of(behind),
+    clear_time(behind + 1, time_of(exit.after) + exit.gap) - time_of(behind + 1),
   )
 }
+
+fn ignoring_closures(_id: MoveId, ready: Int) -> Int { ready }
 
 // Whether the rival needs the resource that the train is on, just before or after the contested
 // one.

@@ -3,7 +3,7 @@
 
 import ../forecast { Forecast }
 import ../situation { Event }
-import ./inspector { Stay, all_stays, earliest_behind, forbids, passengers_ready }
+import ./inspector { Stay, Step, all_stays, earliest_behind, forbids, passengers_ready }
 import ./generated { forecast_again }
 import ./worlds { World }
 
@@ -54,7 +54,10 @@ fn Day.hindrance(self, journey: [Stay], sooner: [Stay]) -> Int {
     for other in @ahead_of(stay).filter(each => is_later(each, stay)) {
       (start, end) =
         earliest_behind(@world.timetable, sooner[index], other) else panic("no track in common")
-      loss = max(start - other.start.timing.expected, end - other.end.timing.expected)
+      loss = max(
+        @allowed_time(other, other.start, start) - other.start.timing.expected,
+        end - other.end.timing.expected,
+      )
       losses[other.train] = max(losses[other.train], loss)
     }
   }
@@ -66,7 +69,7 @@ fn Day.hindrance(self, journey: [Stay], sooner: [Stay]) -> Int {
 // let no later train by from the time `since` on.
 fn Day.earliest(self, journey: [Stay], sooner: [Stay], index: Int, since: Int) -> Int {
   stay = journey[min(index, journey.size - 1)]
-  var step = if index < journey.size { stay.start } else { stay.end }
+  step = if index < journey.size { stay.start } else { stay.end }
   if step.timing.is_reported { return step.timing.expected }
 
   var time = step.timing.scheduled
@@ -93,7 +96,12 @@ fn Day.earliest(self, journey: [Stay], sooner: [Stay], index: Int, since: Int) -
     if ready - step.timing.scheduled <= connection.max_wait { time = max(time, ready) }
   }
 
-  step.timing.expected = time
+  @allowed_time(stay, step, time)
+}
+
+// The first time from `ready` on at which no incident forbids a step.
+fn Day.allowed_time(self, stay: Stay, take step: Step, ready: Int) -> Int {
+  step.timing.expected = ready
   while @world.incidents.any(incident => forbids(incident, stay, step)) {
     step.timing.expected += 1
   }

@@ -43,6 +43,24 @@ test "a train doesn't give up a single track to one that would be stuck on it" {
   expect delays(forecast, "up") == "B 0 370, C 370 370"
 }
 
+// The express is due to leave at 390, and the line closes ten seconds later.
+fn delays_before_closure(local_ready: Int) -> (Text, Text) {
+  timetable = line("AB", :double, [
+    train("L", "A2 0 30, B2 630 660"),
+    train("E", "A1 360 390, B1 690 720", priority: 3),
+  ])
+  forecast = predict(timetable, [
+    fault("door", departure("L", "A"), local_ready),
+    closure("wind", "A", "B", 400, 4000),
+  ])
+  (delays(forecast, "L"), delays(forecast, "E"))
+}
+
+test "a closure counts for whichever train it would catch" {
+  expect delays_before_closure(200) == ("A 0 170, B 170 170", "A 0 0, B 170 170")
+  expect delays_before_closure(380) == ("A 0 3970, B 3970 3970", "A 0 0, B 0 0")
+}
+
 test "an express gets past two late locals, and the less late one goes next" {
   timetable = line("ABC", :double, [
     train("first", "B2 0 30, C2 630 660"),
