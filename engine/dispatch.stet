@@ -163,17 +163,14 @@ fn Dispatcher.delay(self, id: MoveId) -> Int { @times[id] - @network.moves[id].s
 fn Dispatcher.brings_passed_train_up(edit self, id: MoveId) -> Bool {
   move = @network.moves[id]
   resource = move.enters else return false
-  owed = @passed[resource].filter(
-    other => @order.slots[other] > @order.slots[id] + 1
+  owed = @passed[resource].first_where(other => {
+    @order.slots[other] > @order.slots[id] + 1
       and @network.moves[other].scheduled < move.scheduled
+      and not contest.is_stuck_behind(@network, id, other)
       and contest.judge(@outlook(), id, other) is :give_way
-  )
-  for other in owed {
-    between = @order.queues[resource][@order.slots[other] - 1]
-    if @gives_way(between, may_ask_others: false) { return true }
-  }
+  }) else return false
 
-  false
+  @gives_way(@order.queues[resource][@order.slots[owed] - 1], may_ask_others: false)
 }
 
 fn Dispatcher.outlook(self) -> Outlook {

@@ -173,3 +173,20 @@ fn a_real_gridlock_is_refused_while_other_trains_are_running() {
     println!("gridlock: {:.0?}", start.elapsed());
     assert!(matches!(result, Err(Error::Failed(BadSituation::Gridlock(_)))));
 }
+
+/// Every train that's running is out of turn, ahead of a whole morning's trains.
+#[test]
+fn the_morning_trains_never_set_out() {
+    let timetable = region::timetable();
+    let railway = Railway::new(&timetable).unwrap();
+    let mut situation = Situation { now: 0, reports: vec![], incidents: vec![] };
+    let mut first = railway.forecast(&situation).unwrap();
+    first.trains.retain(|train| train.calls[0].arrival.as_ref().unwrap().scheduled >= 12 * 3600);
+
+    situation.now = 15 * 3600;
+    situation.reports = timings(&first)
+        .filter(|(_, timing)| timing.expected <= situation.now)
+        .map(|(event, timing)| Report { event, time: timing.expected })
+        .collect();
+    assert!(total_delay(&forecast("no morning trains", &railway, &situation)) > 0);
+}
