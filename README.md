@@ -38,7 +38,7 @@ for the allowed wait, it isn't taken to have waited, and that time may be unexpl
 
 A day of 2,600 trains and 52,000 calls takes about 50 ms to forecast, or 150 ms when it's badly
 disrupted. The worst that we measured were 1 s and 700 MB when nearly every report was the origin of
-a delay, and 2 s to refuse a gridlock.
+a delay, 1 s when a whole morning's trains had never set out, and 2 s to refuse a gridlock.
 
 ## What's proved, checked and tested
 
@@ -58,5 +58,11 @@ aboard within the allowed wait. That trains are held for no longer than it says 
 **Only tested,** by examples and on random railways against a plain model: headways, platform gaps,
 minimum times, incidents, the list of overtakes, that no train waits without a reason, that chains of
 causes lead back to their origins, and that every train finishes unless the reports show a gridlock.
-Who goes first is a rule of thumb that's tested by examples, and it doesn't always give the least
-total delay. The Rust tests run a whole day on a large railway through the built library.
+Which feeder a reported wait is traced to is tested on drawn cases.
+
+Who goes first is a rule of thumb, and it doesn't always give the least total delay. That a train
+waits for later ones only where that saves them more than it costs the train is only tested. Each
+change of order is weighed when it's made. In hindsight, about 3 in 1,000 forecasts for crowded random
+railways still had a wait that didn't pay, and NOTES.md says why.
+
+The Rust tests run a whole day on a large railway through the built library.
