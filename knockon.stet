@@ -20,6 +20,8 @@ pub type Railway { network: Network }
 
 // Checks a timetable, which has to be one that the trains could keep.
 export fn Railway.new(timetable: Timetable) -> Railway fails BadTimetable {
+  claim if succeeds { result.network.timetable == timetable }
+
   Railway { network: Network.new(timetable) }
 }
 

@@ -5,6 +5,7 @@
 
 import ./contest { Trial }
 import ./incidents { Incidents }
+import ./layout
 import ./network { MoveId, Network }
 import ./order { Order }
 import ./outlook { Outlook }
@@ -50,7 +51,7 @@ pub fn Dispatcher.new(
 }
 
 pub fn Dispatcher.run(edit self) {
-  for id in @network.moves_by_schedule() { @settle(id) }
+  for id in layout.by_schedule(@network.moves) { @settle(id) }
 }
 
 // Books a move, after whatever it waits for.

@@ -6,10 +6,9 @@
 // Arrivals have even numbers.
 
 import ../situation { Event, Side }
-import ../timetable {
-  BadTimetable, Call, Connection, Margin, Priority, Section, Station, Timetable, Visit,
-}
+import ../timetable { BadTimetable, Call, Connection, Margin, Priority, Timetable, Visit }
 import ./holding { Policy }
+import ./layout { Layout, Line }
 
 pub type MoveId = Int
 pub type ResourceId = Int
@@ -44,94 +43,28 @@ pub data Wait { after: MoveId, gap: Int }
 // A connection, from the feeder's arrival to the onward train's departure.
 pub data Transfer { arrival: MoveId, departure: MoveId, policy: Policy }
 
-// A section as it's run in one direction.
-data Line { resource: ResourceId, is_reversed: Bool }
-
 pub type Network {
   pub readonly timetable: Timetable,
-  pub readonly resources: List<Resource> = [],
-  pub readonly moves: List<Move> = [],
-  pub readonly routes: List<Route> = [],
+  pub readonly resources: List<Resource>,
+  pub readonly moves: List<Move>,
+  pub readonly routes: List<Route>,
   // One for each of the timetable's connections.
   pub readonly transfers: List<Transfer> = [],
   transfers_by_departure: Map<MoveId, List<Transfer>> = Map(),
-  train_ids: Map<Text, TrainId> = Map(),
-  // By station, and then by platform.
-  platforms: Map<Text, Map<Text, ResourceId>> = Map(),
-  lines: Map<(Text, Text), Line> = Map(),
+  train_ids: Map<Text, TrainId>,
+  lines: Map<(Text, Text), Line>,
 }
+  claim @routes.size == @timetable.trains.size and layout.is_numbered(@timetable, @routes, @moves)
+  claim layout.indexes_trains(@timetable, @train_ids)
 
 pub fn Network.new(timetable: Timetable) -> Network fails BadTimetable {
-  var network = Network { timetable }
-  for station in timetable.stations { network.add_station(station) }
-  for section in timetable.sections { network.add_section(section) }
-  for train in 0..timetable.trains.size { network.add_train(train) }
+  claim if succeeds { result.timetable == timetable }
+
+  Layout { resources, moves, routes, train_ids, lines, .. } = Layout.new(timetable)
+  var network = Network { timetable, resources, moves, routes, train_ids, lines }
   for connection in timetable.connections { network.add_connection(connection) }
-  network.order_users()
   network.refuse_conflicts()
   network
-}
-
-fn Network.add_resource(edit self, kind: Kind, margin: Margin) -> ResourceId {
-  @resources.push(Resource { kind, margin })
-  @resources.size - 1
-}
-
-fn Network.add_station(edit self, station: Station) fails BadTimetable {
-  if @platforms.has(station.name) { fail :duplicate_station(station.name) }
-
-  var platforms = Map<Text, ResourceId>()
-  for name in station.platforms {
-    platforms[name] = @add_resource(:platform, station.platform_gap)
-  }
-
-  @platforms[station.name] = platforms
-}
-
-fn Network.add_section(edit self, section: Section) fails BadTimetable {
-  Section { from, to, track, headway } = section
-  if not @platforms.has(from) { fail :unknown_station(from) }
-  if not @platforms.has(to) { fail :unknown_station(to) }
-  if @lines.has((from, to)) { fail :duplicate_section(from, to) }
-
-  forward = @add_resource(if track is :single { :single_track } else { :double_track }, headway)
-  backward = if track is :single { forward } else { @add_resource(:double_track, headway) }
-  @lines[(from, to)] = Line { resource: forward, is_reversed: false }
-  @lines[(to, from)] = Line { resource: backward, is_reversed: true }
-}
-
-fn Network.add_train(edit self, id: TrainId) fails BadTimetable {
-  train = @timetable.trains[id]
-  if @train_ids.has(train.name) { fail :duplicate_train(train.name) }
-  if train.calls.size < 2 { fail :too_few_calls(train.name) }
-
-  @train_ids[train.name] = id
-  first = @moves.size
-  @routes.push(Route { first, last: first + 2 * train.calls.size - 1, priority: train.priority })
-  for index, call in train.calls {
-    @add_call(id, call)
-    if index > 0 { @add_run(train.calls[index - 1], call) }
-  }
-}
-
-fn Network.add_call(edit self, train: TrainId, call: Call) fails BadTimetable {
-  platforms = @platforms.get(call.station) else fail :unknown_station(call.station)
-  platform = platforms.get(call.platform)
-  arrival = @moves.size
-  @moves.push(Move { train, scheduled: call.arrival, min_time: call.min_run, enters: platform })
-  @moves.push(Move { train, scheduled: call.departure, min_time: call.min_dwell, enters: none })
-  if platform is none { fail :unknown_platform(@visit(arrival)) }
-  if call.departure - call.arrival < call.min_dwell { fail :too_fast(@visit(arrival)) }
-}
-
-// Joins the two calls that were added last.
-fn Network.add_run(edit self, previous: Call, call: Call) fails BadTimetable {
-  arrival = @moves.size - 2
-  line = @lines.get((previous.station, call.station)) else fail :no_section(@visit(arrival))
-  if call.arrival - previous.departure < call.min_run { fail :too_fast(@visit(arrival)) }
-
-  @moves[arrival - 1].enters = line.resource
-  @moves[arrival - 1].is_reversed = line.is_reversed
 }
 
 fn Network.add_connection(edit self, connection: Connection) fails BadTimetable {
@@ -155,12 +88,6 @@ fn Network.passenger_move(self, visit: Visit, side: Side) -> MoveId fails BadTim
   id
 }
 
-fn Network.order_users(edit self) {
-  for id in @moves_by_schedule() {
-    if @moves[id].enters is some(resource) { @resources[resource].users.push(id) }
-  }
-}
-
 // A timetable with a conflict would make trains late with no incident to blame, and its order of
 // trains might end in a gridlock.
 fn Network.refuse_conflicts(self) fails BadTimetable {
@@ -178,12 +105,6 @@ fn Network.refuse_conflicts(self) fails BadTimetable {
 
 fn Network.is_timetabled(self, id: MoveId, wait: Wait) -> Bool {
   @moves[id].scheduled >= @moves[wait.after].scheduled + wait.gap
-}
-
-pub fn Network.moves_by_schedule(self) -> List<MoveId> {
-  var ids = List.filled_by(@moves.size, id => Int(id))
-  ids.sort_by_int(id => @moves[id].scheduled)
-  ids
 }
 
 pub fn Network.route(self, id: MoveId) -> Route { @routes[@moves[id].train] }
@@ -228,11 +149,7 @@ fn Network.call(self, id: MoveId) -> read Call {
 
 // The caller's name for the call that a move belongs to.
 pub fn Network.visit(self, id: MoveId) -> Visit {
-  train = @timetable.trains[@moves[id].train]
-  index = (id - @route(id).first) / 2
-  station = train.calls[index].station
-  earlier_visits = train.calls[..index].count(call => call.station == station)
-  Visit { train: train.name, station, earlier_visits }
+  layout.visit(@timetable.trains[@moves[id].train], (id - @route(id).first) / 2)
 }
 
 pub fn Network.event(self, id: MoveId) -> Event {

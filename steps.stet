@@ -1,0 +1,34 @@
+// Words for claims about one arrival or departure. They use only the caller's types.
+
+import ./timetable { Call, Timetable }
+
+// An arrival or a departure, by position. A train's steps are numbered from 0, two to a call, so
+// arrivals have even numbers.
+pub spec data Step { train: Int, index: Int }
+
+pub spec fn Step.is_in(self, timetable: Timetable) -> Bool {
+  0 <= @train < timetable.trains.size and 0 <= @index < 2 * timetable.trains[@train].calls.size
+}
+
+pub spec fn Step.is_arrival(self) -> Bool { @index % 2 == 0 }
+
+pub spec fn Step.next(self) -> Step { Step { train: @train, index: @index + 1 } }
+
+pub spec fn Step.call(self, timetable: Timetable) -> Call {
+  require @is_in(timetable)
+
+  timetable.trains[@train].calls[@index / 2]
+}
+
+pub spec fn Step.scheduled(self, timetable: Timetable) -> Int {
+  require @is_in(timetable)
+
+  if @is_arrival() { @call(timetable).arrival } else { @call(timetable).departure }
+}
+
+// The least time since the train's previous step.
+pub spec fn Step.min_time(self, timetable: Timetable) -> Int {
+  require @is_in(timetable)
+
+  if @is_arrival() { @call(timetable).min_run } else { @call(timetable).min_dwell }
+}
