@@ -9,6 +9,7 @@ import ./engine/overtakes
 import ./engine/past { Past }
 import ./engine/positions { Positions }
 import ./engine/publish { Results }
+import ./engine/translation
 import ./engine/untangle
 import ./forecast { Forecast }
 import ./rules
@@ -27,6 +28,12 @@ export fn Railway.new(timetable: Timetable) -> Railway fails BadTimetable {
 
 // Predicts the rest of the day. It remembers nothing from one call to the next.
 export fn Railway.forecast(self, situation: Situation) -> Forecast fails BadSituation {
+  claim if succeeds { rules.lists_every_call(@network.timetable, result) }
+  claim if succeeds {
+    rules.marks_the_reports(@network.timetable, situation, result)
+  }
+
+  claim if succeeds { rules.times_every_step(@network.timetable, result) }
   claim if succeeds { rules.causes_add_up(result) }
   claim if succeeds { rules.leaves_nowhere_early(@network.timetable, result) }
   claim if succeeds { rules.holds_within_allowed_waits(@network.timetable, result) }
@@ -51,6 +58,12 @@ export fn Railway.forecast(self, situation: Situation) -> Forecast fails BadSitu
 }
 
 fn Railway.predict(self, situation: Situation) -> Forecast fails BadSituation {
+  claim if succeeds { rules.lists_every_call(@network.timetable, result) }
+  claim if succeeds {
+    rules.marks_the_reports(@network.timetable, situation, result)
+  }
+
+  claim if succeeds { rules.times_every_step(@network.timetable, result) }
   claim if succeeds { rules.causes_add_up(result) }
 
   incidents = Incidents.new(@network, situation.incidents)
@@ -61,5 +74,12 @@ fn Railway.predict(self, situation: Situation) -> Forecast fails BadSituation {
   dispatcher.run()
   explanation = Explanation.new(@network, incidents, dispatcher.order, dispatcher.times, past)
   passings = overtakes.find(@network, past, dispatcher.order, dispatcher.times)
-  Results { network: @network, situation, incidents, past, explanation, passings }.forecast()
+  forecast =
+    Results { network: @network, situation, incidents, past, explanation, passings }.forecast()
+  proof {
+    translation.reports_are_marked(situation, past, dispatcher.times, forecast)
+    translation.steps_are_timed(past, dispatcher.times, forecast)
+  }
+
+  forecast
 }

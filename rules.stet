@@ -2,7 +2,63 @@
 // aren't proved of the engine. It shares no code with the engine.
 
 import ./forecast { Forecast, Timing, TrainForecast }
-import ./timetable { Timetable }
+import ./situation { Situation }
+import ./steps { Step }
+import ./timetable { Timetable, Train }
+
+// The forecast has the timetable's trains, calls and scheduled times.
+pub spec fn lists_every_call(timetable: Timetable, forecast: Forecast) -> Bool {
+  forecast.trains.size == timetable.trains.size
+    and every number, train in timetable.trains { lists_calls_of(train, forecast.trains[number]) }
+}
+
+pub spec fn lists_calls_of(train: Train, found: TrainForecast) -> Bool {
+  found.name == train.name
+    and found.calls.size == train.calls.size
+    and every index, call in found.calls {
+      planned = train.calls[index]
+      call.station == planned.station
+        and (call.arrival is none or call.arrival?.scheduled == planned.arrival)
+        and (call.departure is none or call.departure?.scheduled == planned.departure)
+    }
+}
+
+// The steps that are marked as reported are those that the reports name.
+pub spec fn marks_the_reports(
+  timetable: Timetable,
+  situation: Situation,
+  forecast: Forecast,
+) -> Bool {
+  (every step: Step {
+    if step.is_in(timetable) and step.is_reported(forecast) {
+      any report in situation.reports { step.is_named(timetable, report.event) }
+    }
+  })
+    and every report in situation.reports {
+      any step: Step {
+        step.is_named(timetable, report.event) and step.is_reported(forecast)
+      }
+    }
+}
+
+// Every step has a time, unless the reports show that it has gone by.
+pub spec fn times_every_step(timetable: Timetable, forecast: Forecast) -> Bool {
+  every step: Step {
+    if step.is_in(timetable) and step.timing(forecast) is none {
+      has_gone_by(timetable, forecast, step)
+    }
+  }
+}
+
+// The train is reported further on, or at the end of its journey.
+pub spec fn has_gone_by(timetable: Timetable, forecast: Forecast, step: Step) -> Bool {
+  any seen: Step {
+    seen.train == step.train
+      and seen.is_in(timetable)
+      and seen.is_reported(forecast)
+      and (seen.index > step.index or not seen.next().next().is_in(timetable))
+  }
+}
 
 pub spec fn causes_add_up(forecast: Forecast) -> Bool {
   every train in forecast.trains {

@@ -28,16 +28,21 @@ data Holdup {
 }
 
 pub type Explanation {
-  network: read Network,
+  pub readonly network: read Network,
   incidents: read Incidents,
   order: read Order,
-  times: [Int],
+  pub readonly times: [Int],
   past: read Past,
   accounts: List<Account?>,
   pub readonly links: List<Link> = [],
   // Those that are blamed for anything, in the order that they struck.
   pub readonly sources: Set<Source> = Set(),
 }
+  claim every id, found in @accounts {
+    if found is some(account) {
+      @network.moves.get(id)?.scheduled == account.scheduled and @times.get(id) == account.time
+    }
+  }
 
 pub fn Explanation.new(
   network: Network,
@@ -46,6 +51,8 @@ pub fn Explanation.new(
   times: [Int],
   past: Past,
 ) -> Explanation {
+  claim identical(result.network, network) and result.times == times
+
   accounts = List.filled<Account?>(times.size, none)
   var explanation = Explanation { network, incidents, order, times, past, accounts }
 

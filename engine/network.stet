@@ -6,6 +6,7 @@
 // Arrivals have even numbers.
 
 import ../situation { Event, Side }
+import ../steps { Step }
 import ../timetable { BadTimetable, Call, Connection, Margin, Priority, Timetable, Visit }
 import ./holding { Policy }
 import ./layout { Layout, Line }
@@ -107,6 +108,23 @@ fn Network.is_timetabled(self, id: MoveId, wait: Wait) -> Bool {
   @moves[id].scheduled >= @moves[wait.after].scheduled + wait.gap
 }
 
+pub spec fn Network.has(self, id: Int) -> Bool { 0 <= id < @moves.size }
+
+// A move in the caller's terms.
+pub spec fn Network.step(self, id: Int) -> Step {
+  require @has(id)
+  claim result.is_in(@timetable)
+
+  Step { train: @moves[id].train, index: id - @routes[@moves[id].train].first }
+}
+
+pub spec fn Network.move_of(self, step: Step) -> Int {
+  require step.is_in(@timetable)
+  claim @has(result) and @step(result) == step
+
+  @routes[step.train].first + step.index
+}
+
 pub fn Network.route(self, id: MoveId) -> Route { @routes[@moves[id].train] }
 
 // The resource that a move enters. It mustn't be a train's last move.
@@ -160,9 +178,16 @@ pub fn Network.train_name(self, id: MoveId) -> Str { @timetable.trains[@moves[id
 
 // The move that makes an event, or none if the timetable has no such call.
 pub fn Network.find(self, visit: Visit, side: Side) -> MoveId? {
+  claim if result is some(id) {
+    @has(id) and @step(id).is_named(@timetable, Event { visit, side })
+  }
+
   train = try @train_ids.get(visit.train)
   var visits_to_skip = visit.earlier_visits
   for index, call in @timetable.trains[train].calls {
+    invariant visit.earlier_visits - visits_to_skip
+      == @timetable.trains[train].calls[..index].count(each => each.station == visit.station)
+
     if call.station != visit.station { continue }
     arrival = @routes[train].first + 2 * index
     if visits_to_skip == 0 {

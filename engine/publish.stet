@@ -21,7 +21,33 @@ pub data Results {
   passings: List<Passing>,
 }
 
+// The forecast gives each move its time, unless that's a gap in the reports.
+pub spec fn shows(forecast: Forecast, past: Past, times: [Int]) -> Bool {
+  past.is_sound() and times.size == past.times.size and every id in 0..times.size {
+    shows_move(past.network.step(id).timing(forecast), past, times, id)
+  }
+}
+
+spec fn shows_move(found: Timing?, past: Past, times: [Int], id: MoveId) -> Bool {
+  require past.is_sound() and past.network.has(id)
+
+  timing = found else return past.is_gap(id)
+  times.get(id) == timing.expected
+    and timing.is_reported == past.is_reported[id]
+    and not past.is_gap(id)
+}
+
+pub spec fn Results.is_sound(self) -> Bool {
+  identical(@past.network, @network)
+    and identical(@explanation.network, @network)
+    and @past.is_sound()
+    and @explanation.times.size == @network.moves.size
+}
+
 pub fn Results.forecast(self) -> Forecast {
+  proved require @is_sound()
+  claim rules.lists_every_call(@network.timetable, result)
+  claim shows(result, @past, @explanation.times)
   claim rules.causes_add_up(result)
 
   Forecast {
@@ -34,6 +60,14 @@ pub fn Results.forecast(self) -> Forecast {
 }
 
 fn Results.train(self, id: TrainId) -> TrainForecast {
+  proved require @is_sound() and 0 <= id < @network.routes.size
+  claim rules.lists_calls_of(@network.timetable.trains[id], result)
+  claim every index, call in result.calls {
+    arrival = @network.routes[id].first + 2 * index
+    shows_move(call.arrival, @past, @explanation.times, arrival)
+      and shows_move(call.departure, @past, @explanation.times, arrival + 1)
+  }
+
   train = @network.timetable.trains[id]
   calls = List.filled_by(train.calls.size, index => {
     arrival = @network.routes[id].first + 2 * index

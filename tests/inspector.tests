@@ -17,6 +17,7 @@ pub data Stay { train: Text, place: Place, start: Step, end: Step }
 pub fn inspect(timetable: Timetable, situation: Situation, forecast: Forecast) {
   expect Set.of(forecast.origins).size == forecast.origins.size
   stays = all_stays(timetable, forecast)
+  inspect_missing_times(forecast)
 
   // Where a report is missing, so may be the reason for a wait.
   is_complete = stays.size == timetable.trains.sum(train => 2 * train.calls.size - 1)
@@ -50,6 +51,17 @@ pub fn inspect(timetable: Timetable, situation: Situation, forecast: Forecast) {
       if other.train == stay.train { continue }
       expect is_safely_ahead(timetable, stay, other) or is_safely_ahead(timetable, other, stay)
     }
+  }
+}
+
+// Only what has gone by may lack a time, so the rest of a train's journey can't be left out.
+fn inspect_missing_times(forecast: Forecast) {
+  for train in forecast.trains {
+    timings = train.calls.flat_map(call => [call.arrival, call.departure])
+    next = (timings.find_last_where(found => found?.is_reported == true) else -1) + 1
+
+    // A train that has reached its last station may have cleared the platform too.
+    if next < timings.size - 1 { expect timings[next..].all(found => found is not none) }
   }
 }
 
