@@ -34,8 +34,8 @@ export fn Railway.forecast(self, situation: Situation) -> Forecast fails BadSitu
   }
 
   claim if succeeds { rules.times_every_step(@network.timetable, result) }
+  claim if succeeds { rules.is_nowhere_early(@network.timetable, result) }
   claim if succeeds { rules.causes_add_up(result) }
-  claim if succeeds { rules.leaves_nowhere_early(@network.timetable, result) }
   claim if succeeds { rules.holds_within_allowed_waits(@network.timetable, result) }
   claim if succeeds {
     every a in rules.unfinished_runs(result) {
@@ -45,7 +45,6 @@ export fn Railway.forecast(self, situation: Situation) -> Forecast fails BadSitu
 
   timetable = @network.timetable
   forecast = @predict(situation)
-  if not rules.leaves_nowhere_early(timetable, forecast) { panic("a train would leave early") }
   if not rules.holds_within_allowed_waits(timetable, forecast) {
     panic("a connection would be held too long")
   }
@@ -64,6 +63,7 @@ fn Railway.predict(self, situation: Situation) -> Forecast fails BadSituation {
   }
 
   claim if succeeds { rules.times_every_step(@network.timetable, result) }
+  claim if succeeds { rules.is_nowhere_early(@network.timetable, result) }
   claim if succeeds { rules.causes_add_up(result) }
 
   incidents = Incidents.new(@network, situation.incidents)
@@ -79,6 +79,7 @@ fn Railway.predict(self, situation: Situation) -> Forecast fails BadSituation {
   proof {
     translation.reports_are_marked(situation, past, dispatcher.times, forecast)
     translation.steps_are_timed(past, dispatcher.times, forecast)
+    translation.nothing_is_early(past, dispatcher.times, forecast)
   }
 
   forecast

@@ -75,22 +75,13 @@ pub spec fn is_accounted_for(found: Timing?) -> Bool {
     and every cause in timing.causes { cause.seconds > 0 }
 }
 
-// The forecast has every call of the timetable, and predicts no departure before its time.
-pub fn leaves_nowhere_early(timetable: Timetable, forecast: Forecast) -> Bool {
-  if forecast.trains.size != timetable.trains.size { return false }
-  for number, train in timetable.trains {
-    calls = forecast.trains[number].calls
-    if calls.size != train.calls.size { return false }
-    for index, call in train.calls {
-      if calls[index].departure is some(timing)
-          and not timing.is_reported
-          and timing.expected < call.departure {
-        return false
-      }
+// No arrival or departure is predicted before its timetabled time.
+pub spec fn is_nowhere_early(timetable: Timetable, forecast: Forecast) -> Bool {
+  every step: Step {
+    if step.is_in(timetable) and step.predicted(forecast) is some(time) {
+      time >= step.scheduled(timetable)
     }
   }
-
-  true
 }
 
 pub fn holds_within_allowed_waits(timetable: Timetable, forecast: Forecast) -> Bool {

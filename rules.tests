@@ -21,18 +21,6 @@ fn leaving_b_at(time: Int) -> Forecast {
   forecast
 }
 
-test "an early departure is caught, and so is a missing train or call" {
-  timetable = there_and_back(:single)
-  expect leaves_nowhere_early(timetable, leaving_b_at(390))
-  expect not leaves_nowhere_early(timetable, leaving_b_at(389))
-
-  var forecast = leaving_b_at(390)
-  _ = forecast.trains[1].calls.pop()
-  expect not leaves_nowhere_early(timetable, forecast)
-  _ = forecast.trains.pop()
-  expect not leaves_nowhere_early(timetable, forecast)
-}
-
 test "opposing trains are caught on single track only" {
   expect keeps_opposing_trains_apart(there_and_back(:single), unfinished_runs(leaving_b_at(330)))
   expect not keeps_opposing_trains_apart(

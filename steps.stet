@@ -60,3 +60,9 @@ pub spec fn Step.timing(self, forecast: Forecast) -> Timing? {
 pub spec fn Step.is_reported(self, forecast: Forecast) -> Bool {
   @timing(forecast) is some(timing) and timing.is_reported
 }
+
+// The step's time, if that's a prediction.
+pub spec fn Step.predicted(self, forecast: Forecast) -> Int? {
+  timing = try @timing(forecast)
+  if timing.is_reported { none } else { timing.expected }
+}

@@ -14,6 +14,7 @@ import ./past { Past }
 pub type Dispatcher {
   network: read Network,
   incidents: read Incidents,
+  pub readonly past: read Past,
   pub readonly order: Order,
   // For a move that isn't booked yet, this is an estimate, which can only rise.
   pub readonly times: List<Int>,
@@ -24,6 +25,12 @@ pub type Dispatcher {
   // weighing anything.
   passed: List<List<MoveId>>,
 }
+  claim identical(@past.network, @network) and @past.is_sound()
+  claim has_risen(@past.times, @times)
+
+pub spec fn has_risen(before: [Int], after: [Int]) -> Bool {
+  after.size == before.size and every id, time in after { time >= before[id] }
+}
 
 pub fn Dispatcher.new(
   network: Network,
@@ -31,8 +38,11 @@ pub fn Dispatcher.new(
   past: Past,
   take order: Order,
 ) -> Dispatcher {
+  proved require identical(past.network, network) and past.is_sound()
+  claim identical(result.past, past)
+
   passed = order.passed_moves()
-  var dispatcher = Dispatcher { network, incidents, order, times: past.times, passed }
+  var dispatcher = Dispatcher { network, incidents, past, order, times: past.times, passed }
   for id, move in network.moves {
     if past.has(id) { continue }
 

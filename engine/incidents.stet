@@ -53,6 +53,8 @@ fn covering(stoppages: [Stoppage], time: Int) -> Stoppage? {
 
 // The first time from `ready` on at which no incident is in a move's way.
 pub fn Incidents.clear_time(self, id: MoveId, ready: Int) -> Int {
+  claim result >= ready
+
   var time = ready
   while @stoppage_at(id, time) is some(stoppage) { time = stoppage.until }
   time

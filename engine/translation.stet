@@ -5,6 +5,7 @@ import ../forecast { Forecast }
 import ../rules
 import ../situation { Situation }
 import ../steps { Step }
+import ./dispatch
 import ./past { Past }
 import ./publish { shows }
 
@@ -41,5 +42,19 @@ pub proof fn steps_are_timed(past: Past, times: [Int], forecast: Forecast) {
     latest = past.next_moves[step.train] - 1
     seen = if past.is_reported[latest] { latest } else { latest - 1 }
     prove network.step(seen).is_reported(forecast)
+  }
+}
+
+pub proof fn nothing_is_early(past: Past, times: [Int], forecast: Forecast) {
+  require shows(forecast, past, times), dispatch.has_risen(past.times, times)
+  claim rules.is_nowhere_early(past.network.timetable, forecast)
+
+  network = past.network
+  prove every step: Step {
+    if step.is_in(network.timetable) and step.predicted(forecast) is some(time) {
+      time >= step.scheduled(network.timetable)
+    }
+  } by {
+    prove not past.has(network.move_of(step))
   }
 }

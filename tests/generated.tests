@@ -137,9 +137,15 @@ test "reports that ignore every other train get a forecast or a refusal" (seed: 
     }
   }
 
-  // The library checks its own answer, and would panic if that broke a rule.
-  _ = Railway.new(world.timetable).forecast(situation) catch problem {
+  // The library checks its own answer against the other rules, and would panic if that broke one.
+  forecast = Railway.new(world.timetable).forecast(situation) catch problem {
     expect problem is BadSituation(:head_on(_, _) | :gridlock(_))
     return
+  }
+
+  for call in forecast.trains.flat_map(train => train.calls) {
+    if call.departure is some(timing) {
+      expect timing.is_reported or timing.expected >= timing.scheduled
+    }
   }
 }
