@@ -1,8 +1,9 @@
-// Words for claims about one arrival or departure. They use only the caller's types.
+// Words for claims about arrivals, departures and the places between them. They use only the
+// caller's types.
 
 import ./forecast { Forecast, Timing }
 import ./situation { Event }
-import ./timetable { Call, Timetable }
+import ./timetable { Call, Section, Timetable }
 
 // An arrival or a departure, by position. A train's steps are numbered from 0, two to a call, so
 // arrivals have even numbers.
@@ -65,4 +66,46 @@ pub spec fn Step.is_reported(self, forecast: Forecast) -> Bool {
 pub spec fn Step.predicted(self, forecast: Forecast) -> Int? {
   timing = try @timing(forecast)
   if timing.is_reported { none } else { timing.expected }
+}
+
+// A platform, or a section as it's run from one station to the next.
+pub spec type Place = platform(station: Text, name: Text) | line(from: Text, to: Text)
+
+// Where a step takes its train. It's none for a train's last step.
+pub spec fn Step.enters(self, timetable: Timetable) -> Place? {
+  opaque
+
+  if not @is_in(timetable) or not @next().is_in(timetable) { return none }
+  call = @call(timetable)
+  if @is_arrival() {
+    Place.platform(call.station, call.platform)
+  } else {
+    Place.line(call.station, @next().call(timetable).station)
+  }
+}
+
+pub spec fn Place.reversed(self) -> Place {
+  if self is :line(from, to) { :line(to, from) } else { self }
+}
+
+pub spec fn Place.is_on(self, section: Section) -> Bool {
+  self == :line(section.from, section.to) or self == :line(section.to, section.from)
+}
+
+pub spec fn Place.is_single_track(self, timetable: Timetable) -> Bool {
+  any section in timetable.sections { section.track is :single and @is_on(section) }
+}
+
+// The two are one place, or the two directions of a single track.
+pub spec fn Place.is_same_track(self, timetable: Timetable, other: Place) -> Bool {
+  other == self or (other == @reversed() and @is_single_track(timetable))
+}
+
+// Whether `seconds` is the platform gap or the headway here.
+pub spec fn Place.has_margin(self, timetable: Timetable, seconds: Int) -> Bool {
+  if self is :platform(name, _) {
+    any station in timetable.stations { station.name == name and station.platform_gap == seconds }
+  } else {
+    any section in timetable.sections { @is_on(section) and section.headway == seconds }
+  }
 }

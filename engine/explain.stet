@@ -201,7 +201,7 @@ fn Explanation.holdups(self, id: MoveId, ready: Int) -> List<Holdup> {
 fn Explanation.recent_users(self, id: MoveId, ready: Int) -> [MoveId] {
   resource = @network.resource(id)
   earlier = @order.queues[resource][..@order.slots[id]]
-  margin = @network.resources[resource].margin
+  margin = @network.tracks.resources[resource].margin
   last_clear = earlier.find_last_where(ahead => @times[ahead + 1] + margin <= ready)
   if last_clear is some(slot) { earlier[slot + 1..] } else { earlier }
 }

@@ -1,7 +1,8 @@
 // The incidents, indexed by the moves that they hold up.
 
 import ../situation { BadSituation, Incident }
-import ./network { MoveId, Network, ResourceId }
+import ./network { MoveId, Network }
+import ./tracks { ResourceId }
 
 // The first position in the caller's list that has an incident's name.
 pub type IncidentId = Int

@@ -7,22 +7,13 @@
 
 import ../situation { Event, Side }
 import ../steps { Step }
-import ../timetable { BadTimetable, Call, Connection, Margin, Priority, Timetable, Visit }
+import ../timetable { BadTimetable, Call, Connection, Priority, Timetable, Visit }
 import ./holding { Policy }
-import ./layout { Layout, Line }
+import ./layout { Layout }
+import ./tracks { Kind, ResourceId, Tracks }
 
 pub type MoveId = Int
-pub type ResourceId = Int
 pub type TrainId = Int
-
-pub type Kind = platform | single_track | double_track
-
-pub data Resource {
-  kind: Kind,
-  margin: Margin,
-  // The moves that enter it, in timetable order.
-  users: List<MoveId> = [],
-}
 
 pub data Move {
   train: TrainId,
@@ -46,23 +37,30 @@ pub data Transfer { arrival: MoveId, departure: MoveId, policy: Policy }
 
 pub type Network {
   pub readonly timetable: Timetable,
-  pub readonly resources: List<Resource>,
+  pub readonly tracks: Tracks,
+  // For each resource, the moves that enter it, in timetable order.
+  pub readonly users: List<List<MoveId>>,
   pub readonly moves: List<Move>,
   pub readonly routes: List<Route>,
   // One for each of the timetable's connections.
   pub readonly transfers: List<Transfer> = [],
   transfers_by_departure: Map<MoveId, List<Transfer>> = Map(),
   train_ids: Map<Text, TrainId>,
-  lines: Map<(Text, Text), Line>,
 }
-  claim @routes.size == @timetable.trains.size and layout.is_numbered(@timetable, @routes, @moves)
+  claim @tracks.matches(@timetable)
+  claim every section in @timetable.sections { @tracks.has_section(section) }
+  claim @users.size == @tracks.resources.size
+  claim every resource, users in @users { layout.lists_users(@moves, resource, users) }
+  claim @routes.size == @timetable.trains.size
+    and layout.is_numbered(@timetable, @tracks, @routes, @moves)
   claim layout.indexes_trains(@timetable, @train_ids)
 
 pub fn Network.new(timetable: Timetable) -> Network fails BadTimetable {
   claim if succeeds { result.timetable == timetable }
 
-  Layout { resources, moves, routes, train_ids, lines, .. } = Layout.new(timetable)
-  var network = Network { timetable, resources, moves, routes, train_ids, lines }
+  Layout { tracks, moves, routes, train_ids } = Layout.new(timetable)
+  users = layout.users(moves, tracks.resources.size)
+  var network = Network { timetable, tracks, users, moves, routes, train_ids }
   for connection in timetable.connections { network.add_connection(connection) }
   network.refuse_conflicts()
   network
@@ -92,10 +90,10 @@ fn Network.passenger_move(self, visit: Visit, side: Side) -> MoveId fails BadTim
 // A timetable with a conflict would make trains late with no incident to blame, and its order of
 // trains might end in a gridlock.
 fn Network.refuse_conflicts(self) fails BadTimetable {
-  for resource in @resources {
-    for slot in 1..resource.users.size {
-      ahead = resource.users[slot - 1]
-      behind = resource.users[slot]
+  for users in @users {
+    for slot in 1..users.size {
+      ahead = users[slot - 1]
+      behind = users[slot]
       if not @is_timetabled(behind, @entry_wait(ahead, behind))
           or not @is_timetabled(behind + 1, @exit_wait(ahead, behind)) {
         fail :conflict(@visit(ahead), @visit(behind))
@@ -132,7 +130,7 @@ pub fn Network.resource(self, id: MoveId) -> ResourceId {
   @moves[id].enters else panic("a train's last move enters nothing")
 }
 
-pub fn Network.kind(self, id: MoveId) -> Kind { @resources[@resource(id)].kind }
+pub fn Network.kind(self, id: MoveId) -> Kind { @tracks.resources[@resource(id)].kind }
 
 // Whether two moves onto one resource may be on it together, one behind the other.
 pub fn Network.can_follow(self, ahead: MoveId, behind: MoveId) -> Bool {
@@ -153,7 +151,7 @@ pub fn Network.exit_wait(self, ahead: MoveId, behind: MoveId) -> Wait {
 // A train that turns back needs no margin from itself.
 fn Network.gap(self, ahead: MoveId, behind: MoveId) -> Int {
   is_same_train = @moves[ahead].train == @moves[behind].train
-  if is_same_train { 0 } else { @resources[@resource(ahead)].margin }
+  if is_same_train { 0 } else { @tracks.resources[@resource(ahead)].margin }
 }
 
 // The connections that a departure may wait for.
@@ -202,5 +200,5 @@ pub fn Network.find(self, visit: Visit, side: Side) -> MoveId? {
 
 // The resource that a train uses to run between two neighboring stations.
 pub fn Network.find_line(self, from: Str, to: Str) -> ResourceId? {
-  @lines.get((from, to))?.resource
+  @tracks.lines.get((from, to))?.resource
 }

@@ -4,9 +4,10 @@
 // No move ever waits for itself, however indirectly, and that's what rules out a gridlock. It's
 // true of the order that this starts with, and every change here has to keep it so.
 
-import ./network { MoveId, Network, ResourceId, TrainId, Wait }
+import ./network { MoveId, Network, TrainId, Wait }
 import ./past { Past }
 import ./positions { Positions }
+import ./tracks { ResourceId }
 
 pub type Order {
   network: read Network,
@@ -33,11 +34,11 @@ pub fn Order.new(
   for rank, id in first_moves { ranks[id] = rank }
 
   var queues = List<List<MoveId>>(), slots = List.filled(network.moves.size, 0)
-  for index, resource in network.resources {
-    var queue = resource.users.filter(id => past.has(id + 1))
+  for resource, users in network.users {
+    var queue = users.filter(id => past.has(id + 1))
     queue.sort_by_int(id => past.times[id + 1])
-    queue.extend(positions.occupants[index])
-    queue.extend(resource.users.filter(id => not past.has(id)).sorted_by(id => ranks[id]))
+    queue.extend(positions.occupants[resource])
+    queue.extend(users.filter(id => not past.has(id)).sorted_by(id => ranks[id]))
     for slot, id in queue { slots[id] = slot }
     queues.push(queue)
   }

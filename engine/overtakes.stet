@@ -11,7 +11,7 @@ pub data Passing { passing: MoveId, passed: MoveId }
 pub fn find(network: Network, past: Past, order: Order, times: [Int]) -> List<Passing> {
   var found = List<Passing>()
   for resource, queue in order.queues {
-    if network.resources[resource].kind is :platform { continue }
+    if network.tracks.resources[resource].kind is :platform { continue }
 
     for slot, passed in queue {
       if past.has(passed) { continue }

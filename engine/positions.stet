@@ -21,17 +21,17 @@ pub type Positions {
 
 pub fn Positions.new(network: Network, past: Past) -> Positions fails BadSituation {
   var positions = Positions { network, next_moves: past.next_moves }
-  for resource in network.resources {
-    var occupants = resource.users.filter(id => past.has(id) and not past.has(id + 1))
+  for resource, users in network.users {
+    var occupants = users.filter(id => past.has(id) and not past.has(id + 1))
     occupants.sort_by_int(id => past.times[id])
-    if resource.kind is :single_track
+    if network.tracks.resources[resource].kind is :single_track
         and occupants.first_where(id => not network.can_follow(occupants[0], id))
           is some(opposing) {
       fail :head_on(network.train_name(occupants[0]), network.train_name(opposing))
     }
 
     positions.occupants.push(occupants)
-    positions.expected.push(resource.users.filter(id => not past.has(id)))
+    positions.expected.push(users.filter(id => not past.has(id)))
   }
 
   positions
