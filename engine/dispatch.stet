@@ -25,7 +25,9 @@ pub type Dispatcher {
   // weighing anything.
   passed: List<List<MoveId>>,
 }
-  claim identical(@past.network, @network) and @past.is_sound()
+  claim identical(@order.network, @network)
+    and identical(@past.network, @network)
+    and @past.is_sound()
   claim has_risen(@past.times, @times)
 
 pub spec fn has_risen(before: [Int], after: [Int]) -> Bool {
@@ -38,6 +40,7 @@ pub fn Dispatcher.new(
   past: Past,
   take order: Order,
 ) -> Dispatcher {
+  proved require identical(order.network, network)
   proved require identical(past.network, network) and past.is_sound()
   claim identical(result.past, past)
 
@@ -97,6 +100,10 @@ fn Dispatcher.prerequisite(self, id: MoveId) -> MoveId? {
 // Lets another train go first, if that's better and can be done, and returns whether the order
 // changed. Rivals' times are only estimates, so a rival may hand the turn back when its own comes.
 fn Dispatcher.gives_way(edit self, id: MoveId, may_ask_others: Bool = true) -> Bool {
+  proved require not @order.has_booked(id)
+  claim @order.keeps_bookings_of(old @order)
+  claim result or @order.slots == old @order.slots
+
   move = @network.moves[id]
   resource = move.enters else return false
   for slot in @order.slots[id] + 1..@order.queues[resource].size {
@@ -126,6 +133,10 @@ fn Dispatcher.gives_way(edit self, id: MoveId, may_ask_others: Bool = true) -> B
 // Puts a move behind a rival, if that can be done and pays. The rival brings along every train that
 // it has to wait for, and those bring others, so this can cost far more than the two alone suggest.
 fn Dispatcher.lets_past(edit self, id: MoveId, rival: MoveId, may_ask_others: Bool) -> Bool {
+  proved require not @order.has_booked(id)
+  claim @order.keeps_bookings_of(old @order)
+  claim result or @order.slots == old @order.slots
+
   train = @network.moves[id].train
   change = @order.way_past(id, rival, @times) else return false
   var last_put_back = id, passing = List<MoveId>()
@@ -172,6 +183,10 @@ fn Dispatcher.delay(self, id: MoveId) -> Int { @times[id] - @network.moves[id].s
 // A move can't hand a passed train its turn back until those between them have given way, so this
 // asks them before the move is booked. Returns whether the order changed.
 fn Dispatcher.brings_passed_train_up(edit self, id: MoveId) -> Bool {
+  proved require not @order.has_booked(id)
+  claim @order.keeps_bookings_of(old @order)
+  claim result or @order.slots == old @order.slots
+
   move = @network.moves[id]
   resource = move.enters else return false
   owed = @passed[resource].first_where(other => {

@@ -54,6 +54,11 @@ pub type Network {
   claim @routes.size == @timetable.trains.size
     and layout.is_numbered(@timetable, @tracks, @routes, @moves)
   claim layout.indexes_trains(@timetable, @train_ids)
+  claim every id, move in @moves {
+    if move.enters is some(resource) {
+      0 <= resource < @users.size and @moves.get(id + 1)?.train == move.train
+    }
+  }
 
 pub fn Network.new(timetable: Timetable) -> Network fails BadTimetable {
   claim if succeeds { result.timetable == timetable }
@@ -107,6 +112,15 @@ fn Network.is_timetabled(self, id: MoveId, wait: Wait) -> Bool {
 }
 
 pub spec fn Network.has(self, id: Int) -> Bool { 0 <= id < @moves.size }
+
+// Whether a move comes before its train's entry in `next_moves`.
+pub spec fn Network.is_made(self, next_moves: [MoveId], id: Int) -> Bool {
+  @has(id) and next_moves.get(@moves[id].train) is some(next) and id < next
+}
+
+pub spec fn Network.share_resource(self, a: Int, b: Int) -> Bool {
+  @has(a) and @has(b) and @moves[a].enters is not none and @moves[a].enters == @moves[b].enters
+}
 
 // A move in the caller's terms.
 pub spec fn Network.step(self, id: Int) -> Step {

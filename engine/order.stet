@@ -4,23 +4,101 @@
 // No move ever waits for itself, however indirectly, and that's what rules out a gridlock. It's
 // true of the order that this starts with, and every change here has to keep it so.
 
+import ./layout
 import ./network { MoveId, Network, TrainId, Wait }
 import ./past { Past }
-import ./positions { Positions }
+import ./positions { Positions, lists_occupants }
 import ./tracks { ResourceId }
 
 pub type Order {
-  network: read Network,
+  pub readonly network: read Network,
   // For each resource, the moves that enter it.
   pub readonly queues: List<List<MoveId>>,
   // For each move that enters a resource, its position in that queue.
   pub readonly slots: List<Int>,
   // For each train, its first move that isn't booked.
-  next_moves: List<MoveId>,
+  pub readonly next_moves: List<MoveId>,
+}
+  claim @queues.size == @network.users.size and @slots.size == @network.moves.size
+  claim @next_moves.size == @network.routes.size
+  claim every resource, queue in @queues { is_queue(@network, @slots, resource, queue) }
+  claim books_from_front(@network, @slots, @next_moves)
+
+// The queue has the moves that enter the resource, each in its slot, and no others.
+spec fn is_queue(network: Network, slots: [Int], resource: Int, queue: [MoveId]) -> Bool {
+  slots.size == network.moves.size
+    and (every slot, id in queue {
+      network.has(id) and network.moves[id].enters == resource and slots[id] == slot
+    })
+    and every id, move in network.moves {
+      if move.enters == resource { queue.get(slots[id]) == id }
+    }
+}
+
+// In each queue, the booked moves come first.
+spec fn books_from_front(network: Network, slots: [Int], next_moves: [MoveId]) -> Bool {
+  opaque
+
+  slots.size == network.moves.size and every a in 0..slots.size {
+    every b in 0..slots.size {
+      if network.share_resource(a, b) and slots[a] < slots[b] and network.is_made(next_moves, b) {
+        network.is_made(next_moves, a)
+      }
+    }
+  }
+}
+
+pub spec fn Order.is_ahead(self, a: Int, b: Int) -> Bool {
+  @network.share_resource(a, b) and @slots[a] < @slots[b]
+}
+
+pub spec fn Order.has_booked(self, id: Int) -> Bool { @network.is_made(@next_moves, id) }
+
+// The two differ only in the order of moves that aren't booked.
+pub spec fn Order.keeps_bookings_of(self, other: Order) -> Bool {
+  identical(@network, other.network)
+    and @next_moves == other.next_moves
+    and every id, slot in @slots {
+      if @has_booked(id) { slot == other.slots[id] }
+    }
 }
 
 // A new order for part of a resource's queue, from the slot `first` on.
 pub data Span { resource: ResourceId, first: Int, moves: List<MoveId> }
+
+// The span has just the moves that are in its slots now, and none of those is booked.
+pub spec fn Order.fits(self, span: Span) -> Bool {
+  opaque
+
+  end = span.first + span.moves.size
+  @queues.get(span.resource) is some(queue)
+    and 0 <= span.first <= end <= queue.size
+    and span.moves.all_distinct(id => id)
+    and (every id in span.moves {
+      @network.has(id)
+        and @network.moves[id].enters == span.resource
+        and span.first <= @slots[id] < end
+        and not @has_booked(id)
+    })
+    and every slot in span.first..end { span.moves.has(queue[slot]) }
+}
+
+pub spec fn Order.can_apply(self, change: [Span]) -> Bool {
+  change.all_distinct(span => span.resource) and every span in change { @fits(span) }
+}
+
+// Whether a change turns the slots `before` into those `after`.
+pub spec fn turns(change: [Span], before: [Int], after: [Int]) -> Bool {
+  after.size == before.size
+    and (every span in change { span.is_in(after) })
+    and every id, slot in after {
+      slot == before[id] or any span in change { span.moves.has(id) }
+    }
+}
+
+spec fn Span.is_in(self, slots: [Int]) -> Bool {
+  every index, id in @moves { slots.get(id) == @first + index }
+}
 
 // Starts with the past booked. Next come `first_moves`, which have to leave every train in turn,
 // and then the rest in timetable order.
@@ -30,25 +108,136 @@ pub fn Order.new(
   positions: Positions,
   first_moves: [MoveId],
 ) -> Order {
+  proved require identical(past.network, network) and past.is_sound()
+  proved require every resource, occupants in positions.occupants {
+    lists_occupants(past, resource, occupants)
+  }
+
+  claim identical(result.network, network) and result.next_moves == past.next_moves
+  claim is_in_stages(past, result.slots)
+
   var ranks = List.filled(network.moves.size, first_moves.size)
   for rank, id in first_moves { ranks[id] = rank }
 
   var queues = List<List<MoveId>>(), slots = List.filled(network.moves.size, 0)
-  for resource, users in network.users {
-    var queue = users.filter(id => past.has(id + 1))
-    queue.sort_by_int(id => past.times[id + 1])
-    queue.extend(positions.occupants[resource])
-    queue.extend(users.filter(id => not past.has(id)).sorted_by(id => ranks[id]))
-    for slot, id in queue { slots[id] = slot }
+  for resource in 0..network.users.size {
+    invariant queues.size == resource and slots.size == network.moves.size
+    invariant every each, done in queues {
+      is_queue(network, slots, each, done) and is_by_progress(past, done)
+    }
+
+    queue = first_queue(past, resource, positions.occupants[resource], ranks)
+    set_slots(edit slots, 0, queue)
     queues.push(queue)
   }
 
+  prove is_in_stages(past, slots)
   Order { network, queues, slots, next_moves: past.next_moves }
+}
+
+// Trains that have left a resource are ahead of those that are on it, and then come the rest.
+pub spec fn is_in_stages(past: Past, slots: [Int]) -> Bool {
+  every a in 0..slots.size {
+    every b in 0..slots.size {
+      if past.network.share_resource(a, b) and slots[a] < slots[b] {
+        stage(past, a) <= stage(past, b)
+      }
+    }
+  }
+}
+
+// It's 0 if the train has left the resource that this move enters, 1 if it's on it, and
+// otherwise 2.
+spec fn stage(past: Past, id: Int) -> Int {
+  if not past.network.is_made(past.next_moves, id) { return 2 }
+  if past.network.is_made(past.next_moves, id + 1) { 0 } else { 1 }
+}
+
+spec fn is_by_progress(past: Past, queue: [MoveId]) -> Bool {
+  every j in 0..queue.size {
+    every i in 0..j { stage(past, queue[i]) <= stage(past, queue[j]) }
+  }
+}
+
+fn first_queue(
+  past: Past,
+  resource: ResourceId,
+  occupants: [MoveId],
+  ranks: [Int],
+) -> List<MoveId> {
+  proved require past.is_sound() and lists_occupants(past, resource, occupants)
+  claim layout.lists_users(past.network.moves, resource, result) and is_by_progress(past, result)
+
+  users = past.network.users[resource]
+  gone = ordered(users.filter(id => past.has(id + 1)), id => past.times[id + 1])
+  coming = ordered(users.filter(id => not past.has(id)), id => ranks[id])
+  prove lists_stage(past, users, 0, gone)
+  prove lists_stage(past, users, 1, occupants)
+  prove lists_stage(past, users, 2, coming)
+  proof stages_join(past, resource, users, gone, occupants, coming)
+  gone + occupants + coming
+}
+
+spec fn lists_stage(past: Past, users: [Int], wanted: Int, ids: [Int]) -> Bool {
+  ids.all_distinct(id => id)
+    and (every id in ids { users.has(id) and stage(past, id) == wanted })
+    and every id in users {
+      if stage(past, id) == wanted { ids.has(id) }
+    }
+}
+
+proof fn stages_join(
+  past: Past,
+  resource: Int,
+  users: [Int],
+  gone: [Int],
+  occupants: [Int],
+  coming: [Int],
+) {
+  require layout.lists_users(past.network.moves, resource, users)
+  require lists_stage(past, users, 0, gone)
+  require lists_stage(past, users, 1, occupants)
+  require lists_stage(past, users, 2, coming)
+  claim layout.lists_users(past.network.moves, resource, gone + occupants + coming)
+  claim is_by_progress(past, gone + occupants + coming)
+
+  prove every id in users { (gone + occupants + coming).has(id) }
+}
+
+fn ordered(take ids: List<MoveId>, key: fn(MoveId) -> Int) -> List<MoveId> {
+  proved require ids.all_distinct(id => id)
+  claim result.all_distinct(id => id)
+  claim (every id in result { ids.has(id) }) and every id in ids { result.has(id) }
+
+  ids.sort_by_int(key)
+  ids
+}
+
+fn set_slots(edit slots: List<Int>, first: Int, moves: [MoveId]) {
+  proved require moves.all_distinct(id => id)
+  claim slots.size == old slots.size
+  claim every index, id in moves { slots.get(id) == first + index }
+  claim every id, slot in slots { moves.has(id) or slot == (old slots)[id] }
+
+  for index, id in moves { slots[id] = first + index }
 }
 
 pub fn Order.is_booked(self, id: MoveId) -> Bool { id < @next_moves[@network.moves[id].train] }
 
+// Every move that's ahead of this one is booked.
+pub spec fn Order.is_clear(self, id: Int) -> Bool {
+  every other in 0..@slots.size {
+    if @is_ahead(other, id) { @has_booked(other) }
+  }
+}
+
 pub fn Order.book(edit self, id: MoveId) {
+  proved require @is_clear(id)
+  claim not (old self).has_booked(id)
+  claim every other in 0..@slots.size {
+    @has_booked(other) == (other == id or (old self).has_booked(other))
+  }
+
   train = @network.moves[id].train
   if id != @next_moves[train] { panic("a train's moves are booked in order") }
   @next_moves[train] += 1
@@ -56,8 +245,24 @@ pub fn Order.book(edit self, id: MoveId) {
 
 // The move that enters the same resource just before this one.
 pub fn Order.ahead_of(self, id: MoveId) -> MoveId? {
+  claim @network.has(id) and result == @just_ahead(id)
+
   resource = try @network.moves[id].enters
   @queues[resource].get(@slots[id] - 1)
+}
+
+pub spec fn Order.just_ahead(self, id: Int) -> MoveId? {
+  opaque
+
+  claim if result is some(ahead) { @is_ahead(ahead, id) }
+  claim every other in 0..@slots.size {
+    if @is_ahead(other, id) {
+      result is some(ahead) and (other == ahead or @is_ahead(other, ahead))
+    }
+  }
+
+  resource = try (try @network.moves.get(id)).enters
+  (try @queues.get(resource)).get(@slots[id] - 1)
 }
 
 // For each resource, the moves that are queued behind an unbooked one that's later in the
@@ -86,6 +291,8 @@ pub fn Order.waits(self, id: MoveId) -> [Wait?; 2] {
 
 // A move that has to be booked before this one can be.
 pub fn Order.blocker(self, id: MoveId) -> MoveId? {
+  claim if result is none { @is_clear(id) }
+
   next = @next_moves[@network.moves[id].train]
   if next < id { return next }
 
@@ -115,11 +322,17 @@ pub fn Order.can_precede(self, id: MoveId, train: TrainId, times: [Int]) -> Bool
 // All the moves that this takes keep their order, and so do all the others, which come after them.
 // So the new order can't have a gridlock if the old one had none.
 pub fn Order.way_past(self, held: MoveId, rival: MoveId, times: [Int]) -> List<Span>? {
+  proved require not @has_booked(held)
+  claim if result is some(spans) { @can_apply(spans) }
+
   train = @network.moves[held].train
   places = @queue_places(held)
   progress = try @progress_without(held, places, rival, times)
   var change = List<Span>()
   for resource, first in places {
+    invariant @can_apply(change)
+    invariant every span in change { not _rest.has(span.resource) }
+
     rest = @queues[resource][first..]
     untouched = rest.find_where(id => {
       user = @network.moves[id].train
@@ -128,29 +341,90 @@ pub fn Order.way_past(self, held: MoveId, rival: MoveId, times: [Int]) -> List<S
 
     touched = rest[..untouched else rest.size]
     if touched.any(id => @network.moves[id].train != train) {
-      moves = touched.sorted_by(id => @network.moves[id].train == train)
-      change.push(Span { resource, first, moves })
+      change.push(@putting_last(train, resource, first, touched.size))
     }
   }
 
   change
 }
 
+// Moves a train to the back of `count` slots of a queue.
+fn Order.putting_last(self, train: TrainId, resource: ResourceId, first: Int, count: Size) -> Span {
+  proved require @is_open_from(resource, first)
+  claim @fits(result) and result.resource == resource
+
+  touched = @queues[resource][first..first + count]
+  prove touched.all_distinct(id => id)
+  prove every id in touched { not @has_booked(id) }
+  Span { resource, first, moves: touched.sorted_by(id => @network.moves[id].train == train) }
+}
+
+spec fn Order.is_open_from(self, resource: Int, slot: Int) -> Bool {
+  @queues.get(resource) is some(queue) and queue.get(slot) is some(id) and not @has_booked(id)
+}
+
 // Makes a change that's just been worked out, and returns the one that would undo it.
-pub fn Order.apply(edit self, take change: List<Span>) -> ignorable List<Span> {
-  for edit span in change {
-    for index in 0..span.moves.size {
-      slot = span.first + index
-      @slots[span.moves[index]] = slot
-      swap(edit span.moves[index], edit @queues[span.resource][slot])
+pub fn Order.apply(edit self, change: [Span]) -> ignorable List<Span> {
+  proved require @can_apply(change)
+  claim @can_apply(result) and @keeps_bookings_of(old self)
+  claim turns(change, old @slots, @slots) and turns(result, @slots, old @slots)
+
+  var undo = List<Span>()
+  for index, span in change {
+    invariant @keeps_bookings_of(old self) and undo.size == index
+    invariant every at, done in undo { @fits(done) and done.resource == change[at].resource }
+    invariant every at in index..change.size { @fits(change[at]) }
+    invariant every id, slot in @slots {
+      slot == (old @slots)[id]
+        or any at in 0..index { @network.moves[id].enters == change[at].resource }
     }
+
+    invariant turns(change[..index], old @slots, @slots) and turns(undo, @slots, old @slots)
+
+    spec slots = @slots
+    replaced = @apply_span(span)
+    prove every id in replaced.moves { @network.moves.get(id)?.enters == span.resource }
+    prove every id in replaced.moves { slots.get(id) == (old @slots).get(id) }
+    prove replaced.is_in(old @slots)
+    undo.push(replaced)
   }
 
-  change
+  undo
+}
+
+fn Order.apply_span(edit self, span: Span) -> Span {
+  proved require @fits(span)
+  claim @fits(result) and result.resource == span.resource and @keeps_bookings_of(old self)
+  claim span.is_in(@slots) and result.is_in(old @slots)
+  claim every id, slot in @slots {
+    slot == (old @slots)[id]
+      or (@network.moves[id].enters == span.resource
+        and span.moves.has(id)
+        and result.moves.has(id))
+  }
+
+  claim every other: Span {
+    if other.resource != span.resource and (old self).fits(other) { @fits(other) }
+  }
+
+  replaced = copy @queues[span.resource][span.first..span.first + span.moves.size]
+  overwrite(edit @queues[span.resource], span.first, span.moves)
+  set_slots(edit @slots, span.first, span.moves)
+  Span { resource: span.resource, first: span.first, moves: replaced }
+}
+
+fn overwrite(edit queue: List<MoveId>, first: Int, moves: [MoveId]) {
+  claim queue.size == old queue.size
+  claim every slot, id in queue { id == (moves.get(slot - first) else (old queue)[slot]) }
+
+  for index, id in moves { queue[first + index] = id }
 }
 
 // For each resource that a train enters from the move `first` on, its first slot in that queue.
 fn Order.queue_places(self, first: MoveId) -> Map<ResourceId, Int> {
+  proved require not @has_booked(first)
+  claim every resource, slot in result { @is_open_from(resource, slot) }
+
   var places = Map<ResourceId, Int>()
   for id in reverse first..@network.route(first).last { places[@network.resource(id)] = @slots[id] }
 

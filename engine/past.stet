@@ -106,6 +106,15 @@ pub fn Past.new(network: Network, incidents: Incidents, situation: Situation) ->
 
 pub fn Past.has(self, id: MoveId) -> Bool { id < @next_moves[@network.moves[id].train] }
 
+// Whether a move took its train onto a resource, and the train is still there.
+pub spec fn Past.leaves_on(self, resource: Int, id: Int) -> Bool {
+  require @is_sound()
+
+  @network.has(id)
+    and @network.moves[id].enters == resource
+    and @next_moves[@network.moves[id].train] == id + 1
+}
+
 // Whether a move has been made at a time that nobody reported.
 pub fn Past.is_gap(self, id: MoveId) -> Bool { @has(id) and not @is_reported[id] }
 

@@ -6,6 +6,7 @@
 import ../situation { BadSituation }
 import ./network { MoveId, Network, TrainId }
 import ./past { Past }
+import ./tracks { ResourceId }
 
 pub type Positions {
   network: read Network,
@@ -19,11 +20,31 @@ pub type Positions {
   expected: List<List<MoveId>> = [],
 }
 
+// The list has the moves that brought the trains that the reports leave on a resource, once each.
+pub spec fn lists_occupants(past: Past, resource: Int, occupants: [MoveId]) -> Bool {
+  opaque
+
+  past.is_sound()
+    and occupants.all_distinct(id => id)
+    and (every id in occupants { past.leaves_on(resource, id) })
+    and every id in 0..past.times.size {
+      if past.leaves_on(resource, id) { occupants.has(id) }
+    }
+}
+
 pub fn Positions.new(network: Network, past: Past) -> Positions fails BadSituation {
+  proved require identical(past.network, network) and past.is_sound()
+  claim if succeeds { result.occupants.size == network.users.size }
+  claim if succeeds {
+    every resource, occupants in result.occupants { lists_occupants(past, resource, occupants) }
+  }
+
   var positions = Positions { network, next_moves: past.next_moves }
   for resource, users in network.users {
-    var occupants = users.filter(id => past.has(id) and not past.has(id + 1))
-    occupants.sort_by_int(id => past.times[id])
+    invariant positions.occupants.size == resource
+    invariant every each, found in positions.occupants { lists_occupants(past, each, found) }
+
+    occupants = occupants_of(past, resource)
     if network.tracks.resources[resource].kind is :single_track
         and occupants.first_where(id => not network.can_follow(occupants[0], id))
           is some(opposing) {
@@ -35,6 +56,15 @@ pub fn Positions.new(network: Network, past: Past) -> Positions fails BadSituati
   }
 
   positions
+}
+
+fn occupants_of(past: Past, resource: ResourceId) -> List<MoveId> {
+  proved require past.is_sound()
+  claim lists_occupants(past, resource, result)
+
+  var occupants = past.network.users[resource].filter(id => past.has(id) and not past.has(id + 1))
+  occupants.sort_by_int(id => past.times[id])
+  occupants
 }
 
 // The trains that have set out and haven't finished.
