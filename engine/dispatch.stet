@@ -7,9 +7,10 @@ import ./contest { Trial }
 import ./incidents { Incidents }
 import ./layout
 import ./network { MoveId, Network }
-import ./order { Order }
+import ./order { Order, is_in_stages }
 import ./outlook { Outlook }
 import ./past { Past }
+import ./spacing { has_waited, is_paced, is_spaced, keeps_pace }
 
 pub type Dispatcher {
   network: read Network,
@@ -29,6 +30,29 @@ pub type Dispatcher {
     and identical(@past.network, @network)
     and @past.is_sound()
   claim has_risen(@past.times, @times)
+  claim keeps_the_past(@past, @order, @times) and is_in_stages(@past, @order.slots)
+  claim @past.has_no_head_on()
+  claim keeps_pace(@past, @times)
+  claim is_spaced(@past, @order, @times)
+
+spec fn keeps_the_past(past: Past, order: Order, times: [Int]) -> Bool {
+  every id, time in times {
+    if past.has_made(id) { order.has_booked(id) and past.times.get(id) == time }
+  }
+}
+
+// Nothing that was booked has changed, and other moves have only been reordered or put off.
+spec fn Dispatcher.keeps_bookings_of(self, before: Dispatcher) -> Bool {
+  @order.keeps_bookings_of(before.order)
+    and has_risen(before.times, @times)
+    and every id, time in @times {
+      if @order.has_booked(id) { time == before.times[id] }
+    }
+}
+
+pub spec fn Dispatcher.is_finished(self) -> Bool {
+  every id in 0..@times.size { @order.has_booked(id) }
+}
 
 pub spec fn has_risen(before: [Int], after: [Int]) -> Bool {
   after.size == before.size and every id, time in after { time >= before[id] }
@@ -40,13 +64,32 @@ pub fn Dispatcher.new(
   past: Past,
   take order: Order,
 ) -> Dispatcher {
-  proved require identical(order.network, network)
+  proved require identical(order.network, network) and order.next_moves == past.next_moves
+  proved require is_in_stages(past, order.slots) and past.has_no_head_on()
   proved require identical(past.network, network) and past.is_sound()
   claim identical(result.past, past)
 
   passed = order.passed_moves()
-  var dispatcher = Dispatcher { network, incidents, past, order, times: past.times, passed }
+  Dispatcher { network, incidents, past, order, times: first_estimates(incidents, past), passed }
+}
+
+// Each move's time if its train had the railway to itself.
+fn first_estimates(incidents: Incidents, past: Past) -> List<Int> {
+  proved require past.is_sound()
+  claim has_risen(past.times, result) and keeps_pace(past, result)
+  claim every id, time in result {
+    if past.has_made(id) { time == past.times[id] }
+  }
+
+  network = past.network
+  var times = copy past.times
   for id, move in network.moves {
+    invariant has_risen(past.times, times)
+    invariant every done in 0..id { is_paced(past, times, done) }
+    invariant every other, time in times {
+      if other >= id or past.has_made(other) { time == past.times[other] }
+    }
+
     if past.has(id) { continue }
 
     // A feed needn't say that a train has been brought to its first platform, so that may be before
@@ -54,23 +97,40 @@ pub fn Dispatcher.new(
     earliest = if id == network.route(id).first {
       move.scheduled
     } else {
-      max(past.now, dispatcher.times[id - 1] + move.min_time)
+      max(past.now, times[id - 1] + move.min_time)
     }
 
-    dispatcher.postpone(id, earliest)
+    times[id] = incidents.clear_time(id, max(earliest, move.scheduled))
   }
 
-  dispatcher
+  times
 }
 
 pub fn Dispatcher.run(edit self) {
-  for id in layout.by_schedule(@network.moves) { @settle(id) }
+  claim @is_finished()
+
+  ids = layout.by_schedule(@network.moves)
+  for index, id in ids {
+    invariant every done in ids[..index] { @order.has_booked(done) }
+
+    @settle(id)
+  }
 }
 
 // Books a move, after whatever it waits for.
 fn Dispatcher.settle(edit self, goal: MoveId) {
+  claim @order.has_booked(goal)
+  claim every id in 0..@times.size {
+    if (old @order).has_booked(id) { @order.has_booked(id) }
+  }
+
   var pending: List<MoveId> = [goal]
   while pending.last() is some(id) {
+    invariant pending.first() == goal or @order.has_booked(goal)
+    invariant every other in 0..@times.size {
+      if (old @order).has_booked(other) { @order.has_booked(other) }
+    }
+
     if @order.is_booked(id) {
       _ = pending.pop()
     } else if @prerequisite(id) is some(earlier) {
@@ -78,13 +138,18 @@ fn Dispatcher.settle(edit self, goal: MoveId) {
       pending.push(earlier)
     } else {
       @postpone(id, @ready_time(id))
-      if @gives_way(id) or @brings_passed_train_up(id) {
-        pending.truncate(1)
-      } else {
-        @order.book(id)
-      }
+      prove has_waited(@order, @times, id)
+      if @gives_way(id) or @brings_passed_train_up(id) { pending.truncate(1) } else { @book(id) }
     }
   }
+}
+
+fn Dispatcher.book(edit self, id: MoveId) {
+  proved require @order.is_clear(id) and has_waited(@order, @times, id)
+  claim @order.books(id, old @order)
+
+  @order.book(id)
+  proof spacing.booking_keeps_spacing(@past, old @order, @order, @times, id)
 }
 
 // A move whose time has to be known before this one's is. Nothing is lost by looking at a feeder,
@@ -101,7 +166,7 @@ fn Dispatcher.prerequisite(self, id: MoveId) -> MoveId? {
 // changed. Rivals' times are only estimates, so a rival may hand the turn back when its own comes.
 fn Dispatcher.gives_way(edit self, id: MoveId, may_ask_others: Bool = true) -> Bool {
   proved require not @order.has_booked(id)
-  claim @order.keeps_bookings_of(old @order)
+  claim @keeps_bookings_of(old self)
   claim result or @order.slots == old @order.slots
 
   move = @network.moves[id]
@@ -134,7 +199,7 @@ fn Dispatcher.gives_way(edit self, id: MoveId, may_ask_others: Bool = true) -> B
 // it has to wait for, and those bring others, so this can cost far more than the two alone suggest.
 fn Dispatcher.lets_past(edit self, id: MoveId, rival: MoveId, may_ask_others: Bool) -> Bool {
   proved require not @order.has_booked(id)
-  claim @order.keeps_bookings_of(old @order)
+  claim @keeps_bookings_of(old self)
   claim result or @order.slots == old @order.slots
 
   train = @network.moves[id].train
@@ -184,7 +249,7 @@ fn Dispatcher.delay(self, id: MoveId) -> Int { @times[id] - @network.moves[id].s
 // asks them before the move is booked. Returns whether the order changed.
 fn Dispatcher.brings_passed_train_up(edit self, id: MoveId) -> Bool {
   proved require not @order.has_booked(id)
-  claim @order.keeps_bookings_of(old @order)
+  claim @keeps_bookings_of(old self)
   claim result or @order.slots == old @order.slots
 
   move = @network.moves[id]
@@ -205,6 +270,14 @@ fn Dispatcher.outlook(self) -> Outlook {
 
 // When the trains ahead and the connecting passengers let a move be made.
 fn Dispatcher.ready_time(self, id: MoveId) -> Int {
+  claim if @order.just_ahead(id - 1) is some(ahead) {
+    result >= @times[ahead + 1] + @network.margin_between(ahead, id - 1)
+  }
+
+  claim if @order.just_ahead(id) is some(ahead) {
+    result >= @times[@network.cleared_by(ahead, id)] + @network.margin_between(ahead, id)
+  }
+
   var time = @times[id]
   for found in @order.waits(id) {
     if found is some(wait) { time = max(time, @times[wait.after] + wait.gap) }
@@ -223,7 +296,18 @@ fn Dispatcher.ready_time(self, id: MoveId) -> Int {
 // Puts a move off until `earliest`, and the train's later moves as far as its slack doesn't absorb
 // that.
 fn Dispatcher.postpone(edit self, first: MoveId, earliest: Int) {
-  for id in first..=@network.route(first).last {
+  proved require not @order.has_booked(first)
+  claim @keeps_bookings_of(old self) and @times[first] >= earliest
+
+  end = @network.route(first).last + 1
+  for id in first..end {
+    invariant has_risen(old @times, @times)
+    invariant every other, time in @times { first <= other < id or time == (old @times)[other] }
+    invariant id == first or @times[first] >= earliest
+    invariant every other in 0..@times.size {
+      (other == id and first < id < end) or is_paced(@past, @times, other)
+    }
+
     ready = if id == first { earliest } else { @times[id - 1] + @network.moves[id].min_time }
     time = @incidents.clear_time(id, max(ready, @times[id]))
     if time == @times[id] { return }

@@ -6,11 +6,11 @@
 // Arrivals have even numbers.
 
 import ../situation { Event, Side }
-import ../steps { Step }
+import ../steps { Place, Step }
 import ../timetable { BadTimetable, Call, Connection, Priority, Timetable, Visit }
 import ./holding { Policy }
 import ./layout { Layout }
-import ./tracks { Kind, ResourceId, Tracks }
+import ./tracks { Kind, Resource, ResourceId, Tracks }
 
 pub type MoveId = Int
 pub type TrainId = Int
@@ -137,6 +137,30 @@ pub spec fn Network.move_of(self, step: Step) -> Int {
   @routes[step.train].first + step.index
 }
 
+// Where a move takes its train, in the caller's terms.
+pub spec fn Network.place(self, id: Int) -> Place {
+  opaque
+
+  require @share_resource(id, id)
+  claim @step(id).enters(@timetable) == result and @resource_of(id).suits(@timetable, result)
+  claim @tracks.find(result) is some(line)
+    and @moves[id].enters == line.resource
+    and @moves[id].is_reversed == line.is_reversed
+  claim if result.is_single_track(@timetable) { @resource_of(id).kind is :single_track }
+
+  @step(id).enters(@timetable) else never
+}
+
+pub proof fn resources_are_tracks(network: Network, a: Int, b: Int) {
+  require network.share_resource(a, a), network.share_resource(b, b)
+  claim network.share_resource(a, b)
+    == network.place(a).is_same_track(network.timetable, network.place(b))
+  claim if network.share_resource(a, b) {
+    (network.moves[a].is_reversed == network.moves[b].is_reversed)
+      == (network.place(a) == network.place(b))
+  }
+}
+
 pub fn Network.route(self, id: MoveId) -> Route { @routes[@moves[id].train] }
 
 // The resource that a move enters. It mustn't be a train's last move.
@@ -149,6 +173,28 @@ pub fn Network.kind(self, id: MoveId) -> Kind { @tracks.resources[@resource(id)]
 // Whether two moves onto one resource may be on it together, one behind the other.
 pub fn Network.can_follow(self, ahead: MoveId, behind: MoveId) -> Bool {
   @kind(ahead) is not :platform and @moves[ahead].is_reversed == @moves[behind].is_reversed
+}
+
+// The move that lets `behind` in. A train can be followed as soon as it has entered a section, but
+// has to have left a platform, or a track that's wanted in the other direction.
+pub spec fn Network.cleared_by(self, ahead: Int, behind: Int) -> Int {
+  require @share_resource(ahead, behind)
+
+  is_followed = @resource_of(ahead).kind is not :platform
+    and @moves[ahead].is_reversed == @moves[behind].is_reversed
+  if is_followed { ahead } else { ahead + 1 }
+}
+
+pub spec fn Network.margin_between(self, a: Int, b: Int) -> Int {
+  require @share_resource(a, b)
+
+  if @moves[a].train == @moves[b].train { 0 } else { @resource_of(a).margin }
+}
+
+pub spec fn Network.resource_of(self, id: Int) -> Resource {
+  require @share_resource(id, id)
+
+  @tracks.resources[@moves[id].enters else never]
 }
 
 // What the move `behind` waits for, if `ahead` enters the same resource before it.

@@ -231,12 +231,20 @@ pub spec fn Order.is_clear(self, id: Int) -> Bool {
   }
 }
 
+// This order is `before` with one more move booked, which is its train's next.
+pub spec fn Order.books(self, id: Int, before: Order) -> Bool {
+  identical(@network, before.network)
+    and @slots == before.slots
+    and @network.has(id)
+    and before.next_moves[@network.moves[id].train] == id
+    and every other in 0..@slots.size {
+      @has_booked(other) == (other == id or before.has_booked(other))
+    }
+}
+
 pub fn Order.book(edit self, id: MoveId) {
   proved require @is_clear(id)
-  claim not (old self).has_booked(id)
-  claim every other in 0..@slots.size {
-    @has_booked(other) == (other == id or (old self).has_booked(other))
-  }
+  claim @books(id, old self)
 
   train = @network.moves[id].train
   if id != @next_moves[train] { panic("a train's moves are booked in order") }
@@ -282,6 +290,22 @@ pub fn Order.passed_moves(self) -> List<List<MoveId>> {
 
 // What a move waits for on the resource that it leaves, and on the one that it enters.
 pub fn Order.waits(self, id: MoveId) -> [Wait?; 2] {
+  claim if @just_ahead(id - 1) is some(ahead) {
+    result[0] is some(wait)
+      and wait.after == ahead + 1
+      and wait.gap == @network.margin_between(ahead, id - 1)
+  } else {
+    result[0] is none
+  }
+
+  claim if @just_ahead(id) is some(ahead) {
+    result[1] is some(wait)
+      and wait.after == @network.cleared_by(ahead, id)
+      and wait.gap == @network.margin_between(ahead, id)
+  } else {
+    result[1] is none
+  }
+
   left_behind = if id > @network.route(id).first { @ahead_of(id - 1) } else { none }
   [
     left_behind.map(ahead => @network.exit_wait(ahead, id - 1)),
@@ -292,6 +316,10 @@ pub fn Order.waits(self, id: MoveId) -> [Wait?; 2] {
 // A move that has to be booked before this one can be.
 pub fn Order.blocker(self, id: MoveId) -> MoveId? {
   claim if result is none { @is_clear(id) }
+  claim if result is none and @just_ahead(id - 1) is some(ahead) { @has_booked(ahead + 1) }
+  claim if result is none and @just_ahead(id) is some(ahead) {
+    @has_booked(@network.cleared_by(ahead, id))
+  }
 
   next = @next_moves[@network.moves[id].train]
   if next < id { return next }

@@ -106,6 +106,25 @@ pub fn Past.new(network: Network, incidents: Incidents, situation: Situation) ->
 
 pub fn Past.has(self, id: MoveId) -> Bool { id < @next_moves[@network.moves[id].train] }
 
+pub spec fn Past.has_made(self, id: Int) -> Bool { @network.is_made(@next_moves, id) }
+
+// The trains that the reports leave on any one resource all face the same way.
+pub spec fn Past.has_no_head_on(self) -> Bool {
+  @is_sound() and every resource in 0..@network.users.size { @is_one_way(resource) }
+}
+
+pub spec fn Past.is_one_way(self, resource: Int) -> Bool {
+  require @is_sound()
+
+  every a, one in @network.moves {
+    every b, other in @network.moves {
+      if @leaves_on(resource, a) and @leaves_on(resource, b) {
+        one.is_reversed == other.is_reversed
+      }
+    }
+  }
+}
+
 // Whether a move took its train onto a resource, and the train is still there.
 pub spec fn Past.leaves_on(self, resource: Int, id: Int) -> Bool {
   require @is_sound()

@@ -4,7 +4,7 @@
 // gone ahead of it. If every train is, they can all finish in timetable order.
 
 import ../situation { BadSituation }
-import ./network { MoveId, Network, TrainId }
+import ./network { MoveId, Network, TrainId, resources_are_tracks }
 import ./past { Past }
 import ./tracks { ResourceId }
 
@@ -34,6 +34,7 @@ pub spec fn lists_occupants(past: Past, resource: Int, occupants: [MoveId]) -> B
 
 pub fn Positions.new(network: Network, past: Past) -> Positions fails BadSituation {
   proved require identical(past.network, network) and past.is_sound()
+  claim if succeeds { past.has_no_head_on() }
   claim if succeeds { result.occupants.size == network.users.size }
   claim if succeeds {
     every resource, occupants in result.occupants { lists_occupants(past, resource, occupants) }
@@ -42,6 +43,7 @@ pub fn Positions.new(network: Network, past: Past) -> Positions fails BadSituati
   var positions = Positions { network, next_moves: past.next_moves }
   for resource, users in network.users {
     invariant positions.occupants.size == resource
+    invariant every each in 0..resource { past.is_one_way(each) }
     invariant every each, found in positions.occupants { lists_occupants(past, each, found) }
 
     occupants = occupants_of(past, resource)
@@ -51,6 +53,13 @@ pub fn Positions.new(network: Network, past: Past) -> Positions fails BadSituati
       fail :head_on(network.train_name(occupants[0]), network.train_name(opposing))
     }
 
+    prove every id in occupants {
+      network.moves[id].is_reversed == network.moves[occupants[0]].is_reversed
+    } by {
+      resources_are_tracks(network, id, occupants[0])
+    }
+
+    prove past.is_one_way(resource)
     positions.occupants.push(occupants)
     positions.expected.push(users.filter(id => not past.has(id)))
   }
