@@ -30,27 +30,27 @@ export fn Railway.new(timetable: Timetable) -> Railway fails BadTimetable {
 export fn Railway.forecast(self, situation: Situation) -> Forecast fails BadSituation {
   claim if succeeds { rules.lists_every_call(@network.timetable, result) }
   claim if succeeds {
-    rules.marks_the_reports(@network.timetable, situation, result)
+    rules.repeats_the_reports(@network.timetable, situation, result)
   }
 
   claim if succeeds { rules.times_every_step(@network.timetable, result) }
   claim if succeeds { rules.is_nowhere_early(@network.timetable, result) }
+  claim if succeeds {
+    rules.keeps_minimum_times(@network.timetable, situation.now, result)
+  }
+
+  claim if succeeds {
+    rules.keeps_opposing_trains_apart(@network.timetable, result)
+  }
+
+  claim if succeeds { rules.keeps_margins(@network.timetable, result) }
   claim if succeeds { rules.causes_add_up(result) }
   claim if succeeds { rules.holds_within_allowed_waits(@network.timetable, result) }
-  claim if succeeds {
-    every a in rules.unfinished_runs(result) {
-      every b in rules.unfinished_runs(result) { not rules.meet_head_on(@network.timetable, a, b) }
-    }
-  }
 
   timetable = @network.timetable
   forecast = @predict(situation)
   if not rules.holds_within_allowed_waits(timetable, forecast) {
     panic("a connection would be held too long")
-  }
-
-  if not rules.keeps_opposing_trains_apart(timetable, rules.unfinished_runs(forecast)) {
-    panic("opposing trains would share a single track")
   }
 
   forecast
@@ -59,11 +59,20 @@ export fn Railway.forecast(self, situation: Situation) -> Forecast fails BadSitu
 fn Railway.predict(self, situation: Situation) -> Forecast fails BadSituation {
   claim if succeeds { rules.lists_every_call(@network.timetable, result) }
   claim if succeeds {
-    rules.marks_the_reports(@network.timetable, situation, result)
+    rules.repeats_the_reports(@network.timetable, situation, result)
   }
 
   claim if succeeds { rules.times_every_step(@network.timetable, result) }
   claim if succeeds { rules.is_nowhere_early(@network.timetable, result) }
+  claim if succeeds {
+    rules.keeps_minimum_times(@network.timetable, situation.now, result)
+  }
+
+  claim if succeeds {
+    rules.keeps_opposing_trains_apart(@network.timetable, result)
+  }
+
+  claim if succeeds { rules.keeps_margins(@network.timetable, result) }
   claim if succeeds { rules.causes_add_up(result) }
 
   incidents = Incidents.new(@network, situation.incidents)
@@ -77,9 +86,12 @@ fn Railway.predict(self, situation: Situation) -> Forecast fails BadSituation {
   forecast =
     Results { network: @network, situation, incidents, past, explanation, passings }.forecast()
   proof {
-    translation.reports_are_marked(situation, past, dispatcher.times, forecast)
+    translation.reports_are_repeated(situation, past, dispatcher.times, forecast)
     translation.steps_are_timed(past, dispatcher.times, forecast)
     translation.nothing_is_early(past, dispatcher.times, forecast)
+    translation.minimum_times_are_kept(past, dispatcher.times, forecast)
+    translation.opposing_trains_are_apart(past, dispatcher.order, dispatcher.times, forecast)
+    translation.margins_are_kept(past, dispatcher.order, dispatcher.times, forecast)
   }
 
   forecast

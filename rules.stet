@@ -23,15 +23,15 @@ pub spec fn lists_calls_of(train: Train, found: TrainForecast) -> Bool {
     }
 }
 
-// The steps that are marked as reported are those that the reports name.
-pub spec fn marks_the_reports(
+// A time is marked as reported only if a report gives it, and no report's event goes unmarked.
+pub spec fn repeats_the_reports(
   timetable: Timetable,
   situation: Situation,
   forecast: Forecast,
 ) -> Bool {
   (every step: Step {
     if step.is_in(timetable) and step.is_reported(forecast) {
-      any report in situation.reports { step.is_named(timetable, report.event) }
+      has_its_report(timetable, situation, forecast, step)
     }
   })
     and every report in situation.reports {
@@ -39,6 +39,19 @@ pub spec fn marks_the_reports(
         step.is_named(timetable, report.event) and step.is_reported(forecast)
       }
     }
+}
+
+pub spec fn has_its_report(
+  timetable: Timetable,
+  situation: Situation,
+  forecast: Forecast,
+  step: Step,
+) -> Bool {
+  any report in situation.reports {
+    step.is_named(timetable, report.event)
+      and step.time(forecast) == Int(report.time)
+      and report.time <= situation.now
+  }
 }
 
 // Every step has a time, unless the reports show that it has gone by.
@@ -93,101 +106,90 @@ pub fn holds_within_allowed_waits(timetable: Timetable, forecast: Forecast) -> B
   true
 }
 
-// A train's time between two stations.
-pub data Run { from: Text, to: Text, leaves: Int, arrives: Int }
-
-// The run that ends at a call, unless that's over.
-pub fn run_to(train: TrainForecast, index: Int) -> Run? {
-  previous = try train.calls.get(index - 1)
-  call = try train.calls.get(index)
-  leaves = try previous.departure?.expected
-  arrival = try call.arrival
-  if arrival.is_reported { return none }
-  Run { from: previous.station, to: call.station, leaves, arrives: arrival.expected }
-}
-
-pub fn unfinished_runs(forecast: Forecast) -> List<Run> {
-  claim every train in forecast.trains {
-    every index in 0..train.calls.size {
-      if run_to(train, index) is some(run) { result.has(run) }
+// Nothing is predicted before now, or sooner than a train's minimum times allow. Only its first
+// step is let off, since it may be at its first platform already.
+pub spec fn keeps_minimum_times(timetable: Timetable, now: Int, forecast: Forecast) -> Bool {
+  every step: Step {
+    if step.is_in(timetable) and step.index > 0 and step.predicted(forecast) is some(time) {
+      time >= now
+        and step.previous().time(forecast) is some(since)
+        and time >= since + step.min_time(timetable)
     }
-  }
-
-  var runs = List<Run>()
-  for train in forecast.trains {
-    for index in 0..train.calls.size {
-      if run_to(train, index) is some(run) { runs.push(run) }
-    }
-  }
-
-  runs
-}
-
-pub spec fn is_single_track(timetable: Timetable, from: Text, to: Text) -> Bool {
-  any section in timetable.sections {
-    section.track is :single
-      and ((section.from == from and section.to == to)
-        or (section.from == to and section.to == from))
   }
 }
 
-pub spec fn meet_head_on(timetable: Timetable, a: Run, b: Run) -> Bool {
-  is_single_track(timetable, a.from, a.to)
-    and a.from != a.to
-    and a.from == b.to
-    and a.to == b.from
-    and a.leaves < b.arrives
-    and b.leaves < a.arrives
+// Of two opposing runs on one single track that have yet to end, one is over before the other
+// begins.
+pub spec fn keeps_opposing_trains_apart(timetable: Timetable, forecast: Forecast) -> Bool {
+  every a: Step {
+    every b: Step {
+      if are_opposed(timetable, a, b)
+          and is_unfinished(forecast, a)
+          and is_unfinished(forecast, b) {
+        is_over_before(forecast, a, b) or is_over_before(forecast, b, a)
+      }
+    }
+  }
 }
 
-// Goes through the runs once, in order of time, instead of comparing every pair.
-pub fn keeps_opposing_trains_apart(timetable: Timetable, runs: [Run]) -> Bool {
-  claim if result {
-    every a in runs {
-      every b in runs { not meet_head_on(timetable, a, b) }
-    }
-  }
-
-  single = single_tracks(timetable)
-  sorted = runs.sorted_by(run => run.leaves)
-  var busy_until = Map<(Text, Text), Int>()
-  for index, run in sorted {
-    invariant every a in sorted[..index] {
-      busy_until.get((a.from, a.to)) is some(time) and time >= a.arrives
-    }
-
-    invariant every a in sorted[..index] {
-      every b in sorted[..index] { not meet_head_on(timetable, a, b) }
-    }
-
-    if run.from != run.to
-        and single.has((run.from, run.to))
-        and busy_until.get((run.to, run.from)) is some(time)
-        and time > run.leaves {
-      return false
-    }
-
-    busy_until[(run.from, run.to)] =
-      max(run.arrives, busy_until.get((run.from, run.to)) else run.arrives)
-  }
-
-  true
+// The two departures are onto one single-track section, from its two ends.
+pub spec fn are_opposed(timetable: Timetable, a: Step, b: Step) -> Bool {
+  a.enters(timetable) is some(place)
+    and place.is_single_track(timetable)
+    and place != place.reversed()
+    and b.enters(timetable) == place.reversed()
 }
 
-// Each single-track section, in both directions.
-fn single_tracks(timetable: Timetable) -> Set<(Text, Text)> {
-  claim every section in timetable.sections {
-    if section.track is :single {
-      result.has((section.from, section.to)) and result.has((section.to, section.from))
+// The train has yet to leave the place that this step takes it to.
+pub spec fn is_unfinished(forecast: Forecast, entry: Step) -> Bool {
+  entry.next().predicted(forecast) is not none
+}
+
+pub spec fn is_over_before(forecast: Forecast, first: Step, second: Step) -> Bool {
+  first.next().time(forecast) is some(arrives)
+    and second.time(forecast) is some(leaves)
+    and arrives <= leaves
+}
+
+// Of two trains that have yet to enter the same track, one stays a headway or a platform gap behind
+// the other.
+pub spec fn keeps_margins(timetable: Timetable, forecast: Forecast) -> Bool {
+  every a: Step {
+    every b: Step { keep_their_margin(timetable, forecast, a, b) }
+  }
+}
+
+pub spec fn keep_their_margin(timetable: Timetable, forecast: Forecast, a: Step, b: Step) -> Bool {
+  if a.train != b.train
+      and a.predicted(forecast) is not none
+      and b.predicted(forecast) is not none
+      and a.enters(timetable) is some(place)
+      and b.enters(timetable) is some(other)
+      and place.is_same_track(timetable, other) {
+    can_follow = place is :line(_, _) and place == other
+    any margin: Int {
+      place.has_margin(timetable, margin)
+        and (is_behind(forecast, a, b, can_follow, margin)
+          or is_behind(forecast, b, a, can_follow, margin))
     }
+  } else {
+    true
   }
+}
 
-  var single = Set<(Text, Text)>()
-  for section in timetable.sections {
-    if section.track is :double { continue }
-    single.add((section.from, section.to))
-    single.add((section.to, section.from))
-  }
+pub spec fn is_behind(
+  forecast: Forecast,
+  ahead: Step,
+  behind: Step,
+  can_follow: Bool,
+  margin: Int,
+) -> Bool {
+  is_after(forecast, behind, if can_follow { ahead } else { ahead.next() }, margin)
+    and is_after(forecast, behind.next(), ahead.next(), margin)
+}
 
-  single
+spec fn is_after(forecast: Forecast, step: Step, earlier: Step, margin: Int) -> Bool {
+  step.time(forecast) is some(time)
+    and earlier.time(forecast) is some(since)
+    and time >= since + margin
 }

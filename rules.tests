@@ -15,21 +15,6 @@ fn there_and_back(track: Track) -> Timetable {
   Timetable { ..line("AB", track, trains), connections: [change] }
 }
 
-fn leaving_b_at(time: Int) -> Forecast {
-  var forecast = predict(there_and_back(:single), [])
-  if edit forecast.trains[1].calls[0].departure is some(timing) { timing.expected = time }
-  forecast
-}
-
-test "opposing trains are caught on single track only" {
-  expect keeps_opposing_trains_apart(there_and_back(:single), unfinished_runs(leaving_b_at(330)))
-  expect not keeps_opposing_trains_apart(
-    there_and_back(:single),
-    unfinished_runs(leaving_b_at(329)),
-  )
-  expect keeps_opposing_trains_apart(there_and_back(:double), unfinished_runs(leaving_b_at(329)))
-}
-
 test "a hold that's too long is caught" {
   timetable = there_and_back(:single)
   forecast = predict(timetable, [])

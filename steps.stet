@@ -58,6 +58,8 @@ pub spec fn Step.timing(self, forecast: Forecast) -> Timing? {
   if @is_arrival() { call.arrival } else { call.departure }
 }
 
+pub spec fn Step.time(self, forecast: Forecast) -> Int? { @timing(forecast)?.expected }
+
 pub spec fn Step.is_reported(self, forecast: Forecast) -> Bool {
   @timing(forecast) is some(timing) and timing.is_reported
 }

@@ -151,6 +151,14 @@ pub spec fn Network.place(self, id: Int) -> Place {
   @step(id).enters(@timetable) else never
 }
 
+// The move that makes a step which takes its train somewhere.
+pub spec fn Network.entry_of(self, step: Step) -> Int {
+  require step.enters(@timetable) is not none
+  claim @share_resource(result, result) and @step(result) == step
+
+  @move_of(step)
+}
+
 pub proof fn resources_are_tracks(network: Network, a: Int, b: Int) {
   require network.share_resource(a, a), network.share_resource(b, b)
   claim network.share_resource(a, b)

@@ -52,6 +52,14 @@ pub spec fn Order.is_ahead(self, a: Int, b: Int) -> Bool {
   @network.share_resource(a, b) and @slots[a] < @slots[b]
 }
 
+pub proof fn one_is_ahead(order: Order, a: Int, b: Int) {
+  require order.network.share_resource(a, b), a != b
+  claim order.is_ahead(a, b) or order.is_ahead(b, a)
+
+  resource = order.network.moves[a].enters else never
+  prove is_queue(order.network, order.slots, resource, order.queues[resource])
+}
+
 pub spec fn Order.has_booked(self, id: Int) -> Bool { @network.is_made(@next_moves, id) }
 
 // The two differ only in the order of moves that aren't booked.

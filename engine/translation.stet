@@ -6,25 +6,34 @@ import ../rules
 import ../situation { Situation }
 import ../steps { Step }
 import ./dispatch
+import ./network { resources_are_tracks }
+import ./order { Order, is_in_stages, one_is_ahead }
 import ./past { Past }
 import ./publish { shows }
+import ./spacing
 
-pub proof fn reports_are_marked(
+pub proof fn reports_are_repeated(
   situation: Situation,
   past: Past,
   times: [Int],
   forecast: Forecast,
 ) {
-  require shows(forecast, past, times), past.records(situation.reports)
-  claim rules.marks_the_reports(past.network.timetable, situation, forecast)
+  require shows(forecast, past, times), past.records(situation.reports), past.now == situation.now
+  require every id, time in times {
+    if past.has_made(id) { time == past.times[id] }
+  }
+
+  claim rules.repeats_the_reports(past.network.timetable, situation, forecast)
 
   network = past.network
   prove every step: Step {
-    if step.is_in(network.timetable)
-        and step.timing(forecast) is some(timing)
-        and timing.is_reported {
-      past.is_reported[network.move_of(step)] and timing.expected == times[network.move_of(step)]
+    if step.is_in(network.timetable) and step.is_reported(forecast) {
+      rules.has_its_report(network.timetable, situation, forecast, step)
     }
+  } by {
+    id = network.move_of(step)
+    prove past.is_reported[id] and past.has_made(id)
+    prove step.time(forecast) == past.times[id] and past.times[id] <= situation.now
   }
 }
 
@@ -57,4 +66,155 @@ pub proof fn nothing_is_early(past: Past, times: [Int], forecast: Forecast) {
   } by {
     prove not past.has(network.move_of(step))
   }
+}
+
+pub proof fn minimum_times_are_kept(past: Past, times: [Int], forecast: Forecast) {
+  require shows(forecast, past, times), spacing.keeps_pace(past, times)
+  claim rules.keeps_minimum_times(past.network.timetable, past.now, forecast)
+
+  network = past.network
+  prove every step: Step {
+    if step.is_in(network.timetable) and step.index > 0 and step.predicted(forecast) is some(time) {
+      time >= past.now
+        and step.previous().time(forecast) is some(since)
+        and time >= since + step.min_time(network.timetable)
+    }
+  } by {
+    id = network.move_of(step)
+    prove spacing.is_paced(past, times, id) and not past.has_made(id)
+    prove network.move_of(step.previous()) == id - 1 and not past.is_gap(id - 1)
+  }
+}
+
+// The forecast shows the times of an order that's booked to its end.
+spec fn shows_bookings(forecast: Forecast, past: Past, order: Order, times: [Int]) -> Bool {
+  shows(forecast, past, times)
+    and identical(past.network, order.network)
+    and past.has_no_head_on()
+    and is_in_stages(past, order.slots)
+    and spacing.is_spaced(past, order, times)
+    and every id in 0..times.size { order.has_booked(id) }
+}
+
+// What a forecast says of one move.
+proof fn move_is_shown(past: Past, times: [Int], forecast: Forecast, id: Int) {
+  require shows(forecast, past, times), past.network.has(id)
+
+  spec step = past.network.step(id)
+  claim step.predicted(forecast) == if past.has_made(id) { none } else { times[id] }
+  claim step.time(forecast) == times[id] or (step.time(forecast) is none and past.has_made(id))
+  claim if past.network.moves[id].enters is not none {
+    past.network.step(id + 1) == step.next()
+      and (past.has_made(id + 1) or step.time(forecast) == times[id])
+  }
+}
+
+pub proof fn opposing_trains_are_apart(past: Past, order: Order, times: [Int], forecast: Forecast) {
+  require shows_bookings(forecast, past, order, times)
+  claim rules.keeps_opposing_trains_apart(past.network.timetable, forecast)
+
+  network = past.network
+  prove every a: Step {
+    every b: Step {
+      if rules.are_opposed(network.timetable, a, b)
+          and rules.is_unfinished(forecast, a)
+          and rules.is_unfinished(forecast, b) {
+        rules.is_over_before(forecast, a, b) or rules.is_over_before(forecast, b, a)
+      }
+    }
+  } by {
+    one = network.entry_of(a)
+    other = network.entry_of(b)
+    resources_are_tracks(network, one, other)
+    one_is_ahead(order, one, other)
+    if order.is_ahead(one, other) {
+      run_is_over_first(past, order, times, forecast, one, other)
+    } else {
+      run_is_over_first(past, order, times, forecast, other, one)
+    }
+  }
+}
+
+proof fn run_is_over_first(
+  past: Past,
+  order: Order,
+  times: [Int],
+  forecast: Forecast,
+  ahead: Int,
+  behind: Int,
+) {
+  spec network = past.network
+
+  require shows_bookings(forecast, past, order, times), order.is_ahead(ahead, behind)
+  require network.moves[ahead].is_reversed != network.moves[behind].is_reversed
+  require rules.is_unfinished(forecast, network.step(ahead))
+
+  claim rules.is_over_before(forecast, network.step(ahead), network.step(behind))
+
+  move_is_shown(past, times, forecast, ahead + 1)
+  move_is_shown(past, times, forecast, behind)
+  prove not past.has_made(ahead + 1)
+  prove spacing.keeps_behind(past, order, times, ahead, behind)
+
+  // If the one behind had set out, the reports would have been refused.
+  prove past.is_one_way(network.moves[ahead].enters else never)
+  prove not past.has_made(behind)
+}
+
+pub proof fn margins_are_kept(past: Past, order: Order, times: [Int], forecast: Forecast) {
+  require shows_bookings(forecast, past, order, times)
+  claim rules.keeps_margins(past.network.timetable, forecast)
+
+  network = past.network
+  prove every a: Step {
+    every b: Step { rules.keep_their_margin(network.timetable, forecast, a, b) }
+  } by {
+    if a.enters(network.timetable) is not none and b.enters(network.timetable) is not none {
+      one = network.entry_of(a)
+      other = network.entry_of(b)
+      resources_are_tracks(network, one, other)
+      if a.train != b.train
+          and network.share_resource(one, other)
+          and a.predicted(forecast) is not none
+          and b.predicted(forecast) is not none {
+        one_is_ahead(order, one, other)
+        if order.is_ahead(one, other) {
+          stays_behind(past, order, times, forecast, one, other)
+        } else {
+          stays_behind(past, order, times, forecast, other, one)
+        }
+
+        prove network.place(one).has_margin(network.timetable, network.resource_of(one).margin)
+      }
+    }
+  }
+}
+
+proof fn stays_behind(
+  past: Past,
+  order: Order,
+  times: [Int],
+  forecast: Forecast,
+  ahead: Int,
+  behind: Int,
+) {
+  spec network = past.network
+
+  require shows_bookings(forecast, past, order, times), order.is_ahead(ahead, behind)
+  require network.step(ahead).predicted(forecast) is not none
+  require network.step(behind).predicted(forecast) is not none
+
+  claim rules.is_behind(
+    forecast,
+    network.step(ahead),
+    network.step(behind),
+    network.cleared_by(ahead, behind) == ahead,
+    network.margin_between(ahead, behind),
+  )
+
+  move_is_shown(past, times, forecast, ahead)
+  move_is_shown(past, times, forecast, ahead + 1)
+  move_is_shown(past, times, forecast, behind)
+  move_is_shown(past, times, forecast, behind + 1)
+  prove spacing.keeps_behind(past, order, times, ahead, behind)
 }

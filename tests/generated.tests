@@ -4,7 +4,7 @@ import random { Rng }
 import ../forecast { Forecast }
 import ../knockon { Railway }
 import ../situation { BadSituation, Event, Report, Side, Situation }
-import ./inspector { inspect }
+import ./inspector { all_stays, earliest_behind, inspect }
 import ./lines { predict }
 import ./wandering { wander }
 import ./worlds { World, random_world, visit_at }
@@ -137,7 +137,7 @@ test "reports that ignore every other train get a forecast or a refusal" (seed: 
     }
   }
 
-  // The library checks its own answer against the other rules, and would panic if that broke one.
+  // The library checks its own answer for allowed waits, and would panic if that broke one.
   forecast = Railway.new(world.timetable).forecast(situation) catch problem {
     expect problem is BadSituation(:head_on(_, _) | :gridlock(_))
     return
@@ -146,6 +146,15 @@ test "reports that ignore every other train get a forecast or a refusal" (seed: 
   for call in forecast.trains.flat_map(train => train.calls) {
     if call.departure is some(timing) {
       expect timing.is_reported or timing.expected >= timing.scheduled
+    }
+  }
+
+  runs = all_stays(world.timetable, forecast).filter(stay => not stay.end.timing.is_reported)
+  for a in runs {
+    for b in runs {
+      if a.place == b.place or earliest_behind(world.timetable, a, b) is none { continue }
+      expect a.end.timing.expected <= b.start.timing.expected
+        or b.end.timing.expected <= a.start.timing.expected
     }
   }
 }
