@@ -18,6 +18,7 @@ import ./timetable { BadTimetable, Timetable }
 
 // A railway and its timetable for one day.
 pub type Railway { network: Network }
+  claim @network.has_all_connections()
 
 // Checks a timetable, which has to be one that the trains could keep.
 export fn Railway.new(timetable: Timetable) -> Railway fails BadTimetable {
@@ -47,34 +48,6 @@ export fn Railway.forecast(self, situation: Situation) -> Forecast fails BadSitu
   claim if succeeds { rules.causes_add_up(result) }
   claim if succeeds { rules.holds_within_allowed_waits(@network.timetable, result) }
 
-  timetable = @network.timetable
-  forecast = @predict(situation)
-  if not rules.holds_within_allowed_waits(timetable, forecast) {
-    panic("a connection would be held too long")
-  }
-
-  forecast
-}
-
-fn Railway.predict(self, situation: Situation) -> Forecast fails BadSituation {
-  claim if succeeds { rules.lists_every_call(@network.timetable, result) }
-  claim if succeeds {
-    rules.repeats_the_reports(@network.timetable, situation, result)
-  }
-
-  claim if succeeds { rules.times_every_step(@network.timetable, result) }
-  claim if succeeds { rules.is_nowhere_early(@network.timetable, result) }
-  claim if succeeds {
-    rules.keeps_minimum_times(@network.timetable, situation.now, result)
-  }
-
-  claim if succeeds {
-    rules.keeps_opposing_trains_apart(@network.timetable, result)
-  }
-
-  claim if succeeds { rules.keeps_margins(@network.timetable, result) }
-  claim if succeeds { rules.causes_add_up(result) }
-
   incidents = Incidents.new(@network, situation.incidents)
   past = Past.new(@network, incidents, situation)
   positions = Positions.new(@network, past)
@@ -92,6 +65,7 @@ fn Railway.predict(self, situation: Situation) -> Forecast fails BadSituation {
     translation.minimum_times_are_kept(past, dispatcher.times, forecast)
     translation.opposing_trains_are_apart(past, dispatcher.order, dispatcher.times, forecast)
     translation.margins_are_kept(past, dispatcher.order, dispatcher.times, forecast)
+    translation.outcomes_agree(past, dispatcher.times, forecast)
   }
 
   forecast

@@ -1,10 +1,9 @@
-// The rules that every forecast keeps, in the caller's terms, and a last check of the ones that
-// aren't proved of the engine. It shares no code with the engine.
+// The rules that every forecast keeps, in the caller's terms. They share no code with the engine.
 
-import ./forecast { Forecast, Timing, TrainForecast }
-import ./situation { Situation }
+import ./forecast { Forecast, Outcome, Timing, TrainForecast }
+import ./situation { Event, Situation }
 import ./steps { Step }
-import ./timetable { Timetable, Train }
+import ./timetable { Connection, Timetable, Train }
 
 // The forecast has the timetable's trains, calls and scheduled times.
 pub spec fn lists_every_call(timetable: Timetable, forecast: Forecast) -> Bool {
@@ -97,13 +96,68 @@ pub spec fn is_nowhere_early(timetable: Timetable, forecast: Forecast) -> Bool {
   }
 }
 
-pub fn holds_within_allowed_waits(timetable: Timetable, forecast: Forecast) -> Bool {
-  if forecast.connections.size != timetable.connections.size { return false }
-  for index, connection in timetable.connections {
-    if forecast.connections[index] is :held(wait) and wait > connection.max_wait { return false }
+// No connection is listed as held for longer than its allowed wait, and what's listed agrees with
+// the two trains' times.
+pub spec fn holds_within_allowed_waits(timetable: Timetable, forecast: Forecast) -> Bool {
+  forecast.connections.size == timetable.connections.size
+    and every index, connection in timetable.connections {
+      is_outcome_of(timetable, forecast, connection, forecast.connections[index])
+    }
+}
+
+pub spec fn is_outcome_of(
+  timetable: Timetable,
+  forecast: Forecast,
+  connection: Connection,
+  outcome: Outcome,
+) -> Bool {
+  any feeder: Step {
+    any onward: Step {
+      joins(timetable, connection, feeder, onward)
+        and agrees(
+          connection,
+          outcome,
+          onward.scheduled(timetable),
+          feeder.time(forecast),
+          onward.time(forecast),
+        )
+        and (outcome is not :unknown or onward.predicted(forecast) is none)
+    }
+  }
+}
+
+pub spec fn joins(
+  timetable: Timetable,
+  connection: Connection,
+  feeder: Step,
+  onward: Step,
+) -> Bool {
+  onward.is_in(timetable)
+    and feeder.is_named(timetable, Event { visit: connection.feeder, side: :arrival })
+    and onward.is_named(timetable, Event { visit: connection.onward, side: :departure })
+}
+
+pub spec fn agrees(
+  connection: Connection,
+  outcome: Outcome,
+  due: Int,
+  arrival: Int?,
+  departure: Int?,
+) -> Bool {
+  if outcome is :unknown { return arrival is none or departure is none }
+
+  leaves = departure else return false
+  if outcome is :held(wait) and not (0 < wait <= connection.max_wait and leaves >= due + wait) {
+    return false
   }
 
-  true
+  arrives = arrival else return true
+  aboard = arrives + connection.transfer
+  if outcome is :held(wait) {
+    due + wait == aboard
+  } else {
+    (outcome is :missed) == (leaves < aboard)
+  }
 }
 
 // Nothing is predicted before now, or sooner than a train's minimum times allow. Only its first

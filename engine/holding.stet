@@ -19,6 +19,7 @@ pub fn Policy.hold_until(self, feeder_arrival: Int) -> Int? {
 pub fn Policy.outcome(self, feeder_arrival: Int, ready: Int, departure: Int) -> Outcome {
   require ready >= @scheduled
   claim if result is :held(wait) { 0 < wait <= @max_wait and @scheduled + wait <= departure }
+  claim if result is :held(wait) { @scheduled + wait == feeder_arrival + @transfer_time }
 
   // Nobody is promised a train that leaves before they can reach it.
   claim (result is :missed) == (departure - feeder_arrival < @transfer_time)

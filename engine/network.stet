@@ -5,6 +5,7 @@
 // one resource and onto the next. So the resource that move m enters is left by move m + 1.
 // Arrivals have even numbers.
 
+import ../rules
 import ../situation { Event, Side }
 import ../steps { Place, Step }
 import ../timetable { BadTimetable, Call, Connection, Priority, Timetable, Visit }
@@ -35,6 +36,26 @@ pub data Wait { after: MoveId, gap: Int }
 // A connection, from the feeder's arrival to the onward train's departure.
 pub data Transfer { arrival: MoveId, departure: MoveId, policy: Policy }
 
+pub spec fn Transfer.stands_for(
+  self,
+  timetable: Timetable,
+  routes: [Route],
+  moves: [Move],
+  connection: Connection,
+) -> Bool {
+  step_of(routes, moves, @arrival) is some(feeder)
+    and step_of(routes, moves, @departure) is some(onward)
+    and rules.joins(timetable, connection, feeder, onward)
+    and @policy.scheduled == onward.scheduled(timetable)
+    and @policy.transfer_time == connection.transfer
+    and @policy.max_wait == connection.max_wait
+}
+
+spec fn step_of(routes: [Route], moves: [Move], id: Int) -> Step? {
+  train = (try moves.get(id)).train
+  Step { train, index: id - (try routes.get(train)).first }
+}
+
 pub type Network {
   pub readonly timetable: Timetable,
   pub readonly tracks: Tracks,
@@ -54,6 +75,13 @@ pub type Network {
   claim @routes.size == @timetable.trains.size
     and layout.is_numbered(@timetable, @tracks, @routes, @moves)
   claim layout.indexes_trains(@timetable, @train_ids)
+  claim every index, transfer in @transfers {
+    @timetable.connections.get(index) is some(connection)
+      and transfer.stands_for(@timetable, @routes, @moves, connection)
+  }
+  claim every id, listed in @transfers_by_departure {
+    every transfer in listed { transfer.departure == id and @transfers.has(transfer) }
+  }
   claim every id, move in @moves {
     if move.enters is some(resource) {
       0 <= resource < @users.size and @moves.get(id + 1)?.train == move.train
@@ -62,16 +90,29 @@ pub type Network {
 
 pub fn Network.new(timetable: Timetable) -> Network fails BadTimetable {
   claim if succeeds { result.timetable == timetable }
+  claim if succeeds { result.has_all_connections() }
 
   Layout { tracks, moves, routes, train_ids } = Layout.new(timetable)
   users = layout.users(moves, tracks.resources.size)
   var network = Network { timetable, tracks, users, moves, routes, train_ids }
-  for connection in timetable.connections { network.add_connection(connection) }
+  for index, connection in timetable.connections {
+    invariant network.transfers.size == index
+
+    network.add_connection(connection)
+  }
+
   network.refuse_conflicts()
   network
 }
 
+pub spec fn Network.has_all_connections(self) -> Bool {
+  @transfers.size == @timetable.connections.size
+}
+
 fn Network.add_connection(edit self, connection: Connection) fails BadTimetable {
+  proved require @timetable.connections.get(@transfers.size) == connection
+  claim if succeeds { @transfers.size == old @transfers.size + 1 }
+
   Connection { feeder, onward, transfer, max_wait } = connection
   arrival = @passenger_move(feeder, :arrival)
   departure = @passenger_move(onward, :departure)
@@ -224,6 +265,8 @@ fn Network.gap(self, ahead: MoveId, behind: MoveId) -> Int {
 
 // The connections that a departure may wait for.
 pub fn Network.transfers_into(self, id: MoveId) -> [Transfer] {
+  claim every transfer in result { transfer.departure == id and @transfers.has(transfer) }
+
   @transfers_by_departure.get(id) else []
 }
 

@@ -37,6 +37,33 @@ spec fn shows_move(found: Timing?, past: Past, times: [Int], id: MoveId) -> Bool
     and not past.is_gap(id)
 }
 
+pub spec fn shows_outcomes(forecast: Forecast, past: Past, times: [Int]) -> Bool {
+  forecast.connections.size == past.network.transfers.size
+    and every index, outcome in forecast.connections {
+      is_outcome(past, times, past.network.transfers[index], outcome)
+    }
+}
+
+spec fn is_outcome(past: Past, times: [Int], transfer: Transfer, outcome: Outcome) -> Bool {
+  Transfer { arrival, departure, policy } = transfer
+  arrives = times.get(arrival) else return false
+  aboard = arrives + policy.transfer_time
+  leaves = times.get(departure) else return false
+  match outcome {
+    :unknown =>
+      past.has_made(departure) and (is_hidden(past, departure) or is_hidden(past, arrival))
+    :held(wait) => 0 < wait <= policy.max_wait
+      and policy.scheduled + wait == aboard
+      and aboard <= leaves
+      and not is_hidden(past, departure)
+    :made | :missed => (outcome is :missed) == (leaves < aboard) and not is_hidden(past, departure)
+  }
+}
+
+spec fn is_hidden(past: Past, id: Int) -> Bool {
+  past.has_made(id) and past.is_reported.get(id) == false
+}
+
 pub spec fn Results.is_sound(self) -> Bool {
   identical(@past.network, @network)
     and identical(@explanation.network, @network)
@@ -48,6 +75,7 @@ pub fn Results.forecast(self) -> Forecast {
   proved require @is_sound()
   claim rules.lists_every_call(@network.timetable, result)
   claim shows(result, @past, @explanation.times)
+  claim shows_outcomes(result, @past, @explanation.times)
   claim rules.causes_add_up(result)
 
   Forecast {
@@ -112,6 +140,9 @@ fn Results.origin(self, source: Source) -> Origin {
 }
 
 fn Results.outcome(self, transfer: Transfer) -> Outcome {
+  proved require @is_sound() and @network.has(transfer.arrival)
+  claim is_outcome(@past, @explanation.times, transfer, result)
+
   id = transfer.departure
   if @past.has(id) and (@past.is_gap(id) or @past.is_gap(transfer.arrival)) { return :unknown }
 

@@ -9,7 +9,7 @@ import ./dispatch
 import ./network { resources_are_tracks }
 import ./order { Order, is_in_stages, one_is_ahead }
 import ./past { Past }
-import ./publish { shows }
+import ./publish { shows, shows_outcomes }
 import ./spacing
 
 pub proof fn reports_are_repeated(
@@ -217,4 +217,25 @@ proof fn stays_behind(
   move_is_shown(past, times, forecast, behind)
   move_is_shown(past, times, forecast, behind + 1)
   prove spacing.keeps_behind(past, order, times, ahead, behind)
+}
+
+pub proof fn outcomes_agree(past: Past, times: [Int], forecast: Forecast) {
+  require shows(forecast, past, times), shows_outcomes(forecast, past, times)
+  require past.network.has_all_connections()
+  claim rules.holds_within_allowed_waits(past.network.timetable, forecast)
+
+  network = past.network
+  prove every index, connection in network.timetable.connections {
+    rules.is_outcome_of(network.timetable, forecast, connection, forecast.connections[index])
+  } by {
+    transfer = network.transfers[index]
+    move_is_shown(past, times, forecast, transfer.arrival)
+    move_is_shown(past, times, forecast, transfer.departure)
+    prove rules.joins(
+      network.timetable,
+      connection,
+      network.step(transfer.arrival),
+      network.step(transfer.departure),
+    )
+  }
 }

@@ -137,7 +137,6 @@ test "reports that ignore every other train get a forecast or a refusal" (seed: 
     }
   }
 
-  // The library checks its own answer for allowed waits, and would panic if that broke one.
   forecast = Railway.new(world.timetable).forecast(situation) catch problem {
     expect problem is BadSituation(:head_on(_, _) | :gridlock(_))
     return
@@ -147,6 +146,10 @@ test "reports that ignore every other train get a forecast or a refusal" (seed: 
     if call.departure is some(timing) {
       expect timing.is_reported or timing.expected >= timing.scheduled
     }
+  }
+
+  for index, connection in world.timetable.connections {
+    if forecast.connections[index] is :held(wait) { expect wait <= connection.max_wait }
   }
 
   runs = all_stays(world.timetable, forecast).filter(stay => not stay.end.timing.is_reported)

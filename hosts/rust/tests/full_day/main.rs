@@ -31,7 +31,7 @@ fn total_delay(forecast: &Forecast) -> i64 {
     timings(forecast).map(|(_, timing)| timing.delay).sum()
 }
 
-/// The library checks its own answer against the rules, so a call that returns has kept them.
+/// The rules are proved of every forecast that's returned, so this tests that one is.
 fn forecast(title: &str, railway: &Railway, situation: &Situation) -> Forecast {
     let start = Instant::now();
     let forecast = railway.forecast(situation).unwrap();
