@@ -7,14 +7,15 @@ import ./contest { Trial }
 import ./incidents { Incidents }
 import ./layout
 import ./network { MoveId, Network }
-import ./order { Order, is_in_stages }
+import ./order { Order, is_in_stages, one_is_ahead }
 import ./outlook { Outlook }
 import ./past { Past }
+import ./reasons { has_reasons, is_reason, reasons_last }
 import ./spacing { has_waited, is_paced, is_spaced, keeps_pace }
 
 pub type Dispatcher {
   network: read Network,
-  incidents: read Incidents,
+  pub readonly incidents: read Incidents,
   pub readonly past: read Past,
   pub readonly order: Order,
   // For a move that isn't booked yet, this is an estimate, which can only rise.
@@ -34,6 +35,7 @@ pub type Dispatcher {
   claim @past.has_no_head_on()
   claim keeps_pace(@past, @times)
   claim is_spaced(@past, @order, @times)
+  claim has_reasons(@past, @incidents, @order, @times)
 
 spec fn keeps_the_past(past: Past, order: Order, times: [Int]) -> Bool {
   every id, time in times {
@@ -67,15 +69,23 @@ pub fn Dispatcher.new(
   proved require identical(order.network, network) and order.next_moves == past.next_moves
   proved require is_in_stages(past, order.slots) and past.has_no_head_on()
   proved require identical(past.network, network) and past.is_sound()
-  claim identical(result.past, past)
+  claim identical(result.past, past) and identical(result.incidents, incidents)
 
   passed = order.passed_moves()
-  Dispatcher { network, incidents, past, order, times: first_estimates(incidents, past), passed }
+  Dispatcher {
+    network,
+    incidents,
+    past,
+    order,
+    times: first_estimates(incidents, past, proof_only(order)),
+    passed,
+  }
 }
 
 // Each move's time if its train had the railway to itself.
-fn first_estimates(incidents: Incidents, past: Past) -> List<Int> {
-  proved require past.is_sound()
+fn first_estimates(incidents: Incidents, past: Past, order: ProofOnly<Order>) -> List<Int> {
+  proved require past.is_sound() and identical(order.network, past.network)
+  claim has_reasons(past, incidents, order, result)
   claim has_risen(past.times, result) and keeps_pace(past, result)
   claim every id, time in result {
     if past.has_made(id) { time == past.times[id] }
@@ -86,6 +96,14 @@ fn first_estimates(incidents: Incidents, past: Past) -> List<Int> {
   for id, move in network.moves {
     invariant has_risen(past.times, times)
     invariant every done in 0..id { is_paced(past, times, done) }
+    invariant every other, time in times {
+      time == past.times[other]
+        or time == past.now
+        or incidents.ends_at(other, time)
+        or (network.step(other).index > 0
+          and time <= times[other - 1] + network.moves[other].min_time)
+    }
+
     invariant every other, time in times {
       if other >= id or past.has_made(other) { time == past.times[other] }
     }
@@ -150,6 +168,7 @@ fn Dispatcher.book(edit self, id: MoveId) {
 
   @order.book(id)
   proof spacing.booking_keeps_spacing(@past, old @order, @order, @times, id)
+  proof reasons_last(@past, @incidents, old @order, @times, @order, @times)
 }
 
 // A move whose time has to be known before this one's is. Nothing is lost by looking at a feeder,
@@ -180,6 +199,7 @@ fn Dispatcher.gives_way(edit self, id: MoveId, may_ask_others: Bool = true) -> B
 
     if @order.ahead_of(id) is some(ahead) and @order.is_booked(ahead) {
       wait = @network.entry_wait(ahead, rival)
+      proof may_wait_to_enter(self, ahead, rival)
       @postpone(rival, @times[wait.after] + wait.gap)
     }
 
@@ -217,6 +237,7 @@ fn Dispatcher.lets_past(edit self, id: MoveId, rival: MoveId, may_ask_others: Bo
 
   before = @outlook().project(last_put_back + 1)
   undo = @order.apply(change)
+  proof reasons_last(@past, @incidents, old @order, @times, @order, @times)
   trial = Trial { id, passing, before, after: @outlook().project(last_put_back + 1) }
   if trial.pays(@outlook()) {
     @concessions.add((id, rival))
@@ -224,6 +245,7 @@ fn Dispatcher.lets_past(edit self, id: MoveId, rival: MoveId, may_ask_others: Bo
   }
 
   @order.apply(undo)
+  proof reasons_last(@past, @incidents, old @order, @times, @order, @times)
   if not may_ask_others { return false }
 
   // The trial may have had everyone waiting for a train that just hasn't been asked to give way
@@ -270,6 +292,10 @@ fn Dispatcher.outlook(self) -> Outlook {
 
 // When the trains ahead and the connecting passengers let a move be made.
 fn Dispatcher.ready_time(self, id: MoveId) -> Int {
+  proved require @network.has(id) and not @order.has_booked(id) and @order.is_clear(id)
+  proved require if @order.just_ahead(id - 1) is some(ahead) { @order.has_booked(ahead + 1) }
+  claim @may_postpone(id, result)
+
   claim if @order.just_ahead(id - 1) is some(ahead) {
     result >= @times[ahead + 1] + @network.margin_between(ahead, id - 1)
   }
@@ -278,14 +304,23 @@ fn Dispatcher.ready_time(self, id: MoveId) -> Int {
     result >= @times[@network.cleared_by(ahead, id)] + @network.margin_between(ahead, id)
   }
 
+  proof if @order.just_ahead(id - 1) is some(ahead) { may_wait_to_leave(self, ahead, id) }
+  proof if @order.just_ahead(id) is some(ahead) { may_wait_to_enter(self, ahead, id) }
+
   var time = @times[id]
   for found in @order.waits(id) {
+    invariant @may_postpone(id, time)
+
     if found is some(wait) { time = max(time, @times[wait.after] + wait.gap) }
   }
 
   for transfer in @network.transfers_into(id) {
+    invariant @may_postpone(id, time)
+
     if not @order.is_booked(transfer.arrival) { continue }
     if transfer.policy.hold_until(@times[transfer.arrival]) is some(until) {
+      prove reasons.is_hold(@order, @times, transfer, until)
+      prove is_reason(@past, @incidents, @order, @times, id, until)
       time = max(time, until)
     }
   }
@@ -293,15 +328,59 @@ fn Dispatcher.ready_time(self, id: MoveId) -> Int {
   time
 }
 
+// The move has a reason to wait until then, or is that late already.
+spec fn Dispatcher.may_postpone(self, id: Int, time: Int) -> Bool {
+  @network.has(id)
+    and (time <= @times[id] or is_reason(@past, @incidents, @order, @times, id, time))
+}
+
+proof fn may_wait_to_enter(dispatcher: Dispatcher, ahead: Int, id: Int) {
+  spec network = dispatcher.network
+  spec order = dispatcher.order
+  spec times = dispatcher.times
+
+  require network.share_resource(ahead, id), order.has_booked(ahead), not order.has_booked(id)
+
+  spec awaited = network.cleared_by(ahead, id)
+  spec until = times[awaited] + network.margin_between(ahead, id)
+  claim dispatcher.may_postpone(id, until)
+
+  if network.moves[ahead].train == network.moves[id].train {
+    reasons.own_moves_come_first(dispatcher.past, times, awaited, id)
+  } else {
+    one_is_ahead(order, ahead, id)
+    prove reasons.is_entry_wait(dispatcher.past, order, times, ahead, id, until)
+  }
+}
+
+proof fn may_wait_to_leave(dispatcher: Dispatcher, ahead: Int, id: Int) {
+  spec network = dispatcher.network
+  spec order = dispatcher.order
+  spec times = dispatcher.times
+
+  require order.is_ahead(ahead, id - 1), order.has_booked(ahead + 1), not order.has_booked(id)
+
+  spec until = times[ahead + 1] + network.margin_between(ahead, id - 1)
+  claim dispatcher.may_postpone(id, until)
+
+  if network.moves[ahead].train == network.moves[id].train {
+    reasons.own_moves_come_first(dispatcher.past, times, ahead + 1, id)
+  } else {
+    prove reasons.is_exit_wait(order, times, ahead, id - 1, until)
+  }
+}
+
 // Puts a move off until `earliest`, and the train's later moves as far as its slack doesn't absorb
 // that.
 fn Dispatcher.postpone(edit self, first: MoveId, earliest: Int) {
-  proved require not @order.has_booked(first)
+  proved require not @order.has_booked(first) and @may_postpone(first, earliest)
   claim @keeps_bookings_of(old self) and @times[first] >= earliest
 
   end = @network.route(first).last + 1
   for id in first..end {
     invariant has_risen(old @times, @times)
+    invariant has_reasons(@past, @incidents, @order, @times)
+    invariant id > first or @times == old @times
     invariant every other, time in @times { first <= other < id or time == (old @times)[other] }
     invariant id == first or @times[first] >= earliest
     invariant every other in 0..@times.size {
@@ -311,6 +390,10 @@ fn Dispatcher.postpone(edit self, first: MoveId, earliest: Int) {
     ready = if id == first { earliest } else { @times[id - 1] + @network.moves[id].min_time }
     time = @incidents.clear_time(id, max(ready, @times[id]))
     if time == @times[id] { return }
+
+    spec earlier = @times
+    prove is_reason(@past, @incidents, @order, @times, id, time)
     @times[id] = time
+    proof reasons_last(@past, @incidents, @order, earlier, @order, @times)
   }
 }

@@ -40,8 +40,24 @@ pub fn Incidents.new(network: Network, incidents: [Incident]) -> Incidents fails
   indexed
 }
 
+// Whether an incident that's in a move's way ends at this time.
+pub spec fn Incidents.ends_at(self, id: Int, time: Int) -> Bool {
+  opaque
+
+  has_end(@holds.get(id), time)
+    or (@network.moves.get(id) is some(move)
+      and move.enters is some(resource)
+      and has_end(@closures.get(resource), time))
+}
+
+spec fn has_end(found: List<Stoppage>?, time: Int) -> Bool {
+  found is some(stoppages) and any stoppage in stoppages { stoppage.until == time }
+}
+
 // An incident that would keep a move from being made at `time`.
 pub fn Incidents.stoppage_at(self, id: MoveId, time: Int) -> Stoppage? {
+  claim if result is some(stoppage) { time < stoppage.until and @ends_at(id, stoppage.until) }
+
   if @holds.get(id) is some(holds) and covering(holds, time) is some(hold) { return hold }
 
   resource = try @network.moves[id].enters
@@ -54,7 +70,7 @@ fn covering(stoppages: [Stoppage], time: Int) -> Stoppage? {
 
 // The first time from `ready` on at which no incident is in a move's way.
 pub fn Incidents.clear_time(self, id: MoveId, ready: Int) -> Int {
-  claim result >= ready
+  claim result == ready or (result > ready and @ends_at(id, result))
 
   var time = ready
   while @stoppage_at(id, time) is some(stoppage) { time = stoppage.until }
