@@ -47,6 +47,9 @@ export fn Railway.forecast(self, situation: Situation) -> Forecast fails BadSitu
   claim if succeeds { rules.keeps_margins(@network.timetable, result) }
   claim if succeeds { rules.causes_add_up(result) }
   claim if succeeds { rules.holds_within_allowed_waits(@network.timetable, result) }
+  claim if succeeds {
+    rules.waits_only_for_a_reason(@network.timetable, situation, result)
+  }
 
   incidents = Incidents.new(@network, situation.incidents)
   past = Past.new(@network, incidents, situation)
@@ -66,6 +69,9 @@ export fn Railway.forecast(self, situation: Situation) -> Forecast fails BadSitu
     translation.opposing_trains_are_apart(past, dispatcher.order, dispatcher.times, forecast)
     translation.margins_are_kept(past, dispatcher.order, dispatcher.times, forecast)
     translation.outcomes_agree(past, dispatcher.times, forecast)
+    translation.reasons_are_shown(
+      situation, past, incidents, dispatcher.order, dispatcher.times, forecast,
+    )
   }
 
   forecast

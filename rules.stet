@@ -1,8 +1,8 @@
 // The rules that every forecast keeps, in the caller's terms. They share no code with the engine.
 
 import ./forecast { Forecast, Outcome, Timing, TrainForecast }
-import ./situation { Event, Situation }
-import ./steps { Step }
+import ./situation { Event, Incident, Situation }
+import ./steps { Place, Step }
 import ./timetable { Connection, Timetable, Train }
 
 // The forecast has the timetable's trains, calls and scheduled times.
@@ -246,4 +246,120 @@ spec fn is_after(forecast: Forecast, step: Step, earlier: Step, margin: Int) -> 
   step.time(forecast) is some(time)
     and earlier.time(forecast) is some(since)
     and time >= since + margin
+}
+
+// Each step is predicted for the very second at which something lets it go. A connection is such a
+// reason only within its allowed wait, so a train that leaves any later isn't being held for one.
+pub spec fn waits_only_for_a_reason(
+  timetable: Timetable,
+  situation: Situation,
+  forecast: Forecast,
+) -> Bool {
+  every step: Step {
+    if step.is_in(timetable) and step.predicted(forecast) is some(time) {
+      has_reason(timetable, situation, forecast, step, time)
+    }
+  }
+}
+
+pub spec fn has_reason(
+  timetable: Timetable,
+  situation: Situation,
+  forecast: Forecast,
+  step: Step,
+  time: Int,
+) -> Bool {
+  require step.is_in(timetable)
+
+  time == step.scheduled(timetable)
+    or time == situation.now
+    or (step.index > 0 and step.previous().time(forecast) == time - step.min_time(timetable))
+    or is_incident_over(timetable, situation.incidents, step, time)
+    or is_track_clear(timetable, situation.now, forecast, step, time)
+    or is_hold_over(timetable, situation.now, forecast, step, time)
+}
+
+// An incident that holds the step, or closes the section that it enters, ends at this time.
+pub spec fn is_incident_over(
+  timetable: Timetable,
+  incidents: [Incident],
+  step: Step,
+  time: Int,
+) -> Bool {
+  opaque
+
+  any incident in incidents {
+    match incident.effect {
+      :holds(event, until) => until == time and step.is_named(timetable, event)
+      :closes(from, to, _, until) => until == time
+        and (step.enters(timetable) == Place.line(from, to)
+          or step.enters(timetable) == Place.line(to, from))
+    }
+  }
+}
+
+// It's just a headway or a platform gap since another train was where the step leads, or left where
+// it starts.
+pub spec fn is_track_clear(
+  timetable: Timetable,
+  now: Int,
+  forecast: Forecast,
+  step: Step,
+  time: Int,
+) -> Bool {
+  opaque
+
+  any other: Step {
+    any margin: Int {
+      is_cleared_by(timetable, now, forecast, step, time, other, margin)
+    }
+  }
+}
+
+pub spec fn is_cleared_by(
+  timetable: Timetable,
+  now: Int,
+  forecast: Forecast,
+  step: Step,
+  time: Int,
+  other: Step,
+  margin: Int,
+) -> Bool {
+  theirs = other.enters(timetable) else return false
+  if other.train == step.train or not theirs.has_margin(timetable, margin) { return false }
+
+  if step.previous().enters(timetable) is some(left)
+      and theirs.is_same_track(timetable, left)
+      and may_be_at(now, forecast, other.next(), time - margin) {
+    return true
+  }
+
+  entered = step.enters(timetable) else return false
+  can_follow = entered is :line(_, _) and entered == theirs
+  theirs.is_same_track(timetable, entered)
+    and may_be_at(now, forecast, if can_follow { other } else { other.next() }, time - margin)
+}
+
+// A connection's passengers are aboard at this time, and it's within the allowed wait.
+pub spec fn is_hold_over(
+  timetable: Timetable,
+  now: Int,
+  forecast: Forecast,
+  step: Step,
+  time: Int,
+) -> Bool {
+  opaque
+
+  any connection in timetable.connections {
+    any feeder: Step {
+      joins(timetable, connection, feeder, step)
+        and may_be_at(now, forecast, feeder, time - connection.transfer)
+        and time <= step.scheduled(timetable) + connection.max_wait
+    }
+  }
+}
+
+// A step that went by with no report may have been at any time up to now.
+spec fn may_be_at(now: Int, forecast: Forecast, step: Step, time: Int) -> Bool {
+  if step.time(forecast) is some(known) { time == known } else { time <= now }
 }

@@ -1,6 +1,8 @@
 // The incidents, indexed by the moves that they hold up.
 
+import ../rules
 import ../situation { BadSituation, Incident }
+import ../steps { Place }
 import ./network { MoveId, Network }
 import ./tracks { ResourceId }
 
@@ -16,28 +18,85 @@ pub type Incidents {
   closures: Map<ResourceId, List<Stoppage>> = Map(),
 }
 
+// Each stoppage ends when one of the caller's incidents does, which affects the same moves.
+pub spec fn Incidents.comes_from(self, network: Network, incidents: [Incident]) -> Bool {
+  every id in 0..network.moves.size {
+    every time: Int {
+      if @ends_at(id, time) {
+        rules.is_incident_over(network.timetable, incidents, network.step(id), time)
+      }
+    }
+  }
+}
+
 pub fn Incidents.new(network: Network, incidents: [Incident]) -> Incidents fails BadSituation {
+  claim if succeeds { result.comes_from(network, incidents) }
+
   var indexed = Incidents { network }
   var ids = Map<Text, IncidentId>()
   for index, incident in incidents {
+    invariant indexed.comes_from(network, incidents)
+
     id = ids.get_or_insert(incident.name, index)
     match incident.effect {
       :holds(event, until) => {
         held = network.find(event.visit, event.side) else fail :unknown_visit(event.visit)
         stoppage = Stoppage { incident: id, since: Int.min_value(), until }
-        indexed.holds.get_or_insert(held, []).push(stoppage)
+        prove rules.is_incident_over(network.timetable, incidents, network.step(held), until)
+        indexed.add_hold(held, stoppage)
       }
       :closes(from, to, since, until) => {
         if until < since { fail :backward_closure(incident.name) }
         for found in [network.find_line(from, to), network.find_line(to, from)] {
+          invariant indexed.comes_from(network, incidents)
+
           line = found else fail :unknown_section(from, to)
-          indexed.closures.get_or_insert(line, []).push(Stoppage { incident: id, since, until })
+          prove every entry, move in network.moves {
+            if move.enters == line {
+              rules.is_incident_over(network.timetable, incidents, network.step(entry), until)
+            }
+          } by {
+            runs_between(network, entry, Place.line(from, to))
+          }
+
+          indexed.add_closure(line, Stoppage { incident: id, since, until })
         }
       }
     }
   }
 
   indexed
+}
+
+proof fn runs_between(network: Network, id: Int, place: Place) {
+  require network.share_resource(id, id)
+  require network.moves[id].enters == network.tracks.find(place)?.resource
+    or network.moves[id].enters == network.tracks.find(place.reversed())?.resource
+  claim network.place(id) == place or network.place(id) == place.reversed()
+}
+
+fn Incidents.add_hold(edit self, held: MoveId, stoppage: Stoppage) {
+  claim every id: Int {
+    every time: Int {
+      if @ends_at(id, time) {
+        (old self).ends_at(id, time) or (id == held and time == stoppage.until)
+      }
+    }
+  }
+
+  @holds.get_or_insert(held, []).push(stoppage)
+}
+
+fn Incidents.add_closure(edit self, line: ResourceId, stoppage: Stoppage) {
+  claim every id, move in @network.moves {
+    every time: Int {
+      if @ends_at(id, time) {
+        (old self).ends_at(id, time) or (move.enters == line and time == stoppage.until)
+      }
+    }
+  }
+
+  @closures.get_or_insert(line, []).push(stoppage)
 }
 
 // Whether an incident that's in a move's way ends at this time.

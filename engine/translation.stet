@@ -6,10 +6,12 @@ import ../rules
 import ../situation { Situation }
 import ../steps { Step }
 import ./dispatch
-import ./network { resources_are_tracks }
+import ./incidents { Incidents }
+import ./network { Transfer, resources_are_tracks }
 import ./order { Order, is_in_stages, one_is_ahead }
 import ./past { Past }
 import ./publish { shows, shows_outcomes }
+import ./reasons
 import ./spacing
 
 pub proof fn reports_are_repeated(
@@ -91,6 +93,9 @@ spec fn shows_bookings(forecast: Forecast, past: Past, order: Order, times: [Int
   shows(forecast, past, times)
     and identical(past.network, order.network)
     and past.has_no_head_on()
+    and (every id, time in times {
+      if past.has_made(id) { time <= past.now }
+    })
     and is_in_stages(past, order.slots)
     and spacing.is_spaced(past, order, times)
     and every id in 0..times.size { order.has_booked(id) }
@@ -238,4 +243,159 @@ pub proof fn outcomes_agree(past: Past, times: [Int], forecast: Forecast) {
       network.step(transfer.departure),
     )
   }
+}
+
+pub proof fn reasons_are_shown(
+  situation: Situation,
+  past: Past,
+  incidents: Incidents,
+  order: Order,
+  times: [Int],
+  forecast: Forecast,
+) {
+  spec network = past.network
+
+  require shows_bookings(forecast, past, order, times), spacing.keeps_pace(past, times)
+  require reasons.has_reasons(past, incidents, order, times)
+  require incidents.comes_from(network, situation.incidents), past.now == situation.now
+
+  claim rules.waits_only_for_a_reason(network.timetable, situation, forecast)
+
+  prove every step: Step {
+    if step.is_in(network.timetable) and step.predicted(forecast) is some(time) {
+      rules.has_reason(network.timetable, situation, forecast, step, time)
+    }
+  } by {
+    id = network.move_of(step)
+    move_is_shown(past, times, forecast, id)
+    prove reasons.is_reason(past, incidents, order, times, id, times[id])
+    if step.index > 0 {
+      move_is_shown(past, times, forecast, id - 1)
+      prove spacing.is_paced(past, times, id) and step.previous().time(forecast) == times[id - 1]
+    }
+
+    prove if incidents.ends_at(id, times[id]) {
+      rules.is_incident_over(network.timetable, situation.incidents, step, times[id])
+    }
+
+    prove every transfer in network.transfers {
+      if transfer.departure == id and reasons.is_hold(order, times, transfer, times[id]) {
+        rules.is_hold_over(network.timetable, past.now, forecast, step, times[id])
+      }
+    } by {
+      hold_is_shown(past, order, times, forecast, transfer, times[id])
+    }
+
+    prove every ahead in 0..times.size {
+      if reasons.is_entry_wait(past, order, times, ahead, id, times[id]) {
+        rules.is_track_clear(network.timetable, past.now, forecast, step, times[id])
+      }
+    } by {
+      entry_wait_is_shown(past, order, times, forecast, ahead, id)
+    }
+
+    prove every ahead in 0..times.size {
+      if reasons.is_exit_wait(order, times, ahead, id - 1, times[id]) {
+        rules.is_track_clear(network.timetable, past.now, forecast, step, times[id])
+      }
+    } by {
+      exit_wait_is_shown(past, order, times, forecast, ahead, id)
+    }
+
+    unfold reasons.is_reason(past, incidents, order, times, id, times[id])
+  }
+}
+
+proof fn hold_is_shown(
+  past: Past,
+  order: Order,
+  times: [Int],
+  forecast: Forecast,
+  transfer: Transfer,
+  time: Int,
+) {
+  spec network = past.network
+
+  require shows_bookings(forecast, past, order, times)
+  require network.transfers.has(transfer), reasons.is_hold(order, times, transfer, time)
+
+  claim rules.is_hold_over(
+    network.timetable,
+    past.now,
+    forecast,
+    network.step(transfer.departure),
+    time,
+  )
+
+  move_is_shown(past, times, forecast, transfer.arrival)
+  connection = network.timetable.connections[network.transfers.find(transfer) else never]
+  prove rules.joins(
+    network.timetable,
+    connection,
+    network.step(transfer.arrival),
+    network.step(transfer.departure),
+  )
+}
+
+proof fn entry_wait_is_shown(
+  past: Past,
+  order: Order,
+  times: [Int],
+  forecast: Forecast,
+  ahead: Int,
+  id: Int,
+) {
+  spec network = past.network
+
+  require shows_bookings(forecast, past, order, times), network.has(id), not past.has_made(id)
+  require reasons.is_entry_wait(past, order, times, ahead, id, times[id])
+
+  claim rules.is_track_clear(network.timetable, past.now, forecast, network.step(id), times[id])
+
+  margin = network.resource_of(ahead).margin
+  prove spacing.keeps_behind(past, order, times, ahead, id)
+  prove times[id] == times[network.cleared_by(ahead, id)] + margin
+  resources_are_tracks(network, ahead, id)
+  move_is_shown(past, times, forecast, ahead)
+  move_is_shown(past, times, forecast, ahead + 1)
+  prove rules.is_cleared_by(
+    network.timetable,
+    past.now,
+    forecast,
+    network.step(id),
+    times[id],
+    network.step(ahead),
+    margin,
+  )
+}
+
+proof fn exit_wait_is_shown(
+  past: Past,
+  order: Order,
+  times: [Int],
+  forecast: Forecast,
+  ahead: Int,
+  id: Int,
+) {
+  spec network = past.network
+
+  require shows_bookings(forecast, past, order, times), network.has(id)
+  require reasons.is_exit_wait(order, times, ahead, id - 1, times[id])
+
+  claim rules.is_track_clear(network.timetable, past.now, forecast, network.step(id), times[id])
+
+  margin = network.resource_of(ahead).margin
+  prove network.step(id).previous() == network.step(id - 1)
+  resources_are_tracks(network, ahead, id - 1)
+  move_is_shown(past, times, forecast, ahead)
+  move_is_shown(past, times, forecast, ahead + 1)
+  prove rules.is_cleared_by(
+    network.timetable,
+    past.now,
+    forecast,
+    network.step(id),
+    times[id],
+    network.step(ahead),
+    margin,
+  )
 }
