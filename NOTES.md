@@ -1,6 +1,11 @@
 # Notes
 
 ## Open questions
+- **May a cause that's traced through a connection be longer than its allowed wait?** An origin that
+  reaches a train by several routes is one cause, with the chain of the larger part. So a hold of
+  120 s, and then 40 s behind another train that the same fault delayed, read as 160 s by way of the
+  connection. The train isn't held for that long, so we take rule 3 to be kept. To show the parts, a
+  forecast would have to list such an origin twice.
 - **Must rule 7 hold in hindsight too?** Each change of order is weighed on the times that are known
   when it's made. A later choice for other trains can take its gain away, and the way out of a tangle
   of reports is chosen only to avoid a gridlock. The turn is then handed back if it still can be, and

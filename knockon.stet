@@ -47,6 +47,7 @@ export fn Railway.forecast(self, situation: Situation) -> Forecast fails BadSitu
   claim if succeeds { rules.keeps_margins(@network.timetable, result) }
   claim if succeeds { rules.causes_add_up(result) }
   claim if succeeds { rules.holds_within_allowed_waits(@network.timetable, result) }
+  claim if succeeds { rules.blames_only_allowed_holds(@network.timetable, result) }
   claim if succeeds {
     rules.waits_only_for_a_reason(@network.timetable, situation, result)
   }
@@ -69,6 +70,7 @@ export fn Railway.forecast(self, situation: Situation) -> Forecast fails BadSitu
     translation.opposing_trains_are_apart(past, dispatcher.order, dispatcher.times, forecast)
     translation.margins_are_kept(past, dispatcher.order, dispatcher.times, forecast)
     translation.outcomes_agree(past, dispatcher.times, forecast)
+    translation.blamed_holds_are_allowed(past, dispatcher.times, explanation.links, forecast)
     translation.reasons_are_shown(
       situation, past, incidents, dispatcher.order, dispatcher.times, forecast,
     )

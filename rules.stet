@@ -1,6 +1,6 @@
 // The rules that every forecast keeps, in the caller's terms. They share no code with the engine.
 
-import ./forecast { Forecast, Outcome, Timing, TrainForecast }
+import ./forecast { Forecast, KnockOn, Outcome, Timing, TrainForecast }
 import ./situation { Event, Incident, Situation }
 import ./steps { Place, Step }
 import ./timetable { Connection, Timetable, Train }
@@ -362,4 +362,27 @@ pub spec fn is_hold_over(
 // A step that went by with no report may have been at any time up to now.
 spec fn may_be_at(now: Int, forecast: Forecast, step: Step, time: Int) -> Bool {
   if step.time(forecast) is some(known) { time == known } else { time <= now }
+}
+
+// A delay is put down to a connection only if the timetable has it, and its passengers would be
+// aboard within the allowed wait.
+pub spec fn blames_only_allowed_holds(timetable: Timetable, forecast: Forecast) -> Bool {
+  every link in forecast.knock_ons {
+    link.reason is not :connection or is_allowed_hold(timetable, forecast, link)
+  }
+}
+
+pub spec fn is_allowed_hold(timetable: Timetable, forecast: Forecast, link: KnockOn) -> Bool {
+  any connection in timetable.connections {
+    any feeder: Step {
+      any onward: Step {
+        joins(timetable, connection, feeder, onward)
+          and onward.is_named(timetable, link.waiting)
+          and link.other_train == connection.feeder.train
+          and if feeder.time(forecast) is some(arrives) {
+            arrives + connection.transfer <= onward.scheduled(timetable) + connection.max_wait
+          }
+      }
+    }
+  }
 }

@@ -8,7 +8,7 @@ import ../forecast { Reason }
 import ./blame { Account, Blame, Share, Source }
 import ./contest
 import ./incidents { Incidents }
-import ./network { MoveId, Network, Wait }
+import ./network { MoveId, Network, Transfer, Wait }
 import ./order { Order }
 import ./past { Past }
 
@@ -43,6 +43,41 @@ pub type Explanation {
       @network.moves.get(id)?.scheduled == account.scheduled and @times.get(id) == account.time
     }
   }
+  claim every link in @links { link.is_allowed(@network, @times) }
+
+// A link that blames a connection is for one that the train could be held for.
+pub spec fn Link.is_allowed(self, network: Network, times: [Int]) -> Bool {
+  @reason is not :connection
+    or any transfer in network.transfers { is_in_reach(transfer, times, @awaited, @waiting) }
+}
+
+// The connection joins these two moves, and its passengers are aboard within the allowed wait.
+pub spec fn is_in_reach(transfer: Transfer, times: [Int], arrival: Int, departure: Int) -> Bool {
+  policy = transfer.policy
+  transfer.arrival == arrival
+    and transfer.departure == departure
+    and times.get(arrival) is some(time)
+    and time + policy.transfer_time <= policy.scheduled + policy.max_wait
+}
+
+// Whether a connection allows a departure to be `delay` seconds late for a feeder's arrival.
+spec fn allows_delay(
+  network: Network,
+  times: [Int],
+  arrival: Int,
+  departure: Int,
+  delay: Int,
+) -> Bool {
+  any transfer in network.transfers {
+    is_in_reach(transfer, times, arrival, departure) and delay <= transfer.policy.max_wait
+  }
+}
+
+spec fn Holdup.is_allowed(self, network: Network, times: [Int], id: Int) -> Bool {
+  @reason is not :connection
+    or (network.has(id)
+      and allows_delay(network, times, @awaited, id, @until - network.moves[id].scheduled))
+}
 
 pub fn Explanation.new(
   network: Network,
@@ -127,11 +162,21 @@ fn Explanation.blame_incidents(self, id: MoveId, edit blame: Blame) {
 
 // Passes on a part of the delay behind a holdup, with one more link in each chain.
 fn Explanation.blame_holdup(edit self, id: MoveId, holdup: Holdup, edit blame: Blame) {
+  proved require holdup.is_allowed(@network, @times, id)
+
+  // Every second that's put down to a connection falls within its allowed wait.
+  claim if holdup.reason is :connection and blame.total != old blame.total {
+    allows_delay(@network, @times, holdup.awaited, id, blame.total)
+  }
+
   seconds = @unblamed(id, holdup.until, blame)
   if seconds <= 0 { return }
 
   basis = @basis(id, holdup, blame) else return
-  for share in basis.scaled(seconds).shares {
+  parts = basis.scaled(seconds)
+  for index, share in parts.shares {
+    invariant blame.total == old blame.total + parts.shares[..index].sum(part => part.seconds)
+
     if blame.add(Share { ..share, link: @links.size }) {
       link = Link {
         waiting: id,
@@ -163,6 +208,8 @@ fn Explanation.basis(self, id: MoveId, holdup: Holdup, blame: Blame) -> Blame? {
 
 // The other trains that were still in a move's way at `ready`, in the order that they're blamed.
 fn Explanation.holdups(self, id: MoveId, ready: Int) -> List<Holdup> {
+  claim every holdup in result { holdup.is_allowed(@network, @times, id) }
+
   var holdups = List<Holdup>()
   if id > @network.route(id).first {
     for ahead in @recent_users(id - 1, ready) {

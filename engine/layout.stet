@@ -21,8 +21,10 @@ pub spec fn is_numbered(
   moves: [Move],
 ) -> Bool {
   routes.size <= timetable.trains.size
+    and moves.size % 2 == 0
     and (every train, route in routes {
       0 <= route.first < route.last < moves.size
+        and route.first % 2 == 0
         and route.last - route.first + 1 == 2 * timetable.trains[train].calls.size
         and every id in route.first..route.last + 1 { moves[id].train == train }
     })

@@ -280,6 +280,8 @@ pub fn Network.visit(self, id: MoveId) -> Visit {
 }
 
 pub fn Network.event(self, id: MoveId) -> Event {
+  claim @has(id) and @step(id).is_named(@timetable, result)
+
   Event { visit: @visit(id), side: if id % 2 == 0 { :arrival } else { :departure } }
 }
 

@@ -64,6 +64,19 @@ spec fn is_hidden(past: Past, id: Int) -> Bool {
   past.has_made(id) and past.is_reported.get(id) == false
 }
 
+pub spec fn shows_links(forecast: Forecast, network: Network, links: [Link]) -> Bool {
+  forecast.knock_ons.size == links.size
+    and every index, knock_on in forecast.knock_ons { shows_link(knock_on, network, links[index]) }
+}
+
+spec fn shows_link(knock_on: KnockOn, network: Network, link: Link) -> Bool {
+  network.has(link.waiting)
+    and network.has(link.awaited)
+    and network.step(link.waiting).is_named(network.timetable, knock_on.waiting)
+    and knock_on.other_train == network.timetable.trains[network.step(link.awaited).train].name
+    and knock_on.reason == link.reason
+}
+
 pub spec fn Results.is_sound(self) -> Bool {
   identical(@past.network, @network)
     and identical(@explanation.network, @network)
@@ -76,6 +89,7 @@ pub fn Results.forecast(self) -> Forecast {
   claim rules.lists_every_call(@network.timetable, result)
   claim shows(result, @past, @explanation.times)
   claim shows_outcomes(result, @past, @explanation.times)
+  claim shows_links(result, @network, @explanation.links)
   claim rules.causes_add_up(result)
 
   Forecast {
@@ -167,6 +181,8 @@ fn Results.overtake(self, found: Passing) -> Overtake {
 }
 
 fn Results.knock_on(self, link: Link) -> KnockOn {
+  claim shows_link(result, @network, link)
+
   KnockOn {
     waiting: @network.event(link.waiting),
     other_train: @network.train_name(link.awaited),

@@ -6,11 +6,12 @@ import ../rules
 import ../situation { Situation }
 import ../steps { Step }
 import ./dispatch
+import ./explain { Link, is_in_reach }
 import ./incidents { Incidents }
 import ./network { Transfer, resources_are_tracks }
 import ./order { Order, is_in_stages, one_is_ahead }
 import ./past { Past }
-import ./publish { shows, shows_outcomes }
+import ./publish { shows, shows_links, shows_outcomes }
 import ./reasons
 import ./spacing
 
@@ -398,4 +399,33 @@ proof fn exit_wait_is_shown(
     network.step(ahead),
     margin,
   )
+}
+
+pub proof fn blamed_holds_are_allowed(past: Past, times: [Int], links: [Link], forecast: Forecast) {
+  spec network = past.network
+
+  require shows(forecast, past, times), shows_links(forecast, network, links)
+  require every link in links { link.is_allowed(network, times) }
+
+  claim rules.blames_only_allowed_holds(network.timetable, forecast)
+
+  prove every index, knock_on in forecast.knock_ons {
+    if knock_on.reason is :connection {
+      rules.is_allowed_hold(network.timetable, forecast, knock_on)
+    }
+  } by {
+    link = links[index]
+    number = network.transfers.find_where(
+      transfer => is_in_reach(transfer, times, link.awaited, link.waiting)
+    ) else never
+    connection = network.timetable.connections[number]
+    move_is_shown(past, times, forecast, link.awaited)
+    prove rules.joins(
+      network.timetable,
+      connection,
+      network.step(link.awaited),
+      network.step(link.waiting),
+    )
+    prove knock_on.other_train == connection.feeder.train
+  }
 }

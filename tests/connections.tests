@@ -56,6 +56,28 @@ test "a train that's late anyway takes the passengers, and isn't held past its a
   }
 }
 
+// The branch train may be held until 540, and then has to follow another that leaves at 520.
+fn causes_of_hold_and_headway(second_fault: Str) -> List<Text> {
+  var timetable = junction([change("feeder", "branch", "B")])
+  timetable.trains.push(train("ahead", "B3 300 360, C3 660"))
+  forecast = predict(timetable, [
+    fault("door", departure("feeder", "A"), 180),
+    fault(second_fault, departure("ahead", "B"), 520),
+  ])
+  expect forecast.connections == [:held(120)]
+  causes(forecast, departure("branch", "B"))
+}
+
+test "what a held train loses after its allowed wait isn't put down to the connection" {
+  expect causes_of_hold_and_headway("horn")
+    == ["120 s door > branch at B: connection feeder", "40 s horn > branch at B: following ahead"]
+}
+
+// NOTES.md has this as an open question.
+test "one origin that causes a hold and a shorter wait after it is listed with the hold's chain" {
+  expect causes_of_hold_and_headway("door") == ["160 s door > branch at B: connection feeder"]
+}
+
 test "two trains can each wait for the other" {
   timetable = junction([change("feeder", "branch", "B"), change("branch", "feeder", "B")])
   forecast = predict(timetable, [
