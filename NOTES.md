@@ -80,4 +80,5 @@
 - A wait can be traced to a feeder although the connection is listed as missed, which it is whenever
   the train left before the transfer time was up.
 - Time that only the reports show is blamed on an incident that holds that very arrival or departure,
-  and is otherwise `unexplained`. Where reports have gaps, more of it is unexplained.
+  and is otherwise `unexplained`. Any of it for which the section ahead was closed goes to the closure.
+  Where reports have gaps, more of it is unexplained.

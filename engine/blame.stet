@@ -63,12 +63,9 @@ pub fn Blame.scaled(self, seconds: Int) -> Blame {
 pub type Account { pub readonly scheduled: Int, pub readonly time: Int, pub readonly blame: Blame }
   claim @blame.total == max(@time - @scheduled, 0)
 
-// Whatever part of the delay `blame` doesn't cover goes to `fallback`.
-pub fn Account.new(scheduled: Int, time: Int, take blame: Blame, fallback: Source) -> Account {
-  require blame.total <= max(time - scheduled, 0)
+pub fn Account.new(scheduled: Int, time: Int, take blame: Blame) -> Account {
+  proved require blame.total == max(time - scheduled, 0)
   claim result.scheduled == scheduled and result.time == time
 
-  remainder = max(time - scheduled, 0) - blame.total
-  if remainder > 0 { blame.add(Share { source: fallback, seconds: remainder }) }
   Account { scheduled, time, blame }
 }

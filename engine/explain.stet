@@ -109,13 +109,17 @@ fn Explanation.explain(edit self, id: MoveId) {
     blame = @carried(id)
     @blame_incidents(id, edit blame)
     for holdup in @holdups(id, scheduled + blame.total) {
-      if @was_stopped_anyway(holdup, blame) { @blame_standstill(id, edit blame) }
+      invariant @is_within_delay(id, blame)
+
+      if @was_stopped_anyway(holdup, blame) { @blame_standstill(id, @past.now, edit blame) }
       @blame_holdup(id, holdup, edit blame)
       @blame_incidents(id, edit blame)
     }
+
+    @blame_standstill(id, @times[id], edit blame)
   }
 
-  account = Account.new(scheduled, @times[id], blame, @fallback(id))
+  account = Account.new(scheduled, @times[id], blame)
   for share in account.blame.shares { @sources.add(share.source) }
   @accounts[id] = account
 }
@@ -134,9 +138,20 @@ fn Explanation.was_stopped_anyway(self, holdup: Holdup, blame: Blame) -> Bool {
     and not contest.would_hinder(@network, @times, holdup.behind, blame.total, holdup.ahead)
 }
 
-fn Explanation.blame_standstill(self, id: MoveId, edit blame: Blame) {
-  seconds = @unblamed(id, @past.now, blame)
-  if seconds > 0 { blame.add(Share { source: @fallback(id), seconds }) }
+// Blames the time up to `until` on the train itself, apart from any for which its way was closed.
+fn Explanation.blame_standstill(self, id: MoveId, until: Int, edit blame: Blame) {
+  claim if @is_within_delay(id, old blame) { @is_within_delay(id, blame) }
+
+  while @unblamed(id, until, blame) > 0 {
+    closes = @incidents.next_closure(id, @network.moves[id].scheduled + blame.total) else until
+    blame.add(Share { source: @fallback(id), seconds: @unblamed(id, min(closes, until), blame) })
+    @blame_incidents(id, edit blame)
+  }
+}
+
+// No more is blamed than the move's delay.
+spec fn Explanation.is_within_delay(self, id: Int, blame: Blame) -> Bool {
+  @network.has(id) and id < @times.size and blame.total <= @times[id] - @network.moves[id].scheduled
 }
 
 // How much of a move's delay up to `until` is left once `blame` is counted.
@@ -146,6 +161,8 @@ fn Explanation.unblamed(self, id: MoveId, until: Int, blame: Blame) -> Int {
 
 // What's left of the train's earlier delay after it has used its slack.
 fn Explanation.carried(self, id: MoveId) -> Blame {
+  claim result.total == 0 or @is_within_delay(id, result)
+
   if id == @network.route(id).first { return Blame.new() }
 
   seconds = @unblamed(id, @times[id - 1] + @network.moves[id].min_time, Blame.new())
@@ -153,6 +170,8 @@ fn Explanation.carried(self, id: MoveId) -> Blame {
 }
 
 fn Explanation.blame_incidents(self, id: MoveId, edit blame: Blame) {
+  claim if @is_within_delay(id, old blame) { @is_within_delay(id, blame) }
+
   while @incidents.stoppage_at(id, @network.moves[id].scheduled + blame.total) is some(stoppage) {
     seconds = @unblamed(id, stoppage.until, blame)
     if seconds <= 0 { return }
@@ -163,6 +182,7 @@ fn Explanation.blame_incidents(self, id: MoveId, edit blame: Blame) {
 // Passes on a part of the delay behind a holdup, with one more link in each chain.
 fn Explanation.blame_holdup(edit self, id: MoveId, holdup: Holdup, edit blame: Blame) {
   proved require holdup.is_allowed(@network, @times, id)
+  claim if @is_within_delay(id, old blame) { @is_within_delay(id, blame) }
 
   // Every second that's put down to a connection falls within its allowed wait.
   claim if holdup.reason is :connection and blame.total != old blame.total {

@@ -136,6 +136,12 @@ pub fn Incidents.clear_time(self, id: MoveId, ready: Int) -> Int {
   time
 }
 
+// When the section that a move enters next closes, after `time`.
+pub fn Incidents.next_closure(self, id: MoveId, time: Int) -> Int? {
+  closures = try @closures.get(try @network.moves[id].enters)
+  closures.map(closure => closure.since).filter(since => since > time).min()
+}
+
 // The incident that holds this very move for longest.
 pub fn Incidents.longest_hold(self, id: MoveId) -> IncidentId? {
   (try @holds.get(id)).max_by(hold => hold.until)?.incident

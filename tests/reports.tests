@@ -3,7 +3,7 @@
 import ../situation { Event }
 import ../timetable { Connection, Timetable }
 import ./lines {
-  arrival, causes, delays, departure, fault, line, predict_from, timing, train, visit,
+  arrival, causes, closure, delays, departure, fault, line, predict_from, timing, train, visit,
 }
 
 // They're due to cross at B, where the down train takes passengers from the up train.
@@ -120,6 +120,21 @@ test "a fault that outlasts its estimate is still the cause" {
   reports = [(departure("down", "C"), 30)]
   forecast = predict_from(crossing(), 90, reports, [fault("door", departure("up", "A"), 60)])
   expect causes(forecast, departure("up", "A")) == ["60 s door"]
+}
+
+// The train is due to leave at 30, and nothing says why it hasn't when the line closes at 60.
+fn causes_with_closure(now: Int, reports: List<(Event, Int)>) -> List<Text> {
+  timetable = line("AB", :double, [train("x", "A1 0 30, B1 330 360")])
+  forecast = predict_from(timetable, now, reports, [closure("wind", "A", "B", 60, 4000)])
+  causes(forecast, arrival("x", "B"))
+}
+
+test "a closure is blamed for the time that it holds a train that was already overdue" {
+  expect causes_with_closure(each(60, 100, 4000), [])
+    == ["3940 s wind", "30 s lost by the departure of x at A"]
+  expect causes_with_closure(4100, [(departure("x", "A"), 4005)])
+    == ["3940 s wind", "35 s lost by the departure of x at A"]
+  expect causes_with_closure(59, []) == ["29 s lost by the departure of x at A"]
 }
 
 // The express passes B at 2580, and the local leaves there a headway later.
