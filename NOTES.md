@@ -6,6 +6,10 @@
   120 s, and then 40 s behind another train that the same fault delayed, read as 160 s by way of the
   connection. The train isn't held for that long, so we take rule 3 to be kept. To show the parts, a
   forecast would have to list such an origin twice.
+- **May untangling the reports cost a punctual train its turn?** The way out is chosen only to avoid
+  a gridlock, and the turn can't always be handed back. That left a punctual train with an
+  unexplained wait 9 times in 96,000 forecasts for crowded random railways. Ruling it out would take
+  a search that knows about times. tests/putting_back.tests has a case.
 - **Must rule 7 hold in hindsight too?** Each change of order is weighed on the times that are known
   when it's made. A later choice for other trains can take its gain away, and the way out of a tangle
   of reports is chosen only to avoid a gridlock. The turn is then handed back if it still can be, and
@@ -61,7 +65,8 @@
 - A train that's let past brings along all those that it has to wait for. So the change is made only
   if the trains that pass there save more than it costs the one that's put back. That cost is the most
   that it's made later anywhere that it waits for any of them, with both orders run forward.
-- A train that's on time never gives up a turn that the timetable gave it.
+- A train that's on time never gives up a turn that the timetable gave it. If untangling the reports
+  takes one, it's handed back whatever that costs, where that alone keeps the train on time.
 - A connection is held if its passengers will be aboard within the allowed wait. Otherwise the train
   doesn't wait at all. A held train may then be delayed further by other trains.
 - The allowed wait is measured from the timetabled departure. A train that's already later than that

@@ -96,6 +96,12 @@ pub fn Trial.pays(self, outlook: Outlook) -> Bool {
   outweighs(network, @id, @passing, saved, cost(outlook, @id, own_loss))
 }
 
+// Whether the change keeps a rival on time, and lets only earlier trains past.
+pub fn Trial.keeps_on_time(self, network: Network, rival: MoveId) -> Bool {
+  @after.get(rival) == network.moves[rival].scheduled
+    and @passing.all(other => is_earlier(network, other, @id))
+}
+
 // Whether a train would have held up a rival by going first, if it had run `delay` seconds late.
 pub fn would_hinder(network: Network, times: [Int], id: MoveId, delay: Int, rival: MoveId) -> Bool {
   (_, rival_loss) = losses(network, id, rival, ignoring_closures, other => {

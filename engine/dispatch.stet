@@ -205,7 +205,9 @@ fn Dispatcher.gives_way(edit self, id: MoveId, may_ask_others: Bool = true) -> B
 
     match contest.judge(@outlook(), id, rival) {
       :no_contest => return false
-      :go_first => {}
+      :go_first => if @owes_turn(id, rival) and @lets_past(id, rival, may_ask_others: false) {
+        return true
+      }
       :give_way => if not @concessions.has((id, rival)) {
         return @lets_past(id, rival, may_ask_others)
       }
@@ -213,6 +215,15 @@ fn Dispatcher.gives_way(edit self, id: MoveId, may_ask_others: Bool = true) -> B
   }
 
   false
+}
+
+// Whether untangling the reports gave this move the turn of a rival that's still on time. That's
+// handed back whatever it costs, since the rival's delay would have no cause.
+fn Dispatcher.owes_turn(self, id: MoveId, rival: MoveId) -> Bool {
+  @delay(rival) == 0
+    and @times[rival] < @network.moves[id].scheduled
+    and @passed[@network.resource(id)].has(rival)
+    and not @concessions.has((id, rival))
 }
 
 // Puts a move behind a rival, if that can be done and pays. The rival brings along every train that
@@ -239,7 +250,7 @@ fn Dispatcher.lets_past(edit self, id: MoveId, rival: MoveId, may_ask_others: Bo
   undo = @order.apply(change)
   proof reasons_last(@past, @incidents, old @order, @times, @order, @times)
   trial = Trial { id, passing, before, after: @outlook().project(last_put_back + 1) }
-  if trial.pays(@outlook()) {
+  if trial.pays(@outlook()) or (@owes_turn(id, rival) and trial.keeps_on_time(@network, rival)) {
     @concessions.add((id, rival))
     return true
   }

@@ -6,7 +6,9 @@ import ../situation { Incident }
 import ../timetable { Timetable }
 import ./fairness { unfair_waits }
 import ./generated { forecast_again }
-import ./lines { arrival, closure, delays, departure, fault, line, predict, repeated, train }
+import ./lines {
+  arrival, causes, closure, delays, departure, fault, line, predict, repeated, timing, train,
+}
 import ./worlds { World, random_corridor, random_world }
 
 // Expresses overtake at B and C, which ties each local to the next and leaves no room between them.
@@ -110,6 +112,21 @@ test "a tie keeps the timetable's order, even if reports have the later train ou
   ]
   forecast = forecast_again(World { timetable, incidents }, each(0, 500))
   expect delays(forecast, "earlier") == "A 0 670, B 670 670"
+}
+
+// Clearing t15 out of a late train's way sends it ahead of t11, which could still leave on time.
+test "a punctual train gets back a turn that untangling the reports gave away" {
+  var rng = random.new(16793805559178797901)
+  forecast = forecast_again(random_world(edit rng), 92)
+  expect timing(forecast, departure("t11", "s3")).delay == 0
+  expect forecast.origins.all(origin => origin is :incident(_))
+}
+
+// NOTES.md has this as an open question.
+test "a punctual train whose turn can't be handed back has an unexplained wait" {
+  var rng = random.new(588)
+  forecast = forecast_again(random_corridor(edit rng), 65)
+  expect causes(forecast, departure("t0-1", "s3")) == ["12 s lost by the departure of t0-1 at s3"]
 }
 
 // The seeds are fixed so that the few exceptions can be listed. A change is weighed on the order as
