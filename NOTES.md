@@ -79,7 +79,8 @@
 - Time that's recovered comes off every cause in proportion, and a wait for another train is divided
   among that train's causes in the same way.
 - A train that loses its turn has its own lateness to blame, apart from any time by which the other
-  train is late too.
+  train is late too. If its known delay wouldn't have put it in that train's way, its wait up to `now`
+  counts as time that only the reports show, even where an earlier forecast had it stand aside.
 - An origin that reaches a train by several routes is one cause, with the chain of the larger part.
   Incidents with the same name are one origin.
 - A wait can be traced to a feeder although the connection is listed as missed, which it is whenever

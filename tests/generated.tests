@@ -5,7 +5,7 @@ import ../forecast { Forecast }
 import ../knockon { Railway }
 import ../situation { BadSituation, Event, Report, Side, Situation }
 import ./inspector { all_stays, earliest_behind, inspect }
-import ./lines { predict }
+import ./lines { predict, timing }
 import ./wandering { wander }
 import ./worlds { World, random_world, visit_at }
 
@@ -92,7 +92,42 @@ test "the rules still hold part of the way through a disrupted day" (seed: u64) 
   inspect(world.timetable, situation, Railway.new(world.timetable).forecast(situation))
 }
 
+// The library remembers nothing, so it can't always tell why it had a train stand aside.
+test "if a day goes as forecast, only an overdue train or one that was passed has unexplained time" (
+  seed: u64,
+) {
+  check_unexplained_origins(seed)
+}
+
+test "a train that was forecast to stand aside may have unexplained time afterward" {
+  check_unexplained_origins(515)
+}
+
+fn check_unexplained_origins(seed: u64) {
+  var rng = random.new(seed)
+  world = random_world(edit rng)
+  now = 1 + rng.below(250)
+  forecast = forecast_again(world, now)
+  stays = all_stays(world.timetable, forecast)
+  for origin in forecast.origins {
+    :unexplained(event) = origin else continue
+    found = timing(forecast, event)
+    was_passed = stays.any(
+      own => [own.start.event, own.end.event].has(event) and stays.any(other => {
+        earliest_behind(world.timetable, other, own) is not none
+          and other.start.timing.expected < own.start.timing.expected
+          and other.start.timing.scheduled > own.start.timing.scheduled
+      })
+    )
+    expect was_passed or (found.scheduled < now and not found.is_reported)
+  }
+}
+
 test "wherever trains have got to, there's a forecast exactly if they can all finish" (seed: u64) {
+  inspect_wandering(seed)
+}
+
+fn inspect_wandering(seed: u64) {
   var rng = random.new(seed)
   world = random_world(edit rng)
   (state, situation) = wander(edit rng, world)
@@ -102,6 +137,10 @@ test "wherever trains have got to, there's a forecast exactly if they can all fi
   } else {
     expect railway.forecast(situation) fails :gridlock(_)
   }
+}
+
+test "of two trains that get out of the way in the same second, the first to go is blamed" {
+  inspect_wandering(14099858931602801356)
 }
 
 // Reports a forecast coming true, at many times of the day. Those positions can all be cleared.

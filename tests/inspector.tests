@@ -3,6 +3,7 @@
 import ../forecast { Forecast, Timing }
 import ../situation { Event, Incident, Side, Situation }
 import ../timetable { Connection, Section, Timetable }
+import ./auditor { Audit }
 import ./lines { timing }
 import ./worlds { visit_at }
 
@@ -26,6 +27,7 @@ pub fn inspect(timetable: Timetable, situation: Situation, forecast: Forecast) {
     inspect_overtakes(stays, forecast)
   }
 
+  Audit { timetable, situation, forecast, stays }.check(is_complete)
   for stay in stays {
     if not stay.end.timing.is_reported {
       expect stay.end.timing.expected - stay.start.timing.expected >= stay.end.min_time
@@ -66,11 +68,14 @@ fn inspect_missing_times(forecast: Forecast) {
 }
 
 pub fn forbids(incident: Incident, stay: Stay, step: Step) -> Bool {
-  time = step.timing.expected
+  forbids_at(incident, stay, step.event, step.timing.expected)
+}
+
+pub fn forbids_at(incident: Incident, stay: Stay, event: Event, time: Int) -> Bool {
   match incident.effect {
-    :holds(event, until) => step.event == event and time < until
+    :holds(held, until) => time < until and event == held
     :closes(from, to, since, until) =>
-      step.event == stay.start.event and is_between(stay.place, from, to) and since <= time < until
+      since <= time < until and event == stay.start.event and is_between(stay.place, from, to)
   }
 }
 

@@ -1,0 +1,245 @@
+// Works out how much of a delay each origin may be blamed for, by the rules on causes in NOTES.md,
+// and without any of the library's code. It rounds every share up. Since the causes add up to the
+// delay, one that has too little leaves another with too much.
+
+import ../forecast { Forecast, Origin, Timing }
+import ../situation { Event, Incident, Situation }
+import ../timetable { Timetable }
+import ./inspector { Stay, Step, earliest_behind, forbids_at }
+import ./lines { known_timing }
+
+pub data Audit { timetable: Timetable, situation: Situation, forecast: Forecast, stays: List<Stay> }
+
+// A step couldn't be made before `until`, because of another train's step at `awaited`.
+data Wait { until: Int, awaited: Timing, kind: WaitKind = :in_turn }
+
+// A train that passed out of turn is blamed for its own lateness, and the rest is a lost turn.
+type WaitKind = in_turn | lost_turn(Passing) | late_passer(Passing)
+
+data Passing { ahead: Stay, behind: Stay }
+
+// A delay's length, and the most of it that each origin has.
+data Shares { total: Int = 0, most: Map<Origin, Int> = Map() }
+
+// A step's delay, shared out from its scheduled time on. `stay` is the one that it begins, if any.
+data Tally { step: Step, stay: Stay, shares: Shares = Shares {} }
+
+pub fn Audit.check(self, has_every_time: Bool) {
+  @check_origins()
+  last_steps = @stays.map(stay => stay.end).filter(step => @stay_starting_at(step) is none)
+  for step in @stays.map(stay => stay.start) + last_steps {
+    if has_every_time { @check_shares(step) } else { @check_unexplained(step) }
+  }
+}
+
+// With every time known, each cause is held to its share.
+fn Audit.check_shares(self, step: Step) {
+  if step.timing.delay == 0 { return }
+
+  limits = @tally(step).shares.most
+  for origin, seconds in @causes_of(step.timing).most {
+    expect seconds <= (limits.get(origin) else 0)
+  }
+}
+
+// Where reports have gaps, a train may have waited for one that we can't see. But time that it
+// brought with it, or lost to an incident, still isn't a new unexplained delay.
+fn Audit.check_unexplained(self, step: Step) {
+  seconds = @causes_of(step.timing).most.get(:unexplained(step.event)) else return
+  var tally = @own_tally(step)
+  @add_standstill(edit tally, step.timing.expected)
+  expect seconds <= (tally.shares.most.get(:unexplained(step.event)) else 0)
+}
+
+// Unexplained time is first seen where it's said to be lost.
+fn Audit.check_origins(self) {
+  for origin in @forecast.origins {
+    if origin is :unexplained(event) {
+      expect known_timing(@forecast, event) is some(timing) and @causes_of(timing).most.has(origin)
+    }
+  }
+}
+
+// What the train brought with it, and then incidents on the spot.
+fn Audit.own_tally(self, step: Step) -> Tally {
+  stay = @stay_starting_at(step) else @stay_ending_at(step) else panic("a step is part of a stay")
+  var tally = Tally { step, stay }
+  if @stay_ending_at(step) is some(last) {
+    tally.share(last.start.timing.expected + step.min_time, @causes_of(last.start.timing))
+  }
+
+  @add_incidents(edit tally)
+  tally
+}
+
+fn Audit.tally(self, step: Step) -> Tally {
+  var tally = @own_tally(step)
+  for wait in @waits(step) {
+    if wait.kind is :lost_turn(passing) | :late_passer(passing)
+        and not @would_hinder(passing, tally.shares.total) {
+      @add_standstill(edit tally, @situation.now)
+    }
+
+    basis = if wait.kind is :lost_turn(_) { @own_lateness(tally) } else { @causes_of(wait.awaited) }
+    tally.share(wait.until, basis)
+    @add_incidents(edit tally)
+  }
+
+  @add_standstill(edit tally, step.timing.expected)
+  tally
+}
+
+fn Tally.reached(self) -> Int { @step.timing.scheduled + @shares.total }
+
+fn Tally.give(edit self, until: Int, origin: Origin) {
+  @share(until, Shares { total: 1, most: Map.of_pairs([(origin, 1)]) })
+}
+
+fn Tally.share(edit self, until: Int, basis: Shares) {
+  seconds = min(until, @step.timing.expected) - @reached()
+  if seconds <= 0 or basis.total == 0 { return }
+
+  @shares.total += seconds
+  for origin, part in basis.most {
+    @shares.most.get_or_insert(origin, 0) += (seconds * part).ceil_div(basis.total)
+  }
+}
+
+fn Audit.add_incidents(self, edit tally: Tally) {
+  while tally.reached() < tally.step.timing.expected
+      and @incident_at(tally, tally.reached()) is some(incident) {
+    (:holds(_, until) | :closes(_, _, _, until)) = incident.effect
+    tally.give(until, :incident(incident.name))
+  }
+}
+
+// A second is unexplained only if no incident is in the way then.
+fn Audit.add_standstill(self, edit tally: Tally, until: Int) {
+  origin = @fallback(tally.step)
+  while tally.reached() < min(until, tally.step.timing.expected) {
+    tally.shares.total += 1
+    tally.shares.most.increment(origin)
+    @add_incidents(edit tally)
+  }
+}
+
+// A fault on the train comes before a closure.
+fn Audit.incident_at(self, tally: Tally, time: Int) -> Incident? {
+  in_the_way =
+    @situation.incidents.filter(each => forbids_at(each, tally.stay, tally.step.event, time))
+  in_the_way.first_where(each => each.effect is :holds(_, _)) else in_the_way.first()
+}
+
+// What's blamed for time that nothing else accounts for.
+fn Audit.fallback(self, step: Step) -> Origin {
+  holds = @situation.incidents.filter_map(incident => {
+    if incident.effect is :holds(event, until) and event == step.event {
+      (until, incident.name)
+    } else {
+      none
+    }
+  })
+
+  if holds.max_by(hold => hold.0) is some((_, name)) {
+    :incident(name)
+  } else {
+    :unexplained(step.event)
+  }
+}
+
+// The train's delay so far at this step, or else the last one that it had.
+fn Audit.own_lateness(self, tally: Tally) -> Shares {
+  var causes = copy tally.shares, step = copy tally.step
+  while causes.total == 0 and @stay_ending_at(step) is some(stay) {
+    step = stay.start
+    causes = @causes_of(step.timing)
+  }
+
+  causes
+}
+
+// In the order that they're blamed. Of two that end together, the train that went first is.
+fn Audit.waits(self, step: Step) -> List<Wait> {
+  var waits = List<Wait>()
+  for found in [@stay_ending_at(step), @stay_starting_at(step)] {
+    own = found else continue
+    earlier = @stays.filter(other => {
+      other.start.timing.expected < own.start.timing.expected
+        and other.train != own.train
+        and earliest_behind(@timetable, other, own) is not none
+    })
+
+    for ahead in earlier.sorted_by(other => other.start.timing.expected) {
+      waits.append(@waits_behind(Passing { ahead, behind: own }, step))
+    }
+  }
+
+  for connection in @timetable.connections {
+    if step.event != (Event { visit: connection.onward, side: :departure }) { continue }
+    awaited =
+      known_timing(@forecast, Event { visit: connection.feeder, side: :arrival }) else continue
+    until = awaited.expected + connection.transfer
+    has_waited = until <= step.timing.expected
+      or (step.timing.is_reported and awaited.expected < step.timing.expected)
+    if has_waited and until <= step.timing.scheduled + connection.max_wait {
+      waits.push(Wait { until, awaited })
+    }
+  }
+
+  waits.sorted_by(wait => (wait.kind is not :in_turn, wait.until))
+}
+
+fn Audit.waits_behind(self, passing: Passing, step: Step) -> List<Wait> {
+  Passing { ahead, behind } = passing
+  (start, end) = earliest_behind(@timetable, ahead, behind) else panic("no track in common")
+  is_entering = step.event == behind.start.event
+  is_following = is_entering and ahead.place == behind.place and ahead.place is :line(_, _)
+  awaited = if is_following { ahead.start.timing } else { ahead.end.timing }
+  until = if is_entering { start } else { end }
+  if ahead.start.timing.scheduled <= behind.start.timing.scheduled {
+    return [Wait { until, awaited }]
+  }
+
+  [
+    Wait { until: until - awaited.delay, awaited, kind: :lost_turn(passing) },
+    Wait { until, awaited, kind: :late_passer(passing) },
+  ]
+}
+
+// Whether the passed train, running `delay` late, would have held the other up on the track that
+// they share from here on. If not, it was standing for a reason of its own.
+fn Audit.would_hinder(self, passing: Passing, delay: Int) -> Bool {
+  for direction in [1, -1] {
+    var own = @stay_starting_at(passing.behind.start)
+    var other = @stay_starting_at(passing.ahead.start)
+    while own is some(mine) and other is some(theirs) {
+      var sooner = copy mine
+      sooner.start.timing.expected = mine.start.timing.scheduled + delay
+      sooner.end.timing.expected = mine.end.timing.scheduled + delay
+      (start, end) = earliest_behind(@timetable, sooner, theirs) else break
+      if start > theirs.start.timing.expected or end > theirs.end.timing.expected { return true }
+
+      own = @stay_starting_at(mine.end)
+      other = if direction == 1 {
+        @stay_starting_at(theirs.end)
+      } else {
+        @stay_ending_at(theirs.start)
+      }
+    }
+  }
+
+  false
+}
+
+fn Audit.causes_of(self, timing: Timing) -> Shares {
+  most = Map.of(timing.causes, cause => (@forecast.origins[cause.origin], cause.seconds))
+  Shares { total: timing.delay, most }
+}
+
+fn Audit.stay_starting_at(self, step: Step) -> read Stay? {
+  @stays.first_where(stay => stay.start.event == step.event)
+}
+
+fn Audit.stay_ending_at(self, step: Step) -> read Stay? {
+  @stays.first_where(stay => stay.end.event == step.event)
+}
