@@ -40,25 +40,48 @@ A day of 2,600 trains and 52,000 calls takes about 50 ms to forecast, or 150 ms 
 disrupted. The worst that we measured were 1 s and 700 MB when nearly every report was the origin of
 a delay, 1 s when a whole morning's trains had never set out, and 2 s to refuse a gridlock.
 
-## What's proved, checked and tested
+## What's proved and tested
 
-**Proved,** of every forecast that's returned:
-- A delay is the expected time minus the scheduled one, or 0 if that's early. Its causes are each at
-  least a second, and add up to exactly its length. That they're the right causes is only tested.
+**Proved,** of every forecast that's returned, against the timetable that you gave. The claims are on
+`Railway.forecast`, and rules.stet spells them out. They're proved of the engine itself, and no check
+of the finished forecast is run.
 
-**Checked on every call.** A forecast that broke one of these would be an error and not an answer,
-and it's proved that none is returned without passing:
-- No departure is predicted before its timetabled time.
-- No two runs that have yet to end are on one single-track section at once in opposite directions.
-- No connection is listed as held for longer than its allowed wait.
+- **Nothing is left out.** Every train and call is listed, with its timetabled times. An arrival or
+  departure lacks a time only if the train is reported further on, or at its last station. A time is
+  marked as reported exactly if there's a report of it, and it's then a reported time.
+- **Nothing is predicted early.** Nor is it predicted before `now` or faster than the train's minimum
+  times, apart from its coming to its first platform. A report is repeated even if it's early.
+- **Opposing trains don't share a single track.** Of two opposing runs that have yet to end, one is
+  over before the other begins. Runs that are already over aren't covered.
+- **Headways and platform gaps are kept** between any two trains that have both yet to enter the
+  section or platform. The gap behind a train that has already entered is only tested.
+- **No train waits without a reason.** Each predicted time is the timetabled one, `now`, the end of a
+  minimum run or stop, the end of an incident there, a headway or platform gap after another train, or
+  the moment that a connection's passengers are aboard. If that other train went by with no report,
+  it's only known to have done so by `now`. That the wait was needed, or the best choice, isn't proved.
+- **A connection is held only within its allowed wait.** It counts as a reason above only up to then,
+  so a train that leaves later has another reason. A listed hold is within the allowed wait, ends when
+  the passengers are aboard, and the train doesn't leave before that. Where both trains' times are
+  known, a connection is listed as missed exactly if the train leaves too soon for them.
+- **A delay is traced to a connection only if it could be held,** where the feeder's time is known.
+  Each second that the engine puts down to one is within its allowed wait. That last proof stops before
+  an origin's routes are merged into one cause, which can be longer. NOTES.md has an example.
+- **Causes add up.** A delay is the expected time minus the scheduled one, or 0 if that's early. Its
+  causes are each at least a second, and add up to exactly its length.
 
-The function that decides a hold is also proved to allow one exactly when the passengers would be
-aboard within the allowed wait. That trains are held for no longer than it says is only tested.
+**It isn't proved that a forecast is returned.** That good timetables and reports are accepted, that a
+call ends, and that every train finishes unless the reports show a gridlock are only tested. Indexes
+and overflow are checked at run time, and so is that the engine's own order has no gridlock. A failure
+there would be an error for that call, and not a wrong answer.
 
-**Only tested,** by examples and on random railways against a plain model: headways, platform gaps,
-minimum times, incidents, the list of overtakes, that no train waits without a reason, that chains of
-causes lead back to their origins, and that every train finishes unless the reports show a gridlock.
-Which feeder a reported wait is traced to is tested on drawn cases.
+**Only tested,** by examples and on random railways against a plain model: that a quiet day's forecast
+is the timetable, that incidents stop trains, that a connection in reach is held, the list of
+overtakes, and that chains of causes lead back to their origins. Which feeder a reported wait is traced
+to is tested on drawn cases, and that the later of two reports counts by an example.
+
+That the causes are the right ones is only tested too. With complete reports, the model holds each
+origin to its share of each delay, unexplained time included, to within rounding. Where reports have
+gaps, it only limits the unexplained time that begins at each arrival or departure.
 
 Who goes first is a rule of thumb, and it doesn't always give the least total delay. That a train
 waits for later ones only where that saves them more than it costs the train is only tested. Each

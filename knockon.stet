@@ -29,28 +29,29 @@ export fn Railway.new(timetable: Timetable) -> Railway fails BadTimetable {
 
 // Predicts the rest of the day. It remembers nothing from one call to the next.
 export fn Railway.forecast(self, situation: Situation) -> Forecast fails BadSituation {
-  claim if succeeds { rules.lists_every_call(@network.timetable, result) }
-  claim if succeeds {
-    rules.repeats_the_reports(@network.timetable, situation, result)
-  }
+  spec timetable = @network.timetable
 
-  claim if succeeds { rules.times_every_step(@network.timetable, result) }
-  claim if succeeds { rules.is_nowhere_early(@network.timetable, result) }
-  claim if succeeds {
-    rules.keeps_minimum_times(@network.timetable, situation.now, result)
-  }
+  // Nothing that's still to come is left out, or passed off as a report.
+  claim if succeeds { rules.lists_every_call(timetable, result) }
+  claim if succeeds { rules.times_every_step(timetable, result) }
+  claim if succeeds { rules.repeats_the_reports(timetable, situation, result) }
 
-  claim if succeeds {
-    rules.keeps_opposing_trains_apart(@network.timetable, result)
-  }
+  // No train is early, or faster than it can be.
+  claim if succeeds { rules.is_nowhere_early(timetable, result) }
+  claim if succeeds { rules.keeps_minimum_times(timetable, situation.now, result) }
 
-  claim if succeeds { rules.keeps_margins(@network.timetable, result) }
+  // Trains keep out of each other's way.
+  claim if succeeds { rules.keeps_opposing_trains_apart(timetable, result) }
+  claim if succeeds { rules.keeps_margins(timetable, result) }
+
+  // A connection is held only within its allowed wait: as it's listed, by when the train leaves,
+  // and in the chains of causes.
+  claim if succeeds { rules.holds_within_allowed_waits(timetable, result) }
+  claim if succeeds { rules.waits_only_for_a_reason(timetable, situation, result) }
+  claim if succeeds { rules.blames_only_allowed_holds(timetable, result) }
+
+  // The causes of a delay add up to exactly its length.
   claim if succeeds { rules.causes_add_up(result) }
-  claim if succeeds { rules.holds_within_allowed_waits(@network.timetable, result) }
-  claim if succeeds { rules.blames_only_allowed_holds(@network.timetable, result) }
-  claim if succeeds {
-    rules.waits_only_for_a_reason(@network.timetable, situation, result)
-  }
 
   incidents = Incidents.new(@network, situation.incidents)
   past = Past.new(@network, incidents, situation)
