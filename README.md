@@ -60,9 +60,9 @@ of the finished forecast is run.
   the moment that a connection's passengers are aboard. If that other train went by with no report,
   it's only known to have done so by `now`. That the wait was needed, or the best choice, isn't proved.
 - **A connection is held only within its allowed wait.** It counts as a reason above only up to then,
-  so a train that leaves later has another reason. A listed hold is within the allowed wait, ends when
-  the passengers are aboard, and the train doesn't leave before that. Where both trains' times are
-  known, a connection is listed as missed exactly if the train leaves too soon for them.
+  so a train that leaves later has another reason. A listed hold is within the allowed wait, and the
+  train doesn't leave before it ends. Where both trains' times are known, it ends when the passengers
+  are aboard, and a connection is listed as missed exactly if the train leaves too soon for them.
 - **A delay is traced to a connection only if it could be held,** where the feeder's time is known.
   Each second that the engine puts down to one is within its allowed wait. That last proof stops before
   an origin's routes are merged into one cause, which can be longer. NOTES.md has an example.

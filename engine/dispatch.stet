@@ -94,8 +94,6 @@ fn first_estimates(incidents: Incidents, past: Past, order: ProofOnly<Order>) ->
   network = past.network
   var times = copy past.times
   for id, move in network.moves {
-    invariant has_risen(past.times, times)
-    invariant every done in 0..id { is_paced(past, times, done) }
     invariant every other, time in times {
       time == past.times[other]
         or time == past.now
@@ -326,12 +324,8 @@ fn Dispatcher.ready_time(self, id: MoveId) -> Int {
   }
 
   for transfer in @network.transfers_into(id) {
-    invariant @may_postpone(id, time)
-
     if not @order.is_booked(transfer.arrival) { continue }
     if transfer.policy.hold_until(@times[transfer.arrival]) is some(until) {
-      prove reasons.is_hold(@order, @times, transfer, until)
-      prove is_reason(@past, @incidents, @order, @times, id, until)
       time = max(time, until)
     }
   }
@@ -360,7 +354,6 @@ proof fn may_wait_to_enter(dispatcher: Dispatcher, ahead: Int, id: Int) {
     reasons.own_moves_come_first(dispatcher.past, times, awaited, id)
   } else {
     one_is_ahead(order, ahead, id)
-    prove reasons.is_entry_wait(dispatcher.past, order, times, ahead, id, until)
   }
 }
 

@@ -109,8 +109,6 @@ fn Explanation.explain(edit self, id: MoveId) {
     blame = @carried(id)
     @blame_incidents(id, edit blame)
     for holdup in @holdups(id, scheduled + blame.total) {
-      invariant @is_within_delay(id, blame)
-
       if @was_stopped_anyway(holdup, blame) { @blame_standstill(id, @past.now, edit blame) }
       @blame_holdup(id, holdup, edit blame)
       @blame_incidents(id, edit blame)

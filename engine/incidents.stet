@@ -48,8 +48,6 @@ pub fn Incidents.new(network: Network, incidents: [Incident]) -> Incidents fails
       :closes(from, to, since, until) => {
         if until < since { fail :backward_closure(incident.name) }
         for found in [network.find_line(from, to), network.find_line(to, from)] {
-          invariant indexed.comes_from(network, incidents)
-
           line = found else fail :unknown_section(from, to)
           prove every entry, move in network.moves {
             if move.enters == line {

@@ -66,13 +66,7 @@ pub fn Layout.new(timetable: Timetable) -> Layout fails BadTimetable {
   claim if succeeds { indexes_trains(timetable, result.train_ids) }
 
   var layout = Layout { tracks: Tracks.new(timetable) }
-  for train in 0..timetable.trains.size {
-    invariant layout.routes.size == train
-      and is_numbered(timetable, layout.tracks, layout.routes, layout.moves)
-    invariant indexes_trains(timetable, layout.train_ids)
-
-    layout.add_train(timetable, train)
-  }
+  for train in 0..timetable.trains.size { layout.add_train(timetable, train) }
 
   layout
 }
@@ -177,8 +171,6 @@ pub fn users(moves: [Move], resource_count: Size) -> List<List<MoveId>> {
   var lists = List.filled(resource_count, List<MoveId>())
   ids = by_schedule(moves)
   for index, id in ids {
-    invariant lists.size == resource_count
-    invariant every list in lists { list.all_distinct(user => user) }
     invariant every resource, list in lists {
       every user in list { ids[..index].has(user) and moves[user].enters == resource }
     }

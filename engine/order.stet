@@ -139,7 +139,6 @@ pub fn Order.new(
     queues.push(queue)
   }
 
-  prove is_in_stages(past, slots)
   Order { network, queues, slots, next_moves: past.next_moves }
 }
 
@@ -366,7 +365,6 @@ pub fn Order.way_past(self, held: MoveId, rival: MoveId, times: [Int]) -> List<S
   progress = try @progress_without(held, places, rival, times)
   var change = List<Span>()
   for resource, first in places {
-    invariant @can_apply(change)
     invariant every span in change { not _rest.has(span.resource) }
 
     rest = @queues[resource][first..]
@@ -390,8 +388,6 @@ fn Order.putting_last(self, train: TrainId, resource: ResourceId, first: Int, co
   claim @fits(result) and result.resource == resource
 
   touched = @queues[resource][first..first + count]
-  prove touched.all_distinct(id => id)
-  prove every id in touched { not @has_booked(id) }
   Span { resource, first, moves: touched.sorted_by(id => @network.moves[id].train == train) }
 }
 
@@ -408,21 +404,10 @@ pub fn Order.apply(edit self, change: [Span]) -> ignorable List<Span> {
   var undo = List<Span>()
   for index, span in change {
     invariant @keeps_bookings_of(old self) and undo.size == index
-    invariant every at, done in undo { @fits(done) and done.resource == change[at].resource }
-    invariant every at in index..change.size { @fits(change[at]) }
-    invariant every id, slot in @slots {
-      slot == (old @slots)[id]
-        or any at in 0..index { @network.moves[id].enters == change[at].resource }
-    }
 
     invariant turns(change[..index], old @slots, @slots) and turns(undo, @slots, old @slots)
 
-    spec slots = @slots
-    replaced = @apply_span(span)
-    prove every id in replaced.moves { @network.moves.get(id)?.enters == span.resource }
-    prove every id in replaced.moves { slots.get(id) == (old @slots).get(id) }
-    prove replaced.is_in(old @slots)
-    undo.push(replaced)
+    undo.push(@apply_span(span))
   }
 
   undo

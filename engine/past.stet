@@ -96,7 +96,6 @@ pub fn Past.new(network: Network, incidents: Incidents, situation: Situation) ->
 
   for train, route in network.routes {
     invariant past.next_moves.size == train
-    invariant past.has_placed_trains() and past.records(situation.reports)
 
     past.add_train(incidents, route)
   }
@@ -151,10 +150,8 @@ fn Past.add_train(edit self, incidents: Incidents, route: Route) fails BadSituat
   var next = route.first
   for id in route.first..=route.last {
     invariant route.first <= next <= id
-    invariant next == route.first or @is_reported[next - 1]
     invariant every made in route.first..next { @times[made] <= @now }
     invariant every coming in next..id { not @is_reported[coming] }
-    invariant @times.size == old @times.size
     invariant every other, time in @times {
       if @is_reported[other] or not route.first <= other < next { time == (old @times)[other] }
     }

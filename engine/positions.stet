@@ -43,8 +43,6 @@ pub fn Positions.new(network: Network, past: Past) -> Positions fails BadSituati
   var positions = Positions { network, next_moves: past.next_moves }
   for resource, users in network.users {
     invariant positions.occupants.size == resource
-    invariant every each in 0..resource { past.is_one_way(each) }
-    invariant every each, found in positions.occupants { lists_occupants(past, each, found) }
 
     occupants = occupants_of(past, resource)
     if network.tracks.resources[resource].kind is :single_track

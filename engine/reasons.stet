@@ -114,21 +114,6 @@ proof fn reason_lasts(
   } by {
     one_is_ahead(after, a, b)
   }
-
-  prove every ahead in 0..later.size {
-    if is_entry_wait(past, before, earlier, ahead, id, time) {
-      is_entry_wait(past, after, later, ahead, id, time)
-    }
-  }
-
-  prove every ahead in 0..later.size {
-    if is_exit_wait(before, earlier, ahead, id - 1, time) {
-      is_exit_wait(after, later, ahead, id - 1, time)
-    }
-  }
-
-  unfold is_reason(past, incidents, before, earlier, id, time)
-  unfold is_reason(past, incidents, after, later, id, time)
 }
 
 // Each time that has changed needs a reason, and the others keep theirs.
@@ -174,7 +159,6 @@ pub proof fn own_moves_come_first(past: Past, times: [Int], earlier: Int, id: In
 
   claim times[earlier] <= times[id]
 
-  prove is_paced(past, times, id)
   if earlier < id and not past.has_made(earlier) {
     own_moves_come_first(past, times, earlier, id - 1)
   }

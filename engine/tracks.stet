@@ -72,14 +72,9 @@ pub fn Tracks.new(timetable: Timetable) -> Tracks fails BadTimetable {
   }
 
   var tracks = Tracks {}
-  for station in timetable.stations {
-    invariant tracks.matches(timetable)
-
-    tracks.add_station(station, proof_only(timetable))
-  }
+  for station in timetable.stations { tracks.add_station(station, proof_only(timetable)) }
 
   for index, section in timetable.sections {
-    invariant tracks.matches(timetable)
     invariant every added in timetable.sections[..index] { tracks.has_section(added) }
 
     tracks.add_section(section, proof_only(timetable))

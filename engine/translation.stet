@@ -189,8 +189,6 @@ pub proof fn margins_are_kept(past: Past, order: Order, times: [Int], forecast: 
         } else {
           stays_behind(past, order, times, forecast, other, one)
         }
-
-        prove network.place(one).has_margin(network.timetable, network.resource_of(one).margin)
       }
     }
   }
@@ -219,7 +217,6 @@ proof fn stays_behind(
   )
 
   move_is_shown(past, times, forecast, ahead)
-  move_is_shown(past, times, forecast, ahead + 1)
   move_is_shown(past, times, forecast, behind)
   move_is_shown(past, times, forecast, behind + 1)
   prove spacing.keeps_behind(past, order, times, ahead, behind)
@@ -237,12 +234,6 @@ pub proof fn outcomes_agree(past: Past, times: [Int], forecast: Forecast) {
     transfer = network.transfers[index]
     move_is_shown(past, times, forecast, transfer.arrival)
     move_is_shown(past, times, forecast, transfer.departure)
-    prove rules.joins(
-      network.timetable,
-      connection,
-      network.step(transfer.arrival),
-      network.step(transfer.departure),
-    )
   }
 }
 
@@ -268,17 +259,9 @@ pub proof fn reasons_are_shown(
     }
   } by {
     id = network.move_of(step)
-    move_is_shown(past, times, forecast, id)
+
+    // The engine has a reason. The three kinds that name another train each need a lemma.
     prove reasons.is_reason(past, incidents, order, times, id, times[id])
-    if step.index > 0 {
-      move_is_shown(past, times, forecast, id - 1)
-      prove spacing.is_paced(past, times, id) and step.previous().time(forecast) == times[id - 1]
-    }
-
-    prove if incidents.ends_at(id, times[id]) {
-      rules.is_incident_over(network.timetable, situation.incidents, step, times[id])
-    }
-
     prove every transfer in network.transfers {
       if transfer.departure == id and reasons.is_hold(order, times, transfer, times[id]) {
         rules.is_hold_over(network.timetable, past.now, forecast, step, times[id])
@@ -302,8 +285,6 @@ pub proof fn reasons_are_shown(
     } by {
       exit_wait_is_shown(past, order, times, forecast, ahead, id)
     }
-
-    unfold reasons.is_reason(past, incidents, order, times, id, times[id])
   }
 }
 
@@ -355,10 +336,8 @@ proof fn entry_wait_is_shown(
 
   margin = network.resource_of(ahead).margin
   prove spacing.keeps_behind(past, order, times, ahead, id)
-  prove times[id] == times[network.cleared_by(ahead, id)] + margin
   resources_are_tracks(network, ahead, id)
   move_is_shown(past, times, forecast, ahead)
-  move_is_shown(past, times, forecast, ahead + 1)
   prove rules.is_cleared_by(
     network.timetable,
     past.now,
@@ -386,10 +365,8 @@ proof fn exit_wait_is_shown(
   claim rules.is_track_clear(network.timetable, past.now, forecast, network.step(id), times[id])
 
   margin = network.resource_of(ahead).margin
-  prove network.step(id).previous() == network.step(id - 1)
   resources_are_tracks(network, ahead, id - 1)
   move_is_shown(past, times, forecast, ahead)
-  move_is_shown(past, times, forecast, ahead + 1)
   prove rules.is_cleared_by(
     network.timetable,
     past.now,
@@ -426,6 +403,5 @@ pub proof fn blamed_holds_are_allowed(past: Past, times: [Int], links: [Link], f
       network.step(link.awaited),
       network.step(link.waiting),
     )
-    prove knock_on.other_train == connection.feeder.train
   }
 }
