@@ -142,7 +142,7 @@ pub fn earliest_behind(timetable: Timetable, ahead: Stay, behind: Stay) -> (Int,
   }
 }
 
-fn is_safely_ahead(timetable: Timetable, ahead: Stay, behind: Stay) -> Bool {
+pub fn is_safely_ahead(timetable: Timetable, ahead: Stay, behind: Stay) -> Bool {
   (start, end) = earliest_behind(timetable, ahead, behind) else return true
   behind.start.timing.expected >= start and behind.end.timing.expected >= end
 }
