@@ -1,6 +1,10 @@
 # Notes
 
 ## Open questions
+- **May a train with a clear run ever be late?** Each choice is made once, on the times known then,
+  and a train keeps its place behind a feeder that might yet be in time. On crowded random railways,
+  about 3 in 1,000 late trains could have kept their whole timetable without delaying anyone. Ruling
+  that out would take a second pass over the finished forecast. tests/jams.tests has cases.
 - **May a cause that's traced through a connection be longer than its allowed wait?** An origin that
   reaches a train by several routes is one cause, with the chain of the larger part. So a hold of
   120 s, and then 40 s behind another train that the same fault delayed, read as 160 s by way of the
@@ -65,6 +69,8 @@
 - A train that's let past brings along all those that it has to wait for. So the change is made only
   if the trains that pass there save more than it costs the one that's put back. That cost is the most
   that it's made later anywhere that it waits for any of them, with both orders run forward.
+- A train that's ready sooner can pass a late one together with the trains that are stuck behind it.
+  Then what it costs each of them counts.
 - A train that's on time never gives up a turn that the timetable gave it. If untangling the reports
   takes one, it's handed back whatever that costs, where that alone keeps the train on time.
 - A connection is held if its passengers will be aboard within the allowed wait. Otherwise the train

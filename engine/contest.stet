@@ -3,8 +3,9 @@
 // Once one of them has gone, the other can't get past until their routes part, at a station where
 // they have different platforms. So they're compared over all of that stretch.
 
-import ./network { MoveId, Network }
+import ./network { MoveId, Network, TrainId }
 import ./outlook { Outlook }
+import ./standstill { Standstill }
 
 pub type Verdict =
   | go_first
@@ -55,28 +56,41 @@ fn saving(outlook: Outlook, id: MoveId, rival: MoveId, loss: Int) -> Int {
   }
 }
 
-// A change that puts `id` behind the moves in `passing`, with the times that are projected for that
-// train and all that it waits for, before and after the change.
+// A change that puts the idle trains behind the moves in `passing`, with the times that are
+// projected for those trains and all that they wait for, before and after the change.
 pub data Trial {
-  id: MoveId,
+  idle: read Standstill,
   passing: List<MoveId>,
   before: Map<MoveId, Int>,
   after: Map<MoveId, Int>,
 }
 
-// Whether the change saves the passing trains more than it costs the one that's put back.
+// Whether the change saves the passing trains more than it costs those that are put back.
 pub fn Trial.pays(self, outlook: Outlook) -> Bool {
   Outlook { network, incidents, times, .. } = outlook
-  train = network.moves[@id].train
-  var own_loss = 0
+  id = @idle.held
+  train = network.moves[id].train
+  var waits = Map<TrainId, Int>()
   for move, time in @before {
-    if network.moves[move].train == train { own_loss = max(own_loss, @after[move] - time) }
+    if @idle.has(move) and @after.get(move) is some(later) {
+      edit wait = waits.get_or_insert(network.moves[move].train, 0)
+      wait = max(wait, later - time)
+    }
+  }
+
+  var lost = 0
+  for each, wait in waits {
+    lost += if each == train {
+      cost(outlook, id, wait)
+    } else {
+      wait * network.routes[each].priority
+    }
   }
 
   saved = @passing.sum(rival => {
     (_, rival_loss) = losses(
       network,
-      @id,
+      id,
       rival,
       (move, ready) => incidents.clear_time(move, ready),
       move => {
@@ -90,16 +104,16 @@ pub fn Trial.pays(self, outlook: Outlook) -> Bool {
       },
     )
 
-    saving(outlook, @id, rival, rival_loss)
+    saving(outlook, id, rival, rival_loss)
   })
 
-  outweighs(network, @id, @passing, saved, cost(outlook, @id, own_loss))
+  outweighs(network, id, @passing, saved, lost)
 }
 
 // Whether the change keeps a rival on time, and lets only earlier trains past.
 pub fn Trial.keeps_on_time(self, network: Network, rival: MoveId) -> Bool {
   @after.get(rival) == network.moves[rival].scheduled
-    and @passing.all(other => is_earlier(network, other, @id))
+    and @passing.all(other => is_earlier(network, other, @idle.held))
 }
 
 // Whether a train would have held up a rival by going first, if it had run `delay` seconds late.
@@ -164,4 +178,10 @@ pub fn is_stuck_behind(network: Network, id: MoveId, rival: MoveId) -> Bool {
   held = network.moves[id - 1].enters
   held == network.moves[rival + 1].enters
     or (rival > network.route(rival).first and held == network.moves[rival - 1].enters)
+}
+
+// The move by which a train comes up to the station where it makes this one, or starts there.
+pub fn approach(network: Network, id: MoveId) -> MoveId {
+  is_arrival = id % 2 == 0
+  max(if is_arrival { id - 1 } else { id - 2 }, network.route(id).first)
 }

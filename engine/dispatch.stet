@@ -12,6 +12,7 @@ import ./outlook { Outlook }
 import ./past { Past }
 import ./reasons { has_reasons, is_reason, reasons_last }
 import ./spacing { has_waited, is_paced, is_spaced, keeps_pace }
+import ./standstill { Standstill }
 
 pub type Dispatcher {
   network: read Network,
@@ -155,7 +156,11 @@ fn Dispatcher.settle(edit self, goal: MoveId) {
     } else {
       @postpone(id, @ready_time(id))
       prove has_waited(@order, @times, id)
-      if @gives_way(id) or @brings_passed_train_up(id) { pending.truncate(1) } else { @book(id) }
+      if @gives_way(id) or @brings_passed_train_up(id) or @lets_past_jam(id) {
+        pending.truncate(1)
+      } else {
+        @book(id)
+      }
     }
   }
 }
@@ -176,7 +181,9 @@ fn Dispatcher.prerequisite(self, id: MoveId) -> MoveId? {
 
   // Reports may have left a feeder stuck behind the train that would wait for it.
   train = @network.moves[id].train
-  @order.feeders(id, @times).first_where(arrival => @order.can_precede(arrival, train, @times))
+  @order
+    .feeders(id, arrival => @times[arrival])
+    .first_where(arrival => @order.can_precede(arrival, train, @times))
 }
 
 // Lets another train go first, if that's better and can be done, and returns whether the order
@@ -192,7 +199,7 @@ fn Dispatcher.gives_way(edit self, id: MoveId, may_ask_others: Bool = true) -> B
     rival = @order.queues[resource][slot]
     if @network.moves[rival].train == move.train { continue }
 
-    // Everyone further back is stuck behind this rival too.
+    // Anyone further back would have to pass this rival too, which is for `lets_past_jam`.
     if contest.is_stuck_behind(@network, id, rival) { return false }
 
     if @order.ahead_of(id) is some(ahead) and @order.is_booked(ahead) {
@@ -203,12 +210,50 @@ fn Dispatcher.gives_way(edit self, id: MoveId, may_ask_others: Bool = true) -> B
 
     match contest.judge(@outlook(), id, rival) {
       :no_contest => return false
-      :go_first => if @owes_turn(id, rival) and @lets_past(id, rival, may_ask_others: false) {
+      :go_first => if @owes_turn(id, rival)
+          and @lets_past(Standstill.new(@network, @times, id), rival, may_ask_others: false) {
         return true
       }
       :give_way => if not @concessions.has((id, rival)) {
-        return @lets_past(id, rival, may_ask_others)
+        return @lets_past(Standstill.new(@network, @times, id), rival, may_ask_others)
       }
+    }
+  }
+
+  false
+}
+
+// Lets a train that's ready sooner go ahead of a late move and of the trains that are stuck behind
+// it, if that pays. Returns whether the order changed.
+fn Dispatcher.lets_past_jam(edit self, id: MoveId) -> Bool {
+  proved require not @order.has_booked(id)
+  claim @keeps_bookings_of(old self)
+  claim result or @order.slots == old @order.slots
+
+  move = @network.moves[id]
+  resource = move.enters else return false
+  if @delay(id) == 0 { return false }
+
+  // Where one train can't get by, those that come up behind it needn't be tried.
+  var blocked = List<MoveId>()
+  for slot in @order.slots[id] + 1..@order.queues[resource].size {
+    rival = @order.queues[resource][slot]
+    if @network.moves[rival].scheduled >= @times[id] { break }
+    approach = contest.approach(@network, rival)
+    if @network.moves[rival].train == move.train
+        or blocked.any(other => @order.follows(approach, other)) {
+      continue
+    }
+
+    if contest.is_stuck_behind(@network, id, rival) {
+      blocked.push(approach)
+    } else if @times[rival] < @times[id]
+        and not @concessions.has((id, rival))
+        and contest.judge(@outlook(), id, rival) is :give_way {
+      var idle = Standstill.new(@network, @times, id)
+      idle.add_jam(@order, @times, rival)
+      if @lets_past(idle, rival, may_ask_others: false) { return true }
+      blocked.push(approach)
     }
   }
 
@@ -224,30 +269,33 @@ fn Dispatcher.owes_turn(self, id: MoveId, rival: MoveId) -> Bool {
     and not @concessions.has((id, rival))
 }
 
-// Puts a move behind a rival, if that can be done and pays. The rival brings along every train that
-// it has to wait for, and those bring others, so this can cost far more than the two alone suggest.
-fn Dispatcher.lets_past(edit self, id: MoveId, rival: MoveId, may_ask_others: Bool) -> Bool {
-  proved require not @order.has_booked(id)
+// Puts the idle moves behind a rival, if that can be done and pays. The rival brings along every
+// train that it has to wait for, and those bring others, so this can cost far more than it seems.
+fn Dispatcher.lets_past(edit self, idle: Standstill, rival: MoveId, may_ask_others: Bool) -> Bool {
   claim @keeps_bookings_of(old self)
   claim result or @order.slots == old @order.slots
 
+  id = idle.held
   train = @network.moves[id].train
-  change = @order.way_past(id, rival, @times) else return false
-  var last_put_back = id, passing = List<MoveId>()
+  change = @order.way_past(idle, rival, @times) else return false
+
+  // For each train that's put back, the move that takes it off the last track where it is.
+  var exits = Map.of_pairs([(train, id + 1)]), passing = List<MoveId>()
   for span in change {
     for move in span.moves {
-      if @network.moves[move].train == train {
-        last_put_back = max(last_put_back, move)
+      if idle.has(move) {
+        edit exit = exits.get_or_insert(@network.moves[move].train, move + 1)
+        exit = max(exit, move + 1)
       } else if span.resource == @network.resource(id) {
         passing.push(move)
       }
     }
   }
 
-  before = @outlook().project(last_put_back + 1)
+  before = @outlook().project(exits.values())
   undo = @order.apply(change)
   proof reasons_last(@past, @incidents, old @order, @times, @order, @times)
-  trial = Trial { id, passing, before, after: @outlook().project(last_put_back + 1) }
+  trial = Trial { idle, passing, before, after: @outlook().project(exits.values()) }
   if trial.pays(@outlook()) or (@owes_turn(id, rival) and trial.keeps_on_time(@network, rival)) {
     @concessions.add((id, rival))
     return true

@@ -8,6 +8,7 @@ import ./layout
 import ./network { MoveId, Network, TrainId, Wait }
 import ./past { Past }
 import ./positions { Positions, lists_occupants }
+import ./standstill { Standstill }
 import ./tracks { ResourceId }
 
 pub type Order {
@@ -258,6 +259,11 @@ pub fn Order.book(edit self, id: MoveId) {
   @next_moves[train] += 1
 }
 
+// Whether a move enters the same resource as another, some time after it.
+pub fn Order.follows(self, id: MoveId, other: MoveId) -> Bool {
+  @network.resource(id) == @network.resource(other) and @slots[id] > @slots[other]
+}
+
 // The move that enters the same resource just before this one.
 pub fn Order.ahead_of(self, id: MoveId) -> MoveId? {
   claim @network.has(id) and result == @just_ahead(id)
@@ -339,56 +345,57 @@ pub fn Order.blocker(self, id: MoveId) -> MoveId? {
 }
 
 // The feeders' arrivals that aren't booked yet, and that a departure might still be held for.
-pub fn Order.feeders(self, id: MoveId, times: [Int]) -> List<MoveId> {
+pub fn Order.feeders(self, id: MoveId, time_of: fn(MoveId) -> Int) -> List<MoveId> {
   @network.transfers_into(id).filter_map(transfer => {
-    is_in_time = transfer.policy.hold_until(times[transfer.arrival]) is not none
+    is_in_time = transfer.policy.hold_until(time_of(transfer.arrival)) is not none
     if is_in_time and not @is_booked(transfer.arrival) { transfer.arrival } else { none }
   })
 }
 
 // Whether a move can be made, in the present order, before a train goes any further.
 pub fn Order.can_precede(self, id: MoveId, train: TrainId, times: [Int]) -> Bool {
-  @progress_without(@next_moves[train], Map(), id, times) is not none
+  idle = Standstill.new(@network, times, @next_moves[train])
+  @progress_without(idle, Map(), id, times) is not none
 }
 
-// How to reorder the queues so that `rival` is made before `held`. It's none if the held move's
+// How to reorder the queues so that `rival` is made before any idle move. It's none if an idle
 // train is in the way or is owed its turn.
 //
 // All the moves that this takes keep their order, and so do all the others, which come after them.
 // So the new order can't have a gridlock if the old one had none.
-pub fn Order.way_past(self, held: MoveId, rival: MoveId, times: [Int]) -> List<Span>? {
-  proved require not @has_booked(held)
+pub fn Order.way_past(self, idle: Standstill, rival: MoveId, times: [Int]) -> List<Span>? {
   claim if result is some(spans) { @can_apply(spans) }
 
-  train = @network.moves[held].train
-  places = @queue_places(held)
-  progress = try @progress_without(held, places, rival, times)
+  places = @queue_places(idle)
+  progress = try @progress_without(idle, places, rival, times)
   var change = List<Span>()
   for resource, first in places {
     invariant every span in change { not _rest.has(span.resource) }
 
     rest = @queues[resource][first..]
-    untouched = rest.find_where(id => {
-      user = @network.moves[id].train
-      user != train and id >= progress[user]
-    })
-
+    untouched = rest.find_where(id => not idle.has(id) and id >= progress[@network.moves[id].train])
     touched = rest[..untouched else rest.size]
-    if touched.any(id => @network.moves[id].train != train) {
-      change.push(@putting_last(train, resource, first, touched.size))
+    if touched.any(id => not idle.has(id)) {
+      change.push(@putting_last(idle, resource, first, touched.size))
     }
   }
 
   change
 }
 
-// Moves a train to the back of `count` slots of a queue.
-fn Order.putting_last(self, train: TrainId, resource: ResourceId, first: Int, count: Size) -> Span {
+// Puts the idle moves at the back of `count` slots of a queue.
+fn Order.putting_last(
+  self,
+  idle: Standstill,
+  resource: ResourceId,
+  first: Int,
+  count: Size,
+) -> Span {
   proved require @is_open_from(resource, first)
   claim @fits(result) and result.resource == resource
 
   touched = @queues[resource][first..first + count]
-  Span { resource, first, moves: touched.sorted_by(id => @network.moves[id].train == train) }
+  Span { resource, first, moves: touched.sorted_by(id => idle.has(id)) }
 }
 
 spec fn Order.is_open_from(self, resource: Int, slot: Int) -> Bool {
@@ -441,55 +448,56 @@ fn overwrite(edit queue: List<MoveId>, first: Int, moves: [MoveId]) {
   for index, id in moves { queue[first + index] = id }
 }
 
-// For each resource that a train enters from the move `first` on, its first slot in that queue.
-fn Order.queue_places(self, first: MoveId) -> Map<ResourceId, Int> {
-  proved require not @has_booked(first)
+// For each resource that an idle move enters, the first slot that one has in its queue.
+fn Order.queue_places(self, idle: Standstill) -> Map<ResourceId, Int> {
   claim every resource, slot in result { @is_open_from(resource, slot) }
 
   var places = Map<ResourceId, Int>()
-  for id in reverse first..@network.route(first).last { places[@network.resource(id)] = @slots[id] }
+  for _, stop in idle.stops {
+    first = stop.move
+    if @is_booked(first) { panic("a booked move can't be idle") }
+    for id in first..@network.route(first).last {
+      resource = @network.resource(id)
+      places[resource] = min(@slots[id], places.get(resource) else @slots[id])
+    }
+  }
 
   places
 }
 
-// How far each train has to go for `goal` to be made before `held`, as the first move that it
-// needn't make. It's none if that can't be done. The held move's train is *idle*, and gives up its
-// turns on the resources in `places`, and no others.
+// How far each train has to go for `goal` to be made before any idle move, as the first move that
+// it needn't make. It's none if that can't be done. The idle moves give up their turns on the
+// resources in `places`, and no others.
 fn Order.progress_without(
   self,
-  held: MoveId,
+  idle: Standstill,
   places: Map<ResourceId, Int>,
   goal: MoveId,
   times: [Int],
 ) -> List<MoveId>? {
-  // A train that's on time keeps every turn that the timetable gave it. If it lost one, its delay
-  // would have no cause.
-  is_on_time = times[held] == @network.moves[held].scheduled
-  idle = @network.moves[held].train
-
   var progress = copy @next_moves, needed: List<MoveId> = [goal]
   while needed.pop() is some(target) {
     train = @network.moves[target].train
     if target < progress[train] { continue }
-    if train == idle and target >= held { return none }
+    if idle.has(target) { return none }
 
     for id in progress[train]..=target {
-      needed.extend(@feeders(id, times))
+      needed.extend(@feeders(id, arrival => idle.estimate(times, arrival)))
       if id > @network.routes[train].first
-          and @ahead_skipping(held, places, id - 1) is some(ahead) {
+          and @ahead_skipping(idle, places, id - 1) is some(ahead) {
         needed.push(@network.exit_wait(ahead, id - 1).after)
       }
 
-      if @ahead_skipping(held, places, id) is some(ahead) {
+      if @ahead_skipping(idle, places, id) is some(ahead) {
         needed.push(@network.entry_wait(ahead, id).after)
       }
 
-      // A train that takes the idle one's turn has to go on until it's out of its way.
+      // A train that takes an idle one's turn has to go on until it's out of its way.
       if @network.moves[id].enters is some(resource)
           and places.get(resource) is some(slot)
           and slot < @slots[id] {
         turn = @network.moves[@queues[resource][slot]].scheduled
-        if is_on_time and turn < @network.moves[id].scheduled { return none }
+        if idle.is_on_time and turn < @network.moves[id].scheduled { return none }
         needed.push(id + 1)
       }
     }
@@ -500,14 +508,16 @@ fn Order.progress_without(
   progress
 }
 
-// The move ahead of this one in its queue, apart from the turns that the idle train gives up.
-fn Order.ahead_skipping(self, held: MoveId, places: Map<ResourceId, Int>, id: MoveId) -> MoveId? {
+// The move ahead of this one in its queue, apart from the turns that idle moves give up.
+fn Order.ahead_skipping(
+  self,
+  idle: Standstill,
+  places: Map<ResourceId, Int>,
+  id: MoveId,
+) -> MoveId? {
   var ahead = try @ahead_of(id)
   if not places.has(@network.resource(id)) { return ahead }
 
-  while @network.moves[ahead].train == @network.moves[held].train and ahead >= held {
-    ahead = try @ahead_of(ahead)
-  }
-
+  while idle.has(ahead) { ahead = try @ahead_of(ahead) }
   ahead
 }

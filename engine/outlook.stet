@@ -11,10 +11,10 @@ pub data Outlook {
   times: [Int],
 }
 
-// The times that a move, and every unbooked one that it waits for, would have if no more trains
-// gave way.
-pub fn Outlook.project(self, goal: MoveId) -> Map<MoveId, Int> {
-  var projected = Map<MoveId, Int>(), pending: List<MoveId> = [goal]
+// The times that some moves, and every unbooked one that they wait for, would have if no more
+// trains gave way.
+pub fn Outlook.project(self, goals: [MoveId]) -> Map<MoveId, Int> {
+  var projected = Map<MoveId, Int>(), pending = copy goals
   while pending.last() is some(id) {
     own = Wait { after: id - 1, gap: @network.moves[id].min_time }
     [leaving, entering] = @order.waits(id)

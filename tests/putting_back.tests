@@ -129,7 +129,7 @@ test "a punctual train whose turn can't be handed back has an unexplained wait" 
   expect causes(forecast, departure("t0-1", "s3")) == ["12 s lost by the departure of t0-1 at s3"]
 }
 
-// The seeds are fixed so that the few exceptions can be listed. A change is weighed on the order as
+// The seeds are fixed so that the exceptions can be listed. A change is weighed on the order as
 // it stands, so one that's made afterward for other trains can undo its gain, when it's too late to
 // hand the turn back. NOTES.md has this as an open question.
 test "on random railways, a train waits for later ones only where that pays" {
@@ -144,9 +144,5 @@ test "on random railways, a train waits for later ones only where that pays" {
     }
   }
 
-  expect found == [
-    "169: 2 s at the departure of t0-3 at s0",
-    "176: 2 s at the departure of t7-5 at s0",
-    "303: 6 s at the departure of t10 at s1",
-  ]
+  expect found == ["303: 6 s at the departure of t10 at s1"]
 }

@@ -1,0 +1,83 @@
+// The moves that are held back while other trains are let past. Those moves are *idle*.
+
+import ./network { MoveId, Network, TrainId }
+import ./order { Order }
+import ./tracks { ResourceId }
+
+// A train doesn't make this move, or any later one, before `until`.
+pub data Stop { move: MoveId, until: Int }
+
+pub type Standstill {
+  network: read Network,
+  // The move that's asked to give way.
+  pub readonly held: MoveId,
+  // A train that's on time keeps every turn that the timetable gave it. If it lost one, its delay
+  // would have no cause.
+  pub readonly is_on_time: Bool,
+  // Each idle train's first idle move.
+  pub readonly stops: Map<TrainId, Stop>,
+}
+
+// One train is idle, from the move `held` on.
+pub fn Standstill.new(network: Network, times: [Int], held: MoveId) -> Standstill {
+  move = network.moves[held]
+  stops = Map.of_pairs([(move.train, Stop { move: held, until: times[held] })])
+  Standstill { network, held, is_on_time: times[held] == move.scheduled, stops }
+}
+
+// Adds the late trains that are queued before a rival and can't be there as soon as it can, the
+// trains that are stuck behind those or the held one, and so on. All of them are sure to be late.
+pub fn Standstill.add_jam(edit self, order: Order, times: [Int], rival: MoveId) {
+  var standing = Deque<Stop>()
+  for late in order.queues[@network.resource(rival)][order.slots[@held]..order.slots[rival]] {
+    // Others may be stuck behind it further back, if it's still to get past there.
+    var first = late + 1
+    while first > @network.route(late).first
+        and times[first - 1] > max(times[rival], @network.moves[first - 1].scheduled) {
+      first -= 1
+    }
+
+    if first <= late { @add(Stop { move: late, until: times[late] }) }
+    for move in first..=late { standing.push_back(Stop { move, until: times[move] }) }
+  }
+
+  var blocked = Set<ResourceId>()
+  while standing.pop_front() is some(stop) {
+    entry = stop.move - 1
+    if stop.move == @network.route(stop.move).first or @has(entry) { continue }
+    resource = @network.resource(entry)
+    if not blocked.add(resource) { continue }
+
+    for behind in order.queues[resource][order.slots[entry] + 1..] {
+      if @network.moves[behind].scheduled > stop.until { break }
+      waiting = if @network.can_follow(entry, behind) { behind + 1 } else { behind }
+      move = max(waiting, order.next_moves[@network.moves[behind].train])
+      if move <= @network.route(behind).last
+          and @network.moves[move].scheduled <= stop.until
+          and @add(Stop { ..stop, move }) {
+        standing.push_back(Stop { ..stop, move })
+      }
+    }
+  }
+}
+
+// Returns whether that makes any more moves idle. The held train always stops at its held move.
+fn Standstill.add(edit self, stop: Stop) -> ignorable Bool {
+  train = @network.moves[stop.move].train
+  if train == @network.moves[@held].train or @has(stop.move) { return false }
+  @stops[train] = stop
+  true
+}
+
+pub fn Standstill.has(self, id: MoveId) -> Bool { @stop_before(id) is not none }
+
+// A stuck train's estimates don't show yet that it's stuck.
+pub fn Standstill.estimate(self, times: [Int], id: MoveId) -> Int {
+  stop = @stop_before(id) else return times[id]
+  max(times[id], stop.until + @network.moves[stop.move + 1..id + 1].sum(move => move.min_time))
+}
+
+fn Standstill.stop_before(self, id: MoveId) -> Stop? {
+  stop = try @stops.get(@network.moves[id].train)
+  if id >= stop.move { stop } else { none }
+}
