@@ -100,3 +100,20 @@ test "a feeder keeps its turn while its connection can still be held" {
     expect delays(forecast, "onward") == "B 0 {delay}, A {delay} {delay}"
   }
 }
+
+test "a feeder doesn't stand aside for an express if that would lose its connection" {
+  var timetable = main_line()
+  timetable.trains.push(train("branch", "C3 600 720, B3 1020 1050"))
+  timetable.connections.push(Connection {
+    feeder: visit("local", "C"),
+    onward: visit("branch", "C"),
+    transfer: 60,
+    max_wait: 180,
+  })
+
+  expect with_local_held_at_b(timetable, 500).connections == [:held(140)]
+
+  // Once the connection is out of reach, the express goes first.
+  expect with_local_held_at_b(timetable, 540).connections == [:held(180)]
+  expect delays(with_local_held_at_b(timetable, 541), "express") == "A 0 0, B 0 0, C 0 0, D 0 0"
+}
