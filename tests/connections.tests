@@ -4,9 +4,10 @@ import random
 import ../forecast { Forecast, Outcome }
 import ../knockon { Railway }
 import ../situation { Event, Incident }
-import ../timetable { Connection, Timetable }
+import ../timetable { Connection, Section, Timetable, Track }
 import ./lines {
-  arrival, causes, departure, fault, line, predict, predict_from, timing, train, visit,
+  arrival, causes, departure, fault, headway, line, predict, predict_from, repeated, timing, train,
+  visit,
 }
 
 fn change(from: Str, to: Str, station: Str, transfer: Int = 60, max_wait: Int = 120) -> Connection {
@@ -168,4 +169,29 @@ test "a reported wait is traced to the feeders, in the order that their passenge
   forecast = predict_from(timetable, 700, reports, incidents)
   expect causes(forecast, departure("O", "B")).sorted()
     == seconds.map((cause, count) => "{count} s {cause}").sorted()
+}
+
+test "later trains never cost a feeder a connection that it would have kept without them" (
+  seed: u64,
+) {
+  var rng = random.new(seed)
+  feeder = train("feeder", "A2 0 30, B2 330 390, C2 690 750, D2 1050 1080", slack: rng.below(60))
+  (station, arrives) = [("B", 330), ("C", 690), ("D", 1050)][rng.below(3)]
+  leaves = arrives + 60 + rng.below(200)
+  onward = train("onward", "{station}3 0 {leaves}, Z3 {leaves + 300}")
+  var alone = line("ABCD", Track.all[rng.below(2)], [feeder, onward])
+  alone.stations.append(line("Z", :double, []).stations)
+  alone.sections.push(Section { from: station, to: "Z", track: :single, headway })
+  alone.connections.push(change("feeder", "onward", station, max_wait: rng.below(600)))
+
+  // They follow the feeder, or come the other way once it's through.
+  calls =
+    ["A1 490 520, B1 720, C1 920, D1 1120", "D1 1110, C1 1310, B1 1510, A1 1710"][rng.below(2)]
+  later = repeated(train("later", calls, 1 + rng.below(20)), 4, 120 + rng.below(200))
+  crowded = Timetable { ..alone, trains: alone.trains + later }
+
+  call = feeder.calls[rng.below(3)]
+  incident = fault("door", departure("feeder", call.station), call.departure + rng.below(800))
+  expect (predict(crowded, [incident]).connections == [:missed])
+    == (predict(alone, [incident]).connections == [:missed])
 }
