@@ -77,7 +77,8 @@
   doesn't wait at all. A held train may then be delayed further by other trains.
 - The allowed wait is measured from the timetabled departure. A train that's already later than that
   isn't held any further.
-- A feeder doesn't give way if that would lose a connection that could still be held.
+- A feeder doesn't give way to later trains, whatever their priority, if that would lose a connection
+  that could still be held. Beyond the track that it gives up, it's taken to have a clear run.
 
 ### Causes
 - Where causes overlap, each second goes to the first of these: the delay that the train brought with

@@ -110,6 +110,31 @@ pub fn Trial.pays(self, outlook: Outlook) -> Bool {
   outweighs(network, id, @passing, saved, lost)
 }
 
+// Whether the change lets later trains past a feeder whose connection could otherwise be held.
+pub fn Trial.loses_connection(self, outlook: Outlook) -> Bool {
+  Outlook { network, order, times, .. } = outlook
+  if @passing.all(other => is_earlier(network, other, @idle.held)) { return false }
+
+  for _, stop in @idle.stops {
+    // Beyond the projected times, the train is taken to have a clear run.
+    var sooner = 0, later = 0
+    for id in stop.move..=network.route(stop.move).last {
+      min_time = network.moves[id].min_time
+      sooner = @before.get(id) else max(times[id], sooner + min_time)
+      later = @after.get(id) else max(times[id], later + min_time)
+      for transfer in network.transfers_from(id) {
+        if not order.is_booked(transfer.departure)
+            and transfer.policy.hold_until(sooner) is not none
+            and transfer.policy.hold_until(later) is none {
+          return true
+        }
+      }
+    }
+  }
+
+  false
+}
+
 // Whether the change keeps a rival on time, and lets only earlier trains past.
 pub fn Trial.keeps_on_time(self, network: Network, rival: MoveId) -> Bool {
   @after.get(rival) == network.moves[rival].scheduled

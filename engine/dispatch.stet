@@ -296,7 +296,8 @@ fn Dispatcher.lets_past(edit self, idle: Standstill, rival: MoveId, may_ask_othe
   undo = @order.apply(change)
   proof reasons_last(@past, @incidents, old @order, @times, @order, @times)
   trial = Trial { idle, passing, before, after: @outlook().project(exits.values()) }
-  if trial.pays(@outlook()) or (@owes_turn(id, rival) and trial.keeps_on_time(@network, rival)) {
+  if (trial.pays(@outlook()) and not trial.loses_connection(@outlook()))
+      or (@owes_turn(id, rival) and trial.keeps_on_time(@network, rival)) {
     @concessions.add((id, rival))
     return true
   }

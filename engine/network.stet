@@ -66,6 +66,7 @@ pub type Network {
   // One for each of the timetable's connections.
   pub readonly transfers: List<Transfer> = [],
   transfers_by_departure: Map<MoveId, List<Transfer>> = Map(),
+  transfers_by_arrival: Map<MoveId, List<Transfer>> = Map(),
   train_ids: Map<Text, TrainId>,
 }
   claim @tracks.matches(@timetable)
@@ -125,6 +126,7 @@ fn Network.add_connection(edit self, connection: Connection) fails BadTimetable 
   added = Transfer { arrival, departure, policy }
   @transfers.push(added)
   @transfers_by_departure.get_or_insert(departure, []).push(added)
+  @transfers_by_arrival.get_or_insert(arrival, []).push(added)
 }
 
 fn Network.passenger_move(self, visit: Visit, side: Side) -> MoveId fails BadTimetable {
@@ -268,6 +270,11 @@ pub fn Network.transfers_into(self, id: MoveId) -> [Transfer] {
   claim every transfer in result { transfer.departure == id and @transfers.has(transfer) }
 
   @transfers_by_departure.get(id) else []
+}
+
+// The connections that an arrival feeds.
+pub fn Network.transfers_from(self, id: MoveId) -> [Transfer] {
+  @transfers_by_arrival.get(id) else []
 }
 
 fn Network.call(self, id: MoveId) -> read Call {
