@@ -168,3 +168,14 @@ test "two trains that are reported at one platform leave it in order, before a t
   events = [departure("x", "B"), departure("y", "B"), arrival("z", "B")]
   expect events.map(event => timing(forecast, event).expected) == [560, 620, 650]
 }
+
+// The down train is reported leaving D 390 s early, so the up train has to wait for it at C.
+test "a fault that was made up an hour ago isn't blamed for a wait behind an early train" {
+  timetable = line("ABCD", :single, [
+    train("up", "A1 0 30, B1 330 390, C1 3690 3750, D1 4050 4080"),
+    train("down", "D2 3700 4110, C2 4410 4440"),
+  ])
+  reports = [(departure("up", "A"), 40), (arrival("up", "C"), 3690), (departure("down", "D"), 3720)]
+  forecast = predict_from(timetable, 3720, reports, [fault("door", departure("up", "A"), 40)])
+  expect causes(forecast, arrival("up", "D")) == ["720 s lost by the departure of up at C"]
+}
