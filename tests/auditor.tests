@@ -47,8 +47,17 @@ fn Audit.check_shares(self, step: Step) {
 fn Audit.check_unexplained(self, step: Step) {
   seconds = @causes_of(step.timing).most.get(:unexplained(step.event)) else return
   var tally = @own_tally(step)
-  @add_standstill(edit tally, step.timing.expected)
+
+  // A fault on the spot takes the rest, unless an early train may have taken this one's turn.
+  origin = if @has_early_report() { Origin.unexplained(step.event) } else { @fallback(step) }
+  @add_standstill(edit tally, step.timing.expected, origin)
   expect seconds <= (tally.shares.most.get(:unexplained(step.event)) else 0)
+}
+
+fn Audit.has_early_report(self) -> Bool {
+  @situation.reports.any(report => {
+    known_timing(@forecast, report.event) is some(timing) and timing.expected < timing.scheduled
+  })
 }
 
 // Unexplained time is first seen where it's said to be lost.
@@ -77,7 +86,10 @@ fn Audit.tally(self, step: Step) -> Tally {
   for wait in @waits(step) {
     if wait.kind is :lost_turn(passing) | :late_passer(passing)
         and not @would_hinder(passing, tally.shares.total) {
-      @add_standstill(edit tally, @situation.now)
+      @add_standstill(edit tally, @situation.now, @fallback(step))
+    } else if wait.kind is :lost_turn(passing)
+        and not @would_hinder(passing, tally.shares.total, is_never_early: true) {
+      @add_standstill(edit tally, wait.until, :unexplained(step.event))
     }
 
     basis = if wait.kind is :lost_turn(_) { @own_lateness(tally) } else { @causes_of(wait.awaited) }
@@ -85,7 +97,7 @@ fn Audit.tally(self, step: Step) -> Tally {
     @add_incidents(edit tally)
   }
 
-  @add_standstill(edit tally, step.timing.expected)
+  @add_standstill(edit tally, step.timing.expected, @fallback(step))
   tally
 }
 
@@ -114,8 +126,7 @@ fn Audit.add_incidents(self, edit tally: Tally) {
 }
 
 // A second is unexplained only if no incident is in the way then.
-fn Audit.add_standstill(self, edit tally: Tally, until: Int) {
-  origin = @fallback(tally.step)
+fn Audit.add_standstill(self, edit tally: Tally, until: Int, origin: Origin) {
   while tally.reached() < min(until, tally.step.timing.expected) {
     tally.shares.total += 1
     tally.shares.most.increment(origin)
@@ -147,10 +158,12 @@ fn Audit.fallback(self, step: Step) -> Origin {
   }
 }
 
-// The train's delay so far at this step, or else the last one that it had.
+// The train's delay so far at this step, or else the last one that it's still to have.
 fn Audit.own_lateness(self, tally: Tally) -> Shares {
   var causes = copy tally.shares, step = copy tally.step
-  while causes.total == 0 and @stay_ending_at(step) is some(stay) {
+  while causes.total == 0
+      and @stay_ending_at(step) is some(stay)
+      and not stay.start.timing.is_reported {
     step = stay.start
     causes = @causes_of(step.timing)
   }
@@ -208,7 +221,7 @@ fn Audit.waits_behind(self, passing: Passing, step: Step) -> List<Wait> {
 
 // Whether the passed train, running `delay` late, would have held the other up on the track that
 // they share from here on. If not, it was standing for a reason of its own.
-fn Audit.would_hinder(self, passing: Passing, delay: Int) -> Bool {
+fn Audit.would_hinder(self, passing: Passing, delay: Int, is_never_early: Bool = false) -> Bool {
   for direction in [1, -1] {
     var own = @stay_starting_at(passing.behind.start)
     var other = @stay_starting_at(passing.ahead.start)
@@ -217,7 +230,11 @@ fn Audit.would_hinder(self, passing: Passing, delay: Int) -> Bool {
       sooner.start.timing.expected = mine.start.timing.scheduled + delay
       sooner.end.timing.expected = mine.end.timing.scheduled + delay
       (start, end) = earliest_behind(@timetable, sooner, theirs) else break
-      if start > theirs.start.timing.expected or end > theirs.end.timing.expected { return true }
+      for (time, timing) in [(start, theirs.start.timing), (end, theirs.end.timing)] {
+        if time > timing.expected and (time > timing.scheduled or not is_never_early) {
+          return true
+        }
+      }
 
       own = @stay_starting_at(mine.end)
       other = if direction == 1 {

@@ -1,9 +1,11 @@
 // Forecasts that start from where the trains are reported to be.
 
+import random
 import ../situation { Event }
 import ../timetable { Connection, Timetable }
 import ./lines {
-  arrival, causes, closure, delays, departure, fault, line, predict_from, timing, train, visit,
+  arrival, causes, closure, delays, departure, fault, line, predict, predict_from, timing, train,
+  visit,
 }
 
 // They're due to cross at B, where the down train takes passengers from the up train.
@@ -178,4 +180,36 @@ test "a fault that was made up an hour ago isn't blamed for a wait behind an ear
   reports = [(departure("up", "A"), 40), (arrival("up", "C"), 3690), (departure("down", "D"), 3720)]
   forecast = predict_from(timetable, 3720, reports, [fault("door", departure("up", "A"), 40)])
   expect causes(forecast, arrival("up", "D")) == ["720 s lost by the departure of up at C"]
+}
+
+test "a short fault isn't blamed for a turn that the train would have lost without it" (seed: u64) {
+  var rng = random.new(seed)
+  own = train("own", "A1 0 30, B1 330 {360 + 60 * rng.below(2)}, C1 990 1020, D1 1320 1350")
+
+  // The other is due on the section from C to D well after this train, and enters it just before.
+  (calls, entry) = [
+    ("C2 0 2000, D2 2300 2330", departure("other", "C")),
+    ("D2 0 2000, C2 2300 2330", departure("other", "D")),
+  ][rng.below(2)]
+  timetable = line("ABCD", :single, [own, train("other", calls)])
+  struck = own.calls[rng.below(3)]
+  length = 1 + rng.below(60)
+  door = fault("door", departure("own", struck.station), struck.departure + length)
+
+  now = 900 + rng.below(120)
+  planned = predict(timetable, [door])
+  var reports: List<(Event, Int)> = [(entry, now)]
+  for call in own.calls {
+    for event in [arrival("own", call.station), departure("own", call.station)] {
+      time = timing(planned, event).expected
+      if time <= now { reports.push((event, time)) }
+    }
+  }
+
+  forecast = predict_from(timetable, now, reports, [door])
+  found = timing(forecast, arrival("own", "D"))
+  expect found.delay >= 1040
+  for cause in found.causes {
+    expect forecast.origins[cause.origin] is :unexplained(_) or cause.seconds <= length
+  }
 }
