@@ -24,8 +24,8 @@
 2. Opposing trains are never predicted to share a single-track section.
 3. A connection is held only within its allowed wait.
 4. The causes of a delay add up to exactly its length in seconds.
-5. No train is shown as late without a reason: with no incidents and no late or overdue reports, the
-   forecast is the timetable.
+5. No train is shown as late without a reason: with no incidents, and no train reported late,
+   overdue or out of turn, the forecast is the timetable.
 6. Every train gets to the end of its journey. The forecast never sends trains into a gridlock.
 7. A train is put behind later ones only where that saves them more than it costs the train, by
    priority, counting all that it waits there for them.
@@ -88,6 +88,8 @@
 - A train that loses its turn has its own lateness to blame, apart from any time by which the other
   train is late too. If its known delay wouldn't have put it in that train's way, its wait up to `now`
   counts as time that only the reports show, even where an earlier forecast had it stand aside.
+- A turn that's lost only because the other train is reported early is `unexplained`. So is one that's
+  lost by a train that's reported to have made up its delay.
 - An origin that reaches a train by several routes is one cause, with the chain of the larger part.
   Incidents with the same name are one origin.
 - A wait can be traced to a feeder although the connection is listed as missed, which it is whenever

@@ -142,10 +142,17 @@ pub fn Trial.keeps_on_time(self, network: Network, rival: MoveId) -> Bool {
 }
 
 // Whether a train would have held up a rival by going first, if it had run `delay` seconds late.
-pub fn would_hinder(network: Network, times: [Int], id: MoveId, delay: Int, rival: MoveId) -> Bool {
+// `time_of` gives the rival's times.
+pub fn would_hinder(
+  network: Network,
+  id: MoveId,
+  delay: Int,
+  rival: MoveId,
+  time_of: fn(MoveId) -> Int,
+) -> Bool {
   (_, rival_loss) = losses(network, id, rival, ignoring_closures, other => {
     move = network.moves[other]
-    if move.train == network.moves[id].train { move.scheduled + delay } else { times[other] }
+    if move.train == network.moves[id].train { move.scheduled + delay } else { time_of(other) }
   })
 
   rival_loss > 0

@@ -109,12 +109,17 @@ fn Explanation.explain(edit self, id: MoveId) {
     blame = @carried(id)
     @blame_incidents(id, edit blame)
     for holdup in @holdups(id, scheduled + blame.total) {
-      if @was_stopped_anyway(holdup, blame) { @blame_standstill(id, @past.now, edit blame) }
+      if @was_stopped_anyway(holdup, blame) {
+        @blame_standstill(id, @past.now, @fallback(id), edit blame)
+      } else if @was_passed_early(holdup, blame) {
+        @blame_standstill(id, holdup.until, :unexplained(id), edit blame)
+      }
+
       @blame_holdup(id, holdup, edit blame)
       @blame_incidents(id, edit blame)
     }
 
-    @blame_standstill(id, @times[id], edit blame)
+    @blame_standstill(id, @times[id], @fallback(id), edit blame)
   }
 
   account = Account.new(scheduled, @times[id], blame)
@@ -133,16 +138,30 @@ fn Explanation.fallback(self, id: MoveId) -> Source {
 // for.
 fn Explanation.was_stopped_anyway(self, holdup: Holdup, blame: Blame) -> Bool {
   holdup.is_out_of_turn
-    and not contest.would_hinder(@network, @times, holdup.behind, blame.total, holdup.ahead)
+    and not contest.would_hinder(
+      @network,
+      holdup.behind,
+      blame.total,
+      holdup.ahead,
+      id => @times[id],
+    )
 }
 
-// Blames the time up to `until` on the train itself, apart from any for which its way was closed.
-fn Explanation.blame_standstill(self, id: MoveId, until: Int, edit blame: Blame) {
+// Whether a train's delay so far wouldn't have lost it its turn, if the other hadn't been early.
+fn Explanation.was_passed_early(self, holdup: Holdup, blame: Blame) -> Bool {
+  holdup.reason is :lost_turn
+    and not contest.would_hinder(@network, holdup.behind, blame.total, holdup.ahead, id => {
+      max(@times[id], @network.moves[id].scheduled)
+    })
+}
+
+// Blames the time up to `until` on `source`, apart from any for which the train's way was closed.
+fn Explanation.blame_standstill(self, id: MoveId, until: Int, source: Source, edit blame: Blame) {
   claim if @is_within_delay(id, old blame) { @is_within_delay(id, blame) }
 
   while @unblamed(id, until, blame) > 0 {
     closes = @incidents.next_closure(id, @network.moves[id].scheduled + blame.total) else until
-    blame.add(Share { source: @fallback(id), seconds: @unblamed(id, min(closes, until), blame) })
+    blame.add(Share { source, seconds: @unblamed(id, min(closes, until), blame) })
     @blame_incidents(id, edit blame)
   }
 }
@@ -209,7 +228,8 @@ fn Explanation.blame_holdup(edit self, id: MoveId, holdup: Holdup, edit blame: B
 }
 
 // The delay that a holdup is blamed on. A train that lost its turn has its own lateness to blame,
-// even if it had made that up since. It's none if reports have left no delay to blame.
+// even if it's to make that up first. Lateness that's over lost it nothing, since a train only
+// gives way at a move that's still to come. It's none if reports have left no delay to blame.
 fn Explanation.basis(self, id: MoveId, holdup: Holdup, blame: Blame) -> Blame? {
   if holdup.reason is not :lost_turn {
     awaited = try @accounts[holdup.awaited]
@@ -217,7 +237,7 @@ fn Explanation.basis(self, id: MoveId, holdup: Holdup, blame: Blame) -> Blame? {
   }
 
   if blame.total > 0 { return blame }
-  for earlier in reverse @network.route(id).first..id {
+  for earlier in reverse @past.next_moves[@network.moves[id].train]..id {
     if @account(earlier).blame.total > 0 { return @account(earlier).blame }
   }
 
