@@ -213,3 +213,16 @@ test "a short fault isn't blamed for a turn that the train would have lost witho
     expect forecast.origins[cause.origin] is :unexplained(_) or cause.seconds <= length
   }
 }
+
+// The feed has lost x, which seems still to be on the section that y has since run through.
+test "a train keeps its headway behind a reported one, even if an older report has gone stale" {
+  var timetable = line("AB", :double, [
+    train("x", "A1 0 30, B1 130 160"),
+    train("y", "A1 300 330, B2 430 460"),
+    train("z", "A2 480 510, B3 610 640"),
+  ])
+  timetable.sections[0].headway = 180
+  reports = [(departure("x", "A"), 30), (departure("y", "A"), 400), (arrival("y", "B"), 500)]
+  expect causes(predict_from(timetable, 510, reports), departure("z", "A"))
+    == ["70 s lost by the departure of y at A > z at A: following y"]
+}
