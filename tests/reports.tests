@@ -1,8 +1,9 @@
 // Forecasts that start from where the trains are reported to be.
 
 import random
-import ../situation { Event }
-import ../timetable { Connection, Timetable }
+import ../situation { BadSituation, Event }
+import ../timetable { Connection, Timetable, Track, Train }
+import ./inspector { all_stays, is_safely_ahead }
 import ./lines {
   arrival, causes, closure, delays, departure, fault, line, predict, predict_from, timing, train,
   visit,
@@ -225,4 +226,39 @@ test "a train keeps its headway behind a reported one, even if an older report h
   reports = [(departure("x", "A"), 30), (departure("y", "A"), 400), (arrival("y", "B"), 500)]
   expect causes(predict_from(timetable, 510, reports), departure("z", "A"))
     == ["70 s lost by the departure of y at A > z at A: following y"]
+}
+
+test "whatever the reports say of each other, no train is predicted too close behind one" (
+  seed: u64,
+) {
+  var rng = random.new(seed), trains = List<Train>(), reports = List<(Event, Int)>()
+  for number in 0..4 {
+    (from, to) = [("A", "B"), ("B", "A")][rng.below(2)]
+    (name, platform, due) = ("t{number}", 1 + rng.below(3), 200 * number)
+    trains.push(train(name, "{from}{platform} {due}, {to}{platform} {due + 20}"))
+
+    var time = 850 + rng.below(60)
+    events = [arrival(name, from), departure(name, from), arrival(name, to), departure(name, to)]
+    for event in events[..rng.below(5)] {
+      time += rng.below(20)
+      reports.push((event, time))
+    }
+  }
+
+  timetable = line("AB", Track.all[rng.below(2)], trains)
+  forecast = predict_from(
+    timetable,
+    reports.map(report => report.1).max() else 0,
+    reports,
+  ) catch problem {
+    expect problem is BadSituation(:head_on(_, _) | :gridlock(_))
+    return
+  }
+
+  stays = all_stays(timetable, forecast)
+  for ahead in stays.filter(stay => stay.start.timing.is_reported) {
+    for behind in stays.filter(stay => not stay.start.timing.is_reported) {
+      expect ahead.train == behind.train or is_safely_ahead(timetable, ahead, behind)
+    }
+  }
 }
