@@ -154,6 +154,7 @@ fn Dispatcher.settle(edit self, goal: MoveId) {
       if pending.size > 2 * @times.size { panic("no move waits for itself") }
       pending.push(earlier)
     } else {
+      @keep_behind_reports(id)
       @postpone(id, @ready_time(id))
       prove has_waited(@order, @times, id)
       if @gives_way(id) or @brings_passed_train_up(id) or @lets_past_jam(id) {
@@ -202,11 +203,7 @@ fn Dispatcher.gives_way(edit self, id: MoveId, may_ask_others: Bool = true) -> B
     // Anyone further back would have to pass this rival too, which is for `lets_past_jam`.
     if contest.is_stuck_behind(@network, id, rival) { return false }
 
-    if @order.ahead_of(id) is some(ahead) and @order.is_booked(ahead) {
-      wait = @network.entry_wait(ahead, rival)
-      proof may_wait_to_enter(self, ahead, rival)
-      @postpone(rival, @times[wait.after] + wait.gap)
-    }
+    if @order.ahead_of(id) is some(ahead) and @order.is_booked(ahead) { @keep_behind(ahead, rival) }
 
     match contest.judge(@outlook(), id, rival) {
       :no_contest => return false
@@ -380,6 +377,29 @@ fn Dispatcher.ready_time(self, id: MoveId) -> Int {
   }
 
   time
+}
+
+// It's usually enough to keep behind the train just ahead, which has kept behind the others. But
+// reported trains needn't have, so the first move after them looks at them all.
+fn Dispatcher.keep_behind_reports(edit self, id: MoveId) {
+  proved require not @order.has_booked(id) and @order.is_clear(id)
+  claim @keeps_bookings_of(old self) and @order.slots == old @order.slots
+
+  if @order.ahead_of(id) is some(last) and @past.has(last) {
+    resource = @network.resource(id)
+    for slot in 0..@order.slots[last] { @keep_behind(@order.queues[resource][slot], id) }
+  }
+}
+
+// Puts a move off until it can enter its resource behind a booked one.
+fn Dispatcher.keep_behind(edit self, ahead: MoveId, id: MoveId) {
+  proved require @network.share_resource(ahead, id)
+  proved require @order.has_booked(ahead) and not @order.has_booked(id)
+  claim @keeps_bookings_of(old self) and @order.slots == old @order.slots
+
+  wait = @network.entry_wait(ahead, id)
+  proof may_wait_to_enter(self, ahead, id)
+  @postpone(id, @times[wait.after] + wait.gap)
 }
 
 // The move has a reason to wait until then, or is that late already.
