@@ -231,14 +231,17 @@ fn Dispatcher.lets_past_jam(edit self, id: MoveId) -> Bool {
   resource = move.enters else return false
   if @delay(id) == 0 { return false }
 
-  // Where one train can't get by, those that come up behind it needn't be tried.
+  // Where one train can't get by, those that come up behind it needn't be tried, unless it's so
+  // late that they could pass it on the way.
   var blocked = List<MoveId>()
   for slot in @order.slots[id] + 1..@order.queues[resource].size {
     rival = @order.queues[resource][slot]
     if @network.moves[rival].scheduled >= @times[id] { break }
     approach = contest.approach(@network, rival)
     if @network.moves[rival].train == move.train
-        or blocked.any(other => @order.follows(approach, other)) {
+        or blocked.any(
+          other => @order.follows(approach, other) and not @is_straggler(other, approach)
+        ) {
       continue
     }
 
@@ -312,12 +315,19 @@ fn Dispatcher.lets_past(edit self, idle: Standstill, rival: MoveId, may_ask_othe
   @gives_way(latest, may_ask_others: false)
 }
 
-// The move just ahead of this one, if it would more than double this one's delay and might give
-// way.
+// The move just ahead of this one, if it's a straggler that might give way.
 fn Dispatcher.straggler_ahead_of(self, id: MoveId) -> MoveId? {
   ahead = try @order.ahead_of(id)
-  if @times[ahead] - @times[id] <= @delay(id) or @order.is_booked(ahead) { return none }
-  if contest.is_stuck_behind(@network, ahead, id) { none } else { ahead }
+  if not @is_straggler(ahead, id) or contest.is_stuck_behind(@network, ahead, id) {
+    none
+  } else {
+    ahead
+  }
+}
+
+// Whether a move that isn't booked would more than double the delay of one behind it.
+fn Dispatcher.is_straggler(self, ahead: MoveId, id: MoveId) -> Bool {
+  not @order.is_booked(ahead) and @times[ahead] - @times[id] > @delay(id)
 }
 
 fn Dispatcher.delay(self, id: MoveId) -> Int { @times[id] - @network.moves[id].scheduled }

@@ -30,15 +30,18 @@ pub fn Standstill.new(network: Network, times: [Int], held: MoveId) -> Standstil
 pub fn Standstill.add_jam(edit self, order: Order, times: [Int], rival: MoveId) {
   var standing = Deque<Stop>()
   for late in order.queues[@network.resource(rival)][order.slots[@held]..order.slots[rival]] {
-    // Others may be stuck behind it further back, if it's still to get past there.
+    // It's in the way further back too, wherever it's still to get past by then.
     var first = late + 1
     while first > @network.route(late).first
         and times[first - 1] > max(times[rival], @network.moves[first - 1].scheduled) {
       first -= 1
     }
 
-    if first <= late { @add(Stop { move: late, until: times[late] }) }
-    for move in first..=late { standing.push_back(Stop { move, until: times[move] }) }
+    for move in first..=late {
+      stop = Stop { move, until: times[move] }
+      if not order.is_booked(move) { @add(stop) }
+      standing.push_back(stop)
+    }
   }
 
   var blocked = Set<ResourceId>()
