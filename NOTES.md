@@ -1,9 +1,21 @@
 # Notes
 
 ## Open questions
+- **Should a train be kept back from a section that it would block?** One that's on time leaves, and
+  waits outside a station whose platform a broken train is at. An express behind it then waits too,
+  for hours and whatever its priority, though it could have passed if the train had been kept at the
+  station before. For now, the caller can do that with an incident that holds the departure.
+- **Should a connection be held if that runs the train into a closure?** It is, so a hold of 70 s can
+  cost an hour. The hour is blamed on the closure, so we take rule 3 to be kept.
+- **Should one missing report cost the whole forecast?** A train whose arrival on single track isn't
+  reported yet is head-on with the next to enter, and the call is refused. We could take it to have
+  arrived, but that would hide a real conflict.
+- **May a connection be listed as made on a guess?** If a feeder is reported further on, but its
+  arrival isn't, it's taken to have arrived as early as it could. An onward train that hasn't left may
+  then be shown as leaving before the passengers really reach it. We could list that as `unknown`.
 - **May a train with a clear run ever be late?** Each choice is made once, on the times known then,
   and a train keeps its place behind a feeder that might yet be in time. On crowded random railways,
-  about 3 in 1,000 late trains could have kept their whole timetable without delaying anyone. Ruling
+  2 or 3 in 1,000 late trains could have kept their whole timetable without delaying anyone. Ruling
   that out would take a second pass over the finished forecast. tests/jams.tests has cases.
 - **May a cause that's traced through a connection be longer than its allowed wait?** An origin that
   reaches a train by several routes is one cause, with the chain of the larger part. So a hold of
@@ -12,7 +24,7 @@
   forecast would have to list such an origin twice.
 - **May untangling the reports cost a punctual train its turn?** The way out is chosen only to avoid
   a gridlock, and the turn can't always be handed back. That left a punctual train with an
-  unexplained wait 9 times in 96,000 forecasts for crowded random railways. Ruling it out would take
+  unexplained wait 20 times in 120,000 forecasts for crowded random railways. Ruling it out would take
   a search that knows about times. tests/putting_back.tests has a case.
 - **Must rule 7 hold in hindsight too?** Each change of order is weighed on the times that are known
   when it's made. A later choice for other trains can take its gain away, and the way out of a tangle
@@ -56,7 +68,8 @@
   after 20,000 positions, so a very large tangle could be refused although it has a way out.
 
 ### Dispatching
-- No time is predicted early anywhere, so a train doesn't pass a station early either.
+- No time is predicted early anywhere, so a train doesn't pass a station early either. One that's
+  reported early keeps its track until its timetabled time, and others may have to wait for it.
 - A late train runs and stops for its minimum times until it's on time again.
 - A train whose platform is in use waits on the section outside the station.
 - Trains go in timetable order, unless changing it costs less delay over the track that the two share.
@@ -75,6 +88,7 @@
   takes one, it's handed back whatever that costs, where that alone keeps the train on time.
 - A connection is held if its passengers will be aboard within the allowed wait. Otherwise the train
   doesn't wait at all. A held train may then be delayed further by other trains.
+- A train doesn't wait for a feeder that's queued behind it, as reports can leave one.
 - The allowed wait is measured from the timetabled departure. A train that's already later than that
   isn't held any further.
 - A feeder doesn't give way to later trains, whatever their priority, if that would lose a connection

@@ -36,9 +36,10 @@ A train that's reported leaving after its feeder arrived is taken to have waited
 or the transfer time ran out. If it left at or before the feeder's arrival, or the feeder was too late
 for the allowed wait, it isn't taken to have waited, and that time may be unexplained.
 
-A day of 2,600 trains and 52,000 calls takes about 50 ms to forecast, or 150 ms when it's badly
+A day of 2,600 trains and 52,000 calls takes about 50 ms to forecast, or 300 ms when it's badly
 disrupted. The worst that we measured were 1 s and 700 MB when nearly every report was the origin of
-a delay, 1 s when a whole morning's trains had never set out, and 2 s to refuse a gridlock.
+a delay, 2 s when a morning's or a whole day's trains had never set out, and 2 s to refuse a
+gridlock.
 
 ## What's proved and tested
 
@@ -62,7 +63,8 @@ of the finished forecast is run.
 - **A connection is held only within its allowed wait.** It counts as a reason above only up to then,
   so a train that leaves later has another reason. A listed hold is within the allowed wait, and the
   train doesn't leave before it ends. Where both trains' times are known, it ends when the passengers
-  are aboard, and a connection is listed as missed exactly if the train leaves too soon for them.
+  are aboard, and a connection is listed as missed exactly if the train leaves too soon for them. If
+  the feeder's arrival went unreported, what's listed rests on an estimate.
 - **A delay is traced to a connection only if it could be held,** where the feeder's time is known.
   Each second that the engine puts down to one is within its allowed wait. That last proof stops before
   an origin's routes are merged into one cause, which can be longer. NOTES.md has an example.
@@ -76,8 +78,10 @@ there would be an error for that call, and not a wrong answer.
 
 **Only tested,** by examples and on random railways against a plain model: that a quiet day's forecast
 is the timetable, that incidents stop trains, that a connection in reach is held, the list of
-overtakes, and that chains of causes lead back to their origins. Which feeder a reported wait is traced
-to is tested on drawn cases, and that the later of two reports counts by an example.
+overtakes, and that chains of causes lead back to their origins. Drawn cases test which feeder a
+reported wait is traced to, that later trains don't cost a feeder its connection, and that a short
+fault isn't blamed for a wait behind an early train. That the later of two reports counts is tested by
+an example.
 
 That the causes are the right ones is only tested too. With complete reports, the model holds each
 origin to its share of each delay, unexplained time included, to within rounding. Where reports have
@@ -85,7 +89,8 @@ gaps, it only limits the unexplained time that begins at each arrival or departu
 
 Who goes first is a rule of thumb, and it doesn't always give the least total delay. That a train
 waits for later ones only where that saves them more than it costs the train is only tested. Each
-change of order is weighed when it's made. In hindsight, about 3 in 1,000 forecasts for crowded random
-railways still had a wait that didn't pay, and NOTES.md says why.
+change of order is weighed when it's made. In hindsight, 1 or 2 in 1,000 forecasts for crowded random
+railways still had a wait that didn't pay. That a train with a clear run isn't held behind a jam is
+only tested too, and 2 or 3 in 1,000 late trains on those railways were. NOTES.md says why.
 
 The Rust tests run a whole day on a large railway through the built library.

@@ -6,8 +6,8 @@ import ../knockon { Railway }
 import ../situation { Event, Incident }
 import ../timetable { Connection, Section, Timetable, Track }
 import ./lines {
-  arrival, causes, departure, fault, headway, line, predict, predict_from, repeated, timing, train,
-  visit,
+  arrival, causes, closure, departure, fault, headway, line, predict, predict_from, repeated,
+  timing, train, visit,
 }
 
 fn change(from: Str, to: Str, station: Str, transfer: Int = 60, max_wait: Int = 120) -> Connection {
@@ -77,6 +77,26 @@ test "what a held train loses after its allowed wait isn't put down to the conne
 // NOTES.md has this as an open question.
 test "one origin that causes a hold and a shorter wait after it is listed with the hold's chain" {
   expect causes_of_hold_and_headway("door") == ["160 s door > branch at B: connection feeder"]
+}
+
+// NOTES.md has this as an open question.
+test "a connection is held even if the line closes meanwhile" {
+  forecast = predict(junction([change("feeder", "branch", "B")]), [
+    fault("door", departure("feeder", "A"), 130),
+    closure("wind", "B", "C", 450, 4000),
+  ])
+  expect causes(forecast, departure("branch", "B"))
+    == ["3510 s wind", "70 s door > branch at B: connection feeder"]
+}
+
+// NOTES.md has this as an open question.
+test "a feeder whose arrival went unreported is taken to have arrived as early as it could" {
+  timetable = junction([change("feeder", "branch", "B")])
+  var reports: List<(Event, Int)> = [(departure("feeder", "B"), 500)]
+  expect predict_from(timetable, 500, reports).connections == [:made]
+
+  reports.push((arrival("feeder", "B"), 470))
+  expect predict_from(timetable, 500, reports).connections == [:held(110)]
 }
 
 test "two trains can each wait for the other" {
