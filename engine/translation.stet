@@ -218,7 +218,6 @@ proof fn stays_behind(
 
   move_is_shown(past, times, forecast, ahead)
   move_is_shown(past, times, forecast, behind)
-  move_is_shown(past, times, forecast, behind + 1)
   prove spacing.keeps_behind(past, order, times, ahead, behind)
 }
 
@@ -337,7 +336,6 @@ proof fn entry_wait_is_shown(
   margin = network.resource_of(ahead).margin
   prove spacing.keeps_behind(past, order, times, ahead, id)
   resources_are_tracks(network, ahead, id)
-  move_is_shown(past, times, forecast, ahead)
   prove rules.is_cleared_by(
     network.timetable,
     past.now,
@@ -365,7 +363,6 @@ proof fn exit_wait_is_shown(
   claim rules.is_track_clear(network.timetable, past.now, forecast, network.step(id), times[id])
 
   margin = network.resource_of(ahead).margin
-  resources_are_tracks(network, ahead, id - 1)
   move_is_shown(past, times, forecast, ahead)
   prove rules.is_cleared_by(
     network.timetable,
