@@ -32,7 +32,7 @@ test "a punctual train that hands back a turn doesn't lose its own to a third tr
 
 // Reports the events that a forecast puts at or before `now`. Each train's latest is always
 // reported, and one in `keep_one_in` of the others.
-fn reports_of(
+pub fn reports_of(
   edit rng: Rng,
   world: World,
   forecast: Forecast,

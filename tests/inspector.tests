@@ -2,7 +2,7 @@
 
 import ../forecast { Forecast, Timing }
 import ../situation { Event, Incident, Side, Situation }
-import ../timetable { Connection, Section, Timetable }
+import ../timetable { Connection, Section, Timetable, Train, Visit }
 import ./auditor { Audit }
 import ./lines { timing }
 import ./worlds { visit_at }
@@ -18,7 +18,7 @@ pub data Stay { train: Text, place: Place, start: Step, end: Step }
 pub fn inspect(timetable: Timetable, situation: Situation, forecast: Forecast) {
   expect Set.of(forecast.origins).size == forecast.origins.size
   stays = all_stays(timetable, forecast)
-  inspect_missing_times(forecast)
+  inspect_missing_times(timetable, situation, forecast)
 
   // Where a report is missing, so may be the reason for a wait.
   is_complete = stays.size == timetable.trains.sum(train => 2 * train.calls.size - 1)
@@ -57,14 +57,52 @@ pub fn inspect(timetable: Timetable, situation: Situation, forecast: Forecast) {
 }
 
 // Only what has gone by may lack a time, so the rest of a train's journey can't be left out.
-fn inspect_missing_times(forecast: Forecast) {
-  for train in forecast.trains {
+fn inspect_missing_times(timetable: Timetable, situation: Situation, forecast: Forecast) {
+  for number, train in forecast.trains {
     timings = train.calls.flat_map(call => [call.arrival, call.departure])
-    next = (timings.find_last_where(found => found?.is_reported == true) else -1) + 1
+    var next = (timings.find_last_where(found => found?.is_reported == true) else -1) + 1
+    if next < timings.size and next % 2 == 0 {
+      event = Event { visit: visit_at(timetable.trains[number], next / 2), side: :arrival }
+      if is_shown_to_have_arrived(timetable, situation, event) {
+        expect timings[next] is none
+        next += 1
+      }
+    }
 
     // A train that has reached its last station may have cleared the platform too.
     if next < timings.size - 1 { expect timings[next..].all(found => found is not none) }
   }
+}
+
+// Whether this is an arrival off single track, and an opposing train is reported entering the
+// section late enough to show that it was made.
+pub fn is_shown_to_have_arrived(timetable: Timetable, situation: Situation, event: Event) -> Bool {
+  (train, index) = find_call(timetable, event.visit)
+  if event.side is :departure or index == 0 { return false }
+  (from, to) = (train.calls[index - 1].station, event.visit.station)
+  entry = Event { visit: visit_at(train, index - 1), side: :departure }
+  entered = situation.reports.last_where(report => report.event == entry)?.time else return false
+
+  section_of(timetable, :line(from, to)).track is :single and situation.reports.any(report => {
+    (other, at) = find_call(timetable, report.event.visit)
+    report.event.side is :departure
+      and report.event.visit.station == to
+      and other.calls.get(at + 1)?.station == from
+      and report.time > entered
+      and report.time >= entered + train.calls[index].min_run
+      and not situation.incidents.any(
+        each => each.effect is :holds(held, until) and held == event and until > report.time
+      )
+  })
+}
+
+fn find_call(timetable: Timetable, visit: Visit) -> (read Train, Int) {
+  train = timetable.trains.first_where(each => each.name == visit.train) else panic("no train")
+  for index in 0..train.calls.size {
+    if visit_at(train, index) == visit { return (train, index) }
+  }
+
+  panic("no call")
 }
 
 pub fn forbids(incident: Incident, stay: Stay, step: Step) -> Bool {

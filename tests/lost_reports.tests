@@ -1,9 +1,16 @@
 // A train whose arrival off single track goes unreported.
 
+import random { Rng }
 import ../forecast { Forecast }
-import ../situation { Event, Incident }
-import ../timetable { Timetable, Track }
-import ./lines { arrival, delays, departure, fault, line, predict_from, train }
+import ../knockon { Railway }
+import ../situation { BadSituation, Event, Incident, Situation }
+import ../timetable { Timetable, Track, Train }
+import ./generated { reports_of }
+import ./inspector { all_stays, inspect, is_shown_to_have_arrived }
+import ./lines {
+  arrival, delays, departure, fault, known_timing, line, predict, predict_from, train,
+}
+import ./worlds { random_world }
 
 fn crossing(track: Track = :single) -> Timetable {
   line("ABC", track, [
@@ -43,5 +50,66 @@ test "an opposing train shows nothing on double track, or if its entry isn't rep
     predict_from(crossing(), 800, left + [(arrival("V", "A"), 720)]),
   ] {
     expect delays(forecast, "U") == "A - 0, B 470 470, C 470 470"
+  }
+}
+
+// A train on the one section from A to B, which it's reported to have entered.
+data Run { name: Text, from: Text, to: Text, entered: Int, soonest: Int, is_reported_off: Bool }
+
+fn Run.is_off(self, runs: [Run]) -> Bool {
+  @is_reported_off
+    or runs.any(
+      other => other.from == @to and other.entered > @entered and other.entered >= @soonest
+    )
+}
+
+test "trains are head-on exactly if neither is reported or shown to have arrived" (seed: u64) {
+  var rng = random.new(seed), trains = List<Train>(), runs = List<Run>()
+  var reports = List<(Event, Int)>(), incidents = List<Incident>()
+  for number in 0..3 {
+    (from, to) = [("A", "B"), ("B", "A")][rng.below(2)]
+    (name, platform, due, run) = ("t{number}", number + 1, 100 * number, 10 * rng.below(4))
+    trains.push(train(name, "{from}{platform} {due}, {to}{platform} {due + run}"))
+
+    (entered, held) = (100 + 10 * rng.below(8) + rng.below(2), 10 * rng.below(20))
+    is_reported_off = rng.below(4) == 0
+    reports.push((departure(name, from), entered))
+    if is_reported_off { reports.push((arrival(name, to), entered + run)) }
+    incidents.push(fault("motor", arrival(name, to), held))
+    runs.push(Run { name, from, to, entered, soonest: max(entered + run, held), is_reported_off })
+  }
+
+  still_on = runs.filter(run => not run.is_off(runs))
+  is_head_on = still_on.any(run => run.from != still_on[0].from)
+  forecast = predict_from(line("AB", :single, trains), 210, reports, incidents) catch problem {
+    expect is_head_on and problem is BadSituation(:head_on(_, _))
+    return
+  }
+
+  expect not is_head_on
+  for run in runs {
+    expect (known_timing(forecast, arrival(run.name, run.to)) is none)
+      == (run.is_off(runs) and not run.is_reported_off)
+  }
+}
+
+test "a day keeps every rule without the arrivals that opposing trains show" (seed: u64) {
+  var rng = random.new(seed)
+  world = random_world(edit rng)
+  railway = Railway.new(world.timetable)
+  day = predict(world.timetable, world.incidents)
+  stays = all_stays(world.timetable, day)
+  for now in 10 + rng.below(20)..250 by 20 {
+    reports = reports_of(edit rng, world, day, now, 1)
+    full = Situation { now, reports, incidents: world.incidents }
+    lost = stays.filter(stay => is_shown_to_have_arrived(world.timetable, full, stay.end.event))
+    if lost.is_empty() { continue }
+
+    situation = Situation {
+      ..full,
+      reports: reports.filter(report => not lost.any(stay => stay.end.event == report.event)),
+    }
+
+    inspect(world.timetable, situation, railway.forecast(situation))
   }
 }
