@@ -7,9 +7,6 @@
   station before. For now, the caller can do that with an incident that holds the departure.
 - **Should a connection be held if that runs the train into a closure?** It is, so a hold of 70 s can
   cost an hour. The hour is blamed on the closure, so we take rule 3 to be kept.
-- **Should one missing report cost the whole forecast?** A train whose arrival on single track isn't
-  reported yet is head-on with the next to enter, and the call is refused. We could take it to have
-  arrived, but that would hide a real conflict.
 - **May a connection be listed as made on a guess?** If a feeder is reported further on, but its
   arrival isn't, it's taken to have arrived as early as it could. An onward train that hasn't left may
   then be shown as leaving before the passengers really reach it. We could list that as `unknown`.
@@ -56,6 +53,9 @@
 ### Reports
 - A train is where its furthest report left it, and one with no report hasn't set out. So a finished
   train still needs the report of its last arrival. A train between stations is given by its departure.
+- A train that's left on single track is taken to have arrived if an opposing train is reported
+  entering after it, at a second by which its minimum run and any incident would let it have arrived.
+  It's taken to have done so as early as it could, and stands at its platform.
 - Nothing is predicted before `now`, except that a train may be taken to be at its first platform
   already. A train is taken to have cleared its last platform when it was due to.
 - A reported time is repeated as it's given, even an early departure, and is marked as reported. The

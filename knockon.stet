@@ -33,7 +33,7 @@ export fn Railway.forecast(self, situation: Situation) -> Forecast fails BadSitu
 
   // Nothing that's still to come is left out, or passed off as a report.
   claim if succeeds { rules.lists_every_call(timetable, result) }
-  claim if succeeds { rules.times_every_step(timetable, result) }
+  claim if succeeds { rules.times_every_step(timetable, situation, result) }
   claim if succeeds { rules.repeats_the_reports(timetable, situation, result) }
 
   // No train is early, or faster than it can be.
@@ -65,7 +65,7 @@ export fn Railway.forecast(self, situation: Situation) -> Forecast fails BadSitu
     Results { network: @network, situation, incidents, past, explanation, passings }.forecast()
   proof {
     translation.reports_are_repeated(situation, past, dispatcher.times, forecast)
-    translation.steps_are_timed(past, dispatcher.times, forecast)
+    translation.steps_are_timed(situation, past, dispatcher.times, forecast)
     translation.nothing_is_early(past, dispatcher.times, forecast)
     translation.minimum_times_are_kept(past, dispatcher.times, forecast)
     translation.opposing_trains_are_apart(past, dispatcher.order, dispatcher.times, forecast)

@@ -54,21 +54,59 @@ pub spec fn has_its_report(
 }
 
 // Every step has a time, unless the reports show that it has gone by.
-pub spec fn times_every_step(timetable: Timetable, forecast: Forecast) -> Bool {
+pub spec fn times_every_step(
+  timetable: Timetable,
+  situation: Situation,
+  forecast: Forecast,
+) -> Bool {
   every step: Step {
     if step.is_in(timetable) and step.timing(forecast) is none {
-      has_gone_by(timetable, forecast, step)
+      has_gone_by(timetable, situation, forecast, step)
     }
   }
 }
 
-// The train is reported further on, or at the end of its journey.
-pub spec fn has_gone_by(timetable: Timetable, forecast: Forecast, step: Step) -> Bool {
+// The train is known to have got this far, or to the end of its journey.
+pub spec fn has_gone_by(
+  timetable: Timetable,
+  situation: Situation,
+  forecast: Forecast,
+  step: Step,
+) -> Bool {
   any seen: Step {
     seen.train == step.train
       and seen.is_in(timetable)
-      and seen.is_reported(forecast)
-      and (seen.index > step.index or not seen.next().next().is_in(timetable))
+      and (seen.is_reported(forecast)
+        or is_shown_to_have_arrived(timetable, situation, forecast, seen, situation.now))
+      and (seen.index >= step.index or not seen.next().next().is_in(timetable))
+  }
+}
+
+// The step takes its train off single track, and an opposing train is reported entering that by
+// `deadline`. It entered after this train did, and at a time by which this one could have arrived.
+pub spec fn is_shown_to_have_arrived(
+  timetable: Timetable,
+  situation: Situation,
+  forecast: Forecast,
+  step: Step,
+  deadline: Int,
+) -> Bool {
+  opaque
+
+  if not step.is_in(timetable) { return false }
+  entered = step.previous().reported(forecast) else return false
+  any opposing: Step {
+    are_opposed(timetable, step.previous(), opposing)
+      and opposing.reported(forecast) is some(time)
+      and entered < time <= deadline
+      and time >= entered + step.min_time(timetable)
+      and not is_held_at(timetable, situation.incidents, step, time)
+  }
+}
+
+pub spec fn is_held_at(timetable: Timetable, incidents: [Incident], step: Step, time: Int) -> Bool {
+  any incident in incidents {
+    incident.effect is :holds(event, until) and step.is_named(timetable, event) and time < until
   }
 }
 
@@ -166,10 +204,17 @@ pub spec fn keeps_minimum_times(timetable: Timetable, now: Int, forecast: Foreca
   every step: Step {
     if step.is_in(timetable) and step.index > 0 and step.predicted(forecast) is some(time) {
       time >= now
-        and step.previous().time(forecast) is some(since)
+        and soonest(timetable, forecast, step.previous()) is some(since)
         and time >= since + step.min_time(timetable)
     }
   }
+}
+
+// A step's time. If it has none, it was at least its minimum time after the one before.
+pub spec fn soonest(timetable: Timetable, forecast: Forecast, step: Step) -> Int? {
+  require step.is_in(timetable)
+
+  step.time(forecast) else ((try step.previous().time(forecast)) + step.min_time(timetable))
 }
 
 // Of two opposing runs on one single track that have yet to end, one is over before the other
@@ -273,7 +318,8 @@ pub spec fn has_reason(
 
   time == step.scheduled(timetable)
     or time == situation.now
-    or (step.index > 0 and step.previous().time(forecast) == time - step.min_time(timetable))
+    or (step.index > 0
+      and may_be_at(situation.now, forecast, step.previous(), time - step.min_time(timetable)))
     or is_incident_over(timetable, situation.incidents, step, time)
     or is_track_clear(timetable, situation.now, forecast, step, time)
     or is_hold_over(timetable, situation.now, forecast, step, time)

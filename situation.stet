@@ -28,7 +28,8 @@ pub data Report { event: Event, time: Time }
 
 pub data Situation {
   // The reports are complete up to this time. So each train is still where its furthest report left
-  // it, and one with no report hasn't set out.
+  // it, and one with no report hasn't set out. But a train is taken to have come off single track
+  // if an opposing one is reported entering that, at a time by which it could have arrived.
   now: Time,
   // These may be in any order, and may leave out a train's earlier events. If two give the same
   // event, the later one in the list counts.
@@ -45,7 +46,8 @@ pub type BadSituation =
   | report_after_now(Event)
   // This is reported as earlier than something that the train did before it.
   | report_out_of_order(Event)
-  // These two trains are reported to be facing each other on one single-track section.
+  // These two trains are reported to be facing each other on one single-track section, and the
+  // first couldn't have arrived by the time that the second entered.
   | head_on(Text, Text)
   // No way was found for this train to get past the others, on its timetabled platforms.
   | gridlock(Text)

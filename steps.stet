@@ -64,6 +64,10 @@ pub spec fn Step.is_reported(self, forecast: Forecast) -> Bool {
   @timing(forecast) is some(timing) and timing.is_reported
 }
 
+pub spec fn Step.reported(self, forecast: Forecast) -> Int? {
+  if @is_reported(forecast) { @time(forecast) } else { none }
+}
+
 // The step's time, if that's a prediction.
 pub spec fn Step.predicted(self, forecast: Forecast) -> Int? {
   timing = try @timing(forecast)

@@ -166,6 +166,12 @@ fn Past.add_train(edit self, incidents: Incidents, route: Route) fails BadSituat
     next = id + 1
   }
 
+  // An opposing train may show that the report of an arrival was lost. A later one is refused.
+  if next <= route.last and @opposing_entry(incidents, next) is some(entered) and entered <= @now {
+    @times[next] = min(@earliest(incidents, next), entered)
+    next += 1
+  }
+
   // A feed needn't say that a train has cleared its last platform.
   if next == route.last and @earliest(incidents, next) <= @now {
     @times[next] = @earliest(incidents, next)
@@ -173,6 +179,24 @@ fn Past.add_train(edit self, incidents: Incidents, route: Route) fails BadSituat
   }
 
   @next_moves.push(next)
+}
+
+// If a move takes its train off single track, this is the first time that an opposing train is
+// reported entering after it, by which it could have been made.
+fn Past.opposing_entry(self, incidents: Incidents, id: MoveId) -> Int? {
+  own = id - 1
+  if id == @network.route(id).first
+      or not @is_reported[own]
+      or @network.kind(own) is not :single_track {
+    return none
+  }
+
+  soonest = incidents.clear_time(id, @times[own] + @network.moves[id].min_time)
+  @network.users[@network.resource(own)]
+    .filter(other => @is_reported[other] and not @network.can_follow(own, other))
+    .map(other => @times[other])
+    .filter(time => time > @times[own] and time >= soonest)
+    .min()
 }
 
 // Estimates the moves from `first` up to a reported one. The train is taken to have run as early as

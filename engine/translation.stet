@@ -40,14 +40,14 @@ pub proof fn reports_are_repeated(
   }
 }
 
-pub proof fn steps_are_timed(past: Past, times: [Int], forecast: Forecast) {
+pub proof fn steps_are_timed(situation: Situation, past: Past, times: [Int], forecast: Forecast) {
   require shows(forecast, past, times)
-  claim rules.times_every_step(past.network.timetable, forecast)
+  claim rules.times_every_step(past.network.timetable, situation, forecast)
 
   network = past.network
   prove every step: Step {
     if step.is_in(network.timetable) and step.timing(forecast) is none {
-      rules.has_gone_by(network.timetable, forecast, step)
+      rules.has_gone_by(network.timetable, situation, forecast, step)
     }
   } by {
     prove past.is_gap(network.move_of(step))

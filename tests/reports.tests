@@ -96,7 +96,7 @@ test "reports that can't be true are refused" {
   ]) fails :report_out_of_order(_)
   expect predict_from(crossing(), 400, [
     (departure("up", "A"), 30),
-    (departure("down", "B"), 390),
+    (departure("down", "B"), 329),
   ]) fails :head_on("up", "down")
 }
 
