@@ -79,14 +79,32 @@ test "one origin that causes a hold and a shorter wait after it is listed with t
   expect causes_of_hold_and_headway("door") == ["160 s door > branch at B: connection feeder"]
 }
 
-// NOTES.md has this as an open question.
-test "a connection is held even if the line closes meanwhile" {
-  forecast = predict(junction([change("feeder", "branch", "B")]), [
-    fault("door", departure("feeder", "A"), 130),
-    closure("wind", "B", "C", 450, 4000),
-  ])
-  expect causes(forecast, departure("branch", "B"))
-    == ["3510 s wind", "70 s door > branch at B: connection feeder"]
+// O is due to leave B at 450, and may be held until 570. F's passengers would be aboard at 520.
+fn with_closures(closures: List<Incident>) -> Forecast {
+  trains = [train("F", "A1 0 30, B1 330 360"), train("O", "B2 300 450, C1 750 780, D1 1080")]
+  timetable = Timetable { ..line("ABCD", :double, trains), connections: [change("F", "O", "B")] }
+  predict(timetable, [fault("door", departure("F", "A"), 160)] + closures)
+}
+
+// The connection's outcome, and when O leaves.
+fn decision_if_closed(since: Int, until: Int) -> (Outcome, Int) {
+  forecast = with_closures([closure("wind", "B", "C", since, until)])
+  (forecast.connections[0], timing(forecast, departure("O", "B")).expected)
+}
+
+test decision_if_closed {
+  500, 4000 => (:missed, 450)
+  500, 571  => (:missed, 450)
+  500, 570  => (:held(70), 570)
+  520, 4000 => (:missed, 450)
+  521, 4000 => (:held(70), 520)
+  450, 4000 => (:made, 4000)
+}
+
+test "a connection is held even if a section further down the line closes meanwhile" {
+  forecast = with_closures([closure("wind", "C", "D", 800, 4000)])
+  expect causes(forecast, departure("O", "C"))
+    == ["3150 s wind", "70 s door > O at B: connection F"]
 }
 
 // NOTES.md has this as an open question.
