@@ -5,7 +5,7 @@
 import ../forecast { Forecast, Origin, Timing }
 import ../situation { Event, Incident, Situation }
 import ../timetable { Timetable }
-import ./inspector { Stay, Step, earliest_behind, forbids_at }
+import ./inspector { Stay, Step, earliest_behind, forbids_at, may_hold }
 import ./lines { known_timing }
 
 pub data Audit { timetable: Timetable, situation: Situation, forecast: Forecast, stays: List<Stay> }
@@ -192,8 +192,13 @@ fn Audit.waits(self, step: Step) -> List<Wait> {
     awaited =
       known_timing(@forecast, Event { visit: connection.feeder, side: :arrival }) else continue
     until = awaited.expected + connection.transfer
-    has_waited = until <= step.timing.expected
-      or (step.timing.is_reported and awaited.expected < step.timing.expected)
+    has_waited = if step.timing.is_reported {
+      awaited.expected < step.timing.expected
+    } else {
+      until <= step.timing.expected
+        and may_hold(@timetable, @situation.incidents, connection, until)
+    }
+
     if has_waited and until <= step.timing.scheduled + connection.max_wait {
       waits.push(Wait { until, awaited })
     }

@@ -101,6 +101,30 @@ test decision_if_closed {
   450, 4000 => (:made, 4000)
 }
 
+test "however the line is closed, no hold keeps a train beyond its allowed wait" (seed: u64) {
+  var rng = random.new(seed), closed = Set<Int>()
+  var incidents: List<Incident> = [fault("door", departure("feeder", "A"), 30 + 10 * rng.below(18))]
+  for _ in 0..3 {
+    since = 400 + 10 * rng.below(16) + rng.below(2)
+    until = since + 10 * rng.below(12)
+    incidents.push(closure("wind", "C", "B", since, until))
+    for second in since..until { closed.add(second) }
+  }
+
+  forecast = predict(junction([change("feeder", "branch", "B")]), incidents)
+  found = timing(forecast, departure("branch", "B"))
+  var leaves = max(timing(forecast, arrival("feeder", "B")).expected + 60, 420)
+  while closed.has(leaves) { leaves += 1 }
+  if leaves <= 540 {
+    expect found.expected == leaves and forecast.connections != [:missed]
+  } else {
+    alone = predict(junction([]), incidents)
+    expect found.expected == timing(alone, departure("branch", "B")).expected
+    expect causes(forecast, departure("branch", "B")) == causes(alone, departure("branch", "B"))
+    expect forecast.connections[0] is :made | :missed
+  }
+}
+
 test "a connection is held even if a section further down the line closes meanwhile" {
   forecast = with_closures([closure("wind", "C", "D", 800, 4000)])
   expect causes(forecast, departure("O", "C"))

@@ -3,7 +3,7 @@
 
 import ../forecast { Forecast }
 import ../situation { Event }
-import ./inspector { Stay, Step, all_stays, earliest_behind, forbids, passengers_ready }
+import ./inspector { Stay, Step, all_stays, earliest_behind, forbids, may_hold, passengers_ready }
 import ./generated { forecast_again }
 import ./worlds { World }
 
@@ -93,7 +93,7 @@ fn Day.earliest(self, journey: [Stay], sooner: [Stay], index: Int, since: Int) -
   for connection in @world.timetable.connections {
     if step.event != (Event { visit: connection.onward, side: :departure }) { continue }
     ready = passengers_ready(@forecast, connection)
-    if ready - step.timing.scheduled <= connection.max_wait { time = max(time, ready) }
+    if may_hold(@world.timetable, @world.incidents, connection, ready) { time = max(time, ready) }
   }
 
   @allowed_time(stay, step, time)

@@ -229,6 +229,30 @@ pub fn passengers_ready(forecast: Forecast, connection: Connection) -> Int {
     + connection.transfer
 }
 
+// Whether the onward train's way out is open at some second from when the passengers are aboard to
+// the end of its allowed wait.
+pub fn may_hold(
+  timetable: Timetable,
+  incidents: [Incident],
+  connection: Connection,
+  aboard: Int,
+) -> Bool {
+  (train, index) = find_call(timetable, connection.onward)
+  call = train.calls[index]
+  way_out = Place.line(call.station, train.calls.get(index + 1)?.station else "")
+  for second in aboard..=call.departure + connection.max_wait {
+    is_closed = incidents.any(each => {
+      each.effect is :closes(from, to, since, until)
+        and since <= second < until
+        and is_between(way_out, from, to)
+    })
+
+    if not is_closed { return true }
+  }
+
+  false
+}
+
 // The train leaves as soon as a connection's passengers are aboard, and within its allowed wait.
 fn is_held(timetable: Timetable, forecast: Forecast, step: Step) -> Bool {
   timetable.connections.any(connection => {
@@ -247,12 +271,12 @@ fn inspect_connections(timetable: Timetable, situation: Situation, forecast: For
     expect (outcome is :missed) == (onward.expected < ready)
 
     // Only what has really happened can lose a connection that could be held.
-    if situation.reports.is_empty() and ready - onward.scheduled <= connection.max_wait {
-      expect outcome is not :missed
-    }
+    is_in_reach = may_hold(timetable, situation.incidents, connection, ready)
+    if situation.reports.is_empty() and is_in_reach { expect outcome is not :missed }
 
     if outcome is :held(wait) {
       expect wait == ready - onward.scheduled and 0 < wait <= connection.max_wait
+      expect is_in_reach or onward.is_reported
     }
   }
 }

@@ -4,7 +4,7 @@ import random { Rng }
 import ../forecast { Forecast }
 import ../knockon { Railway }
 import ../timetable { Connection, Section, Timetable, Track, Visit }
-import ./inspector { Stay, all_stays, forbids, is_safely_ahead, passengers_ready }
+import ./inspector { Stay, all_stays, forbids, is_safely_ahead, may_hold, passengers_ready }
 import ./lines { arrival, delays, departure, fault, headway, line, predict, repeated, train, visit }
 import ./worlds { World, random_corridor, random_world }
 
@@ -43,15 +43,17 @@ fn needlessly_late(world: World) -> List<Text> {
     .filter(found => found.calls[found.calls.size - 1].arrival?.delay != 0)
     .map(found => found.name)
     .filter(name => {
-      not is_held(world.timetable, forecast, name)
+      not is_held(world, forecast, name)
         and stays.all(stay => stay.train != name or could_be_on_time(world, stays, stay))
     })
 }
 
-fn is_held(timetable: Timetable, forecast: Forecast, name: Str) -> Bool {
-  timetable.connections.any(connection => {
-    wait = passengers_ready(forecast, connection) - due_to_leave(timetable, connection.onward)
-    connection.onward.train == name and 0 < wait <= connection.max_wait
+fn is_held(world: World, forecast: Forecast, name: Str) -> Bool {
+  world.timetable.connections.any(connection => {
+    aboard = passengers_ready(forecast, connection)
+    connection.onward.train == name
+      and aboard > due_to_leave(world.timetable, connection.onward)
+      and may_hold(world.timetable, world.incidents, connection, aboard)
   })
 }
 
