@@ -5,8 +5,6 @@
   waits outside a station whose platform a broken train is at. An express behind it then waits too,
   for hours and whatever its priority, though it could have passed if the train had been kept at the
   station before. For now, the caller can do that with an incident that holds the departure.
-- **Should a connection be held if that runs the train into a closure?** It is, so a hold of 70 s can
-  cost an hour. The hour is blamed on the closure, so we take rule 3 to be kept.
 - **May a connection be listed as made on a guess?** If a feeder is reported further on, but its
   arrival isn't, it's taken to have arrived as early as it could. An onward train that hasn't left may
   then be shown as leaving before the passengers really reach it. We could list that as `unknown`.
@@ -88,6 +86,9 @@
   takes one, it's handed back whatever that costs, where that alone keeps the train on time.
 - A connection is held if its passengers will be aboard within the allowed wait. Otherwise the train
   doesn't wait at all. A held train may then be delayed further by other trains.
+- Nor does it wait if the section that it leaves by is closed from the second that they'd be aboard
+  to beyond the end of the allowed wait, by one closure or several. A train that has already left is
+  taken to have waited as usual, whatever was closed.
 - A train doesn't wait for a feeder that's queued behind it, as reports can leave one.
 - The allowed wait is measured from the timetabled departure. A train that's already later than that
   isn't held any further.

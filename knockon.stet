@@ -56,7 +56,8 @@ export fn Railway.forecast(self, situation: Situation) -> Forecast fails BadSitu
   incidents = Incidents.new(@network, situation.incidents)
   past = Past.new(@network, incidents, situation)
   positions = Positions.new(@network, past)
-  order = Order.new(@network, past, positions, untangle.moves_back_to_order(@network, positions))
+  first_moves = untangle.moves_back_to_order(@network, positions)
+  order = Order.new(@network, incidents, past, positions, first_moves)
   var dispatcher = Dispatcher.new(@network, incidents, past, order)
   dispatcher.run()
   explanation = Explanation.new(@network, incidents, dispatcher.order, dispatcher.times, past)

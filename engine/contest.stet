@@ -112,7 +112,7 @@ pub fn Trial.pays(self, outlook: Outlook) -> Bool {
 
 // Whether the change lets later trains past a feeder whose connection could otherwise be held.
 pub fn Trial.loses_connection(self, outlook: Outlook) -> Bool {
-  Outlook { network, order, times, .. } = outlook
+  Outlook { network, incidents, order, times } = outlook
   if @passing.all(other => is_earlier(network, other, @idle.held)) { return false }
 
   for _, stop in @idle.stops {
@@ -124,8 +124,8 @@ pub fn Trial.loses_connection(self, outlook: Outlook) -> Bool {
       later = @after.get(id) else max(times[id], later + min_time)
       for transfer in network.transfers_from(id) {
         if not order.is_booked(transfer.departure)
-            and transfer.policy.hold_until(sooner) is not none
-            and transfer.policy.hold_until(later) is none {
+            and incidents.hold_until(transfer, sooner) is not none
+            and incidents.hold_until(transfer, later) is none {
           return true
         }
       }

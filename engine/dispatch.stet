@@ -381,7 +381,7 @@ fn Dispatcher.ready_time(self, id: MoveId) -> Int {
 
   for transfer in @network.transfers_into(id) {
     if not @order.is_booked(transfer.arrival) { continue }
-    if transfer.policy.hold_until(@times[transfer.arrival]) is some(until) {
+    if @incidents.hold_until(transfer, @times[transfer.arrival]) is some(until) {
       time = max(time, until)
     }
   }

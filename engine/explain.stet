@@ -262,7 +262,7 @@ fn Explanation.holdups(self, id: MoveId, ready: Int) -> List<Holdup> {
   }
 
   for transfer in @network.transfers_into(id) {
-    until = transfer.policy.hold_until(@times[transfer.arrival]) else continue
+    until = @hold_until(transfer) else continue
 
     // A real train leaves once the passengers are aboard, which may take less than the transfer
     // time.
@@ -280,6 +280,17 @@ fn Explanation.holdups(self, id: MoveId, ready: Int) -> List<Holdup> {
 
   holdups.sort_by(holdup => (holdup.is_out_of_turn, holdup.until))
   holdups
+}
+
+// When a connection's passengers are aboard, if the onward train could be held for them. One that
+// has left may have been, whatever was closed.
+pub fn Explanation.hold_until(self, transfer: Transfer) -> Int? {
+  arrived = @times[transfer.arrival]
+  if @past.has(transfer.departure) {
+    transfer.policy.hold_until(arrived)
+  } else {
+    @incidents.hold_until(transfer, arrived)
+  }
 }
 
 // The moves that entered the same resource before this one, and weren't clear of it by `ready`.

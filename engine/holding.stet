@@ -12,8 +12,11 @@ pub fn Policy.hold_until(self, feeder_arrival: Int) -> Int? {
   claim if result is some(until) { until == feeder_arrival + @transfer_time }
 
   aboard = feeder_arrival + @transfer_time
-  if aboard - @scheduled <= @max_wait { aboard } else { none }
+  if @allows(aboard) { aboard } else { none }
 }
+
+// Whether the onward train may be held until this time.
+pub fn Policy.allows(self, time: Int) -> Bool { time - @scheduled <= @max_wait }
 
 // `ready` is when the onward train could have left if it had the railway to itself.
 pub fn Policy.outcome(self, feeder_arrival: Int, ready: Int, departure: Int) -> Outcome {

@@ -3,7 +3,7 @@
 import ../rules
 import ../situation { BadSituation, Incident }
 import ../steps { Place }
-import ./network { MoveId, Network }
+import ./network { MoveId, Network, Transfer }
 import ./tracks { ResourceId }
 
 // The first position in the caller's list that has an incident's name.
@@ -116,7 +116,10 @@ pub fn Incidents.stoppage_at(self, id: MoveId, time: Int) -> Stoppage? {
   claim if result is some(stoppage) { time < stoppage.until and @ends_at(id, stoppage.until) }
 
   if @holds.get(id) is some(holds) and covering(holds, time) is some(hold) { return hold }
+  @closure_at(id, time)
+}
 
+fn Incidents.closure_at(self, id: MoveId, time: Int) -> Stoppage? {
   resource = try @network.moves[id].enters
   covering(try @closures.get(resource), time)
 }
@@ -132,6 +135,17 @@ pub fn Incidents.clear_time(self, id: MoveId, ready: Int) -> Int {
   var time = ready
   while @stoppage_at(id, time) is some(stoppage) { time = stoppage.until }
   time
+}
+
+// When a connection's passengers would be aboard, or none if the onward train isn't held for them.
+// It isn't if its way out is closed from then until the allowed wait is over.
+pub fn Incidents.hold_until(self, transfer: Transfer, feeder_arrival: Int) -> Int? {
+  claim result is none or result == transfer.policy.hold_until(feeder_arrival)
+
+  aboard = try transfer.policy.hold_until(feeder_arrival)
+  var opens = aboard
+  while @closure_at(transfer.departure, opens) is some(closure) { opens = closure.until }
+  if transfer.policy.allows(opens) { aboard } else { none }
 }
 
 // When the section that a move enters next closes, after `time`.

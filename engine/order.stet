@@ -4,6 +4,7 @@
 // No move ever waits for itself, however indirectly, and that's what rules out a gridlock. It's
 // true of the order that this starts with, and every change here has to keep it so.
 
+import ./incidents { Incidents }
 import ./layout
 import ./network { MoveId, Network, TrainId, Wait }
 import ./past { Past }
@@ -13,6 +14,7 @@ import ./tracks { ResourceId }
 
 pub type Order {
   pub readonly network: read Network,
+  incidents: read Incidents,
   // For each resource, the moves that enter it.
   pub readonly queues: List<List<MoveId>>,
   // For each move that enters a resource, its position in that queue.
@@ -113,6 +115,7 @@ spec fn Span.is_in(self, slots: [Int]) -> Bool {
 // and then the rest in timetable order.
 pub fn Order.new(
   network: Network,
+  incidents: Incidents,
   past: Past,
   positions: Positions,
   first_moves: [MoveId],
@@ -140,7 +143,7 @@ pub fn Order.new(
     queues.push(queue)
   }
 
-  Order { network, queues, slots, next_moves: past.next_moves }
+  Order { network, incidents, queues, slots, next_moves: past.next_moves }
 }
 
 // Trains that have left a resource are ahead of those that are on it, and then come the rest.
@@ -347,7 +350,7 @@ pub fn Order.blocker(self, id: MoveId) -> MoveId? {
 // The feeders' arrivals that aren't booked yet, and that a departure might still be held for.
 pub fn Order.feeders(self, id: MoveId, time_of: fn(MoveId) -> Int) -> List<MoveId> {
   @network.transfers_into(id).filter_map(transfer => {
-    is_in_time = transfer.policy.hold_until(time_of(transfer.arrival)) is not none
+    is_in_time = @incidents.hold_until(transfer, time_of(transfer.arrival)) is not none
     if is_in_time and not @is_booked(transfer.arrival) { transfer.arrival } else { none }
   })
 }

@@ -76,7 +76,7 @@ pub fn Outlook.already_lost(self, id: MoveId) -> Int {
 fn Outlook.after_connections(self, id: MoveId, ready: Int) -> Int {
   var time = ready
   for transfer in @network.transfers_into(id) {
-    if transfer.policy.hold_until(@times[transfer.arrival]) is some(until) {
+    if @incidents.hold_until(transfer, @times[transfer.arrival]) is some(until) {
       time = max(time, until)
     }
   }

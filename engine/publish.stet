@@ -162,11 +162,12 @@ fn Results.outcome(self, transfer: Transfer) -> Outcome {
 
   move = @network.moves[id]
   dwell_end = @explanation.account(id - 1).time + move.min_time
-  transfer.policy.outcome(
+  outcome = transfer.policy.outcome(
     feeder_arrival: @explanation.account(transfer.arrival).time,
     ready: @incidents.clear_time(id, max(move.scheduled, dwell_end)),
     departure: @explanation.account(id).time,
   )
+  if outcome is :held(_) and @explanation.hold_until(transfer) is none { :made } else { outcome }
 }
 
 fn Results.overtake(self, found: Passing) -> Overtake {

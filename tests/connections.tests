@@ -125,6 +125,19 @@ test "however the line is closed, no hold keeps a train beyond its allowed wait"
   }
 }
 
+test "a train that another puts into a closure takes the passengers, and wasn't held for them" {
+  var timetable = junction([change("feeder", "branch", "B")])
+  timetable.trains.push(train("ahead", "B3 300 360, C3 660", priority: 1000))
+  forecast = predict(timetable, [
+    fault("door", departure("feeder", "A"), 130),
+    fault("horn", departure("ahead", "B"), 400),
+    closure("wind", "B", "C", 450, 4000),
+  ])
+  expect forecast.connections == [:made]
+  expect causes(forecast, departure("branch", "B"))
+    == ["3540 s wind", "40 s horn > branch at B: following ahead"]
+}
+
 test "a connection is held even if a section further down the line closes meanwhile" {
   forecast = with_closures([closure("wind", "C", "D", 800, 4000)])
   expect causes(forecast, departure("O", "C"))
