@@ -144,16 +144,6 @@ test "a connection is held even if a section further down the line closes meanwh
     == ["3150 s wind", "70 s door > O at B: connection F"]
 }
 
-// NOTES.md has this as an open question.
-test "a feeder whose arrival went unreported is taken to have arrived as early as it could" {
-  timetable = junction([change("feeder", "branch", "B")])
-  var reports: List<(Event, Int)> = [(departure("feeder", "B"), 500)]
-  expect predict_from(timetable, 500, reports).connections == [:made]
-
-  reports.push((arrival("feeder", "B"), 470))
-  expect predict_from(timetable, 500, reports).connections == [:held(110)]
-}
-
 test "two trains can each wait for the other" {
   timetable = junction([change("feeder", "branch", "B"), change("branch", "feeder", "B")])
   forecast = predict(timetable, [

@@ -1,14 +1,15 @@
-// A train whose arrival off single track goes unreported.
+// Arrivals that go unreported: off single track, and of a connection's feeder.
 
 import random { Rng }
-import ../forecast { Forecast }
+import ../forecast { Forecast, Outcome }
 import ../knockon { Railway }
 import ../situation { BadSituation, Event, Incident, Situation }
-import ../timetable { Timetable, Track, Train }
+import ../timetable { Connection, Timetable, Track, Train }
 import ./generated { reports_of }
 import ./inspector { all_stays, inspect, is_shown_to_have_arrived }
 import ./lines {
-  arrival, delays, departure, fault, known_timing, line, predict, predict_from, train,
+  arrival, delays, departure, fault, known_timing, line, predict, predict_from, timing, train,
+  visit,
 }
 import ./worlds { random_world }
 
@@ -112,4 +113,48 @@ test "a day keeps every rule without the arrivals that opposing trains show" (se
 
     inspect(world.timetable, situation, railway.forecast(situation))
   }
+}
+
+fn with_change(timetable: Timetable, feeder: Str, onward: Str, transfer: Int) -> Timetable {
+  change = Connection {
+    feeder: visit(feeder, "B"),
+    onward: visit(onward, "B"),
+    transfer,
+    max_wait: 300,
+  }
+
+  Timetable { ..timetable, connections: [change] }
+}
+
+// F's passengers need 300 s to reach O, which is due to leave B at 700. F is next seen leaving B.
+fn outcome_if_feeder_left(left: Int) -> Outcome {
+  timetable = line("ABC", :double, [
+    train("F", "A1 0 30, B1 330 360, C1 660 690"),
+    train("O", "B2 300 700, A2 1000 1030"),
+  ])
+  reports = [(arrival("O", "B"), 300), (departure("F", "A"), 30), (departure("F", "B"), left)]
+  forecast = predict_from(with_change(timetable, "F", "O", 300), 650, reports)
+  expect timing(forecast, departure("O", "B")).expected == 700
+  forecast.connections[0]
+}
+
+test outcome_if_feeder_left {
+  430 => :made
+  431 => :unknown
+  640 => :unknown
+}
+
+// U's passengers need 320 s to reach O, which is due to leave B at 720.
+fn outcome_if_opposed(entered: Int, more: List<(Event, Int)> = []) -> Outcome {
+  var timetable = crossing()
+  timetable.trains.push(train("O", "B3 300 720, C3 1020 1050"))
+  reports: List<(Event, Int)> = [(departure("U", "A"), 30), (departure("V", "B"), entered)]
+  predict_from(with_change(timetable, "U", "O", 320), 440, reports + more).connections[0]
+}
+
+test "a feeder had come off single track by the time that an opposing train entered" {
+  expect outcome_if_opposed(400) == :made
+  expect outcome_if_opposed(401) == :unknown
+  expect outcome_if_opposed(400, [(departure("U", "B"), 440)]) == :made
+  expect outcome_if_opposed(401, [(departure("U", "B"), 430)]) == :made
 }
