@@ -158,3 +158,27 @@ test "a feeder had come off single track by the time that an opposing train ente
   expect outcome_if_opposed(400, [(departure("U", "B"), 440)]) == :made
   expect outcome_if_opposed(401, [(departure("U", "B"), 430)]) == :made
 }
+
+test "a connection is promised exactly if the latest arrival that the reports allow would do" (
+  seed: u64,
+) {
+  var rng = random.new(seed)
+  feeder = train("F", "A1 0 30, B1 130 160, C1 260 290, D1 390 420", slack: 10 * rng.below(3))
+  onward = train("O", "B2 0 {600 + 10 * rng.below(10)}, A2 900 930")
+  transfer = 10 + 10 * rng.below(46)
+  timetable = with_change(line("ABCD", :double, [feeder, onward]), "F", "O", transfer)
+  incidents: List<Incident> = [fault("door", departure("F", "A"), 10 * rng.below(25))]
+
+  // The feeder arrives, and runs on as fast as it can until it's next seen.
+  arrived = 350 + 10 * rng.below(10) + rng.below(2)
+  (event, since) = [
+    (departure("F", "B"), 30),
+    (arrival("F", "C"), 30 + feeder.calls[2].min_run),
+    (departure("F", "C"), 60 + feeder.calls[2].min_run),
+  ][rng.below(3)]
+  forecast = predict_from(timetable, 610, [(event, arrived + since)], incidents)
+
+  is_in_time = arrived + transfer <= timing(forecast, departure("O", "B")).expected
+  expect forecast.connections[0] is not :missed
+  expect (forecast.connections[0] is :unknown) == not is_in_time
+}
