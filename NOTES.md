@@ -5,9 +5,6 @@
   waits outside a station whose platform a broken train is at. An express behind it then waits too,
   for hours and whatever its priority, though it could have passed if the train had been kept at the
   station before. For now, the caller can do that with an incident that holds the departure.
-- **May a connection be listed as made on a guess?** If a feeder is reported further on, but its
-  arrival isn't, it's taken to have arrived as early as it could. An onward train that hasn't left may
-  then be shown as leaving before the passengers really reach it. We could list that as `unknown`.
 - **May a train with a clear run ever be late?** Each choice is made once, on the times known then,
   and a train keeps its place behind a feeder that might yet be in time. On crowded random railways,
   2 or 3 in 1,000 late trains could have kept their whole timetable without delaying anyone. Ruling
@@ -28,7 +25,7 @@
 
 ## Rules that must always hold
 1. No train is predicted to leave a passenger stop early.
-2. Opposing trains are never predicted to share a single-track section.
+2. Opposing trains are never predicted to share a single-track section, whatever reports are missing.
 3. A connection is held only within its allowed wait.
 4. The causes of a delay add up to exactly its length in seconds.
 5. No train is shown as late without a reason: with no incidents, and no train reported late,
@@ -36,6 +33,7 @@
 6. Every train gets to the end of its journey. The forecast never sends trains into a gridlock.
 7. A train is put behind later ones only where that saves them more than it costs the train, by
    priority, counting all that it waits there for them.
+8. No connection is promised when a missing report leaves it in doubt.
 
 ## Other rules
 
@@ -59,6 +57,10 @@
 - A reported time is repeated as it's given, even an early departure, and is marked as reported. The
   rules that must always hold are about predictions, apart from those on causes.
 - An event that has gone by with no report has no time in the forecast.
+- A train waits for a feeder whose arrival has no time as if that came as early as it could. Until the
+  train leaves, the connection is `unknown` unless it's missed even so, or would be made had the feeder
+  come as late as it could. That's by its next report less its minimum times, or by when an opposing
+  train entered the single track behind it, whichever is sooner.
 - A report overrules an incident. Of two reports of one event, the later in the list counts.
 - Reports are refused if one is after `now`, if a train's times go backward, or if two trains are
   head-on on single track. Two trains at one platform are accepted, and leave in the order they came.

@@ -68,7 +68,7 @@ pub type Outcome =
   // The onward train is held for them until this many seconds after its timetabled departure.
   | held(Int)
   | missed
-  // The onward train has left, and a report that would settle it is missing.
+  // A report that would settle it is missing.
   | unknown
 
 // One train passes another at a station.

@@ -46,7 +46,10 @@ export fn Railway.forecast(self, situation: Situation) -> Forecast fails BadSitu
 
   // A connection is held only within its allowed wait: as it's listed, by when the train leaves,
   // and in the chains of causes.
-  claim if succeeds { rules.holds_within_allowed_waits(timetable, result) }
+  claim if succeeds {
+    rules.holds_within_allowed_waits(timetable, situation, result)
+  }
+
   claim if succeeds { rules.waits_only_for_a_reason(timetable, situation, result) }
   claim if succeeds { rules.blames_only_allowed_holds(timetable, result) }
 
@@ -71,7 +74,7 @@ export fn Railway.forecast(self, situation: Situation) -> Forecast fails BadSitu
     translation.minimum_times_are_kept(past, dispatcher.times, forecast)
     translation.opposing_trains_are_apart(past, dispatcher.order, dispatcher.times, forecast)
     translation.margins_are_kept(past, dispatcher.order, dispatcher.times, forecast)
-    translation.outcomes_agree(past, dispatcher.times, forecast)
+    translation.outcomes_agree(situation, past, dispatcher.times, forecast)
     translation.blamed_holds_are_allowed(past, dispatcher.times, explanation.links, forecast)
     translation.reasons_are_shown(
       situation, past, incidents, dispatcher.order, dispatcher.times, forecast,

@@ -135,16 +135,22 @@ pub spec fn is_nowhere_early(timetable: Timetable, forecast: Forecast) -> Bool {
 }
 
 // No connection is listed as held for longer than its allowed wait, and what's listed agrees with
-// the two trains' times.
-pub spec fn holds_within_allowed_waits(timetable: Timetable, forecast: Forecast) -> Bool {
+// the two trains' times. One whose onward train has yet to leave is promised only if no missing
+// report leaves it in doubt, and is unknown only if one does.
+pub spec fn holds_within_allowed_waits(
+  timetable: Timetable,
+  situation: Situation,
+  forecast: Forecast,
+) -> Bool {
   forecast.connections.size == timetable.connections.size
     and every index, connection in timetable.connections {
-      is_outcome_of(timetable, forecast, connection, forecast.connections[index])
+      is_outcome_of(timetable, situation, forecast, connection, forecast.connections[index])
     }
 }
 
 pub spec fn is_outcome_of(
   timetable: Timetable,
+  situation: Situation,
   forecast: Forecast,
   connection: Connection,
   outcome: Outcome,
@@ -159,8 +165,47 @@ pub spec fn is_outcome_of(
           feeder.time(forecast),
           onward.time(forecast),
         )
-        and (outcome is not :unknown or onward.predicted(forecast) is none)
+        and if onward.predicted(forecast) is some(leaves) and outcome is not :missed {
+          (outcome is :unknown)
+            == is_in_doubt(timetable, situation, forecast, feeder, leaves - connection.transfer)
+        }
     }
+  }
+}
+
+// A step has no time, and the reports would allow it to have been made after `deadline`.
+pub spec fn is_in_doubt(
+  timetable: Timetable,
+  situation: Situation,
+  forecast: Forecast,
+  step: Step,
+  deadline: Int,
+) -> Bool {
+  step.time(forecast) is none
+    and not is_seen_in_time(timetable, forecast, step, deadline)
+    and not is_shown_to_have_arrived(timetable, situation, forecast, step, deadline)
+}
+
+// The train's next report is so soon that, by its minimum times, it made this step by `deadline`.
+pub spec fn is_seen_in_time(
+  timetable: Timetable,
+  forecast: Forecast,
+  step: Step,
+  deadline: Int,
+) -> Bool {
+  decreases if step.is_in(timetable) {
+    2 * timetable.trains[step.train].calls.size - step.index
+  } else {
+    0
+  }
+
+  next = step.next()
+  if not step.is_in(timetable) or not next.is_in(timetable) { return false }
+  latest = deadline + next.min_time(timetable)
+  if next.reported(forecast) is some(time) {
+    time <= latest
+  } else {
+    is_seen_in_time(timetable, forecast, next, latest)
   }
 }
 

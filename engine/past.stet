@@ -181,6 +181,19 @@ fn Past.add_train(edit self, incidents: Incidents, route: Route) fails BadSituat
   @next_moves.push(next)
 }
 
+// Whether the reports leave no doubt that a move was made by `deadline`.
+pub fn Past.is_surely_made_by(self, incidents: Incidents, id: MoveId, deadline: Int) -> Bool {
+  if @opposing_entry(incidents, id) is some(entered) and entered <= deadline { return true }
+
+  var latest = deadline
+  for later in id + 1..=@network.route(id).last {
+    latest += @network.moves[later].min_time
+    if @is_reported[later] { return @times[later] <= latest }
+  }
+
+  false
+}
+
 // If a move takes its train off single track, this is the first time that an opposing train is
 // reported entering after it, by which it could have been made.
 fn Past.opposing_entry(self, incidents: Incidents, id: MoveId) -> Int? {

@@ -162,11 +162,21 @@ fn Results.outcome(self, transfer: Transfer) -> Outcome {
 
   move = @network.moves[id]
   dwell_end = @explanation.account(id - 1).time + move.min_time
+  departure = @explanation.account(id).time
   outcome = transfer.policy.outcome(
     feeder_arrival: @explanation.account(transfer.arrival).time,
     ready: @incidents.clear_time(id, max(move.scheduled, dwell_end)),
-    departure: @explanation.account(id).time,
+    departure,
   )
+
+  // An arrival with no report is estimated to be as early as it could be, which promises nothing.
+  needed_by = departure - transfer.policy.transfer_time
+  if outcome is not :missed
+      and @past.is_gap(transfer.arrival)
+      and not @past.is_surely_made_by(@incidents, transfer.arrival, needed_by) {
+    return :unknown
+  }
+
   if outcome is :held(_) and @explanation.hold_until(transfer) is none { :made } else { outcome }
 }
 

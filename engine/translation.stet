@@ -221,14 +221,20 @@ proof fn stays_behind(
   prove spacing.keeps_behind(past, order, times, ahead, behind)
 }
 
-pub proof fn outcomes_agree(past: Past, times: [Int], forecast: Forecast) {
+pub proof fn outcomes_agree(situation: Situation, past: Past, times: [Int], forecast: Forecast) {
   require shows(forecast, past, times), shows_outcomes(forecast, past, times)
   require past.network.has_all_connections()
-  claim rules.holds_within_allowed_waits(past.network.timetable, forecast)
+  claim rules.holds_within_allowed_waits(past.network.timetable, situation, forecast)
 
   network = past.network
   prove every index, connection in network.timetable.connections {
-    rules.is_outcome_of(network.timetable, forecast, connection, forecast.connections[index])
+    rules.is_outcome_of(
+      network.timetable,
+      situation,
+      forecast,
+      connection,
+      forecast.connections[index],
+    )
   } by {
     transfer = network.transfers[index]
     move_is_shown(past, times, forecast, transfer.arrival)
