@@ -1,8 +1,10 @@
 // A train that's going to be held up waits where others can pass it.
 
+import random { Rng }
 import ../forecast { Forecast }
 import ../situation { Event, Incident }
-import ./lines { arrival, delays, departure, fault, line, predict_from, train }
+import ../timetable { Timetable, Train }
+import ./lines { arrival, delays, departure, fault, line, predict, predict_from, train }
 
 // K's motor has failed at B, where L needs its platform.
 fn after_breakdown(
@@ -27,4 +29,62 @@ test "an express that has passed a late local doesn't wait for the breakdown ahe
   expect delays(forecast, "E") == "A 0 0, B 0 0, C 0 0"
   expect delays(forecast, "K") == "B 0 7100, C 7100 7100"
   expect delays(forecast, "L") == "A 0 {max(held, 660) - 200}, B 6730 6730, C 6730 6730"
+}
+
+const stations = "ABCDEF"
+
+fn station(index: Int) -> Str { stations[index..index + 1] }
+
+// It calls at each station from the one numbered `first`, as a train that reached A at `start`
+// would.
+fn stopping(name: Str, start: Int, platforms: [Int], priority: Int = 1, first: Int = 0) -> Train {
+  calls = List.filled_by(platforms.size - first, offset => {
+    index = first + offset
+    arrives = start + 330 * index
+    "{station(index)}{platforms[index]} {arrives} {arrives + 30}"
+  })
+
+  train(name, calls.join(", "), priority)
+}
+
+const on_platform_1 = [1, 1, 1, 1, 1, 1]
+
+// L uses platform 1, and is due to leave A at 530. E is `behind` seconds after it all the way. It
+// has another platform at the station numbered `blocked`, and at some others. K starts from there,
+// and is due to leave before L has set out.
+data Scene { timetable: Timetable, blocked: Int, behind: Int, priority: Int, loops: List<Int> }
+
+fn random_scene(edit rng: Rng) -> Scene {
+  (blocked, behind, priority) = (1 + rng.below(4), 120 + rng.below(400), 1 + rng.below(4))
+  platforms = List.filled_by(6, index => if index == blocked { 2 } else { 1 + rng.below(2) })
+  timetable = line(stations, :double, [
+    stopping("K", 100 - 330 * blocked, on_platform_1, first: blocked),
+    stopping("L", 500, on_platform_1),
+    stopping("E", 500 + behind, platforms, priority),
+  ])
+  loops = List.filled_by(blocked, index => Int(index)).filter(index => platforms[index] == 2)
+  Scene { timetable, blocked, behind, priority, loops }
+}
+
+fn is_on_time(forecast: Forecast, name: Str) -> Bool {
+  forecast.trains.all(found => {
+    found.name != name
+      or found.calls.all(call => call.arrival?.delay == 0 and call.departure?.delay == 0)
+  })
+}
+
+test "wherever an express passes a late local, and however late that is, it gets through" (
+  seed: u64,
+) {
+  var rng = random.new(seed)
+  Scene { timetable, blocked, behind, loops, .. } = random_scene(edit rng)
+  if loops.is_empty() { return }
+
+  place = loops[rng.below(loops.size)]
+  held = 531 + 330 * place + behind + rng.below(1500)
+  forecast = predict(timetable, [
+    fault("motor", departure("K", station(blocked)), 9000),
+    fault("signal", departure("L", station(place)), held),
+  ])
+  expect is_on_time(forecast, "E")
 }
