@@ -84,6 +84,8 @@
   that it's made later anywhere that it waits for any of them, with both orders run forward.
 - A train that's ready sooner can pass a late one together with the trains that are stuck behind it.
   Then what it costs each of them counts.
+- A late train that's stuck in a jam gives way before the head of the jam is settled, so a train that
+  passes it can pass the whole jam.
 - A train that's on time never gives up a turn that the timetable gave it. If untangling the reports
   takes one, it's handed back whatever that costs, where that alone keeps the train on time.
 - A connection is held if its passengers will be aboard within the allowed wait. Otherwise the train

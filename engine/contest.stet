@@ -40,7 +40,7 @@ fn is_earlier(network: Network, a: MoveId, b: MoveId) -> Bool {
 }
 
 // What counts on a train's side if it would lose `loss` seconds now.
-fn cost(outlook: Outlook, id: MoveId, loss: Int) -> Int {
+pub fn cost(outlook: Outlook, id: MoveId, loss: Int) -> Int {
   (loss + outlook.already_lost(id)) * outlook.network.route(id).priority
 }
 
@@ -78,9 +78,13 @@ pub fn Trial.pays(self, outlook: Outlook) -> Bool {
     }
   }
 
+  // A train that's kept back may have let others by that aren't booked yet.
   var lost = 0
   for each, wait in waits {
-    lost += if each == train {
+    stop = @idle.stops[each]
+    lost += if stop.move < stop.blocked {
+      (wait + outlook.already_lost(stop.move, @before)) * network.routes[each].priority
+    } else if each == train {
       cost(outlook, id, wait)
     } else {
       wait * network.routes[each].priority
@@ -158,6 +162,22 @@ pub fn would_hinder(
   rival_loss > 0
 }
 
+// Whether it would pay for a train to let a rival go first, if it ran just `delay` seconds late.
+pub fn would_give_way(
+  network: Network,
+  id: MoveId,
+  delay: Int,
+  rival: MoveId,
+  times: [Int],
+) -> Bool {
+  (own_loss, rival_loss) = losses(network, id, rival, ignoring_closures, other => {
+    move = network.moves[other]
+    if move.train == network.moves[id].train { move.scheduled + delay } else { times[other] }
+  })
+
+  rival_loss * network.route(rival).priority > own_loss * network.route(id).priority
+}
+
 // The seconds that each of the two would lose by going second. `clear_time` says when a move
 // can be made if it's put off until a given time.
 fn losses(
@@ -210,6 +230,18 @@ pub fn is_stuck_behind(network: Network, id: MoveId, rival: MoveId) -> Bool {
   held = network.moves[id - 1].enters
   held == network.moves[rival + 1].enters
     or (rival > network.route(rival).first and held == network.moves[rival - 1].enters)
+}
+
+// Goes back from two moves onto one resource, to where the first train joins the track that they
+// share. Returns each train's move onto that.
+pub fn passing_place(network: Network, id: MoveId, rival: MoveId) -> (MoveId, MoveId) {
+  var own = id, other = rival
+  while is_stuck_behind(network, own, other) {
+    own -= 1
+    other += if network.moves[other + 1].enters == network.moves[own].enters { 1 } else { -1 }
+  }
+
+  (own, other)
 }
 
 // The move by which a train comes up to the station where it makes this one, or starts there.

@@ -3,6 +3,7 @@
 // There's no clock. A move is booked once all that it waits for has been, at the earliest time that
 // they allow.
 
+import ./blockage { Blockage, Pass }
 import ./contest { Trial }
 import ./incidents { Incidents }
 import ./layout
@@ -157,7 +158,10 @@ fn Dispatcher.settle(edit self, goal: MoveId) {
       @keep_behind_reports(id)
       @postpone(id, @ready_time(id))
       prove has_waited(@order, @times, id)
-      if @gives_way(id) or @brings_passed_train_up(id) or @lets_past_jam(id) {
+      if @keeps_train_back(blockage.behind(@outlook(), id))
+          or @gives_way(id)
+          or @brings_passed_train_up(id)
+          or @lets_past_jam(id) {
         pending.truncate(1)
       } else {
         @book(id)
@@ -185,6 +189,30 @@ fn Dispatcher.prerequisite(self, id: MoveId) -> MoveId? {
   @order
     .feeders(id, arrival => @times[arrival])
     .first_where(arrival => @order.can_precede(arrival, train, @times))
+}
+
+// Keeps a train back from one of these blockages, if that pays. Returns whether the order changed.
+// It's asked before the train that's in the way is booked, so that the rival can pass that too.
+fn Dispatcher.keeps_train_back(edit self, blockages: [Blockage]) -> Bool {
+  claim @keeps_bookings_of(old self)
+  claim result or @order.slots == old @order.slots
+
+  for found in blockages {
+    // Once it doesn't pay for one rival, it can only pay for a later one whose seconds count for
+    // more.
+    var refused = 0
+    while found.first_pass(@outlook(), each => {
+      @network.route(each.rival).priority > refused
+        and not @concessions.has((each.held, each.passing))
+    }) is some(pass) {
+      var idle = Standstill.keeping_back(@network, pass.stop())
+      pass.add_others(@outlook(), edit idle)
+      if @lets_past(idle, pass.passing, may_ask_others: false, pass) { return true }
+      refused = @network.route(pass.rival).priority
+    }
+  }
+
+  false
 }
 
 // Lets another train go first, if that's better and can be done, and returns whether the order
@@ -271,7 +299,14 @@ fn Dispatcher.owes_turn(self, id: MoveId, rival: MoveId) -> Bool {
 
 // Puts the idle moves behind a rival, if that can be done and pays. The rival brings along every
 // train that it has to wait for, and those bring others, so this can cost far more than it seems.
-fn Dispatcher.lets_past(edit self, idle: Standstill, rival: MoveId, may_ask_others: Bool) -> Bool {
+// If the idle trains are being kept back, `pass` says from what.
+fn Dispatcher.lets_past(
+  edit self,
+  idle: Standstill,
+  rival: MoveId,
+  may_ask_others: Bool,
+  pass: Pass? = none,
+) -> Bool {
   claim @keeps_bookings_of(old self)
   claim result or @order.slots == old @order.slots
 
@@ -296,7 +331,8 @@ fn Dispatcher.lets_past(edit self, idle: Standstill, rival: MoveId, may_ask_othe
   undo = @order.apply(change)
   proof reasons_last(@past, @incidents, old @order, @times, @order, @times)
   trial = Trial { idle, passing, before, after: @outlook().project(exits.values()) }
-  if (trial.pays(@outlook()) and not trial.loses_connection(@outlook()))
+  gets_through = pass.map(each => each.gets_through(trial.after)) else true
+  if (gets_through and trial.pays(@outlook()) and not trial.loses_connection(@outlook()))
       or (@owes_turn(id, rival) and trial.keeps_on_time(@network, rival)) {
     @concessions.add((id, rival))
     return true

@@ -265,6 +265,16 @@ fn Network.gap(self, ahead: MoveId, behind: MoveId) -> Int {
   if is_same_train { 0 } else { @tracks.resources[@resource(ahead)].margin }
 }
 
+// Whether two moves take their trains off the same resource.
+pub fn Network.share_approach(self, a: MoveId, b: MoveId) -> Bool {
+  a > @route(a).first and b > @route(b).first and @resource(a - 1) == @resource(b - 1)
+}
+
+// When a move would be made with nothing in its way, if the one before it is made at `since`.
+pub fn Network.ready_time(self, id: MoveId, since: Int) -> Int {
+  max(@moves[id].scheduled, since + @moves[id].min_time)
+}
+
 // The connections that a departure may wait for.
 pub fn Network.transfers_into(self, id: MoveId) -> [Transfer] {
   claim every transfer in result { transfer.departure == id and @transfers.has(transfer) }

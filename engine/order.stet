@@ -267,6 +267,25 @@ pub fn Order.follows(self, id: MoveId, other: MoveId) -> Bool {
   @network.resource(id) == @network.resource(other) and @slots[id] > @slots[other]
 }
 
+// The moves that enter the same resource after this one.
+pub fn Order.queued_behind(self, id: MoveId) -> [MoveId] {
+  @queues[@network.resource(id)][@slots[id] + 1..]
+}
+
+// A train's move onto the resource that `id` leaves, if it's queued behind the train that makes
+// `id`.
+pub fn Order.follower(self, id: MoveId, train: TrainId) -> MoveId? {
+  if id == @network.route(id).first { return none }
+  @queued_behind(id - 1).first_where(other => @network.moves[other].train == train)
+}
+
+// The booked moves that enter the same resource before this one.
+pub fn Order.booked_ahead_of(self, id: MoveId) -> [MoveId] {
+  resource = @network.moves[id].enters else return []
+  earlier = @queues[resource][..@slots[id]]
+  earlier[..earlier.partition_point(other => @is_booked(other))]
+}
+
 // The move that enters the same resource just before this one.
 pub fn Order.ahead_of(self, id: MoveId) -> MoveId? {
   claim @network.has(id) and result == @just_ahead(id)

@@ -39,14 +39,52 @@ pub fn Outlook.project(self, goals: [MoveId]) -> Map<MoveId, Int> {
   projected
 }
 
+// The soonest that a train can make the move `last`, whichever trains give way from now on. It goes
+// by what's in its way from the move `first` on.
+pub fn Outlook.soonest(self, first: MoveId, last: MoveId) -> Int {
+  var time = @times[first]
+  for id in first..=last {
+    if id > first { time = max(@times[id], time + @network.moves[id].min_time) }
+    if id > @network.route(id).first and @order.booked_ahead_of(id - 1).last() is some(ahead) {
+      time = max(time, @end_of(@network.exit_wait(ahead, id - 1)))
+    }
+
+    time = @entry_time(id, time, _ => true)
+  }
+
+  time
+}
+
+fn Outlook.end_of(self, wait: Wait) -> Int { @times[wait.after] + wait.gap }
+
+// When incidents, booked feeders and booked trains let a move that's ready at `ready` enter its
+// resource. `counts` says which of the trains ahead it waits for.
+pub fn Outlook.entry_time(self, id: MoveId, ready: Int, counts: fn(MoveId) -> Bool) -> Int {
+  var time = ready
+  if @order.booked_ahead_of(id).last_where(counts) is some(ahead) {
+    time = max(time, @end_of(@network.entry_wait(ahead, id)))
+  }
+
+  for transfer in @network.transfers_into(id) {
+    if @order.is_booked(transfer.arrival)
+        and @incidents.hold_until(transfer, @times[transfer.arrival]) is some(until) {
+      time = max(time, until)
+    }
+  }
+
+  @incidents.clear_time(id, time)
+}
+
 // The seconds that a move has lost by letting trains that are later in the timetable go first. It's
 // read from the queues, and takes no account of `now`, so reported trains count as predicted ones
-// do.
-pub fn Outlook.already_lost(self, id: MoveId) -> Int {
+// do. A move that isn't booked counts if it has a time in `projected`.
+pub fn Outlook.already_lost(self, id: MoveId, projected: Map<MoveId, Int> = Map()) -> Int {
   move = @network.moves[id]
   is_first = id == @network.route(id).first
   var free = @after_connections(id, move.scheduled), passed_until = 0
-  if not is_first { free = max(free, @times[id - 1] + move.min_time) }
+  if not is_first {
+    free = max(free, (projected.get(id - 1) else @times[id - 1]) + move.min_time)
+  }
 
   // It may have waited on the resource that it leaves, as well as for the one that it enters.
   for entry in (if is_first { id } else { id - 1 })..=id {
@@ -57,18 +95,18 @@ pub fn Outlook.already_lost(self, id: MoveId) -> Int {
         @network.exit_wait(ahead, entry)
       }
 
-      until = @times[wait.after] + wait.gap
+      until = (projected.get(wait.after) else @times[wait.after]) + wait.gap
       if @network.moves[ahead].scheduled <= @network.moves[entry].scheduled {
         // This earlier train held it anyway, for longer than any further ahead did.
         free = max(free, until)
         break
       }
 
-      if @order.is_booked(ahead) { passed_until = max(passed_until, until) }
+      if @order.is_booked(ahead) or projected.has(ahead) { passed_until = max(passed_until, until) }
     }
   }
 
-  held_until = min(@incidents.clear_time(id, passed_until), @times[id])
+  held_until = min(@incidents.clear_time(id, passed_until), projected.get(id) else @times[id])
   max(held_until - @incidents.clear_time(id, free), 0)
 }
 

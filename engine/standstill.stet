@@ -4,8 +4,9 @@ import ./network { MoveId, Network, TrainId }
 import ./order { Order }
 import ./tracks { ResourceId }
 
-// A train doesn't make this move, or any later one, before `until`.
-pub data Stop { move: MoveId, until: Int }
+// A train is idle from `move` on, and can't make the move `blocked` before `until`. The two differ
+// if it's kept back from there.
+pub data Stop { move: MoveId, blocked: MoveId, until: Int }
 
 pub type Standstill {
   network: read Network,
@@ -21,8 +22,14 @@ pub type Standstill {
 // One train is idle, from the move `held` on.
 pub fn Standstill.new(network: Network, times: [Int], held: MoveId) -> Standstill {
   move = network.moves[held]
-  stops = Map.of_pairs([(move.train, Stop { move: held, until: times[held] })])
+  stops = Map.of_pairs([(move.train, Stop { move: held, blocked: held, until: times[held] })])
   Standstill { network, held, is_on_time: times[held] == move.scheduled, stops }
+}
+
+// One train is kept back. It's going to be late, so it isn't owed its turns.
+pub fn Standstill.keeping_back(network: Network, stop: Stop) -> Standstill {
+  stops = Map.of_pairs([(network.moves[stop.move].train, stop)])
+  Standstill { network, held: stop.move, is_on_time: false, stops }
 }
 
 // Adds the late trains that are queued before a rival and can't be there as soon as it can, the
@@ -37,35 +44,51 @@ pub fn Standstill.add_jam(edit self, order: Order, times: [Int], rival: MoveId) 
       first -= 1
     }
 
+    // But it can't stand where the rival has to follow it, so it goes on until it's out of the way.
+    while first < late
+        and not order.is_booked(first)
+        and order.follower(first, @network.moves[rival].train) is not none {
+      first += 1
+    }
+
     for move in first..=late {
-      stop = Stop { move, until: times[move] }
+      stop = Stop { move, blocked: move, until: times[move] }
       if not order.is_booked(move) { @add(stop) }
       standing.push_back(stop)
     }
   }
 
+  @add_those_behind(order, standing, (move, until) => Stop { move, blocked: move, until })
+}
+
+// Adds the trains that are stuck behind the standing ones, and so on. `place` is given the move
+// that one can't make and the time until which it can't, and says where it stops.
+pub fn Standstill.add_those_behind(
+  edit self,
+  order: Order,
+  take standing: Deque<Stop>,
+  place: fn(MoveId, Int) -> Stop,
+) {
   var blocked = Set<ResourceId>()
   while standing.pop_front() is some(stop) {
     entry = stop.move - 1
     if stop.move == @network.route(stop.move).first or @has(entry) { continue }
-    resource = @network.resource(entry)
-    if not blocked.add(resource) { continue }
+    if not blocked.add(@network.resource(entry)) { continue }
 
-    for behind in order.queues[resource][order.slots[entry] + 1..] {
+    for behind in order.queued_behind(entry) {
       if @network.moves[behind].scheduled > stop.until { break }
       waiting = if @network.can_follow(entry, behind) { behind + 1 } else { behind }
       move = max(waiting, order.next_moves[@network.moves[behind].train])
-      if move <= @network.route(behind).last
-          and @network.moves[move].scheduled <= stop.until
-          and @add(Stop { ..stop, move }) {
-        standing.push_back(Stop { ..stop, move })
+      if move <= @network.route(behind).last and @network.moves[move].scheduled <= stop.until {
+        stuck = place(move, stop.until)
+        if @add(stuck) { standing.push_back(Stop { ..stuck, until: stop.until }) }
       }
     }
   }
 }
 
 // Returns whether that makes any more moves idle. The held train always stops at its held move.
-fn Standstill.add(edit self, stop: Stop) -> ignorable Bool {
+pub fn Standstill.add(edit self, stop: Stop) -> ignorable Bool {
   train = @network.moves[stop.move].train
   if train == @network.moves[@held].train or @has(stop.move) { return false }
   @stops[train] = stop
@@ -77,7 +100,8 @@ pub fn Standstill.has(self, id: MoveId) -> Bool { @stop_before(id) is not none }
 // A stuck train's estimates don't show yet that it's stuck.
 pub fn Standstill.estimate(self, times: [Int], id: MoveId) -> Int {
   stop = @stop_before(id) else return times[id]
-  max(times[id], stop.until + @network.moves[stop.move + 1..id + 1].sum(move => move.min_time))
+  if id < stop.blocked { return times[id] }
+  max(times[id], stop.until + @network.moves[stop.blocked + 1..id + 1].sum(move => move.min_time))
 }
 
 fn Standstill.stop_before(self, id: MoveId) -> Stop? {
