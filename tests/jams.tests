@@ -5,7 +5,9 @@ import ../forecast { Forecast }
 import ../knockon { Railway }
 import ../timetable { Connection, Section, Timetable, Track, Visit }
 import ./inspector { Stay, all_stays, forbids, is_safely_ahead, may_hold, passengers_ready }
-import ./lines { arrival, delays, departure, fault, headway, line, predict, repeated, train, visit }
+import ./lines {
+  arrival, delays, departure, fault, headway, line, predict, predict_from, repeated, train, visit,
+}
 import ./worlds { World, random_corridor, random_world }
 
 test "a train with a clear line doesn't wait for a breakdown that another train is stuck behind" {
@@ -20,15 +22,18 @@ test "a train with a clear line doesn't wait for a breakdown that another train 
   expect delays(forecast, "stuck") == "A 0 0, B 8400 8400, C 8400 8400"
 }
 
-// NOTES.md has this as an open question.
-test "an express waits behind a local that's stuck on the section, unless the local is held back" {
+test "an express waits behind a local only if that has already been let onto the section" {
   timetable = line("ABC", :double, [
     train("broken", "A2 0 30, B2 330 360, C2 660 690"),
     train("stuck", "A2 400 430, B2 730 760, C2 1060 1090"),
     train("express", "A1 800 830, B1 1030, C1 1230 1260", priority: 1000),
   ])
   door = fault("door", departure("broken", "B"), 9000)
-  expect delays(predict(timetable, [door]), "express") == "A 0 0, B 8060 8060, C 8130 8130"
+  expect delays(predict(timetable, [door]), "express") == "A 0 0, B 0 0, C 0 0"
+
+  reports = [(arrival("broken", "B"), 330), (departure("stuck", "A"), 430)]
+  expect delays(predict_from(timetable, 430, reports, [door]), "express")
+    == "A 0 0, B 8060 8060, C 8130 8130"
 
   kept_back = fault("door", departure("stuck", "A"), 8700)
   expect delays(predict(timetable, [door, kept_back]), "express") == "A 0 0, B 0 0, C 0 0"

@@ -4,7 +4,7 @@ import random { Rng }
 import ../forecast { Forecast }
 import ../situation { Event, Incident }
 import ../timetable { Timetable, Train }
-import ./lines { arrival, delays, departure, fault, line, predict, predict_from, train }
+import ./lines { arrival, causes, delays, departure, fault, line, predict, predict_from, train }
 
 // K's motor has failed at B, where L needs its platform.
 fn after_breakdown(
@@ -29,6 +29,43 @@ test "an express that has passed a late local doesn't wait for the breakdown ahe
   expect delays(forecast, "E") == "A 0 0, B 0 0, C 0 0"
   expect delays(forecast, "K") == "B 0 7100, C 7100 7100"
   expect delays(forecast, "L") == "A 0 {max(held, 660) - 200}, B 6730 6730, C 6730 6730"
+}
+
+const kept_back = "460 s motor > L at B: platform K > L at A: lost_turn E"
+
+test "a local that would block the line is kept back for an express" {
+  forecast = after_breakdown()
+  expect delays(forecast, "E") == "A 0 0, B 0 0, C 0 0"
+  expect delays(forecast, "L") == "A 0 460, B 6730 6730, C 6730 6730"
+  expect causes(forecast, departure("L", "A")) == [kept_back]
+
+  // E passes L at A and K at B, but each starts there. NOTES.md has this as an open question.
+  expect forecast.overtakes.is_empty()
+}
+
+test "its wait has the same cause while it's overdue, and once it's reported leaving" {
+  left = [(arrival("E", "A"), 570), (departure("E", "A"), 600), (departure("L", "A"), 660)]
+  for forecast in [after_breakdown(now: 400), after_breakdown(now: 700, more: left)] {
+    expect causes(forecast, departure("L", "A")) == [kept_back]
+  }
+}
+
+test "a local isn't kept back if that wouldn't pay" {
+  forecast = after_breakdown(repaired: 900)
+  expect delays(forecast, "L") == "A 0 0, B 430 430, C 430 430"
+  expect delays(forecast, "E") == "A 0 0, B 90 90, C 90 90"
+}
+
+test "a local is kept back at the last station where the express can pass it" {
+  timetable = line("ABCD", :double, [
+    train("K", "C1 0 100, D1 400 430"),
+    train("L", "A1 100 200, B1 500 530, C1 830 860, D1 1160 1190"),
+    train("E", "A2 570 600, B1 900 930, C2 1230 1260, D2 1560 1590", priority: 3),
+  ])
+  reports = [(arrival("K", "C"), 0), (arrival("L", "A"), 100)]
+  forecast = predict_from(timetable, 110, reports, [fault("motor", departure("K", "C"), 7200)])
+  expect delays(forecast, "E") == "A 0 0, B 0 0, C 0 0, D 0 0"
+  expect delays(forecast, "L") == "A 0 460, B 460 460, C 6400 6400, D 6400 6400"
 }
 
 const stations = "ABCDEF"
