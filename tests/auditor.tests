@@ -10,8 +10,9 @@ import ./lines { known_timing }
 
 pub data Audit { timetable: Timetable, situation: Situation, forecast: Forecast, stays: List<Stay> }
 
-// A step couldn't be made before `until`, because of another train's step at `awaited`.
-data Wait { until: Int, awaited: Timing, kind: WaitKind = :in_turn }
+// A step couldn't be made before `until`, because of another train's step at `awaited`. It
+// `is_to_leave` if that train is ahead on the track that the step leaves.
+data Wait { until: Int, awaited: Timing, kind: WaitKind = :in_turn, is_to_leave: Bool = false }
 
 // A train that passed out of turn is blamed for its own lateness, and the rest is a lost turn.
 type WaitKind = in_turn | lost_turn(Passing) | late_passer(Passing)
@@ -36,7 +37,17 @@ pub fn Audit.check(self, has_every_time: Bool) {
 fn Audit.check_shares(self, step: Step) {
   if step.timing.delay == 0 { return }
 
-  limits = @tally(step).shares.most
+  var limits = @tally(step).shares.most
+
+  // If other trains wait for this one, its wait may be what makes its own blockage late.
+  if @forecast.knock_ons.any(
+    link => link.other_train == step.event.visit.train and link.reason is not :lost_turn
+  ) {
+    for origin, seconds in @tally(step, is_circular: true).shares.most {
+      limits[origin] = max(seconds, limits.get(origin) else 0)
+    }
+  }
+
   for origin, seconds in @causes_of(step.timing).most {
     expect seconds <= (limits.get(origin) else 0)
   }
@@ -81,10 +92,14 @@ fn Audit.own_tally(self, step: Step) -> Tally {
   tally
 }
 
-fn Audit.tally(self, step: Step) -> Tally {
+// A blockage that `is_circular` has no causes to pass on.
+fn Audit.tally(self, step: Step, is_circular: Bool = false) -> Tally {
   var tally = @own_tally(step)
-  for wait in @waits(step) {
-    if wait.kind is :lost_turn(passing) | :late_passer(passing)
+  waits = @waits(step)
+  for index, wait in waits {
+    if @kept_back_by(tally, waits[index..]) is some(blockage) {
+      if wait.kind is :lost_turn(_) and not is_circular { tally.share(wait.until, blockage) }
+    } else if wait.kind is :lost_turn(passing) | :late_passer(passing)
         and not @would_hinder(passing, tally.shares.total) {
       @add_standstill(edit tally, @situation.now, @fallback(step))
     } else if wait.kind is :lost_turn(passing)
@@ -103,9 +118,7 @@ fn Audit.tally(self, step: Step) -> Tally {
 
 fn Tally.reached(self) -> Int { @step.timing.scheduled + @shares.total }
 
-fn Tally.give(edit self, until: Int, origin: Origin) {
-  @share(until, Shares { total: 1, most: Map.of_pairs([(origin, 1)]) })
-}
+fn Tally.give(edit self, until: Int, origin: Origin) { @share(until, all_from(origin)) }
 
 fn Tally.share(edit self, until: Int, basis: Shares) {
   seconds = min(until, @step.timing.expected) - @reached()
@@ -215,32 +228,38 @@ fn Audit.waits_behind(self, passing: Passing, step: Step) -> List<Wait> {
   awaited = if is_following { ahead.start.timing } else { ahead.end.timing }
   until = if is_entering { start } else { end }
   if ahead.start.timing.scheduled <= behind.start.timing.scheduled {
-    return [Wait { until, awaited }]
+    return [Wait { until, awaited, is_to_leave: not is_entering }]
   }
 
   [
     Wait { until: until - awaited.delay, awaited, kind: :lost_turn(passing) },
-    Wait { until, awaited, kind: :late_passer(passing) },
+    Wait { until, awaited, kind: :late_passer(passing), is_to_leave: not is_entering },
   ]
 }
 
 // Whether the passed train, running `delay` late, would have held the other up on the track that
 // they share from here on. If not, it was standing for a reason of its own.
 fn Audit.would_hinder(self, passing: Passing, delay: Int, is_never_early: Bool = false) -> Bool {
+  @shared(passing).any(((mine, theirs)) => {
+    var other = copy theirs
+    if is_never_early {
+      other = retimed(other, step => max(step.timing.expected, step.timing.scheduled))
+    }
+
+    @loss(retimed(mine, step => step.timing.scheduled + delay), other) > 0
+  })
+}
+
+// The passed train's stays on the track that the two share from here on, each with the other's.
+fn Audit.shared(self, passing: Passing) -> List<(Stay, Stay)> {
+  var pairs = List<(Stay, Stay)>()
   for direction in [1, -1] {
     var own = @stay_starting_at(passing.behind.start)
     var other = @stay_starting_at(passing.ahead.start)
-    while own is some(mine) and other is some(theirs) {
-      var sooner = copy mine
-      sooner.start.timing.expected = mine.start.timing.scheduled + delay
-      sooner.end.timing.expected = mine.end.timing.scheduled + delay
-      (start, end) = earliest_behind(@timetable, sooner, theirs) else break
-      for (time, timing) in [(start, theirs.start.timing), (end, theirs.end.timing)] {
-        if time > timing.expected and (time > timing.scheduled or not is_never_early) {
-          return true
-        }
-      }
-
+    while own is some(mine)
+        and other is some(theirs)
+        and earliest_behind(@timetable, mine, theirs) is not none {
+      pairs.push((mine, theirs))
       own = @stay_starting_at(mine.end)
       other = if direction == 1 {
         @stay_starting_at(theirs.end)
@@ -250,8 +269,98 @@ fn Audit.would_hinder(self, passing: Passing, delay: Int, is_never_early: Bool =
     }
   }
 
-  false
+  pairs
 }
+
+fn retimed(take stay: Stay, time_of: fn(Step) -> Int) -> Stay {
+  stay.start.timing.expected = time_of(stay.start)
+  stay.end.timing.expected = time_of(stay.end)
+  stay
+}
+
+// The seconds that one train would lose behind another, on one track.
+fn Audit.loss(self, ahead: Stay, behind: Stay) -> Int {
+  (start, end) = earliest_behind(@timetable, ahead, behind) else panic("no track in common")
+  max(max(start - behind.start.timing.expected, end - behind.end.timing.expected), 0)
+}
+
+// If the first of a departure's waits is for a train that it wasn't late enough to give way to,
+// this is what it would have been held up by, in the way of that train or of one that passed it
+// afterward.
+fn Audit.kept_back_by(self, tally: Tally, waits: [Wait]) -> Shares? {
+  (:lost_turn(first) | :late_passer(first)) = waits[0].kind else return none
+  if tally.step.event.side is :arrival { return none }
+  if tally.shares.total > 0 and @was_late_enough(first, tally.shares.total) { return none }
+
+  for wait in waits {
+    if wait.kind is :late_passer(passing) and @blockage(tally, passing) is some(found) {
+      return found
+    }
+  }
+
+  none
+}
+
+fn Audit.was_late_enough(self, passing: Passing, delay: Int) -> Bool {
+  var lost = 0, saved = 0
+  for (mine, theirs) in @shared(passing) {
+    late = retimed(mine, step => step.timing.scheduled + delay)
+    lost = max(lost, @loss(theirs, late))
+    saved = max(saved, @loss(late, theirs))
+  }
+
+  saved * @priority(passing.ahead.train) > lost * @priority(passing.behind.train)
+}
+
+fn Audit.priority(self, name: Str) -> Int {
+  @timetable.trains.first_where(train => train.name == name)?.priority else panic("no train")
+}
+
+// Sends the train on without waiting, and gives the causes of its longest wait on the track that it
+// shares with the other, if it would then have been in that one's way.
+fn Audit.blockage(self, tally: Tally, passing: Passing) -> Shares? {
+  shared = @shared(passing)
+  var times = Map.of_pairs([(tally.step.event, tally.reached())])
+  var worst: Shares? = none
+  var longest = 0
+  for (stay, _) in shared {
+    entered = times.get(stay.start.event) else continue
+    step = stay.end
+    free = max(step.timing.scheduled, entered + step.min_time)
+    waits = @waits(step).filter(
+      wait => wait.awaited.delay > 0 and not wait.is_to_leave and match wait.kind {
+        :in_turn => true
+        :lost_turn(_) => false
+        :late_passer(other) => other.ahead.start.timing.expected <= free
+      }
+    )
+
+    var time = free
+    onward = Tally { step, stay: @stay_starting_at(step) else stay }
+    loop {
+      (until, causes) = if @incident_at(onward, time) is some(incident) {
+        (:holds(_, end) | :closes(_, _, _, end)) = incident.effect
+        (Int(end), all_from(:incident(incident.name)))
+      } else {
+        wait = waits.filter(each => each.until > time).min_by(each => each.until) else break
+        (wait.until, @causes_of(wait.awaited))
+      }
+
+      if until - time > longest { (longest, worst) = (until - time, causes) }
+      time = until
+    }
+
+    times[step.event] = time
+  }
+
+  is_in_the_way = shared.any(((mine, theirs)) => {
+    @loss(retimed(mine, step => times.get(step.event) else step.timing.expected), theirs) > 0
+  })
+
+  if is_in_the_way { worst } else { none }
+}
+
+fn all_from(origin: Origin) -> Shares { Shares { total: 1, most: Map.of_pairs([(origin, 1)]) } }
 
 fn Audit.causes_of(self, timing: Timing) -> Shares {
   most = Map.of(timing.causes, cause => (@forecast.origins[cause.origin], cause.seconds))

@@ -33,24 +33,37 @@ pub fn unfair_waits(world: World, now: Int) -> List<Text> {
 fn Day.saves_more(self, journey: [Stay], last: Int, cost: Int) -> Bool {
   for first in reverse 0..=last {
     for passing in @ahead_of(journey[first]).filter(other => is_later(other, journey[first])) {
-      var sooner = copy journey
-      for index in first..=journey.size {
-        time = @earliest(journey, sooner, index, passing.start.timing.expected)
-        if index < journey.size { sooner[index].start.timing.expected = time }
-        if index > 0 { sooner[index - 1].end.timing.expected = time }
+      var losses = Map.of(@world.timetable.trains, train => (train.name, 0))
+      @add_losses(edit losses, journey, first, passing, [])
+      if @world.timetable.trains.sum(train => losses[train.name] * train.priority) > cost {
+        return true
       }
-
-      if @hindrance(journey[first..], sooner[first..]) > cost { return true }
     }
   }
 
   false
 }
 
-// What the later trains that passed a journey would have lost behind a sooner one, by priority.
-fn Day.hindrance(self, journey: [Stay], sooner: [Stay]) -> Int {
-  var losses = Map.of(@world.timetable.trains, train => (train.name, 0))
-  for index, stay in journey {
+// Finds what the later trains that passed a journey would have lost, if it had stopped giving way
+// when one of them began the stay `passing`. `behind` has the trains that would have kept that one
+// from passing.
+fn Day.add_losses(
+  self,
+  edit losses: Map<Text, Int>,
+  journey: [Stay],
+  first: Int,
+  passing: Stay,
+  behind: [Text],
+) {
+  var sooner = copy journey
+  for index in first..=journey.size {
+    time = @earliest(journey, sooner, index, passing.start.timing.expected)
+    if index < journey.size { sooner[index].start.timing.expected = time }
+    if index > 0 { sooner[index - 1].end.timing.expected = time }
+  }
+
+  for index in first..journey.size {
+    stay = journey[index]
     for other in @ahead_of(stay).filter(each => is_later(each, stay)) {
       (start, end) =
         earliest_behind(@world.timetable, sooner[index], other) else panic("no track in common")
@@ -60,9 +73,26 @@ fn Day.hindrance(self, journey: [Stay], sooner: [Stay]) -> Int {
       )
       losses[other.train] = max(losses[other.train], loss)
     }
-  }
 
-  @world.timetable.trains.sum(train => losses[train.name] * train.priority)
+    // Stuck behind this train, the other couldn't have passed one that has the platform before it.
+    if stay.place is :platform(_, _)
+        and index > first
+        and @ahead_of(journey[index - 1]).any(other => other.train == passing.train) {
+      ahead = @ahead_of(stay)
+          .filter(each => is_later(stay, each))
+          .max_by(each => each.start.timing.expected)
+        else continue
+      if behind.has(ahead.train) { continue }
+      theirs = @stays.filter(each => each.train == ahead.train)
+      next = (theirs.find(ahead) else panic("no stay")) + 1
+      if theirs.get(next) is some(onward)
+          and @ahead_of(onward)
+              .first_where(each => each.train == passing.train and is_later(each, onward))
+            is some(passed) {
+        @add_losses(edit losses, theirs, next, passed, behind + [stay.train])
+      }
+    }
+  }
 }
 
 // When a train could begin stay `index`, or end its last, if it had run as in `sooner` so far and

@@ -4,7 +4,11 @@ import random { Rng }
 import ../forecast { Forecast }
 import ../situation { Event, Incident }
 import ../timetable { Timetable, Train }
-import ./lines { arrival, causes, delays, departure, fault, line, predict, predict_from, train }
+import ./generated { forecast_again }
+import ./lines {
+  arrival, causes, delays, departure, fault, line, predict, predict_from, timing, train,
+}
+import ./worlds { World }
 
 // K's motor has failed at B, where L needs its platform.
 fn after_breakdown(
@@ -124,4 +128,40 @@ test "wherever an express passes a late local, and however late that is, it gets
     fault("signal", departure("L", station(place)), held),
   ])
   expect is_on_time(forecast, "E")
+}
+
+test "a punctual local waits at the last loop, for the blockage's sake, exactly if that pays" (
+  seed: u64,
+) {
+  var rng = random.new(seed)
+  Scene { timetable, blocked, behind, priority, loops } = random_scene(edit rng)
+  place = loops.last() else 0
+  express_due = 500 + behind + 330 * blocked
+  repaired = express_due + if rng.below(2) == 0 { rng.below(400) } else { 5000 }
+  world = World {
+    timetable,
+    incidents: [fault("motor", departure("K", station(blocked)), repaired)],
+  }
+
+  // Otherwise L would get in 30 s after the repair, and E a headway later.
+  wait = behind + 60
+  pays = not loops.is_empty() and (repaired + 90 - express_due) * priority > wait
+  forecast = predict(timetable, world.incidents)
+  for index in 0..=place {
+    expect timing(forecast, departure("L", station(index))).delay
+      == if pays and index == place { wait } else { 0 }
+  }
+
+  if not pays { return }
+  expect timing(forecast, arrival("E", station(blocked))).delay == 0
+  expect is_on_time(forecast, "E") or repaired < express_due + 90
+  expect place == 0
+    or forecast.overtakes.any(each => each.passed == departure("L", station(place)).visit)
+
+  leaves = timing(forecast, departure("L", station(place))).expected
+  for now in [0, leaves - rng.below(wait), leaves, leaves + rng.below(9000)] {
+    expect causes(forecast_again(world, now), departure("L", station(place))) == [
+      "{wait} s motor > L at {station(blocked)}: platform K > L at {station(place)}: lost_turn E",
+    ]
+  }
 }
