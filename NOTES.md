@@ -1,10 +1,9 @@
 # Notes
 
 ## Open questions
-- **Should a train be kept back from a section that it would block?** One that's on time leaves, and
-  waits outside a station whose platform a broken train is at. An express behind it then waits too,
-  for hours and whatever its priority, though it could have passed if the train had been kept at the
-  station before. For now, the caller can do that with an incident that holds the departure.
+- **Should `overtakes` list a train that's passed where it starts?** It lists only trains that came in
+  on one line and leave on one line. So when an express gets by a local that's kept back at its first
+  station, or by a train that has broken down at its own, the times show it and the list doesn't.
 - **May a train with a clear run ever be late?** Each choice is made once, on the times known then,
   and a train keeps its place behind a feeder that might yet be in time. On crowded random railways,
   2 or 3 in 1,000 late trains could have kept their whole timetable without delaying anyone. Ruling
@@ -31,8 +30,8 @@
 5. No train is shown as late without a reason: with no incidents, and no train reported late,
    overdue or out of turn, the forecast is the timetable.
 6. Every train gets to the end of its journey. The forecast never sends trains into a gridlock.
-7. A train is put behind later ones only where that saves them more than it costs the train, by
-   priority, counting all that it waits there for them.
+7. A train is kept back or put behind later ones only where that saves them more than it costs the
+   train, by priority, counting all that it waits there for them.
 8. No connection is promised when a missing report leaves it in doubt.
 
 ## Other rules
@@ -84,10 +83,14 @@
   that it's made later anywhere that it waits for any of them, with both orders run forward.
 - A train that's ready sooner can pass a late one together with the trains that are stuck behind it.
   Then what it costs each of them counts.
-- A late train that's stuck in a jam gives way before the head of the jam is settled, so a train that
-  passes it can pass the whole jam.
-- A train that's on time never gives up a turn that the timetable gave it. If untangling the reports
-  takes one, it's handed back whatever that costs, where that alone keeps the train on time.
+- A train that's going to be held up further on, by an incident, another train or a connection, is kept
+  back for one that could get through before that's over. It waits at the last station where that one
+  can pass it, and leaves as soon as it can follow. The other train may be an opposing one.
+- So are any others that would be stuck in that train's way, and the whole wait of each counts.
+- A train isn't kept back outside a station, or from coming to its first platform, unless it's so
+  late that it would give way there anyway.
+- Any other train that's on time never gives up a turn that the timetable gave it. If untangling the
+  reports takes one, it's handed back whatever that costs, where that alone keeps the train on time.
 - A connection is held if its passengers will be aboard within the allowed wait. Otherwise the train
   doesn't wait at all. A held train may then be delayed further by other trains.
 - Nor does it wait if the section that it leaves by is closed from the second that they'd be aboard
@@ -104,9 +107,13 @@
   it, an incident on the spot, and then other trains in the order that they got out of its way.
 - Time that's recovered comes off every cause in proportion, and a wait for another train is divided
   among that train's causes in the same way.
-- A train that loses its turn has its own lateness to blame, apart from any time by which the other
-  train is late too. If its known delay wouldn't have put it in that train's way, its wait up to `now`
-  counts as time that only the reports show, even where an earlier forecast had it stand aside.
+- If a train is passed at a station, and wasn't late enough for that to pay, but would have been held
+  up in the other's way further on, its wait goes to whatever would have held it there for longest.
+  That's so for all of the wait, even if it was in fact standing for a reason that wasn't reported.
+- Otherwise a train that loses its turn has its own lateness to blame. Either way, that's apart from
+  any time by which the other train is late too. If its known delay wouldn't have put it in that
+  train's way, its wait up to `now` counts as time that only the reports show, even where an earlier
+  forecast had it stand aside.
 - A turn that's lost only because the other train is reported early is `unexplained`. So is one that's
   lost by a train that's reported to have made up its delay.
 - An origin that reaches a train by several routes is one cause, with the chain of the larger part.

@@ -20,8 +20,9 @@ pub type Reason =
   | platform
   // It was held for the other's passengers.
   | connection
-  // It was so late that the other went first, against the timetable. The chain goes on through the
-  // waiting train's own delay, and not the other's.
+  // The other went first, against the timetable, because this train was so late or was going to be
+  // held up further on. The chain goes on through the waiting train's own delay, and not the
+  // other's. If it was kept back, the link before is the wait that it would have had further on.
   | lost_turn
 
 // One link in a chain of causes: `waiting` was put off for `other_train`.

@@ -92,13 +92,14 @@ fn is_no_better(outlook: Outlook, id: MoveId, other: MoveId) -> Bool {
     and network.moves[id + 1].enters == network.moves[other + 1].enters
 }
 
-// A train is kept back only if it's so late that it would give way anyway.
+// A train is only kept back at a station, unless it's so late that it would give way anyway.
 fn may_wait_at(outlook: Outlook, id: MoveId, passing: MoveId) -> Bool {
   Outlook { network, order, times, .. } = outlook
+  if order.is_booked(id) { return false }
+
+  is_departure = id % 2 == 1
   delay = times[id] - network.moves[id].scheduled
-  not order.is_booked(id)
-    and delay > 0
-    and contest.would_give_way(network, id, delay, passing, times)
+  is_departure or (delay > 0 and contest.would_give_way(network, id, delay, passing, times))
 }
 
 // A first look, which goes by just the two trains and those that are booked.

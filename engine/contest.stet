@@ -154,11 +154,15 @@ pub fn would_hinder(
   rival: MoveId,
   time_of: fn(MoveId) -> Int,
 ) -> Bool {
-  (_, rival_loss) = losses(network, id, rival, ignoring_closures, other => {
+  hinders(network, id, rival, other => {
     move = network.moves[other]
     if move.train == network.moves[id].train { move.scheduled + delay } else { time_of(other) }
   })
+}
 
+// Whether a train would hold up a rival by going first, if the two had these times.
+pub fn hinders(network: Network, id: MoveId, rival: MoveId, time_of: fn(MoveId) -> Int) -> Bool {
+  (_, rival_loss) = losses(network, id, rival, ignoring_closures, time_of)
   rival_loss > 0
 }
 
@@ -242,6 +246,24 @@ pub fn passing_place(network: Network, id: MoveId, rival: MoveId) -> (MoveId, Mo
   }
 
   (own, other)
+}
+
+// The move by which a train leaves the track that it shares with a rival from here on.
+pub fn parting(network: Network, id: MoveId, rival: MoveId) -> MoveId {
+  var last = id
+  rival_route = network.route(rival)
+  for step in [1, -1] {
+    var own = id, other = rival
+    while rival_route.first <= other < rival_route.last
+        and network.moves[own].enters == network.moves[other].enters {
+      own += 1
+      other += step
+    }
+
+    last = max(last, own)
+  }
+
+  last
 }
 
 // The move by which a train comes up to the station where it makes this one, or starts there.

@@ -4,10 +4,12 @@
 // then incidents on the spot, then other trains in the order that they got out of its way, and last
 // the trains that it lost its turn to. Each is blamed only for the seconds that it adds.
 
+part obstacle
+
 import ../forecast { Reason }
 import ./blame { Account, Blame, Share, Source }
 import ./contest
-import ./incidents { Incidents }
+import ./incidents { IncidentId, Incidents }
 import ./network { MoveId, Network, Transfer, Wait }
 import ./order { Order }
 import ./past { Past }
@@ -37,6 +39,9 @@ pub type Explanation {
   pub readonly links: List<Link> = [],
   // Those that are blamed for anything, in the order that they struck.
   pub readonly sources: Set<Source> = Set(),
+  // The moves that can't be explained until some other has been, and which are waiting for each.
+  postponed: Set<MoveId> = Set(),
+  dependents: Map<MoveId, List<MoveId>> = Map(),
 }
   claim every id, found in @accounts {
     if found is some(account) {
@@ -91,10 +96,17 @@ pub fn Explanation.new(
   accounts = List.filled<Account?>(times.size, none)
   var explanation = Explanation { network, incidents, order, times, past, accounts }
 
-  // In this order, whatever a move waited for has been explained before it.
+  // In this order, whatever a move waited for comes before it. But what a train was kept back from
+  // comes later, so that move is postponed, along with those that it delays.
   var ids = List.filled_by(times.size, id => Int(id))
   ids.sort_by_int(id => times[id])
-  for id in ids { explanation.explain(id) }
+  for id in ids { explanation.explain_from(id, may_wait: true) }
+
+  // If any are left, a train's wait has delayed its own obstacle. It's explained without that.
+  for id in ids {
+    if explanation.postponed.has(id) { explanation.explain_from(id, may_wait: false) }
+  }
+
   explanation
 }
 
@@ -102,20 +114,53 @@ pub fn Explanation.account(self, id: MoveId) -> read Account {
   @accounts[id] else panic("a move is explained before it's asked about")
 }
 
-fn Explanation.explain(edit self, id: MoveId) {
+// A move can't be explained until this one has been.
+data NotYet { needed: MoveId }
+
+// Explains a move, and then those that were waiting for it.
+fn Explanation.explain_from(edit self, first: MoveId, may_wait: Bool) {
+  var next: MoveId? = first, ready = List<MoveId>()
+  while next is some(id) {
+    if @accounts[id] is none and @try_to_explain(id, may_wait or id != first) {
+      @postponed.swap_remove(id)
+      if @dependents.swap_remove(id) is some(waiting) { ready.extend(waiting) }
+    }
+
+    next = ready.pop()
+  }
+}
+
+// Returns false if the move is postponed.
+fn Explanation.try_to_explain(edit self, id: MoveId, may_wait: Bool) -> Bool {
+  link_count = @links.size
+  @explain(id, may_wait) catch problem {
+    @links.truncate(link_count)
+    @postponed.add(id)
+    @dependents.get_or_insert(problem.needed, []).push(id)
+    return false
+  }
+
+  true
+}
+
+fn Explanation.explain(edit self, id: MoveId, may_wait: Bool) fails NotYet {
+  if id > @network.route(id).first and @postponed.has(id - 1) { fail NotYet { needed: id - 1 } }
+
   scheduled = @network.moves[id].scheduled
   var blame = Blame.new()
   if @times[id] > scheduled {
     blame = @carried(id)
     @blame_incidents(id, edit blame)
-    for holdup in @holdups(id, scheduled + blame.total) {
-      if @was_stopped_anyway(holdup, blame) {
+    holdups = @holdups(id, scheduled + blame.total)
+    for index, holdup in holdups {
+      obstacle = @obstacle(id, holdups[index..], blame)
+      if obstacle is none and @was_stopped_anyway(holdup, blame) {
         @blame_standstill(id, @past.now, @fallback(id), edit blame)
-      } else if @was_passed_early(holdup, blame) {
+      } else if obstacle is none and @was_passed_early(holdup, blame) {
         @blame_standstill(id, holdup.until, :unexplained(id), edit blame)
       }
 
-      @blame_holdup(id, holdup, edit blame)
+      @blame_holdup(id, holdup, obstacle, may_wait, edit blame)
       @blame_incidents(id, edit blame)
     }
 
@@ -197,7 +242,14 @@ fn Explanation.blame_incidents(self, id: MoveId, edit blame: Blame) {
 }
 
 // Passes on a part of the delay behind a holdup, with one more link in each chain.
-fn Explanation.blame_holdup(edit self, id: MoveId, holdup: Holdup, edit blame: Blame) {
+fn Explanation.blame_holdup(
+  edit self,
+  id: MoveId,
+  holdup: Holdup,
+  obstacle: Obstacle?,
+  may_wait: Bool,
+  edit blame: Blame,
+) fails NotYet {
   proved require holdup.is_allowed(@network, @times, id)
   claim if @is_within_delay(id, old blame) { @is_within_delay(id, blame) }
 
@@ -209,7 +261,7 @@ fn Explanation.blame_holdup(edit self, id: MoveId, holdup: Holdup, edit blame: B
   seconds = @unblamed(id, holdup.until, blame)
   if seconds <= 0 { return }
 
-  basis = @basis(id, holdup, blame) else return
+  basis = @basis(id, holdup, obstacle, may_wait, blame) else return
   parts = basis.scaled(seconds)
   for index, share in parts.shares {
     invariant blame.total == old blame.total + parts.shares[..index].sum(part => part.seconds)
@@ -227,15 +279,25 @@ fn Explanation.blame_holdup(edit self, id: MoveId, holdup: Holdup, edit blame: B
   }
 }
 
-// The delay that a holdup is blamed on. A train that lost its turn has its own lateness to blame,
-// even if it's to make that up first. Lateness that's over lost it nothing, since a train only
-// gives way at a move that's still to come. It's none if reports have left no delay to blame.
-fn Explanation.basis(self, id: MoveId, holdup: Holdup, blame: Blame) -> Blame? {
+// The delay that a holdup is blamed on. A train that lost its turn has its obstacle to blame, or
+// else its own lateness, even if it's to make that up first. Lateness that's over lost it nothing,
+// since a train only gives way at a move that's still to come. It's none if there's no delay to
+// blame.
+fn Explanation.basis(
+  edit self,
+  id: MoveId,
+  holdup: Holdup,
+  obstacle: Obstacle?,
+  may_wait: Bool,
+  blame: Blame,
+) -> Blame? fails NotYet {
   if holdup.reason is not :lost_turn {
+    if may_wait and @postponed.has(holdup.awaited) { fail NotYet { needed: holdup.awaited } }
     awaited = try @accounts[holdup.awaited]
     return if awaited.blame.total > 0 { awaited.blame } else { none }
   }
 
+  if obstacle is some(found) and @delay_behind(found, may_wait) is some(basis) { return basis }
   if blame.total > 0 { return blame }
   for earlier in reverse @past.next_moves[@network.moves[id].train]..id {
     if @account(earlier).blame.total > 0 { return @account(earlier).blame }

@@ -12,8 +12,8 @@ pub type Standstill {
   network: read Network,
   // The move that's asked to give way.
   pub readonly held: MoveId,
-  // A train that's on time keeps every turn that the timetable gave it. If it lost one, its delay
-  // would have no cause.
+  // A train that's on time, and won't be held up, keeps every turn that the timetable gave it. If
+  // it lost one, its delay would have no cause.
   pub readonly is_on_time: Bool,
   // Each idle train's first idle move.
   pub readonly stops: Map<TrainId, Stop>,
