@@ -3,10 +3,11 @@
 import random { Rng }
 import ../forecast { Forecast }
 import ../situation { Event, Incident }
-import ../timetable { Timetable, Train }
+import ../timetable { Connection, Section, Timetable, Train }
 import ./generated { forecast_again }
 import ./lines {
-  arrival, causes, delays, departure, fault, line, predict, predict_from, timing, train,
+  arrival, causes, closure, delays, departure, fault, headway, line, predict, predict_from, timing,
+  train, visit,
 }
 import ./worlds { World }
 
@@ -70,6 +71,85 @@ test "a local is kept back at the last station where the express can pass it" {
   forecast = predict_from(timetable, 110, reports, [fault("motor", departure("K", "C"), 7200)])
   expect delays(forecast, "E") == "A 0 0, B 0 0, C 0 0, D 0 0"
   expect delays(forecast, "L") == "A 0 460, B 460 460, C 6400 6400, D 6400 6400"
+}
+
+// L is due to leave A at 200, before anything goes wrong. E needs its platform at B.
+fn with_others(others: List<Train>) -> Timetable {
+  var timetable = line(
+    "ABC",
+    :double,
+    others + [
+      train("L", "A1 100 200, B1 500 530, Z1 830 860"),
+      train("E", "A2 570 600, B1 900 930, C2 1230 1260", priority: 3),
+    ],
+  )
+  timetable.stations.append(line("Z", :double, []).stations)
+  timetable.sections.push(Section { from: "B", to: "Z", track: :single, headway })
+  timetable
+}
+
+// Why L leaves A late, given that E is on time.
+fn wait_at_a(timetable: Timetable, incident: Incident) -> List<Text> {
+  forecast = predict(timetable, [incident])
+  expect is_on_time(forecast, "E")
+  causes(forecast, departure("L", "A"))
+}
+
+test "a local is kept back from a fault of its own, or from a closure that the express avoids" {
+  for incident in [
+    fault("trouble", arrival("L", "B"), 7200),
+    fault("trouble", departure("L", "B"), 7200),
+    closure("trouble", "B", "Z", 300, 7200),
+  ] {
+    expect wait_at_a(with_others([]), incident) == ["460 s trouble > L at A: lost_turn E"]
+  }
+}
+
+test "a local is kept back from a wait for an opposing train" {
+  timetable = with_others([train("V", "Z2 0 130, B2 430 460")])
+  expect wait_at_a(timetable, fault("motor", arrival("V", "B"), 7200))
+    == ["460 s motor > L at B: single_track V > L at A: lost_turn E"]
+}
+
+test "a local is kept back from a wait for a connection" {
+  var timetable = with_others([train("F", "C3 0 130, B3 430 460")])
+  timetable.connections.push(Connection {
+    feeder: visit("F", "B"),
+    onward: visit("L", "B"),
+    transfer: 60,
+    max_wait: 1000,
+  })
+
+  expect wait_at_a(timetable, fault("door", departure("F", "C"), 1000))
+    == ["460 s door > L at B: connection F > L at A: lost_turn E"]
+
+  // One that's out of reach holds nobody up.
+  expect wait_at_a(timetable, fault("door", departure("F", "C"), 2000)) == []
+}
+
+test "a local isn't kept back for a late train that it can pass itself" {
+  timetable = with_others([train("K", "B2 0 400, Z2 700 730")])
+  forecast = predict(timetable, [fault("motor", departure("K", "B"), 7200)])
+  expect is_on_time(forecast, "L") and is_on_time(forecast, "E")
+}
+
+test "a local isn't kept back for an express that couldn't get through either" {
+  timetable = line("ABC", :double, [
+    train("K", "B1 0 100, C1 400 430"),
+    train("L", "A1 100 200, B1 500 530, C1 830 860"),
+    train("E", "A2 570 600, B2 900 930, C2 1230 1260", priority: 1000),
+  ])
+  expect delays(predict(timetable, [closure("wind", "B", "C", 0, 7200)]), "L").starts_with("A 0 0")
+}
+
+test "a train is kept off a single track that it would block, for an opposing one" {
+  timetable = line("AB", :single, [
+    train("L", "A1 100 200, B1 500 530"),
+    train("V", "B2 570 600, A2 900 930"),
+  ])
+  forecast = predict(timetable, [fault("motor", arrival("L", "B"), 7200)])
+  expect is_on_time(forecast, "V")
+  expect causes(forecast, departure("L", "A")) == ["760 s motor > L at A: lost_turn V"]
 }
 
 const stations = "ABCDEF"
