@@ -172,14 +172,14 @@ const on_platform_1 = [1, 1, 1, 1, 1, 1]
 
 // L uses platform 1, and is due to leave A at 530. E is `behind` seconds after it all the way. It
 // has another platform at the station numbered `blocked`, and at some others. K starts from there,
-// and is due to leave before L has set out.
+// and may be due to leave before or after L has left the stations before.
 data Scene { timetable: Timetable, blocked: Int, behind: Int, priority: Int, loops: List<Int> }
 
 fn random_scene(edit rng: Rng) -> Scene {
   (blocked, behind, priority) = (1 + rng.below(4), 120 + rng.below(400), 1 + rng.below(4))
   platforms = List.filled_by(6, index => if index == blocked { 2 } else { 1 + rng.below(2) })
   timetable = line(stations, :double, [
-    stopping("K", 100 - 330 * blocked, on_platform_1, first: blocked),
+    stopping("K", 400 - rng.below(400 + 330 * blocked), on_platform_1, first: blocked),
     stopping("L", 500, on_platform_1),
     stopping("E", 500 + behind, platforms, priority),
   ])
