@@ -5,6 +5,7 @@
 
 import ./blockage { Blockage, Pass }
 import ./contest { Trial }
+import ./foresight
 import ./incidents { Incidents }
 import ./layout
 import ./network { MoveId, Network }
@@ -158,11 +159,16 @@ fn Dispatcher.settle(edit self, goal: MoveId) {
       @keep_behind_reports(id)
       @postpone(id, @ready_time(id))
       prove has_waited(@order, @times, id)
+      ahead = foresight.likely_blockages(@outlook(), id)
       if @keeps_train_back(blockage.behind(@outlook(), id))
           or @gives_way(id)
           or @brings_passed_train_up(id)
-          or @lets_past_jam(id) {
+          or @lets_past_jam(id)
+          or @keeps_train_back(ahead.filter_map(likely => blockage.find(@outlook(), likely.move))) {
         pending.truncate(1)
+      } else if @first_to_precede(foresight.deciding_moves(@outlook(), ahead), pending)
+          is some(first) {
+        pending.push(first)
       } else {
         @book(id)
       }
@@ -191,8 +197,20 @@ fn Dispatcher.prerequisite(self, id: MoveId) -> MoveId? {
     .first_where(arrival => @order.can_precede(arrival, train, @times))
 }
 
+// The first of these moves that can be booked before the pending ones, so that none waits for
+// itself. A pending move that has a blocker waits for the one after it, and needs no check of its
+// own.
+fn Dispatcher.first_to_precede(self, moves: [MoveId], pending: [MoveId]) -> MoveId? {
+  moves.first_where(move => pending.all(other => {
+    @order.is_booked(other)
+      or @order.blocker(other) is not none
+      or @order.can_precede(move, @network.moves[other].train, @times)
+  }))
+}
+
 // Keeps a train back from one of these blockages, if that pays. Returns whether the order changed.
-// It's asked before the train that's in the way is booked, so that the rival can pass that too.
+// It's asked before the train that's in the way is booked, so that the rival can pass that too, and
+// again at the blocked train's last chance to wait.
 fn Dispatcher.keeps_train_back(edit self, blockages: [Blockage]) -> Bool {
   claim @keeps_bookings_of(old self)
   claim result or @order.slots == old @order.slots

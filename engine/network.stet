@@ -9,6 +9,7 @@ import ../rules
 import ../situation { Event, Side }
 import ../steps { Place, Step }
 import ../timetable { BadTimetable, Call, Connection, Priority, Timetable, Visit }
+import ./foresight
 import ./holding { Policy }
 import ./layout { Layout }
 import ./tracks { Kind, Resource, ResourceId, Tracks }
@@ -65,6 +66,8 @@ pub type Network {
   pub readonly routes: List<Route>,
   // One for each of the timetable's connections.
   pub readonly transfers: List<Transfer> = [],
+  // For each move, how far down its route to look before it's booked.
+  pub readonly horizons: List<MoveId> = [],
   transfers_by_departure: Map<MoveId, List<Transfer>> = Map(),
   transfers_by_arrival: Map<MoveId, List<Transfer>> = Map(),
   train_ids: Map<Text, TrainId>,
@@ -103,6 +106,7 @@ pub fn Network.new(timetable: Timetable) -> Network fails BadTimetable {
   }
 
   network.refuse_conflicts()
+  network.horizons = foresight.horizons(network)
   network
 }
 

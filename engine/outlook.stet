@@ -75,6 +75,17 @@ pub fn Outlook.entry_time(self, id: MoveId, ready: Int, counts: fn(MoveId) -> Bo
   @incidents.clear_time(id, time)
 }
 
+// When a move would be made in the present order, going by the estimates of those just ahead of it.
+pub fn Outlook.likely(self, id: MoveId) -> Int {
+  var time = @times[id]
+  if @order.is_booked(id) { return time }
+  if @order.ahead_of(id) is some(ahead) {
+    time = max(time, @end_of(@network.entry_wait(ahead, id)))
+  }
+
+  @incidents.clear_time(id, @after_connections(id, time))
+}
+
 // The seconds that a move has lost by letting trains that are later in the timetable go first. It's
 // read from the queues, and takes no account of `now`, so reported trains count as predicted ones
 // do. A move that isn't booked counts if it has a time in `projected`.

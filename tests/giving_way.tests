@@ -2,7 +2,9 @@
 
 import ../forecast { Forecast, Overtake }
 import ../timetable { Connection, Timetable }
-import ./lines { arrival, causes, delays, departure, fault, line, predict, train, visit }
+import ./lines {
+  arrival, causes, delays, departure, fault, line, predict, predict_from, train, visit,
+}
 
 // The express is due to overtake at C. The local also has a platform of its own at B and D.
 fn main_line(express_priority: Int = 3, local_platform_at_b: Str = "2") -> Timetable {
@@ -38,7 +40,9 @@ test "a lost turn is in the chain when it's the larger part" {
 }
 
 test "an express can't overtake a train that's at its platform" {
-  forecast = with_local_held_at_b(main_line(local_platform_at_b: "1"), 2000)
+  door = fault("door", departure("local", "B"), 2000)
+  reports = [(departure("local", "A"), 30)]
+  forecast = predict_from(main_line(local_platform_at_b: "1"), 30, reports, [door])
   expect causes(forecast, arrival("express", "B")) == ["1450 s door > express at B: platform local"]
 }
 

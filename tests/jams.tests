@@ -151,7 +151,7 @@ test "on random railways, few trains are late that had a clear run" {
   }
 
   expect found == [
-    "33: t3", "67: t5", "67: t7", "129: t6", "148: t1", "349: t12", "374: t9",
+    "33: t3", "129: t6", "148: t1", "349: t12", "374: t9",
     "399: t3", "399: t43",
   ]
 }

@@ -106,7 +106,8 @@ test "a local is kept back from a fault of its own, or from a closure that the e
 }
 
 test "a local is kept back from a wait for an opposing train" {
-  timetable = with_others([train("V", "Z2 0 130, B2 430 460")])
+  // V counts for too much to be kept back itself.
+  timetable = with_others([train("V", "Z2 0 130, B2 430 460", priority: 1000)])
   expect wait_at_a(timetable, fault("motor", arrival("V", "B"), 7200))
     == ["460 s motor > L at B: single_track V > L at A: lost_turn E"]
 }
