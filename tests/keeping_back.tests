@@ -6,8 +6,8 @@ import ../situation { Event, Incident }
 import ../timetable { Connection, Section, Timetable, Train }
 import ./generated { forecast_again }
 import ./lines {
-  arrival, causes, closure, delays, departure, fault, headway, line, predict, predict_from, timing,
-  train, visit,
+  arrival, causes, closure, delays, departure, fault, headway, line, predict, predict_from,
+  repeated, timing, train, visit,
 }
 import ./worlds { World }
 
@@ -245,4 +245,23 @@ test "a punctual local waits at the last loop, for the blockage's sake, exactly 
       "{wait} s motor > L at {station(blocked)}: platform K > L at {station(place)}: lost_turn E",
     ]
   }
+}
+
+// L0 is to break down at E or F. The other locals follow it `gap` seconds apart, and then come the
+// expresses, which can pass them anywhere.
+fn busy_day(locals: Size, gap: Int, expresses: Size, blocked: Str) -> Forecast {
+  trains = repeated(stopping("L", 100, on_platform_1), locals, gap) + repeated(
+    stopping("E", 170 + gap * (locals - 1), [2, 2, 2, 2, 2, 2], priority: 20),
+    expresses,
+    300,
+  )
+  predict(line(stations, :double, trains), [fault("motor", departure("L0", blocked), 9000)])
+}
+
+test "locals that follow one that's kept back wait at the stations before it" {
+  forecast = busy_day(locals: 4, gap: 300, expresses: 1, blocked: "E")
+  expect is_on_time(forecast, "E0")
+  expect causes(forecast, departure("L2", "C")) == [
+    "430 s motor > L1 at E: platform L0 > L1 at D: lost_turn E0 > L2 at D: platform L1 > L2 at C: lost_turn E0",
+  ]
 }
