@@ -265,3 +265,35 @@ test "locals that follow one that's kept back wait at the stations before it" {
     "430 s motor > L1 at E: platform L0 > L1 at D: lost_turn E0 > L2 at D: platform L1 > L2 at C: lost_turn E0",
   ]
 }
+
+test "however closely the locals follow each other, the expresses get through" (seed: u64) {
+  var rng = random.new(seed)
+  (locals, gap, expresses) = (2 + rng.below(3), 140 + rng.below(400), 1 + rng.below(3))
+  forecast = busy_day(locals, gap, expresses, blocked: station(4 + rng.below(2)))
+  for number in 0..expresses { expect is_on_time(forecast, "E{number}") }
+  expect forecast.origins == [:incident("motor")]
+}
+
+test "a local is kept back only while its whole wait costs less than the next express would lose" (
+  seed: u64,
+) {
+  var rng = random.new(seed)
+  (priority, interval, repaired) = (1 + rng.below(3), 120 + rng.below(500), 1000 + rng.below(3000))
+  trains: List<Train> = [train("K", "B1 0 100, C1 400 430"), train("L", "A1 100 200, B1 500 530")]
+  expresses = repeated(train("E", "A2 570 600, B2 900 930", priority), 12, interval)
+  world = World {
+    timetable: line("ABC", :double, trains + expresses),
+    incidents: [fault("motor", departure("K", "B"), repaired)],
+  }
+
+  var leaves = 200
+  for express_leaves in 600..600 + 12 * interval by interval {
+    express_loss = (repaired + 90) - (express_leaves + 300)
+    if express_loss * priority <= express_leaves + 60 - 200 { break }
+    leaves = express_leaves + 60
+  }
+
+  for now in [0, 200, max(leaves - 1, 200)] {
+    expect timing(forecast_again(world, now), departure("L", "A")).expected == leaves
+  }
+}
