@@ -129,15 +129,16 @@ pub fn Dispatcher.run(edit self) {
   claim @is_finished()
 
   ids = layout.by_schedule(@network.moves)
+  var cleared = Set<MoveId>()
   for index, id in ids {
     invariant every done in ids[..index] { @order.has_booked(done) }
 
-    @settle(id)
+    @settle(id, edit cleared)
   }
 }
 
-// Books a move, after whatever it waits for.
-fn Dispatcher.settle(edit self, goal: MoveId) {
+// Books a move, after whatever it waits for. `cleared` is for `foresight.head_of_chain`.
+fn Dispatcher.settle(edit self, goal: MoveId, edit cleared: Set<MoveId>) {
   claim @order.has_booked(goal)
   claim every id in 0..@times.size {
     if (old @order).has_booked(id) { @order.has_booked(id) }
@@ -166,8 +167,7 @@ fn Dispatcher.settle(edit self, goal: MoveId) {
           or @lets_past_jam(id)
           or @keeps_train_back(ahead.filter_map(likely => blockage.find(@outlook(), likely.move))) {
         pending.truncate(1)
-      } else if @first_to_precede(foresight.deciding_moves(@outlook(), ahead), pending)
-          is some(first) {
+      } else if @to_settle_first(id, ahead, pending, edit cleared) is some(first) {
         pending.push(first)
       } else {
         @book(id)
@@ -197,10 +197,19 @@ fn Dispatcher.prerequisite(self, id: MoveId) -> MoveId? {
     .first_where(arrival => @order.can_precede(arrival, train, @times))
 }
 
-// The first of these moves that can be booked before the pending ones, so that none waits for
-// itself. A pending move that has a blocker waits for the one after it, and needs no check of its
-// own.
-fn Dispatcher.first_to_precede(self, moves: [MoveId], pending: [MoveId]) -> MoveId? {
+// A move further down the line that decides whether this one is kept back from the blockages
+// `ahead`, or behind another train that is.
+fn Dispatcher.to_settle_first(
+  self,
+  id: MoveId,
+  ahead: [Blockage],
+  pending: [MoveId],
+  edit cleared: Set<MoveId>,
+) -> MoveId? {
+  var moves = foresight.deciding_moves(@outlook(), ahead)
+  if foresight.head_of_chain(@outlook(), id, edit cleared) is some(head) { moves.push(head) }
+
+  // It mustn't need a pending move. One that has a blocker needs the next, so that isn't checked.
   moves.first_where(move => pending.all(other => {
     @order.is_booked(other)
       or @order.blocker(other) is not none

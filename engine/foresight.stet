@@ -66,3 +66,39 @@ pub fn deciding_moves(outlook: Outlook, blockages: [Blockage]) -> List<MoveId> {
 
   moves
 }
+
+// If the train ahead is to be kept back at the next station where it can be passed, this one may
+// have to wait here too, and so on down the line. This finds the departure at the head of such a
+// chain. `cleared` has those that were seen to be in nobody's way, which aren't looked at again.
+pub fn head_of_chain(outlook: Outlook, id: MoveId, edit cleared: Set<MoveId>) -> MoveId? {
+  Outlook { network, order, .. } = outlook
+  var departure = id
+  loop {
+    departure = try next_in_chain(outlook, departure)
+    if cleared.has(departure) { continue }
+
+    var is_clear = true
+    for found in likely_blockages(outlook, departure) {
+      pass = found.first_pass(outlook, each => {
+        is_clear = false
+        order.follower(id + 1, network.moves[each.rival].train) is not none
+      })
+
+      if pass is not none { return departure }
+    }
+
+    if is_clear { cleared.add(departure) }
+  }
+}
+
+// The departure that frees the platform at a departure's horizon, if it would be booked after that.
+fn next_in_chain(outlook: Outlook, id: MoveId) -> MoveId? {
+  Outlook { network, order, .. } = outlook
+  horizon = network.horizons[id]
+  is_arrival = horizon % 2 == 0
+  if horizon == id or not is_arrival { return none }
+
+  next = (try order.ahead_of(horizon)) + 1
+  is_later = network.moves[next].scheduled > network.moves[id].scheduled
+  if is_later and not order.is_booked(next) { next } else { none }
+}
