@@ -2,14 +2,15 @@
 
 import random { Rng }
 import ../forecast { Forecast }
-import ../situation { Event, Incident }
+import ../situation { Event, Incident, Situation }
 import ../timetable { Connection, Section, Timetable, Train }
 import ./generated { forecast_again }
+import ./inspector { inspect }
 import ./lines {
   arrival, causes, closure, delays, departure, fault, headway, line, predict, predict_from,
   repeated, timing, train, visit,
 }
-import ./worlds { World }
+import ./worlds { World, random_corridor, random_world }
 
 // K's motor has failed at B, where L needs its platform.
 fn after_breakdown(
@@ -295,5 +296,17 @@ test "a local is kept back only while its whole wait costs less than the next ex
 
   for now in [0, 200, max(leaves - 1, 200)] {
     expect timing(forecast_again(world, now), departure("L", "A")).expected == leaves
+  }
+}
+
+// In each, a change of order that's made afterward takes away the reason for a punctual train's
+// wait.
+test "a train that was kept back in vain is still blamed on what was expected to hold it up" {
+  var one = random.new(28719), other = random.new(85124)
+  for world in [random_world(edit one), random_corridor(edit other)] {
+    situation = Situation { now: 0, reports: [], incidents: world.incidents }
+    forecast = predict(world.timetable, world.incidents)
+    expect forecast.origins.all(origin => origin is :incident(_))
+    inspect(world.timetable, situation, forecast)
   }
 }
