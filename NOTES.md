@@ -114,6 +114,8 @@
   any time by which the other train is late too. If its known delay wouldn't have put it in that
   train's way, its wait up to `now` counts as time that only the reports show, even where an earlier
   forecast had it stand aside.
+- A punctual train that's put back for a jam is blamed on the head of that jam, even if later choices
+  clear its way.
 - A turn that's lost only because the other train is reported early is `unexplained`. So is one that's
   lost by a train that's reported to have made up its delay.
 - An origin that reaches a train by several routes is one cause, with the chain of the larger part.

@@ -63,7 +63,8 @@ export fn Railway.forecast(self, situation: Situation) -> Forecast fails BadSitu
   order = Order.new(@network, incidents, past, positions, first_moves)
   var dispatcher = Dispatcher.new(@network, incidents, past, order)
   dispatcher.run()
-  explanation = Explanation.new(@network, incidents, dispatcher.order, dispatcher.times, past)
+  explanation =
+    Explanation.new(@network, incidents, dispatcher.order, dispatcher.times, past, dispatcher.jams)
   passings = overtakes.find(@network, past, dispatcher.order, dispatcher.times)
   forecast =
     Results { network: @network, situation, incidents, past, explanation, passings }.forecast()

@@ -29,6 +29,8 @@ pub type Dispatcher {
   // For each resource, the moves that untangling the reports has put behind later ones, without
   // weighing anything.
   passed: List<List<MoveId>>,
+  // For each punctual move that has been put back, the move at the head of the jam that it was for.
+  pub readonly jams: Map<MoveId, MoveId> = Map(),
 }
   claim identical(@order.network, @network)
     and identical(@past.network, @network)
@@ -362,6 +364,12 @@ fn Dispatcher.lets_past(
   if (gets_through and trial.pays(@outlook()) and not trial.loses_connection(@outlook()))
       or (@owes_turn(id, rival) and trial.keeps_on_time(@network, rival)) {
     @concessions.add((id, rival))
+    for span in change {
+      for move in span.moves {
+        if idle.has(move) and @delay(move) == 0 { @jams[move] = idle.stops[train].blocked }
+      }
+    }
+
     return true
   }
 

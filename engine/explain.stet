@@ -35,6 +35,7 @@ pub type Explanation {
   order: read Order,
   pub readonly times: [Int],
   past: read Past,
+  jams: read Map<MoveId, MoveId>,
   accounts: List<Account?>,
   pub readonly links: List<Link> = [],
   // Those that are blamed for anything, in the order that they struck.
@@ -90,11 +91,12 @@ pub fn Explanation.new(
   order: Order,
   times: [Int],
   past: Past,
+  jams: Map<MoveId, MoveId>,
 ) -> Explanation {
   claim identical(result.network, network) and result.times == times
 
   accounts = List.filled<Account?>(times.size, none)
-  var explanation = Explanation { network, incidents, order, times, past, accounts }
+  var explanation = Explanation { network, incidents, order, times, past, jams, accounts }
 
   // In this order, whatever a move waited for comes before it. But what a train was kept back from
   // comes later, so that move is postponed, along with those that it delays.
@@ -303,7 +305,7 @@ fn Explanation.basis(
     if @account(earlier).blame.total > 0 { return @account(earlier).blame }
   }
 
-  none
+  @delay_behind(try @expected_obstacle(id, holdup, blame), may_wait)
 }
 
 // The other trains that were still in a move's way at `ready`, in the order that they're blamed.

@@ -42,6 +42,17 @@ fn Explanation.obstacle(self, id: MoveId, holdups: [Holdup], blame: Blame) -> Ob
   none
 }
 
+// What a punctual train was expected to be stuck behind when it lost a turn, though later changes
+// of order have since cleared its way.
+fn Explanation.expected_obstacle(self, id: MoveId, holdup: Holdup, blame: Blame) -> Obstacle? {
+  head = try @jams.get(holdup.behind)
+  if @network.moves[head].train == @network.moves[id].train {
+    @run_on(id, blame, head).obstacle
+  } else {
+    Obstacle.train(id, head, :following)
+  }
+}
+
 // Sends a train on as soon as it's ready, as far as the move `last`. It waits to enter each
 // resource, though not for the later trains that it would then have been ahead of.
 fn Explanation.run_on(self, id: MoveId, blame: Blame, last: MoveId) -> Run {

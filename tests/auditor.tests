@@ -109,6 +109,15 @@ fn Audit.tally(self, step: Step, is_circular: Bool = false) -> Tally {
 
     basis = if wait.kind is :lost_turn(_) { @own_lateness(tally) } else { @causes_of(wait.awaited) }
     tally.share(wait.until, basis)
+
+    // The forecast doesn't show what a train was expected to be held up by, if that has gone away.
+    if wait.kind is :lost_turn(_) and basis.total == 0 and not step.timing.is_reported {
+      tally.share(wait.until, Shares {
+        total: 1,
+        most: Map.of(@forecast.origins, origin => (origin, 1)),
+      })
+    }
+
     @add_incidents(edit tally)
   }
 
