@@ -14,8 +14,9 @@ pub data Stoppage { incident: IncidentId, since: Int, until: Int }
 
 pub type Incidents {
   network: read Network,
-  holds: Map<MoveId, List<Stoppage>> = Map(),
-  closures: Map<ResourceId, List<Stoppage>> = Map(),
+  // By move, and by resource.
+  holds: List<List<Stoppage>>,
+  closures: List<List<Stoppage>>,
 }
 
 // Each stoppage ends when one of the caller's incidents does, which affects the same moves.
@@ -32,7 +33,12 @@ pub spec fn Incidents.comes_from(self, network: Network, incidents: [Incident]) 
 pub fn Incidents.new(network: Network, incidents: [Incident]) -> Incidents fails BadSituation {
   claim if succeeds { result.comes_from(network, incidents) }
 
-  var indexed = Incidents { network }
+  var indexed = Incidents {
+    network,
+    holds: List.filled(network.moves.size, List<Stoppage>()),
+    closures: List.filled(network.users.size, List<Stoppage>()),
+  }
+
   var ids = Map<Text, IncidentId>()
   for index, incident in incidents {
     invariant indexed.comes_from(network, incidents)
@@ -82,7 +88,7 @@ fn Incidents.add_hold(edit self, held: MoveId, stoppage: Stoppage) {
     }
   }
 
-  @holds.get_or_insert(held, []).push(stoppage)
+  @holds[held].push(stoppage)
 }
 
 fn Incidents.add_closure(edit self, line: ResourceId, stoppage: Stoppage) {
@@ -94,7 +100,7 @@ fn Incidents.add_closure(edit self, line: ResourceId, stoppage: Stoppage) {
     }
   }
 
-  @closures.get_or_insert(line, []).push(stoppage)
+  @closures[line].push(stoppage)
 }
 
 // Whether an incident that's in a move's way ends at this time.
@@ -115,13 +121,12 @@ spec fn has_end(found: List<Stoppage>?, time: Int) -> Bool {
 pub fn Incidents.stoppage_at(self, id: MoveId, time: Int) -> Stoppage? {
   claim if result is some(stoppage) { time < stoppage.until and @ends_at(id, stoppage.until) }
 
-  if @holds.get(id) is some(holds) and covering(holds, time) is some(hold) { return hold }
-  @closure_at(id, time)
+  covering(@holds[id], time) else @closure_at(id, time)
 }
 
 fn Incidents.closure_at(self, id: MoveId, time: Int) -> Stoppage? {
   resource = try @network.moves[id].enters
-  covering(try @closures.get(resource), time)
+  covering(@closures[resource], time)
 }
 
 fn covering(stoppages: [Stoppage], time: Int) -> Stoppage? {
@@ -150,11 +155,11 @@ pub fn Incidents.hold_until(self, transfer: Transfer, feeder_arrival: Int) -> In
 
 // When the section that a move enters next closes, after `time`.
 pub fn Incidents.next_closure(self, id: MoveId, time: Int) -> Int? {
-  closures = try @closures.get(try @network.moves[id].enters)
+  closures = @closures[try @network.moves[id].enters]
   closures.map(closure => closure.since).filter(since => since > time).min()
 }
 
 // The incident that holds this very move for longest.
 pub fn Incidents.longest_hold(self, id: MoveId) -> IncidentId? {
-  (try @holds.get(id)).max_by(hold => hold.until)?.incident
+  @holds[id].max_by(hold => hold.until)?.incident
 }

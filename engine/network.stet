@@ -68,7 +68,7 @@ pub type Network {
   pub readonly transfers: List<Transfer> = [],
   // For each move, how far down its route to look before it's booked.
   pub readonly horizons: List<MoveId> = [],
-  transfers_by_departure: Map<MoveId, List<Transfer>> = Map(),
+  transfers_by_departure: List<List<Transfer>>,
   transfers_by_arrival: Map<MoveId, List<Transfer>> = Map(),
   train_ids: Map<Text, TrainId>,
 }
@@ -98,7 +98,17 @@ pub fn Network.new(timetable: Timetable) -> Network fails BadTimetable {
 
   Layout { tracks, moves, routes, train_ids } = Layout.new(timetable)
   users = layout.users(moves, tracks.resources.size)
-  var network = Network { timetable, tracks, users, moves, routes, train_ids }
+  transfers_by_departure = List.filled(moves.size, List<Transfer>())
+  var network = Network {
+    timetable,
+    tracks,
+    users,
+    moves,
+    routes,
+    train_ids,
+    transfers_by_departure,
+  }
+
   for index, connection in timetable.connections {
     invariant network.transfers.size == index
 
@@ -129,7 +139,7 @@ fn Network.add_connection(edit self, connection: Connection) fails BadTimetable 
   policy = Policy { transfer_time: transfer, scheduled: @moves[departure].scheduled, max_wait }
   added = Transfer { arrival, departure, policy }
   @transfers.push(added)
-  @transfers_by_departure.get_or_insert(departure, []).push(added)
+  @transfers_by_departure[departure].push(added)
   @transfers_by_arrival.get_or_insert(arrival, []).push(added)
 }
 
@@ -283,7 +293,7 @@ pub fn Network.ready_time(self, id: MoveId, since: Int) -> Int {
 pub fn Network.transfers_into(self, id: MoveId) -> [Transfer] {
   claim every transfer in result { transfer.departure == id and @transfers.has(transfer) }
 
-  @transfers_by_departure.get(id) else []
+  @transfers_by_departure[id]
 }
 
 // The connections that an arrival feeds.
