@@ -70,12 +70,12 @@ export fn Railway.forecast(self, situation: Situation) -> Forecast fails BadSitu
     Results { network: @network, situation, incidents, past, explanation, passings }.forecast()
   proof {
     translation.reports_are_repeated(situation, past, dispatcher.times, forecast)
-    translation.steps_are_timed(situation, past, dispatcher.times, forecast)
+    translation.steps_are_timed(situation, past, incidents, dispatcher.times, forecast)
     translation.nothing_is_early(past, dispatcher.times, forecast)
     translation.minimum_times_are_kept(past, dispatcher.times, forecast)
     translation.opposing_trains_are_apart(past, dispatcher.order, dispatcher.times, forecast)
     translation.margins_are_kept(past, dispatcher.order, dispatcher.times, forecast)
-    translation.outcomes_agree(situation, past, dispatcher.times, forecast)
+    translation.outcomes_agree(situation, past, incidents, dispatcher.times, forecast)
     translation.blamed_holds_are_allowed(past, dispatcher.times, explanation.links, forecast)
     translation.reasons_are_shown(
       situation, past, incidents, dispatcher.order, dispatcher.times, forecast,

@@ -82,8 +82,7 @@ pub spec fn has_gone_by(
   }
 }
 
-// The step takes its train off single track, and an opposing train is reported entering that by
-// `deadline`. It entered after this train did, and at a time by which this one could have arrived.
+// An opposing train's report shows that this one had come off single track by `deadline`.
 pub spec fn is_shown_to_have_arrived(
   timetable: Timetable,
   situation: Situation,
@@ -93,15 +92,29 @@ pub spec fn is_shown_to_have_arrived(
 ) -> Bool {
   opaque
 
-  if not step.is_in(timetable) { return false }
-  entered = step.previous().reported(forecast) else return false
   any opposing: Step {
-    are_opposed(timetable, step.previous(), opposing)
+    shows_arrival(timetable, situation, forecast, step, opposing)
       and opposing.reported(forecast) is some(time)
-      and entered < time <= deadline
-      and time >= entered + step.min_time(timetable)
-      and not is_held_at(timetable, situation.incidents, step, time)
+      and time <= deadline
   }
+}
+
+// The opposing train is reported entering the single track that `step` leaves, after this one did
+// and at a time by which this one could have arrived.
+pub spec fn shows_arrival(
+  timetable: Timetable,
+  situation: Situation,
+  forecast: Forecast,
+  step: Step,
+  opposing: Step,
+) -> Bool {
+  step.is_in(timetable)
+    and are_opposed(timetable, step.previous(), opposing)
+    and step.previous().reported(forecast) is some(entered)
+    and opposing.reported(forecast) is some(time)
+    and time > entered
+    and time >= entered + step.min_time(timetable)
+    and not is_held_at(timetable, situation.incidents, step, time)
 }
 
 pub spec fn is_held_at(timetable: Timetable, incidents: [Incident], step: Step, time: Int) -> Bool {

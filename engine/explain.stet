@@ -252,7 +252,7 @@ fn Explanation.blame_holdup(
   may_wait: Bool,
   edit blame: Blame,
 ) fails NotYet {
-  proved require holdup.is_allowed(@network, @times, id)
+  proved require holdup.is_allowed(@network, @times, id) and is_allowed(obstacle, @network, @times)
   claim if @is_within_delay(id, old blame) { @is_within_delay(id, blame) }
 
   // Every second that's put down to a connection falls within its allowed wait.
@@ -293,6 +293,8 @@ fn Explanation.basis(
   may_wait: Bool,
   blame: Blame,
 ) -> Blame? fails NotYet {
+  proved require is_allowed(obstacle, @network, @times)
+
   if holdup.reason is not :lost_turn {
     if may_wait and @postponed.has(holdup.awaited) { fail NotYet { needed: holdup.awaited } }
     awaited = try @accounts[holdup.awaited]
@@ -349,6 +351,11 @@ fn Explanation.holdups(self, id: MoveId, ready: Int) -> List<Holdup> {
 // When a connection's passengers are aboard, if the onward train could be held for them. One that
 // has left may have been, whatever was closed.
 pub fn Explanation.hold_until(self, transfer: Transfer) -> Int? {
+  claim if result is some(until) {
+    is_in_reach(transfer, @times, transfer.arrival, transfer.departure)
+      and until == @times[transfer.arrival] + transfer.policy.transfer_time
+  }
+
   arrived = @times[transfer.arrival]
   if @past.has(transfer.departure) {
     transfer.policy.hold_until(arrived)

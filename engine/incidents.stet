@@ -3,7 +3,7 @@
 import ../rules
 import ../situation { BadSituation, Incident }
 import ../steps { Place }
-import ./network { MoveId, Network, Transfer }
+import ./network { MoveId, Network, Transfer, names_are_unique }
 import ./tracks { ResourceId }
 
 // The first position in the caller's list that has an incident's name.
@@ -30,8 +30,24 @@ pub spec fn Incidents.comes_from(self, network: Network, incidents: [Incident]) 
   }
 }
 
+// A move is held just when one of the caller's incidents holds it.
+pub spec fn Incidents.has_holds_of(self, network: Network, incidents: [Incident]) -> Bool {
+  opaque
+
+  every id in 0..network.moves.size {
+    every time: Int {
+      @holds_at(id, time) == rules.is_held_at(network.timetable, incidents, network.step(id), time)
+    }
+  }
+}
+
+pub spec fn Incidents.holds_at(self, id: Int, time: Int) -> Bool {
+  @holds.get(id) is some(holds) and any hold in holds { time < hold.until }
+}
+
 pub fn Incidents.new(network: Network, incidents: [Incident]) -> Incidents fails BadSituation {
   claim if succeeds { result.comes_from(network, incidents) }
+  claim if succeeds { result.has_holds_of(network, incidents) }
 
   var indexed = Incidents {
     network,
@@ -42,6 +58,7 @@ pub fn Incidents.new(network: Network, incidents: [Incident]) -> Incidents fails
   var ids = Map<Text, IncidentId>()
   for index, incident in incidents {
     invariant indexed.comes_from(network, incidents)
+    invariant indexed.has_holds_of(network, incidents[..index])
 
     id = ids.get_or_insert(incident.name, index)
     match incident.effect {
@@ -49,6 +66,12 @@ pub fn Incidents.new(network: Network, incidents: [Incident]) -> Incidents fails
         held = network.find(event.visit, event.side) else fail :unknown_visit(event.visit)
         stoppage = Stoppage { incident: id, since: Int.min_value(), until }
         prove rules.is_incident_over(network.timetable, incidents, network.step(held), until)
+        prove every other in 0..network.moves.size {
+          if network.step(other).is_named(network.timetable, event) { other == held }
+        } by {
+          names_are_unique(network, event, other, held)
+        }
+
         indexed.add_hold(held, stoppage)
       }
       :closes(from, to, since, until) => {
@@ -85,6 +108,13 @@ fn Incidents.add_hold(edit self, held: MoveId, stoppage: Stoppage) {
       if @ends_at(id, time) {
         (old self).ends_at(id, time) or (id == held and time == stoppage.until)
       }
+    }
+  }
+
+  claim every id: Int {
+    every time: Int {
+      @holds_at(id, time)
+        == ((old self).holds_at(id, time) or (id == held and time < stoppage.until))
     }
   }
 
@@ -157,6 +187,13 @@ pub fn Incidents.hold_until(self, transfer: Transfer, feeder_arrival: Int) -> In
 pub fn Incidents.next_closure(self, id: MoveId, time: Int) -> Int? {
   closures = @closures[try @network.moves[id].enters]
   closures.map(closure => closure.since).filter(since => since > time).min()
+}
+
+// Whether an incident holds this very move at `time`.
+pub fn Incidents.is_held(self, id: MoveId, time: Int) -> Bool {
+  claim result == @holds_at(id, time)
+
+  @holds[id].any(hold => time < hold.until)
 }
 
 // The incident that holds this very move for longest.

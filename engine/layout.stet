@@ -52,6 +52,13 @@ pub spec fn indexes_trains(timetable: Timetable, train_ids: Map<Text, TrainId>) 
   every name, id in train_ids { timetable.trains.get(id)?.name == name }
 }
 
+// The first `count` trains are each found by their name, so no two of them share one.
+pub spec fn finds_trains(timetable: Timetable, train_ids: Map<Text, TrainId>, count: Int) -> Bool {
+  every id, train in timetable.trains {
+    if id < count { train_ids.get(train.name) == id }
+  }
+}
+
 pub fn Layout.new(timetable: Timetable) -> Layout fails BadTimetable {
   claim if succeeds { result.tracks.matches(timetable) }
   claim if succeeds {
@@ -64,21 +71,29 @@ pub fn Layout.new(timetable: Timetable) -> Layout fails BadTimetable {
   }
 
   claim if succeeds { indexes_trains(timetable, result.train_ids) }
+  claim if succeeds {
+    finds_trains(timetable, result.train_ids, timetable.trains.size)
+  }
 
   var layout = Layout { tracks: Tracks.new(timetable) }
-  for train in 0..timetable.trains.size { layout.add_train(timetable, train) }
+  for train in 0..timetable.trains.size {
+    invariant finds_trains(timetable, layout.train_ids, train)
+
+    layout.add_train(timetable, train)
+  }
 
   layout
 }
 
 fn Layout.add_train(edit self, timetable: Timetable, id: TrainId) fails BadTimetable {
   proved require id == @routes.size and is_numbered(timetable, @tracks, @routes, @moves)
-  proved require indexes_trains(timetable, @train_ids)
+  proved require indexes_trains(timetable, @train_ids) and finds_trains(timetable, @train_ids, id)
   claim if succeeds {
     @routes.size == id + 1 and is_numbered(timetable, @tracks, @routes, @moves)
   }
 
   claim indexes_trains(timetable, @train_ids)
+  claim if succeeds { finds_trains(timetable, @train_ids, id + 1) }
 
   train = timetable.trains[id]
   if @train_ids.has(train.name) { fail :duplicate_train(train.name) }

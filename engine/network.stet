@@ -79,6 +79,7 @@ pub type Network {
   claim @routes.size == @timetable.trains.size
     and layout.is_numbered(@timetable, @tracks, @routes, @moves)
   claim layout.indexes_trains(@timetable, @train_ids)
+  claim layout.finds_trains(@timetable, @train_ids, @timetable.trains.size)
   claim every index, transfer in @transfers {
     @timetable.connections.get(index) is some(connection)
       and transfer.stands_for(@timetable, @routes, @moves, connection)
@@ -224,6 +225,31 @@ pub proof fn resources_are_tracks(network: Network, a: Int, b: Int) {
     (network.moves[a].is_reversed == network.moves[b].is_reversed)
       == (network.place(a) == network.place(b))
   }
+}
+
+// No event names two moves.
+pub proof fn names_are_unique(network: Network, event: Event, a: Int, b: Int) {
+  require network.has(a), network.step(a).is_named(network.timetable, event)
+  require network.has(b), network.step(b).is_named(network.timetable, event)
+  claim a == b
+
+  prove network.step(a).train == network.step(b).train
+
+  calls = network.timetable.trains[network.step(a).train].calls
+  (one, other) = (network.step(a).index / 2, network.step(b).index / 2)
+  if one != other {
+    visits_rise(calls, event.visit.station, min(one, other), max(one, other))
+  }
+}
+
+proof fn visits_rise(calls: [Call], station: Text, earlier: Int, later: Int) {
+  require 0 <= earlier < later <= calls.size, calls[earlier].station == station
+  decreases later
+
+  claim calls[..earlier].count(call => call.station == station)
+    < calls[..later].count(call => call.station == station)
+
+  if earlier + 1 < later { visits_rise(calls, station, earlier, later - 1) }
 }
 
 pub fn Network.route(self, id: MoveId) -> Route { @routes[@moves[id].train] }

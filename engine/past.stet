@@ -51,7 +51,10 @@ spec fn Past.has_placed_trains(self) -> Bool {
     and @is_reported.size == @times.size
     and @next_moves.size <= @network.routes.size
     and (every train, next in @next_moves {
-      follows_report(@is_reported, @network.routes[train], next)
+      route = @network.routes[train]
+      next == route.first
+        or (route.first < next <= route.last + 1 and @was_seen(next - 1))
+        or (next == route.last + 1 and @was_seen(next - 2))
     })
     and every id, move in @network.moves {
       if move.train >= @next_moves.size {
@@ -64,10 +67,79 @@ spec fn Past.has_placed_trains(self) -> Bool {
     }
 }
 
-spec fn follows_report(is_reported: [Bool], route: Route, next: Int) -> Bool {
-  next == route.first
-    or (route.first < next <= route.last + 1 and is_reported.get(next - 1) == true)
-    or (next == route.last + 1 and is_reported.get(next - 2) == true)
+// The move is reported, or is an arrival at the end of a run whose start is.
+spec fn Past.was_seen(self, id: Int) -> Bool {
+  require @times.size == @network.moves.size and @is_reported.size == @times.size
+
+  @network.has(id)
+    and (@is_reported[id]
+      or (id % 2 == 0
+        and @network.step(id).index > 0
+        and @is_reported[id - 1]
+        and @times[id] >= @times[id - 1] + @network.moves[id].min_time))
+}
+
+// Each train that has been placed is no further on than its own reports or an opposing train's
+// show.
+pub spec fn Past.has_evidence(self, incidents: Incidents) -> Bool {
+  every train, next in @next_moves {
+    @network.routes.get(train) is some(route)
+      and (next == route.first
+        or @is_evident(incidents, next - 1)
+        or (next == route.last + 1 and @is_evident(incidents, next - 2)))
+  }
+}
+
+pub spec fn Past.is_evident(self, incidents: Incidents, id: Int) -> Bool {
+  @is_reported.get(id) == true or @shows_arrival(incidents, id, @now)
+}
+
+// An opposing train's report shows that an arrival off single track was made by `deadline`.
+pub spec fn Past.shows_arrival(self, incidents: Incidents, id: Int, deadline: Int) -> Bool {
+  opaque
+
+  any other in 0..@times.size {
+    @is_shown_by(incidents, id, other) and @times[other] <= deadline
+  }
+}
+
+pub spec fn Past.is_shown_by(self, incidents: Incidents, id: Int, other: Int) -> Bool {
+  own = id - 1
+  @times.size == @network.moves.size
+    and @is_reported.size == @times.size
+    and @network.has(id)
+    and id % 2 == 0
+    and @network.share_resource(own, other)
+    and @network.resource_of(own).kind is :single_track
+    and @network.moves[own].is_reversed != @network.moves[other].is_reversed
+    and @is_reported[own]
+    and @is_reported[other]
+    and @times[other] > @times[own]
+    and @times[other] >= @times[own] + @network.moves[id].min_time
+    and not incidents.holds_at(id, @times[other])
+}
+
+// What the reports show doesn't depend on the estimates.
+proof fn evidence_lasts(before: Past, after: Past, incidents: Incidents) {
+  require identical(before.network, after.network), before.now == after.now
+  require before.is_reported == after.is_reported, before.times.size == after.times.size
+  require every id, time in after.times {
+    if after.is_reported.get(id) == true { time == before.times[id] }
+  }
+
+  claim every id: Int {
+    if before.is_evident(incidents, id) { after.is_evident(incidents, id) }
+  }
+}
+
+// The train's next report is so soon that, by its minimum times, it made this move by `deadline`.
+pub spec fn Past.is_seen_in_time(self, id: Int, deadline: Int) -> Bool {
+  require @is_sound() and @network.has(id)
+  decreases @network.moves.size - id
+
+  if id >= @network.route(id).last { return false }
+  latest = deadline + @network.moves[id + 1].min_time
+  if @is_reported[id + 1] { @times[id + 1] <= latest } else { @is_seen_in_time(id + 1, latest) }
 }
 
 pub fn Past.new(network: Network, incidents: Incidents, situation: Situation) -> Past
@@ -77,6 +149,7 @@ pub fn Past.new(network: Network, incidents: Incidents, situation: Situation) ->
   }
 
   claim if succeeds { result.is_sound() and result.records(situation.reports) }
+  claim if succeeds { result.has_evidence(incidents) }
 
   var past = Past {
     network,
@@ -95,7 +168,7 @@ pub fn Past.new(network: Network, incidents: Incidents, situation: Situation) ->
   }
 
   for train, route in network.routes {
-    invariant past.next_moves.size == train
+    invariant past.next_moves.size == train and past.has_evidence(incidents)
 
     past.add_train(incidents, route)
   }
@@ -138,6 +211,8 @@ pub fn Past.is_gap(self, id: MoveId) -> Bool { @has(id) and not @is_reported[id]
 
 fn Past.add_train(edit self, incidents: Incidents, route: Route) fails BadSituation {
   proved require @has_placed_trains() and @network.routes.get(@next_moves.size) == route
+  proved require @has_evidence(incidents)
+  claim if succeeds { @has_evidence(incidents) }
   claim if succeeds {
     @has_placed_trains() and @next_moves.size == old @next_moves.size + 1
   }
@@ -166,11 +241,16 @@ fn Past.add_train(edit self, incidents: Incidents, route: Route) fails BadSituat
     next = id + 1
   }
 
-  // An opposing train may show that the report of an arrival was lost. A later one is refused.
+  // An opposing train may show that the report of an arrival was lost. One after now is refused
+  // later.
+  spec reported = self
   if next <= route.last and @opposing_entry(incidents, next) is some(entered) and entered <= @now {
     @times[next] = min(@earliest(incidents, next), entered)
     next += 1
   }
+
+  spec reached = next
+  prove reached == route.first or reported.is_evident(incidents, reached - 1)
 
   // A feed needn't say that a train has cleared its last platform.
   if next == route.last and @earliest(incidents, next) <= @now {
@@ -179,14 +259,22 @@ fn Past.add_train(edit self, incidents: Incidents, route: Route) fails BadSituat
   }
 
   @next_moves.push(next)
+  proof evidence_lasts(old self, self, incidents)
+  proof evidence_lasts(reported, self, incidents)
+  prove reached == route.first or @is_evident(incidents, reached - 1)
 }
 
 // Whether the reports leave no doubt that a move was made by `deadline`.
 pub fn Past.is_surely_made_by(self, incidents: Incidents, id: MoveId, deadline: Int) -> Bool {
+  proved require @is_sound() and @network.has(id)
+  claim result == (@shows_arrival(incidents, id, deadline) or @is_seen_in_time(id, deadline))
+
   if @opposing_entry(incidents, id) is some(entered) and entered <= deadline { return true }
 
   var latest = deadline
-  for later in id + 1..=@network.route(id).last {
+  for later in id + 1..@network.route(id).last + 1 {
+    invariant @is_seen_in_time(id, deadline) == @is_seen_in_time(later - 1, latest)
+
     latest += @network.moves[later].min_time
     if @is_reported[later] { return @times[later] <= latest }
   }
@@ -197,19 +285,49 @@ pub fn Past.is_surely_made_by(self, incidents: Incidents, id: MoveId, deadline: 
 // If a move takes its train off single track, this is the first time that an opposing train is
 // reported entering after it, by which it could have been made.
 fn Past.opposing_entry(self, incidents: Incidents, id: MoveId) -> Int? {
+  proved require @times.size == @network.moves.size and @is_reported.size == @times.size
+  claim every deadline: Int {
+    @shows_arrival(incidents, id, deadline) == (result is some(time) and time <= deadline)
+  }
+
+  claim if result is some(time) {
+    id % 2 == 0
+      and @network.step(id).index > 0
+      and @is_reported[id - 1]
+      and time >= @times[id - 1] + @network.moves[id].min_time
+  }
+
   own = id - 1
-  if id == @network.route(id).first
+  is_arrival = id % 2 == 0
+  if not is_arrival
+      or id == @network.route(id).first
       or not @is_reported[own]
       or @network.kind(own) is not :single_track {
     return none
   }
 
-  soonest = incidents.clear_time(id, @times[own] + @network.moves[id].min_time)
-  @network.users[@network.resource(own)]
-    .filter(other => @is_reported[other] and not @network.can_follow(own, other))
-    .map(other => @times[other])
-    .filter(time => time > @times[own] and time >= soonest)
-    .min()
+  var first: Int? = none
+  users = @network.users[@network.resource(own)]
+  for index, other in users {
+    invariant if first is some(time) {
+      any each in users { @is_shown_by(incidents, id, each) and @times[each] == time }
+    }
+
+    invariant every each in users[..index] {
+      if @is_shown_by(incidents, id, each) { first is some(time) and time <= @times[each] }
+    }
+
+    time = @times[other]
+    if @is_reported[other]
+        and not @network.can_follow(own, other)
+        and time > @times[own]
+        and time >= @times[own] + @network.moves[id].min_time
+        and not incidents.is_held(id, time) {
+      first = min(time, first else time)
+    }
+  }
+
+  first
 }
 
 // Estimates the moves from `first` up to a reported one. The train is taken to have run as early as

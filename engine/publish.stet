@@ -37,27 +37,45 @@ spec fn shows_move(found: Timing?, past: Past, times: [Int], id: MoveId) -> Bool
     and not past.is_gap(id)
 }
 
-pub spec fn shows_outcomes(forecast: Forecast, past: Past, times: [Int]) -> Bool {
+pub spec fn shows_outcomes(
+  forecast: Forecast,
+  past: Past,
+  incidents: Incidents,
+  times: [Int],
+) -> Bool {
   forecast.connections.size == past.network.transfers.size
     and every index, outcome in forecast.connections {
-      is_outcome(past, times, past.network.transfers[index], outcome)
+      is_outcome(past, incidents, times, past.network.transfers[index], outcome)
     }
 }
 
-spec fn is_outcome(past: Past, times: [Int], transfer: Transfer, outcome: Outcome) -> Bool {
+spec fn is_outcome(
+  past: Past,
+  incidents: Incidents,
+  times: [Int],
+  transfer: Transfer,
+  outcome: Outcome,
+) -> Bool {
   Transfer { arrival, departure, policy } = transfer
   arrives = times.get(arrival) else return false
   aboard = arrives + policy.transfer_time
   leaves = times.get(departure) else return false
-  match outcome {
-    :unknown =>
-      past.has_made(departure) and (is_hidden(past, departure) or is_hidden(past, arrival))
-    :held(wait) => 0 < wait <= policy.max_wait
-      and policy.scheduled + wait == aboard
-      and aboard <= leaves
-      and not is_hidden(past, departure)
-    :made | :missed => (outcome is :missed) == (leaves < aboard) and not is_hidden(past, departure)
-  }
+  if not past.is_sound() or not past.network.has(arrival) { return false }
+
+  needed_by = leaves - policy.transfer_time
+  is_in_doubt = is_hidden(past, arrival)
+    and not past.shows_arrival(incidents, arrival, needed_by)
+    and not past.is_seen_in_time(arrival, needed_by)
+  (past.has_made(departure) or outcome is :missed or (outcome is :unknown) == is_in_doubt)
+    and match outcome {
+      :unknown => is_hidden(past, departure) or is_hidden(past, arrival)
+      :held(wait) => 0 < wait <= policy.max_wait
+        and policy.scheduled + wait == aboard
+        and aboard <= leaves
+        and not is_hidden(past, departure)
+      :made | :missed =>
+        (outcome is :missed) == (leaves < aboard) and not is_hidden(past, departure)
+    }
 }
 
 spec fn is_hidden(past: Past, id: Int) -> Bool {
@@ -88,7 +106,7 @@ pub fn Results.forecast(self) -> Forecast {
   proved require @is_sound()
   claim rules.lists_every_call(@network.timetable, result)
   claim shows(result, @past, @explanation.times)
-  claim shows_outcomes(result, @past, @explanation.times)
+  claim shows_outcomes(result, @past, @incidents, @explanation.times)
   claim shows_links(result, @network, @explanation.links)
   claim rules.causes_add_up(result)
 
@@ -155,7 +173,7 @@ fn Results.origin(self, source: Source) -> Origin {
 
 fn Results.outcome(self, transfer: Transfer) -> Outcome {
   proved require @is_sound() and @network.has(transfer.arrival)
-  claim is_outcome(@past, @explanation.times, transfer, result)
+  claim is_outcome(@past, @incidents, @explanation.times, transfer, result)
 
   id = transfer.departure
   if @past.has(id) and (@past.is_gap(id) or @past.is_gap(transfer.arrival)) { return :unknown }

@@ -8,7 +8,7 @@ import ../steps { Step }
 import ./dispatch
 import ./explain { Link, is_in_reach }
 import ./incidents { Incidents }
-import ./network { Transfer, resources_are_tracks }
+import ./network { Network, Transfer, resources_are_tracks }
 import ./order { Order, is_in_stages, one_is_ahead }
 import ./past { Past }
 import ./publish { shows, shows_links, shows_outcomes }
@@ -40,8 +40,14 @@ pub proof fn reports_are_repeated(
   }
 }
 
-pub proof fn steps_are_timed(situation: Situation, past: Past, times: [Int], forecast: Forecast) {
-  require shows(forecast, past, times)
+pub proof fn steps_are_timed(
+  situation: Situation,
+  past: Past,
+  incidents: Incidents,
+  times: [Int],
+  forecast: Forecast,
+) {
+  require shows_reports(forecast, situation, past, incidents, times), past.has_evidence(incidents)
   claim rules.times_every_step(past.network.timetable, situation, forecast)
 
   network = past.network
@@ -52,8 +58,167 @@ pub proof fn steps_are_timed(situation: Situation, past: Past, times: [Int], for
   } by {
     prove past.is_gap(network.move_of(step))
     latest = past.next_moves[step.train] - 1
-    seen = if past.is_reported[latest] { latest } else { latest - 1 }
+    seen = if past.is_evident(incidents, latest) { latest } else { latest - 1 }
+    arrival_is_shown(situation, past, incidents, times, forecast, seen, past.now)
     prove network.step(seen).is_reported(forecast)
+      or rules.is_shown_to_have_arrived(
+        network.timetable,
+        situation,
+        forecast,
+        network.step(seen),
+        situation.now,
+      )
+  }
+}
+
+// The engine's reports and incidents are the caller's, and the forecast repeats the reports.
+pub spec fn shows_reports(
+  forecast: Forecast,
+  situation: Situation,
+  past: Past,
+  incidents: Incidents,
+  times: [Int],
+) -> Bool {
+  shows(forecast, past, times)
+    and past.now == situation.now
+    and incidents.has_holds_of(past.network, situation.incidents)
+    and every id, time in times {
+      if past.has_made(id) { time == past.times[id] }
+    }
+}
+
+proof fn report_is_shown(
+  situation: Situation,
+  past: Past,
+  incidents: Incidents,
+  times: [Int],
+  forecast: Forecast,
+  id: Int,
+) {
+  require shows_reports(forecast, situation, past, incidents, times), past.network.has(id)
+  claim past.network.step(id).reported(forecast)
+    == if past.is_reported[id] { past.times[id] } else { none }
+}
+
+proof fn opposed_moves(network: Network, a: Int, b: Int) {
+  require network.share_resource(a, a), network.share_resource(b, b)
+  claim rules.are_opposed(network.timetable, network.step(a), network.step(b))
+    == (network.share_resource(a, b)
+      and network.resource_of(a).kind is :single_track
+      and network.moves[a].is_reversed != network.moves[b].is_reversed)
+  claim if network.resource_of(a).kind is :single_track { a % 2 == 1 }
+
+  resources_are_tracks(network, a, b)
+}
+
+proof fn arrival_is_shown(
+  situation: Situation,
+  past: Past,
+  incidents: Incidents,
+  times: [Int],
+  forecast: Forecast,
+  id: Int,
+  deadline: Int,
+) {
+  spec network = past.network
+  spec timetable = network.timetable
+
+  require shows_reports(forecast, situation, past, incidents, times), network.has(id)
+
+  claim past.shows_arrival(incidents, id, deadline)
+    == rules.is_shown_to_have_arrived(timetable, situation, forecast, network.step(id), deadline)
+
+  step = network.step(id)
+  prove every other in 0..times.size {
+    past.is_shown_by(incidents, id, other)
+      == rules.shows_arrival(timetable, situation, forecast, step, network.step(other))
+  } by {
+    entry_is_shown(situation, past, incidents, times, forecast, id, other)
+  }
+
+  prove every other in 0..times.size {
+    if past.is_reported[other] { network.step(other).reported(forecast) == past.times[other] }
+  } by {
+    report_is_shown(situation, past, incidents, times, forecast, other)
+  }
+
+  prove every opposing: Step {
+    if rules.shows_arrival(timetable, situation, forecast, step, opposing)
+        and opposing.reported(forecast) is some(time)
+        and time <= deadline {
+      past.shows_arrival(incidents, id, deadline)
+    }
+  } by {
+    prove past.is_shown_by(incidents, id, network.entry_of(opposing))
+  }
+}
+
+proof fn entry_is_shown(
+  situation: Situation,
+  past: Past,
+  incidents: Incidents,
+  times: [Int],
+  forecast: Forecast,
+  id: Int,
+  other: Int,
+) {
+  spec network = past.network
+
+  require shows_reports(forecast, situation, past, incidents, times),
+    network.has(id),
+    network.has(other)
+
+  claim past.is_shown_by(incidents, id, other) == rules.shows_arrival(
+    network.timetable,
+    situation,
+    forecast,
+    network.step(id),
+    network.step(other),
+  )
+
+  if network.step(id).index > 0 and network.share_resource(other, other) {
+    prove network.step(id - 1) == network.step(id).previous()
+    opposed_moves(network, id - 1, other)
+    report_is_shown(situation, past, incidents, times, forecast, id - 1)
+    report_is_shown(situation, past, incidents, times, forecast, other)
+    prove incidents.holds_at(id, past.times[other]) == rules.is_held_at(
+      network.timetable,
+      situation.incidents,
+      network.step(id),
+      past.times[other],
+    )
+  }
+}
+
+proof fn next_report_is_shown(
+  situation: Situation,
+  past: Past,
+  incidents: Incidents,
+  times: [Int],
+  forecast: Forecast,
+  id: Int,
+  deadline: Int,
+) {
+  spec network = past.network
+
+  require shows_reports(forecast, situation, past, incidents, times), network.has(id)
+  decreases times.size - id
+
+  claim past.is_seen_in_time(id, deadline)
+    == rules.is_seen_in_time(network.timetable, forecast, network.step(id), deadline)
+
+  if id < network.route(id).last {
+    prove network.step(id + 1) == network.step(id).next()
+    report_is_shown(situation, past, incidents, times, forecast, id + 1)
+    next_report_is_shown(
+      situation,
+      past,
+      incidents,
+      times,
+      forecast,
+      id + 1,
+      deadline + network.moves[id + 1].min_time,
+    )
   }
 }
 
@@ -73,19 +238,26 @@ pub proof fn nothing_is_early(past: Past, times: [Int], forecast: Forecast) {
 
 pub proof fn minimum_times_are_kept(past: Past, times: [Int], forecast: Forecast) {
   require shows(forecast, past, times), spacing.keeps_pace(past, times)
+  require every id, time in times {
+    if past.has_made(id) { time == past.times[id] }
+  }
+
   claim rules.keeps_minimum_times(past.network.timetable, past.now, forecast)
 
   network = past.network
   prove every step: Step {
     if step.is_in(network.timetable) and step.index > 0 and step.predicted(forecast) is some(time) {
       time >= past.now
-        and step.previous().time(forecast) is some(since)
+        and rules.soonest(network.timetable, forecast, step.previous()) is some(since)
         and time >= since + step.min_time(network.timetable)
     }
   } by {
     id = network.move_of(step)
     prove spacing.is_paced(past, times, id) and not past.has_made(id)
-    prove network.move_of(step.previous()) == id - 1 and not past.is_gap(id - 1)
+    prove network.move_of(step.previous()) == id - 1
+    if past.is_gap(id - 1) {
+      prove network.move_of(step.previous().previous()) == id - 2 and past.is_reported[id - 2]
+    }
   }
 }
 
@@ -111,7 +283,7 @@ proof fn move_is_shown(past: Past, times: [Int], forecast: Forecast, id: Int) {
   claim step.time(forecast) == times[id] or (step.time(forecast) is none and past.has_made(id))
   claim if past.network.moves[id].enters is not none {
     past.network.step(id + 1) == step.next()
-      and (past.has_made(id + 1) or step.time(forecast) == times[id])
+      and (id % 2 == 0 or past.has_made(id + 1) or step.time(forecast) == times[id])
   }
 }
 
@@ -221,8 +393,15 @@ proof fn stays_behind(
   prove spacing.keeps_behind(past, order, times, ahead, behind)
 }
 
-pub proof fn outcomes_agree(situation: Situation, past: Past, times: [Int], forecast: Forecast) {
-  require shows(forecast, past, times), shows_outcomes(forecast, past, times)
+pub proof fn outcomes_agree(
+  situation: Situation,
+  past: Past,
+  incidents: Incidents,
+  times: [Int],
+  forecast: Forecast,
+) {
+  require shows_reports(forecast, situation, past, incidents, times),
+    shows_outcomes(forecast, past, incidents, times)
   require past.network.has_all_connections()
   claim rules.holds_within_allowed_waits(past.network.timetable, situation, forecast)
 
@@ -239,6 +418,9 @@ pub proof fn outcomes_agree(situation: Situation, past: Past, times: [Int], fore
     transfer = network.transfers[index]
     move_is_shown(past, times, forecast, transfer.arrival)
     move_is_shown(past, times, forecast, transfer.departure)
+    needed_by = times[transfer.departure] - connection.transfer
+    arrival_is_shown(situation, past, incidents, times, forecast, transfer.arrival, needed_by)
+    next_report_is_shown(situation, past, incidents, times, forecast, transfer.arrival, needed_by)
   }
 }
 
