@@ -445,8 +445,6 @@ fn Dispatcher.ready_time(self, id: MoveId) -> Int {
 
   var time = @times[id]
   for found in @order.waits(id) {
-    invariant @may_postpone(id, time)
-
     if found is some(wait) { time = max(time, @times[wait.after] + wait.gap) }
   }
 

@@ -76,11 +76,7 @@ pub fn Layout.new(timetable: Timetable) -> Layout fails BadTimetable {
   }
 
   var layout = Layout { tracks: Tracks.new(timetable) }
-  for train in 0..timetable.trains.size {
-    invariant finds_trains(timetable, layout.train_ids, train)
-
-    layout.add_train(timetable, train)
-  }
+  for train in 0..timetable.trains.size { layout.add_train(timetable, train) }
 
   layout
 }

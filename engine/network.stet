@@ -233,8 +233,6 @@ pub proof fn names_are_unique(network: Network, event: Event, a: Int, b: Int) {
   require network.has(b), network.step(b).is_named(network.timetable, event)
   claim a == b
 
-  prove network.step(a).train == network.step(b).train
-
   calls = network.timetable.trains[network.step(a).train].calls
   (one, other) = (network.step(a).index / 2, network.step(b).index / 2)
   if one != other {

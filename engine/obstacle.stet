@@ -73,14 +73,10 @@ fn Explanation.run_on(self, id: MoveId, blame: Blame, last: MoveId) -> Run {
 
   var run = Run { times: [@network.moves[id].scheduled + blame.total] }
   for move in id + 1..=last {
-    invariant is_allowed(run.obstacle, @network, @times)
-
     ready = @network.ready_time(move, run.times[move - id - 1])
     run.times.push(ready)
     run.wait_for_incidents(@incidents, move)
     for holdup in @holdups(move, ready).sorted_by(holdup => holdup.until) {
-      invariant is_allowed(run.obstacle, @network, @times)
-
       if holdup.behind == move
           and holdup.reason is not :lost_turn
           and @network.moves[holdup.ahead].train != @network.moves[id].train

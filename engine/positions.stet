@@ -42,8 +42,6 @@ pub fn Positions.new(network: Network, past: Past) -> Positions fails BadSituati
 
   var positions = Positions { network, next_moves: past.next_moves }
   for resource, users in network.users {
-    invariant positions.occupants.size == resource
-
     occupants = occupants_of(past, resource)
     if network.tracks.resources[resource].kind is :single_track
         and occupants.first_where(id => not network.can_follow(occupants[0], id))

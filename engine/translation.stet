@@ -60,14 +60,6 @@ pub proof fn steps_are_timed(
     latest = past.next_moves[step.train] - 1
     seen = if past.is_evident(incidents, latest) { latest } else { latest - 1 }
     arrival_is_shown(situation, past, incidents, times, forecast, seen, past.now)
-    prove network.step(seen).is_reported(forecast)
-      or rules.is_shown_to_have_arrived(
-        network.timetable,
-        situation,
-        forecast,
-        network.step(seen),
-        situation.now,
-      )
   }
 }
 
@@ -85,19 +77,6 @@ pub spec fn shows_reports(
     and every id, time in times {
       if past.has_made(id) { time == past.times[id] }
     }
-}
-
-proof fn report_is_shown(
-  situation: Situation,
-  past: Past,
-  incidents: Incidents,
-  times: [Int],
-  forecast: Forecast,
-  id: Int,
-) {
-  require shows_reports(forecast, situation, past, incidents, times), past.network.has(id)
-  claim past.network.step(id).reported(forecast)
-    == if past.is_reported[id] { past.times[id] } else { none }
 }
 
 proof fn opposed_moves(network: Network, a: Int, b: Int) {
@@ -138,8 +117,6 @@ proof fn arrival_is_shown(
 
   prove every other in 0..times.size {
     if past.is_reported[other] { network.step(other).reported(forecast) == past.times[other] }
-  } by {
-    report_is_shown(situation, past, incidents, times, forecast, other)
   }
 
   prove every opposing: Step {
@@ -177,16 +154,7 @@ proof fn entry_is_shown(
   )
 
   if network.step(id).index > 0 and network.share_resource(other, other) {
-    prove network.step(id - 1) == network.step(id).previous()
     opposed_moves(network, id - 1, other)
-    report_is_shown(situation, past, incidents, times, forecast, id - 1)
-    report_is_shown(situation, past, incidents, times, forecast, other)
-    prove incidents.holds_at(id, past.times[other]) == rules.is_held_at(
-      network.timetable,
-      situation.incidents,
-      network.step(id),
-      past.times[other],
-    )
   }
 }
 
@@ -208,8 +176,6 @@ proof fn next_report_is_shown(
     == rules.is_seen_in_time(network.timetable, forecast, network.step(id), deadline)
 
   if id < network.route(id).last {
-    prove network.step(id + 1) == network.step(id).next()
-    report_is_shown(situation, past, incidents, times, forecast, id + 1)
     next_report_is_shown(
       situation,
       past,
@@ -416,7 +382,6 @@ pub proof fn outcomes_agree(
     )
   } by {
     transfer = network.transfers[index]
-    move_is_shown(past, times, forecast, transfer.arrival)
     move_is_shown(past, times, forecast, transfer.departure)
     needed_by = times[transfer.departure] - connection.transfer
     arrival_is_shown(situation, past, incidents, times, forecast, transfer.arrival, needed_by)
