@@ -1,9 +1,6 @@
 # Notes
 
 ## Open questions
-- **Should `overtakes` list a train that's passed where it starts?** It lists only trains that came in
-  on one line and leave on one line. So when an express gets by a local that's kept back at its first
-  station, or by a train that has broken down at its own, the times show it and the list doesn't.
 - **May a train with a clear run ever be late?** Each choice is made once, on the times known then,
   and a train keeps its place behind a feeder that might yet be in time. On crowded random railways,
   2 or 3 in 1,000 late trains could have kept their whole timetable without delaying anyone. Ruling
@@ -91,6 +88,8 @@
   late that it would give way there anyway.
 - Any other train that's on time never gives up a turn that the timetable gave it. If untangling the
   reports takes one, it's handed back whatever that costs, where that alone keeps the train on time.
+- An overtake is listed where two trains come in on one line and leave on one line in the other order.
+  If either starts at the station, it's listed where the second to come leaves first, out of its turn.
 - A connection is held if its passengers will be aboard within the allowed wait. Otherwise the train
   doesn't wait at all. A held train may then be delayed further by other trains.
 - Nor does it wait if the section that it leaves by is closed from the second that they'd be aboard

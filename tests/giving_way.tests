@@ -1,9 +1,9 @@
 // When trains change their order.
 
-import ../forecast { Forecast, Overtake }
+import ../forecast { Forecast }
 import ../timetable { Connection, Timetable }
 import ./lines {
-  arrival, causes, delays, departure, fault, line, predict, predict_from, train, visit,
+  arrival, causes, delays, departure, fault, line, overtake, predict, predict_from, train, visit,
 }
 
 // The express is due to overtake at C. The local also has a platform of its own at B and D.
@@ -54,15 +54,23 @@ test "a local waits for an express that's a little late, and not for one that's 
   expect delays(later, "local") == "A 0 0, B 0 0, C 0 0, D 0 0"
 }
 
-fn overtake(passing: Str, passed: Str, station: Str, is_timetabled: Bool) -> Overtake {
-  Overtake { passing: visit(passing, station), passed: visit(passed, station), is_timetabled }
-}
-
 test "the forecast says where the express overtakes" {
   expect predict(main_line(), []).overtakes == [overtake("express", "local", "C", true)]
   expect with_local_held_at_b(main_line(), 500).overtakes
     == [overtake("express", "local", "B", false)]
   expect predict(main_line(), [fault("door", departure("express", "A"), 900)]).overtakes.is_empty()
+}
+
+test "a train that starts at a station is overtaken there only by one that was due out after it" {
+  timetable = line("ABC", :double, [
+    train("early", "A1 0 30, B2 330 360, C1 660 690"),
+    train("starter", "B1 100 500, C1 800 830"),
+    train("later", "A1 300 330, B2 630 660, C1 960 990"),
+  ])
+  expect predict(timetable, []).overtakes.is_empty()
+  expect predict(timetable, [fault("door", departure("starter", "B"), 2000)]).overtakes
+    == [overtake("later", "starter", "B", false)]
+  expect predict(timetable, [fault("depot", arrival("starter", "B"), 2000)]).overtakes.is_empty()
 }
 
 // The two are due to cross at C.

@@ -281,20 +281,25 @@ fn inspect_connections(timetable: Timetable, situation: Situation, forecast: For
   }
 }
 
-// An overtake is listed exactly when two trains swap their order between one line and the next.
+// An overtake is listed exactly when two trains swap their order between one line and the next. If
+// either starts at the station, they must also be leaving out of timetable order.
 fn inspect_overtakes(stays: [Stay], forecast: Forecast) {
-  stops = List.filled_by(stays.size, index => Int(index)).filter(index => {
-    0 < index < stays.size - 1
-      and stays[index - 1].place is :line(_, _)
-      and stays[index + 1].place is :line(_, _)
-  })
+  stops = List
+    .filled_by(stays.size - 1, index => Int(index))
+    .filter(index => stays[index + 1].place is :line(_, _))
 
   var count = 0
   for a in stops {
     for b in stops {
       (passing, passed) = (stays[a], stays[b])
-      if not passed.end.timing.is_reported
-          and stays[a - 1].place == stays[b - 1].place
+      is_new_order = if [a, b].all(index => stays.get(index - 1)?.place is some(:line(_, _))) {
+        stays[a - 1].place == stays[b - 1].place
+      } else {
+        passed.end.timing.scheduled < passing.end.timing.scheduled
+      }
+
+      if is_new_order
+          and not passed.end.timing.is_reported
           and stays[a + 1].place == stays[b + 1].place
           and passed.start.timing.expected < passing.start.timing.expected
           and passing.end.timing.expected < passed.end.timing.expected {

@@ -7,8 +7,8 @@ import ../timetable { Connection, Section, Timetable, Train }
 import ./generated { forecast_again }
 import ./inspector { inspect }
 import ./lines {
-  arrival, causes, closure, delays, departure, fault, headway, line, predict, predict_from,
-  repeated, timing, train, visit,
+  arrival, causes, closure, delays, departure, fault, headway, line, overtake, predict,
+  predict_from, repeated, timing, train, visit,
 }
 import ./worlds { World, random_corridor, random_world }
 
@@ -44,9 +44,7 @@ test "a local that would block the line is kept back for an express" {
   expect delays(forecast, "E") == "A 0 0, B 0 0, C 0 0"
   expect delays(forecast, "L") == "A 0 460, B 6730 6730, C 6730 6730"
   expect causes(forecast, departure("L", "A")) == [kept_back]
-
-  // E passes L at A and K at B, but each starts there. NOTES.md has this as an open question.
-  expect forecast.overtakes.is_empty()
+  expect forecast.overtakes == [overtake("E", "L", "A", false), overtake("E", "K", "B", false)]
 }
 
 test "its wait has the same cause while it's overdue, and once it's reported leaving" {
@@ -237,8 +235,7 @@ test "a punctual local waits at the last loop, for the blockage's sake, exactly 
   if not pays { return }
   expect timing(forecast, arrival("E", station(blocked))).delay == 0
   expect is_on_time(forecast, "E") or repaired < express_due + 90
-  expect place == 0
-    or forecast.overtakes.any(each => each.passed == departure("L", station(place)).visit)
+  expect forecast.overtakes.any(each => each.passed == departure("L", station(place)).visit)
 
   leaves = timing(forecast, departure("L", station(place))).expected
   for now in [0, leaves - rng.below(wait), leaves, leaves + rng.below(9000)] {

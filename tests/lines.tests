@@ -1,6 +1,6 @@
 // Small railways for the tests. Stations are named by one letter.
 
-import ../forecast { Forecast, Timing }
+import ../forecast { Forecast, Overtake, Timing }
 import ../knockon { Railway }
 import ../situation { Event, Incident, Report, Situation }
 import ../timetable { Call, Section, Station, Timetable, Track, Train, Visit }
@@ -68,6 +68,10 @@ pub fn arrival(train_name: Str, station: Str) -> Event {
 
 pub fn departure(train_name: Str, station: Str) -> Event {
   Event { visit: visit(train_name, station), side: :departure }
+}
+
+pub fn overtake(passing: Str, passed: Str, station: Str, is_timetabled: Bool) -> Overtake {
+  Overtake { passing: visit(passing, station), passed: visit(passed, station), is_timetabled }
 }
 
 pub fn fault(name: Str, event: Event, until: Int) -> Incident {
