@@ -135,6 +135,32 @@ fn every_report_is_a_little_late() {
     forecast("ragged reports", &railway, &situation);
 }
 
+/// A branch train's reports stop when it leaves one halt, though opposing trains have come since.
+#[test]
+fn a_lost_arrival_off_single_track_does_not_stop_the_forecast() {
+    let railway = Railway::new(&region::timetable()).unwrap();
+    let mut situation = Situation { now: 0, reports: vec![], incidents: vec![] };
+    let first = railway.forecast(&situation).unwrap();
+
+    let silent = "M3 branch down 36180";
+    let last_heard = timings(&first)
+        .filter(|(event, _)| event.visit.train == silent && event.side == Side::Departure)
+        .nth(2)
+        .map(|(_, timing)| timing.expected)
+        .unwrap();
+    situation.now = last_heard + 3600;
+    situation.reports = timings(&first)
+        .filter(|(event, timing)| {
+            timing.expected <= if event.visit.train == silent { last_heard } else { situation.now }
+        })
+        .map(|(event, timing)| Report { event, time: timing.expected })
+        .collect();
+    let second = forecast("lost arrival", &railway, &situation);
+    let calls = &second.trains.iter().find(|train| train.name == silent).unwrap().calls;
+    assert!(calls[3].arrival.is_none());
+    assert!(calls[3].departure.as_ref().unwrap().expected >= situation.now);
+}
+
 #[test]
 fn nothing_has_run_all_day() {
     let railway = Railway::new(&region::timetable()).unwrap();
