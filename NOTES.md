@@ -1,23 +1,7 @@
 # Notes
 
 ## Open questions
-- **May a train with a clear run ever be late?** Each choice is made once, on the times known then,
-  and a train keeps its place behind a feeder that might yet be in time. On crowded random railways,
-  2 or 3 in 1,000 late trains could have kept their whole timetable without delaying anyone. Ruling
-  that out would take a second pass over the finished forecast. tests/jams.tests has cases.
-- **May a cause that's traced through a connection be longer than its allowed wait?** An origin that
-  reaches a train by several routes is one cause, with the chain of the larger part. So a hold of
-  120 s, and then 40 s behind another train that the same fault delayed, read as 160 s by way of the
-  connection. The train isn't held for that long, so we take rule 3 to be kept. To show the parts, a
-  forecast would have to list such an origin twice.
-- **May untangling the reports cost a punctual train its turn?** The way out is chosen only to avoid
-  a gridlock, and the turn can't always be handed back. That left a punctual train with an
-  unexplained wait 20 times in 120,000 forecasts for crowded random railways. Ruling it out would take
-  a search that knows about times. tests/putting_back.tests has a case.
-- **Must rule 7 hold in hindsight too?** Each change of order is weighed on the times that are known
-  when it's made. A later choice for other trains can take its gain away, and the way out of a tangle
-  of reports is chosen only to avoid a gridlock. The turn is then handed back if it still can be, and
-  now and then it can't. Ruling that out would take forecasting again until none is left, so we don't.
+None.
 
 ## Rules that must always hold
 1. No train is predicted to leave a passenger stop early.
@@ -59,7 +43,8 @@
   train entered the single track behind it, whichever is sooner.
 - A report overrules an incident. Of two reports of one event, the later in the list counts.
 - Reports are refused if one is after `now`, if a train's times go backward, or if two trains are
-  head-on on single track. Two trains at one platform are accepted, and leave in the order they came.
+  still head-on on single track. Two trains at one platform are accepted, and leave in the order they
+  came.
 - Reports are refused as a gridlock if no way is found for every train to finish. Each search stops
   after 20,000 positions, so a very large tangle could be refused although it has a way out.
 

@@ -36,10 +36,32 @@ A train that's reported leaving after its feeder arrived is taken to have waited
 or the transfer time ran out. If it left at or before the feeder's arrival, or the feeder was too late
 for the allowed wait, it isn't taken to have waited, and that time may be unexplained.
 
-A day of 2,600 trains and 52,000 calls takes about 50 ms to forecast, or 300 ms when it's badly
+A day of 2,600 trains and 52,000 calls takes about 50 ms to forecast, or 400 to 800 ms when it's badly
 disrupted. The worst that we measured were 1 s and 700 MB when nearly every report was the origin of
-a delay, 2 s when a morning's or a whole day's trains had never set out, and 2 s to refuse a
+a delay, 4 to 7 s when a morning's or a whole day's trains had never set out, and 2 s to refuse a
 gridlock.
+
+## Limits
+
+- **A real conflict on single track can be hidden.** A train with no arrival report is taken to have
+  arrived once an opposing train is reported entering, if it could have by then. If it's in fact still
+  in the section, the forecast doesn't show that. Never use a forecast to decide that a line is clear.
+- **Only the next section's closure stops a connection being held.** Closures further down the line
+  don't count, so a short hold can still run a train into one.
+- **A train with a clear run can be late.** Each choice is made once, on the times known then, and a
+  train keeps its place behind a feeder that might yet be in time. On crowded random railways, 2 or 3
+  in 1,000 late trains could have kept their whole timetable without delaying anyone.
+- **A wait may not pay in hindsight.** Who goes first is a rule of thumb, and it doesn't always give
+  the least total delay. Each change of order is weighed when it's made, and a later choice for other
+  trains can take its gain away. That left a wait that didn't pay in 1 or 2 in 1,000 forecasts for
+  those railways. Much more rarely, it left a wait unexplained, or lost a connection that was in reach.
+- **Untangling the reports can cost a punctual train its turn.** The way out of a tangle is chosen only
+  to avoid a gridlock, and the turn can't always be handed back. The train's wait is then unexplained,
+  as it was 20 times in 120,000 forecasts for those railways.
+- **A cause that's traced through a connection can be longer than the allowed wait.** An origin that
+  reaches a train by several routes is one cause, with the chain of the larger part. So a hold of
+  120 s, and then 40 s behind another train that the same fault delayed, read as 160 s by way of the
+  connection. The train isn't held for that long.
 
 ## What's proved and tested
 
@@ -48,49 +70,56 @@ gridlock.
 of the finished forecast is run.
 
 - **Nothing is left out.** Every train and call is listed, with its timetabled times. An arrival or
-  departure lacks a time only if the train is reported further on, or at its last station. A time is
-  marked as reported exactly if there's a report of it, and it's then a reported time.
+  departure lacks a time only if the train is known to have got that far, or to its last station. It's
+  known by the train's own report, or by that of an opposing train which entered the single track
+  behind it when it could have arrived. A time is marked as reported exactly if there's a report of
+  it, and it's then a reported time.
 - **Nothing is predicted early.** Nor is it predicted before `now` or faster than the train's minimum
-  times, apart from its coming to its first platform. A report is repeated even if it's early.
+  times, apart from its coming to its first platform. After an arrival with no time, the minimum run
+  and stop count from the departure before it. A report is repeated even if it's early.
 - **Opposing trains don't share a single track.** Of two opposing runs that have yet to end, one is
-  over before the other begins. Runs that are already over aren't covered.
+  over before the other begins, whatever reports are missing. Runs that are already over, or are taken
+  to be, aren't covered.
 - **Headways and platform gaps are kept** between any two trains that have both yet to enter the
   section or platform. The gap behind a train that has already entered is only tested.
 - **No train waits without a reason.** Each predicted time is the timetabled one, `now`, the end of a
   minimum run or stop, the end of an incident there, a headway or platform gap after another train, or
-  the moment that a connection's passengers are aboard. If that other train went by with no report,
-  it's only known to have done so by `now`. That the wait was needed, or the best choice, isn't proved.
+  the moment that a connection's passengers are aboard. If the event that it's counted from went by
+  with no report, that's only known to have been by `now`. That the wait was needed, or the best choice,
+  isn't proved.
 - **A connection is held only within its allowed wait.** It counts as a reason above only up to then,
   so a train that leaves later has another reason. A listed hold is within the allowed wait, and the
   train doesn't leave before it ends. Where both trains' times are known, it ends when the passengers
-  are aboard, and a connection is listed as missed exactly if the train leaves too soon for them. If
-  the feeder's arrival went unreported, what's listed rests on an estimate.
+  are aboard, and a connection is listed as missed exactly if the train leaves too soon for them.
+- **No connection is promised on a guess.** Where the feeder's arrival has no time and the train has
+  yet to leave, it's listed as made or held only if passengers would make it had the feeder come as
+  late as the reports and its minimum times allow. It's listed as unknown only if they wouldn't.
+  Whether it's listed as missed, and the length of a hold, then rest on an estimate.
 - **A delay is traced to a connection only if it could be held,** where the feeder's time is known.
   Each second that the engine puts down to one is within its allowed wait. That last proof stops before
-  an origin's routes are merged into one cause, which can be longer. NOTES.md has an example.
+  an origin's routes are merged into one cause, which can be longer.
 - **Causes add up.** A delay is the expected time minus the scheduled one, or 0 if that's early. Its
   causes are each at least a second, and add up to exactly its length.
 
 **It isn't proved that a forecast is returned.** That good timetables and reports are accepted, that a
-call ends, and that every train finishes unless the reports show a gridlock are only tested. Indexes
-and overflow are checked at run time, and so is that the engine's own order has no gridlock. A failure
-there would be an error for that call, and not a wrong answer.
+call ends, and that every train finishes unless the reports show a gridlock are only tested. So is that
+a lost arrival doesn't get the reports refused. Indexes and overflow are checked at run time, and so is
+that the engine's own order has no gridlock. A failure there would be an error for that call, and not a
+wrong answer.
 
 **Only tested,** by examples and on random railways against a plain model: that a quiet day's forecast
 is the timetable, that incidents stop trains, that a connection in reach is held, the list of
 overtakes, and that chains of causes lead back to their origins. Drawn cases test which feeder a
-reported wait is traced to, that later trains don't cost a feeder its connection, and that a short
-fault isn't blamed for a wait behind an early train. That the later of two reports counts is tested by
-an example.
+reported wait is traced to, that later trains don't cost a feeder its connection, that no train is held
+into a closure that outlasts its allowed wait, and that a short fault isn't blamed for a wait behind an
+early train. That the later of two reports counts is tested by an example.
 
 That the causes are the right ones is only tested too. With complete reports, the model holds each
 origin to its share of each delay, unexplained time included, to within rounding. Where reports have
 gaps, it only limits the unexplained time that begins at each arrival or departure.
 
-Who goes first is a rule of thumb, and it doesn't always give the least total delay. That a train
-waits for later ones only where that saves them more than it costs the train is only tested. Each
-change of order is weighed when it's made. In hindsight, 1 or 2 in 1,000 forecasts for crowded random
-railways still had a wait that didn't pay. That a train with a clear run isn't held behind a jam is
-only tested too, and 2 or 3 in 1,000 late trains on those railways were. NOTES.md says why.
+Who goes first is only tested, within the limits above: that a train is kept back or waits for later
+ones only where that saves them more than it costs the train, where it waits and what that's blamed on,
+and that a train with a clear run isn't held behind a jam.
 
 The Rust tests run a whole day on a large railway through the built library.

@@ -74,7 +74,7 @@ test "what a held train loses after its allowed wait isn't put down to the conne
     == ["120 s door > branch at B: connection feeder", "40 s horn > branch at B: following ahead"]
 }
 
-// NOTES.md has this as an open question.
+// README.md gives this as a limit.
 test "one origin that causes a hold and a shorter wait after it is listed with the hold's chain" {
   expect causes_of_hold_and_headway("door") == ["160 s door > branch at B: connection feeder"]
 }

@@ -139,7 +139,7 @@ test "whichever train breaks down at a junction, those with a clear run are on t
   })
 }
 
-// The seeds are fixed so that the exceptions can be listed. NOTES.md has them as an open question.
+// The seeds are fixed so that the exceptions can be listed. README.md gives this as a limit.
 test "on random railways, few trains are late that had a clear run" {
   set_time_limit(120s)
   var found = List<Text>()

@@ -122,7 +122,7 @@ test "a punctual train gets back a turn that untangling the reports gave away" {
   expect forecast.origins.all(origin => origin is :incident(_))
 }
 
-// NOTES.md has this as an open question.
+// README.md gives this as a limit.
 test "a punctual train whose turn can't be handed back has an unexplained wait" {
   var rng = random.new(588)
   forecast = forecast_again(random_corridor(edit rng), 65)
@@ -131,7 +131,7 @@ test "a punctual train whose turn can't be handed back has an unexplained wait" 
 
 // The seeds are fixed so that the exceptions can be listed. A change is weighed on the order as
 // it stands, so one that's made afterward for other trains can undo its gain, when it's too late to
-// hand the turn back. NOTES.md has this as an open question.
+// hand the turn back. README.md gives this as a limit.
 test "on random railways, a train waits for later ones only where that pays" {
   set_time_limit(120s)
   var found = List<Text>()
