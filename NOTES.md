@@ -14,6 +14,10 @@ None.
 7. A train is kept back or put behind later ones only where that saves them more than it costs the
    train, by priority, counting all that it waits there for them.
 8. No connection is promised when a missing report leaves it in doubt.
+9. Unless it has spare carriages, no train is predicted to leave before its carriages have arrived
+   and had their minimum turn.
+10. No train is predicted into a platform where carriages stand for another.
+11. Turnarounds never cause a gridlock: reports that are accepted without them are accepted with them.
 
 ## Other rules
 
@@ -23,8 +27,25 @@ None.
 - Two stations have at most one section between them. A connection joins two trains' passenger stops.
 - To cancel a train or change a platform, make a new Railway. The library never changes one, so
   trains can only overtake or cross where the timetable gives them different platforms.
-- Delays don't pass from one train to the next that its carriages form. To get that effect, give the
-  trip out and back as one train.
+- A turnaround is refused if a train is unknown, forms two trains or is formed by two, if the next
+  doesn't start where the first ends, or if punctual trains would break the next two rules.
+
+### Turnarounds
+- The next train comes to its platform no sooner than the first finishes, and leaves no sooner than
+  the minimum turn after the first's last arrival. If either has no time, it was as early as it could be.
+- If both use one platform, the carriages occupy it from that arrival until the next train leaves, and
+  the platform gap still separates the two calls. Otherwise they wait in a siding, which always has room.
+- A train that's named as having spare carriages isn't formed by its turnaround, and later ones stand.
+  Naming a train twice, or one that nothing forms, changes nothing. An unknown name is refused.
+- A train is taken to have spare carriages if it has a report while the first has yet to arrive, or one
+  that's earlier than that arrival. A turn that's reported quicker than the minimum is accepted.
+- Until the next train is reported, its carriages are taken to go to a siding if another train is
+  reported at their platform after they came, or if the reports leave no other way for every train to
+  finish. The next train still waits for them.
+- A train that's waiting for its carriages gives way like any late train, but never goes ahead of them.
+  Delay that would pass to a later trip doesn't count in choosing who goes first.
+- A wait for carriages is divided among the first train's causes, by a `turnaround` link. It counts as
+  delay that the next train brought with it, and keeps those causes once the trains are reported.
 
 ### Reports
 - A train is where its furthest report left it, and one with no report hasn't set out. So a finished
