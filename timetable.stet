@@ -77,11 +77,52 @@ pub data Connection {
   max_wait: Seconds,
 }
 
+// The carriages of the first train form the next, at the station where the first ends. If both use
+// one platform they stand there in between, and otherwise they wait in a siding.
+pub data Turnaround {
+  first: Text,
+  next: Text,
+  // The least time from the first train's last arrival to the next one's departure.
+  min_turn: Seconds,
+}
+
 pub data Timetable {
   stations: List<Station>,
   sections: List<Section>,
   trains: List<Train>,
   connections: List<Connection> = [],
+  turnarounds: List<Turnaround> = [],
+}
+
+// Why a turnaround is refused.
+pub type TurnaroundFault =
+  | unknown_train(Text)
+  // The first train forms this one too.
+  | already_forms(Text)
+  // The next train is formed by this one too.
+  | already_formed_by(Text)
+  // The turnarounds lead from the next train back to the first.
+  | circular
+  | different_stations
+  // The next train is due at its platform before the first is due to finish.
+  | starts_too_soon
+  | turn_too_short
+  // This call is due at the platform while the carriages stand there.
+  | platform_needed(Visit)
+
+TurnaroundFault is Shown {
+  fn text(self) -> Text {
+    match self {
+      :unknown_train(name) => "there's no train named {name}"
+      :already_forms(name) => "the first already forms {name}"
+      :already_formed_by(name) => "the next is already formed by {name}"
+      :circular => "the first gets its carriages from the next"
+      :different_stations => "the next doesn't start where the first ends"
+      :starts_too_soon => "the next is due at its platform before the first finishes"
+      :turn_too_short => "the next is due to leave before the minimum turn is over"
+      :platform_needed(visit) => "{visit} needs the platform where the carriages stand"
+    }
+  }
 }
 
 pub type BadTimetable =
@@ -101,6 +142,7 @@ pub type BadTimetable =
   | no_such_stop(Visit)
   // Even on time, passengers couldn't change between these two.
   | impossible_connection(feeder: Visit, onward: Visit)
+  | bad_turnaround(first: Text, next: Text, fault: TurnaroundFault)
 
 BadTimetable is Shown {
   fn text(self) -> Text {
@@ -116,6 +158,7 @@ BadTimetable is Shown {
       :conflict(first, second) => "{second} is timetabled too close to {first}"
       :no_such_stop(visit) => "a connection needs {visit} to be a passenger stop"
       :impossible_connection(feeder, onward) => "passengers can't change from {feeder} to {onward}"
+      :bad_turnaround(first, next, fault) => "{first} can't form {next}: {fault}"
     }
   }
 }

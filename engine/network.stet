@@ -13,6 +13,7 @@ import ./foresight
 import ./holding { Policy }
 import ./layout { Layout }
 import ./tracks { Kind, Resource, ResourceId, Tracks }
+import ./turns { Turns }
 
 pub type MoveId = Int
 pub type TrainId = Int
@@ -66,6 +67,7 @@ pub type Network {
   pub readonly routes: List<Route>,
   // One for each of the timetable's connections.
   pub readonly transfers: List<Transfer> = [],
+  pub readonly turns: Turns = Turns {},
   // For each move, how far down its route to look before it's booked.
   pub readonly horizons: List<MoveId> = [],
   transfers_by_departure: List<List<Transfer>>,
@@ -117,6 +119,7 @@ pub fn Network.new(timetable: Timetable) -> Network fails BadTimetable {
   }
 
   network.refuse_conflicts()
+  network.turns = Turns.new(network)
   network.horizons = foresight.horizons(network)
   network
 }
@@ -341,6 +344,8 @@ pub fn Network.event(self, id: MoveId) -> Event {
 }
 
 pub fn Network.train_name(self, id: MoveId) -> Str { @timetable.trains[@moves[id].train].name }
+
+pub fn Network.find_train(self, name: Str) -> TrainId? { @train_ids.get(name) }
 
 // The move that makes an event, or none if the timetable has no such call.
 pub fn Network.find(self, visit: Visit, side: Side) -> MoveId? {

@@ -29,13 +29,13 @@ pub fn Audit.check(self, has_every_time: Bool) {
   @check_origins()
   last_steps = @stays.map(stay => stay.end).filter(step => @stay_starting_at(step) is none)
   for step in @stays.map(stay => stay.start) + last_steps {
-    if has_every_time { @check_shares(step) } else { @check_unexplained(step) }
+    if has_every_time { expect @overblamed(step) == [] } else { @check_unexplained(step) }
   }
 }
 
-// With every time known, each cause is held to its share.
-fn Audit.check_shares(self, step: Step) {
-  if step.timing.delay == 0 { return }
+// The origins that have more than their share of a step's delay. Every time has to be known.
+pub fn Audit.overblamed(self, step: Step) -> List<Origin> {
+  if step.timing.delay == 0 { return [] }
 
   var limits = @tally(step).shares.most
 
@@ -48,9 +48,8 @@ fn Audit.check_shares(self, step: Step) {
     }
   }
 
-  for origin, seconds in @causes_of(step.timing).most {
-    expect seconds <= (limits.get(origin) else 0)
-  }
+  blamed = @causes_of(step.timing).most
+  blamed.keys().filter(origin => blamed[origin] > (limits.get(origin) else 0))
 }
 
 // Where reports have gaps, a train may have waited for one that we can't see. But time that it
@@ -111,10 +110,10 @@ fn Audit.tally(self, step: Step, is_circular: Bool = false) -> Tally {
     tally.share(wait.until, basis)
 
     // The forecast doesn't show what a train was expected to be held up by, if that has gone away.
-    if wait.kind is :lost_turn(_) and basis.total == 0 and not step.timing.is_reported {
+    if wait.kind is :lost_turn(passing) and basis.total == 0 and not step.timing.is_reported {
       tally.share(wait.until, Shares {
         total: 1,
-        most: Map.of(@forecast.origins, origin => (origin, 1)),
+        most: Map.of(@origins_of_jam(passing.behind), origin => (origin, 1)),
       })
     }
 
@@ -123,6 +122,55 @@ fn Audit.tally(self, step: Step, is_circular: Bool = false) -> Tally {
 
   @add_standstill(edit tally, step.timing.expected, @fallback(step))
   tally
+}
+
+// The origins that could have held a train up if it had kept its turn for this stay: the incidents
+// and the late trains that were then in its way, those that were in theirs, and so on.
+fn Audit.origins_of_jam(self, given_up: Stay) -> List<Origin> {
+  var jam = @journey_from(given_up), origins = List<Origin>(), index = 0
+  while copy jam.get(index) is some(stay) {
+    for step in [stay.start, stay.end] {
+      for incident in @situation.incidents {
+        if strikes(incident, stay, step) { origins.push(:incident(incident.name)) }
+      }
+    }
+
+    for other in @stays.filter(each => @could_hold_up(each, stay)) {
+      origins.append([other.start, other.end].flat_map(step => @causes_of(step.timing).most.keys()))
+      jam.push_unique(other)
+    }
+
+    index += 1
+  }
+
+  origins
+}
+
+fn Audit.journey_from(self, first: Stay) -> List<Stay> {
+  @stays[@stays.find(first) else panic("no stay")..].filter(stay => stay.train == first.train)
+}
+
+// Whether an incident is in a step's way at any time from when it's due until it's made.
+fn strikes(incident: Incident, stay: Stay, step: Step) -> Bool {
+  for time in step.timing.scheduled..=step.timing.expected {
+    if forbids_at(incident, stay, step.event, time) { return true }
+  }
+
+  false
+}
+
+// Whether another train is due on a stay's track first, or feeds it, and isn't in time for it.
+fn Audit.could_hold_up(self, other: Stay, stay: Stay) -> Bool {
+  is_in_the_way = other.train != stay.train
+    and other.start.timing.scheduled < stay.start.timing.scheduled
+    and earliest_behind(@timetable, other, stay) is some((start, end))
+    and (start > stay.start.timing.scheduled or end > stay.end.timing.scheduled)
+
+  is_in_the_way or @timetable.connections.any(connection => {
+    other.start.event == (Event { visit: connection.feeder, side: :arrival })
+      and stay.end.event == (Event { visit: connection.onward, side: :departure })
+      and other.start.timing.expected + connection.transfer > stay.end.timing.scheduled
+  })
 }
 
 fn Tally.reached(self) -> Int { @step.timing.scheduled + @shares.total }

@@ -4,8 +4,9 @@ import random { Rng }
 import ../forecast { Forecast }
 import ../situation { Event, Incident, Situation }
 import ../timetable { Connection, Section, Timetable, Train }
+import ./auditor { Audit }
 import ./generated { forecast_again }
-import ./inspector { inspect }
+import ./inspector { all_stays, inspect }
 import ./lines {
   arrival, causes, closure, delays, departure, fault, headway, line, overtake, predict,
   predict_from, repeated, timing, train, visit,
@@ -306,4 +307,21 @@ test "a train that was kept back in vain is still blamed on what was expected to
     expect forecast.origins.all(origin => origin is :incident(_))
     inspect(world.timetable, situation, forecast)
   }
+}
+
+test "the model doesn't let a wait in vain be blamed on an origin that had no part in the jam" {
+  var rng = random.new(85124)
+  World { timetable, incidents } = random_corridor(edit rng)
+
+  elsewhere = fault("elsewhere", departure("t0-7", "s0"), 170)
+  situation = Situation { now: 0, reports: [], incidents: incidents + [elsewhere] }
+  forecast = predict(timetable, situation.incidents)
+  audit = Audit { timetable, situation, forecast, stays: all_stays(timetable, forecast) }
+
+  var step = copy audit.stays.filter(stay => stay.start.event == departure("t0-1", "s1"))[0].start
+  expect step.timing.delay == 7 and audit.overblamed(step) == []
+
+  step.timing.causes[0].origin =
+    forecast.origins.find(:incident("elsewhere")) else panic("no origin")
+  expect audit.overblamed(step) == [:incident("elsewhere")]
 }

@@ -3,7 +3,7 @@
 import ../forecast { Forecast, Overtake, Timing }
 import ../knockon { Railway }
 import ../situation { Event, Incident, Report, Situation }
-import ../timetable { Call, Section, Station, Timetable, Track, Train, Visit }
+import ../timetable { Call, Section, Station, Timetable, Track, Train, Turnaround, Visit }
 
 pub const headway = 60
 pub const platform_gap = 30
@@ -58,6 +58,10 @@ pub fn repeated(first: Train, count: Size, interval: Int) -> List<Train> {
 
     Train { name: "{first.name}{number}", priority: first.priority, calls }
   })
+}
+
+pub fn forms(first: Str, next: Str, min_turn: Int = 180) -> Turnaround {
+  Turnaround { first, next, min_turn }
 }
 
 pub fn visit(train_name: Str, station: Str) -> Visit { Visit { train: train_name, station } }

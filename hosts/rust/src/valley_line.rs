@@ -28,6 +28,7 @@ pub fn timetable() -> Timetable {
             connection("Local 101M", "Branch 501D"),
             connection("Branch 502D", "Local 104M"),
         ],
+        turnarounds: vec![],
     }
 }
 

@@ -10,8 +10,13 @@ const FIRST_TRAIN: i64 = 5 * 3600;
 const LAST_TRAIN: i64 = 24 * 3600;
 
 pub fn timetable() -> Timetable {
-    let mut timetable =
-        Timetable { stations: vec![], sections: vec![], trains: vec![], connections: vec![] };
+    let mut timetable = Timetable {
+        stations: vec![],
+        sections: vec![],
+        trains: vec![],
+        connections: vec![],
+        turnarounds: vec![],
+    };
     let main: Vec<_> = (0..=MAIN_SECTIONS).map(|index| format!("M{index}")).collect();
     add_tracks(&mut timetable, &main, Track::Double, 120);
     timetable.stations.push(station(&main[0]));
