@@ -1,5 +1,6 @@
 // Predicts how a delay spreads through a railway.
 
+import ./engine/carriages { Carriages }
 import ./engine/dispatch { Dispatcher }
 import ./engine/explain { Explanation }
 import ./engine/incidents { Incidents }
@@ -58,10 +59,11 @@ export fn Railway.forecast(self, situation: Situation) -> Forecast fails BadSitu
 
   incidents = Incidents.new(@network, situation.incidents)
   past = Past.new(@network, incidents, situation)
+  carriages = Carriages.new(past)
   positions = Positions.new(@network, past)
   first_moves = untangle.moves_back_to_order(@network, positions)
-  order = Order.new(@network, incidents, past, positions, first_moves)
-  var dispatcher = Dispatcher.new(@network, incidents, past, order)
+  order = Order.new(@network, incidents, past, carriages, positions, first_moves)
+  var dispatcher = Dispatcher.new(@network, incidents, past, carriages, order)
   dispatcher.run()
   explanation =
     Explanation.new(@network, incidents, dispatcher.order, dispatcher.times, past, dispatcher.jams)

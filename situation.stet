@@ -36,10 +36,15 @@ pub data Situation {
   reports: List<Report>,
   // Include those that are over, for as long as delays should be traced to them.
   incidents: List<Incident>,
+  // The trains that get spare carriages, and so don't wait for the train that would have formed
+  // them. One that's reported before that train has arrived is taken to have them too.
+  spare_carriages: List<Text> = [],
 }
 
 pub type BadSituation =
   | unknown_visit(Visit)
+  // This is named as having spare carriages.
+  | unknown_train(Text)
   | unknown_section(from: Text, to: Text)
   // This incident's closure ends before it begins.
   | backward_closure(Text)
@@ -56,6 +61,7 @@ BadSituation is Shown {
   fn text(self) -> Text {
     match self {
       :unknown_visit(visit) => "the timetable doesn't have {visit}"
+      :unknown_train(name) => "there's no train named {name}"
       :unknown_section(from, to) => "there's no section between {from} and {to}"
       :backward_closure(name) => "{name} ends before it begins"
       :report_after_now(event) => "{event} is reported in the future"

@@ -56,7 +56,7 @@ pub fn Blockage.first_pass(self, outlook: Outlook, is_wanted: fn(Pass) -> Bool) 
   var refused = List<MoveId>()
   for rival in order.queued_behind(entry) {
     if network.moves[rival].scheduled >= @until { break }
-    if network.moves[rival].train == network.moves[entry].train
+    if order.carriages.working(rival) == order.carriages.working(entry)
         or times[rival] >= @until
         or refused.any(other => is_no_better(outlook, rival, other)) {
       continue
@@ -147,11 +147,11 @@ pub fn Pass.add_others(self, outlook: Outlook, edit idle: Standstill) {
   }
 
   // Trains that are due later than all of these aren't in the rival's way.
-  blocked = copy idle.stops
-  standing = Deque.of(blocked.map((_, stop) => Stop { ..stop, until: last_due }))
+  blocked = copy idle
+  standing = Deque.of(blocked.stops.map((_, stop) => Stop { ..stop, until: last_due }))
   idle.add_those_behind(order, standing, (move, _) => {
     // One that isn't blocked itself may yet be in time for a connection.
-    known = blocked.get(network.moves[move].train)
+    known = blocked.stop_before(network.route(move).last)
       else Stop { move, blocked: move, until: times[move] }
     @out_of_the_way(outlook, Stop { ..known, move })
   })

@@ -81,7 +81,7 @@ pub fn Trial.pays(self, outlook: Outlook) -> Bool {
   // A train that's kept back may have let others by that aren't booked yet.
   var lost = 0
   for each, wait in waits {
-    stop = @idle.stops[each]
+    stop = @idle.stop_before(network.routes[each].last) else panic("the train is idle")
     lost += if stop.move < stop.blocked {
       (wait + outlook.already_lost(stop.move, @before)) * network.routes[each].priority
     } else if each == train {

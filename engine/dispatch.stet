@@ -4,11 +4,12 @@
 // they allow.
 
 import ./blockage { Blockage, Pass }
+import ./carriages { Carriages }
 import ./contest { Trial }
 import ./foresight
 import ./incidents { Incidents }
 import ./layout
-import ./network { MoveId, Network }
+import ./network { MoveId, Network, TrainId }
 import ./order { Order, is_in_stages, one_is_ahead }
 import ./outlook { Outlook }
 import ./past { Past }
@@ -20,6 +21,7 @@ pub type Dispatcher {
   network: read Network,
   pub readonly incidents: read Incidents,
   pub readonly past: read Past,
+  carriages: read Carriages,
   pub readonly order: Order,
   // For a move that isn't booked yet, this is an estimate, which can only rise.
   pub readonly times: List<Int>,
@@ -69,6 +71,7 @@ pub fn Dispatcher.new(
   network: Network,
   incidents: Incidents,
   past: Past,
+  carriages: Carriages,
   take order: Order,
 ) -> Dispatcher {
   proved require identical(order.network, network) and order.next_moves == past.next_moves
@@ -81,6 +84,7 @@ pub fn Dispatcher.new(
     network,
     incidents,
     past,
+    carriages,
     order,
     times: first_estimates(incidents, past, proof_only(order)),
     passed,
@@ -129,6 +133,8 @@ fn first_estimates(incidents: Incidents, past: Past, order: ProofOnly<Order>) ->
 
 pub fn Dispatcher.run(edit self) {
   claim @is_finished()
+
+  for turn in @network.turns.in_order { @wait_for_carriages(turn.next) }
 
   ids = layout.by_schedule(@network.moves)
   var cleared = Set<MoveId>()
@@ -191,6 +197,9 @@ fn Dispatcher.book(edit self, id: MoveId) {
 // since a train whose feeder turns out too late is booked as if it had never waited.
 fn Dispatcher.prerequisite(self, id: MoveId) -> MoveId? {
   if @order.blocker(id) is some(blocker) { return blocker }
+  if @past.carriage_wait(id) is some(wait) and not @order.is_booked(wait.after) {
+    return wait.after
+  }
 
   // Reports may have left a feeder stuck behind the train that would wait for it.
   train = @network.moves[id].train
@@ -234,7 +243,7 @@ fn Dispatcher.keeps_train_back(edit self, blockages: [Blockage]) -> Bool {
       @network.route(each.rival).priority > refused
         and not @concessions.has((each.held, each.passing))
     }) is some(pass) {
-      var idle = Standstill.keeping_back(@network, pass.stop())
+      var idle = Standstill.keeping_back(@carriages, pass.stop())
       pass.add_others(@outlook(), edit idle)
       if @lets_past(idle, pass.passing, may_ask_others: false, pass) { return true }
       refused = @network.route(pass.rival).priority
@@ -255,7 +264,7 @@ fn Dispatcher.gives_way(edit self, id: MoveId, may_ask_others: Bool = true) -> B
   resource = move.enters else return false
   for slot in @order.slots[id] + 1..@order.queues[resource].size {
     rival = @order.queues[resource][slot]
-    if @network.moves[rival].train == move.train { continue }
+    if @carriages.working(rival) == @carriages.working(id) { continue }
 
     // Anyone further back would have to pass this rival too, which is for `lets_past_jam`.
     if contest.is_stuck_behind(@network, id, rival) { return false }
@@ -265,11 +274,11 @@ fn Dispatcher.gives_way(edit self, id: MoveId, may_ask_others: Bool = true) -> B
     match contest.judge(@outlook(), id, rival) {
       :no_contest => return false
       :go_first => if @owes_turn(id, rival)
-          and @lets_past(Standstill.new(@network, @times, id), rival, may_ask_others: false) {
+          and @lets_past(Standstill.new(@carriages, @times, id), rival, may_ask_others: false) {
         return true
       }
       :give_way => if not @concessions.has((id, rival)) {
-        return @lets_past(Standstill.new(@network, @times, id), rival, may_ask_others)
+        return @lets_past(Standstill.new(@carriages, @times, id), rival, may_ask_others)
       }
     }
   }
@@ -295,7 +304,7 @@ fn Dispatcher.lets_past_jam(edit self, id: MoveId) -> Bool {
     rival = @order.queues[resource][slot]
     if @network.moves[rival].scheduled >= @times[id] { break }
     approach = contest.approach(@network, rival)
-    if @network.moves[rival].train == move.train
+    if @carriages.working(rival) == @carriages.working(id)
         or blocked.any(
           other => @order.follows(approach, other) and not @is_straggler(other, approach)
         ) {
@@ -307,7 +316,7 @@ fn Dispatcher.lets_past_jam(edit self, id: MoveId) -> Bool {
     } else if @times[rival] < @times[id]
         and not @concessions.has((id, rival))
         and contest.judge(@outlook(), id, rival) is :give_way {
-      var idle = Standstill.new(@network, @times, id)
+      var idle = Standstill.new(@carriages, @times, id)
       idle.add_jam(@order, @times, rival)
       if @lets_past(idle, rival, may_ask_others: false) { return true }
       blocked.push(approach)
@@ -340,17 +349,19 @@ fn Dispatcher.lets_past(
   claim result or @order.slots == old @order.slots
 
   id = idle.held
-  train = @network.moves[id].train
   change = @order.way_past(idle, rival, @times) else return false
 
-  // For each train that's put back, the move that takes it off the last track where it is.
-  var exits = Map.of_pairs([(train, id + 1)]), passing = List<MoveId>()
+  // For each train that's put back, the move that takes it off the last track where it is. Later
+  // trips count on neither side.
+  var exits = Map.of_pairs([(@network.moves[id].train, id + 1)]), passing = List<MoveId>()
   for span in change {
     for move in span.moves {
       if idle.has(move) {
         edit exit = exits.get_or_insert(@network.moves[move].train, move + 1)
         exit = max(exit, move + 1)
-      } else if span.resource == @network.resource(id) {
+      } else if span.resource == @network.resource(id)
+          and not idle.holds_back(move)
+          and not passing.any(earlier => @carriages.is_later_trip(move, earlier)) {
         passing.push(move)
       }
     }
@@ -366,7 +377,9 @@ fn Dispatcher.lets_past(
     @concessions.add((id, rival))
     for span in change {
       for move in span.moves {
-        if idle.has(move) and @delay(move) == 0 { @jams[move] = idle.stops[train].blocked }
+        if idle.has(move) and @delay(move) == 0 {
+          @jams[move] = idle.stops[@carriages.working(id)].blocked
+        }
       }
     }
 
@@ -381,7 +394,7 @@ fn Dispatcher.lets_past(
   // yet.
   stragglers = trial.after
     .filter_map((move, _) => @straggler_ahead_of(move))
-    .filter(move => @network.moves[move].train != train)
+    .filter(move => @carriages.working(move) != @carriages.working(id))
   latest = stragglers.max_by(move => @delay(move)) else return false
   @gives_way(latest, may_ask_others: false)
 }
@@ -426,7 +439,7 @@ fn Dispatcher.outlook(self) -> Outlook {
   Outlook { network: @network, incidents: @incidents, order: @order, times: @times }
 }
 
-// When the trains ahead and the connecting passengers let a move be made.
+// When the trains ahead, the carriages and the connecting passengers let a move be made.
 fn Dispatcher.ready_time(self, id: MoveId) -> Int {
   proved require @network.has(id) and not @order.has_booked(id) and @order.is_clear(id)
   proved require if @order.just_ahead(id - 1) is some(ahead) { @order.has_booked(ahead + 1) }
@@ -447,6 +460,8 @@ fn Dispatcher.ready_time(self, id: MoveId) -> Int {
   for found in @order.waits(id) {
     if found is some(wait) { time = max(time, @times[wait.after] + wait.gap) }
   }
+
+  if @past.carriage_wait(id) is some(wait) { time = max(time, @times[wait.after] + wait.gap) }
 
   for transfer in @network.transfers_into(id) {
     if not @order.is_booked(transfer.arrival) { continue }
@@ -522,9 +537,33 @@ proof fn may_wait_to_leave(dispatcher: Dispatcher, ahead: Int, id: Int) {
   }
 }
 
-// Puts a move off until `earliest`, and the train's later moves as far as its slack doesn't absorb
-// that.
+// Puts a move off until `earliest`, and the train's later moves and trips as far as their slack
+// doesn't absorb that.
 fn Dispatcher.postpone(edit self, first: MoveId, earliest: Int) {
+  proved require not @order.has_booked(first) and @may_postpone(first, earliest)
+  claim @keeps_bookings_of(old self) and @times[first] >= earliest
+
+  @postpone_trip(first, earliest)
+  var train = @network.moves[first].train
+  while @carriages.next_trip(train) is some(next) and @wait_for_carriages(next) { train = next }
+}
+
+// Puts a train off until its carriages are expected. Returns whether it then finishes any later.
+fn Dispatcher.wait_for_carriages(edit self, train: TrainId) -> ignorable Bool {
+  claim @keeps_bookings_of(old self)
+
+  route = @network.routes[train]
+  ending = (@times[route.last - 1], @times[route.last])
+  for id in route.first..route.first + 2 {
+    if not @order.is_booked(id) and @past.carriage_wait(id) is some(wait) {
+      @postpone_trip(id, @times[wait.after] + wait.gap)
+    }
+  }
+
+  (@times[route.last - 1], @times[route.last]) != ending
+}
+
+fn Dispatcher.postpone_trip(edit self, first: MoveId, earliest: Int) {
   proved require not @order.has_booked(first) and @may_postpone(first, earliest)
   claim @keeps_bookings_of(old self) and @times[first] >= earliest
 

@@ -4,6 +4,7 @@
 // No move ever waits for itself, however indirectly, and that's what rules out a gridlock. It's
 // true of the order that this starts with, and every change here has to keep it so.
 
+import ./carriages { Carriages }
 import ./incidents { Incidents }
 import ./layout
 import ./network { MoveId, Network, TrainId, Wait }
@@ -15,6 +16,7 @@ import ./tracks { ResourceId }
 pub type Order {
   pub readonly network: read Network,
   incidents: read Incidents,
+  pub readonly carriages: read Carriages,
   // For each resource, the moves that enter it.
   pub readonly queues: List<List<MoveId>>,
   // For each move that enters a resource, its position in that queue.
@@ -117,6 +119,7 @@ pub fn Order.new(
   network: Network,
   incidents: Incidents,
   past: Past,
+  carriages: Carriages,
   positions: Positions,
   first_moves: [MoveId],
 ) -> Order {
@@ -143,7 +146,7 @@ pub fn Order.new(
     queues.push(queue)
   }
 
-  Order { network, incidents, queues, slots, next_moves: past.next_moves }
+  Order { network, incidents, carriages, queues, slots, next_moves: past.next_moves }
 }
 
 // Trains that have left a resource are ahead of those that are on it, and then come the rest.
@@ -376,7 +379,7 @@ pub fn Order.feeders(self, id: MoveId, time_of: fn(MoveId) -> Int) -> List<MoveI
 
 // Whether a move can be made, in the present order, before a train goes any further.
 pub fn Order.can_precede(self, id: MoveId, train: TrainId, times: [Int]) -> Bool {
-  idle = Standstill.new(@network, times, @next_moves[train])
+  idle = Standstill.new(@carriages, times, @next_moves[train])
   @progress_without(idle, Map(), id, times) is not none
 }
 
@@ -395,9 +398,10 @@ pub fn Order.way_past(self, idle: Standstill, rival: MoveId, times: [Int]) -> Li
     invariant every span in change { not _rest.has(span.resource) }
 
     rest = @queues[resource][first..]
-    untouched = rest.find_where(id => not idle.has(id) and id >= progress[@network.moves[id].train])
+    untouched =
+      rest.find_where(id => not idle.holds_back(id) and id >= progress[@network.moves[id].train])
     touched = rest[..untouched else rest.size]
-    if touched.any(id => not idle.has(id)) {
+    if touched.any(id => not idle.holds_back(id)) {
       change.push(@putting_last(idle, resource, first, touched.size))
     }
   }
@@ -417,7 +421,7 @@ fn Order.putting_last(
   claim @fits(result) and result.resource == resource
 
   touched = @queues[resource][first..first + count]
-  Span { resource, first, moves: touched.sorted_by(id => idle.has(id)) }
+  Span { resource, first, moves: touched.sorted_by(id => idle.holds_back(id)) }
 }
 
 spec fn Order.is_open_from(self, resource: Int, slot: Int) -> Bool {
@@ -475,8 +479,7 @@ fn Order.queue_places(self, idle: Standstill) -> Map<ResourceId, Int> {
   claim every resource, slot in result { @is_open_from(resource, slot) }
 
   var places = Map<ResourceId, Int>()
-  for _, stop in idle.stops {
-    first = stop.move
+  for first in idle.first_moves() {
     if @is_booked(first) { panic("a booked move can't be idle") }
     for id in first..@network.route(first).last {
       resource = @network.resource(id)
@@ -501,10 +504,11 @@ fn Order.progress_without(
   while needed.pop() is some(target) {
     train = @network.moves[target].train
     if target < progress[train] { continue }
-    if idle.has(target) { return none }
+    if idle.holds_back(target) { return none }
 
     for id in progress[train]..=target {
       needed.extend(@feeders(id, arrival => idle.estimate(times, arrival)))
+      if @carriages.past.carriage_wait(id) is some(wait) { needed.push(wait.after) }
       if id > @network.routes[train].first
           and @ahead_skipping(idle, places, id - 1) is some(ahead) {
         needed.push(@network.exit_wait(ahead, id - 1).after)
@@ -540,6 +544,6 @@ fn Order.ahead_skipping(
   var ahead = try @ahead_of(id)
   if not places.has(@network.resource(id)) { return ahead }
 
-  while idle.has(ahead) { ahead = try @ahead_of(ahead) }
+  while idle.holds_back(ahead) { ahead = try @ahead_of(ahead) }
   ahead
 }

@@ -19,7 +19,8 @@ pub fn Outlook.project(self, goals: [MoveId]) -> Map<MoveId, Int> {
     own = Wait { after: id - 1, gap: @network.moves[id].min_time }
     [leaving, entering] = @order.waits(id)
     var time = @after_connections(id, @times[id])
-    for found in [if id > @network.route(id).first { own } else { none }, leaving, entering] {
+    running = if id > @network.route(id).first { own } else { none }
+    for found in [running, @order.carriages.past.carriage_wait(id), leaving, entering] {
       wait = found else continue
       if @order.is_booked(wait.after) {
         time = max(time, @times[wait.after] + wait.gap)
@@ -95,6 +96,10 @@ pub fn Outlook.already_lost(self, id: MoveId, projected: Map<MoveId, Int> = Map(
   var free = @after_connections(id, move.scheduled), passed_until = 0
   if not is_first {
     free = max(free, (projected.get(id - 1) else @times[id - 1]) + move.min_time)
+  }
+
+  if @order.carriages.past.carriage_wait(id) is some(wait) {
+    free = max(free, (projected.get(wait.after) else @times[wait.after]) + wait.gap)
   }
 
   // It may have waited on the resource that it leaves, as well as for the one that it enters.

@@ -2,7 +2,8 @@
 
 import ../situation { BadSituation, Report, Situation }
 import ./incidents { Incidents }
-import ./network { MoveId, Network, Route }
+import ./network { MoveId, Network, Route, Wait }
+import ./turns { Turn }
 
 pub type Past {
   pub readonly network: read Network,
@@ -13,6 +14,8 @@ pub type Past {
   pub readonly is_reported: List<Bool>,
   // For each train, the first move that it hasn't made.
   pub readonly next_moves: List<MoveId> = [],
+  // For each train, the turn that forms it, unless it has spare carriages.
+  pub readonly turns: List<Turn?>,
 }
 
 // Each report is of a move that's marked as reported, and each such move has a report's time.
@@ -156,6 +159,7 @@ pub fn Past.new(network: Network, incidents: Incidents, situation: Situation) ->
     now: situation.now,
     times: network.moves.map(move => move.scheduled),
     is_reported: List.filled(network.moves.size, false),
+    turns: List.filled<Turn?>(network.routes.size, none),
   }
 
   for index, report in situation.reports {
@@ -173,6 +177,7 @@ pub fn Past.new(network: Network, incidents: Incidents, situation: Situation) ->
     past.add_train(incidents, route)
   }
 
+  past.add_turns(incidents, situation.spare_carriages)
   past
 }
 
@@ -262,6 +267,42 @@ fn Past.add_train(edit self, incidents: Incidents, route: Route) fails BadSituat
   proof evidence_lasts(old self, self, incidents)
   proof evidence_lasts(reported, self, incidents)
   prove reached == route.first or @is_evident(incidents, reached - 1)
+}
+
+// They're taken in order, since each may change the estimate of the arrival that the next goes by.
+fn Past.add_turns(edit self, incidents: Incidents, spare_carriages: [Text]) fails BadSituation {
+  var is_named = List.filled(@network.routes.size, false)
+  for name in spare_carriages {
+    is_named[@network.find_train(name) else fail :unknown_train(name)] = true
+  }
+
+  for turn in @network.turns.in_order {
+    if is_named[turn.next] or @overrules(turn) { continue }
+    @turns[turn.next] = turn
+
+    first = if @is_reported[turn.start] { turn.start + 1 } else { turn.start }
+    if @next_report(first) is some(reported) { @fill_gap(incidents, first, reported) }
+  }
+}
+
+// Whether the next train is reported before the first has arrived.
+fn Past.overrules(self, turn: Turn) -> Bool {
+  seen = @next_report(turn.start) else return false
+  not @has(turn.arrival) or @times[seen] < @times[turn.arrival]
+}
+
+// A train's first reported move from this one on.
+fn Past.next_report(self, first: MoveId) -> MoveId? {
+  for id in first..@next_moves[@network.moves[first].train] {
+    if @is_reported[id] { return id }
+  }
+
+  none
+}
+
+// What a move waits for in the train that forms its own.
+pub fn Past.carriage_wait(self, id: MoveId) -> Wait? {
+  (try @turns[@network.moves[id].train]).wait(id)
 }
 
 // Whether the reports leave no doubt that a move was made by `deadline`.
@@ -356,6 +397,8 @@ fn Past.fill_gap(edit self, incidents: Incidents, first: MoveId, reported: MoveI
 
 fn Past.earliest(self, incidents: Incidents, id: MoveId) -> Int {
   move = @network.moves[id]
-  if id == @network.route(id).first { return incidents.clear_time(id, move.scheduled) }
-  incidents.clear_time(id, max(move.scheduled, @times[id - 1] + move.min_time))
+  var time = move.scheduled
+  if id > @network.route(id).first { time = max(time, @times[id - 1] + move.min_time) }
+  if @carriage_wait(id) is some(wait) { time = max(time, @times[wait.after] + wait.gap) }
+  incidents.clear_time(id, time)
 }

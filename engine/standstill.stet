@@ -1,6 +1,8 @@
-// The moves that are held back while other trains are let past. Those moves are *idle*.
+// The moves that are held back while other trains are let past. Those moves are *idle*, and so are
+// those of their trains' later trips.
 
-import ./network { MoveId, Network, TrainId }
+import ./carriages { Carriages, WorkingId }
+import ./network { MoveId, Network }
 import ./order { Order }
 import ./tracks { ResourceId }
 
@@ -10,26 +12,27 @@ pub data Stop { move: MoveId, blocked: MoveId, until: Int }
 
 pub type Standstill {
   network: read Network,
+  carriages: read Carriages,
   // The move that's asked to give way.
   pub readonly held: MoveId,
   // A train that's on time, and won't be held up, keeps every turn that the timetable gave it. If
   // it lost one, its delay would have no cause.
   pub readonly is_on_time: Bool,
-  // Each idle train's first idle move.
-  pub readonly stops: Map<TrainId, Stop>,
+  // Each idle working's first idle move.
+  pub readonly stops: Map<WorkingId, Stop>,
 }
 
 // One train is idle, from the move `held` on.
-pub fn Standstill.new(network: Network, times: [Int], held: MoveId) -> Standstill {
-  move = network.moves[held]
-  stops = Map.of_pairs([(move.train, Stop { move: held, blocked: held, until: times[held] })])
-  Standstill { network, held, is_on_time: times[held] == move.scheduled, stops }
+pub fn Standstill.new(carriages: Carriages, times: [Int], held: MoveId) -> Standstill {
+  stop = Stop { move: held, blocked: held, until: times[held] }
+  is_on_time = times[held] == carriages.network.moves[held].scheduled
+  Standstill { ..Standstill.keeping_back(carriages, stop), is_on_time }
 }
 
 // One train is kept back. It's going to be late, so it isn't owed its turns.
-pub fn Standstill.keeping_back(network: Network, stop: Stop) -> Standstill {
-  stops = Map.of_pairs([(network.moves[stop.move].train, stop)])
-  Standstill { network, held: stop.move, is_on_time: false, stops }
+pub fn Standstill.keeping_back(carriages: Carriages, stop: Stop) -> Standstill {
+  stops = Map.of_pairs([(carriages.working(stop.move), stop)])
+  Standstill { network: carriages.network, carriages, held: stop.move, is_on_time: false, stops }
 }
 
 // Adds the late trains that are queued before a rival and can't be there as soon as it can, the
@@ -89,13 +92,35 @@ pub fn Standstill.add_those_behind(
 
 // Returns whether that makes any more moves idle. The held train always stops at its held move.
 pub fn Standstill.add(edit self, stop: Stop) -> ignorable Bool {
-  train = @network.moves[stop.move].train
-  if train == @network.moves[@held].train or @has(stop.move) { return false }
-  @stops[train] = stop
+  working = @carriages.working(stop.move)
+  if working == @carriages.working(@held) or @holds_back(stop.move) { return false }
+  @stops[working] = stop
   true
 }
 
+// Whether a move is idle, and isn't on a later trip.
 pub fn Standstill.has(self, id: MoveId) -> Bool { @stop_before(id) is not none }
+
+// Whether a move is idle.
+pub fn Standstill.holds_back(self, id: MoveId) -> Bool {
+  stop = @stops.get(@carriages.working(id)) else return false
+  stop.move <= id <= @network.route(stop.move).last or @carriages.is_later_trip(id, stop.move)
+}
+
+// The first idle move of each train that has any.
+pub fn Standstill.first_moves(self) -> List<MoveId> {
+  var moves = List<MoveId>()
+  for _, stop in @stops {
+    moves.push(stop.move)
+    var train = @network.moves[stop.move].train
+    while @carriages.next_trip(train) is some(next) {
+      moves.push(@network.routes[next].first)
+      train = next
+    }
+  }
+
+  moves
+}
 
 // A stuck train's estimates don't show yet that it's stuck.
 pub fn Standstill.estimate(self, times: [Int], id: MoveId) -> Int {
@@ -104,7 +129,8 @@ pub fn Standstill.estimate(self, times: [Int], id: MoveId) -> Int {
   max(times[id], stop.until + @network.moves[stop.blocked + 1..id + 1].sum(move => move.min_time))
 }
 
-fn Standstill.stop_before(self, id: MoveId) -> Stop? {
-  stop = try @stops.get(@network.moves[id].train)
-  if id >= stop.move { stop } else { none }
+// Where a move's own train stops, if that's at or before it.
+pub fn Standstill.stop_before(self, id: MoveId) -> Stop? {
+  stop = try @stops.get(@carriages.working(id))
+  if stop.move <= id <= @network.route(stop.move).last { stop } else { none }
 }

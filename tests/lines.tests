@@ -116,6 +116,16 @@ pub fn delays(forecast: Forecast, train_name: Str) -> Text {
   found.calls.map(call => "{call.station} {delay(call.arrival)} {delay(call.departure)}").join(", ")
 }
 
+// A train's times, as in "A - 60, B 360 390".
+pub fn times(forecast: Forecast, train_name: Str) -> Text {
+  found = forecast.trains.first_where(each => each.name == train_name) else panic("no train")
+  found.calls.map(call => "{call.station} {clock(call.arrival)} {clock(call.departure)}").join(", ")
+}
+
+fn clock(found: Timing?) -> Text {
+  if found is some(known) { "{known.expected}" } else { "-" }
+}
+
 fn delay(found: Timing?) -> Text {
   if found is some(known) { "{known.delay}" } else { "-" }
 }

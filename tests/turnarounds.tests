@@ -1,8 +1,10 @@
 // The carriages that arrive at a terminus form the next train out.
 
+import ../forecast { Forecast }
 import ../knockon { Railway }
+import ../situation { Event, Incident, Situation }
 import ../timetable { Timetable, Track, Train, Turnaround }
-import ./lines { forms, line, train }
+import ./lines { arrival, departure, fault, forms, line, predict, predict_from, times, train }
 
 // U forms V, and V forms W.
 pub fn shuttle(
@@ -61,4 +63,77 @@ test "trains that take no time at all still can't form each other" {
   turnarounds: List<Turnaround> = [forms("U", "V", 0), forms("V", "U", 0)]
   expect verdict(Timetable { ..line("AB", :double, trains), turnarounds })
     == "V can't form U: the first gets its carriages from the next"
+}
+
+pub fn door(until: Int) -> Incident { fault("door", departure("U", "A"), until) }
+
+fn crew(until: Int) -> Incident { fault("crew", departure("V", "B"), until) }
+
+fn times_after_door(until: Int, name: Str) -> Text {
+  times(predict(shuttle(), [door(until)]), name)
+}
+
+test times_after_door {
+  0, "V"   => "B 390 600, A 900 930"
+  0, "W"   => "A 960 1200, B 1500 1530"
+  120, "V" => "B 480 600, A 900 930"
+  121, "V" => "B 481 601, A 901 931"
+  430, "U" => "A 0 430, B 730 760"
+  430, "V" => "B 790 910, A 1210 1240"
+  430, "W" => "A 1270 1390, B 1690 1720"
+}
+
+test "a train never goes ahead of its carriages, whatever its priority" {
+  var timetable = shuttle(track: :single)
+  timetable.trains[1].priority = 10
+  forecast = predict(timetable, [door(430)])
+  expect times(forecast, "U") == "A 0 430, B 730 760"
+  expect times(forecast, "V") == "B 790 910, A 1210 1240"
+  expect times(forecast, "W") == "A 1270 1390, B 1690 1720"
+
+  timetable.turnarounds = []
+  expect times(predict(timetable, [door(430)]), "V") == "B 390 600, A 900 930"
+}
+
+test "a train that's waiting for its carriages gives way" {
+  (v_start, comes) = each(("B1 390 600", 1790), ("B2 360 600", 1760))
+  forecast = predict(shuttle(v_start, [train("Y", "B2 670 700, A3 1000 1030")]), [door(1430)])
+  expect times(forecast, "Y") == "B 670 700, A 1000 1030"
+  expect times(forecast, "V") == "B {comes} 1910, A 2210 2240"
+  expect times(forecast, "W") == "A 2270 2390, B 2690 2720"
+}
+
+fn with_spares(spare_carriages: List<Text>, incidents: List<Incident>) -> Forecast {
+  Railway.new(shuttle()).forecast(Situation { now: 0, reports: [], incidents, spare_carriages })
+}
+
+test "spare carriages drop one turnaround, and later ones stand" {
+  forecast = with_spares(["V"], [door(430)])
+  expect times(forecast, "U") == "A 0 430, B 730 760"
+  expect times(forecast, "V") == "B 390 600, A 900 930"
+  expect times(forecast, "W") == "A 960 1200, B 1500 1530"
+  expect times(with_spares(["V"], [door(430), crew(700)]), "W") == "A 1060 1200, B 1500 1530"
+  expect times(with_spares(["V"], [door(430), crew(760)]), "W") == "A 1120 1240, B 1540 1570"
+}
+
+test "any train may be named for spare carriages, any number of times" {
+  expect with_spares(["V", "U", "V"], [door(430)]) == with_spares(["V"], [door(430)])
+  expect with_spares(["V", "Q"], []) fails :unknown_train("Q")
+}
+
+test "a train that's reported while the first has yet to arrive has spare carriages" {
+  reports = [(departure("U", "A"), 430), (arrival("V", "B"), 390)]
+  forecast = predict_from(shuttle(), 440, reports, [door(430)])
+  expect times(forecast, "U") == "A - 430, B 730 760"
+  expect times(forecast, "V") == "B 390 600, A 900 930"
+  expect times(forecast, "W") == "A 960 1200, B 1500 1530"
+}
+
+// U reached B at 730, whether that's reported or is just as early as it could have.
+test "so has one whose report is earlier than that arrival" {
+  (came, leaves) = each((729, 770), (730, 910))
+  last_seen = each((arrival("U", "B"), 730), (departure("U", "B"), 770))
+  forecast =
+    predict_from(shuttle("B2 360 600"), 770, [last_seen, (arrival("V", "B"), came)], [door(430)])
+  expect times(forecast, "V").starts_with("B {came} {leaves},")
 }

@@ -26,6 +26,7 @@ fn main() -> Result<(), Box<dyn std::error::Error>> {
                 until: at(8, 15),
             },
         }],
+        spare_carriages: vec![],
     })?;
 
     print_final_arrivals(&forecast);

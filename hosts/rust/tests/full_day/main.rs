@@ -27,6 +27,10 @@ fn timings(forecast: &Forecast) -> impl Iterator<Item = (Event, &Timing)> {
     })
 }
 
+fn unreported(now: i64, incidents: Vec<Incident>) -> Situation {
+    Situation { now, reports: vec![], incidents, spare_carriages: vec![] }
+}
+
 fn total_delay(forecast: &Forecast) -> i64 {
     timings(forecast).map(|(_, timing)| timing.delay).sum()
 }
@@ -44,7 +48,7 @@ fn forecast(title: &str, railway: &Railway, situation: &Situation) -> Forecast {
 /// Forecasts from the start of the day, and then again from reports of that forecast coming true.
 fn play_day(title: &str, timetable: &Timetable, incidents: Vec<Incident>) -> i64 {
     let railway = Railway::new(timetable).unwrap();
-    let mut situation = Situation { now: 0, reports: vec![], incidents };
+    let mut situation = unreported(0, incidents);
     let first = forecast(title, &railway, &situation);
     assert!(first.origins.iter().all(|origin| matches!(origin, Origin::Incident(_))));
 
@@ -119,8 +123,7 @@ fn a_storm_closes_every_tenth_section_for_three_hours() {
 fn every_report_is_a_little_late() {
     let timetable = region::timetable();
     let railway = Railway::new(&timetable).unwrap();
-    let mut situation =
-        Situation { now: 0, reports: vec![], incidents: faults(&timetable, 300, 7200) };
+    let mut situation = unreported(0, faults(&timetable, 300, 7200));
     let first = railway.forecast(&situation).unwrap();
 
     situation.now = 22 * 3600;
@@ -139,7 +142,7 @@ fn every_report_is_a_little_late() {
 #[test]
 fn a_lost_arrival_off_single_track_does_not_stop_the_forecast() {
     let railway = Railway::new(&region::timetable()).unwrap();
-    let mut situation = Situation { now: 0, reports: vec![], incidents: vec![] };
+    let mut situation = unreported(0, vec![]);
     let first = railway.forecast(&situation).unwrap();
 
     let silent = "M3 branch down 36180";
@@ -164,14 +167,14 @@ fn a_lost_arrival_off_single_track_does_not_stop_the_forecast() {
 #[test]
 fn nothing_has_run_all_day() {
     let railway = Railway::new(&region::timetable()).unwrap();
-    let situation = Situation { now: 24 * 3600, reports: vec![], incidents: vec![] };
+    let situation = unreported(24 * 3600, vec![]);
     assert!(total_delay(&forecast("nothing has run", &railway, &situation)) > 0);
 }
 
 #[test]
 fn the_last_second_of_the_clock_does_not_overflow() {
     let railway = Railway::new(&region::timetable()).unwrap();
-    let situation = Situation { now: u32::MAX.into(), reports: vec![], incidents: vec![] };
+    let situation = unreported(u32::MAX.into(), vec![]);
     assert!(total_delay(&forecast("end of the clock", &railway, &situation)) > 0);
 }
 
@@ -179,7 +182,7 @@ fn the_last_second_of_the_clock_does_not_overflow() {
 fn a_real_gridlock_is_refused_while_other_trains_are_running() {
     let timetable = region::timetable();
     let railway = Railway::new(&timetable).unwrap();
-    let mut situation = Situation { now: 0, reports: vec![], incidents: vec![] };
+    let mut situation = unreported(0, vec![]);
     let first = railway.forecast(&situation).unwrap();
 
     // One train is still at a halt, and an opposing one has been let into the section before it.
@@ -205,7 +208,7 @@ fn a_real_gridlock_is_refused_while_other_trains_are_running() {
 fn the_morning_trains_never_set_out() {
     let timetable = region::timetable();
     let railway = Railway::new(&timetable).unwrap();
-    let mut situation = Situation { now: 0, reports: vec![], incidents: vec![] };
+    let mut situation = unreported(0, vec![]);
     let mut first = railway.forecast(&situation).unwrap();
     first.trains.retain(|train| train.calls[0].arrival.as_ref().unwrap().scheduled >= 12 * 3600);
 
