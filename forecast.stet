@@ -24,6 +24,8 @@ pub type Reason =
   // held up further on. The chain goes on through the waiting train's own delay, and not the
   // other's. If it was kept back, the link before is the wait that it would have had further on.
   | lost_turn
+  // The other's carriages form it.
+  | turnaround
 
 // One link in a chain of causes: `waiting` was put off for `other_train`.
 pub data KnockOn {

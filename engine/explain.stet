@@ -1,8 +1,9 @@
 // Traces each delay back to its origins, once all the times are known.
 //
-// A move's delay is built up from its scheduled time. First comes what the train brought with it,
-// then incidents on the spot, then other trains in the order that they got out of its way, and last
-// the trains that it lost its turn to. Each is blamed only for the seconds that it adds.
+// A move's delay is built up from its scheduled time. First comes what the train brought with it
+// or waited for its carriages, then incidents on the spot, then other trains in the order that they
+// got out of its way, and last the trains that it lost its turn to. Each is blamed only for the
+// seconds that it adds.
 
 part obstacle
 
@@ -105,8 +106,11 @@ pub fn Explanation.new(
   for id in ids { explanation.explain_from(id, may_wait: true) }
 
   // If any are left, a train's wait has delayed its own obstacle. It's explained without that.
-  for id in ids {
-    if explanation.postponed.has(id) { explanation.explain_from(id, may_wait: false) }
+  // That takes another round if a train is reported before the one that forms it finishes.
+  while not explanation.postponed.is_empty() {
+    for id in ids {
+      if explanation.postponed.has(id) { explanation.explain_from(id, may_wait: false) }
+    }
   }
 
   explanation
@@ -151,7 +155,13 @@ fn Explanation.explain(edit self, id: MoveId, may_wait: Bool) fails NotYet {
   scheduled = @network.moves[id].scheduled
   var blame = Blame.new()
   if @times[id] > scheduled {
-    blame = @carried(id)
+    if @turnaround(id) is some(holdup) {
+      if @accounts[holdup.awaited] is none { fail NotYet { needed: holdup.awaited } }
+      @blame_holdup(id, holdup, none, may_wait, edit blame)
+    } else {
+      blame = @carried(id)
+    }
+
     @blame_incidents(id, edit blame)
     holdups = @holdups(id, scheduled + blame.total)
     for index, holdup in holdups {
@@ -231,6 +241,17 @@ fn Explanation.carried(self, id: MoveId) -> Blame {
 
   seconds = @unblamed(id, @times[id - 1] + @network.moves[id].min_time, Blame.new())
   if seconds > 0 { @account(id - 1).blame.scaled(seconds) } else { Blame.new() }
+}
+
+// A move's wait for its carriages, unless the train's earlier delay lasts longer.
+fn Explanation.turnaround(self, id: MoveId) -> Holdup? {
+  wait = try @past.carriage_wait(id)
+  until = @times[wait.after] + wait.gap
+  if id > @network.route(id).first and until < @times[id - 1] + @network.moves[id].min_time {
+    return none
+  }
+
+  Holdup { ahead: wait.after, behind: id, awaited: wait.after, until, reason: :turnaround }
 }
 
 fn Explanation.blame_incidents(self, id: MoveId, edit blame: Blame) {

@@ -4,7 +4,9 @@ import ../forecast { Forecast }
 import ../knockon { Railway }
 import ../situation { Event, Incident, Situation }
 import ../timetable { Timetable, Track, Train, Turnaround }
-import ./lines { arrival, departure, fault, forms, line, predict, predict_from, times, train }
+import ./lines {
+  arrival, causes, departure, fault, forms, line, predict, predict_from, times, train,
+}
 
 // U forms V, and V forms W.
 pub fn shuttle(
@@ -136,4 +138,50 @@ test "so has one whose report is earlier than that arrival" {
   forecast =
     predict_from(shuttle("B2 360 600"), 770, [last_seen, (arrival("V", "B"), came)], [door(430)])
   expect times(forecast, "V").starts_with("B {came} {leaves},")
+}
+
+const by_turnaround = "door > V at B: turnaround U"
+
+test "a wait for carriages is traced through each turnaround" {
+  forecast = predict(shuttle(track: each(Track.all)), [door(430)])
+  expect causes(forecast, arrival("V", "B")) == ["400 s {by_turnaround}"]
+  expect causes(forecast, departure("V", "B")) == ["310 s {by_turnaround}"]
+  expect causes(forecast, departure("W", "A")) == ["190 s {by_turnaround} > W at A: turnaround V"]
+  expect causes(with_spares(["V"], [door(430), crew(760)]), departure("W", "A"))
+    == ["40 s crew > W at A: turnaround V"]
+}
+
+test "it's divided among the first train's causes" {
+  forecast = predict(shuttle(), [door(330), fault("motor", arrival("U", "B"), 730)])
+  expect causes(forecast, departure("V", "B"))
+    == ["232 s {by_turnaround}", "78 s motor > V at B: turnaround U"]
+}
+
+test "it comes before an incident on the spot" {
+  expect causes(predict(shuttle(), [door(430), crew(1000)]), departure("V", "B"))
+    == ["310 s {by_turnaround}", "90 s crew"]
+
+  shunting = fault("shunting", arrival("V", "B"), 850)
+  expect causes(predict(shuttle(), [door(430), shunting]), departure("V", "B"))
+    == ["310 s {by_turnaround}"]
+}
+
+fn causes_if_reported(event: Event, time: Int) -> List<Text> {
+  reports = [(departure("U", "A"), 430), (arrival("U", "B"), 730), (event, time)]
+  causes(predict_from(shuttle(), max(time, 950), reports, [door(430)]), event)
+}
+
+test causes_if_reported {
+  departure("V", "B"), 910 => ["310 s {by_turnaround}"]
+  departure("V", "B"), 850 => ["250 s {by_turnaround}"]
+  departure("V", "B"), 940 => ["310 s {by_turnaround}", "30 s lost by the departure of V at B"]
+  arrival("V", "B"), 740   => ["350 s {by_turnaround}"]
+  arrival("V", "A"), 1210  => ["310 s {by_turnaround}"]
+}
+
+test "a turn that takes no time keeps its cause, however the trains are listed" {
+  var trains: List<Train> = [train("U", "A1 30, B1 330"), train("V", "B2 330, A2 630")]
+  if each(false, true) { trains.reverse() }
+  timetable = Timetable { ..line("AB", :double, trains), turnarounds: [forms("U", "V", 0)] }
+  expect causes(predict(timetable, [door(430)]), departure("V", "B")) == ["400 s {by_turnaround}"]
 }

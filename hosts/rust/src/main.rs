@@ -99,6 +99,7 @@ fn describe_knock_on(link: &KnockOn) -> String {
         Reason::Platform => format!("waits for {other} to clear the platform"),
         Reason::Connection => format!("waits for passengers from {other}"),
         Reason::LostTurn => format!("has to let {other} go first"),
+        Reason::Turnaround => format!("waits for the carriages of {other}"),
     };
     format!("at {}, {} {reason}", waiting.station, waiting.train)
 }
