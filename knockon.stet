@@ -5,13 +5,11 @@ import ./engine/dispatch { Dispatcher }
 import ./engine/explain { Explanation }
 import ./engine/incidents { Incidents }
 import ./engine/network { Network }
-import ./engine/order { Order }
 import ./engine/overtakes
 import ./engine/past { Past }
-import ./engine/positions { Positions }
 import ./engine/publish { Results }
+import ./engine/sidings
 import ./engine/translation
-import ./engine/untangle
 import ./forecast { Forecast }
 import ./rules
 import ./situation { BadSituation, Situation }
@@ -60,9 +58,7 @@ export fn Railway.forecast(self, situation: Situation) -> Forecast fails BadSitu
   incidents = Incidents.new(@network, situation.incidents)
   past = Past.new(@network, incidents, situation)
   carriages = Carriages.new(past)
-  positions = Positions.new(@network, past)
-  first_moves = untangle.moves_back_to_order(@network, positions)
-  order = Order.new(@network, incidents, past, carriages, positions, first_moves)
+  order = sidings.first_order(incidents, past, carriages)
   var dispatcher = Dispatcher.new(@network, incidents, past, carriages, order)
   dispatcher.run()
   explanation =

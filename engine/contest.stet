@@ -4,6 +4,7 @@
 // they have different platforms. So they're compared over all of that stretch.
 
 import ./network { MoveId, Network, TrainId }
+import ./order { Order }
 import ./outlook { Outlook }
 import ./standstill { Standstill }
 
@@ -15,8 +16,9 @@ pub type Verdict =
 
 // `rival` is behind `id` in a queue. The order that costs less wins.
 pub fn judge(outlook: Outlook, id: MoveId, rival: MoveId) -> Verdict {
-  Outlook { network, times, .. } = outlook
-  (own_loss, rival_loss) = losses(network, id, rival, ignoring_closures, move => times[move])
+  Outlook { network, order, times, .. } = outlook
+  (own_loss, rival_loss) =
+    losses(network, id, rival, ignoring_closures, move => times[order.vacated_by(move)])
   if rival_loss == 0 and times[rival] == network.moves[rival].scheduled { return :no_contest }
 
   pays = outweighs(
@@ -67,7 +69,7 @@ pub data Trial {
 
 // Whether the change saves the passing trains more than it costs those that are put back.
 pub fn Trial.pays(self, outlook: Outlook) -> Bool {
-  Outlook { network, incidents, times, .. } = outlook
+  Outlook { network, incidents, order, times } = outlook
   id = @idle.held
   train = network.moves[id].train
   var waits = Map<TrainId, Int>()
@@ -98,13 +100,14 @@ pub fn Trial.pays(self, outlook: Outlook) -> Bool {
       rival,
       (move, ready) => incidents.clear_time(move, ready),
       move => {
+        leaving = order.vacated_by(move)
         projected = if network.moves[move].train == train {
-          @before.get(move)
+          @before.get(leaving)
         } else {
-          @after.get(move)
+          @after.get(leaving)
         }
 
-        projected else times[move]
+        projected else times[leaving]
       },
     )
 
@@ -148,38 +151,58 @@ pub fn Trial.keeps_on_time(self, network: Network, rival: MoveId) -> Bool {
 // Whether a train would have held up a rival by going first, if it had run `delay` seconds late.
 // `time_of` gives the rival's times.
 pub fn would_hinder(
-  network: Network,
+  order: Order,
   id: MoveId,
   delay: Int,
   rival: MoveId,
   time_of: fn(MoveId) -> Int,
 ) -> Bool {
-  hinders(network, id, rival, other => {
-    move = network.moves[other]
-    if move.train == network.moves[id].train { move.scheduled + delay } else { time_of(other) }
-  })
+  hinders(order, id, rival, move => order.network.moves[move].scheduled + delay, time_of)
 }
 
 // Whether a train would hold up a rival by going first, if the two had these times.
-pub fn hinders(network: Network, id: MoveId, rival: MoveId, time_of: fn(MoveId) -> Int) -> Bool {
-  (_, rival_loss) = losses(network, id, rival, ignoring_closures, time_of)
+pub fn hinders(
+  order: Order,
+  id: MoveId,
+  rival: MoveId,
+  own_time: fn(MoveId) -> Int,
+  rival_time: fn(MoveId) -> Int,
+) -> Bool {
+  (_, rival_loss) = supposed_losses(order, id, rival, own_time, rival_time)
   rival_loss > 0
 }
 
 // Whether it would pay for a train to let a rival go first, if it ran just `delay` seconds late.
-pub fn would_give_way(
-  network: Network,
-  id: MoveId,
-  delay: Int,
-  rival: MoveId,
-  times: [Int],
-) -> Bool {
-  (own_loss, rival_loss) = losses(network, id, rival, ignoring_closures, other => {
-    move = network.moves[other]
-    if move.train == network.moves[id].train { move.scheduled + delay } else { times[other] }
-  })
-
+pub fn would_give_way(order: Order, id: MoveId, delay: Int, rival: MoveId, times: [Int]) -> Bool {
+  network = order.network
+  (own_loss, rival_loss) = supposed_losses(
+    order,
+    id,
+    rival,
+    move => network.moves[move].scheduled + delay,
+    move => times[move],
+  )
   rival_loss * network.route(rival).priority > own_loss * network.route(id).priority
+}
+
+// The losses if the two had these times. Each keeps a platform for as long as its carriages do.
+fn supposed_losses(
+  order: Order,
+  id: MoveId,
+  rival: MoveId,
+  own_time: fn(MoveId) -> Int,
+  rival_time: fn(MoveId) -> Int,
+) -> (Int, Int) {
+  network = order.network
+  losses(network, id, rival, ignoring_closures, move => {
+    if network.moves[move].train != network.moves[id].train {
+      rival_time(order.occupied_by(order.vacated_by(move)))
+    } else if order.reservation(move - 1) is some(turn) and move == turn.arrival + 1 {
+      turn.soonest_departure(network, own_time(move - 1), own_time(move))
+    } else {
+      own_time(move)
+    }
+  })
 }
 
 // The seconds that each of the two would lose by going second. `clear_time` says when a move

@@ -367,10 +367,11 @@ fn Dispatcher.lets_past(
     }
   }
 
-  before = @outlook().project(exits.values())
+  goals = exits.map((_, exit) => @order.vacated_by(exit))
+  before = @outlook().project(goals)
   undo = @order.apply(change)
   proof reasons_last(@past, @incidents, old @order, @times, @order, @times)
-  trial = Trial { idle, passing, before, after: @outlook().project(exits.values()) }
+  trial = Trial { idle, passing, before, after: @outlook().project(goals) }
   gets_through = pass.map(each => each.gets_through(trial.after)) else true
   if (gets_through and trial.pays(@outlook()) and not trial.loses_connection(@outlook()))
       or (@owes_turn(id, rival) and trial.keeps_on_time(@network, rival)) {

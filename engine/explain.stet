@@ -195,19 +195,13 @@ fn Explanation.fallback(self, id: MoveId) -> Source {
 // for.
 fn Explanation.was_stopped_anyway(self, holdup: Holdup, blame: Blame) -> Bool {
   holdup.is_out_of_turn
-    and not contest.would_hinder(
-      @network,
-      holdup.behind,
-      blame.total,
-      holdup.ahead,
-      id => @times[id],
-    )
+    and not contest.would_hinder(@order, holdup.behind, blame.total, holdup.ahead, id => @times[id])
 }
 
 // Whether a train's delay so far wouldn't have lost it its turn, if the other hadn't been early.
 fn Explanation.was_passed_early(self, holdup: Holdup, blame: Blame) -> Bool {
   holdup.reason is :lost_turn
-    and not contest.would_hinder(@network, holdup.behind, blame.total, holdup.ahead, id => {
+    and not contest.would_hinder(@order, holdup.behind, blame.total, holdup.ahead, id => {
       max(@times[id], @network.moves[id].scheduled)
     })
 }

@@ -30,22 +30,21 @@ fn Explanation.obstacle(self, id: MoveId, holdups: [Holdup], blame: Blame) -> Ob
       or not first.is_out_of_turn
       or @unblamed(id, max(first.until, @past.now), blame) <= 0
       or (blame.total > 0
-        and contest.would_give_way(@network, first.behind, blame.total, first.ahead, @times)) {
+        and contest.would_give_way(@order, first.behind, blame.total, first.ahead, @times)) {
     return none
   }
 
-  train = @network.moves[id].train
   for holdup in holdups {
     if holdup.reason is :lost_turn { continue }
     run = @run_on(id, blame, contest.parting(@network, holdup.behind, holdup.ahead))
     obstacle = run.obstacle else continue
-    is_in_the_way = contest.hinders(@network, holdup.behind, holdup.ahead, move => {
-      if @network.moves[move].train == train and run.times.get(move - id) is some(time) {
-        time
-      } else {
-        @times[move]
-      }
-    })
+    is_in_the_way = contest.hinders(
+      @order,
+      holdup.behind,
+      holdup.ahead,
+      move => run.times.get(move - id) else @times[move],
+      move => @times[move],
+    )
 
     if is_in_the_way { return obstacle }
   }

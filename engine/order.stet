@@ -4,6 +4,8 @@
 // No move ever waits for itself, however indirectly, and that's what rules out a gridlock. It's
 // true of the order that this starts with, and every change here has to keep it so.
 
+part reserving
+
 import ./carriages { Carriages }
 import ./incidents { Incidents }
 import ./layout
@@ -12,6 +14,7 @@ import ./past { Past }
 import ./positions { Positions, lists_occupants }
 import ./standstill { Standstill }
 import ./tracks { ResourceId }
+import ./turns { Turn }
 
 pub type Order {
   pub readonly network: read Network,
@@ -23,6 +26,8 @@ pub type Order {
   pub readonly slots: List<Int>,
   // For each train, its first move that isn't booked.
   pub readonly next_moves: List<MoveId>,
+  // The turns whose carriages keep their platform, by each of the two moves onto it.
+  reserved: Map<MoveId, Turn> = Map(),
 }
   claim @queues.size == @network.users.size and @slots.size == @network.moves.size
   claim @next_moves.size == @network.routes.size
@@ -123,6 +128,7 @@ pub fn Order.new(
   positions: Positions,
   first_moves: [MoveId],
 ) -> Order {
+  from network, incidents, carriages
   proved require identical(past.network, network) and past.is_sound()
   proved require every resource, occupants in positions.occupants {
     lists_occupants(past, resource, occupants)
@@ -524,7 +530,7 @@ fn Order.progress_without(
           and slot < @slots[id] {
         turn = @network.moves[@queues[resource][slot]].scheduled
         if idle.is_on_time and turn < @network.moves[id].scheduled { return none }
-        needed.push(id + 1)
+        needed.push(@vacated_by(id + 1))
       }
     }
 
@@ -534,7 +540,8 @@ fn Order.progress_without(
   progress
 }
 
-// The move ahead of this one in its queue, apart from the turns that idle moves give up.
+// The move ahead of this one in its queue, apart from the turns that idle moves give up. Carriages
+// can't give up a platform that they already stand at.
 fn Order.ahead_skipping(
   self,
   idle: Standstill,
@@ -544,6 +551,6 @@ fn Order.ahead_skipping(
   var ahead = try @ahead_of(id)
   if not places.has(@network.resource(id)) { return ahead }
 
-  while idle.holds_back(ahead) { ahead = try @ahead_of(ahead) }
+  while idle.holds_back(@occupied_by(ahead)) { ahead = try @ahead_of(ahead) }
   ahead
 }

@@ -74,8 +74,10 @@ pub fn Standstill.add_those_behind(
 ) {
   var blocked = Set<ResourceId>()
   while standing.pop_front() is some(stop) {
-    entry = stop.move - 1
-    if stop.move == @network.route(stop.move).first or @has(entry) { continue }
+    // A train that hasn't set out is in nobody's way, unless its carriages are.
+    is_first = stop.move == @network.route(stop.move).first
+    entry = if is_first { order.occupied_by(stop.move) } else { stop.move - 1 }
+    if entry == stop.move or @holds_back(entry) { continue }
     if not blocked.add(@network.resource(entry)) { continue }
 
     for behind in order.queued_behind(entry) {

@@ -24,6 +24,12 @@ pub fn Turn.wait(self, id: MoveId) -> Wait? {
   if id == @start + 1 { Wait { after: @arrival, gap: @min_turn } } else { none }
 }
 
+// When the next train could leave, if the first arrives and finishes at these times.
+pub fn Turn.soonest_departure(self, network: Network, arrives: Int, finishes: Int) -> Int {
+  comes = finishes + (@platform_gap else 0)
+  max(network.ready_time(@start + 1, comes), arrives + @min_turn)
+}
+
 pub data Turns {
   // For each train, the turn that forms it, and the one by which it forms another.
   into: List<Turn?> = [],

@@ -1,0 +1,67 @@
+// Carriages that stand at a platform keep other trains out of it.
+
+import ../forecast { Forecast }
+import ../situation { Event }
+import ../timetable { Timetable, Train }
+import ./lines {
+  arrival, causes, departure, fault, forms, line, predict, predict_from, times, train,
+}
+import ./turnarounds { door }
+
+// X needs the platform where U's carriages wait to form V.
+fn terminus(v_platform: Str = "B1") -> Timetable {
+  trains: List<Train> = [
+    train("U", "A1 0 30, B1 330 360"),
+    train("V", "{v_platform} 570 600, A2 900 930"),
+    train("X", "A1 930 960, B1 1260 1290", priority: 10),
+  ]
+  Timetable { ..line("ABC", :single, trains), turnarounds: [forms("U", "V")] }
+}
+
+// U has arrived on time.
+fn without_crew(timetable: Timetable, now: Int, more: List<(Event, Int)> = []) -> Forecast {
+  reports: List<(Event, Int)> = [(departure("U", "A"), 30), (arrival("U", "B"), 330)]
+  predict_from(timetable, now, reports + more, [fault("crew", arrival("V", "B"), 3000)])
+}
+
+test "a train isn't sent toward a platform where carriages stand" {
+  forecast = without_crew(terminus(), 400)
+  expect times(forecast, "V") == "B 3000 3030, A 3330 3360"
+  expect times(forecast, "X") == "A 930 3390, B 3690 3720"
+  expect causes(forecast, arrival("X", "B")) == ["2430 s crew > X at A: single_track V"]
+}
+
+test "carriages that change platform wait in a siding" {
+  forecast = without_crew(terminus("B2"), 400)
+  expect times(forecast, "V") == "B 3000 3030, A 3330 3360"
+  expect times(forecast, "X") == "A 930 960, B 1260 1290"
+}
+
+test "they go to a siding if the reports leave no other way" {
+  forecast = without_crew(terminus(), 1000, [(departure("X", "A"), 960)])
+  expect times(forecast, "V") == "B 3000 3030, A 3330 3360"
+  expect times(forecast, "X") == "A - 960, B 1260 1290"
+}
+
+test "they've gone to a siding once another train is reported at their platform" {
+  var timetable = terminus()
+  timetable.trains.push(train("Y", "C1 1600 1630, B1 1930 1960"))
+  forecast = without_crew(timetable, 1270, [(departure("X", "A"), 960), (arrival("X", "B"), 1260)])
+  expect times(forecast, "V") == "B 3000 3030, A 3330 3360"
+  expect times(forecast, "X") == "A - 960, B 1260 1290"
+  expect times(forecast, "Y") == "C 1600 1630, B 1930 1960"
+}
+
+// U would be at B from 730 to 760, before Z is due, but its carriages would stay until 910.
+fn z_at_b(priority: Int) -> Text {
+  var timetable = terminus()
+  timetable.trains[2] = train("Z", "C1 500 530, B1 830 860", priority)
+  forecast = predict(timetable, [door(430)])
+  expect forecast.origins == [:incident("door")]
+  times(forecast, "Z")
+}
+
+test z_at_b {
+  1 => "C 500 530, B 940 970"
+  2 => "C 500 530, B 830 860"
+}
