@@ -7,8 +7,15 @@ import ../situation { Event, Incident, Situation }
 import ../timetable { Timetable }
 import ./inspector { Stay, Step, earliest_behind, forbids_at, may_hold }
 import ./lines { known_timing }
+import ./turning { Turning }
 
-pub data Audit { timetable: Timetable, situation: Situation, forecast: Forecast, stays: List<Stay> }
+pub data Audit {
+  timetable: Timetable,
+  situation: Situation,
+  forecast: Forecast,
+  stays: List<Stay>,
+  turns: List<Turning> = [],
+}
 
 // A step couldn't be made before `until`, because of another train's step at `awaited`. It
 // `is_to_leave` if that train is ahead on the track that the step leaves.
@@ -37,19 +44,21 @@ pub fn Audit.check(self, has_every_time: Bool) {
 pub fn Audit.overblamed(self, step: Step) -> List<Origin> {
   if step.timing.delay == 0 { return [] }
 
-  var limits = @tally(step).shares.most
-
   // If other trains wait for this one, its wait may be what makes its own blockage late.
-  if @forecast.knock_ons.any(
+  is_waited_for = @forecast.knock_ons.any(
     link => link.other_train == step.event.visit.train and link.reason is not :lost_turn
-  ) {
-    for origin, seconds in @tally(step, is_circular: true).shares.most {
-      limits[origin] = max(seconds, limits.get(origin) else 0)
+  )
+
+  var blamed = @causes_of(step.timing).most
+  for is_in_vain in [false, true] {
+    for is_circular in [false, is_waited_for] {
+      limits = @tally(step, is_circular, is_in_vain).shares.most
+      blamed.retain((origin, seconds) => seconds > (limits.get(origin) else 0))
+      if blamed.is_empty() { return [] }
     }
   }
 
-  blamed = @causes_of(step.timing).most
-  blamed.keys().filter(origin => blamed[origin] > (limits.get(origin) else 0))
+  blamed.keys()
 }
 
 // Where reports have gaps, a train may have waited for one that we can't see. But time that it
@@ -79,10 +88,17 @@ fn Audit.check_origins(self) {
   }
 }
 
-// What the train brought with it, and then incidents on the spot.
+// What the train brought with it or waited for its carriages, and then incidents on the spot.
 fn Audit.own_tally(self, step: Step) -> Tally {
   stay = @stay_starting_at(step) else @stay_ending_at(step) else panic("a step is part of a stay")
   var tally = Tally { step, stay }
+  carried = @stay_ending_at(step).map(last => last.start.timing.expected + step.min_time)
+  for turn in @turns {
+    if turn.wait(@timetable, step) is some((awaited, until)) and until >= (carried else until) {
+      tally.share(until, @causes_of(awaited.timing))
+    }
+  }
+
   if @stay_ending_at(step) is some(last) {
     tally.share(last.start.timing.expected + step.min_time, @causes_of(last.start.timing))
   }
@@ -91,8 +107,9 @@ fn Audit.own_tally(self, step: Step) -> Tally {
   tally
 }
 
-// A blockage that `is_circular` has no causes to pass on.
-fn Audit.tally(self, step: Step, is_circular: Bool = false) -> Tally {
+// A blockage that `is_circular` has no causes to pass on. A wait `is_in_vain` if it was for a jam
+// that the train turned out to be clear of.
+fn Audit.tally(self, step: Step, is_circular: Bool, is_in_vain: Bool) -> Tally {
   var tally = @own_tally(step)
   waits = @waits(step)
   for index, wait in waits {
@@ -110,7 +127,10 @@ fn Audit.tally(self, step: Step, is_circular: Bool = false) -> Tally {
     tally.share(wait.until, basis)
 
     // The forecast doesn't show what a train was expected to be held up by, if that has gone away.
-    if wait.kind is :lost_turn(passing) and basis.total == 0 and not step.timing.is_reported {
+    if is_in_vain
+        and wait.kind is :lost_turn(passing)
+        and basis.total == 0
+        and not step.timing.is_reported {
       tally.share(wait.until, Shares {
         total: 1,
         most: Map.of(@origins_of_jam(passing.behind), origin => (origin, 1)),
@@ -303,7 +323,7 @@ fn Audit.would_hinder(self, passing: Passing, delay: Int, is_never_early: Bool =
       other = retimed(other, step => max(step.timing.expected, step.timing.scheduled))
     }
 
-    @loss(retimed(mine, step => step.timing.scheduled + delay), other) > 0
+    @loss(@supposed(mine, step => step.timing.scheduled + delay), other) > 0
   })
 }
 
@@ -316,7 +336,7 @@ fn Audit.shared(self, passing: Passing) -> List<(Stay, Stay)> {
     while own is some(mine)
         and other is some(theirs)
         and earliest_behind(@timetable, mine, theirs) is not none {
-      pairs.push((mine, theirs))
+      pairs.push((mine, @with_carriages(theirs)))
       own = @stay_starting_at(mine.end)
       other = if direction == 1 {
         @stay_starting_at(theirs.end)
@@ -327,6 +347,25 @@ fn Audit.shared(self, passing: Passing) -> List<(Stay, Stay)> {
   }
 
   pairs
+}
+
+// A stay, with any time for which its carriages stand there before or afterward.
+fn Audit.with_carriages(self, stay: Stay) -> Stay {
+  turn = @turns.first_where(each => [each.first, each.next].has(stay) and each.stands(@stays))
+    else return stay
+  Stay { ..stay, start: turn.first.start, end: turn.next.end }
+}
+
+// A stay at other times. If its carriages stand there, it lasts until they could leave.
+fn Audit.supposed(self, stay: Stay, time_of: fn(Step) -> Int) -> Stay {
+  var moved = retimed(stay, time_of)
+  found = @turns.first_where(each => each.first == stay and each.stands(@stays)) else return moved
+  turn = Turning { ..found, first: moved }
+  Stay { start, end, .. } = turn.next
+  (_, comes) = turn.wait(@timetable, start) else panic("no wait")
+  (_, turned) = turn.wait(@timetable, end) else panic("no wait")
+  moved.end.timing.expected = max(end.timing.scheduled, max(comes + end.min_time, turned))
+  moved
 }
 
 fn retimed(take stay: Stay, time_of: fn(Step) -> Int) -> Stay {
@@ -361,7 +400,7 @@ fn Audit.kept_back_by(self, tally: Tally, waits: [Wait]) -> Shares? {
 fn Audit.was_late_enough(self, passing: Passing, delay: Int) -> Bool {
   var lost = 0, saved = 0
   for (mine, theirs) in @shared(passing) {
-    late = retimed(mine, step => step.timing.scheduled + delay)
+    late = @supposed(mine, step => step.timing.scheduled + delay)
     lost = max(lost, @loss(theirs, late))
     saved = max(saved, @loss(late, theirs))
   }
@@ -411,7 +450,7 @@ fn Audit.blockage(self, tally: Tally, passing: Passing) -> Shares? {
   }
 
   is_in_the_way = shared.any(((mine, theirs)) => {
-    @loss(retimed(mine, step => times.get(step.event) else step.timing.expected), theirs) > 0
+    @loss(@supposed(mine, step => times.get(step.event) else step.timing.expected), theirs) > 0
   })
 
   if is_in_the_way { worst } else { none }

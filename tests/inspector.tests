@@ -5,6 +5,7 @@ import ../situation { Event, Incident, Side, Situation }
 import ../timetable { Connection, Section, Timetable, Train, Visit }
 import ./auditor { Audit }
 import ./lines { timing }
+import ./turning { Turning, turnings }
 import ./worlds { visit_at }
 
 // A platform of a station, or a section as it's run from one station to the next.
@@ -27,7 +28,10 @@ pub fn inspect(timetable: Timetable, situation: Situation, forecast: Forecast) {
     inspect_overtakes(stays, forecast)
   }
 
-  Audit { timetable, situation, forecast, stays }.check(is_complete)
+  turns = turnings(timetable, situation, stays)
+  for turn in turns { inspect_turn(situation, stays, turn) }
+
+  Audit { timetable, situation, forecast, stays, turns }.check(is_complete)
   for stay in stays {
     if not stay.end.timing.is_reported {
       expect stay.end.timing.expected - stay.start.timing.expected >= stay.end.min_time
@@ -45,7 +49,11 @@ pub fn inspect(timetable: Timetable, situation: Situation, forecast: Forecast) {
       expect step.timing.expected >= step.timing.scheduled
       expect not situation.incidents.any(incident => forbids(incident, stay, step))
       if is_complete {
-        expect has_reason(timetable, situation, stays, step) or is_held(timetable, forecast, step)
+        expect has_reason(timetable, situation, stays, step)
+          or is_held(timetable, forecast, step)
+          or turns.any(
+            turn => turn.wait(timetable, step) is some((_, until)) and until == step.timing.expected
+          )
       }
     }
 
@@ -54,6 +62,15 @@ pub fn inspect(timetable: Timetable, situation: Situation, forecast: Forecast) {
       expect is_safely_ahead(timetable, stay, other) or is_safely_ahead(timetable, other, stay)
     }
   }
+}
+
+fn inspect_turn(situation: Situation, stays: [Stay], turn: Turning) {
+  (comes, leaves) = (turn.next.start.timing, turn.next.end.timing)
+  expect comes.is_reported or comes.expected >= turn.first.end.timing.expected
+  expect leaves.is_reported or leaves.expected >= turn.first.start.timing.expected + turn.min_turn
+
+  // Only reports can send carriages from their platform to a siding.
+  if situation.reports.is_empty() { expect turn.intruders(stays) == [] }
 }
 
 // Only what has gone by may lack a time, so the rest of a train's journey can't be left out.

@@ -3,7 +3,9 @@
 import random { Rng }
 import ../knockon { Railway }
 import ../situation { Event, Incident, Side }
-import ../timetable { Call, Connection, Section, Station, Timetable, Track, Train, Visit }
+import ../timetable {
+  Call, Connection, Section, Station, Timetable, Track, Train, Turnaround, Visit,
+}
 
 pub data World { timetable: Timetable, incidents: List<Incident> }
 
@@ -19,6 +21,44 @@ pub fn random_world(edit rng: Rng, scale: Int = 1) -> World {
     }
   }
 
+  disrupted(edit rng, timetable, scale)
+}
+
+// Most of its trains are formed by others, and most of those at the same platform.
+pub fn random_circulation(edit rng: Rng, scale: Int = 1) -> World {
+  var timetable = random_tracks(edit rng, scale)
+  for attempt in 0..120 * scale * scale {
+    if timetable.trains.size == 10 * scale { break }
+    first = if rng.below(4) == 0 { none } else { copy rng.choice(timetable.trains) }
+    ending = first.map(train => copy train.calls[train.calls.size - 1])
+    next = random_train(edit rng, timetable, "t{attempt}", scale, ending)
+
+    var fuller = Timetable { ..timetable, trains: timetable.trains + [next] }
+    if first is some(train) and ending is some(call) {
+      if rng.below(2) == 0 {
+        fuller.trains[timetable.trains.size].calls[0].platform = call.platform
+      }
+
+      min_turn = rng.below(next.calls[0].departure - call.arrival + 1)
+      fuller.turnarounds.push(Turnaround { first: train.name, next: next.name, min_turn })
+    }
+
+    _ = Railway.new(fuller) catch problem {
+      expect problem is :conflict(_, _)
+        | :bad_turnaround(_, _, :already_forms(_) | :platform_needed(_))
+      continue
+    }
+
+    timetable = fuller
+  }
+
+  rng.shuffle(edit timetable.trains)
+  rng.shuffle(edit timetable.turnarounds)
+  disrupted(edit rng, timetable, scale)
+}
+
+// Adds connections and incidents.
+fn disrupted(edit rng: Rng, take timetable: Timetable, scale: Int) -> World {
   timetable.connections = random_connections(edit rng, timetable.trains)
   var incidents = List<Incident>()
   for index in 0..=rng.below(4 * scale) {
@@ -121,10 +161,18 @@ fn neighbors(timetable: Timetable, station: Str) -> List<Text> {
     .map(each => if each.from == station { each.to } else { each.from })
 }
 
-// It mostly goes onward, and sometimes turns back.
-fn random_train(edit rng: Rng, timetable: Timetable, name: Str, scale: Int) -> Train {
+// It mostly goes onward, and sometimes turns back. It may start where and when the call `after`
+// ends.
+fn random_train(
+  edit rng: Rng,
+  timetable: Timetable,
+  name: Str,
+  scale: Int,
+  after: Call? = none,
+) -> Train {
   var calls = List<Call>(), station = pick(edit rng, timetable.stations).name, previous = ""
-  var time = rng.below(120 * scale)
+  var time: Int = rng.below(120 * scale)
+  if after is some(call) { (station, time) = (call.station, call.departure) }
   for _ in 0..2 + rng.below(6 * scale) {
     run = rng.below(8)
     dwell = if rng.below(4) == 0 { rng.below(20) } else { rng.below(3) }

@@ -1,0 +1,59 @@
+// Which turnarounds stand, by the rules in NOTES.md and without any of the library's code.
+
+import ../forecast { Forecast }
+import ../situation { Event, Situation }
+import ../timetable { Timetable, Train, Turnaround }
+import ./inspector { Stay, Step, earliest_behind }
+import ./worlds { visit_at }
+
+// The first train's last stay, and the next train's first.
+pub data Turning { first: Stay, next: Stay, min_turn: Int }
+
+// The turnarounds that stand, of those whose times are all in the forecast.
+pub fn turnings(timetable: Timetable, situation: Situation, stays: [Stay]) -> List<Turning> {
+  timetable.turnarounds.filter_map(turnaround => {
+    (one, other) = (named(timetable, turnaround.first), named(timetable, turnaround.next))
+    first = try stays.first_where(stay => stay.start.event == arrival_at(one, one.calls.size - 1))
+    next = try stays.first_where(stay => stay.start.event == arrival_at(other, 0))
+    arrival = first.start.timing
+    has_spare = situation.spare_carriages.has(other.name) or situation.reports.any(report => {
+      report.event.visit.train == other.name
+        and (not arrival.is_reported or report.time < arrival.expected)
+    })
+
+    if has_spare { none } else { Turning { first, next, min_turn: turnaround.min_turn } }
+  })
+}
+
+fn named(timetable: Timetable, name: Str) -> read Train {
+  timetable.trains.first_where(train => train.name == name) else panic("no train")
+}
+
+fn arrival_at(train: Train, index: Int) -> Event {
+  Event { visit: visit_at(train, index), side: :arrival }
+}
+
+// The first train's step that one of the next train's waits for, and until when.
+pub fn Turning.wait(self, timetable: Timetable, step: Step) -> (Step, Int)? {
+  if step.event == @next.end.event {
+    return (@first.start, @first.start.timing.expected + @min_turn)
+  }
+
+  if step.event != @next.start.event { return none }
+  platform_free = earliest_behind(timetable, @first, @next).map(times => times.0)
+  (@first.end, platform_free else @first.end.timing.expected)
+}
+
+// The other trains' stays that begin at the carriages' platform between the two trains.
+pub fn Turning.intruders(self, stays: [Stay]) -> List<Stay> {
+  stays.filter(stay => {
+    stay.place == @first.place
+      and stay.place == @next.place
+      and @first.start.timing.expected < stay.start.timing.expected < @next.start.timing.expected
+  })
+}
+
+// Whether the carriages stay at one platform throughout.
+pub fn Turning.stands(self, stays: [Stay]) -> Bool {
+  @first.place == @next.place and @intruders(stays).is_empty()
+}
