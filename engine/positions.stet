@@ -7,6 +7,7 @@ import ../situation { BadSituation }
 import ./network { MoveId, Network, TrainId, resources_are_tracks }
 import ./past { Past }
 import ./tracks { ResourceId }
+import ./turns { Turn }
 
 pub type Positions {
   network: read Network,
@@ -18,6 +19,9 @@ pub type Positions {
   pub readonly occupants: List<List<MoveId>> = [],
   // For each resource, the moves onto it that the reports don't show, in timetable order.
   expected: List<List<MoveId>> = [],
+  // The turns whose carriages stay at their platform, by first train. As soon as that has finished,
+  // the next one stands in its place.
+  standing: Map<TrainId, Turn> = Map(),
 }
 
 // The list has the moves that brought the trains that the reports leave on a resource, once each.
@@ -72,6 +76,57 @@ fn occupants_of(past: Past, resource: ResourceId) -> List<MoveId> {
   occupants
 }
 
+// Leaves these turns' carriages at their platforms.
+pub fn Positions.with_standing(take self, turns: [Turn]) -> Positions {
+  for turn in turns {
+    if @next_moves[turn.next] > turn.start { continue }
+    @standing[turn.first] = turn
+    if @has_finished(turn.first) { @run_to(turn.start) }
+  }
+
+  self
+}
+
+// Takes every train off the railway but these, and those that come to stand in their place.
+pub fn Positions.with_only(take self, trains: [TrainId]) -> Positions {
+  kept = Set.of(trains.flat_map(train => @trips(train)))
+  for train, route in @network.routes {
+    if not kept.has(train) { @next_moves[train] = route.last + 1 }
+  }
+
+  for edit entries in @occupants {
+    entries.retain(entry => kept.has(@network.moves[entry].train))
+  }
+
+  self
+}
+
+// A train, the one that will stand in its place, and so on.
+pub fn Positions.trips(self, first: TrainId) -> List<TrainId> {
+  var trains: List<TrainId> = [first]
+  while @standing.get(trains[trains.size - 1]) is some(turn) { trains.push(turn.next) }
+  trains
+}
+
+// The train that has this one's carriages now.
+pub fn Positions.current_trip(self, first: TrainId) -> TrainId {
+  var train = first
+  while @has_finished(train) and @standing.get(train) is some(turn) { train = turn.next }
+  train
+}
+
+pub fn Positions.leaves_carriages(self, train: TrainId) -> Bool { @standing.has(train) }
+
+fn Positions.has_finished(self, train: TrainId) -> Bool {
+  @next_moves[train] > @network.routes[train].last
+}
+
+// The move that takes a train's carriages to where they are once it has made this one.
+fn Positions.resting_move(self, id: MoveId) -> MoveId {
+  move = @network.moves[id]
+  if move.enters is none and @leaves_carriages(move.train) { id - 1 } else { id }
+}
+
 // The trains that have set out and haven't finished.
 pub fn Positions.running_trains(self) -> List<TrainId> {
   @occupants.flat_map(entries => entries.map(entry => @network.moves[entry].train))
@@ -97,7 +152,8 @@ pub fn Positions.is_in_turn(self, train: TrainId) -> Bool {
 }
 
 // Whether no other train is still to enter a resource before this move does, by the timetable.
-pub fn Positions.has_turn(self, id: MoveId) -> Bool {
+pub fn Positions.has_turn(self, last: MoveId) -> Bool {
+  id = @resting_move(last)
   resource = @network.moves[id].enters else return true
   for other in @expected[resource] {
     if not @is_due_before(other, id) { break }
@@ -132,7 +188,8 @@ pub fn Positions.blockers(self, id: MoveId) -> List<TrainId> {
 
 // Whether a train that goes as far as this move would then be in the way only of trains that are
 // already stuck behind it. Those that haven't set out don't count, since they can wait.
-pub fn Positions.is_refuge(self, id: MoveId) -> Bool {
+pub fn Positions.is_refuge(self, last: MoveId) -> Bool {
+  id = @resting_move(last)
   resource = @network.moves[id].enters else return true
   train = @network.moves[id].train
   held = @network.moves[@next_moves[train] - 1].enters
@@ -156,6 +213,7 @@ pub fn Positions.run_to(edit self, last: MoveId) {
   }
 
   @next_moves[train] = last + 1
+  if @has_finished(train) and @standing.get(train) is some(turn) { @run_to(turn.start) }
 }
 
 // Takes back all but the first `count` of the moves that have been tried out.

@@ -4,12 +4,24 @@
 part of order
 
 // Whether no train that's still to come is queued between a turn's two.
-pub fn Order.is_unbroken(self, turn: Turn) -> Bool {
+fn Order.is_unbroken(self, turn: Turn) -> Bool {
   ahead = @ahead_of(turn.start) else return false
   ahead == turn.arrival or (@is_booked(ahead) and not @is_booked(turn.start))
 }
 
-pub fn Order.reserve(edit self, turn: Turn) {
+// Keeps the platform for each turn that it can, and returns the others.
+pub fn Order.reserve_all(edit self, turns: [Turn]) -> List<Turn> {
+  claim @keeps_bookings_of(old self)
+
+  var broken = List<Turn>()
+  for turn in turns {
+    if @is_unbroken(turn) { @reserve(turn) } else { broken.push(turn) }
+  }
+
+  broken
+}
+
+fn Order.reserve(edit self, turn: Turn) {
   @reserved[turn.arrival] = turn
   @reserved[turn.start] = turn
 }

@@ -4,6 +4,7 @@
 import ../situation { BadSituation }
 import ./carriages { Carriages }
 import ./incidents { Incidents }
+import ./network { MoveId, Network }
 import ./order { Order, is_in_stages }
 import ./past { Past }
 import ./positions { Positions }
@@ -26,11 +27,34 @@ pub fn first_order(incidents: Incidents, past: Past, carriages: Carriages) -> Or
   first_moves = untangle.moves_back_to_order(network, positions)
   var order = Order.new(network, incidents, past, carriages, positions, first_moves)
 
-  for turn in standing_turns(past) {
-    if order.is_unbroken(turn) { order.reserve(turn) }
+  standing = standing_turns(past)
+  broken = order.reserve_all(standing)
+  if moves_with_fewer_sidings(network, positions, standing, broken) is some(moves) {
+    order = Order.new(network, incidents, past, carriages, positions, moves)
+    _ = order.reserve_all(standing)
   }
 
   order
+}
+
+// There's a way if the carriages of the `broken` turns go to sidings. This looks for one that does
+// without each of those in turn. It's none if they're all needed.
+fn moves_with_fewer_sidings(
+  network: Network,
+  start: Positions,
+  standing: [Turn],
+  broken: [Turn],
+) -> List<MoveId>? {
+  var in_sidings = copy broken, best: List<MoveId>? = none
+  for turn in broken {
+    kept = standing.filter(each => each == turn or not in_sidings.has(each))
+    positions = (copy start).with_standing(kept)
+    if untangle.is_trapped(network, positions, turn.first) { continue }
+    best = untangle.moves_back_to_order(network, positions) catch _ { continue }
+    in_sidings.retain(each => each != turn)
+  }
+
+  best
 }
 
 // The turns whose carriages stay at their platform, if there's a way.

@@ -25,7 +25,7 @@ pub fn moves_back_to_order(network: Network, start: Positions) -> List<MoveId> f
     }
 
     // The last resort considers every move of every train.
-    positions.undo_to(0)
+    positions.undo_to(start.made.size)
     everyone = Search { targets: trains, helpers: start.running_trains() }
     if not everyone.run(network, edit positions) {
       fail :gridlock(network.timetable.trains[stuck].name)
@@ -33,6 +33,31 @@ pub fn moves_back_to_order(network: Network, start: Positions) -> List<MoveId> f
 
     return positions.made
   }
+}
+
+// Whether a train and those in its way would be stuck even with the railway to themselves. That's
+// far quicker to find out than that there's no way for all the trains.
+pub fn is_trapped(network: Network, positions: Positions, train: TrainId) -> Bool {
+  var involved: List<TrainId> = [positions.current_trip(train)], index = 0
+  while involved.get(index) is some(each) {
+    for blocker in first_blockers(network, positions, each) { involved.push_unique(blocker) }
+    index += 1
+  }
+
+  _ = moves_back_to_order(network, positions.with_only(involved)) catch _ { return true }
+  false
+}
+
+// The first trains that this one's carriages would come up against.
+fn first_blockers(network: Network, positions: Positions, train: TrainId) -> List<TrainId> {
+  for trip in positions.trips(train) {
+    for id in positions.next_moves[trip]..=network.routes[trip].last {
+      blockers = positions.blockers(id).filter(blocker => blocker != train)
+      if not blockers.is_empty() { return blockers }
+    }
+  }
+
+  []
 }
 
 // Returns the first train that couldn't be got back in turn.
@@ -93,17 +118,18 @@ fn Search.choices(
     return Deque.of([id])
   }
 
-  for helper in @helpers { unsettled.push_unique(helper) }
+  helpers = @helpers.map(helper => positions.current_trip(helper))
+  for helper in helpers { unsettled.push_unique(helper) }
 
   // Getting a train off the railway can't do any harm at all, and leaves fewer moves to consider.
-  if @helpers.first_where(train => can_finish(network, positions, train)) is some(train) {
+  if helpers.first_where(train => can_finish(network, positions, train)) is some(train) {
     return Deque.of([network.routes[train].last])
   }
 
   useful_runs(network, positions, unsettled)
 }
 
-// Whether a train that hasn't finished has a clear run to its end.
+// Whether a train that hasn't finished has a clear run off the railway.
 fn can_finish(network: Network, positions: Positions, train: TrainId) -> Bool {
   next = positions.next_moves[train]
   last = network.routes[train].last
@@ -111,7 +137,7 @@ fn can_finish(network: Network, positions: Positions, train: TrainId) -> Bool {
     if not positions.blockers(id).is_empty() { return false }
   }
 
-  next <= last
+  next <= last and not positions.leaves_carriages(train)
 }
 
 // A clear run to a refuge, for an unsettled train or else for one that's in its way, and so on. It

@@ -1,13 +1,15 @@
 // The rules, on random railways whose trains form each other.
 
 import random { Rng }
+import ../forecast { Forecast, Timing }
 import ../knockon { Railway }
 import ../situation { Situation }
+import ../timetable { Timetable }
 import ./generated { reports_of }
-import ./inspector { all_stays, inspect }
+import ./inspector { Stay, all_stays, inspect }
 import ./lines { predict }
-import ./turning { turnings }
-import ./wandering { wander }
+import ./turning { Turning, turnings }
+import ./wandering { Wandering, wander }
 import ./worlds { World, random_circulation }
 
 test "with turnarounds, trains that are reported on time are predicted on time" (seed: u64) {
@@ -37,7 +39,12 @@ pub fn inspect_day(seed: u64) {
   situation.now = 1 + rng.below(250)
   situation.reports = reports_of(edit rng, world, first, situation.now, 1 + rng.below(2))
   situation.incidents.retain(_ => rng.below(3) > 0)
-  inspect(world.timetable, situation, railway.forecast(situation))
+  second = railway.forecast(situation)
+  inspect(world.timetable, situation, second)
+
+  // The first forecast shows that there's a way without a siding.
+  stays = all_stays(world.timetable, second)
+  for turn in turnings(world.timetable, situation, stays) { expect turn.intruders(stays) == [] }
 }
 
 test "a forecast keeps every rule through turnarounds, before the day and during it" (seed: u64) {
@@ -54,9 +61,52 @@ pub fn inspect_wandering(seed: u64) {
     return
   }
 
-  inspect(world.timetable, situation, railway.forecast(situation))
+  forecast = railway.forecast(situation)
+  inspect(world.timetable, situation, forecast)
+
+  stays = all_stays(world.timetable, with_finishes(world.timetable, forecast))
+  waiting = turnings(world.timetable, situation, stays).filter(turn => is_waiting(turn, stays))
+  kept = waiting.filter(turn => turn.stands(stays))
+  for turn in waiting {
+    expect turn.stands(stays) or not can_finish_around(world.timetable, state, kept + [turn])
+  }
 }
 
-test "wherever trains have got to, turnarounds don't cause a gridlock" (seed: u64) {
+// Gives a time to each finish that went unreported, so that every train has its last stay.
+fn with_finishes(timetable: Timetable, take forecast: Forecast) -> Forecast {
+  for number, train in timetable.trains {
+    last = train.calls.size - 1
+    edit call = forecast.trains[number].calls[last]
+    if call.departure is none and call.arrival is some(timing) {
+      call.departure = Timing { ..timing, scheduled: train.calls[last].departure }
+    }
+  }
+
+  forecast
+}
+
+// Whether the reports leave the carriages at their platform, or on their way to it.
+fn is_waiting(turn: Turning, stays: [Stay]) -> Bool {
+  turn.first.place == turn.next.place and not stays.any(stay => {
+    stay.place == turn.first.place
+      and stay.start.timing.is_reported
+      and stay.start.timing.expected > turn.first.start.timing.expected
+  })
+}
+
+fn can_finish_around(timetable: Timetable, state: Wandering, turns: [Turning]) -> Bool {
+  names = timetable.trains.map(train => train.name)
+  standing = Map.of(turns, turn => {
+    (number_in(names, turn.first.train), number_in(names, turn.next.train))
+  })
+
+  Wandering { ..state, standing }.with_carriages(timetable).can_finish(timetable)
+}
+
+fn number_in(names: [Text], name: Text) -> Int { names.find(name) else panic("no train") }
+
+test "wherever trains have got to, turnarounds cause no gridlock and no needless siding" (
+  seed: u64,
+) {
   inspect_wandering(seed)
 }

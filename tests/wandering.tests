@@ -7,8 +7,9 @@ import ../timetable { Timetable }
 import ./worlds { World, visit_at }
 
 // How many arrivals and departures each train has made, and the trains that are on the railway, in
-// the order that they last moved.
-pub data Wandering { made: List<Int>, running: List<Int> }
+// the order that they last moved. `standing` has the train that takes each one's place as it
+// finishes.
+pub data Wandering { made: List<Int>, running: List<Int>, standing: Map<Int, Int> = Map() }
 
 // Where a train is after some events: at a station's platform, or on the way from one to another.
 type Place = nowhere | platform(Text, Text) | line(Text, Text)
@@ -43,10 +44,21 @@ fn Wandering.after_step(self, timetable: Timetable, train: Int) -> Wandering? {
     }
   }
 
-  var after = Wandering { made: @made, running: @running.filter(other => other != train) }
+  var after = Wandering { ..self, running: @running.filter(other => other != train) }
   after.made[train] += 1
   if next is not :nowhere { after.running.push(train) }
-  after
+  after.with_carriages(timetable)
+}
+
+pub fn Wandering.with_carriages(take self, timetable: Timetable) -> Wandering {
+  for first, next in @standing {
+    if @made[first] == 2 * timetable.trains[first].calls.size and @made[next] == 0 {
+      @made[next] = 1
+      @running.push(next)
+    }
+  }
+
+  self
 }
 
 fn is_single(timetable: Timetable, a: Str, b: Str) -> Bool {
