@@ -372,9 +372,28 @@ fn Dispatcher.lets_past(
   undo = @order.apply(change)
   proof reasons_last(@past, @incidents, old @order, @times, @order, @times)
   trial = Trial { idle, passing, before, after: @outlook().project(goals) }
-  gets_through = pass.map(each => each.gets_through(trial.after)) else true
-  if (gets_through and trial.pays(@outlook()) and not trial.loses_connection(@outlook()))
-      or (@owes_turn(id, rival) and trial.keeps_on_time(@network, rival)) {
+  var is_better = @is_better(@outlook(), trial, rival, pass)
+
+  // The idle trains must also let by whatever the passing ones form at their platforms.
+  broken = @order.broken_by(change)
+  if is_better and not broken.is_empty() {
+    var closed = copy @order
+    is_better = closed.close_up(
+      broken,
+      move => idle.holds_back(move),
+      move => {
+        @order.feeders(move, arrival => idle.estimate(@times, arrival))
+      },
+    )
+
+    outlook = Outlook { ..@outlook(), order: closed }
+    is_better = is_better
+      and @is_better(outlook, Trial { ..trial, after: outlook.project(goals) }, rival, pass)
+    if is_better { @order = closed }
+    proof reasons_last(@past, @incidents, old @order, @times, @order, @times)
+  }
+
+  if is_better {
     @concessions.add((id, rival))
     for span in change {
       for move in span.moves {
@@ -398,6 +417,13 @@ fn Dispatcher.lets_past(
     .filter(move => @carriages.working(move) != @carriages.working(id))
   latest = stragglers.max_by(move => @delay(move)) else return false
   @gives_way(latest, may_ask_others: false)
+}
+
+// Whether to keep a change that `outlook` shows as made.
+fn Dispatcher.is_better(self, outlook: Outlook, trial: Trial, rival: MoveId, pass: Pass?) -> Bool {
+  gets_through = pass.map(each => each.gets_through(trial.after)) else true
+  (gets_through and trial.pays(outlook) and not trial.loses_connection(outlook))
+    or (@owes_turn(trial.idle.held, rival) and trial.keeps_on_time(@network, rival))
 }
 
 // The move just ahead of this one, if it's a straggler that might give way.

@@ -12,6 +12,7 @@ import ./layout
 import ./network { MoveId, Network, TrainId, Wait }
 import ./past { Past }
 import ./positions { Positions, lists_occupants }
+import ./rehearsal { Rehearsal }
 import ./standstill { Standstill }
 import ./tracks { ResourceId }
 import ./turns { Turn }
@@ -393,7 +394,8 @@ pub fn Order.can_precede(self, id: MoveId, train: TrainId, times: [Int]) -> Bool
 // train is in the way or is owed its turn.
 //
 // All the moves that this takes keep their order, and so do all the others, which come after them.
-// So the new order can't have a gridlock if the old one had none.
+// So the new order can't have a gridlock if the old one had none. But it may leave idle moves
+// between two trains of a turn, and then needs `close_up`.
 pub fn Order.way_past(self, idle: Standstill, rival: MoveId, times: [Int]) -> List<Span>? {
   claim if result is some(spans) { @can_apply(spans) }
 
@@ -408,26 +410,26 @@ pub fn Order.way_past(self, idle: Standstill, rival: MoveId, times: [Int]) -> Li
       rest.find_where(id => not idle.holds_back(id) and id >= progress[@network.moves[id].train])
     touched = rest[..untouched else rest.size]
     if touched.any(id => not idle.holds_back(id)) {
-      change.push(@putting_last(idle, resource, first, touched.size))
+      change.push(@putting_last(resource, first, touched.size, id => idle.holds_back(id)))
     }
   }
 
   change
 }
 
-// Puts the idle moves at the back of `count` slots of a queue.
+// Puts the moves that yield at the back of `count` slots of a queue.
 fn Order.putting_last(
   self,
-  idle: Standstill,
   resource: ResourceId,
   first: Int,
   count: Size,
+  yields: fn(MoveId) -> Bool,
 ) -> Span {
   proved require @is_open_from(resource, first)
   claim @fits(result) and result.resource == resource
 
   touched = @queues[resource][first..first + count]
-  Span { resource, first, moves: touched.sorted_by(id => idle.holds_back(id)) }
+  Span { resource, first, moves: touched.sorted_by(yields) }
 }
 
 spec fn Order.is_open_from(self, resource: Int, slot: Int) -> Bool {
@@ -530,7 +532,7 @@ fn Order.progress_without(
           and slot < @slots[id] {
         turn = @network.moves[@queues[resource][slot]].scheduled
         if idle.is_on_time and turn < @network.moves[id].scheduled { return none }
-        needed.push(@vacated_by(id + 1))
+        needed.push(id + 1)
       }
     }
 

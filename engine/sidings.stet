@@ -28,13 +28,32 @@ pub fn first_order(incidents: Incidents, past: Past, carriages: Carriages) -> Or
   var order = Order.new(network, incidents, past, carriages, positions, first_moves)
 
   standing = standing_turns(past)
-  broken = order.reserve_all(standing)
+  var broken = List<Turn>()
+  for turn in order.reserve_all(standing) {
+    if not makes_room(edit order, carriages, turn) { broken.push(turn) }
+  }
+
   if moves_with_fewer_sidings(network, positions, standing, broken) is some(moves) {
     order = Order.new(network, incidents, past, carriages, positions, moves)
     _ = order.reserve_all(standing)
   }
 
   order
+}
+
+// Has the trains that come between a turn's two wait for them. That nearly always works, and it
+// stays far closer to the timetable than a search does. Returns whether it did.
+fn makes_room(edit order: Order, carriages: Carriages, turn: Turn) -> Bool {
+  claim order.keeps_bookings_of(old order)
+
+  workings = Set.of(order.intruders(turn).map(id => carriages.working(id)))
+  var closed = copy order
+  if not closed.close_up([turn], id => workings.has(carriages.working(id)), _ => []) {
+    return false
+  }
+
+  order = closed
+  true
 }
 
 // There's a way if the carriages of the `broken` turns go to sidings. This looks for one that does
