@@ -349,17 +349,22 @@ fn Dispatcher.lets_past(
   claim result or @order.slots == old @order.slots
 
   id = idle.held
-  change = @order.way_past(idle, rival, @times) else return false
+  way = @order.way_past(idle, rival, @times) else return false
+  completed = @order.allowing_for_turns(idle, way, @times)
+  proof reasons_last(@past, @incidents, old @order, @times, @order, @times)
+  change = completed else return false
 
   // For each train that's put back, the move that takes it off the last track where it is. Later
   // trips count on neither side.
   var exits = Map.of_pairs([(@network.moves[id].train, id + 1)]), passing = List<MoveId>()
   for span in change {
+    var is_passing = span.resource == @network.resource(id)
     for move in span.moves {
+      if move == id { is_passing = false }
       if idle.has(move) {
         edit exit = exits.get_or_insert(@network.moves[move].train, move + 1)
         exit = max(exit, move + 1)
-      } else if span.resource == @network.resource(id)
+      } else if is_passing
           and not idle.holds_back(move)
           and not passing.any(earlier => @carriages.is_later_trip(move, earlier)) {
         passing.push(move)
@@ -372,28 +377,9 @@ fn Dispatcher.lets_past(
   undo = @order.apply(change)
   proof reasons_last(@past, @incidents, old @order, @times, @order, @times)
   trial = Trial { idle, passing, before, after: @outlook().project(goals) }
-  var is_better = @is_better(@outlook(), trial, rival, pass)
-
-  // The idle trains must also let by whatever the passing ones form at their platforms.
-  broken = @order.broken_by(change)
-  if is_better and not broken.is_empty() {
-    var closed = copy @order
-    is_better = closed.close_up(
-      broken,
-      move => idle.holds_back(move),
-      move => {
-        @order.feeders(move, arrival => idle.estimate(@times, arrival))
-      },
-    )
-
-    outlook = Outlook { ..@outlook(), order: closed }
-    is_better = is_better
-      and @is_better(outlook, Trial { ..trial, after: outlook.project(goals) }, rival, pass)
-    if is_better { @order = closed }
-    proof reasons_last(@past, @incidents, old @order, @times, @order, @times)
-  }
-
-  if is_better {
+  gets_through = pass.map(each => each.gets_through(trial.after)) else true
+  if (gets_through and trial.pays(@outlook()) and not trial.loses_connection(@outlook()))
+      or (@owes_turn(id, rival) and trial.keeps_on_time(@network, rival)) {
     @concessions.add((id, rival))
     for span in change {
       for move in span.moves {
@@ -417,13 +403,6 @@ fn Dispatcher.lets_past(
     .filter(move => @carriages.working(move) != @carriages.working(id))
   latest = stragglers.max_by(move => @delay(move)) else return false
   @gives_way(latest, may_ask_others: false)
-}
-
-// Whether to keep a change that `outlook` shows as made.
-fn Dispatcher.is_better(self, outlook: Outlook, trial: Trial, rival: MoveId, pass: Pass?) -> Bool {
-  gets_through = pass.map(each => each.gets_through(trial.after)) else true
-  (gets_through and trial.pays(outlook) and not trial.loses_connection(outlook))
-    or (@owes_turn(trial.idle.held, rival) and trial.keeps_on_time(@network, rival))
 }
 
 // The move just ahead of this one, if it's a straggler that might give way.

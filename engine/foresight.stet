@@ -98,7 +98,11 @@ fn next_in_chain(outlook: Outlook, id: MoveId) -> MoveId? {
   is_arrival = horizon % 2 == 0
   if horizon == id or not is_arrival { return none }
 
-  next = (try order.ahead_of(horizon)) + 1
+  // A chain doesn't go on round a terminus.
+  ahead = try order.ahead_of(horizon)
+  if order.reservation(ahead) is not none { return none }
+
+  next = ahead + 1
   is_later = network.moves[next].scheduled > network.moves[id].scheduled
   if is_later and not order.is_booked(next) { next } else { none }
 }

@@ -387,15 +387,29 @@ pub fn Order.feeders(self, id: MoveId, time_of: fn(MoveId) -> Int) -> List<MoveI
 // Whether a move can be made, in the present order, before a train goes any further.
 pub fn Order.can_precede(self, id: MoveId, train: TrainId, times: [Int]) -> Bool {
   idle = Standstill.new(@carriages, times, @next_moves[train])
-  @progress_without(idle, Map(), id, times) is not none
+  not @is_plainly_behind(idle, id) and @progress_without(idle, Map(), id, times) is not none
+}
+
+// A quick look for an idle move ahead of a train on its next section, if it needs that for `id`.
+fn Order.is_plainly_behind(self, idle: Standstill, id: MoveId) -> Bool {
+  next = @next_moves[@network.moves[id].train]
+  var departure = if next % 2 == 0 { next + 1 } else { next }
+  if departure > id { return false }
+
+  while @ahead_of(departure) is some(ahead) and not @is_booked(ahead) {
+    if idle.holds_back(ahead) { return true }
+    departure = ahead
+  }
+
+  false
 }
 
 // How to reorder the queues so that `rival` is made before any idle move. It's none if an idle
 // train is in the way or is owed its turn.
 //
 // All the moves that this takes keep their order, and so do all the others, which come after them.
-// So the new order can't have a gridlock if the old one had none. But it may leave idle moves
-// between two trains of a turn, and then needs `close_up`.
+// So the new order can't have a gridlock if the old one had none. That leaves turnarounds aside,
+// which are for `allowing_for_turns`.
 pub fn Order.way_past(self, idle: Standstill, rival: MoveId, times: [Int]) -> List<Span>? {
   claim if result is some(spans) { @can_apply(spans) }
 
@@ -487,7 +501,8 @@ fn Order.queue_places(self, idle: Standstill) -> Map<ResourceId, Int> {
   claim every resource, slot in result { @is_open_from(resource, slot) }
 
   var places = Map<ResourceId, Int>()
-  for first in idle.first_moves() {
+  for _, stop in idle.stops {
+    first = stop.move
     if @is_booked(first) { panic("a booked move can't be idle") }
     for id in first..@network.route(first).last {
       resource = @network.resource(id)
@@ -499,8 +514,8 @@ fn Order.queue_places(self, idle: Standstill) -> Map<ResourceId, Int> {
 }
 
 // How far each train has to go for `goal` to be made before any idle move, as the first move that
-// it needn't make. It's none if that can't be done. The idle moves give up their turns on the
-// resources in `places`, and no others.
+// it needn't make. It's none if that can't be done. The idle moves give up their turns, unless
+// `places` is empty.
 fn Order.progress_without(
   self,
   idle: Standstill,
@@ -551,7 +566,7 @@ fn Order.ahead_skipping(
   id: MoveId,
 ) -> MoveId? {
   var ahead = try @ahead_of(id)
-  if not places.has(@network.resource(id)) { return ahead }
+  if places.is_empty() { return ahead }
 
   while idle.holds_back(@occupied_by(ahead)) { ahead = try @ahead_of(ahead) }
   ahead

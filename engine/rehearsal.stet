@@ -16,8 +16,14 @@ pub type Rehearsal {
   goals: List<MoveId> = [],
 }
 
-pub fn Rehearsal.new(network: Network, take next_moves: List<MoveId>) -> Rehearsal {
-  Rehearsal { network, next_moves }
+pub fn Rehearsal.new(
+  network: Network,
+  take next_moves: List<MoveId>,
+  put_back: [MoveId],
+) -> Rehearsal {
+  from network
+
+  Rehearsal { network, next_moves, goals: put_back.map(entry => entry + 1) }
 }
 
 // Takes note that a move has been put back in its queue, which may have tied a knot.

@@ -43,31 +43,85 @@ pub fn Order.vacated_by(self, id: MoveId) -> MoveId {
   if @reserved.get(id - 1) is some(turn) { turn.start + 1 } else { id }
 }
 
-// The reserved turns that a change has let other trains into.
-pub fn Order.broken_by(self, change: [Span]) -> List<Turn> {
-  var broken = List<Turn>()
-  for span in change {
-    for id in span.moves {
-      if @reserved.get(id) is some(turn) and not @is_unbroken(turn) { broken.push_unique(turn) }
-    }
+// Adds whatever turnarounds call for to a change that lets trains past idle ones. The idle moves
+// also go behind what those trains form at their platforms, and later trips lose the turns that
+// they can't keep. It's none if that can't be done. The order itself is left as it was.
+pub fn Order.allowing_for_turns(
+  edit self,
+  idle: Standstill,
+  take change: List<Span>,
+  times: [Int],
+) -> List<Span>? {
+  proved require @can_apply(change)
+  claim @keeps_bookings_of(old self) and @slots == old @slots
+  claim if result is some(spans) { @can_apply(spans) }
+
+  if @reserved.is_empty() and not idle.has_later_trips() { return change }
+
+  moved = change.flat_map(span => span.moves)
+  put_back = moved.filter(id => idle.holds_back(id))
+  undo = @apply(change)
+  broken = moved.filter_map(id => @reservation(id)).filter(turn => not @is_unbroken(turn))
+  var rehearsal = Rehearsal.new(@network, @next_moves, put_back)
+  if broken.is_empty() and rehearsal.find_knot(self, _ => []) is none {
+    @apply(undo)
+    return change
   }
 
-  broken
+  var closed = copy self
+  @apply(undo)
+  is_done = closed.close_up(
+    broken,
+    put_back,
+    id => idle.holds_back(id),
+    id => { @feeders(id, arrival => idle.estimate(times, arrival)) },
+  )
+
+  if is_done { @change_to(closed) } else { none }
+}
+
+// The change that would give this order another's queues.
+fn Order.change_to(self, other: Order) -> List<Span> {
+  proved require other.keeps_bookings_of(self)
+  claim @can_apply(result)
+
+  var change = List<Span>()
+  for resource in 0..@queues.size {
+    invariant every span in change { span.resource < resource }
+
+    if @span_to(other, resource) is some(span) { change.push(span) }
+  }
+
+  change
+}
+
+fn Order.span_to(self, other: Order, resource: ResourceId) -> Span? {
+  proved require other.keeps_bookings_of(self)
+  claim if result is some(span) { @fits(span) and span.resource == resource }
+
+  (queue, wanted) = (@queues[resource], other.queues[resource])
+  if queue == wanted { return none }
+
+  var first = 0, end = queue.size
+  while queue[first] == wanted[first] { first += 1 }
+  while queue[end - 1] == wanted[end - 1] { end -= 1 }
+  Span { resource, first, moves: wanted[first..end] }
 }
 
 // Keeps the platform for these broken turns, by putting the trains that come between behind them.
-// Moves that `yields` allows are then put back wherever else they have to be to avoid a gridlock,
-// and no further. Other moves have to be able to wait for their `feeders`. If this returns false,
-// there's no such way, and the order is left with a gridlock.
+// That may tie knots, and so may the moves that were just `put_back`. Each is undone by putting
+// back a move that `yields`, and the other moves have to be able to wait for their `feeders`. If
+// this returns false, it found no such way, and the order is left with a gridlock.
 pub fn Order.close_up(
   edit self,
   turns: [Turn],
+  put_back: [MoveId],
   yields: fn(MoveId) -> Bool,
   feeders: fn(MoveId) -> List<MoveId>,
 ) -> Bool {
   claim @keeps_bookings_of(old self)
 
-  var rehearsal = Rehearsal.new(@network, @next_moves)
+  var rehearsal = Rehearsal.new(@network, @next_moves, put_back)
   for turn in turns {
     intruders = @intruders(turn)
     for id in intruders { rehearsal.reconsider(id) }

@@ -48,7 +48,7 @@ fn makes_room(edit order: Order, carriages: Carriages, turn: Turn) -> Bool {
 
   workings = Set.of(order.intruders(turn).map(id => carriages.working(id)))
   var closed = copy order
-  if not closed.close_up([turn], id => workings.has(carriages.working(id)), _ => []) {
+  if not closed.close_up([turn], [], id => workings.has(carriages.working(id)), _ => []) {
     return false
   }
 

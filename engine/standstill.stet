@@ -109,19 +109,8 @@ pub fn Standstill.holds_back(self, id: MoveId) -> Bool {
   stop.move <= id <= @network.route(stop.move).last or @carriages.is_later_trip(id, stop.move)
 }
 
-// The first idle move of each train that has any.
-pub fn Standstill.first_moves(self) -> List<MoveId> {
-  var moves = List<MoveId>()
-  for _, stop in @stops {
-    moves.push(stop.move)
-    var train = @network.moves[stop.move].train
-    while @carriages.next_trip(train) is some(next) {
-      moves.push(@network.routes[next].first)
-      train = next
-    }
-  }
-
-  moves
+pub fn Standstill.has_later_trips(self) -> Bool {
+  @stops.any((_, stop) => @carriages.next_trip(@network.moves[stop.move].train) is not none)
 }
 
 // A stuck train's estimates don't show yet that it's stuck.
