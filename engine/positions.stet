@@ -117,7 +117,7 @@ pub fn Positions.current_trip(self, first: TrainId) -> TrainId {
 
 pub fn Positions.leaves_carriages(self, train: TrainId) -> Bool { @standing.has(train) }
 
-fn Positions.has_finished(self, train: TrainId) -> Bool {
+pub fn Positions.has_finished(self, train: TrainId) -> Bool {
   @next_moves[train] > @network.routes[train].last
 }
 
@@ -135,6 +135,12 @@ pub fn Positions.running_trains(self) -> List<TrainId> {
 pub fn Positions.trains_out_of_turn(self) -> List<TrainId> {
   @running_trains().filter(train => not @is_in_turn(train))
 }
+
+pub fn Positions.are_all_in_turn(self) -> Bool {
+  @occupants.all(entries => entries.all(entry => @is_in_turn(@network.moves[entry].train)))
+}
+
+pub fn Positions.has_made(self, id: MoveId) -> Bool { id < @next_moves[@network.moves[id].train] }
 
 // A train's latest move, and how many trains are ahead of it on that resource, if it's on one.
 pub fn Positions.place_of(self, train: TrainId) -> (MoveId, Int?) {
@@ -184,6 +190,15 @@ pub fn Positions.blockers(self, id: MoveId) -> List<TrainId> {
   blocking
     .map(entry => @network.moves[entry].train)
     .filter(train => train != @network.moves[id].train)
+}
+
+// The first train that's in the way of these moves of another.
+pub fn Positions.first_blocker(self, first: MoveId, last: MoveId) -> TrainId? {
+  for id in first..=last {
+    if @blockers(id).first() is some(train) { return train }
+  }
+
+  none
 }
 
 // Whether a train that goes as far as this move would then be in the way only of trains that are

@@ -3,8 +3,9 @@
 
 import ../situation { BadSituation }
 import ./carriages { Carriages }
+import ./first_come
 import ./incidents { Incidents }
-import ./network { MoveId, Network }
+import ./network { MoveId }
 import ./order { Order, is_in_stages }
 import ./past { Past }
 import ./positions { Positions }
@@ -28,12 +29,8 @@ pub fn first_order(incidents: Incidents, past: Past, carriages: Carriages) -> Or
   var order = Order.new(network, incidents, past, carriages, positions, first_moves)
 
   standing = standing_turns(past)
-  var broken = List<Turn>()
-  for turn in order.reserve_all(standing) {
-    if not makes_room(edit order, carriages, turn) { broken.push(turn) }
-  }
-
-  if moves_with_fewer_sidings(network, positions, standing, broken) is some(moves) {
+  broken = order.reserve_all(standing)
+  if moves_with_fewer_sidings(carriages, positions, standing, broken) is some(moves) {
     order = Order.new(network, incidents, past, carriages, positions, moves)
     _ = order.reserve_all(standing)
   }
@@ -41,39 +38,39 @@ pub fn first_order(incidents: Incidents, past: Past, carriages: Carriages) -> Or
   order
 }
 
-// Has the trains that come between a turn's two wait for them. That nearly always works, and it
-// stays far closer to the timetable than a search does. Returns whether it did.
-fn makes_room(edit order: Order, carriages: Carriages, turn: Turn) -> Bool {
-  claim order.keeps_bookings_of(old order)
-
-  workings = Set.of(order.intruders(turn).map(id => carriages.working(id)))
-  var closed = copy order
-  if not closed.close_up([turn], [], id => workings.has(carriages.working(id)), _ => []) {
-    return false
-  }
-
-  order = closed
-  true
-}
-
-// There's a way if the carriages of the `broken` turns go to sidings. This looks for one that does
-// without each of those in turn. It's none if they're all needed.
+// There's a way if the carriages of the `broken` turns go to sidings. This looks for one in which
+// each of those that still do has to. It's none if they all have to.
 fn moves_with_fewer_sidings(
-  network: Network,
+  carriages: Carriages,
   start: Positions,
   standing: [Turn],
   broken: [Turn],
 ) -> List<MoveId>? {
-  var in_sidings = copy broken, best: List<MoveId>? = none
-  for turn in broken {
-    kept = standing.filter(each => each == turn or not in_sidings.has(each))
-    positions = (copy start).with_standing(kept)
-    if untangle.is_trapped(network, positions, turn.first) { continue }
-    best = untangle.moves_back_to_order(network, positions) catch _ { continue }
-    in_sidings.retain(each => each != turn)
+  if broken.is_empty() { return none }
+
+  // Usually none is needed, so they're tried all together, and then by halves.
+  var in_sidings = Set.of(broken), best: List<MoveId>? = none, groups: List<[Turn]> = [broken]
+  while groups.pop() is some(group) {
+    kept = standing.filter(turn => not in_sidings.has(turn) or group.has(turn))
+    if find_way(carriages, (copy start).with_standing(kept), group) is some(moves) {
+      best = moves
+      in_sidings.retain(turn => not group.has(turn))
+    } else if group.size > 1 {
+      groups.extend([group[group.size / 2..], group[..group.size / 2]])
+    }
   }
 
   best
+}
+
+// Moves that leave every train in turn. If there are none, it's because of the `doubtful` turns.
+fn find_way(carriages: Carriages, start: Positions, doubtful: [Turn]) -> List<MoveId>? {
+  var positions = copy start
+  if first_come.run(carriages, edit positions) { return positions.made }
+
+  stuck = doubtful.filter(turn => not positions.has_finished(turn.next))
+  if stuck.any(turn => untangle.is_trapped(carriages.network, start, turn.first)) { return none }
+  untangle.moves_back_to_order(carriages.network, start) catch _ { return none }
 }
 
 // The turns whose carriages stay at their platform, if there's a way.

@@ -1,0 +1,88 @@
+// Finds a way back to timetable order by letting the trains go as they come.
+//
+// Carriages that have passed others on the same platforms stay out of turn for trip after trip.
+// Untangling would send them round all day before anything else moved. This keeps every train going
+// meanwhile, but it can get stuck where untangling wouldn't.
+
+import ./carriages { Carriages }
+import ./network { MoveId, Network, TrainId }
+import ./positions { Positions }
+
+// A train could make this move at this time, if nothing were in its way.
+data Ready { time: Int, due: Int, move: MoveId }
+
+fn is_sooner(a: Ready, b: Ready) -> Bool { (a.time, a.due) < (b.time, b.due) }
+
+// Runs the trains until they're all in turn, and returns whether they got that far.
+pub fn run(carriages: Carriages, edit positions: Positions) -> Bool {
+  network = carriages.network
+  var ready = Heap<Ready>(), waiting_for = Map<TrainId, List<Ready>>()
+  for train, next in positions.next_moves {
+    if next <= network.routes[train].last and has_carriages(carriages, positions, next) {
+      ready.push(ready_at(network, next, carriages.past.now), is_sooner)
+    }
+  }
+
+  while ready.pop(is_sooner) is some(first) {
+    last = end_of_run(network, positions, first.move)
+    if positions.first_blocker(first.move, last) is some(blocker) {
+      waiting_for.get_or_insert(blocker, []).push(first)
+      continue
+    }
+
+    positions.run_to(last)
+    train = network.moves[last].train
+    for waiting in waiting_for.swap_remove(train) else [] {
+      ready.push(Ready { ..waiting, time: first.time }, is_sooner)
+    }
+
+    if last < network.routes[train].last {
+      running = network.moves[first.move + 1..last + 2].sum(move => move.min_time)
+      ready.push(ready_at(network, last + 1, first.time + running), is_sooner)
+    } else if positions.are_all_in_turn() {
+      return true
+    } else if carriages.next_trip(train) is some(next) {
+      ready.push(ready_at(network, positions.next_moves[next], first.time), is_sooner)
+    }
+  }
+
+  positions.are_all_in_turn()
+}
+
+fn has_carriages(carriages: Carriages, positions: Positions, id: MoveId) -> Bool {
+  wait = carriages.past.carriage_wait(id) else return true
+  positions.has_made(wait.after)
+}
+
+fn ready_at(network: Network, move: MoveId, time: Int) -> Ready {
+  due = network.moves[move].scheduled
+  Ready { time: max(time, due), due, move }
+}
+
+// A train only sets out along single track if it can get all the way to where it may wait, unless
+// it and those ahead of it are just following the timetable.
+fn end_of_run(network: Network, positions: Positions, first: MoveId) -> MoveId {
+  var last = first
+  while not may_wait_after(network, last) { last += 1 }
+  if last == first { return first }
+
+  for id in first..=last {
+    if not positions.has_turn(id)
+        or positions.blockers(id).any(train => not positions.is_in_turn(train)) {
+      return last
+    }
+  }
+
+  first
+}
+
+// Whether a move leaves its train where no other could come up against it from single track.
+fn may_wait_after(network: Network, id: MoveId) -> Bool {
+  if id >= network.route(id).last - 1 { return true }
+  if network.kind(id) is :single_track { return false }
+
+  way_out = network.moves[id + 1].enters
+  network.kind(id + 1) is not :single_track or network.users[network.resource(id)].all(other => {
+    other == network.route(other).first or network.moves[other - 1].enters != way_out
+  })
+}
