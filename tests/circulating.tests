@@ -5,8 +5,10 @@ import ../forecast { Forecast, Timing }
 import ../knockon { Railway }
 import ../situation { Situation }
 import ../timetable { Timetable }
+import ./fairness { unfair_waits }
 import ./generated { reports_of }
 import ./inspector { Stay, all_stays, inspect }
+import ./jams { needlessly_late }
 import ./lines { predict }
 import ./turning { Turning, turnings }
 import ./wandering { Wandering, wander }
@@ -109,4 +111,18 @@ test "wherever trains have got to, turnarounds cause no gridlock and no needless
   seed: u64,
 ) {
   inspect_wandering(seed)
+}
+
+// The seeds are fixed so that the exceptions can be listed. README.md gives them as limits.
+test "with turnarounds, waits still pay, and few trains are late that had a clear run" {
+  set_time_limit(120s)
+  var late = List<Text>()
+  for seed in 0..300 {
+    var rng = random.new(u64(seed))
+    world = random_circulation(edit rng)
+    for now in [0, 90] { expect unfair_waits(world, now) == [] }
+    for name in needlessly_late(world) { late.push("{seed}: {name}") }
+  }
+
+  expect late == ["14: t0", "20: t18", "297: t0"]
 }

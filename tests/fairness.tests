@@ -2,17 +2,20 @@
 // that from a finished forecast, slowly, and without any of the library's code.
 
 import ../forecast { Forecast }
-import ../situation { Event }
+import ../situation { Event, Situation }
 import ./inspector { Stay, Step, all_stays, earliest_behind, forbids, may_hold, passengers_ready }
 import ./generated { forecast_again }
+import ./turning { Turning, turnings }
 import ./worlds { World }
 
-data Day { world: World, now: Int, forecast: Forecast, stays: List<Stay> }
+data Day { world: World, now: Int, forecast: Forecast, stays: List<Stay>, turns: List<Turning> }
 
 // Where the forecast at `now` has a train wait for later ones, and shouldn't.
 pub fn unfair_waits(world: World, now: Int) -> List<Text> {
   forecast = forecast_again(world, now)
-  day = Day { world, now, forecast, stays: all_stays(world.timetable, forecast) }
+  stays = all_stays(world.timetable, forecast)
+  turns = turnings(world.timetable, Situation { now, reports: [], incidents: [] }, stays)
+  day = Day { world, now, forecast, stays, turns }
   var found = List<Text>()
   for train in world.timetable.trains {
     journey = day.stays.filter(stay => stay.train == train.name)
@@ -62,6 +65,13 @@ fn Day.add_losses(
     if index > 0 { sooner[index - 1].end.timing.expected = time }
   }
 
+  // Its carriages would have kept the last platform until their next train left.
+  if @turns.first_where(turn => turn.first == journey.last() and turn.stands(@stays))
+      is some(turn) {
+    edit last = sooner[sooner.size - 1]
+    last.end.timing.expected = @departure_of(Turning { ..turn, first: last })
+  }
+
   for index in first..journey.size {
     stay = journey[index]
     for other in @ahead_of(stay).filter(each => is_later(each, stay)) {
@@ -95,6 +105,22 @@ fn Day.add_losses(
   }
 }
 
+// When a turn's next train could leave, if it let no later train by.
+fn Day.departure_of(self, turn: Turning) -> Int {
+  day = Day { ..self, turns: [turn] }
+  journey = @stays.filter(stay => stay.train == turn.next.train)
+  var sooner = copy journey
+  (_, comes) = turn.wait(@world.timetable, turn.next.start) else panic("no wait")
+  sooner[0].start.timing.expected =
+    @allowed_time(turn.next, turn.next.start, max(comes, turn.next.start.timing.scheduled))
+  Day { ..day, stays: @stays.filter(stay => stay.place != turn.next.place) }.earliest(
+    journey,
+    sooner,
+    1,
+    0,
+  )
+}
+
 // When a train could begin stay `index`, or end its last, if it had run as in `sooner` so far and
 // let no later train by from the time `since` on.
 fn Day.earliest(self, journey: [Stay], sooner: [Stay], index: Int, since: Int) -> Int {
@@ -105,6 +131,10 @@ fn Day.earliest(self, journey: [Stay], sooner: [Stay], index: Int, since: Int) -
   var time = step.timing.scheduled
   if index > 0 {
     time = max(max(time, @now), sooner[index - 1].start.timing.expected + step.min_time)
+  }
+
+  for turn in @turns {
+    if turn.wait(@world.timetable, step) is some((_, until)) { time = max(time, until) }
   }
 
   for place in [index - 1, index] {

@@ -3,11 +3,13 @@
 import random { Rng }
 import ../forecast { Forecast }
 import ../knockon { Railway }
+import ../situation { Situation }
 import ../timetable { Connection, Section, Timetable, Track, Visit }
 import ./inspector { Stay, all_stays, forbids, is_safely_ahead, may_hold, passengers_ready }
 import ./lines {
   arrival, delays, departure, fault, headway, line, predict, predict_from, repeated, train, visit,
 }
+import ./turning { turnings }
 import ./worlds { World, random_corridor, random_world }
 
 test "a train with a clear line doesn't wait for a breakdown that another train is stuck behind" {
@@ -41,15 +43,19 @@ test "an express waits behind a local only if that has already been let onto the
 
 // The trains that arrive late, though they could keep their whole timetable without changing any
 // other train's times.
-fn needlessly_late(world: World) -> List<Text> {
+pub fn needlessly_late(world: World) -> List<Text> {
   forecast = predict(world.timetable, world.incidents)
   stays = all_stays(world.timetable, forecast)
+  occupations = with_standing_time(world, stays)
   forecast.trains
     .filter(found => found.calls[found.calls.size - 1].arrival?.delay != 0)
     .map(found => found.name)
     .filter(name => {
       not is_held(world, forecast, name)
-        and stays.all(stay => stay.train != name or could_be_on_time(world, stays, stay))
+        and not lacks_carriages(world, stays, name)
+        and occupations.all(
+          stay => stay.train != name or could_be_on_time(world, occupations, stay)
+        )
     })
 }
 
@@ -59,6 +65,25 @@ fn is_held(world: World, forecast: Forecast, name: Str) -> Bool {
     connection.onward.train == name
       and aboard > due_to_leave(world.timetable, connection.onward)
       and may_hold(world.timetable, world.incidents, connection, aboard)
+  })
+}
+
+const start_of_day = Situation { now: 0, reports: [], incidents: [] }
+
+fn lacks_carriages(world: World, stays: [Stay], name: Str) -> Bool {
+  turnings(world.timetable, start_of_day, stays).any(turn => {
+    turn.next.train == name and [turn.next.start, turn.next.end].any(step => {
+      turn.wait(world.timetable, step) is some((_, until)) and until > step.timing.scheduled
+    })
+  })
+}
+
+// Makes each train's last stay go on for as long as its carriages stand there.
+fn with_standing_time(world: World, stays: [Stay]) -> List<Stay> {
+  turns = turnings(world.timetable, start_of_day, stays)
+  stays.map(stay => {
+    turn = turns.first_where(each => each.first == stay and each.stands(stays)) else return stay
+    Stay { ..stay, end: turn.next.end }
   })
 }
 
@@ -73,6 +98,7 @@ fn could_be_on_time(world: World, stays: [Stay], take stay: Stay) -> Bool {
   not world.incidents.any(each => forbids(each, stay, stay.start) or forbids(each, stay, stay.end))
     and stays.all(other => {
       other.train == stay.train
+        or other.end.event == stay.end.event
         or is_safely_ahead(world.timetable, other, stay)
         or is_safely_ahead(world.timetable, stay, other)
     })

@@ -105,6 +105,14 @@ test "a train that's waiting for its carriages gives way" {
   expect times(forecast, "W") == "A 2270 2390, B 2690 2720"
 }
 
+// U would lose 110 s by letting E go first, and E would lose 10 s behind U.
+test "delay that would pass to a later trip doesn't count in choosing who goes first" {
+  (priority, leaves) = each((11, 430), (12, 540))
+  var timetable = shuttle(others: [train("E", "A3 450 480, B3 780 810", priority)])
+  timetable.trains[1].priority = 1000
+  expect times(predict(timetable, [door(430)]), "U").starts_with("A 0 {leaves},")
+}
+
 fn with_spares(spare_carriages: List<Text>, incidents: List<Incident>) -> Forecast {
   Railway.new(shuttle()).forecast(Situation { now: 0, reports: [], incidents, spare_carriages })
 }
