@@ -10,7 +10,7 @@ import ./foresight
 import ./incidents { Incidents }
 import ./layout
 import ./network { MoveId, Network, TrainId }
-import ./order { Order, is_in_stages, one_is_ahead }
+import ./order { Order, Span, is_in_stages, one_is_ahead }
 import ./outlook { Outlook }
 import ./past { Past }
 import ./reasons { has_reasons, is_reason, reasons_last }
@@ -350,9 +350,69 @@ fn Dispatcher.lets_past(
 
   id = idle.held
   way = @order.way_past(idle, rival, @times) else return false
-  completed = @order.allowing_for_turns(idle, way, @times)
+
+  // Allowing for turnarounds can take long, and only adds to the cost, so the first look doesn't.
+  (is_promising, projected) = @weigh(idle, rival, way, pass, is_first_look: true)
+  if is_promising and @adopts(idle, rival, way, pass) { return true }
+  if not may_ask_others { return false }
+
+  // The trial may have had everyone waiting for a train that just hasn't been asked to give way
+  // yet.
+  stragglers = projected
+    .filter_map((move, _) => @straggler_ahead_of(move))
+    .filter(move => @carriages.working(move) != @carriages.working(id))
+  latest = stragglers.max_by(move => @delay(move)) else return false
+  @gives_way(latest, may_ask_others: false)
+}
+
+// Makes a promising change, if it's still better once turnarounds are allowed for.
+fn Dispatcher.adopts(
+  edit self,
+  idle: Standstill,
+  rival: MoveId,
+  way: List<Span>,
+  pass: Pass?,
+) -> Bool {
+  proved require @order.can_apply(way)
+  claim @keeps_bookings_of(old self)
+  claim result or @order.slots == old @order.slots
+
+  found = @order.allowing_for_turns(idle, way, @times)
   proof reasons_last(@past, @incidents, old @order, @times, @order, @times)
-  change = completed else return false
+  change = found else return false
+  if idle.has_later_trips() or change != way {
+    (is_better, _) = @weigh(idle, rival, change, pass, is_first_look: false)
+    if not is_better { return false }
+  }
+
+  @order.apply(change)
+  proof reasons_last(@past, @incidents, old @order, @times, @order, @times)
+  @concessions.add((idle.held, rival))
+  for span in change {
+    for move in span.moves {
+      if idle.has(move) and @delay(move) == 0 {
+        @jams[move] = idle.stops[@carriages.working(idle.held)].blocked
+      }
+    }
+  }
+
+  true
+}
+
+// Tries a change out and takes it back. Returns whether it's better, and the times that it gave.
+fn Dispatcher.weigh(
+  edit self,
+  idle: Standstill,
+  rival: MoveId,
+  change: [Span],
+  pass: Pass?,
+  is_first_look: Bool,
+) -> (Bool, Map<MoveId, Int>) {
+  proved require @order.can_apply(change)
+  claim @keeps_bookings_of(old self) and @order.slots == old @order.slots
+  claim @order.can_apply(change)
+
+  id = idle.held
 
   // For each train that's put back, the move that takes it off the last track where it is. Later
   // trips count on neither side.
@@ -373,36 +433,19 @@ fn Dispatcher.lets_past(
   }
 
   goals = exits.map((_, exit) => @order.vacated_by(exit))
-  before = @outlook().project(goals)
+  before = @outlook().project(goals, _ => true)
   undo = @order.apply(change)
   proof reasons_last(@past, @incidents, old @order, @times, @order, @times)
-  trial = Trial { idle, passing, before, after: @outlook().project(goals) }
+  skips_trips = is_first_look and idle.has_later_trips()
+  after = @outlook().project(goals, move => not (skips_trips and idle.is_on_later_trip(move)))
+  trial = Trial { idle, passing, before, after }
   gets_through = pass.map(each => each.gets_through(trial.after)) else true
-  if (gets_through and trial.pays(@outlook()) and not trial.loses_connection(@outlook()))
-      or (@owes_turn(id, rival) and trial.keeps_on_time(@network, rival)) {
-    @concessions.add((id, rival))
-    for span in change {
-      for move in span.moves {
-        if idle.has(move) and @delay(move) == 0 {
-          @jams[move] = idle.stops[@carriages.working(id)].blocked
-        }
-      }
-    }
-
-    return true
-  }
+  is_better = (gets_through and trial.pays(@outlook()) and not trial.loses_connection(@outlook()))
+    or (@owes_turn(id, rival) and trial.keeps_on_time(@network, rival))
 
   @order.apply(undo)
   proof reasons_last(@past, @incidents, old @order, @times, @order, @times)
-  if not may_ask_others { return false }
-
-  // The trial may have had everyone waiting for a train that just hasn't been asked to give way
-  // yet.
-  stragglers = trial.after
-    .filter_map((move, _) => @straggler_ahead_of(move))
-    .filter(move => @carriages.working(move) != @carriages.working(id))
-  latest = stragglers.max_by(move => @delay(move)) else return false
-  @gives_way(latest, may_ask_others: false)
+  (is_better, trial.after)
 }
 
 // The move just ahead of this one, if it's a straggler that might give way.

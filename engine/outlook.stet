@@ -12,8 +12,8 @@ pub data Outlook {
 }
 
 // The times that some moves, and every unbooked one that they wait for, would have if no more
-// trains gave way.
-pub fn Outlook.project(self, goals: [MoveId]) -> Map<MoveId, Int> {
+// trains gave way. They wait only for the moves that `counts` allows.
+pub fn Outlook.project(self, goals: [MoveId], counts: fn(MoveId) -> Bool) -> Map<MoveId, Int> {
   var projected = Map<MoveId, Int>(), pending = copy goals
   while pending.last() is some(id) {
     own = Wait { after: id - 1, gap: @network.moves[id].min_time }
@@ -26,7 +26,7 @@ pub fn Outlook.project(self, goals: [MoveId]) -> Map<MoveId, Int> {
         time = max(time, @times[wait.after] + wait.gap)
       } else if projected.get(wait.after) is some(known) {
         time = max(time, known + wait.gap)
-      } else {
+      } else if counts(wait.after) {
         pending.push(wait.after)
       }
     }

@@ -109,6 +109,8 @@ pub fn Standstill.holds_back(self, id: MoveId) -> Bool {
   stop.move <= id <= @network.route(stop.move).last or @carriages.is_later_trip(id, stop.move)
 }
 
+pub fn Standstill.is_on_later_trip(self, id: MoveId) -> Bool { @holds_back(id) and not @has(id) }
+
 pub fn Standstill.has_later_trips(self) -> Bool {
   @stops.any((_, stop) => @carriages.next_trip(@network.moves[stop.move].train) is not none)
 }
