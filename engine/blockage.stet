@@ -4,6 +4,7 @@
 import ./contest
 import ./network { MoveId }
 import ./outlook { Outlook }
+import ./projection { Projection }
 import ./standstill { Standstill, Stop }
 
 // A train can't make `move` before `until`, and so stands wherever the move before took it.
@@ -127,7 +128,7 @@ fn Pass.seems_to_pay(self, outlook: Outlook) -> Bool {
 }
 
 // Whether these projected times have the rival go by before the blockage is over.
-pub fn Pass.gets_through(self, projected: Map<MoveId, Int>) -> Bool {
+pub fn Pass.gets_through(self, projected: Projection) -> Bool {
   projected.get(@hindered) is some(time) and time < @blockage.until
 }
 

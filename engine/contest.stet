@@ -6,6 +6,7 @@
 import ./network { MoveId, Network, TrainId }
 import ./order { Order }
 import ./outlook { Outlook }
+import ./projection { Projection }
 import ./standstill { Standstill }
 
 pub type Verdict =
@@ -63,8 +64,8 @@ fn saving(outlook: Outlook, id: MoveId, rival: MoveId, loss: Int) -> Int {
 pub data Trial {
   idle: read Standstill,
   passing: List<MoveId>,
-  before: Map<MoveId, Int>,
-  after: Map<MoveId, Int>,
+  before: Projection,
+  after: Projection,
 }
 
 // Whether the change saves the passing trains more than it costs those that are put back.
@@ -73,8 +74,8 @@ pub fn Trial.pays(self, outlook: Outlook) -> Bool {
   id = @idle.held
   train = network.moves[id].train
   var waits = Map<TrainId, Int>()
-  for move, time in @before {
-    if @idle.has(move) and @after.get(move) is some(later) {
+  for move in @before.moves {
+    if @idle.has(move) and @before.get(move) is some(time) and @after.get(move) is some(later) {
       edit wait = waits.get_or_insert(network.moves[move].train, 0)
       wait = max(wait, later - time)
     }

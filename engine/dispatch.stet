@@ -13,6 +13,7 @@ import ./network { MoveId, Network, TrainId }
 import ./order { Order, Span, is_in_stages, one_is_ahead }
 import ./outlook { Outlook }
 import ./past { Past }
+import ./projection { Projection }
 import ./reasons { has_reasons, is_reason, reasons_last }
 import ./spacing { has_waited, is_paced, is_spaced, keeps_pace }
 import ./standstill { Standstill }
@@ -358,9 +359,9 @@ fn Dispatcher.lets_past(
 
   // The trial may have had everyone waiting for a train that just hasn't been asked to give way
   // yet.
-  stragglers = projected
-    .filter_map((move, _) => @straggler_ahead_of(move))
-    .filter(move => @carriages.working(move) != @carriages.working(id))
+  stragglers = projected.moves
+    .filter_map(move => @straggler_ahead_of(move))
+    .filter(move => @carriages.working(move) != @carriages.working(id) and not @is_far_off(move))
   latest = stragglers.max_by(move => @delay(move)) else return false
   @gives_way(latest, may_ask_others: false)
 }
@@ -407,7 +408,7 @@ fn Dispatcher.weigh(
   change: [Span],
   pass: Pass?,
   is_first_look: Bool,
-) -> (Bool, Map<MoveId, Int>) {
+) -> (Bool, Projection) {
   proved require @order.can_apply(change)
   claim @keeps_bookings_of(old self) and @order.slots == old @order.slots
   claim @order.can_apply(change)
@@ -456,6 +457,13 @@ fn Dispatcher.straggler_ahead_of(self, id: MoveId) -> MoveId? {
   } else {
     ahead
   }
+}
+
+// Whether the train that forms a move's own has yet to be given any time. It's then too soon to
+// ask that move to give way.
+fn Dispatcher.is_far_off(self, id: MoveId) -> Bool {
+  turn = @past.turns[@network.moves[id].train] else return false
+  not @order.is_booked(@network.routes[turn.first].first)
 }
 
 // Whether a move that isn't booked would more than double the delay of one behind it.

@@ -3,6 +3,7 @@
 import ./incidents { Incidents }
 import ./network { MoveId, Network, Wait }
 import ./order { Order }
+import ./projection { Projection }
 
 pub data Outlook {
   network: read Network,
@@ -13,9 +14,14 @@ pub data Outlook {
 
 // The times that some moves, and every unbooked one that they wait for, would have if no more
 // trains gave way. They wait only for the moves that `counts` allows.
-pub fn Outlook.project(self, goals: [MoveId], counts: fn(MoveId) -> Bool) -> Map<MoveId, Int> {
-  var projected = Map<MoveId, Int>(), pending = copy goals
+pub fn Outlook.project(self, goals: [MoveId], counts: fn(MoveId) -> Bool) -> Projection {
+  var projected = Projection(), pending = copy goals
   while pending.last() is some(id) {
+    if projected.has(id) {
+      _ = pending.pop()
+      continue
+    }
+
     own = Wait { after: id - 1, gap: @network.moves[id].min_time }
     [leaving, entering] = @order.waits(id)
     var time = @after_connections(id, @times[id])
@@ -32,7 +38,7 @@ pub fn Outlook.project(self, goals: [MoveId], counts: fn(MoveId) -> Bool) -> Map
     }
 
     if pending.last() == id {
-      projected[id] = @incidents.clear_time(id, time)
+      projected.add(id, @incidents.clear_time(id, time))
       _ = pending.pop()
     }
   }
@@ -90,7 +96,7 @@ pub fn Outlook.likely(self, id: MoveId) -> Int {
 // The seconds that a move has lost by letting trains that are later in the timetable go first. It's
 // read from the queues, and takes no account of `now`, so reported trains count as predicted ones
 // do. A move that isn't booked counts if it has a time in `projected`.
-pub fn Outlook.already_lost(self, id: MoveId, projected: Map<MoveId, Int> = Map()) -> Int {
+pub fn Outlook.already_lost(self, id: MoveId, projected: Projection = Projection()) -> Int {
   move = @network.moves[id]
   is_first = id == @network.route(id).first
   var free = @after_connections(id, move.scheduled), passed_until = 0

@@ -3,6 +3,7 @@
 
 mod region;
 
+use region::Berth;
 use std::time::Instant;
 use stet_knockon::stet::Error;
 use stet_knockon::{
@@ -41,7 +42,7 @@ fn forecast(title: &str, railway: &Railway, situation: &Situation) -> Forecast {
     let forecast = railway.forecast(situation).unwrap();
     let (time, delay) = (start.elapsed(), total_delay(&forecast));
     let causes: usize = timings(&forecast).map(|(_, timing)| timing.causes.len()).sum();
-    println!("{title}, at {}: {time:.0?}, {delay} s of delay, {causes} causes", situation.now);
+    println!("{title}, at {}: {time:.1?}, {delay} s of delay, {causes} causes", situation.now);
     forecast
 }
 
@@ -101,6 +102,38 @@ fn a_day_of_small_faults() {
 fn a_day_of_breakdowns() {
     let timetable = region::timetable();
     assert!(play_day("breakdowns", &timetable, faults(&timetable, 300, 7200)) > 0);
+}
+
+fn play_with_turnarounds(berth: Berth) {
+    let timetable = region::with_turnarounds(berth);
+    let title = format!("{} turnarounds, by {berth:?}", timetable.turnarounds.len());
+    assert_eq!(play_day(&title, &timetable, vec![]), 0);
+    assert!(play_day(&title, &timetable, faults(&timetable, 300, 7200)) > 0);
+}
+
+#[test]
+fn a_day_of_breakdowns_with_turnarounds_by_sidings() {
+    play_with_turnarounds(Berth::Siding);
+}
+
+#[test]
+fn a_day_of_breakdowns_with_turnarounds_at_platforms() {
+    play_with_turnarounds(Berth::Platform);
+}
+
+#[test]
+fn reports_that_ignore_the_turnarounds_are_accepted() {
+    let timetable = region::with_turnarounds(Berth::Platform);
+    let mut situation = unreported(0, faults(&timetable, 300, 7200));
+    let unjoined = Railway::new(&Timetable { turnarounds: vec![], ..timetable.clone() }).unwrap();
+    let day = unjoined.forecast(&situation).unwrap();
+
+    situation.now = 14 * 3600;
+    situation.reports = timings(&day)
+        .filter(|(_, timing)| timing.expected <= situation.now)
+        .map(|(event, timing)| Report { event, time: timing.expected })
+        .collect();
+    forecast("turnarounds ignored", &Railway::new(&timetable).unwrap(), &situation);
 }
 
 #[test]

@@ -2,7 +2,9 @@
 //! every ten minutes, and every third station is a junction where the expresses overtake. From each
 //! junction, a single-track branch has a train each way every twenty minutes.
 
-use stet_knockon::{Call, Connection, Section, Station, Timetable, Track, Train, Visit};
+use stet_knockon::{
+    Call, Connection, Section, Station, Timetable, Track, Train, Turnaround, Visit,
+};
 
 const MAIN_SECTIONS: usize = 60;
 const BRANCH_SECTIONS: usize = 10;
@@ -39,6 +41,50 @@ pub fn timetable() -> Timetable {
     }
 
     timetable.connections = connections(&timetable.trains);
+    timetable
+}
+
+/// Where carriages wait between their trains.
+#[derive(Clone, Copy, Debug, PartialEq)]
+pub enum Berth {
+    Siding,
+    /// Expresses still use a siding, having no time to turn before the next comes in.
+    Platform,
+}
+
+/// The same day, with each train forming the next of its kind to go back.
+pub fn with_turnarounds(berth: Berth) -> Timetable {
+    let mut timetable = timetable();
+    let trains = &mut timetable.trains;
+    let kind = |train: &Train| train.name.split(' ').next().unwrap().to_string();
+    if berth == Berth::Platform {
+        // A local has to be gone before the next comes in.
+        for local in trains.iter_mut().filter(|train| kind(train) == "local") {
+            local.calls[0].arrival += 300;
+            local.calls[MAIN_SECTIONS].departure -= 300;
+        }
+    }
+
+    for first in 0..trains.len() {
+        let end = trains[first].calls.last().unwrap();
+        let Some(next) = trains.iter().position(|train| {
+            let start = &train.calls[0];
+            start.station == end.station
+                && start.arrival >= end.departure + 60
+                && kind(train) == kind(&trains[first])
+        }) else {
+            continue;
+        };
+
+        if berth == Berth::Platform && kind(&trains[first]) != "express" {
+            trains[next].calls[0].platform = end.platform.clone();
+        }
+        timetable.turnarounds.push(Turnaround {
+            first: trains[first].name.clone(),
+            next: trains[next].name.clone(),
+            min_turn: 300,
+        });
+    }
     timetable
 }
 
