@@ -13,8 +13,10 @@ data Ready { time: Int, due: Int, move: MoveId }
 
 fn is_sooner(a: Ready, b: Ready) -> Bool { (a.time, a.due) < (b.time, b.due) }
 
-// Runs the trains until they're all in turn, and returns whether they got that far.
-pub fn run(carriages: Carriages, edit positions: Positions) -> Bool {
+// Runs the trains until they're all in turn, and returns whether they got that far. A train
+// only sets out along single track if it can get all the way to where it may wait. Unless this
+// `is_cautious`, trains that are just following the timetable are let off that.
+pub fn run(carriages: Carriages, edit positions: Positions, is_cautious: Bool) -> Bool {
   network = carriages.network
   var ready = Heap<Ready>(), waiting_for = Map<TrainId, List<Ready>>()
   for train, next in positions.next_moves {
@@ -24,7 +26,12 @@ pub fn run(carriages: Carriages, edit positions: Positions) -> Bool {
   }
 
   while ready.pop(is_sooner) is some(first) {
-    last = end_of_run(network, positions, first.move)
+    var last = first.move
+    while not may_wait_after(network, last) { last += 1 }
+    if last > first.move and not is_cautious and follows_timetable(positions, first.move, last) {
+      last = first.move
+    }
+
     if positions.first_blocker(first.move, last) is some(blocker) {
       waiting_for.get_or_insert(blocker, []).push(first)
       continue
@@ -59,21 +66,14 @@ fn ready_at(network: Network, move: MoveId, time: Int) -> Ready {
   Ready { time: max(time, due), due, move }
 }
 
-// A train only sets out along single track if it can get all the way to where it may wait, unless
-// it and those ahead of it are just following the timetable.
-fn end_of_run(network: Network, positions: Positions, first: MoveId) -> MoveId {
-  var last = first
-  while not may_wait_after(network, last) { last += 1 }
-  if last == first { return first }
-
+// Whether a train has its turn for these moves, and those that are in its way are in turn too.
+fn follows_timetable(positions: Positions, first: MoveId, last: MoveId) -> Bool {
   for id in first..=last {
-    if not positions.has_turn(id)
-        or positions.blockers(id).any(train => not positions.is_in_turn(train)) {
-      return last
-    }
+    if not positions.has_turn(id) { return false }
+    if positions.blockers(id).any(train => not positions.is_in_turn(train)) { return false }
   }
 
-  first
+  true
 }
 
 // Whether a move leaves its train where no other could come up against it from single track.

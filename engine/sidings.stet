@@ -66,7 +66,10 @@ fn moves_with_fewer_sidings(
 // Moves that leave every train in turn. If there are none, it's because of the `doubtful` turns.
 fn find_way(carriages: Carriages, start: Positions, doubtful: [Turn]) -> List<MoveId>? {
   var positions = copy start
-  if first_come.run(carriages, edit positions) { return positions.made }
+  for is_cautious in [false, true] {
+    positions.undo_to(start.made.size)
+    if first_come.run(carriages, edit positions, is_cautious) { return positions.made }
+  }
 
   stuck = doubtful.filter(turn => not positions.has_finished(turn.next))
   if stuck.any(turn => untangle.is_trapped(carriages.network, start, turn.first)) { return none }
