@@ -17,7 +17,7 @@ import ./timetable { BadTimetable, Timetable }
 
 // A railway and its timetable for one day.
 pub type Railway { network: Network }
-  claim @network.has_all_connections()
+  claim @network.has_all_connections() and @network.has_all_turnarounds()
 
 // Checks a timetable, which has to be one that the trains could keep.
 export fn Railway.new(timetable: Timetable) -> Railway fails BadTimetable {
@@ -42,6 +42,9 @@ export fn Railway.forecast(self, situation: Situation) -> Forecast fails BadSitu
   // Trains keep out of each other's way.
   claim if succeeds { rules.keeps_opposing_trains_apart(timetable, result) }
   claim if succeeds { rules.keeps_margins(timetable, result) }
+
+  // No train leaves before its carriages are ready.
+  claim if succeeds { rules.waits_for_carriages(timetable, situation, result) }
 
   // A connection is held only within its allowed wait: as it's listed, by when the train leaves,
   // and in the chains of causes.
@@ -73,6 +76,7 @@ export fn Railway.forecast(self, situation: Situation) -> Forecast fails BadSitu
     translation.minimum_times_are_kept(past, dispatcher.times, forecast)
     translation.opposing_trains_are_apart(past, dispatcher.order, dispatcher.times, forecast)
     translation.margins_are_kept(past, dispatcher.order, dispatcher.times, forecast)
+    translation.turns_are_kept(situation, past, dispatcher.order, dispatcher.times, forecast)
     translation.outcomes_agree(situation, past, incidents, dispatcher.times, forecast)
     translation.blamed_holds_are_allowed(past, dispatcher.times, explanation.links, forecast)
     translation.reasons_are_shown(

@@ -3,7 +3,7 @@
 import ./forecast { Forecast, KnockOn, Outcome, Timing, TrainForecast }
 import ./situation { Event, Incident, Situation }
 import ./steps { Place, Step }
-import ./timetable { Connection, Timetable, Train }
+import ./timetable { Connection, Timetable, Train, Turnaround }
 
 // The forecast has the timetable's trains, calls and scheduled times.
 pub spec fn lists_every_call(timetable: Timetable, forecast: Forecast) -> Bool {
@@ -351,6 +351,63 @@ spec fn is_after(forecast: Forecast, step: Step, earlier: Step, margin: Int) -> 
     and time >= since + margin
 }
 
+// Unless it has spare carriages, no train is predicted at its platform before the one that forms it
+// has finished, or to leave before that has arrived and had its minimum turn.
+pub spec fn waits_for_carriages(
+  timetable: Timetable,
+  situation: Situation,
+  forecast: Forecast,
+) -> Bool {
+  every turnaround in timetable.turnarounds {
+    situation.spare_carriages.has(turnaround.next) or is_kept(timetable, forecast, turnaround)
+  }
+}
+
+pub spec fn is_kept(timetable: Timetable, forecast: Forecast, turnaround: Turnaround) -> Bool {
+  any arrival: Step {
+    any start: Step {
+      turns_between(timetable, turnaround, arrival, start)
+        and keeps_turn(forecast, arrival, start, turnaround.min_turn)
+    }
+  }
+}
+
+// These are the first train's last arrival, and the next train's coming to its platform.
+pub spec fn turns_between(
+  timetable: Timetable,
+  turnaround: Turnaround,
+  arrival: Step,
+  start: Step,
+) -> Bool {
+  arrival.is_in(timetable)
+    and start.is_in(timetable)
+    and timetable.trains[arrival.train].name == turnaround.first
+    and timetable.trains[start.train].name == turnaround.next
+    and arrival.index == 2 * timetable.trains[arrival.train].calls.size - 2
+    and start.index == 0
+}
+
+pub spec fn keeps_turn(forecast: Forecast, arrival: Step, start: Step, min_turn: Int) -> Bool {
+  is_reported_first(forecast, start, arrival)
+    or (is_not_predicted_before(forecast, start, arrival.next(), 0)
+      and is_not_predicted_before(forecast, start.next(), arrival, min_turn))
+}
+
+// A step is reported, and the other is still to come or was made later.
+spec fn is_reported_first(forecast: Forecast, step: Step, other: Step) -> Bool {
+  step.reported(forecast) is some(time)
+    and other.time(forecast) is some(later)
+    and (not other.is_reported(forecast) or time < later)
+}
+
+spec fn is_not_predicted_before(forecast: Forecast, step: Step, other: Step, gap: Int) -> Bool {
+  if step.predicted(forecast) is some(time) and other.time(forecast) is some(since) {
+    time >= since + gap
+  } else {
+    true
+  }
+}
+
 // Each step is predicted for the very second at which something lets it go. A connection is such a
 // reason only within its allowed wait, so a train that leaves any later isn't being held for one.
 pub spec fn waits_only_for_a_reason(
@@ -381,6 +438,7 @@ pub spec fn has_reason(
     or is_incident_over(timetable, situation.incidents, step, time)
     or is_track_clear(timetable, situation.now, forecast, step, time)
     or is_hold_over(timetable, situation.now, forecast, step, time)
+    or is_turn_over(timetable, situation, forecast, step, time)
 }
 
 // An incident that holds the step, or closes the section that it enters, ends at this time.
@@ -461,6 +519,51 @@ pub spec fn is_hold_over(
         and time <= step.scheduled(timetable) + connection.max_wait
     }
   }
+}
+
+// The train's carriages are ready for this step at this time, and it isn't named for spare ones.
+pub spec fn is_turn_over(
+  timetable: Timetable,
+  situation: Situation,
+  forecast: Forecast,
+  step: Step,
+  time: Int,
+) -> Bool {
+  opaque
+
+  any turnaround in timetable.turnarounds {
+    any arrival: Step {
+      not situation.spare_carriages.has(turnaround.next)
+        and is_turned_by(timetable, situation.now, forecast, step, time, turnaround, arrival)
+    }
+  }
+}
+
+pub spec fn is_turned_by(
+  timetable: Timetable,
+  now: Int,
+  forecast: Forecast,
+  step: Step,
+  time: Int,
+  turnaround: Turnaround,
+  arrival: Step,
+) -> Bool {
+  if turns_between(timetable, turnaround, arrival, step.previous()) {
+    return may_be_at(now, forecast, arrival, time - turnaround.min_turn)
+  }
+
+  turns_between(timetable, turnaround, arrival, step) and any gap: Int {
+    is_gap_between(timetable, arrival, step, gap)
+      and may_be_at(now, forecast, arrival.next(), time - gap)
+  }
+}
+
+// Whether `gap` is 0, or is the gap of a platform that both steps lead to.
+pub spec fn is_gap_between(timetable: Timetable, a: Step, b: Step, gap: Int) -> Bool {
+  gap == 0
+    or (a.enters(timetable) is some(place)
+      and b.enters(timetable) == place
+      and place.has_margin(timetable, gap))
 }
 
 // A step that went by with no report may have been at any time up to now.

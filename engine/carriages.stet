@@ -22,7 +22,7 @@ pub type Carriages {
 pub fn Carriages.new(past: Past) -> Carriages {
   network = past.network
   var trips = List.filled_by(network.routes.size, train => Trip { working: train })
-  for turn in network.turns.in_order {
+  for turn in network.turns {
     if past.turns[turn.next] is none or past.has(turn.start) { continue }
     trips[turn.first].next = turn.next
     Trip { working, number, .. } = trips[turn.first]

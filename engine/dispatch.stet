@@ -15,7 +15,7 @@ import ./outlook { Outlook }
 import ./past { Past }
 import ./projection { Projection }
 import ./reasons { has_reasons, is_reason, reasons_last }
-import ./spacing { has_waited, is_paced, is_spaced, keeps_pace }
+import ./spacing { has_turned, has_waited, is_paced, is_spaced, keeps_pace, keeps_turns }
 import ./standstill { Standstill }
 
 pub type Dispatcher {
@@ -43,9 +43,10 @@ pub type Dispatcher {
   claim @past.has_no_head_on()
   claim keeps_pace(@past, @times)
   claim is_spaced(@past, @order, @times)
+  claim keeps_turns(@past, @order, @times)
   claim has_reasons(@past, @incidents, @order, @times)
 
-spec fn keeps_the_past(past: Past, order: Order, times: [Int]) -> Bool {
+pub spec fn keeps_the_past(past: Past, order: Order, times: [Int]) -> Bool {
   every id, time in times {
     if past.has_made(id) { order.has_booked(id) and past.times.get(id) == time }
   }
@@ -135,7 +136,7 @@ fn first_estimates(incidents: Incidents, past: Past, order: ProofOnly<Order>) ->
 pub fn Dispatcher.run(edit self) {
   claim @is_finished()
 
-  for turn in @network.turns.in_order { @wait_for_carriages(turn.next) }
+  for turn in @network.turns { @wait_for_carriages(turn.next) }
 
   ids = layout.by_schedule(@network.moves)
   var cleared = Set<MoveId>()
@@ -168,7 +169,7 @@ fn Dispatcher.settle(edit self, goal: MoveId, edit cleared: Set<MoveId>) {
     } else {
       @keep_behind_reports(id)
       @postpone(id, @ready_time(id))
-      prove has_waited(@order, @times, id)
+      prove has_waited(@order, @times, id) and has_turned(@past, @order, @times, id)
       ahead = foresight.likely_blockages(@outlook(), id)
       if @keeps_train_back(blockage.behind(@outlook(), id))
           or @gives_way(id)
@@ -187,6 +188,7 @@ fn Dispatcher.settle(edit self, goal: MoveId, edit cleared: Set<MoveId>) {
 
 fn Dispatcher.book(edit self, id: MoveId) {
   proved require @order.is_clear(id) and has_waited(@order, @times, id)
+  proved require has_turned(@past, @order, @times, id)
   claim @order.books(id, old @order)
 
   @order.book(id)
@@ -501,6 +503,9 @@ fn Dispatcher.ready_time(self, id: MoveId) -> Int {
   proved require @network.has(id) and not @order.has_booked(id) and @order.is_clear(id)
   proved require if @order.just_ahead(id - 1) is some(ahead) { @order.has_booked(ahead + 1) }
   claim @may_postpone(id, result)
+  claim if @past.turn_at(id) is some(turn) {
+    @times.get(turn.awaited(id)) is some(since) and result >= since + turn.gap(id)
+  }
 
   claim if @order.just_ahead(id - 1) is some(ahead) {
     result >= @times[ahead + 1] + @network.margin_between(ahead, id - 1)
@@ -513,12 +518,10 @@ fn Dispatcher.ready_time(self, id: MoveId) -> Int {
   proof if @order.just_ahead(id - 1) is some(ahead) { may_wait_to_leave(self, ahead, id) }
   proof if @order.just_ahead(id) is some(ahead) { may_wait_to_enter(self, ahead, id) }
 
-  var time = @times[id]
+  var time = @carriage_time(id)
   for found in @order.waits(id) {
     if found is some(wait) { time = max(time, @times[wait.after] + wait.gap) }
   }
-
-  if @past.carriage_wait(id) is some(wait) { time = max(time, @times[wait.after] + wait.gap) }
 
   for transfer in @network.transfers_into(id) {
     if not @order.is_booked(transfer.arrival) { continue }
@@ -528,6 +531,17 @@ fn Dispatcher.ready_time(self, id: MoveId) -> Int {
   }
 
   time
+}
+
+// A move's estimate, or when its carriages are expected to let it be made if that's later.
+fn Dispatcher.carriage_time(self, id: MoveId) -> Int {
+  claim @may_postpone(id, result) and result >= @times[id]
+  claim if @past.turn_at(id) is some(turn) {
+    @times.get(turn.awaited(id)) is some(since) and result >= since + turn.gap(id)
+  }
+
+  wait = @past.carriage_wait(id) else return @times[id]
+  max(@times[id], @times[wait.after] + wait.gap)
 }
 
 // It's usually enough to keep behind the train just ahead, which has kept behind the others. But
@@ -612,9 +626,7 @@ fn Dispatcher.wait_for_carriages(edit self, train: TrainId) -> ignorable Bool {
   route = @network.routes[train]
   ending = (@times[route.last - 1], @times[route.last])
   for id in route.first..route.first + 2 {
-    if not @order.is_booked(id) and @past.carriage_wait(id) is some(wait) {
-      @postpone_trip(id, @times[wait.after] + wait.gap)
-    }
+    if not @order.is_booked(id) { @postpone_trip(id, @carriage_time(id)) }
   }
 
   (@times[route.last - 1], @times[route.last]) != ending

@@ -13,7 +13,7 @@ import ./foresight
 import ./holding { Policy }
 import ./layout { Layout }
 import ./tracks { Kind, Resource, ResourceId, Tracks }
-import ./turns { Turns }
+import ./turns { Turn, lists_turnarounds }
 
 pub type MoveId = Int
 pub type TrainId = Int
@@ -67,7 +67,8 @@ pub type Network {
   pub readonly routes: List<Route>,
   // One for each of the timetable's connections.
   pub readonly transfers: List<Transfer> = [],
-  pub readonly turns: Turns = Turns {},
+  // Each comes after the one that forms its first train.
+  pub readonly turns: List<Turn> = [],
   // For each move, how far down its route to look before it's booked.
   pub readonly horizons: List<MoveId> = [],
   transfers_by_departure: List<List<Transfer>>,
@@ -97,7 +98,9 @@ pub type Network {
 
 pub fn Network.new(timetable: Timetable) -> Network fails BadTimetable {
   claim if succeeds { result.timetable == timetable }
-  claim if succeeds { result.has_all_connections() }
+  claim if succeeds {
+    result.has_all_connections() and result.has_all_turnarounds()
+  }
 
   Layout { tracks, moves, routes, train_ids } = Layout.new(timetable)
   users = layout.users(moves, tracks.resources.size)
@@ -119,13 +122,17 @@ pub fn Network.new(timetable: Timetable) -> Network fails BadTimetable {
   }
 
   network.refuse_conflicts()
-  network.turns = Turns.new(network)
+  network.turns = turns.checked(network)
   network.horizons = foresight.horizons(network)
   network
 }
 
 pub spec fn Network.has_all_connections(self) -> Bool {
   @transfers.size == @timetable.connections.size
+}
+
+pub spec fn Network.has_all_turnarounds(self) -> Bool {
+  lists_turnarounds(@timetable, @routes, @turns)
 }
 
 fn Network.add_connection(edit self, connection: Connection) fails BadTimetable {
@@ -345,7 +352,12 @@ pub fn Network.event(self, id: MoveId) -> Event {
 
 pub fn Network.train_name(self, id: MoveId) -> Str { @timetable.trains[@moves[id].train].name }
 
-pub fn Network.find_train(self, name: Str) -> TrainId? { @train_ids.get(name) }
+pub fn Network.find_train(self, name: Str) -> TrainId? {
+  claim every id, train in @timetable.trains { (result == id) == (train.name == name) }
+  claim if result is some(id) { 0 <= id < @routes.size }
+
+  @train_ids.get(name)
+}
 
 // The move that makes an event, or none if the timetable has no such call.
 pub fn Network.find(self, visit: Visit, side: Side) -> MoveId? {

@@ -145,14 +145,61 @@ pub spec fn Past.is_seen_in_time(self, id: Int, deadline: Int) -> Bool {
   if @is_reported[id + 1] { @times[id + 1] <= latest } else { @is_seen_in_time(id + 1, latest) }
 }
 
+// The turns that stand are the network's, apart from those of the named trains and of some that
+// have reports.
+pub spec fn Past.has_turns(self, spare_carriages: [Text]) -> Bool {
+  opaque
+
+  @has_only_turns(spare_carriages)
+    and every turn in @network.turns { @has_turn(spare_carriages, turn) }
+}
+
+spec fn Past.has_only_turns(self, spare_carriages: [Text]) -> Bool {
+  every found in @turns {
+    if found is some(turn) {
+      @network.turns.has(turn) and not is_named(@network, spare_carriages, turn.next)
+    }
+  }
+}
+
+pub spec fn Past.has_turn(self, spare_carriages: [Text], turn: Turn) -> Bool {
+  is_named(@network, spare_carriages, turn.next) or @may_overrule(turn) or @keeps(turn)
+}
+
+pub spec fn Past.keeps(self, turn: Turn) -> Bool {
+  @turns.get(turn.next) is some(some(kept)) and kept == turn
+}
+
+spec fn is_named(network: Network, names: [Text], id: Int) -> Bool {
+  network.timetable.trains.get(id) is some(train) and names.has(train.name)
+}
+
+// The next train is at its platform or beyond, and isn't reported coming after the first arrived.
+pub spec fn Past.may_overrule(self, turn: Turn) -> Bool {
+  @has_made(turn.start)
+    and not (@is_reported.get(turn.start) == true
+      and @is_reported.get(turn.arrival) == true
+      and @times.get(turn.start) is some(came)
+      and @times.get(turn.arrival) is some(arrived)
+      and came >= arrived)
+}
+
+// The turn that a move waits for.
+pub spec fn Past.turn_at(self, id: Int) -> Turn? {
+  turn = try (try @turns.get((try @network.moves.get(id)).train))
+  if id == turn.start or id == turn.start + 1 { turn } else { none }
+}
+
 pub fn Past.new(network: Network, incidents: Incidents, situation: Situation) -> Past
     fails BadSituation {
+  proved require network.has_all_turnarounds()
   claim if succeeds {
     identical(result.network, network) and result.now == situation.now
   }
 
   claim if succeeds { result.is_sound() and result.records(situation.reports) }
   claim if succeeds { result.has_evidence(incidents) }
+  claim if succeeds { result.has_turns(situation.spare_carriages) }
 
   var past = Past {
     network,
@@ -271,28 +318,86 @@ fn Past.add_train(edit self, incidents: Incidents, route: Route) fails BadSituat
 
 // They're taken in order, since each may change the estimate of the arrival that the next goes by.
 fn Past.add_turns(edit self, incidents: Incidents, spare_carriages: [Text]) fails BadSituation {
-  var is_named = List.filled(@network.routes.size, false)
-  for name in spare_carriages {
-    is_named[@network.find_train(name) else fail :unknown_train(name)] = true
+  proved require @network.has_all_turnarounds() and every found in @turns { found is none }
+  proved require @is_sound() and @has_evidence(incidents)
+  claim @is_sound() and @has_evidence(incidents) and @keeps_reports_of(old self)
+  claim if succeeds { @has_turns(spare_carriages) }
+
+  has_spare = named_trains(@network, spare_carriages)
+  for index, turn in @network.turns {
+    invariant @is_sound() and @has_evidence(incidents) and @keeps_reports_of(old self)
+    invariant @has_only_turns(spare_carriages)
+    invariant every done in @network.turns[..index] { @has_turn(spare_carriages, done) }
+
+    if has_spare[turn.next] or @overrules(turn) { continue }
+    @add_turn(incidents, turn)
+  }
+}
+
+// For each train, whether it has one of these names.
+fn named_trains(network: Network, names: [Text]) -> List<Bool> fails BadSituation {
+  claim if succeeds {
+    every id, is_listed in result { is_listed == is_named(network, names, id) }
   }
 
-  for turn in @network.turns.in_order {
-    if is_named[turn.next] or @overrules(turn) { continue }
-    @turns[turn.next] = turn
+  var listed = List.filled(network.routes.size, false)
+  for index, name in names {
+    invariant every id, is_listed in listed { is_listed == is_named(network, names[..index], id) }
 
-    first = if @is_reported[turn.start] { turn.start + 1 } else { turn.start }
-    if @next_report(first) is some(reported) { @fill_gap(incidents, first, reported) }
+    listed[network.find_train(name) else fail :unknown_train(name)] = true
   }
+
+  listed
+}
+
+// Only estimates and turns differ.
+spec fn Past.keeps_reports_of(self, before: Past) -> Bool {
+  identical(@network, before.network)
+    and @now == before.now
+    and @is_reported == before.is_reported
+    and @next_moves == before.next_moves
+    and @times.size == before.times.size
+    and every id, time in @times {
+      if @is_reported.get(id) == true { time == before.times[id] }
+    }
+}
+
+// If the next train has set out with no report of that, it's taken to have waited.
+fn Past.add_turn(edit self, incidents: Incidents, turn: Turn) {
+  proved require @is_sound() and @has_evidence(incidents)
+  claim @is_sound() and @has_evidence(incidents) and @keeps_reports_of(old self)
+  claim @turns.size == old @turns.size and 0 <= turn.next < @turns.size
+  claim every train, found in @turns {
+    found == if train == turn.next { turn } else { (old @turns)[train] }
+  }
+
+  @turns[turn.next] = turn
+  first = if @is_reported[turn.start] { turn.start + 1 } else { turn.start }
+  if @next_report(first) is some(reported) { @fill_gap(incidents, first, reported) }
+  proof evidence_lasts(old self, self, incidents)
 }
 
 // Whether the next train is reported before the first has arrived.
 fn Past.overrules(self, turn: Turn) -> Bool {
+  proved require @is_sound()
+  claim if result { @may_overrule(turn) }
+
   seen = @next_report(turn.start) else return false
   not @has(turn.arrival) or @times[seen] < @times[turn.arrival]
 }
 
 // A train's first reported move from this one on.
 fn Past.next_report(self, first: MoveId) -> MoveId? {
+  proved require @is_sound()
+  claim if result is some(id) {
+    first <= id
+      and @network.has(first)
+      and @has_made(id)
+      and @network.moves[id].train == @network.moves[first].train
+      and @is_reported[id]
+      and every gap in first..id { not @is_reported[gap] }
+  }
+
   for id in first..@next_moves[@network.moves[first].train] {
     if @is_reported[id] { return id }
   }
@@ -302,6 +407,12 @@ fn Past.next_report(self, first: MoveId) -> MoveId? {
 
 // What a move waits for in the train that forms its own.
 pub fn Past.carriage_wait(self, id: MoveId) -> Wait? {
+  claim if @turn_at(id) is some(turn) {
+    result is some(wait) and wait.after == turn.awaited(id) and wait.gap == turn.gap(id)
+  } else {
+    result is none
+  }
+
   (try @turns[@network.moves[id].train]).wait(id)
 }
 

@@ -33,11 +33,19 @@ pub spec fn is_reason(
       or time == past.now
       or (network.step(id).index > 0 and time <= times[id - 1] + network.moves[id].min_time)
       or incidents.ends_at(id, time)
+      or is_carriage_wait(past, times, id, time)
       or (any transfer in network.transfers {
         transfer.departure == id and is_hold(order, times, transfer, time)
       })
       or (any ahead in 0..times.size { is_entry_wait(past, order, times, ahead, id, time) })
       or any ahead in 0..times.size { is_exit_wait(order, times, ahead, id - 1, time) })
+}
+
+// The carriages may have been put off again since `time` was worked out.
+pub spec fn is_carriage_wait(past: Past, times: [Int], id: Int, time: Int) -> Bool {
+  past.turn_at(id) is some(turn)
+    and times.get(turn.awaited(id)) is some(since)
+    and time <= since + turn.gap(id)
 }
 
 pub spec fn is_hold(order: Order, times: [Int], transfer: Transfer, time: Int) -> Bool {

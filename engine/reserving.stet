@@ -101,11 +101,49 @@ fn Order.span_to(self, other: Order, resource: ResourceId) -> Span? {
 
   (queue, wanted) = (@queues[resource], other.queues[resource])
   if queue == wanted { return none }
+  if queue.size != wanted.size { panic("a queue has the same moves in any order") }
 
   var first = 0, end = queue.size
-  while queue[first] == wanted[first] { first += 1 }
-  while queue[end - 1] == wanted[end - 1] { end -= 1 }
-  Span { resource, first, moves: wanted[first..end] }
+  while queue[first] == wanted[first] {
+    invariant every slot in 0..first { queue.get(slot) == wanted.get(slot) }
+
+    first += 1
+  }
+
+  while queue[end - 1] == wanted[end - 1] {
+    invariant end <= queue.size
+      and every slot in end..queue.size { queue.get(slot) == wanted.get(slot) }
+
+    end -= 1
+  }
+
+  span = Span { resource, first, moves: wanted[first..end] }
+  proof difference_fits(self, other, span)
+  span
+}
+
+// Where two orders of one queue differ, they have the same moves, and none of those is booked.
+proof fn difference_fits(order: Order, other: Order, span: Span) {
+  require other.keeps_bookings_of(order), 0 <= span.resource < order.queues.size
+
+  spec queue = order.queues[span.resource]
+  spec wanted = other.queues[span.resource]
+  spec end = span.first + span.moves.size
+
+  require 0 <= span.first <= end <= queue.size, wanted.size == queue.size
+  require span.moves == wanted[span.first..end], queue.get(span.first) != wanted.get(span.first)
+  require every slot in 0..queue.size { span.first <= slot < end or queue[slot] == wanted[slot] }
+
+  claim order.fits(span)
+
+  prove is_queue(order.network, order.slots, span.resource, queue)
+  prove is_queue(order.network, other.slots, span.resource, wanted)
+  prove not order.has_booked(queue[span.first])
+  prove every slot in span.first..end { span.first <= order.slots[wanted[slot]] < end }
+  prove every slot in span.first..end { span.first <= other.slots[queue[slot]] < end }
+  prove every slot in span.first..end {
+    span.moves[other.slots[queue[slot]] - span.first] == queue[slot]
+  }
 }
 
 // Keeps the platform for these broken turns, by putting the trains that come between behind them.

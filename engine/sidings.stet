@@ -78,7 +78,7 @@ fn find_way(carriages: Carriages, start: Positions, doubtful: [Turn]) -> List<Mo
 
 // The turns whose carriages stay at their platform, if there's a way.
 fn standing_turns(past: Past) -> List<Turn> {
-  past.network.turns.in_order.filter(turn => {
+  past.network.turns.filter(turn => {
     turn.platform_gap is not none
       and past.turns[turn.next] is not none
       and (past.has(turn.start) or not is_displaced(past, turn))

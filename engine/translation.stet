@@ -14,6 +14,8 @@ import ./past { Past }
 import ./publish { shows, shows_links, shows_outcomes }
 import ./reasons
 import ./spacing
+import ./turns { Turn }
+import ../timetable
 
 pub proof fn reports_are_repeated(
   situation: Situation,
@@ -402,6 +404,8 @@ pub proof fn reasons_are_shown(
   require shows_bookings(forecast, past, order, times), spacing.keeps_pace(past, times)
   require reasons.has_reasons(past, incidents, order, times)
   require incidents.comes_from(network, situation.incidents), past.now == situation.now
+  require network.has_all_turnarounds(), past.has_turns(situation.spare_carriages)
+  require spacing.keeps_turns(past, order, times)
 
   claim rules.waits_only_for_a_reason(network.timetable, situation, forecast)
 
@@ -412,8 +416,12 @@ pub proof fn reasons_are_shown(
   } by {
     id = network.move_of(step)
 
-    // The engine has a reason. The three kinds that name another train each need a lemma.
+    // The engine has a reason. The four kinds that name another train each need a lemma.
     prove reasons.is_reason(past, incidents, order, times, id, times[id])
+    if reasons.is_carriage_wait(past, times, id, times[id]) {
+      turn_is_shown(situation, past, order, times, forecast, id)
+    }
+
     prove every transfer in network.transfers {
       if transfer.departure == id and reasons.is_hold(order, times, transfer, times[id]) {
         rules.is_hold_over(network.timetable, past.now, forecast, step, times[id])
@@ -438,6 +446,108 @@ pub proof fn reasons_are_shown(
       exit_wait_is_shown(past, order, times, forecast, ahead, id)
     }
   }
+}
+
+proof fn turn_is_shown(
+  situation: Situation,
+  past: Past,
+  order: Order,
+  times: [Int],
+  forecast: Forecast,
+  id: Int,
+) {
+  spec network = past.network
+  spec timetable = network.timetable
+
+  require shows_bookings(forecast, past, order, times), past.now == situation.now
+  require network.has_all_turnarounds(), past.has_turns(situation.spare_carriages)
+  require network.has(id), spacing.has_turned(past, order, times, id)
+  require reasons.is_carriage_wait(past, times, id, times[id])
+
+  claim rules.is_turn_over(timetable, situation, forecast, network.step(id), times[id])
+
+  turn = past.turn_at(id) else never
+  turnaround = timetable.turnarounds.first_where(
+    each => turn.stands_for(timetable, network.routes, each)
+  ) else never
+  move_is_shown(past, times, forecast, turn.arrival)
+  move_is_shown(past, times, forecast, turn.arrival + 1)
+  prove rules.is_turned_by(
+    timetable,
+    past.now,
+    forecast,
+    network.step(id),
+    times[id],
+    turnaround,
+    network.step(turn.arrival),
+  )
+}
+
+pub proof fn turns_are_kept(
+  situation: Situation,
+  past: Past,
+  order: Order,
+  times: [Int],
+  forecast: Forecast,
+) {
+  spec network = past.network
+  spec timetable = network.timetable
+
+  require shows_bookings(forecast, past, order, times), spacing.keeps_turns(past, order, times)
+  require dispatch.keeps_the_past(past, order, times)
+  require network.has_all_turnarounds(), past.has_turns(situation.spare_carriages)
+
+  claim rules.waits_for_carriages(timetable, situation, forecast)
+
+  prove every turnaround in timetable.turnarounds {
+    if not situation.spare_carriages.has(turnaround.next) {
+      rules.is_kept(timetable, forecast, turnaround)
+    }
+  } by {
+    turn = network.turns.first_where(each => each.stands_for(timetable, network.routes, turnaround))
+      else never
+    prove past.has_turn(situation.spare_carriages, turn)
+    turn_is_kept(past, order, times, forecast, turnaround, turn)
+  }
+}
+
+proof fn turn_is_kept(
+  past: Past,
+  order: Order,
+  times: [Int],
+  forecast: Forecast,
+  turnaround: timetable.Turnaround,
+  turn: Turn,
+) {
+  spec network = past.network
+
+  require shows_bookings(forecast, past, order, times), spacing.keeps_turns(past, order, times)
+  require dispatch.keeps_the_past(past, order, times)
+  require turn.stands_for(network.timetable, network.routes, turnaround)
+  require past.may_overrule(turn) or past.keeps(turn)
+
+  claim rules.is_kept(network.timetable, forecast, turnaround)
+
+  arrival = Step { train: turn.first, index: turn.arrival - network.routes[turn.first].first }
+  start = Step { train: turn.next, index: 0 }
+  prove network.move_of(arrival) == turn.arrival
+    and network.move_of(arrival.next()) == turn.arrival + 1
+  prove network.move_of(start) == turn.start and network.move_of(start.next()) == turn.start + 1
+  move_is_shown(past, times, forecast, turn.arrival)
+  move_is_shown(past, times, forecast, turn.arrival + 1)
+  move_is_shown(past, times, forecast, turn.start)
+  move_is_shown(past, times, forecast, turn.start + 1)
+  prove past.has_made(turn.start) or spacing.has_turned(past, order, times, turn.start)
+  prove past.has_made(turn.start + 1) or spacing.has_turned(past, order, times, turn.start + 1)
+  prove not past.has_made(turn.start)
+    or past.has_made(turn.start + 1)
+    or past.is_reported[turn.start]
+  prove if past.may_overrule(turn) {
+    rules.keeps_turn(forecast, arrival, start, turnaround.min_turn)
+  }
+
+  prove rules.turns_between(network.timetable, turnaround, arrival, start)
+  prove rules.keeps_turn(forecast, arrival, start, turnaround.min_turn)
 }
 
 proof fn hold_is_shown(

@@ -1,7 +1,9 @@
 // The timetable's turnarounds, checked and numbered.
 
-import ../timetable { BadTimetable, Turnaround, TurnaroundFault }
-import ./network { MoveId, Network, TrainId, Wait }
+import ../rules
+import ../steps { Step }
+import ../timetable { BadTimetable, Timetable, Turnaround, TurnaroundFault }
+import ./network { MoveId, Network, Route, TrainId, Wait }
 
 pub data Turn {
   first: TrainId,
@@ -13,6 +15,43 @@ pub data Turn {
   min_turn: Int,
   // This is none if the two trains have different platforms.
   platform_gap: Int?,
+}
+
+pub spec fn Turn.stands_for(
+  self,
+  timetable: Timetable,
+  routes: [Route],
+  turnaround: Turnaround,
+) -> Bool {
+  route = routes.get(@first) else return false
+  arrival = Step { train: @first, index: @arrival - route.first }
+  start = Step { train: @next, index: 0 }
+  routes.get(@next)?.first == @start
+    and rules.turns_between(timetable, turnaround, arrival, start)
+    and rules.is_gap_between(timetable, arrival, start, @platform_gap else 0)
+    and @min_turn == turnaround.min_turn
+}
+
+// There's a turn for each of the timetable's turnarounds, and no other.
+pub spec fn lists_turnarounds(timetable: Timetable, routes: [Route], turns: [Turn]) -> Bool {
+  opaque
+
+  turns.all_distinct(turn => turn.next)
+    and (every turn in turns {
+      any turnaround in timetable.turnarounds { turn.stands_for(timetable, routes, turnaround) }
+    })
+    and every turnaround in timetable.turnarounds {
+      any turn in turns { turn.stands_for(timetable, routes, turnaround) }
+    }
+}
+
+// The move that the next train's first or second move waits for, and for how long afterward.
+pub spec fn Turn.awaited(self, id: Int) -> Int {
+  if id == @start { @arrival + 1 } else { @arrival }
+}
+
+pub spec fn Turn.gap(self, id: Int) -> Int {
+  if id == @start { @platform_gap else 0 } else { @min_turn }
 }
 
 // What one of the next train's moves waits for.
@@ -30,35 +69,46 @@ pub fn Turn.soonest_departure(self, network: Network, arrives: Int, finishes: In
   max(network.ready_time(@start + 1, comes), arrives + @min_turn)
 }
 
-pub data Turns {
-  // For each train, the turn that forms it, and the one by which it forms another.
-  into: List<Turn?> = [],
-  out_of: List<Turn?> = [],
-  // Each comes after the one that forms its first train.
-  in_order: List<Turn> = [],
-}
+// Each comes after the one that forms its first train.
+pub fn checked(network: Network) -> List<Turn> fails BadTimetable {
+  claim if succeeds { lists_turnarounds(network.timetable, network.routes, result) }
 
-pub fn Turns.new(network: Network) -> Turns fails BadTimetable {
   unformed = List.filled<Turn?>(network.routes.size, none)
-  var turns = Turns { into: unformed, out_of: unformed }
-  for turnaround in network.timetable.turnarounds {
+  var turns = List<Turn>(), chains = Chains { into: unformed, out_of: unformed }
+  for index, turnaround in network.timetable.turnarounds {
+    invariant turns.size == index and turns.all_distinct(turn => turn.next)
+    invariant every at, turn in turns {
+      turn.stands_for(network.timetable, network.routes, network.timetable.turnarounds[at])
+        and chains.into.get(turn.next) is some(some(_))
+    }
+
     turn = numbered(network, turnaround)
-    if (turns.clash(network, turn) else fault(network, turn)) is some(found) {
+    if (chains.clash(network, turn) else fault(network, turn)) is some(found) {
       fail refusal(turnaround, found)
     }
 
-    turns.into[turn.next] = turn
-    turns.out_of[turn.first] = turn
+    chains.into[turn.next] = turn
+    chains.out_of[turn.first] = turn
+    turns.push(turn)
   }
 
-  Turns { ..turns, in_order: turns.chains() }
+  depths = chains.depths()
+  turns.sort_by_int(turn => depths[turn.next])
+  turns
 }
+
+// For each train, the turn that forms it, and the one by which it forms another.
+data Chains { into: List<Turn?>, out_of: List<Turn?> }
 
 fn refusal(turnaround: Turnaround, fault: TurnaroundFault) -> BadTimetable {
   :bad_turnaround(turnaround.first, turnaround.next, fault)
 }
 
 fn numbered(network: Network, turnaround: Turnaround) -> Turn fails BadTimetable {
+  claim if succeeds {
+    result.stands_for(network.timetable, network.routes, turnaround)
+  }
+
   first = network.find_train(turnaround.first)
     else fail refusal(turnaround, :unknown_train(turnaround.first))
   next = network.find_train(turnaround.next)
@@ -76,7 +126,9 @@ fn numbered(network: Network, turnaround: Turnaround) -> Turn fails BadTimetable
 }
 
 // Why a turn can't be added to these.
-fn Turns.clash(self, network: Network, turn: Turn) -> TurnaroundFault? {
+fn Chains.clash(self, network: Network, turn: Turn) -> TurnaroundFault? {
+  claim if result is none { @into.get(turn.next) is some(none) }
+
   if @out_of[turn.first] is some(other) { return :already_forms(network.train_name(other.start)) }
   if @into[turn.next] is some(other) {
     return :already_formed_by(network.train_name(other.arrival))
@@ -104,15 +156,16 @@ fn fault(network: Network, turn: Turn) -> TurnaroundFault? {
   if following == start { none } else { :platform_needed(network.visit(following)) }
 }
 
-fn Turns.chains(self) -> List<Turn> {
-  var chains = List<Turn>()
+// For each train, how many turns lead up to it.
+fn Chains.depths(self) -> List<Int> {
+  var depths = List.filled(@into.size, 0)
   for head, found in @into {
     var train = Int(head)
     while found is none and @out_of[train] is some(turn) {
-      chains.push(turn)
+      depths[turn.next] = depths[train] + 1
       train = turn.next
     }
   }
 
-  chains
+  depths
 }

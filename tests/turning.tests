@@ -1,6 +1,5 @@
 // Which turnarounds stand, by the rules in NOTES.md and without any of the library's code.
 
-import ../forecast { Forecast }
 import ../situation { Event, Situation }
 import ../timetable { Timetable, Train, Turnaround }
 import ./inspector { Stay, Step, earliest_behind }
