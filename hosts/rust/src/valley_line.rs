@@ -1,7 +1,9 @@
 //! An imaginary railway: a double-track main line from Minato to Yamate, and a single-track branch
 //! from there to Okuyu.
 
-use stet_knockon::{Call, Connection, Section, Station, Timetable, Track, Train, Visit};
+use stet_knockon::{
+    Call, Connection, Section, Station, Timetable, Track, Train, Turnaround, Visit,
+};
 
 pub fn at(hours: i64, minutes: i64) -> i64 {
     hours * 3600 + minutes * 60
@@ -28,7 +30,11 @@ pub fn timetable() -> Timetable {
             connection("Local 101M", "Branch 501D"),
             connection("Branch 502D", "Local 104M"),
         ],
-        turnarounds: vec![],
+        turnarounds: vec![Turnaround {
+            first: "Branch 502D".into(),
+            next: "Branch 503D".into(),
+            min_turn: 300,
+        }],
     }
 }
 
@@ -56,6 +62,10 @@ fn trains() -> Vec<Train> {
             ("Okuyu",     "1", at(8, 25), at(8, 28)),
             ("Tanigawa",  "2", at(8, 45), at(8, 47)),
             ("Yamate",    "3", at(9, 5),  at(9, 7)),
+        ]),
+        train("Branch 503D", 1, &[
+            ("Yamate",    "3", at(9, 8),  at(9, 11)),
+            ("Tanigawa",  "1", at(9, 29), at(9, 31)),
         ]),
         train("Local 104M", 1, &[
             ("Yamate",    "2", at(9, 0),  at(9, 7)),

@@ -8,6 +8,11 @@ Branch 502D reaches Yamate at 09:07:10, 130 s late
   130 s from a door fault on Local 101M
     then at Yamate, Branch 501D waits for passengers from Local 101M
     then at Tanigawa, Branch 502D waits for Branch 501D to clear the single track
+Branch 503D reaches Tanigawa at 09:29:50, 50 s late
+  50 s from a door fault on Local 101M
+    then at Yamate, Branch 501D waits for passengers from Local 101M
+    then at Tanigawa, Branch 502D waits for Branch 501D to clear the single track
+    then at Yamate, Branch 503D waits for the carriages of Branch 502D
 Local 104M reaches Sakuradai at 09:23:00, 60 s late
   60 s from a door fault on Local 101M
     then at Yamate, Branch 501D waits for passengers from Local 101M
