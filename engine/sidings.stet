@@ -63,7 +63,7 @@ fn moves_with_fewer_sidings(
   best
 }
 
-// Moves that leave every train in turn. If there are none, it's because of the `doubtful` turns.
+// Moves that leave every train in turn. If none are found, it's because of the `doubtful` turns.
 fn find_way(carriages: Carriages, start: Positions, doubtful: [Turn]) -> List<MoveId>? {
   var positions = copy start
   for is_cautious in [false, true] {
@@ -71,8 +71,12 @@ fn find_way(carriages: Carriages, start: Positions, doubtful: [Turn]) -> List<Mo
     if first_come.run(carriages, edit positions, is_cautious) { return positions.made }
   }
 
-  stuck = doubtful.filter(turn => not positions.has_finished(turn.next))
-  if stuck.any(turn => untangle.is_trapped(carriages.network, start, turn.first)) { return none }
+  // A search that fails is slow, so a turn that got stuck is only searched for by itself.
+  if doubtful.first_where(turn => not positions.has_finished(turn.next)) is some(stuck)
+      and (doubtful.size > 1 or untangle.is_trapped(carriages.network, start, stuck.first)) {
+    return none
+  }
+
   untangle.moves_back_to_order(carriages.network, start) catch _ { return none }
 }
 
