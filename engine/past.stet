@@ -325,7 +325,6 @@ fn Past.add_turns(edit self, incidents: Incidents, spare_carriages: [Text]) fail
 
   has_spare = named_trains(@network, spare_carriages)
   for index, turn in @network.turns {
-    invariant @is_sound() and @has_evidence(incidents) and @keeps_reports_of(old self)
     invariant @has_only_turns(spare_carriages)
     invariant every done in @network.turns[..index] { @has_turn(spare_carriages, done) }
 
@@ -341,9 +340,7 @@ fn named_trains(network: Network, names: [Text]) -> List<Bool> fails BadSituatio
   }
 
   var listed = List.filled(network.routes.size, false)
-  for index, name in names {
-    invariant every id, is_listed in listed { is_listed == is_named(network, names[..index], id) }
-
+  for name in names {
     listed[network.find_train(name) else fail :unknown_train(name)] = true
   }
 

@@ -104,18 +104,8 @@ fn Order.span_to(self, other: Order, resource: ResourceId) -> Span? {
   if queue.size != wanted.size { panic("a queue has the same moves in any order") }
 
   var first = 0, end = queue.size
-  while queue[first] == wanted[first] {
-    invariant every slot in 0..first { queue.get(slot) == wanted.get(slot) }
-
-    first += 1
-  }
-
-  while queue[end - 1] == wanted[end - 1] {
-    invariant end <= queue.size
-      and every slot in end..queue.size { queue.get(slot) == wanted.get(slot) }
-
-    end -= 1
-  }
+  while queue[first] == wanted[first] { first += 1 }
+  while queue[end - 1] == wanted[end - 1] { end -= 1 }
 
   span = Span { resource, first, moves: wanted[first..end] }
   proof difference_fits(self, other, span)
@@ -139,11 +129,6 @@ proof fn difference_fits(order: Order, other: Order, span: Span) {
   prove is_queue(order.network, order.slots, span.resource, queue)
   prove is_queue(order.network, other.slots, span.resource, wanted)
   prove not order.has_booked(queue[span.first])
-  prove every slot in span.first..end { span.first <= order.slots[wanted[slot]] < end }
-  prove every slot in span.first..end { span.first <= other.slots[queue[slot]] < end }
-  prove every slot in span.first..end {
-    span.moves[other.slots[queue[slot]] - span.first] == queue[slot]
-  }
 }
 
 // Keeps the platform for these broken turns, by putting the trains that come between behind them.

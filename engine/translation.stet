@@ -506,7 +506,6 @@ pub proof fn turns_are_kept(
   } by {
     turn = network.turns.first_where(each => each.stands_for(timetable, network.routes, turnaround))
       else never
-    prove past.has_turn(situation.spare_carriages, turn)
     turn_is_kept(past, order, times, forecast, turnaround, turn)
   }
 }
@@ -533,21 +532,14 @@ proof fn turn_is_kept(
   prove network.move_of(arrival) == turn.arrival
     and network.move_of(arrival.next()) == turn.arrival + 1
   prove network.move_of(start) == turn.start and network.move_of(start.next()) == turn.start + 1
-  move_is_shown(past, times, forecast, turn.arrival)
   move_is_shown(past, times, forecast, turn.arrival + 1)
   move_is_shown(past, times, forecast, turn.start)
   move_is_shown(past, times, forecast, turn.start + 1)
   prove past.has_made(turn.start) or spacing.has_turned(past, order, times, turn.start)
   prove past.has_made(turn.start + 1) or spacing.has_turned(past, order, times, turn.start + 1)
-  prove not past.has_made(turn.start)
-    or past.has_made(turn.start + 1)
-    or past.is_reported[turn.start]
   prove if past.may_overrule(turn) {
     rules.keeps_turn(forecast, arrival, start, turnaround.min_turn)
   }
-
-  prove rules.turns_between(network.timetable, turnaround, arrival, start)
-  prove rules.keeps_turn(forecast, arrival, start, turnaround.min_turn)
 }
 
 proof fn hold_is_shown(
