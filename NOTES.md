@@ -28,7 +28,8 @@ None.
 - To cancel a train or change a platform, make a new Railway. The library never changes one, so
   trains can only overtake or cross where the timetable gives them different platforms.
 - A turnaround is refused if a train is unknown, forms two trains or is formed by two, if the next
-  doesn't start where the first ends, or if punctual trains would break the next two rules.
+  doesn't start where the first ends, or if punctual trains would break the next two rules. So is a
+  ring of them, which only trains that take no time could otherwise make.
 
 ### Turnarounds
 - The next train comes to its platform no sooner than the first finishes, and leaves no sooner than
@@ -41,11 +42,20 @@ None.
   that's earlier than that arrival. A turn that's reported quicker than the minimum is accepted.
 - Until the next train is reported, its carriages are taken to go to a siding if another train is
   reported at their platform after they came, or if the reports leave no other way for every train to
-  finish. The next train still waits for them.
+  finish. The next train still waits for them. Where any of several would do, no more go than have to.
+- That other train's report may be of its arrival or its departure. An arrival that's only implied by
+  a later report counts too, as early as it could be. In a tie, the one that was due first came first.
+- If a later report shows that the next train has set out, it's taken to have waited for its carriages
+  as far as that report allows.
 - A train that's waiting for its carriages gives way like any late train, but never goes ahead of them.
-  Delay that would pass to a later trip doesn't count in choosing who goes first.
+  Delay that would pass to a later trip doesn't count in choosing who goes first. A wait for a platform
+  where carriages stand does count, until the next train leaves.
+- A punctual train isn't kept back because the train that it forms is going to be held up.
 - A wait for carriages is divided among the first train's causes, by a `turnaround` link. It counts as
-  delay that the next train brought with it, and keeps those causes once the trains are reported.
+  delay that the next train brought with it, and keeps those causes once the trains are reported. The
+  platform gap behind its own carriages is part of that wait.
+- The delay that the next train brings to its departure goes to the minimum turn, unless its late
+  coming to the platform and its minimum stop last longer. It then all goes to the causes of that.
 
 ### Reports
 - A train is where its furthest report left it, and one with no report hasn't set out. So a finished

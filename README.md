@@ -1,8 +1,8 @@
 # knockon
 
 A library for Rust that predicts how a train delay spreads. It runs a late railway forward through
-single tracks, overtaking stops and held connections. It returns every arrival and departure, with
-the incidents behind each delay and the chain of trains that passed them on.
+single tracks, overtaking stops, held connections and turnarounds. It returns every arrival and
+departure, with the incidents behind each delay and the chain of trains that passed them on.
 
 ## Try it
 
@@ -11,6 +11,11 @@ the incidents behind each delay and the chain of trains that passed them on.
 
 The demo reports a door fault at 08:07. Part of what it prints is:
 
+    Branch 503D reaches Tanigawa at 09:29:50, 50 s late
+      50 s from a door fault on Local 101M
+        then at Yamate, Branch 501D waits for passengers from Local 101M
+        then at Tanigawa, Branch 502D waits for Branch 501D to clear the single track
+        then at Yamate, Branch 503D waits for the carriages of Branch 502D
     Local 104M reaches Sakuradai at 09:23:00, 60 s late
       60 s from a door fault on Local 101M
         then at Yamate, Branch 501D waits for passengers from Local 101M
@@ -24,9 +29,11 @@ The demo reports a door fault at 08:07. Part of what it prints is:
 Add `stet_knockon = { path = "dist/rust" }` to your dependencies, and start from
 hosts/rust/src/main.rs. There are two calls:
 
-- `Railway::new(&timetable)` checks a day's stations, platforms, sections, trains and connections.
-- `railway.forecast(&situation)` takes the time now, the day's position reports so far and the
-  incidents. It keeps nothing between calls, so call it again whenever those change.
+- `Railway::new(&timetable)` checks a day's stations, platforms, sections, trains, connections and
+  turnarounds. A turnaround says that one train's carriages form another, and how long that takes.
+- `railway.forecast(&situation)` takes the time now, the day's position reports so far, the incidents
+  and the trains that get spare carriages. It keeps nothing between calls, so call it again whenever
+  those change.
 
 Times are whole seconds, on a clock of your choice. The types are described in timetable.stet,
 situation.stet and forecast.stet, and by `cargo doc`. NOTES.md says how trains are dispatched and
@@ -41,11 +48,25 @@ disrupted. The worst that we measured were 1 s and 700 MB when nearly every repo
 a delay, 4 to 7 s when a morning's or a whole day's trains had never set out, and 2 s to refuse a
 gridlock.
 
+With those trains joined by 2,400 turnarounds, the badly disrupted day takes about 1 s, or 2 to 3 s if
+the platforms are changed so that local and branch trains turn where they arrive. Finding out that
+carriages have to go to a siding can add a few seconds for each train. The worst that we measured was
+39 s, with those platforms, when a morning's trains had never set out.
+
 ## Limits
 
 - **A real conflict on single track can be hidden.** A train with no arrival report is taken to have
   arrived once an opposing train is reported entering, if it could have by then. If it's in fact still
   in the section, the forecast doesn't show that. Never use a forecast to decide that a line is clear.
+- **A lost arrival report can pass for spare carriages.** A train that's reported while the one that
+  forms it has yet to arrive is taken to have other carriages. It no longer waits for the first, which
+  is still forecast to come in.
+- **A siding is assumed.** Carriages wait in one if the two trains use different platforms, if another
+  train is reported at theirs, or if no other way is found for every train to finish. It always has
+  room, and getting there takes no time or track. That search is limited, so in a very large tangle it
+  could assume a siding that isn't needed.
+- **Later trips aren't weighed.** Who goes first takes no account of delay that would pass through a
+  turnaround. So a train can be made to give way although its next trip then loses more than was saved.
 - **Only the next section's closure stops a connection being held.** Closures further down the line
   don't count, so a short hold can still run a train into one.
 - **A train with a clear run can be late.** Each choice is made once, on the times known then, and a
@@ -82,11 +103,16 @@ of the finished forecast is run.
   to be, aren't covered.
 - **Headways and platform gaps are kept** between any two trains that have both yet to enter the
   section or platform. The gap behind a train that has already entered is only tested.
+- **A train waits for its carriages.** It isn't predicted at its platform before the train that forms
+  it has finished, or to leave before that one has arrived and had its minimum turn. That's unless it's
+  named as having spare carriages, or is reported at its platform before they arrived. Where the first
+  train's arrival or finish has no time, the wait for it is only tested.
 - **No train waits without a reason.** Each predicted time is the timetabled one, `now`, the end of a
   minimum run or stop, the end of an incident there, a headway or platform gap after another train, or
-  the moment that a connection's passengers are aboard. If the event that it's counted from went by
-  with no report, that's only known to have been by `now`. That the wait was needed, or the best choice,
-  isn't proved.
+  the moment that a connection's passengers are aboard or its carriages are ready. The last is no reason
+  for a train that's named as having spare ones. If the event that it's counted from went by with no
+  report, that's only known to have been by `now`. That the wait was needed, or the best choice, isn't
+  proved.
 - **A connection is held only within its allowed wait.** It counts as a reason above only up to then,
   so a train that leaves later has another reason. A listed hold is within the allowed wait, and the
   train doesn't leave before it ends. Where both trains' times are known, it ends when the passengers
@@ -114,9 +140,15 @@ reported wait is traced to, that later trains don't cost a feeder its connection
 into a closure that outlasts its allowed wait, and that a short fault isn't blamed for a wait behind an
 early train. That the later of two reports counts is tested by an example.
 
+The other rules for turnarounds are only tested, in the same two ways: that no train is predicted into a
+platform where carriages stand, that they go to a siding only when they have to, that reports can show
+spare carriages, and that turnarounds never get reports refused. Examples test which turnarounds are
+refused, and that later trips aren't weighed.
+
 That the causes are the right ones is only tested too. With complete reports, the model holds each
-origin to its share of each delay, unexplained time included, to within rounding. Where reports have
-gaps, it only limits the unexplained time that begins at each arrival or departure.
+origin to its share of each delay, unexplained time and turnarounds included, to within rounding. A
+punctual train's wait that turned out needless may go to any origin that had a part in that jam. Where
+reports have gaps, it only limits the unexplained time that begins at each arrival or departure.
 
 Who goes first is only tested, within the limits above: that a train is kept back or waits for later
 ones only where that saves them more than it costs the train, where it waits and what that's blamed on,
