@@ -1,7 +1,9 @@
 # Notes
 
 ## Open questions
-None.
+- What should become of a train whose carriages were to come from a cancelled one? Running it as if
+  that weren't in the timetable would break rule 9, since they never arrive. So the cancellation is
+  refused until control cancels that train too, or gives it spare carriages.
 
 ## Rules that must always hold
 1. No train is predicted to leave a passenger stop early.
@@ -10,7 +12,8 @@ None.
 4. The causes of a delay add up to exactly its length in seconds.
 5. No train is shown as late without a reason: with no incidents, and no train reported late,
    overdue or out of turn, the forecast is the timetable.
-6. Every train gets to the end of its journey. The forecast never sends trains into a gridlock.
+6. Every train that isn't cancelled gets to the end of its journey. The forecast never sends trains
+   into a gridlock.
 7. A train is kept back or put behind later ones only where that saves them more than it costs the
    train, by priority, counting all that it waits there for them.
 8. No connection is promised when a missing report leaves it in doubt.
@@ -18,6 +21,8 @@ None.
    and had their minimum turn.
 10. No train is predicted into a platform where carriages stand for another.
 11. Turnarounds never cause a gridlock: reports that are accepted without them are accepted with them.
+12. A cancelled train is never given a time, or blamed for another train's delay.
+13. No connection is promised from or to a cancelled train.
 
 ## Other rules
 
@@ -25,8 +30,8 @@ None.
 - A timetable is refused if its trains couldn't keep it, by their own minimum times, headways,
   platform gaps and transfer times.
 - Two stations have at most one section between them. A connection joins two trains' passenger stops.
-- To cancel a train or change a platform, make a new Railway. The library never changes one, so
-  trains can only overtake or cross where the timetable gives them different platforms.
+- To change a platform, make a new Railway. The library never changes one, so trains can only
+  overtake or cross where the timetable gives them different platforms.
 - A turnaround is refused if a train is unknown, forms two trains or is formed by two, if the next
   doesn't start where the first ends, or if punctual trains would break the next two rules. So is a
   ring of them, which only trains that take no time could otherwise make.
@@ -56,6 +61,16 @@ None.
   platform gap behind its own carriages is part of that wait.
 - The delay that the next train brings to its departure goes to the minimum turn, unless its late
   coming to the platform and its minimum stop last longer. It then all goes to the causes of that.
+
+### Cancellations
+- The other trains get the forecast that they would if a cancelled train, its connections and its
+  turnarounds weren't in the timetable. So carriages that would have formed it don't keep their platform.
+- A cancelled train keeps its place in the list, with its calls and no times. A connection from it or
+  to it is missed, even if the other train has already left.
+- An incident that holds it delays nothing, but still has to name one of its calls.
+- Naming a train twice changes nothing, and nor does naming a cancelled one for spare carriages.
+- An unknown name is refused, and so is a train that has any report. So is one whose carriages form
+  another, unless that one is cancelled too, is named for spare carriages or has a report.
 
 ### Reports
 - A train is where its furthest report left it, and one with no report hasn't set out. So a finished
