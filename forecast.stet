@@ -59,10 +59,10 @@ pub data Timing {
   causes: List<Cause>,
 }
 
-// A timing is none if the train has gone by without a report of it.
+// A timing is none if the train is cancelled, or has gone by without a report of it.
 pub data CallForecast { station: Text, arrival: Timing?, departure: Timing? }
 
-pub data TrainForecast { name: Text, calls: List<CallForecast> }
+pub data TrainForecast { name: Text, is_cancelled: Bool, calls: List<CallForecast> }
 
 // What becomes of a connection.
 pub type Outcome =
@@ -70,6 +70,7 @@ pub type Outcome =
   | made
   // The onward train is held for them until this many seconds after its timetabled departure.
   | held(Int)
+  // The onward train leaves too soon for them, or either train is cancelled.
   | missed
   // A report that would settle it is missing.
   | unknown

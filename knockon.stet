@@ -1,5 +1,6 @@
 // Predicts how a delay spreads through a railway.
 
+import ./engine/cancellations { Cancellations }
 import ./engine/carriages { Carriages }
 import ./engine/dispatch { Dispatcher }
 import ./engine/explain { Explanation }
@@ -28,7 +29,16 @@ export fn Railway.new(timetable: Timetable) -> Railway fails BadTimetable {
 
 // Predicts the rest of the day. It remembers nothing from one call to the next.
 export fn Railway.forecast(self, situation: Situation) -> Forecast fails BadSituation {
-  spec timetable = @network.timetable
+  if situation.cancelled.is_empty() { return predict(@network, situation) }
+
+  cancellations = Cancellations.new(@network, situation)
+  cancellations.restore(predict(cancellations.running_network(), cancellations.running_situation()))
+}
+
+// Runs every train in the network.
+fn predict(network: Network, situation: Situation) -> Forecast fails BadSituation {
+  proved require network.has_all_connections() and network.has_all_turnarounds()
+  spec timetable = network.timetable
 
   // Nothing that's still to come is left out, or passed off as a report.
   claim if succeeds { rules.lists_every_call(timetable, result) }
@@ -58,17 +68,16 @@ export fn Railway.forecast(self, situation: Situation) -> Forecast fails BadSitu
   // The causes of a delay add up to exactly its length.
   claim if succeeds { rules.causes_add_up(result) }
 
-  incidents = Incidents.new(@network, situation.incidents)
-  past = Past.new(@network, incidents, situation)
+  incidents = Incidents.new(network, situation.incidents)
+  past = Past.new(network, incidents, situation)
   carriages = Carriages.new(past)
   order = sidings.first_order(incidents, past, carriages)
-  var dispatcher = Dispatcher.new(@network, incidents, past, carriages, order)
+  var dispatcher = Dispatcher.new(network, incidents, past, carriages, order)
   dispatcher.run()
   explanation =
-    Explanation.new(@network, incidents, dispatcher.order, dispatcher.times, past, dispatcher.jams)
-  passings = overtakes.find(@network, past, dispatcher.order, dispatcher.times)
-  forecast =
-    Results { network: @network, situation, incidents, past, explanation, passings }.forecast()
+    Explanation.new(network, incidents, dispatcher.order, dispatcher.times, past, dispatcher.jams)
+  passings = overtakes.find(network, past, dispatcher.order, dispatcher.times)
+  forecast = Results { network, situation, incidents, past, explanation, passings }.forecast()
   proof {
     translation.reports_are_repeated(situation, past, dispatcher.times, forecast)
     translation.steps_are_timed(situation, past, incidents, dispatcher.times, forecast)

@@ -39,6 +39,8 @@ pub data Situation {
   // The trains that get spare carriages, and so don't wait for the train that would have formed
   // them. One that's reported before that train has arrived is taken to have them too.
   spare_carriages: List<Text> = [],
+  // The trains that are cancelled for their whole journey.
+  cancelled: List<Text> = [],
 }
 
 pub type BadSituation =

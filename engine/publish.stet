@@ -138,7 +138,7 @@ fn Results.train(self, id: TrainId) -> TrainForecast {
     }
   })
 
-  TrainForecast { name: train.name, calls }
+  TrainForecast { name: train.name, is_cancelled: false, calls }
 }
 
 fn Results.known_timing(self, id: MoveId) -> Timing? {

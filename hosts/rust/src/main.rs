@@ -27,6 +27,7 @@ fn main() -> Result<(), Box<dyn std::error::Error>> {
             },
         }],
         spare_carriages: vec![],
+        cancelled: vec![],
     })?;
 
     print_final_arrivals(&forecast);

@@ -39,6 +39,7 @@ fn a_railway_is_still_usable_after_a_bad_report() {
         reports: vec![Report { event: event.clone(), time: at(8, 1) }],
         incidents: vec![],
         spare_carriages: vec![],
+        cancelled: vec![],
     };
     let Err(Error::Failed(problem)) = railway.forecast(&situation) else {
         panic!("it wasn't refused")

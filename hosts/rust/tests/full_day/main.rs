@@ -29,7 +29,7 @@ fn timings(forecast: &Forecast) -> impl Iterator<Item = (Event, &Timing)> {
 }
 
 fn unreported(now: i64, incidents: Vec<Incident>) -> Situation {
-    Situation { now, reports: vec![], incidents, spare_carriages: vec![] }
+    Situation { now, reports: vec![], incidents, spare_carriages: vec![], cancelled: vec![] }
 }
 
 fn total_delay(forecast: &Forecast) -> i64 {
