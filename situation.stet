@@ -39,14 +39,31 @@ pub data Situation {
   // The trains that get spare carriages, and so don't wait for the train that would have formed
   // them. One that's reported before that train has arrived is taken to have them too.
   spare_carriages: List<Text> = [],
-  // The trains that are cancelled for their whole journey.
+  // The trains that are cancelled for their whole journey. None may have a report, or leave a train
+  // that it forms without carriages.
   cancelled: List<Text> = [],
+}
+
+// Why a train can't be cancelled.
+pub type CancellationFault =
+  | has_report
+  // Its carriages form this train, which isn't cancelled and has no spare ones.
+  | forms(Text)
+
+CancellationFault is Shown {
+  fn text(self) -> Text {
+    match self {
+      :has_report => "it has a report"
+      :forms(next) => "its carriages form {next}, which isn't cancelled and has no spare ones"
+    }
+  }
 }
 
 pub type BadSituation =
   | unknown_visit(Visit)
-  // This is named as having spare carriages.
+  // This is named as cancelled, or as having spare carriages.
   | unknown_train(Text)
+  | cannot_cancel(train: Text, fault: CancellationFault)
   | unknown_section(from: Text, to: Text)
   // This incident's closure ends before it begins.
   | backward_closure(Text)
@@ -64,6 +81,7 @@ BadSituation is Shown {
     match self {
       :unknown_visit(visit) => "the timetable doesn't have {visit}"
       :unknown_train(name) => "there's no train named {name}"
+      :cannot_cancel(train, fault) => "{train} can't be cancelled: {fault}"
       :unknown_section(from, to) => "there's no section between {from} and {to}"
       :backward_closure(name) => "{name} ends before it begins"
       :report_after_now(event) => "{event} is reported in the future"

@@ -4,7 +4,7 @@
 
 import ../forecast { CallForecast, Forecast, Outcome, TrainForecast }
 import ../situation { BadSituation, Situation }
-import ../timetable { Timetable, Train }
+import ../timetable { Timetable, Train, Turnaround }
 import ./network { Network }
 
 pub type Cancellations {
@@ -20,15 +20,7 @@ pub fn Cancellations.new(network: Network, situation: Situation) -> Cancellation
     fails BadSituation {
   timetable = network.timetable
   names = Set.of(situation.cancelled)
-
-  // These incidents are about to be dropped, so nothing else would check them.
-  for incident in situation.incidents {
-    if incident.effect is :holds(event, _)
-        and names.has(event.visit.train)
-        and network.find(event.visit, event.side) is none {
-      fail :unknown_visit(event.visit)
-    }
-  }
+  check(network, situation, names)
 
   trains = positions_where(timetable.trains, train => not names.has(train.name))
   connections = positions_where(timetable.connections, connection => {
@@ -36,6 +28,34 @@ pub fn Cancellations.new(network: Network, situation: Situation) -> Cancellation
   })
 
   Cancellations { timetable, situation, names, trains, connections }
+}
+
+fn check(network: Network, situation: Situation, cancelled: Set<Text>) fails BadSituation {
+  reported = Set.of(situation.reports.map(report => report.event.visit.train))
+  for name in situation.cancelled {
+    if network.find_train(name) is none { fail :unknown_train(name) }
+    if reported.has(name) { fail :cannot_cancel(name, :has_report) }
+  }
+
+  // The next train would be forecast to leave with carriages that never come. One that has a report
+  // has evidently got others.
+  has_spare = Set.of(situation.spare_carriages)
+  for turnaround in network.timetable.turnarounds {
+    Turnaround { first, next, .. } = turnaround
+    if cancelled.has(first)
+        and not (cancelled.has(next) or has_spare.has(next) or reported.has(next)) {
+      fail :cannot_cancel(first, :forms(next))
+    }
+  }
+
+  // The engine won't see these incidents, so it can't check them.
+  for incident in situation.incidents {
+    if incident.effect is :holds(event, _)
+        and cancelled.has(event.visit.train)
+        and network.find(event.visit, event.side) is none {
+      fail :unknown_visit(event.visit)
+    }
+  }
 }
 
 fn positions_where<T>(items: [T], is_wanted: fn(T) -> Bool) -> List<Int> {

@@ -7,6 +7,7 @@ import ../timetable { Connection, Timetable, Train }
 import ./lines {
   arrival, causes, closure, departure, fault, forms, line, overtake, times, train, visit,
 }
+import ./turnarounds { shuttle }
 
 fn p() -> Train { train("P", "A1 0 30, B1 330 360") }
 
@@ -150,4 +151,53 @@ test "carriages don't keep their platform for a cancelled train" {
   crew = fault("crew", arrival("V", "B"), 3000)
   expect times(cancelling(timetable, [], [crew], 400, reports), "X").ends_with("B 3690 3720")
   expect times(cancelling(timetable, ["V"], [crew], 400, reports), "X") == "A 930 960, B 1260 1290"
+}
+
+test "an unknown train can't be cancelled" {
+  expect cancelling(p_and_q(), ["P", "Z"], now: 100) fails :unknown_train("Z")
+  expect cancelling(p_and_q(), ["P"], spare_carriages: ["Z"]) fails :unknown_train("Z")
+}
+
+test "nor can one that has a report, even of coming to its platform" {
+  report = each((departure("P", "A"), 30), (arrival("P", "A"), 0))
+  expect cancelling(p_and_q(), ["P"], now: 100, reports: [report]) fails :cannot_cancel(
+    "P",
+    :has_report,
+  )
+  expect cancelling(p_and_q(), ["Q"], now: 100, reports: [report]).trains[1].is_cancelled
+}
+
+// U forms V, and V forms W.
+fn verdict(cancelled: List<Text>, spare_carriages: List<Text>) -> Text {
+  _ = cancelling(shuttle(), cancelled, spare_carriages: spare_carriages) catch problem {
+    return "{problem}"
+  }
+
+  "accepted"
+}
+
+const strands_v =
+  "U can't be cancelled: its carriages form V, which isn't cancelled and has no spare ones"
+
+const strands_w =
+  "V can't be cancelled: its carriages form W, which isn't cancelled and has no spare ones"
+
+test verdict {
+  ["U"], []           => strands_v
+  ["U"], ["U", "W"]   => strands_v
+  ["U"], ["V"]        => "accepted"
+  ["V"], []           => strands_w
+  ["V"], ["W"]        => "accepted"
+  ["W"], []           => "accepted"
+  ["U", "V"], []      => strands_w
+  ["U", "V"], ["V"]   => strands_w
+  ["U", "V"], ["W"]   => "accepted"
+  ["W", "V", "U"], [] => "accepted"
+}
+
+test "a train that's reported has other carriages than a cancelled one's, and passes them on" {
+  crew = fault("crew", departure("V", "B"), 760)
+  forecast = cancelling(shuttle(), ["U"], [crew], 400, [(arrival("V", "B"), 390)])
+  expect times(forecast, "V") == "B 390 760, A 1060 1090"
+  expect causes(forecast, departure("W", "A")) == ["40 s crew > W at A: turnaround V"]
 }
