@@ -5,7 +5,9 @@ mod valley_line;
 
 use std::process::Command;
 use stet_knockon::stet::Error;
-use stet_knockon::{BadSituation, BadTimetable, Event, Railway, Report, Side, Situation};
+use stet_knockon::{
+    BadSituation, BadTimetable, CancellationFault, Event, Outcome, Railway, Report, Side, Situation,
+};
 use valley_line::{at, timetable, visit};
 
 #[test]
@@ -49,4 +51,26 @@ fn a_railway_is_still_usable_after_a_bad_report() {
     situation.now = at(8, 1);
     let forecast = railway.forecast(&situation).unwrap();
     assert_eq!(forecast.trains[0].calls[1].arrival.as_ref().unwrap().delay, 40);
+}
+
+#[test]
+fn a_train_that_forms_another_is_cancelled_once_that_has_spare_carriages() {
+    let railway = Railway::new(&timetable()).unwrap();
+    let mut situation = Situation {
+        now: at(7, 0),
+        reports: vec![],
+        incidents: vec![],
+        spare_carriages: vec![],
+        cancelled: vec!["Branch 502D".into()],
+    };
+    let Err(Error::Failed(problem)) = railway.forecast(&situation) else {
+        panic!("it wasn't refused")
+    };
+    let fault = CancellationFault::Forms("Branch 503D".into());
+    assert_eq!(problem, BadSituation::CannotCancel { train: "Branch 502D".into(), fault });
+
+    situation.spare_carriages.push("Branch 503D".into());
+    let forecast = railway.forecast(&situation).unwrap();
+    assert!(forecast.trains[3].is_cancelled);
+    assert_eq!(forecast.connections, [Outcome::Made, Outcome::Missed]);
 }

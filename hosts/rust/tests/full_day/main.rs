@@ -8,7 +8,7 @@ use std::time::Instant;
 use stet_knockon::stet::Error;
 use stet_knockon::{
     BadSituation, Effect, Event, Forecast, Incident, Origin, Railway, Report, Side, Situation,
-    Timetable, Timing, Visit,
+    Timetable, Timing, Train, Visit,
 };
 
 fn timings(forecast: &Forecast) -> impl Iterator<Item = (Event, &Timing)> {
@@ -136,9 +136,8 @@ fn reports_that_ignore_the_turnarounds_are_accepted() {
     forecast("turnarounds ignored", &Railway::new(&timetable).unwrap(), &situation);
 }
 
-#[test]
-fn a_storm_closes_every_tenth_section_for_three_hours() {
-    let timetable = region::timetable();
+/// Closes every tenth section from 08:00 to 11:00.
+fn storm(timetable: &Timetable) -> Vec<Incident> {
     let closures = timetable.sections.iter().step_by(10).map(|section| Incident {
         name: format!("wind at {}", section.from),
         effect: Effect::Closes {
@@ -148,7 +147,47 @@ fn a_storm_closes_every_tenth_section_for_three_hours() {
             until: 11 * 3600,
         },
     });
-    assert!(play_day("storm", &timetable, closures.collect()) > 0);
+    closures.collect()
+}
+
+#[test]
+fn a_storm_closes_every_tenth_section_for_three_hours() {
+    let timetable = region::timetable();
+    assert!(play_day("storm", &timetable, storm(&timetable)) > 0);
+}
+
+#[test]
+fn cancelling_the_trains_that_were_due_out_in_the_storm_saves_delay() {
+    let timetable = region::with_turnarounds(Berth::Platform);
+    let railway = Railway::new(&timetable).unwrap();
+    let mut situation = unreported(0, storm(&timetable));
+    let all_running = forecast("storm, with turnarounds", &railway, &situation);
+
+    let is_due_out = |train: &Train| (8 * 3600..11 * 3600).contains(&train.calls[0].departure);
+    let due_out = timetable.trains.iter().filter(|train| is_due_out(train));
+    situation.cancelled = due_out.map(|train| train.name.clone()).collect();
+    situation.spare_carriages = (timetable.turnarounds.iter())
+        .filter(|turnaround| situation.cancelled.contains(&turnaround.first))
+        .map(|turnaround| turnaround.next.clone())
+        .collect();
+    let title = format!("storm, with {} cancelled", situation.cancelled.len());
+    let thinned = forecast(&title, &railway, &situation);
+    assert!(total_delay(&thinned) < total_delay(&all_running));
+    assert!((thinned.trains.iter().map(|train| train.is_cancelled))
+        .eq(timetable.trains.iter().map(is_due_out)));
+}
+
+#[test]
+fn any_number_of_trains_can_be_cancelled_on_a_quiet_day() {
+    let timetable = region::timetable();
+    let railway = Railway::new(&timetable).unwrap();
+    for one_in in [timetable.trains.len(), 3, 1] {
+        let mut situation = unreported(0, vec![]);
+        situation.cancelled =
+            timetable.trains.iter().step_by(one_in).map(|train| train.name.clone()).collect();
+        let title = format!("quiet, with {} cancelled", situation.cancelled.len());
+        assert_eq!(total_delay(&forecast(&title, &railway, &situation)), 0);
+    }
 }
 
 /// Real reports are all a few seconds off, so nearly every one is the origin of a small delay.
