@@ -302,8 +302,8 @@ fn inspect_connections(timetable: Timetable, situation: Situation, forecast: For
 // either starts at the station, they must also be leaving out of timetable order.
 fn inspect_overtakes(stays: [Stay], forecast: Forecast) {
   stops = List
-    .filled_by(stays.size - 1, index => Int(index))
-    .filter(index => stays[index + 1].place is :line(_, _))
+    .filled_by(stays.size, index => Int(index))
+    .filter(index => stays.get(index + 1)?.place is some(:line(_, _)))
 
   var count = 0
   for a in stops {

@@ -125,10 +125,20 @@ test "they keep every rule of the railway, and never wait for a cancelled train"
   world = any_world(edit rng)
   var situation = Situation { now: 0, reports: [], incidents: world.incidents }
   cancel_some(edit rng, world.timetable, edit situation)
+  inspect_running(world.timetable, situation)
+}
 
-  forecast = Railway.new(world.timetable).forecast(situation)
-  (fewer, plain) = rebuilt(world.timetable, situation)
-  inspect(fewer, plain, running_part(world.timetable, situation.cancelled, forecast))
+test "the rules hold with no train left" {
+  var rng = random.new(0)
+  World { timetable, incidents } = random_circulation(edit rng)
+  cancelled = timetable.trains.map(train => train.name)
+  inspect_running(timetable, Situation { now: 0, reports: [], incidents, cancelled })
+}
+
+fn inspect_running(timetable: Timetable, situation: Situation) {
+  forecast = Railway.new(timetable).forecast(situation)
+  (fewer, plain) = rebuilt(timetable, situation)
+  inspect(fewer, plain, running_part(timetable, situation.cancelled, forecast))
 }
 
 test "cancellations alone make no train late" (seed: u64) {
