@@ -13,6 +13,7 @@ import ./engine/sidings
 import ./engine/translation
 import ./forecast { Forecast }
 import ./rules
+import ./running
 import ./situation { BadSituation, Situation }
 import ./timetable { BadTimetable, Timetable }
 
@@ -29,7 +30,56 @@ export fn Railway.new(timetable: Timetable) -> Railway fails BadTimetable {
 
 // Predicts the rest of the day. It remembers nothing from one call to the next.
 export fn Railway.forecast(self, situation: Situation) -> Forecast fails BadSituation {
-  if situation.cancelled.is_empty() { return predict(@network, situation) }
+  spec whole = @network.timetable
+
+  // Every train is listed. A cancelled one has no times or connections, takes no blame, and leaves
+  // no other without carriages.
+  claim if succeeds { rules.lists_every_call(whole, result) }
+  claim if succeeds {
+    rules.gives_cancelled_trains_no_times(situation.cancelled, result)
+  }
+
+  claim if succeeds {
+    rules.misses_cancelled_connections(whole, situation.cancelled, result)
+  }
+
+  claim if succeeds { rules.blames_no_cancelled_train(situation, result) }
+  claim if succeeds { rules.strands_no_train(whole, situation) }
+
+  // The causes of a delay add up to exactly its length.
+  claim if succeeds { rules.causes_add_up(result) }
+
+  // The other rules hold with the cancelled trains taken out, so those are no reason to wait.
+  spec timetable = running.timetable(whole, situation.cancelled)
+  spec day = running.situation(situation)
+  spec forecast = running.forecast(whole, situation.cancelled, result)
+
+  // Nothing that's still to come is left out, or passed off as a report.
+  claim if succeeds { rules.times_every_step(timetable, day, forecast) }
+  claim if succeeds { rules.repeats_the_reports(timetable, day, forecast) }
+
+  // No train is early, or faster than it can be.
+  claim if succeeds { rules.is_nowhere_early(timetable, forecast) }
+  claim if succeeds { rules.keeps_minimum_times(timetable, day.now, forecast) }
+
+  // Trains keep out of each other's way.
+  claim if succeeds { rules.keeps_opposing_trains_apart(timetable, forecast) }
+  claim if succeeds { rules.keeps_margins(timetable, forecast) }
+
+  // No train leaves before its carriages are ready.
+  claim if succeeds { rules.waits_for_carriages(timetable, day, forecast) }
+
+  // A connection is held only within its allowed wait: as it's listed, by when the train leaves,
+  // and in the chains of causes.
+  claim if succeeds { rules.holds_within_allowed_waits(timetable, day, forecast) }
+  claim if succeeds { rules.waits_only_for_a_reason(timetable, day, forecast) }
+  claim if succeeds { rules.blames_only_allowed_holds(timetable, forecast) }
+
+  if situation.cancelled.is_empty() {
+    predicted = predict(@network, situation)
+    proof running.all_is_left(whole, situation, predicted)
+    return predicted
+  }
 
   cancellations = Cancellations.new(@network, situation)
   cancellations.restore(predict(cancellations.running_network(), cancellations.running_situation()))
@@ -38,35 +88,10 @@ export fn Railway.forecast(self, situation: Situation) -> Forecast fails BadSitu
 // Runs every train in the network.
 fn predict(network: Network, situation: Situation) -> Forecast fails BadSituation {
   proved require network.has_all_connections() and network.has_all_turnarounds()
-  spec timetable = network.timetable
-
-  // Nothing that's still to come is left out, or passed off as a report.
-  claim if succeeds { rules.lists_every_call(timetable, result) }
-  claim if succeeds { rules.times_every_step(timetable, situation, result) }
-  claim if succeeds { rules.repeats_the_reports(timetable, situation, result) }
-
-  // No train is early, or faster than it can be.
-  claim if succeeds { rules.is_nowhere_early(timetable, result) }
-  claim if succeeds { rules.keeps_minimum_times(timetable, situation.now, result) }
-
-  // Trains keep out of each other's way.
-  claim if succeeds { rules.keeps_opposing_trains_apart(timetable, result) }
-  claim if succeeds { rules.keeps_margins(timetable, result) }
-
-  // No train leaves before its carriages are ready.
-  claim if succeeds { rules.waits_for_carriages(timetable, situation, result) }
-
-  // A connection is held only within its allowed wait: as it's listed, by when the train leaves,
-  // and in the chains of causes.
+  claim if succeeds { rules.are_all_kept(network.timetable, situation, result) }
   claim if succeeds {
-    rules.holds_within_allowed_waits(timetable, situation, result)
+    publish.keeps_to(result, network.timetable, situation.incidents)
   }
-
-  claim if succeeds { rules.waits_only_for_a_reason(timetable, situation, result) }
-  claim if succeeds { rules.blames_only_allowed_holds(timetable, result) }
-
-  // The causes of a delay add up to exactly its length.
-  claim if succeeds { rules.causes_add_up(result) }
 
   incidents = Incidents.new(network, situation.incidents)
   past = Past.new(network, incidents, situation)

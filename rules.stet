@@ -1,6 +1,7 @@
 // The rules that every forecast keeps, in the caller's terms. They share no code with the engine.
 
 import ./forecast { Forecast, KnockOn, Outcome, Timing, TrainForecast }
+import ./running
 import ./situation { Event, Incident, Situation }
 import ./steps { Place, Step }
 import ./timetable { Connection, Timetable, Train, Turnaround }
@@ -590,6 +591,74 @@ pub spec fn is_allowed_hold(timetable: Timetable, forecast: Forecast, link: Knoc
             arrives + connection.transfer <= onward.scheduled(timetable) + connection.max_wait
           }
       }
+    }
+  }
+}
+
+// All the rules above, which are for a day on which every train runs.
+pub spec fn are_all_kept(timetable: Timetable, situation: Situation, forecast: Forecast) -> Bool {
+  lists_every_call(timetable, forecast)
+    and times_every_step(timetable, situation, forecast)
+    and repeats_the_reports(timetable, situation, forecast)
+    and is_nowhere_early(timetable, forecast)
+    and keeps_minimum_times(timetable, situation.now, forecast)
+    and keeps_opposing_trains_apart(timetable, forecast)
+    and keeps_margins(timetable, forecast)
+    and waits_for_carriages(timetable, situation, forecast)
+    and holds_within_allowed_waits(timetable, situation, forecast)
+    and waits_only_for_a_reason(timetable, situation, forecast)
+    and blames_only_allowed_holds(timetable, forecast)
+    and causes_add_up(forecast)
+}
+
+// A train is marked as cancelled exactly if it's named, and it then has no times.
+pub spec fn gives_cancelled_trains_no_times(cancelled: [Text], forecast: Forecast) -> Bool {
+  every train in forecast.trains {
+    train.is_cancelled == cancelled.has(train.name)
+      and if train.is_cancelled {
+        every call in train.calls { call.arrival is none and call.departure is none }
+      }
+  }
+}
+
+pub spec fn misses_cancelled_connections(
+  timetable: Timetable,
+  cancelled: [Text],
+  forecast: Forecast,
+) -> Bool {
+  forecast.connections.size == timetable.connections.size
+    and every index, connection in timetable.connections {
+      if running.is_cut(connection, cancelled) { forecast.connections[index] is :missed }
+    }
+}
+
+// No overtake, link or origin names a cancelled train, or an incident that holds only those.
+pub spec fn blames_no_cancelled_train(situation: Situation, forecast: Forecast) -> Bool {
+  cancelled = situation.cancelled
+  (every overtake in forecast.overtakes {
+    not cancelled.has(overtake.passing.train) and not cancelled.has(overtake.passed.train)
+  })
+    and (every link in forecast.knock_ons {
+      not cancelled.has(link.waiting.visit.train) and not cancelled.has(link.other_train)
+    })
+    and every origin in forecast.origins {
+      match origin {
+        :unexplained(event) => not cancelled.has(event.visit.train)
+        :incident(name) => any incident in situation.incidents {
+          incident.name == name and not running.holds_one_of(incident, cancelled)
+        }
+      }
+    }
+}
+
+// No train runs on a cancelled one's carriages. It's named for spare ones, or a report shows that
+// it has them.
+pub spec fn strands_no_train(timetable: Timetable, situation: Situation) -> Bool {
+  every turnaround in timetable.turnarounds {
+    if situation.cancelled.has(turnaround.first) {
+      situation.cancelled.has(turnaround.next)
+        or situation.spare_carriages.has(turnaround.next)
+        or any report in situation.reports { report.event.visit.train == turnaround.next }
     }
   }
 }

@@ -3,21 +3,33 @@
 // The rest of the engine never sees them, so none of its choices can depend on one.
 
 import ../forecast { CallForecast, Forecast, Outcome, TrainForecast }
+import ../rules
+import ../running
 import ../situation { BadSituation, Situation }
 import ../timetable { Timetable, Train, Turnaround }
 import ./network { Network }
+import ./publish { keeps_to }
 
 pub type Cancellations {
-  timetable: read Timetable,
-  situation: read Situation,
+  pub readonly timetable: read Timetable,
+  pub readonly situation: read Situation,
   names: Set<Text>,
   // The positions in the timetable of the trains that run, and of the connections between those.
   trains: List<Int>,
   connections: List<Int>,
 }
+  claim every name: Text { @names.has(name) == @situation.cancelled.has(name) }
+  claim @trains == running.trains(@timetable, @situation.cancelled)
+  claim @connections == running.connections(@timetable, @situation.cancelled)
 
 pub fn Cancellations.new(network: Network, situation: Situation) -> Cancellations
     fails BadSituation {
+  claim if succeeds {
+    result.timetable == network.timetable and result.situation == situation
+  }
+
+  claim if succeeds { rules.strands_no_train(network.timetable, situation) }
+
   timetable = network.timetable
   names = Set.of(situation.cancelled)
   check(network, situation, names)
@@ -31,6 +43,9 @@ pub fn Cancellations.new(network: Network, situation: Situation) -> Cancellation
 }
 
 fn check(network: Network, situation: Situation, cancelled: Set<Text>) fails BadSituation {
+  proved require every name: Text { cancelled.has(name) == situation.cancelled.has(name) }
+  claim if succeeds { rules.strands_no_train(network.timetable, situation) }
+
   reported = Set.of(situation.reports.map(report => report.event.visit.train))
   for name in situation.cancelled {
     if network.find_train(name) is none { fail :unknown_train(name) }
@@ -59,13 +74,20 @@ fn check(network: Network, situation: Situation, cancelled: Set<Text>) fails Bad
 }
 
 fn positions_where<T>(items: [T], is_wanted: fn(T) -> Bool) -> List<Int> {
-  List.filled_by(items.size, index => Int(index)).filter(index => is_wanted(items[index]))
+  claim result == range_list(0, items.size).filter(index => is_wanted(items[index]))
+
+  positions = List.filled_by(items.size, index => Int(index))
+  prove positions == range_list(0, items.size)
+  positions.filter(index => is_wanted(items[index]))
 }
 
 fn Cancellations.runs(self, train: Text) -> Bool { not @names.has(train) }
 
 pub fn Cancellations.running_network(self) -> Network {
-  running = Timetable {
+  claim result.timetable == running.timetable(@timetable, @situation.cancelled)
+  claim result.has_all_connections() and result.has_all_turnarounds()
+
+  timetable = Timetable {
     stations: @timetable.stations,
     sections: @timetable.sections,
     trains: @trains.map(index => @timetable.trains[index]),
@@ -73,10 +95,12 @@ pub fn Cancellations.running_network(self) -> Network {
     turnarounds: @timetable.turnarounds.filter(each => @runs(each.first) and @runs(each.next)),
   }
 
-  Network.new(running) catch _ { panic("a timetable can still be kept with fewer trains") }
+  Network.new(timetable) catch _ { panic("a timetable can still be kept with fewer trains") }
 }
 
 pub fn Cancellations.running_situation(self) -> Situation {
+  claim result == running.situation(@situation)
+
   Situation {
     now: @situation.now,
     reports: @situation.reports,
@@ -88,20 +112,53 @@ pub fn Cancellations.running_situation(self) -> Situation {
 }
 
 // Turns the running trains' forecast into one for the whole timetable.
-pub fn Cancellations.restore(self, take running: Forecast) -> Forecast {
-  var trains = @timetable.trains.map(without_times)
-  for index, train in take running.trains { trains[@trains[index]] = train }
+pub fn Cancellations.restore(self, take forecast: Forecast) -> Forecast {
+  spec cancelled = @situation.cancelled
+  spec fewer = running.timetable(@timetable, cancelled)
 
-  var connections = List.filled(@timetable.connections.size, Outcome.missed)
-  for index, outcome in running.connections { connections[@connections[index]] = outcome }
+  proved require rules.lists_every_call(fewer, forecast) and rules.causes_add_up(forecast)
+  proved require forecast.connections.size == fewer.connections.size
+  proved require keeps_to(forecast, fewer, running.situation(@situation).incidents)
+  claim rules.lists_every_call(@timetable, result) and rules.causes_add_up(result)
+  claim rules.gives_cancelled_trains_no_times(cancelled, result)
+  claim rules.misses_cancelled_connections(@timetable, cancelled, result)
+  claim rules.blames_no_cancelled_train(@situation, result)
+  claim running.forecast(@timetable, cancelled, result) == old forecast
 
+  missed = List.filled(@timetable.connections.size, Outcome.missed)
   Forecast {
-    trains,
-    connections,
-    overtakes: running.overtakes,
-    origins: running.origins,
-    knock_ons: running.knock_ons,
+    trains: placed(take forecast.trains, @trains, @timetable.trains.map(without_times)),
+    connections: placed(take forecast.connections, @connections, missed),
+    overtakes: forecast.overtakes,
+    origins: forecast.origins,
+    knock_ons: forecast.knock_ons,
   }
+}
+
+// Puts each item at its position in the list, in place of what was there.
+fn placed<T: Owned>(take items: List<T>, positions: [Int], take list: List<T>) -> List<T> {
+  proved require positions.size == items.size and positions.all_distinct(index => index)
+  claim result.size == old list.size
+  claim every at, index in positions {
+    0 <= index < result.size and identical(result[index], (old items)[at])
+  }
+
+  claim every index, item in result { positions.has(index) or identical(item, (old list)[index]) }
+
+  for at, item in take items {
+    invariant list.size == old list.size
+    invariant every done, index in positions[..at] {
+      0 <= index < list.size and identical(list[index], (old items)[done])
+    }
+
+    invariant every index, kept in list {
+      positions.has(index) or identical(kept, (old list)[index])
+    }
+
+    list[positions[at]] = item
+  }
+
+  list
 }
 
 fn without_times(train: Train) -> TrainForecast {

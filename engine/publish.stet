@@ -4,7 +4,8 @@ import ../forecast {
   CallForecast, Cause, Forecast, KnockOn, Origin, Outcome, Overtake, Timing, TrainForecast,
 }
 import ../rules
-import ../situation { Situation }
+import ../situation { Incident, Situation }
+import ../timetable { Timetable }
 import ./blame { Account, Share, Source }
 import ./explain { Explanation, Link }
 import ./incidents { Incidents }
@@ -95,6 +96,27 @@ spec fn shows_link(knock_on: KnockOn, network: Network, link: Link) -> Bool {
     and knock_on.reason == link.reason
 }
 
+// The forecast cancels nothing, and names no train or incident but these.
+pub spec fn keeps_to(forecast: Forecast, timetable: Timetable, incidents: [Incident]) -> Bool {
+  (every train in forecast.trains { not train.is_cancelled })
+    and (every overtake in forecast.overtakes {
+      has_train(timetable, overtake.passing.train) and has_train(timetable, overtake.passed.train)
+    })
+    and (every link in forecast.knock_ons {
+      has_train(timetable, link.waiting.visit.train) and has_train(timetable, link.other_train)
+    })
+    and every origin in forecast.origins {
+      match origin {
+        :unexplained(event) => has_train(timetable, event.visit.train)
+        :incident(name) => any incident in incidents { incident.name == name }
+      }
+    }
+}
+
+spec fn has_train(timetable: Timetable, name: Text) -> Bool {
+  any train in timetable.trains { train.name == name }
+}
+
 pub spec fn Results.is_sound(self) -> Bool {
   identical(@past.network, @network)
     and identical(@explanation.network, @network)
@@ -109,6 +131,7 @@ pub fn Results.forecast(self) -> Forecast {
   claim shows_outcomes(result, @past, @incidents, @explanation.times)
   claim shows_links(result, @network, @explanation.links)
   claim rules.causes_add_up(result)
+  claim keeps_to(result, @network.timetable, @situation.incidents)
 
   Forecast {
     trains: List.filled_by(@network.routes.size, train => @train(train)),
@@ -121,7 +144,7 @@ pub fn Results.forecast(self) -> Forecast {
 
 fn Results.train(self, id: TrainId) -> TrainForecast {
   proved require @is_sound() and 0 <= id < @network.routes.size
-  claim rules.lists_calls_of(@network.timetable.trains[id], result)
+  claim rules.lists_calls_of(@network.timetable.trains[id], result) and not result.is_cancelled
   claim every index, call in result.calls {
     arrival = @network.routes[id].first + 2 * index
     shows_move(call.arrival, @past, @explanation.times, arrival)
