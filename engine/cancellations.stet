@@ -146,13 +146,8 @@ fn placed<T: Owned>(take items: List<T>, positions: [Int], take list: List<T>) -
   claim every index, item in result { positions.has(index) or identical(item, (old list)[index]) }
 
   for at, item in take items {
-    invariant list.size == old list.size
     invariant every done, index in positions[..at] {
       0 <= index < list.size and identical(list[index], (old items)[done])
-    }
-
-    invariant every index, kept in list {
-      positions.has(index) or identical(kept, (old list)[index])
     }
 
     list[positions[at]] = item
