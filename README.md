@@ -31,13 +31,19 @@ hosts/rust/src/main.rs. There are two calls:
 
 - `Railway::new(&timetable)` checks a day's stations, platforms, sections, trains, connections and
   turnarounds. A turnaround says that one train's carriages form another, and how long that takes.
-- `railway.forecast(&situation)` takes the time now, the day's position reports so far, the incidents
-  and the trains that get spare carriages. It keeps nothing between calls, so call it again whenever
-  those change.
+- `railway.forecast(&situation)` takes the time now, the day's position reports so far, the incidents,
+  the trains that get spare carriages and those that are cancelled. It keeps nothing between calls, so
+  call it again whenever those change.
 
 Times are whole seconds, on a clock of your choice. The types are described in timetable.stet,
 situation.stet and forecast.stet, and by `cargo doc`. NOTES.md says how trains are dispatched and
 delays are blamed.
+
+To cancel a train, put its name in the situation's `cancelled`. It keeps its place in the forecast,
+with `is_cancelled` set and no times, and its connections are missed. The others are forecast as if it
+weren't in the timetable. An unknown name is refused with `UnknownTrain`. A train that has a report is
+refused with `CannotCancel`, and so is one that would leave another without carriages. So if it forms
+a train that has no report, cancel that too or name it in `spare_carriages`.
 
 A train that's reported leaving after its feeder arrived is taken to have waited for it, until it left
 or the transfer time ran out. If it left at or before the feeder's arrival, or the feeder was too late
@@ -53,8 +59,13 @@ the platforms are changed so that local and branch trains turn where they arrive
 carriages have to go to a siding can add a few seconds for each train. The worst that we measured was
 39 s, with those platforms, when a morning's trains had never set out.
 
+With any train cancelled, each call numbers the rest of the timetable again, which adds 30 to 60 ms.
+
 ## Limits
 
+- **A train can't be cancelled partway.** It's for the whole journey, and only until its first report.
+- **Time that was lost for a cancelled train may be unexplained.** If another has already waited for it,
+  the reports still show that delay, but it's never traced to the cancelled train or its incidents.
 - **A real conflict on single track can be hidden.** A train with no arrival report is taken to have
   arrived once an opposing train is reported entering, if it could have by then. If it's in fact still
   in the section, the forecast doesn't show that. Never use a forecast to decide that a line is clear.
@@ -62,9 +73,9 @@ carriages have to go to a siding can add a few seconds for each train. The worst
   forms it has yet to arrive is taken to have other carriages. It no longer waits for the first, which
   is still forecast to come in.
 - **A siding is assumed.** Carriages wait in one if the two trains use different platforms, if another
-  train is reported at theirs, or if no other way is found for every train to finish. It always has
-  room, and getting there takes no time or track. That search is limited, so in a very large tangle it
-  could assume a siding that isn't needed.
+  train is reported at theirs, if the train that they'd form is cancelled, or if no other way is found
+  for every train to finish. It always has room, and getting there takes no time or track. That search
+  is limited, so in a very large tangle it could assume a siding that isn't needed.
 - **Later trips aren't weighed.** Who goes first takes no account of delay that would pass through a
   turnaround. So a train can be made to give way although its next trip then loses more than was saved.
 - **Only the next section's closure stops a connection being held.** Closures further down the line
@@ -89,6 +100,14 @@ carriages have to go to a siding can add a few seconds for each train. The worst
 **Proved,** of every forecast that's returned, against the timetable that you gave. The claims are on
 `Railway.forecast`, and rules.stet spells them out. They're proved of the engine itself, and no check
 of the finished forecast is run.
+
+- **A cancelled train has no times and takes no blame.** It's listed in its place with its calls, and
+  only the trains that you name are marked. Every connection from it or to it is missed. No overtake,
+  link or origin names it, or an incident that holds only cancelled trains. Any train that it was to
+  form is cancelled too, is named as having spare carriages or has a report.
+
+The rest is proved with the cancelled trains taken out, along with their connections, turnarounds and
+the incidents that hold them. So none of those counts as a reason to wait.
 
 - **Nothing is left out.** Every train and call is listed, with its timetabled times. An arrival or
   departure lacks a time only if the train is known to have got that far, or to its last station. It's
@@ -130,8 +149,8 @@ of the finished forecast is run.
 **It isn't proved that a forecast is returned.** That good timetables and reports are accepted, that a
 call ends, and that every train finishes unless the reports show a gridlock are only tested. So is that
 a lost arrival doesn't get the reports refused. Indexes and overflow are checked at run time, and so is
-that the engine's own order has no gridlock. A failure there would be an error for that call, and not a
-wrong answer.
+that the engine's own order has no gridlock, and that the timetable can still be kept without its
+cancelled trains. A failure there would be an error for that call, and not a wrong answer.
 
 **Only tested,** by examples and on random railways against a plain model: that a quiet day's forecast
 is the timetable, that incidents stop trains, that a connection in reach is held, the list of
@@ -144,6 +163,10 @@ The other rules for turnarounds are only tested, in the same two ways: that no t
 platform where carriages stand, that they go to a siding only when they have to, that reports can show
 spare carriages, and that turnarounds never get reports refused. Examples test which turnarounds are
 refused, and that later trips aren't weighed.
+
+That cancelling trains gives the others exactly the forecast of a timetable without them is only tested,
+in the same two ways. So is that a cancellation is refused only for the reasons above, and with the
+right one. An example tests that an unknown name is refused.
 
 That the causes are the right ones is only tested too. With complete reports, the model holds each
 origin to its share of each delay, unexplained time and turnarounds included, to within rounding. A
