@@ -114,43 +114,51 @@ the incidents that hold them. So none of those counts as a reason to wait.
   known by the train's own report, or by that of an opposing train which entered the single track
   behind it when it could have arrived. A time is marked as reported exactly if there's a report of
   it, and it's then a reported time.
-- **Nothing is predicted early.** Nor is it predicted before `now` or faster than the train's minimum
-  times, apart from its coming to its first platform. After an arrival with no time, the minimum run
-  and stop count from the departure before it. A report is repeated even if it's early.
+- **Nothing is predicted early,** or faster than the train's minimum times. Only a train's coming to its
+  first platform can be predicted before `now`. After an arrival with no time, the minimum run and stop
+  count from the departure before it. A report is repeated even if it's early.
 - **Opposing trains don't share a single track.** Of two opposing runs that have yet to end, one is
   over before the other begins, whatever reports are missing. Runs that are already over, or are taken
   to be, aren't covered.
 - **Headways and platform gaps are kept** between any two trains that have both yet to enter the
-  section or platform. The gap behind a train that has already entered is only tested.
+  section or platform. Keeping behind a train that has already entered is only tested. That includes
+  not being sent into a platform where one is standing now.
 - **A train waits for its carriages.** It isn't predicted at its platform before the train that forms
   it has finished, or to leave before that one has arrived and had its minimum turn. That's unless it's
   named as having spare carriages, or is reported at its platform before they arrived. Where the first
   train's arrival or finish has no time, the wait for it is only tested.
 - **No train waits without a reason.** Each predicted time is the timetabled one, `now`, the end of a
   minimum run or stop, the end of an incident there, a headway or platform gap after another train, or
-  the moment that a connection's passengers are aboard or its carriages are ready. The last is no reason
-  for a train that's named as having spare ones. If the event that it's counted from went by with no
-  report, that's only known to have been by `now`. That the wait was needed, or the best choice, isn't
-  proved.
+  the moment that a connection's passengers are aboard or the train's carriages are ready. A train
+  that's named for spare carriages doesn't wait for any. If a wait runs from an event that went by with
+  no report, the proof allows that event any time up to `now`. That the wait was needed, or the best
+  choice, isn't proved.
 - **A connection is held only within its allowed wait.** It counts as a reason above only up to then,
   so a train that leaves later has another reason. A listed hold is within the allowed wait, and the
   train doesn't leave before it ends. Where both trains' times are known, it ends when the passengers
   are aboard, and a connection is listed as missed exactly if the train leaves too soon for them.
+  The choice between listing it as made and as held is only tested.
 - **No connection is promised on a guess.** Where the feeder's arrival has no time and the train has
   yet to leave, it's listed as made or held only if passengers would make it had the feeder come as
   late as the reports and its minimum times allow. It's listed as unknown only if they wouldn't.
-  Whether it's listed as missed, and the length of a hold, then rest on an estimate.
-- **A delay is traced to a connection only if it could be held,** where the feeder's time is known.
-  Each second that the engine puts down to one is within its allowed wait. That last proof stops before
-  an origin's routes are merged into one cause, which can be longer.
+  Whether it's listed as missed, and the length of a hold, then rest on an estimate. How such a
+  connection is listed once the train has left isn't proved.
+- **A delay is traced to a connection only if its passengers would be aboard within the allowed wait,**
+  where the feeder's time is known. The time that's put down to the hold itself is within that wait. The
+  cause that you see can be longer, as the last of the limits above explains.
 - **Causes add up.** A delay is the expected time minus the scheduled one, or 0 if that's early. Its
   causes are each at least a second, and add up to exactly its length.
 
 **It isn't proved that a forecast is returned.** That good timetables and reports are accepted, that a
-call ends, and that every train finishes unless the reports show a gridlock are only tested. So is that
-a lost arrival doesn't get the reports refused. Indexes and overflow are checked at run time, and so is
-that the engine's own order has no gridlock, and that the timetable can still be kept without its
-cancelled trains. A failure there would be an error for that call, and not a wrong answer.
+call ends, and that every train finishes unless the reports show a gridlock are only tested. That a
+lost arrival doesn't get the reports refused is tested only where an opposing train has since entered
+the single track. Indexes and overflow are checked at run time, and so is that the engine's own order
+has no gridlock, and that the timetable can still be kept without its cancelled trains. A failure there
+would be an error for that call, and not a wrong answer.
+
+**Four rules that are only tested have known failures,** which REVIEWS.md gives. A train can be
+predicted into a platform where carriages stand, a lost arrival can get the reports refused, a chain can
+have a false link, and a connection that's made can be listed as held.
 
 **Only tested,** by examples and on random railways against a plain model: that a quiet day's forecast
 is the timetable, that incidents stop trains, that a connection in reach is held, the list of
