@@ -99,3 +99,79 @@ I saw each of these. README.md or NOTES.md allows them, or doesn't rule them out
   out. It's 40 s if every second main-line train starts and ends at another platform.
 - Two of README.md's limits are as it says: a 60 s hold ran a train into an hour's closure further on,
   and an opposing train's entry hid one that had no arrival report.
+
+## 2027-01-08, at 51fba8e
+
+I looked where the review above didn't, again from Rust. On 50,000 random railways I compared each
+forecast with those made as it came true, with one incident fewer, and with the timetable's lists
+reversed. I forecast 1.8 million situations alone and beside unconnected lines. I also tried a metro, a
+ring run for 17 laps, long single lines, a hub with 132 connections every 15 minutes, incidents with no
+end, Unix times, quiet days with early and missing reports, numbers out of range, four threads on one
+`Railway`, and 600 calls in a row. Nothing panicked, leaked or took over 4 s.
+
+The cases are written as above. The four bugs above are still open.
+
+### More bugs, worst first
+
+**5. Three trains in a tangle spoil the forecast for a whole railway that they never touch.**
+
+- Stations lie in the order A, B, C, D. The track is single from A to C.
+- P: C1 900 930, B1 1230 1260, A1 1560 1590, B1 1890 1920, C1 2220 2250.
+- Q: D1 0 30, C1 330 360, B1 660 690, A1 990 1020. R: C1 1290 1320, B1 1620 1650.
+- It's 1400. P is reported at C at 900 and 930, Q at D at 0 and 1300, and R at C at 1290 and 1320.
+- Add `region::timetable()`, which shares no station with them, with complete and punctual reports. Move
+  the three trains' times and reports later, so that it's 21600 or 25680.
+
+Right: the two forecasts that they get apart. Q waits outside C for P to come back, and gets in at 2450
+before the move. The large railway keeps its timetable. NOTES.md allows a refusal only for "a very large
+tangle", and the large railway has none.
+
+Seen: at 21600, **`Gridlock("P")`**, so no train has a forecast. At 25680 there's a forecast, in which
+**179 trains of the large railway are late**, by up to 3540 s, with unexplained origins. Of 60 times of
+day, 1020 s apart, 48 were refused, 12 had 26 to 205 such trains, and none was right. Seven separate
+single lines, each with two punctual trains on their way to cross, are enough for the refusal. Such tangles
+are rare: 17 in a million random situations with reversals and loops, and none in 800,000 without.
+
+**6. A wait behind another train turns into unexplained time as it happens.**
+
+- P: A1 0 30, B1 330 360. Q: A2 600 630, B1 930 960.
+- "door" holds P's departure from A until 900, and "motor" holds Q's arrival at B until 3000.
+- Q is reported at A at 600 and 630, and P at 0 and 900.
+
+Right: P is stuck behind Q, and reaches B at 3060 with 870 s from "door" and 1860 s from "motor". That's
+the answer when it's 900, and later too if Q uses B2. NOTES.md leaves a wait unexplained if the train's
+known delay wouldn't have put it in the other's way, but "door" is what put P behind Q.
+
+Seen: when it's 2400, 1200 s are unexplained. Once both trains are reported at B, exactly as forecast,
+**all 1860 s are unexplained, and "motor" isn't among P's causes.**
+
+One incident can do it too. Take P, with E (A2 200 230, B2 530 560) and F (A3 400 430, B3 730 760), both
+of priority 3, and "wind" closing the section from 0 until 900. E leaves at 900, F at 960 and P at 1020,
+all from "wind". Once that's reported, 120 s of P's delay are unexplained. Without F, none is.
+
+**7. A fault of 1 s keeps a train outside an empty platform for 25 minutes, and is blamed for it all.**
+
+- P: A1 0 30, B1 330 360, C1 660 690. Q: C2 1470 1500, B1 1800 1830, A1 2130 2160.
+- "door" holds P's departure from A until 31, and "crew" holds its departure from B until 3600.
+
+Right: P reaches B at 331, and Q waits for it, as it does without "door". NOTES.md says that a train isn't
+kept back outside a station unless it's so late that it would give way there anyway. If P is to be kept
+back, then that's for "crew".
+
+Seen: **P reaches B at 1860, with 1530 s from "door"**, by a turn lost to Q. It still has those 1530 s
+when it leaves at 3600, which "crew" alone would have made it do. When it's 1500, with punctual reports of
+Q and P's own from A, P still arrives at 1860, and 1529 s are unexplained.
+
+### More for the owner to decide
+
+README.md gives both of these as limits. Each takes only three trains and one incident.
+
+- **Should a punctual express be shown late for no reason?** P: A2 0 30, B2 270 300, C1 540 570. Q: A1 180
+  210, B1 480 510. X, priority 10: B1 390 420, C1 690 720. "crew" holds P's coming to its platform until
+  270, and Q and X are forecast on time. When it's 210, with Q reported at A as forecast, X is 150 s late
+  and unexplained, and P is 90 s later than before. So passengers would be told of a needless delay.
+- **Should a train with a clear run wait, and miss its connection anyway?** P: A1 510 600, B1 810 840, C2
+  990 1020, held from reaching B until 2790. Q (A1 2040 2070, B3 2310 2340) is stuck behind it, and feeds
+  O (B3 2550 2580, C2 2730 3060), with a transfer of 30 s and an allowed wait of 240 s. O is forecast to
+  leave at 2880, behind P and without Q's passengers. When it's 2550, with reports as forecast, O leaves
+  on time.
