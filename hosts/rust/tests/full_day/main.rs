@@ -32,6 +32,14 @@ fn unreported(now: i64, incidents: Vec<Incident>) -> Situation {
     Situation { now, reports: vec![], incidents, spare_carriages: vec![], cancelled: vec![] }
 }
 
+/// The reports of a forecast that has come true so far.
+fn reports_until(forecast: &Forecast, now: i64) -> Vec<Report> {
+    timings(forecast)
+        .filter(|(_, timing)| timing.expected <= now)
+        .map(|(event, timing)| Report { event, time: timing.expected })
+        .collect()
+}
+
 fn total_delay(forecast: &Forecast) -> i64 {
     timings(forecast).map(|(_, timing)| timing.delay).sum()
 }
@@ -55,10 +63,7 @@ fn play_day(title: &str, timetable: &Timetable, incidents: Vec<Incident>) -> i64
 
     for now in (8 * 3600..24 * 3600).step_by(5000) {
         situation.now = now;
-        situation.reports = timings(&first)
-            .filter(|(_, timing)| timing.expected <= now)
-            .map(|(event, timing)| Report { event, time: timing.expected })
-            .collect();
+        situation.reports = reports_until(&first, now);
         forecast(title, &railway, &situation);
     }
     total_delay(&first)
@@ -129,10 +134,7 @@ fn reports_that_ignore_the_turnarounds_are_accepted() {
     let day = unjoined.forecast(&situation).unwrap();
 
     situation.now = 14 * 3600;
-    situation.reports = timings(&day)
-        .filter(|(_, timing)| timing.expected <= situation.now)
-        .map(|(event, timing)| Report { event, time: timing.expected })
-        .collect();
+    situation.reports = reports_until(&day, situation.now);
     forecast("turnarounds ignored", &Railway::new(&timetable).unwrap(), &situation);
 }
 
@@ -236,6 +238,21 @@ fn a_lost_arrival_off_single_track_does_not_stop_the_forecast() {
     assert!(calls[3].departure.as_ref().unwrap().expected >= situation.now);
 }
 
+/// A branch train's last call goes unreported, and the train that it forms is at the platform.
+#[test]
+fn a_lost_arrival_at_a_terminus_does_not_stop_the_forecast() {
+    let railway = Railway::new(&region::with_turnarounds(Berth::Platform)).unwrap();
+    let mut situation = unreported(0, vec![]);
+    let first = railway.forecast(&situation).unwrap();
+
+    situation.now = 61_380;
+    situation.reports = reports_until(&first, situation.now);
+    situation.reports.retain(|Report { event: Event { visit, .. }, .. }| {
+        visit.train != "M57 branch down 57780" || visit.station != "M57-10"
+    });
+    assert_eq!(total_delay(&forecast("lost last call", &railway, &situation)), 0);
+}
+
 #[test]
 fn nothing_has_run_all_day() {
     let railway = Railway::new(&region::timetable()).unwrap();
@@ -285,9 +302,6 @@ fn the_morning_trains_never_set_out() {
     first.trains.retain(|train| train.calls[0].arrival.as_ref().unwrap().scheduled >= 12 * 3600);
 
     situation.now = 15 * 3600;
-    situation.reports = timings(&first)
-        .filter(|(_, timing)| timing.expected <= situation.now)
-        .map(|(event, timing)| Report { event, time: timing.expected })
-        .collect();
+    situation.reports = reports_until(&first, situation.now);
     assert!(total_delay(&forecast("no morning trains", &railway, &situation)) > 0);
 }

@@ -1,0 +1,73 @@
+// An arrival at a terminus goes unreported, and the train that it forms is then reported there.
+
+import ../forecast { Forecast }
+import ../knockon { Railway }
+import ../situation { Event, Incident, Report, Situation }
+import ../timetable { Timetable, Track, Train }
+import ./lines { arrival, causes, departure, fault, forms, line, predict_from, times, train }
+
+fn terminus(track: Track, v_platform: Str = "B1", others: List<Train> = []) -> Timetable {
+  trains: List<Train> = [
+    train("P", "A1 0 30, B1 330 360"),
+    train("V", "{v_platform} 570 600, A2 900 930"),
+  ]
+  Timetable { ..line("AB", track, trains + others), turnarounds: [forms("P", "V")] }
+}
+
+fn seen(left: Int) -> List<(Event, Int)> { [(departure("P", "A"), left), (arrival("V", "B"), 570)] }
+
+test "a train is taken to have arrived once the one that it forms is reported at its platform" {
+  forecast = predict_from(terminus(each(Track.all)), 580, seen(30))
+  expect times(forecast, "P") == "A - 30, B - -"
+  expect times(forecast, "V") == "B 570 600, A 900 930"
+  expect forecast.origins == []
+}
+
+fn after_door(left: Int) -> Forecast {
+  predict_from(terminus(:single), 580, seen(left), [fault("door", departure("P", "A"), left)])
+}
+
+test "it came as early as it could, and the next train waits for the minimum turn" {
+  expect times(after_door(200), "V") == "B 570 680, A 980 1010"
+  expect causes(after_door(200), departure("V", "B")) == ["80 s door > V at B: turnaround P"]
+  expect times(after_door(270), "P") == "A - 270, B - -"
+  expect times(after_door(270), "V") == "B 570 750, A 1050 1080"
+}
+
+fn motor(until: Int) -> List<Incident> { [fault("motor", arrival("P", "B"), until)] }
+
+test "it's still outside if it couldn't have arrived, or the next train has spare carriages" {
+  expect after_door(271) fails :gridlock(_)
+  expect predict_from(terminus(:single), 580, seen(30), motor(571)) fails :gridlock(_)
+  expect predict_from(terminus(:single), 580, seen(30), motor(570)) succeeds
+
+  reports = seen(30).map(((event, time)) => Report { event, time })
+  situation = Situation { now: 580, reports, incidents: [], spare_carriages: ["V"] }
+  expect Railway.new(terminus(:single)).forecast(situation) fails :gridlock(_)
+}
+
+test "no train is queued behind one that's taken to have arrived" {
+  timetable = terminus(:double, others: [train("Q", "A1 370 400, B2 700 730")])
+  reports = seen(30) + [(departure("Q", "A"), 400)]
+  forecast = predict_from(timetable, 580, reports, [fault("crew", departure("V", "B"), 3000)])
+  expect times(forecast, "P") == "A - 30, B - -"
+  expect times(forecast, "Q") == "A - 400, B 700 730"
+  expect times(forecast, "V") == "B 570 3000, A 3300 3330"
+}
+
+test "a report at another platform shows nothing" {
+  forecast = predict_from(terminus(:double, "B2"), 580, seen(30))
+  expect times(forecast, "P") == "A - 30, B 580 610"
+  expect times(forecast, "V") == "B 570 600, A 900 930"
+}
+
+// P can't have arrived before 580.
+fn p_after(reports: List<(Event, Int)>) -> Text {
+  times(predict_from(terminus(:double), 900, reports + [(departure("P", "A"), 280)]), "P")
+}
+
+test "only the next train's first report counts, which may be of its leaving the platform" {
+  expect p_after([(departure("V", "B"), 600)]) == "A - 280, B - -"
+  expect p_after([(arrival("V", "B"), 570), (departure("V", "B"), 600)]) == "A - 280, B 900 930"
+  expect p_after([(arrival("V", "A"), 900)]) == "A - 280, B 900 930"
+}
