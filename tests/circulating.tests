@@ -10,7 +10,7 @@ import ./generated { reports_of }
 import ./inspector { Stay, all_stays, inspect }
 import ./jams { needlessly_late }
 import ./lines { predict }
-import ./turning { Turning, turnings }
+import ./turning { Turning, shown_by_next_trains, turnings }
 import ./wandering { Wandering, wander }
 import ./worlds { World, random_circulation }
 
@@ -56,7 +56,8 @@ test "a forecast keeps every rule through turnarounds, before the day and during
 pub fn inspect_wandering(seed: u64) {
   var rng = random.new(seed)
   world = random_circulation(edit rng)
-  (state, situation) = wander(edit rng, world)
+  (wandered, situation) = wander(edit rng, world)
+  state = wandered.without(world.timetable, shown_by_next_trains(world.timetable, situation).keys())
   railway = Railway.new(world.timetable)
   if not state.can_finish(world.timetable) {
     expect railway.forecast(situation) fails :gridlock(_)

@@ -5,7 +5,7 @@ import ../situation { Event, Incident, Side, Situation }
 import ../timetable { Connection, Section, Timetable, Train, Visit }
 import ./auditor { Audit }
 import ./lines { timing }
-import ./turning { Turning, turnings }
+import ./turning { Turning, shown_by_next_trains, turnings }
 import ./worlds { visit_at }
 
 // A platform of a station, or a section as it's run from one station to the next.
@@ -75,8 +75,14 @@ fn inspect_turn(situation: Situation, stays: [Stay], turn: Turning) {
 
 // Only what has gone by may lack a time, so the rest of a train's journey can't be left out.
 fn inspect_missing_times(timetable: Timetable, situation: Situation, forecast: Forecast) {
+  turned = shown_by_next_trains(timetable, situation)
   for number, train in forecast.trains {
     timings = train.calls.flat_map(call => [call.arrival, call.departure])
+    if turned.has(train.name) {
+      expect timings.last_items(2).all(found => found is none)
+      continue
+    }
+
     var next = (timings.find_last_where(found => found?.is_reported == true) else -1) + 1
     if next < timings.size and next % 2 == 0 {
       event = Event { visit: visit_at(timetable.trains[number], next / 2), side: :arrival }

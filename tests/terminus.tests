@@ -1,10 +1,17 @@
 // An arrival at a terminus goes unreported, and the train that it forms is then reported there.
 
+import random
 import ../forecast { Forecast }
 import ../knockon { Railway }
-import ../situation { Event, Incident, Report, Situation }
-import ../timetable { Timetable, Track, Train }
-import ./lines { arrival, causes, departure, fault, forms, line, predict_from, times, train }
+import ../situation { Event, Incident, Report, Side, Situation }
+import ../timetable { Timetable, Track, Train, Visit }
+import ./generated { reports_of }
+import ./inspector { inspect }
+import ./lines {
+  arrival, causes, departure, fault, forms, line, predict, predict_from, times, train,
+}
+import ./turning { named, shown_by_next_trains }
+import ./worlds { random_circulation, visit_at }
 
 fn terminus(track: Track, v_platform: Str = "B1", others: List<Train> = []) -> Timetable {
   trains: List<Train> = [
@@ -70,4 +77,76 @@ test "only the next train's first report counts, which may be of its leaving the
   expect p_after([(departure("V", "B"), 600)]) == "A - 280, B - -"
   expect p_after([(arrival("V", "B"), 570), (departure("V", "B"), 600)]) == "A - 280, B 900 930"
   expect p_after([(arrival("V", "A"), 900)]) == "A - 280, B 900 930"
+}
+
+fn last_visit(found: Train) -> Visit { visit_at(found, found.calls.size - 1) }
+
+// Loses the last call of each train whose carriages are reported at that platform as another.
+fn without_last_calls(timetable: Timetable, take situation: Situation) -> Situation {
+  for turnaround in timetable.turnarounds {
+    (first, next) = (named(timetable, turnaround.first), named(timetable, turnaround.next))
+    if first.calls.last()?.platform == next.calls[0].platform
+        and situation.reports.any(report => report.event.visit.train == next.name) {
+      situation.reports.retain(report => report.event.visit != last_visit(first))
+    }
+  }
+
+  situation
+}
+
+// Reports a train's last call, as early as it could have been and no later than `shown`.
+fn earliest_last_call(found: Train, situation: Situation, shown: Int) -> List<Report> {
+  call = found.calls[found.calls.size - 1]
+  var time: Int = situation.reports
+      .filter(report => report.event.visit.train == found.name)
+      .map(report => report.time)
+      .max()
+    else panic("no report")
+
+  var reports = List<Report>()
+  for (side, due, least) in [
+    (Side.arrival, call.arrival, call.min_run),
+    (Side.departure, call.departure, call.min_dwell),
+  ] {
+    event = Event { visit: last_visit(found), side }
+    time = max(time + least, due)
+    for incident in situation.incidents {
+      if incident.effect is :holds(held, until) and held == event { time = max(time, until) }
+    }
+
+    reports.push(Report { event, time: min(time, shown) })
+  }
+
+  reports
+}
+
+fn predictions(forecast: Forecast) -> List<Int> {
+  forecast.trains
+    .flat_map(found => found.calls.flat_map(call => [call.arrival, call.departure]))
+    .filter_map(found => if found?.is_reported == false { found?.expected } else { none })
+}
+
+test "without the last calls that next trains show, a day goes on as if they had been early" (
+  seed: u64,
+) {
+  var rng = random.new(seed)
+  world = random_circulation(edit rng)
+  railway = Railway.new(world.timetable)
+  day = predict(world.timetable, world.incidents)
+  for now in 10 + rng.below(40)..250 by 40 {
+    reports = reports_of(edit rng, world, day, now, 1)
+    situation =
+      without_last_calls(world.timetable, Situation { now, reports, incidents: world.incidents })
+    if situation.reports == reports { continue }
+
+    forecast = railway.forecast(situation)
+    inspect(world.timetable, situation, forecast)
+
+    var restored = copy situation
+    for name, shown in shown_by_next_trains(world.timetable, situation) {
+      restored.reports.append(earliest_last_call(named(world.timetable, name), situation, shown))
+    }
+
+    expect predictions(forecast) == predictions(railway.forecast(restored))
+  }
 }

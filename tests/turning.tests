@@ -1,6 +1,6 @@
 // Which turnarounds stand, by the rules in NOTES.md and without any of the library's code.
 
-import ../situation { Event, Situation }
+import ../situation { Event, Side, Situation }
 import ../timetable { Timetable, Train, Turnaround }
 import ./inspector { Stay, Step, earliest_behind }
 import ./worlds { visit_at }
@@ -24,7 +24,38 @@ pub fn turnings(timetable: Timetable, situation: Situation, stays: [Stay]) -> Li
   })
 }
 
-fn named(timetable: Timetable, name: Str) -> read Train {
+// The trains whose reports end as they enter their last section, and that are taken to have arrived
+// because the train that they form is first reported at their platform. Each has that report's time.
+pub fn shown_by_next_trains(timetable: Timetable, situation: Situation) -> Map<Text, Int> {
+  Map.of_pairs(timetable.turnarounds.filter_map(turnaround => {
+    (one, other) = (named(timetable, turnaround.first), named(timetable, turnaround.next))
+    last = one.calls.size - 1
+    (entry, entered) = try journey_reports(situation, one).last()
+    (place, seen) = try journey_reports(situation, other).first()
+    is_held = situation.incidents.any(
+      each => each.effect is :holds(event, until) and event == arrival_at(one, last) and until > seen
+    )
+
+    is_shown = entry == (Event { visit: visit_at(one, last - 1), side: :departure })
+      and place.visit == visit_at(other, 0)
+      and other.calls[0].platform == one.calls[last].platform
+      and seen >= entered + one.calls[last].min_run
+      and not is_held
+      and not situation.spare_carriages.has(other.name)
+    if is_shown { (one.name, seen) } else { none }
+  }))
+}
+
+// A train's reports, in the order of its journey.
+fn journey_reports(situation: Situation, train: Train) -> List<(Event, Int)> {
+  List.filled_by(2 * train.calls.size, step => {
+    Event { visit: visit_at(train, step / 2), side: Side.all[step % 2] }
+  }).filter_map(event => {
+    (event, Int(try situation.reports.last_where(report => report.event == event)?.time))
+  })
+}
+
+pub fn named(timetable: Timetable, name: Str) -> read Train {
   timetable.trains.first_where(train => train.name == name) else panic("no train")
 }
 

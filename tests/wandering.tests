@@ -61,6 +61,17 @@ pub fn Wandering.with_carriages(take self, timetable: Timetable) -> Wandering {
   self
 }
 
+// Takes the named trains off the railway.
+pub fn Wandering.without(take self, timetable: Timetable, names: [Text]) -> Wandering {
+  for number, train in timetable.trains {
+    if not names.has(train.name) { continue }
+    @made[number] = 2 * train.calls.size
+    @running.retain(other => other != number)
+  }
+
+  self
+}
+
 fn is_single(timetable: Timetable, a: Str, b: Str) -> Bool {
   timetable.sections.any(
     each => each.track is :single and [each.from, each.to].has(a) and [each.from, each.to].has(b)
