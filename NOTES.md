@@ -1,9 +1,9 @@
 # Notes
 
 ## Open questions
-- What should become of a train whose carriages were to come from a cancelled one? Running it as if
-  that weren't in the timetable would break rule 9, since they never arrive. So the cancellation is
-  refused until control cancels that train too, or gives it spare carriages.
+- Should the next train's report settle a connection from a train whose last arrival was lost? That
+  train may still be outside, if spare carriages weren't named. So rule 8 is kept: the report doesn't
+  limit how late it could have come, and the connection is `unknown` unless something else settles it.
 
 ## Rules that must always hold
 1. No train is predicted to leave a passenger stop early.
@@ -43,6 +43,10 @@
   the platform gap still separates the two calls. Otherwise they wait in a siding, which always has room.
 - A train that's named as having spare carriages isn't formed by its turnaround, and later ones stand.
   Naming a train twice, or one that nothing forms, changes nothing. An unknown name is refused.
+- A train whose reports end as it enters its last section is taken to have arrived if the train that it
+  forms is first reported coming to or leaving the platform where it ends, at a second by which its
+  minimum run and any incident would let it have arrived. That's unless the next is named for spare
+  carriages. It came and finished as early as it could, and by that report. Its last call has no times.
 - A train is taken to have spare carriages if it has a report while the first has yet to arrive, or one
   that's earlier than that arrival. A turn that's reported quicker than the minimum is accepted.
 - Until the next train is reported, its carriages are taken to go to a siding if another train is
@@ -74,7 +78,8 @@
 
 ### Reports
 - A train is where its furthest report left it, and one with no report hasn't set out. So a finished
-  train still needs the report of its last arrival. A train between stations is given by its departure.
+  train still needs the report of its last arrival, unless another train shows it. A train between
+  stations is given by its departure.
 - A train that's left on single track is taken to have arrived if an opposing train is reported
   entering after it, at a second by which its minimum run and any incident would let it have arrived.
   It's taken to have done so as early as it could, and stands at its platform.

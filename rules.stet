@@ -78,7 +78,8 @@ pub spec fn has_gone_by(
     seen.train == step.train
       and seen.is_in(timetable)
       and (seen.is_reported(forecast)
-        or is_shown_to_have_arrived(timetable, situation, forecast, seen, situation.now))
+        or is_shown_to_have_arrived(timetable, situation, forecast, seen, situation.now)
+        or is_shown_by_next_train(timetable, situation, forecast, seen))
       and (seen.index >= step.index or not seen.next().next().is_in(timetable))
   }
 }
@@ -116,6 +117,42 @@ pub spec fn shows_arrival(
     and time > entered
     and time >= entered + step.min_time(timetable)
     and not is_held_at(timetable, situation.incidents, step, time)
+}
+
+// A step is a train's last arrival, and the report of the train that it forms shows that it was
+// made.
+pub spec fn is_shown_by_next_train(
+  timetable: Timetable,
+  situation: Situation,
+  forecast: Forecast,
+  step: Step,
+) -> Bool {
+  opaque
+
+  any turnaround in timetable.turnarounds {
+    any start: Step {
+      turns_between(timetable, turnaround, step, start)
+        and not situation.spare_carriages.has(turnaround.next)
+        and shows_carriages(timetable, situation, forecast, step, start)
+    }
+  }
+}
+
+// The next train is first reported at the platform that `arrival` leads to, at a time by which that
+// could have been made.
+pub spec fn shows_carriages(
+  timetable: Timetable,
+  situation: Situation,
+  forecast: Forecast,
+  arrival: Step,
+  start: Step,
+) -> Bool {
+  arrival.is_in(timetable)
+    and arrival.enters(timetable) == start.enters(timetable)
+    and arrival.previous().reported(forecast) is some(entered)
+    and (start.reported(forecast) else start.next().reported(forecast)) is some(time)
+    and time >= entered + arrival.min_time(timetable)
+    and not is_held_at(timetable, situation.incidents, arrival, time)
 }
 
 pub spec fn is_held_at(timetable: Timetable, incidents: [Incident], step: Step, time: Int) -> Bool {

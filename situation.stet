@@ -29,7 +29,8 @@ pub data Report { event: Event, time: Time }
 pub data Situation {
   // The reports are complete up to this time. So each train is still where its furthest report left
   // it, and one with no report hasn't set out. But a train is taken to have come off single track
-  // if an opposing one is reported entering that, at a time by which it could have arrived.
+  // if an opposing one is reported entering that, at a time by which it could have arrived. It's
+  // likewise taken to have finished if the train that it forms is first reported at its platform.
   now: Time,
   // These may be in any order, and may leave out a train's earlier events. If two give the same
   // event, the later one in the list counts.
@@ -37,7 +38,7 @@ pub data Situation {
   // Include those that are over, for as long as delays should be traced to them.
   incidents: List<Incident>,
   // The trains that get spare carriages, and so don't wait for the train that would have formed
-  // them. One that's reported before that train has arrived is taken to have them too.
+  // them. One that's reported before that train is taken to have arrived has them too.
   spare_carriages: List<Text> = [],
   // The trains that are cancelled for their whole journey. None may have a report, or leave a train
   // that it forms without carriages.

@@ -82,8 +82,8 @@ spec fn Past.was_seen(self, id: Int) -> Bool {
         and @times[id] >= @times[id - 1] + @network.moves[id].min_time))
 }
 
-// Each train that has been placed is no further on than its own reports or an opposing train's
-// show.
+// Each train that has been placed is no further on than its own reports show, or those of an
+// opposing train or of the one that it forms.
 pub spec fn Past.has_evidence(self, incidents: Incidents) -> Bool {
   every train, next in @next_moves {
     @network.routes.get(train) is some(route)
@@ -94,7 +94,26 @@ pub spec fn Past.has_evidence(self, incidents: Incidents) -> Bool {
 }
 
 pub spec fn Past.is_evident(self, incidents: Incidents, id: Int) -> Bool {
-  @is_reported.get(id) == true or @shows_arrival(incidents, id, @now)
+  @is_reported.get(id) == true
+    or @shows_arrival(incidents, id, @now)
+    or any turn in @network.turns {
+      turn.arrival == id and @keeps(turn) and @shows_carriages(incidents, turn)
+    }
+}
+
+// The next train is first reported at the first one's platform, when that could have arrived.
+pub spec fn Past.shows_carriages(self, incidents: Incidents, turn: Turn) -> Bool {
+  opaque
+
+  seen = if @is_reported.get(turn.start) == true { turn.start } else { turn.start + 1 }
+  @network.share_resource(turn.arrival, turn.start)
+    and @network.step(turn.arrival).index > 0
+    and @is_reported.get(turn.arrival - 1) == true
+    and @is_reported.get(seen) == true
+    and @times.get(turn.arrival - 1) is some(entered)
+    and @times.get(seen) is some(time)
+    and time >= entered + @network.moves[turn.arrival].min_time
+    and not incidents.holds_at(turn.arrival, time)
 }
 
 // An opposing train's report shows that an arrival off single track was made by `deadline`.
@@ -128,6 +147,10 @@ proof fn evidence_lasts(before: Past, after: Past, incidents: Incidents) {
   require before.is_reported == after.is_reported, before.times.size == after.times.size
   require every id, time in after.times {
     if after.is_reported.get(id) == true { time == before.times[id] }
+  }
+
+  require every turn in before.network.turns {
+    if before.keeps(turn) { after.keeps(turn) }
   }
 
   claim every id: Int {
@@ -328,9 +351,58 @@ fn Past.add_turns(edit self, incidents: Incidents, spare_carriages: [Text]) fail
     invariant @has_only_turns(spare_carriages)
     invariant every done in @network.turns[..index] { @has_turn(spare_carriages, done) }
 
-    if has_spare[turn.next] or @overrules(turn) { continue }
-    @add_turn(incidents, turn)
+    if has_spare[turn.next] { continue }
+    seen = @carriages_seen(incidents, turn)
+    if seen is none and @overrules(turn) { continue }
+
+    @turns[turn.next] = turn
+    if seen is some(time) { @add_last_call(incidents, turn, time) }
+    @estimate_start(incidents, turn)
   }
+}
+
+// If the first train's reports end as it enters its last section, this is when the next is first
+// reported at its platform, provided that it could have arrived by then.
+fn Past.carriages_seen(self, incidents: Incidents, turn: Turn) -> Int? {
+  proved require @is_sound()
+  require turn.arrival > @network.route(turn.arrival).first
+  claim if result is some(time) { @may_finish(incidents, turn, time) }
+
+  Turn { arrival, start, .. } = turn
+  seen = try @next_report(start)
+  time = @times[seen]
+  is_shown = seen <= start + 1
+    and @network.resource(arrival) == @network.resource(start)
+    and @is_reported[arrival - 1]
+    and @next_report(arrival) is none
+    and time >= @times[arrival - 1] + @network.moves[arrival].min_time
+    and not incidents.is_held(arrival, time)
+  if is_shown { time } else { none }
+}
+
+// Takes a turn's first train to have arrived and finished as early as it could, and by `deadline`.
+fn Past.add_last_call(edit self, incidents: Incidents, turn: Turn, deadline: Int) {
+  proved require @is_sound() and @has_evidence(incidents) and @may_finish(incidents, turn, deadline)
+  proved require @network.has_all_turnarounds() and @network.turns.has(turn) and @keeps(turn)
+  claim @is_sound() and @has_evidence(incidents) and @keeps_reports_of(old self)
+
+  // An opposing train may already have shown that it arrived, and sooner.
+  arrival = turn.arrival
+  soonest = if @has(arrival) { @times[arrival] } else { @earliest(incidents, arrival) }
+  @times[arrival] = min(soonest, deadline)
+  @times[arrival + 1] = min(@earliest(incidents, arrival + 1), deadline)
+  @next_moves[turn.first] = arrival + 2
+  proof evidence_lasts(old self, self, incidents)
+}
+
+// The first train's last call has no report, and it can be taken to have been over by `deadline`.
+spec fn Past.may_finish(self, incidents: Incidents, turn: Turn, deadline: Int) -> Bool {
+  @shows_carriages(incidents, turn)
+    and @is_reported.get(turn.arrival) == false
+    and @is_reported.get(turn.arrival + 1) == false
+    and @times.get(turn.arrival - 1) is some(entered)
+    and @network.moves.get(turn.arrival) is some(move)
+    and entered + move.min_time <= deadline <= @now
 }
 
 // For each train, whether it has one of these names.
@@ -347,12 +419,13 @@ fn named_trains(network: Network, names: [Text]) -> List<Bool> fails BadSituatio
   listed
 }
 
-// Only estimates and turns differ.
+// Only estimates, turns and the last calls that those show differ.
 spec fn Past.keeps_reports_of(self, before: Past) -> Bool {
   identical(@network, before.network)
     and @now == before.now
     and @is_reported == before.is_reported
-    and @next_moves == before.next_moves
+    and @next_moves.size == before.next_moves.size
+    and (every train, next in @next_moves { next >= before.next_moves[train] })
     and @times.size == before.times.size
     and every id, time in @times {
       if @is_reported.get(id) == true { time == before.times[id] }
@@ -360,15 +433,10 @@ spec fn Past.keeps_reports_of(self, before: Past) -> Bool {
 }
 
 // If the next train has set out with no report of that, it's taken to have waited.
-fn Past.add_turn(edit self, incidents: Incidents, turn: Turn) {
+fn Past.estimate_start(edit self, incidents: Incidents, turn: Turn) {
   proved require @is_sound() and @has_evidence(incidents)
   claim @is_sound() and @has_evidence(incidents) and @keeps_reports_of(old self)
-  claim @turns.size == old @turns.size and 0 <= turn.next < @turns.size
-  claim every train, found in @turns {
-    found == if train == turn.next { turn } else { (old @turns)[train] }
-  }
 
-  @turns[turn.next] = turn
   first = if @is_reported[turn.start] { turn.start + 1 } else { turn.start }
   if @next_report(first) is some(reported) { @fill_gap(incidents, first, reported) }
   proof evidence_lasts(old self, self, incidents)

@@ -50,6 +50,7 @@ pub proof fn steps_are_timed(
   forecast: Forecast,
 ) {
   require shows_reports(forecast, situation, past, incidents, times), past.has_evidence(incidents)
+  require past.network.has_all_turnarounds(), past.has_turns(situation.spare_carriages)
   claim rules.times_every_step(past.network.timetable, situation, forecast)
 
   network = past.network
@@ -62,7 +63,41 @@ pub proof fn steps_are_timed(
     latest = past.next_moves[step.train] - 1
     seen = if past.is_evident(incidents, latest) { latest } else { latest - 1 }
     arrival_is_shown(situation, past, incidents, times, forecast, seen, past.now)
+    if network.turns.first_where(
+      turn => turn.arrival == seen and past.keeps(turn) and past.shows_carriages(incidents, turn)
+    ) is some(turn) {
+      carriages_are_shown(situation, past, incidents, times, forecast, turn)
+    }
   }
+}
+
+proof fn carriages_are_shown(
+  situation: Situation,
+  past: Past,
+  incidents: Incidents,
+  times: [Int],
+  forecast: Forecast,
+  turn: Turn,
+) {
+  spec network = past.network
+  spec timetable = network.timetable
+
+  require shows_reports(forecast, situation, past, incidents, times)
+  require network.has_all_turnarounds(), past.has_turns(situation.spare_carriages)
+  require past.keeps(turn), past.shows_carriages(incidents, turn)
+
+  claim rules.is_shown_by_next_train(timetable, situation, forecast, network.step(turn.arrival))
+
+  turnaround = timetable.turnarounds.first_where(
+    each => turn.stands_for(timetable, network.routes, each)
+  ) else never
+  (arrival, start) = (network.step(turn.arrival), network.step(turn.start))
+  resources_are_tracks(network, turn.arrival, turn.start)
+  prove rules.turns_between(timetable, turnaround, arrival, start)
+  prove not situation.spare_carriages.has(turnaround.next)
+  prove network.move_of(arrival.previous()) == turn.arrival - 1
+  prove network.move_of(start.next()) == turn.start + 1
+  prove rules.shows_carriages(timetable, situation, forecast, arrival, start)
 }
 
 // The engine's reports and incidents are the caller's, and the forecast repeats the reports.

@@ -25,7 +25,8 @@ pub fn turnings(timetable: Timetable, situation: Situation, stays: [Stay]) -> Li
 }
 
 // The trains whose reports end as they enter their last section, and that are taken to have arrived
-// because the train that they form is first reported at their platform. Each has that report's time.
+// because the train that they form is first reported at their platform. Each has that report's
+// time.
 pub fn shown_by_next_trains(timetable: Timetable, situation: Situation) -> Map<Text, Int> {
   Map.of_pairs(timetable.turnarounds.filter_map(turnaround => {
     (one, other) = (named(timetable, turnaround.first), named(timetable, turnaround.next))
@@ -33,7 +34,9 @@ pub fn shown_by_next_trains(timetable: Timetable, situation: Situation) -> Map<T
     (entry, entered) = try journey_reports(situation, one).last()
     (place, seen) = try journey_reports(situation, other).first()
     is_held = situation.incidents.any(
-      each => each.effect is :holds(event, until) and event == arrival_at(one, last) and until > seen
+      each => each.effect is :holds(event, until)
+        and event == arrival_at(one, last)
+        and until > seen
     )
 
     is_shown = entry == (Event { visit: visit_at(one, last - 1), side: :departure })
@@ -48,11 +51,13 @@ pub fn shown_by_next_trains(timetable: Timetable, situation: Situation) -> Map<T
 
 // A train's reports, in the order of its journey.
 fn journey_reports(situation: Situation, train: Train) -> List<(Event, Int)> {
-  List.filled_by(2 * train.calls.size, step => {
-    Event { visit: visit_at(train, step / 2), side: Side.all[step % 2] }
-  }).filter_map(event => {
-    (event, Int(try situation.reports.last_where(report => report.event == event)?.time))
-  })
+  List
+    .filled_by(2 * train.calls.size, step => {
+      Event { visit: visit_at(train, step / 2), side: Side.all[step % 2] }
+    })
+    .filter_map(event => {
+      (event, Int(try situation.reports.last_where(report => report.event == event)?.time))
+    })
 }
 
 pub fn named(timetable: Timetable, name: Str) -> read Train {
