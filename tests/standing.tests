@@ -65,3 +65,26 @@ test z_at_b {
   1 => "C 500 530, B 940 970"
   2 => "C 500 530, B 830 860"
 }
+
+test "carriages keep their platform when their train and another working both give way" {
+  trains: List<Train> = [
+    train("P", "B2 900 930, C1 1170 1200"),
+    train("V", "C1 1260 1290, B2 1590 1620, A1 1800 1830"),
+    train("Q", "B1 0 30, A1 270 300"),
+    train("W", "A1 360 390, B2 510 540, C1 840 870"),
+    train("X", "B2 1680 1980, A2 2220 2250"),
+  ]
+  timetable = Timetable {
+    ..line("ABC", :double, trains),
+    turnarounds: [forms("P", "V", 60), forms("Q", "W", 60)],
+  }
+
+  forecast = predict(timetable, [
+    fault("door", departure("P", "C"), 4080),
+    fault("crew", arrival("Q", "B"), 3300),
+  ])
+  expect times(forecast, "P") == "B 900 930, C 1170 4080"
+  expect times(forecast, "V").starts_with("C 4110 4140,")
+  expect times(forecast, "W").ends_with("C 4170 4200")
+  expect times(forecast, "X") == "B 1680 1980, A 2220 2250"
+}
