@@ -1,12 +1,17 @@
 // Carriages that stand at a platform keep other trains out of it.
 
+import random { Rng }
 import ../forecast { Forecast }
-import ../situation { Event }
+import ../situation { Event, Incident, Side, Situation }
 import ../timetable { Timetable, Train }
+import ./generated { forecast_again }
+import ./inspector { all_stays }
 import ./lines {
   arrival, causes, departure, fault, forms, line, predict, predict_from, times, train,
 }
 import ./turnarounds { door }
+import ./turning { turnings }
+import ./worlds { World, random_circulation, visit_at }
 
 // X needs the platform where U's carriages wait to form V.
 fn terminus(v_platform: Str = "B1") -> Timetable {
@@ -66,7 +71,8 @@ test z_at_b {
   2 => "C 500 530, B 830 860"
 }
 
-test "carriages keep their platform when their train and another working both give way" {
+// Two workings use C1, and X can pass both at B.
+fn shared_terminus() -> Timetable {
   trains: List<Train> = [
     train("P", "B2 900 930, C1 1170 1200"),
     train("V", "C1 1260 1290, B2 1590 1620, A1 1800 1830"),
@@ -74,12 +80,14 @@ test "carriages keep their platform when their train and another working both gi
     train("W", "A1 360 390, B2 510 540, C1 840 870"),
     train("X", "B2 1680 1980, A2 2220 2250"),
   ]
-  timetable = Timetable {
+  Timetable {
     ..line("ABC", :double, trains),
     turnarounds: [forms("P", "V", 60), forms("Q", "W", 60)],
   }
+}
 
-  forecast = predict(timetable, [
+test "carriages keep their platform when their train and another working both give way" {
+  forecast = predict(shared_terminus(), [
     fault("door", departure("P", "C"), 4080),
     fault("crew", arrival("Q", "B"), 3300),
   ])
@@ -87,4 +95,34 @@ test "carriages keep their platform when their train and another working both gi
   expect times(forecast, "V").starts_with("C 4110 4140,")
   expect times(forecast, "W").ends_with("C 4170 4200")
   expect times(forecast, "X") == "B 1680 1980, A 2220 2250"
+}
+
+// Holds about half of the trains, each at any arrival or departure and for up to `longest` seconds.
+fn breakdowns(edit rng: Rng, timetable: Timetable, longest: Int) -> List<Incident> {
+  timetable.trains.filter_map(held => {
+    if rng.below(2) == 0 { return none }
+    index = rng.below(held.calls.size)
+    event = Event { visit: visit_at(held, index), side: Side.all[rng.below(2)] }
+    fault(held.name, event, held.calls[index].departure + rng.below(longest))
+  })
+}
+
+test "however many trains break down, none is predicted into a platform where carriages stand" (
+  seed: u64,
+) {
+  var rng = random.new(seed)
+  for (timetable, longest, days) in [
+    (shared_terminus(), 7200, 20),
+    (random_circulation(edit rng).timetable, 400, 3),
+  ] {
+    for _ in 0..days {
+      world = World { timetable, incidents: breakdowns(edit rng, timetable, longest) }
+      for now in [0, rng.below(longest)] {
+        stays = all_stays(timetable, forecast_again(world, now))
+        for turn in turnings(timetable, Situation { now, reports: [], incidents: [] }, stays) {
+          expect turn.intruders(stays) == []
+        }
+      }
+    }
+  }
 }
