@@ -175,11 +175,14 @@ fn Order.yielding_to(self, id: MoveId, yields: fn(MoveId) -> Bool) -> MoveId? {
   if yields(ahead) and not yields(id) and not @is_booked(ahead) { ahead } else { none }
 }
 
-// Of the moves that are queued from `first` to `last`, puts those that yield at the back.
+// Of the moves that are queued from `first` to `last`, puts those that yield at the back. A train
+// whose carriages stand there only yields along with the one that brings them.
 fn Order.put_back(edit self, first: MoveId, last: MoveId, yields: fn(MoveId) -> Bool) {
   claim @keeps_bookings_of(old self)
 
   if @is_booked(first) { panic("a booked move can't be put back") }
   count = @slots[last] + 1 - @slots[first]
-  _ = @apply_span(@putting_last(@network.resource(first), @slots[first], count, yields))
+  span =
+    @putting_last(@network.resource(first), @slots[first], count, id => yields(@occupied_by(id)))
+  _ = @apply_span(span)
 }
