@@ -10,12 +10,16 @@ import ./worlds { World }
 
 data Day { world: World, now: Int, forecast: Forecast, stays: List<Stay>, turns: List<Turning> }
 
-// Where the forecast at `now` has a train wait for later ones, and shouldn't.
-pub fn unfair_waits(world: World, now: Int) -> List<Text> {
+fn Day.new(world: World, now: Int) -> Day {
   forecast = forecast_again(world, now)
   stays = all_stays(world.timetable, forecast)
   turns = turnings(world.timetable, Situation { now, reports: [], incidents: [] }, stays)
-  day = Day { world, now, forecast, stays, turns }
+  Day { world, now, forecast, stays, turns }
+}
+
+// Where the forecast at `now` has a train wait for later ones, and shouldn't.
+pub fn unfair_waits(world: World, now: Int) -> List<Text> {
+  day = Day(world, now)
   var found = List<Text>()
   for train in world.timetable.trains {
     journey = day.stays.filter(stay => stay.train == train.name)
@@ -29,6 +33,76 @@ pub fn unfair_waits(world: World, now: Int) -> List<Text> {
   }
 
   found
+}
+
+// Where the forecast at `now` keeps a train from a platform for later ones, though its lateness
+// alone wouldn't have put it in their way.
+pub fn needless_waits_outside(world: World, now: Int) -> List<Text> {
+  day = Day(world, now)
+  var found = List<Text>()
+  for train in world.timetable.trains {
+    journey = day.stays.filter(stay => stay.train == train.name)
+    for index, stay in journey {
+      if stay.place is not :platform(_, _) { continue }
+      passing = day.ahead_of(stay).filter(other => is_later(other, stay))
+      for other in passing {
+        if day.turns.any(turn => turn.next == other and turn.stands(day.stays)) { continue }
+
+        // A train that's let past brings along those that are ahead of it.
+        since = other.start.timing.expected
+        ready = day.earliest(journey, journey, index, since)
+        clear_run = day.clear_run(journey[index..], ready)
+        if ready < stay.start.timing.expected
+            and not passing.any(
+              each => each.start.timing.expected >= since and day.is_in_the_way(clear_run, each)
+            ) {
+          found.push("{stay.start.event}, for {other.train}")
+        }
+      }
+    }
+  }
+
+  found
+}
+
+// The rest of a journey, if it began at `start` and nothing held it up. Carriages that stand at its
+// last platform stay until they could leave.
+fn Day.clear_run(self, journey: [Stay], start: Int) -> List<Stay> {
+  var run = copy journey, time = start
+  for edit stay in run {
+    stay.start.timing.expected = time
+    time = max(max(time + stay.end.min_time, stay.end.timing.scheduled), @now)
+    stay.end.timing.expected = time
+  }
+
+  if @turns.first_where(each => each.first == journey.last() and each.stands(@stays))
+      is some(turn) {
+    edit last = run[run.size - 1]
+    Stay { start: comes, end: leaves, .. } = turn.next
+    (_, free) = Turning { ..turn, first: last }.wait(@world.timetable, comes) else panic("no wait")
+    last.end.timing.expected = max(
+      max(leaves.timing.scheduled, free + leaves.min_time),
+      max(last.start.timing.expected + turn.min_turn, @now),
+    )
+  }
+
+  run
+}
+
+// Whether a run would hold up the train that makes the stay `other`, by going first all along the
+// track that they share from there.
+fn Day.is_in_the_way(self, run: [Stay], other: Stay) -> Bool {
+  theirs = @stays.filter(stay => stay.train == other.train)
+  first = theirs.find(other) else panic("no stay")
+  for direction in [1, -1] {
+    for count, own in run {
+      behind = theirs.get(first + direction * count) else break
+      (start, end) = earliest_behind(@world.timetable, own, behind) else break
+      if start > behind.start.timing.expected or end > behind.end.timing.expected { return true }
+    }
+  }
+
+  false
 }
 
 // Whether the train could have stopped giving way at some point, up to stay `last`, and that would
