@@ -122,6 +122,9 @@
 - So are any others that would be stuck in that train's way, and the whole wait of each counts.
 - A train isn't kept back outside a station, or from coming to its first platform, unless it's so
   late that it would give way there anyway.
+- Nor does it give way there to a later train unless its lateness alone would put it in that one's way,
+  if it ran on at its minimum times with nothing to hold it. If the other train then turns out so late
+  that it no longer would, the turn is handed back whatever that costs.
 - Any other train that's on time never gives up a turn that the timetable gave it. If untangling the
   reports takes one, it's handed back whatever that costs, where that alone keeps the train on time.
 - An overtake is listed where two trains come in on one line and leave on one line in the other order.

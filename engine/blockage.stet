@@ -100,7 +100,10 @@ fn may_wait_at(outlook: Outlook, id: MoveId, passing: MoveId) -> Bool {
 
   is_departure = id % 2 == 1
   delay = times[id] - network.moves[id].scheduled
-  is_departure or (delay > 0 and contest.would_give_way(order, id, delay, passing, times))
+  is_departure
+    or (delay > 0
+      and contest.would_give_way(order, id, delay, passing, times)
+      and contest.may_wait_for(outlook, id, passing))
 }
 
 // A first look, which goes by just the two trains and those that are booked.

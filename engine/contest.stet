@@ -29,7 +29,24 @@ pub fn judge(outlook: Outlook, id: MoveId, rival: MoveId) -> Verdict {
     saving(outlook, id, rival, rival_loss),
     cost(outlook, id, own_loss),
   )
-  if pays { :give_way } else { :go_first }
+  if pays and may_wait_for(outlook, id, rival) { :give_way } else { :go_first }
+}
+
+// A train is kept from a platform for a later one only if its lateness alone would put it in that
+// one's way. So whatever is going to hold it up from there on is left out.
+pub fn may_wait_for(outlook: Outlook, id: MoveId, rival: MoveId) -> Bool {
+  Outlook { network, order, times, .. } = outlook
+  is_departure = id % 2 == 1
+  if is_departure or is_earlier(network, rival, id) { return true }
+
+  var clear_run: List<Int> = [times[id]]
+  for move in id + 1..=parting(network, id, rival) {
+    clear_run.push(
+      max(network.ready_time(move, clear_run[move - id - 1]), order.carriages.past.now)
+    )
+  }
+
+  hinders(order, id, rival, move => clear_run[move - id], move => times[move])
 }
 
 // A tie leaves the timetable's order as it is, so it goes to the passing trains if they're earlier.
@@ -143,10 +160,10 @@ pub fn Trial.loses_connection(self, outlook: Outlook) -> Bool {
   false
 }
 
-// Whether the change keeps a rival on time, and lets only earlier trains past.
-pub fn Trial.keeps_on_time(self, network: Network, rival: MoveId) -> Bool {
-  @after.get(rival) == network.moves[rival].scheduled
-    and @passing.all(other => is_earlier(network, other, @idle.held))
+// Whether the change lets a rival go as soon as it's ready, and lets only earlier trains past.
+pub fn Trial.ends_wait(self, outlook: Outlook, rival: MoveId) -> Bool {
+  @after.get(rival) == outlook.times[rival]
+    and @passing.all(other => is_earlier(outlook.network, other, @idle.held))
 }
 
 // Whether a train would have held up a rival by going first, if it had run `delay` seconds late.

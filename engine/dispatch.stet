@@ -329,13 +329,16 @@ fn Dispatcher.lets_past_jam(edit self, id: MoveId) -> Bool {
   false
 }
 
-// Whether untangling the reports gave this move the turn of a rival that's still on time. That's
-// handed back whatever it costs, since the rival's delay would have no cause.
+// Whether this move has a rival's turn, and hands it back whatever that costs, since the rival's
+// wait would have no cause. Either untangling the reports took it from a train that's still on
+// time, or this train is now so late that the other is kept from a platform for nothing.
 fn Dispatcher.owes_turn(self, id: MoveId, rival: MoveId) -> Bool {
-  @delay(rival) == 0
+  is_punctual = @delay(rival) == 0
     and @times[rival] < @network.moves[id].scheduled
     and @passed[@network.resource(id)].has(rival)
-    and not @concessions.has((id, rival))
+  is_kept_out = @order.next_moves[@network.moves[rival].train] == rival
+    and not contest.may_wait_for(@outlook(), rival, id)
+  (is_punctual or is_kept_out) and not @concessions.has((id, rival))
 }
 
 // Puts the idle moves behind a rival, if that can be done and pays. The rival brings along every
@@ -444,7 +447,7 @@ fn Dispatcher.weigh(
   trial = Trial { idle, passing, before, after }
   gets_through = pass.map(each => each.gets_through(trial.after)) else true
   is_better = (gets_through and trial.pays(@outlook()) and not trial.loses_connection(@outlook()))
-    or (@owes_turn(id, rival) and trial.keeps_on_time(@network, rival))
+    or (@owes_turn(id, rival) and trial.ends_wait(@outlook(), rival))
 
   @order.apply(undo)
   proof reasons_last(@past, @incidents, old @order, @times, @order, @times)
