@@ -113,17 +113,23 @@ fn Audit.tally(self, step: Step, is_circular: Bool, is_in_vain: Bool) -> Tally {
   var tally = @own_tally(step)
   waits = @waits(step)
   for index, wait in waits {
+    if wait.until <= tally.reached() { continue }
+
     if @kept_back_by(tally, waits[index..]) is some(blockage) {
       if wait.kind is :lost_turn(_) and not is_circular { tally.share(wait.until, blockage) }
-    } else if wait.kind is :lost_turn(passing) | :late_passer(passing)
-        and not @would_hinder(passing, tally.shares.total) {
+    } else if wait.kind is not :in_turn and not @had_to_wait(tally, waits[index..]) {
       @add_standstill(edit tally, @situation.now, @fallback(step))
-    } else if wait.kind is :lost_turn(passing)
-        and not @would_hinder(passing, tally.shares.total, is_never_early: true) {
+    } else if wait.kind is :lost_turn(_)
+        and not @had_to_wait(tally, waits[index..], is_never_early: true) {
       @add_standstill(edit tally, wait.until, :unexplained(step.event))
     }
 
-    basis = if wait.kind is :lost_turn(_) { @own_lateness(tally) } else { @causes_of(wait.awaited) }
+    basis = if wait.kind is :lost_turn(passing) {
+      @own_lateness(tally, passing.behind)
+    } else {
+      @causes_of(wait.awaited)
+    }
+
     tally.share(wait.until, basis)
 
     // The forecast doesn't show what a train was expected to be held up by, if that has gone away.
@@ -248,12 +254,13 @@ fn Audit.fallback(self, step: Step) -> Origin {
   }
 }
 
-// The train's delay so far at this step, or else the last one that it's still to have.
-fn Audit.own_lateness(self, tally: Tally) -> Shares {
+// The train's delay so far at this step, or else the last one that it's still to have, or had as it
+// began the stay for which it was passed.
+fn Audit.own_lateness(self, tally: Tally, passed: Stay) -> Shares {
   var causes = copy tally.shares, step = copy tally.step
   while causes.total == 0
       and @stay_ending_at(step) is some(stay)
-      and not stay.start.timing.is_reported {
+      and (not stay.start.timing.is_reported or stay == passed) {
     step = stay.start
     causes = @causes_of(step.timing)
   }
@@ -314,16 +321,34 @@ fn Audit.waits_behind(self, passing: Passing, step: Step) -> List<Wait> {
   ]
 }
 
-// Whether the passed train, running `delay` late, would have held the other up on the track that
-// they share from here on. If not, it was standing for a reason of its own.
-fn Audit.would_hinder(self, passing: Passing, delay: Int, is_never_early: Bool = false) -> Bool {
+// Whether the delay so far put a train behind one of those that it has still to wait for, and so
+// behind all that come before that one. If not, it was standing for a reason of its own.
+fn Audit.had_to_wait(self, tally: Tally, waits: [Wait], is_never_early: Bool = false) -> Bool {
+  waits.any(wait => {
+    wait.kind is :lost_turn(passing) | :late_passer(passing)
+      and @would_hinder(tally, passing, is_never_early)
+  })
+}
+
+// Whether the passed train, going on with just the delay so far, would have held the other up on
+// the track that they share from here on. It may be on that already.
+fn Audit.would_hinder(self, tally: Tally, passing: Passing, is_never_early: Bool) -> Bool {
+  entered = @stay_ending_at(tally.step)?.start
   @shared(passing).any(((mine, theirs)) => {
     var other = copy theirs
     if is_never_early {
       other = retimed(other, step => max(step.timing.expected, step.timing.scheduled))
     }
 
-    @loss(@supposed(mine, step => step.timing.scheduled + delay), other) > 0
+    supposed = @supposed(mine, step => {
+      if step == entered {
+        step.timing.expected
+      } else {
+        step.timing.scheduled + tally.shares.total
+      }
+    })
+
+    @loss(supposed, other) > 0
   })
 }
 
