@@ -23,6 +23,7 @@
 11. Turnarounds never cause a gridlock: reports that are accepted without them are accepted with them.
 12. A cancelled train is never given a time, or blamed for another train's delay.
 13. No connection is promised from or to a cancelled train.
+14. A wait that a train's known delay brought about keeps its causes once it's reported as forecast.
 
 ## Other rules
 
@@ -152,10 +153,12 @@
   any time by which the other train is late too. If its known delay wouldn't have put it in that
   train's way, its wait up to `now` counts as time that only the reports show, even where an earlier
   forecast had it stand aside.
+- Its known delay is enough if it put the train onto its present track behind the other, or in the way
+  of one that had to follow the other. That includes the time that it has by then waited for others.
 - A punctual train that's put back for a jam is blamed on the head of that jam, even if later choices
   clear its way.
 - A turn that's lost only because the other train is reported early is `unexplained`. So is one that's
-  lost by a train that's reported to have made up its delay.
+  lost by a train that's reported to have made up its delay before it came to that track.
 - An origin that reaches a train by several routes is one cause, with the chain of the larger part.
   Incidents with the same name are one origin.
 - A wait can be traced to a feeder although the connection is listed as missed, which it is whenever

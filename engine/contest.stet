@@ -166,18 +166,6 @@ pub fn Trial.ends_wait(self, outlook: Outlook, rival: MoveId) -> Bool {
     and @passing.all(other => is_earlier(outlook.network, other, @idle.held))
 }
 
-// Whether a train would have held up a rival by going first, if it had run `delay` seconds late.
-// `time_of` gives the rival's times.
-pub fn would_hinder(
-  order: Order,
-  id: MoveId,
-  delay: Int,
-  rival: MoveId,
-  time_of: fn(MoveId) -> Int,
-) -> Bool {
-  hinders(order, id, rival, move => order.network.moves[move].scheduled + delay, time_of)
-}
-
 // Whether a train would hold up a rival by going first, if the two had these times.
 pub fn hinders(
   order: Order,

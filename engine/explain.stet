@@ -165,10 +165,12 @@ fn Explanation.explain(edit self, id: MoveId, may_wait: Bool) fails NotYet {
     @blame_incidents(id, edit blame)
     holdups = @holdups(id, scheduled + blame.total)
     for index, holdup in holdups {
+      if @unblamed(id, holdup.until, blame) <= 0 { continue }
+
       obstacle = @obstacle(id, holdups[index..], blame)
-      if obstacle is none and @was_stopped_anyway(holdup, blame) {
+      if obstacle is none and @was_stopped_anyway(id, holdups[index..], blame) {
         @blame_standstill(id, @past.now, @fallback(id), edit blame)
-      } else if obstacle is none and @was_passed_early(holdup, blame) {
+      } else if obstacle is none and @was_passed_early(id, holdups[index..], blame) {
         @blame_standstill(id, holdup.until, :unexplained(id), edit blame)
       }
 
@@ -190,20 +192,39 @@ fn Explanation.fallback(self, id: MoveId) -> Source {
   if @incidents.longest_hold(id) is some(incident) { :incident(incident) } else { :unexplained(id) }
 }
 
-// Whether a train that another passed had no need to wait for it, given the delay that's known so
-// far. It was then standing for a reason of its own, which an earlier incident mustn't be blamed
-// for.
-fn Explanation.was_stopped_anyway(self, holdup: Holdup, blame: Blame) -> Bool {
-  holdup.is_out_of_turn
-    and not contest.would_hinder(@order, holdup.behind, blame.total, holdup.ahead, id => @times[id])
+// Whether a train had no need to wait for any of the others that were still to pass it, given the
+// delay that's known so far. It was then standing for a reason of its own, which an earlier
+// incident mustn't be blamed for.
+fn Explanation.was_stopped_anyway(self, id: MoveId, holdups: [Holdup], blame: Blame) -> Bool {
+  holdups[0].is_out_of_turn and not @would_hinder(id, holdups, blame, move => @times[move])
 }
 
-// Whether a train's delay so far wouldn't have lost it its turn, if the other hadn't been early.
-fn Explanation.was_passed_early(self, holdup: Holdup, blame: Blame) -> Bool {
-  holdup.reason is :lost_turn
-    and not contest.would_hinder(@order, holdup.behind, blame.total, holdup.ahead, id => {
-      max(@times[id], @network.moves[id].scheduled)
-    })
+// Whether a train's delay so far wouldn't have lost it its turn, if the others hadn't been early.
+fn Explanation.was_passed_early(self, id: MoveId, holdups: [Holdup], blame: Blame) -> Bool {
+  holdups[0].reason is :lost_turn and not @would_hinder(id, holdups, blame, move => {
+    max(@times[move], @network.moves[move].scheduled)
+  })
+}
+
+// Whether a train would have held up any of these others by going first, if it had run as it did up
+// to a move and with just the delay in `blame` from then on. To let one of them by, it has to wait
+// for those before it too. `time_of` gives their times.
+fn Explanation.would_hinder(
+  self,
+  id: MoveId,
+  holdups: [Holdup],
+  blame: Blame,
+  time_of: fn(MoveId) -> Int,
+) -> Bool {
+  holdups.any(
+    holdup => contest.hinders(
+      @order,
+      holdup.behind,
+      holdup.ahead,
+      move => if move < id { @times[move] } else { @network.moves[move].scheduled + blame.total },
+      time_of,
+    )
+  )
 }
 
 // Blames the time up to `until` on `source`, apart from any for which the train's way was closed.
@@ -298,7 +319,7 @@ fn Explanation.blame_holdup(
 
 // The delay that a holdup is blamed on. A train that lost its turn has its obstacle to blame, or
 // else its own lateness, even if it's to make that up first. Lateness that's over lost it nothing,
-// since a train only gives way at a move that's still to come. It's none if there's no delay to
+// unless it came onto its present track behind the other train. It's none if there's no delay to
 // blame.
 fn Explanation.basis(
   edit self,
@@ -318,7 +339,7 @@ fn Explanation.basis(
 
   if obstacle is some(found) and @delay_behind(found, may_wait) is some(basis) { return basis }
   if blame.total > 0 { return blame }
-  for earlier in reverse @past.next_moves[@network.moves[id].train]..id {
+  for earlier in reverse min(@past.next_moves[@network.moves[id].train], holdup.behind)..id {
     if @account(earlier).blame.total > 0 { return @account(earlier).blame }
   }
 

@@ -28,7 +28,6 @@ fn Explanation.obstacle(self, id: MoveId, holdups: [Holdup], blame: Blame) -> Ob
   is_arrival = id % 2 == 0
   if is_arrival
       or not first.is_out_of_turn
-      or @unblamed(id, max(first.until, @past.now), blame) <= 0
       or (blame.total > 0
         and contest.would_give_way(@order, first.behind, blame.total, first.ahead, @times)) {
     return none
