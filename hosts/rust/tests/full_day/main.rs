@@ -292,6 +292,29 @@ fn a_real_gridlock_is_refused_while_other_trains_are_running() {
     assert!(matches!(result, Err(Error::Failed(BadSituation::Gridlock(_)))));
 }
 
+/// Q is so late that P and R have left C ahead of it, and it has to wait outside until P is back.
+#[test]
+fn a_tangle_on_another_line_leaves_the_large_railway_on_time() {
+    let punctual = Railway::new(&region::timetable()).unwrap().forecast(&unreported(0, vec![]));
+    for now in [21_600, 25_680, 50_000] {
+        let start = now - 1400;
+        let mut timetable = region::timetable();
+        region::add_short_line(&mut timetable, start);
+
+        let mut situation = unreported(now, vec![]);
+        situation.reports = reports_until(punctual.as_ref().unwrap(), now);
+        for (train, station, left) in [("P", "C", 930), ("Q", "D", 1300), ("R", "C", 1320)] {
+            let visit = Visit { train: train.into(), station: station.into(), earlier_visits: 0 };
+            let event = Event { visit, side: Side::Departure };
+            situation.reports.push(Report { event, time: start + left });
+        }
+
+        let mut tangled = forecast("tangle", &Railway::new(&timetable).unwrap(), &situation);
+        tangled.trains.retain(|train| !["P", "Q", "R"].contains(&train.name.as_str()));
+        assert_eq!(total_delay(&tangled), 0);
+    }
+}
+
 /// Every train that's running is out of turn, ahead of a whole morning's trains.
 #[test]
 fn the_morning_trains_never_set_out() {

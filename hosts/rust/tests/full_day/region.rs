@@ -88,6 +88,19 @@ pub fn with_turnarounds(berth: Berth) -> Timetable {
     timetable
 }
 
+/// Adds a line of its own with three trains, which are timetabled from `start` on. The track is single
+/// from A to C, and P turns back at A.
+pub fn add_short_line(timetable: &mut Timetable, start: i64) {
+    let stations = |names: &str| names.chars().map(String::from).collect::<Vec<_>>();
+    timetable.stations.push(station("A"));
+    add_tracks(timetable, &stations("ABC"), Track::Single, 60);
+    add_tracks(timetable, &stations("CD"), Track::Double, 60);
+    for (name, route, due) in [("P", "CBABC", 900), ("Q", "DCBA", 0), ("R", "CB", 1290)] {
+        let stop = |_| ("halt".into(), 30);
+        timetable.trains.push(train(name.into(), &stations(route), start + due, 300, stop));
+    }
+}
+
 fn both_ways(stations: &[String]) -> [(&'static str, Vec<String>); 2] {
     [("down", stations.to_vec()), ("up", stations.iter().rev().cloned().collect())]
 }
