@@ -24,6 +24,7 @@
 12. A cancelled train is never given a time, or blamed for another train's delay.
 13. No connection is promised from or to a cancelled train.
 14. A wait that a train's known delay brought about keeps its causes once it's reported as forecast.
+15. A tangle never delays a punctual train that keeps clear of it.
 
 ## Other rules
 
@@ -98,7 +99,9 @@
   still head-on on single track. Two trains at one platform are accepted, and leave in the order they
   came.
 - Reports are refused as a gridlock if no way is found for every train to finish. Each search stops
-  after 20,000 positions, so a very large tangle could be refused although it has a way out.
+  after 20,000 positions, so a very large tangle could be refused although it has a way out. Only the
+  trains that can't get out of a tangle's way in timetable order count toward that, and separate
+  tangles are searched separately.
 
 ### Dispatching
 - No time is predicted early anywhere, so a train doesn't pass a station early either. One that's
@@ -128,6 +131,8 @@
   that it no longer would, the turn is handed back whatever that costs.
 - Any other train that's on time never gives up a turn that the timetable gave it. If untangling the
   reports takes one, it's handed back whatever that costs, where that alone keeps the train on time.
+- A punctual train can also pass one that's coming off single track, together with those that
+  untangling left waiting to go onto it.
 - An overtake is listed where two trains come in on one line and leave on one line in the other order.
   If either starts at the station, it's listed where the second to come leaves first, out of its turn.
 - A connection is held if its passengers will be aboard within the allowed wait. Otherwise the train

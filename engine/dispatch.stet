@@ -16,7 +16,7 @@ import ./past { Past }
 import ./projection { Projection }
 import ./reasons { has_reasons, is_reason, reasons_last }
 import ./spacing { has_turned, has_waited, is_paced, is_spaced, keeps_pace, keeps_turns }
-import ./standstill { Standstill }
+import ./standstill { Standstill, Stop }
 
 pub type Dispatcher {
   network: read Network,
@@ -175,6 +175,7 @@ fn Dispatcher.settle(edit self, goal: MoveId, edit cleared: Set<MoveId>) {
           or @gives_way(id)
           or @brings_passed_train_up(id)
           or @lets_past_jam(id)
+          or @lets_past_tangle(id)
           or @keeps_train_back(ahead.filter_map(likely => blockage.find(@outlook(), likely.move))) {
         pending.truncate(1)
       } else if @to_settle_first(id, ahead, pending, edit cleared) is some(first) {
@@ -323,6 +324,36 @@ fn Dispatcher.lets_past_jam(edit self, id: MoveId) -> Bool {
       idle.add_jam(@order, @times, rival)
       if @lets_past(idle, rival, may_ask_others: false) { return true }
       blocked.push(approach)
+    }
+  }
+
+  false
+}
+
+// Untangling may have left trains queued behind a move that go on by the track that it leaves.
+// This lets a punctual train go ahead of them all, if that pays. Returns whether the order changed.
+fn Dispatcher.lets_past_tangle(edit self, id: MoveId) -> Bool {
+  proved require not @order.has_booked(id)
+  claim @keeps_bookings_of(old self)
+  claim result or @order.slots == old @order.slots
+
+  resource = @network.moves[id].enters else return false
+  if id == @network.route(id).first { return false }
+
+  var stuck = List<MoveId>()
+  for slot in @order.slots[id] + 1..@order.queues[resource].size {
+    other = @order.queues[resource][slot]
+    if @network.moves[other].scheduled >= @times[id] { break }
+
+    if @network.moves[other + 1].enters == @network.moves[id - 1].enters {
+      if not @passed[resource].has(other) { break }
+      stuck.push(other)
+    } else if not stuck.is_empty()
+        and @delay(other) + @delay(other + 1) == 0
+        and not @concessions.has((id, other)) {
+      var idle = Standstill.new(@carriages, @times, id)
+      for move in stuck { idle.add(Stop { move, blocked: move, until: @times[id] }) }
+      return @lets_past(idle, other, may_ask_others: false)
     }
   }
 

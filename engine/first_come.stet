@@ -5,30 +5,36 @@
 // meanwhile, but it can get stuck where untangling wouldn't.
 
 import ./carriages { Carriages }
+import ./layout
 import ./network { MoveId, Network, TrainId }
 import ./positions { Positions }
 
 // A train could make this move at this time, if nothing were in its way.
 data Ready { time: Int, due: Int, move: MoveId }
 
-fn is_sooner(a: Ready, b: Ready) -> Bool { (a.time, a.due) < (b.time, b.due) }
+fn is_sooner(a: Ready, b: Ready) -> Bool { (a.time, a.due, a.move) < (b.time, b.due, b.move) }
 
 // Runs the trains until they're all in turn, and returns whether they got that far. A train
 // only sets out along single track if it can get all the way to where it may wait. Unless this
-// `is_cautious`, trains that are just following the timetable are let off that.
+// `is_cautious`, trains that are just following the timetable are let off that. Those that keep
+// clear of the trouble always are, and keep their times and so their order.
 pub fn run(carriages: Carriages, edit positions: Positions, is_cautious: Bool) -> Bool {
   network = carriages.network
+  is_clear = clear_moves(carriages, positions)
   var ready = Heap<Ready>(), waiting_for = Map<TrainId, List<Ready>>()
   for train, next in positions.next_moves {
     if next <= network.routes[train].last and has_carriages(carriages, positions, next) {
-      ready.push(ready_at(network, next, carriages.past.now), is_sooner)
+      ready.push(ready_at(network, is_clear, next, carriages.past.now), is_sooner)
     }
   }
 
   while ready.pop(is_sooner) is some(first) {
     var last = first.move
     while not may_wait_after(network, last) { last += 1 }
-    if last > first.move and not is_cautious and follows_timetable(positions, first.move, last) {
+    if is_clear[last]
+        or (last > first.move
+          and not is_cautious
+          and follows_timetable(positions, first.move, last)) {
       last = first.move
     }
 
@@ -45,15 +51,36 @@ pub fn run(carriages: Carriages, edit positions: Positions, is_cautious: Bool) -
 
     if last < network.routes[train].last {
       running = network.moves[first.move + 1..last + 2].sum(move => move.min_time)
-      ready.push(ready_at(network, last + 1, first.time + running), is_sooner)
-    } else if positions.are_all_in_turn() {
+      ready.push(ready_at(network, is_clear, last + 1, first.time + running), is_sooner)
+    } else if not is_clear[last] and positions.are_all_in_turn() {
       return true
     } else if carriages.next_trip(train) is some(next) {
-      ready.push(ready_at(network, positions.next_moves[next], first.time), is_sooner)
+      ready.push(ready_at(network, is_clear, positions.next_moves[next], first.time), is_sooner)
     }
   }
 
   positions.are_all_in_turn()
+}
+
+// For each move, whether timetable order keeps it clear of every train that's overdue or out of
+// turn, and of all that would wait for those.
+fn clear_moves(carriages: Carriages, positions: Positions) -> List<Bool> {
+  (network, past) = (carriages.network, carriages.past)
+  entries = positions.trains_out_of_turn().map(train => positions.next_moves[train] - 1)
+  var track = Set.of(entries.map(entry => network.resource(entry)))
+  var is_clear = List.filled(network.moves.size, true)
+  for id in layout.by_schedule(network.moves) {
+    if positions.has_made(id) { continue }
+    used = network.resources_used(id)
+    if used.any(resource => track.has(resource))
+        or (id > network.route(id).first and network.moves[id].scheduled < past.now)
+        or (past.carriage_wait(id) is some(wait) and not is_clear[wait.after]) {
+      is_clear[id] = false
+      track.extend(used)
+    }
+  }
+
+  is_clear
 }
 
 fn has_carriages(carriages: Carriages, positions: Positions, id: MoveId) -> Bool {
@@ -61,9 +88,9 @@ fn has_carriages(carriages: Carriages, positions: Positions, id: MoveId) -> Bool
   positions.has_made(wait.after)
 }
 
-fn ready_at(network: Network, move: MoveId, time: Int) -> Ready {
+fn ready_at(network: Network, is_clear: [Bool], move: MoveId, time: Int) -> Ready {
   due = network.moves[move].scheduled
-  Ready { time: max(time, due), due, move }
+  Ready { time: if is_clear[move] { due } else { max(time, due) }, due, move }
 }
 
 // Whether a train has its turn for these moves, and those that are in its way are in turn too.

@@ -267,6 +267,11 @@ pub fn Network.resource(self, id: MoveId) -> ResourceId {
   @moves[id].enters else panic("a train's last move enters nothing")
 }
 
+// The resources that a move leaves and enters.
+pub fn Network.resources_used(self, id: MoveId) -> List<ResourceId> {
+  @moves[max(id - 1, @route(id).first)..id + 1].filter_map(move => move.enters)
+}
+
 pub fn Network.kind(self, id: MoveId) -> Kind { @tracks.resources[@resource(id)].kind }
 
 // Whether two moves onto one resource may be on it together, one behind the other.

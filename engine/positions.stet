@@ -10,7 +10,8 @@ import ./tracks { ResourceId }
 import ./turns { Turn }
 
 pub type Positions {
-  network: read Network,
+  pub readonly network: read Network,
+  past: read Past,
   pub readonly next_moves: List<MoveId>,
   // The moves that have been tried out since the reports.
   pub readonly made: List<MoveId> = [],
@@ -44,7 +45,7 @@ pub fn Positions.new(network: Network, past: Past) -> Positions fails BadSituati
     every resource, occupants in result.occupants { lists_occupants(past, resource, occupants) }
   }
 
-  var positions = Positions { network, next_moves: past.next_moves }
+  var positions = Positions { network, past, next_moves: past.next_moves }
   for resource, users in network.users {
     occupants = occupants_of(past, resource)
     if network.tracks.resources[resource].kind is :single_track
@@ -94,6 +95,12 @@ pub fn Positions.with_only(take self, trains: [TrainId]) -> Positions {
     if not kept.has(train) { @next_moves[train] = route.last + 1 }
   }
 
+  @with_way_clear_for(trains)
+}
+
+// Leaves only these trains in anyone's way. The others still have their turns in the timetable.
+pub fn Positions.with_way_clear_for(take self, trains: [TrainId]) -> Positions {
+  kept = Set.of(trains.flat_map(train => @trips(train)))
   for edit entries in @occupants {
     entries.retain(entry => kept.has(@network.moves[entry].train))
   }
@@ -169,6 +176,29 @@ pub fn Positions.has_turn(self, last: MoveId) -> Bool {
   }
 
   true
+}
+
+// The other trains' moves that are still to enter a resource before this one does, by the
+// timetable.
+pub fn Positions.due_before(self, id: MoveId) -> List<MoveId> {
+  resource = @network.moves[id].enters else return []
+  train = @network.moves[id].train
+  @expected[resource].filter(other => {
+    @is_due_before(other, id) and @network.moves[other].train != train and not @has_made(other)
+  })
+}
+
+// A move that a train's next one has to wait for, if it's to be made in timetable order.
+pub fn Positions.awaited_by(self, id: MoveId) -> MoveId? {
+  if @past.carriage_wait(id) is some(wait) and not @has_made(wait.after) { return wait.after }
+  @due_before(id).first() else @blockers(id).first().map(train => @next_moves[train])
+}
+
+// The trains that are on the same resource as this one, if it's on any.
+pub fn Positions.trains_with(self, train: TrainId) -> List<TrainId> {
+  (entry, place) = @place_of(train)
+  if place is none { return [] }
+  @occupants[@network.resource(entry)].map(other => @network.moves[other].train)
 }
 
 fn Positions.is_due_before(self, a: MoveId, b: MoveId) -> Bool {

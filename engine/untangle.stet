@@ -3,9 +3,12 @@
 // The timetable's order may then lead to a gridlock, so some moves have to come first. This only
 // finds an order that works. The dispatcher improves on it.
 
+part tangle
+
 import ../situation { BadSituation }
 import ./network { MoveId, Network, TrainId }
 import ./positions { Positions }
+import ./tracks { ResourceId }
 
 // Whether a gridlock can be avoided is an NP-complete question, so one train's search has to stop
 // somewhere.
@@ -13,25 +16,18 @@ const max_positions_tried = 20_000
 
 // Moves that can be made one after another, and that leave every train in turn.
 pub fn moves_back_to_order(network: Network, start: Positions) -> List<MoveId> fails BadSituation {
-  var trains = start.trains_out_of_turn(), promoted = Set<TrainId>()
+  var trains = start.trains_out_of_turn(), promoted = Set<TrainId>(), tangles = List<Tangle>()
   loop {
-    var positions = copy start
+    var positions = clear_tangles(network, start, edit tangles)
+    trains.retain(train => not tangles.any(tangle => tangle.trains.has(train)))
     stuck = settle_one_by_one(network, edit positions, trains) else return positions.made
 
     // An earlier train may have been sent into this one's way, so try again with this one first.
     if stuck != trains[0] and promoted.add(stuck) {
       trains.sort_by(train => train != stuck)
-      continue
+    } else {
+      tangles.push(Tangle(network, start, stuck, [stuck]))
     }
-
-    // The last resort considers every move of every train.
-    positions.undo_to(start.made.size)
-    everyone = Search { targets: trains, helpers: start.running_trains() }
-    if not everyone.run(network, edit positions) {
-      fail :gridlock(network.timetable.trains[stuck].name)
-    }
-
-    return positions.made
   }
 }
 
