@@ -54,6 +54,7 @@
 - Until the next train is reported, its carriages are taken to go to a siding if another train is
   reported at their platform after they came, or if the reports leave no other way for every train to
   finish. The next train still waits for them. Where any of several would do, no more go than have to.
+  With more than 20 trains out of turn, only the quicker searches are tried before a siding is assumed.
 - That other train's report may be of its arrival or its departure. An arrival that's only implied by
   a later report counts too, as early as it could be. In a tie, the one that was due first came first.
 - If a later report shows that the next train has set out, it's taken to have waited for its carriages

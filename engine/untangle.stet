@@ -14,6 +14,10 @@ import ./tracks { ResourceId }
 // somewhere.
 const max_positions_tried = 20_000
 
+// To avoid a siding, the last resort may send carriages round all day before other trains that are
+// out of turn have moved. With more of those than this, that's slow and does more harm than good.
+const max_trains_for_siding = 20
+
 // Moves that can be made one after another, and that leave every train in turn.
 pub fn moves_back_to_order(network: Network, start: Positions) -> List<MoveId> fails BadSituation {
   var trains = start.trains_out_of_turn(), promoted = Set<TrainId>(), tangles = List<Tangle>()
@@ -25,6 +29,9 @@ pub fn moves_back_to_order(network: Network, start: Positions) -> List<MoveId> f
     // An earlier train may have been sent into this one's way, so try again with this one first.
     if stuck != trains[0] and promoted.add(stuck) {
       trains.sort_by(train => train != stuck)
+    } else if trains.size > max_trains_for_siding
+        and trains.any(each => start.leaves_carriages(each)) {
+      fail :gridlock(network.timetable.trains[stuck].name)
     } else {
       tangles.push(Tangle(network, start, stuck, [stuck]))
     }

@@ -316,10 +316,8 @@ fn a_tangle_on_another_line_leaves_the_large_railway_on_time() {
 }
 
 /// Every train that's running is out of turn, ahead of a whole morning's trains.
-#[test]
-fn the_morning_trains_never_set_out() {
-    let timetable = region::timetable();
-    let railway = Railway::new(&timetable).unwrap();
+fn leave_out_the_morning(timetable: &Timetable) {
+    let railway = Railway::new(timetable).unwrap();
     let mut situation = unreported(0, vec![]);
     let mut first = railway.forecast(&situation).unwrap();
     first.trains.retain(|train| train.calls[0].arrival.as_ref().unwrap().scheduled >= 12 * 3600);
@@ -327,4 +325,15 @@ fn the_morning_trains_never_set_out() {
     situation.now = 15 * 3600;
     situation.reports = reports_until(&first, situation.now);
     assert!(total_delay(&forecast("no morning trains", &railway, &situation)) > 0);
+}
+
+#[test]
+fn the_morning_trains_never_set_out() {
+    leave_out_the_morning(&region::timetable());
+}
+
+/// Far too many trains are out of turn to search at length for a way with fewer sidings.
+#[test]
+fn the_morning_trains_never_set_out_with_turnarounds_at_platforms() {
+    leave_out_the_morning(&region::with_turnarounds(Berth::Platform));
 }
