@@ -9,10 +9,15 @@ import ./layout
 import ./network { MoveId, Network, TrainId }
 import ./positions { Positions }
 
-// A train could make this move at this time, if nothing were in its way.
-data Ready { time: Int, due: Int, move: MoveId }
+// A train could make this move at this time, if nothing were in its way. `since` is how many moves
+// had been made when that became so.
+data Ready { time: Int, due: Int, since: Size, move: MoveId }
 
-fn is_sooner(a: Ready, b: Ready) -> Bool { (a.time, a.due, a.move) < (b.time, b.due, b.move) }
+// A tie goes to the train that was last on the move. That favors neither direction on a line, and
+// doesn't depend on trains elsewhere.
+fn is_sooner(a: Ready, b: Ready) -> Bool {
+  (a.time, a.due, b.since, a.move) < (b.time, b.due, a.since, b.move)
+}
 
 // Runs the trains until they're all in turn, and returns whether they got that far. A train
 // only sets out along single track if it can get all the way to where it may wait. Unless this
@@ -24,7 +29,7 @@ pub fn run(carriages: Carriages, edit positions: Positions, is_cautious: Bool) -
   var ready = Heap<Ready>(), waiting_for = Map<TrainId, List<Ready>>()
   for train, next in positions.next_moves {
     if next <= network.routes[train].last and has_carriages(carriages, positions, next) {
-      ready.push(ready_at(network, is_clear, next, carriages.past.now), is_sooner)
+      ready.push(ready_at(positions, is_clear, next, carriages.past.now), is_sooner)
     }
   }
 
@@ -46,16 +51,16 @@ pub fn run(carriages: Carriages, edit positions: Positions, is_cautious: Bool) -
     positions.run_to(last)
     train = network.moves[last].train
     for waiting in waiting_for.swap_remove(train) else [] {
-      ready.push(Ready { ..waiting, time: first.time }, is_sooner)
+      ready.push(Ready { ..waiting, time: first.time, since: positions.made.size }, is_sooner)
     }
 
     if last < network.routes[train].last {
       running = network.moves[first.move + 1..last + 2].sum(move => move.min_time)
-      ready.push(ready_at(network, is_clear, last + 1, first.time + running), is_sooner)
+      ready.push(ready_at(positions, is_clear, last + 1, first.time + running), is_sooner)
     } else if not is_clear[last] and positions.are_all_in_turn() {
       return true
     } else if carriages.next_trip(train) is some(next) {
-      ready.push(ready_at(network, is_clear, positions.next_moves[next], first.time), is_sooner)
+      ready.push(ready_at(positions, is_clear, positions.next_moves[next], first.time), is_sooner)
     }
   }
 
@@ -88,9 +93,10 @@ fn has_carriages(carriages: Carriages, positions: Positions, id: MoveId) -> Bool
   positions.has_made(wait.after)
 }
 
-fn ready_at(network: Network, is_clear: [Bool], move: MoveId, time: Int) -> Ready {
-  due = network.moves[move].scheduled
-  Ready { time: if is_clear[move] { due } else { max(time, due) }, due, move }
+fn ready_at(positions: Positions, is_clear: [Bool], move: MoveId, soonest: Int) -> Ready {
+  due = positions.network.moves[move].scheduled
+  time = if is_clear[move] { due } else { max(soonest, due) }
+  Ready { time, due, since: positions.made.size, move }
 }
 
 // Whether a train has its turn for these moves, and those that are in its way are in turn too.

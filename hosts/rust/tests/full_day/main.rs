@@ -253,6 +253,21 @@ fn a_lost_arrival_at_a_terminus_does_not_stop_the_forecast() {
     assert_eq!(total_delay(&forecast("lost last call", &railway, &situation)), 0);
 }
 
+/// The branch's trains then tie for its single track, and neither direction may always lose.
+#[test]
+fn a_branch_train_that_has_not_set_out_gets_away_within_the_half_hour() {
+    let railway = Railway::new(&region::with_turnarounds(Berth::Platform)).unwrap();
+    let first = railway.forecast(&unreported(0, vec![])).unwrap();
+    for (silent, now) in [("M9 branch up 62580", 63_280), ("M12 branch down 51780", 52_380)] {
+        let mut situation = unreported(now, vec![]);
+        situation.reports = reports_until(&first, now);
+        situation.reports.retain(|report| report.event.visit.train != silent);
+        let second = forecast("silent train", &railway, &situation);
+        let calls = &second.trains.iter().find(|train| train.name == silent).unwrap().calls;
+        assert!(calls[0].departure.as_ref().unwrap().expected < now + 1800);
+    }
+}
+
 #[test]
 fn nothing_has_run_all_day() {
     let railway = Railway::new(&region::timetable()).unwrap();
