@@ -348,7 +348,6 @@ fn Past.add_turns(edit self, incidents: Incidents, spare_carriages: [Text]) fail
 
   has_spare = named_trains(@network, spare_carriages)
   for index, turn in @network.turns {
-    invariant @has_only_turns(spare_carriages)
     invariant every done in @network.turns[..index] { @has_turn(spare_carriages, done) }
 
     if has_spare[turn.next] { continue }

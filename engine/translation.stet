@@ -568,7 +568,6 @@ proof fn turn_is_kept(
     and network.move_of(arrival.next()) == turn.arrival + 1
   prove network.move_of(start) == turn.start and network.move_of(start.next()) == turn.start + 1
   move_is_shown(past, times, forecast, turn.arrival + 1)
-  move_is_shown(past, times, forecast, turn.start)
   move_is_shown(past, times, forecast, turn.start + 1)
   prove past.has_made(turn.start) or spacing.has_turned(past, order, times, turn.start)
   prove past.has_made(turn.start + 1) or spacing.has_turned(past, order, times, turn.start + 1)
