@@ -57,7 +57,7 @@ had set out and the locals alternated between terminal platforms.
 With those trains joined by 2,400 turnarounds, the badly disrupted day takes about 1 s, or 2 to 3 s if
 the platforms are changed so that local and branch trains turn where they arrive. Finding out that
 carriages have to go to a siding can add a few seconds for each train. The worst that we measured were
-8 s and 3.9 GB when nearly every report was a little late, and 22 s, with those platforms, when a
+8 s and 3.9 GB when nearly every report was a little late, and 28 s, with those platforms, when a
 morning's trains had never set out.
 
 With any train cancelled, each call numbers the rest of the timetable again, which adds 30 to 60 ms.
