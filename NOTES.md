@@ -1,10 +1,5 @@
 # Notes
 
-## Open questions
-- Should the next train's report settle a connection from a train whose last arrival was lost? That
-  train may still be outside, if spare carriages weren't named. So rule 8 is kept: the report doesn't
-  limit how late it could have come, and the connection is `unknown` unless something else settles it.
-
 ## Rules that must always hold
 1. No train is predicted to leave a passenger stop early.
 2. Opposing trains are never predicted to share a single-track section, whatever reports are missing.
@@ -94,7 +89,8 @@
 - A train waits for a feeder whose arrival has no time as if that came as early as it could. Until the
   train leaves, the connection is `unknown` unless it's missed even so, or would be made had the feeder
   come as late as it could. That's by its next report less its minimum times, or by when an opposing
-  train entered the single track behind it, whichever is sooner.
+  train entered the single track behind it, whichever is sooner. The report of the train that it forms
+  at its platform settles no connection, since that train may have spare carriages that weren't named.
 - A report overrules an incident. Of two reports of one event, the later in the list counts.
 - Reports are refused if one is after `now`, if a train's times go backward, or if two trains are
   still head-on on single track. Two trains at one platform are accepted, and leave in the order they
