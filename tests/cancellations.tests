@@ -201,3 +201,24 @@ test "a train that's reported has other carriages than a cancelled one's, and pa
   expect times(forecast, "V") == "B 390 760, A 1060 1090"
   expect causes(forecast, departure("W", "A")) == ["40 s crew > W at A: turnaround V"]
 }
+
+// README.md gives this as a limit.
+test "carriages don't pass over a cancelled round trip" {
+  trains: List<Train> = [
+    p(),
+    train("V", "B1 570 600, A2 900 930"),
+    train("W", "A2 1170 1200, B2 1500 1530"),
+    train("X", "B2 1770 1800, A2 2100 2130"),
+  ]
+  timetable = Timetable {
+    ..line("AB", :double, trains),
+    turnarounds: [forms("P", "V"), forms("V", "W"), forms("W", "X")],
+  }
+
+  late = fault("door", departure("P", "A"), 5000)
+  expect cancelling(timetable, ["V", "W"], [late]) fails :cannot_cancel("W", :forms("X"))
+
+  forecast = cancelling(timetable, ["V", "W"], [late], spare_carriages: ["X"])
+  expect times(forecast, "X") == "B 1770 1800, A 2100 2130"
+  expect times(forecast, "P") == "A 0 5000, B 5300 5330"
+}

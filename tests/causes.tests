@@ -1,7 +1,9 @@
 // What each delay is blamed on.
 
 import ../timetable { Timetable }
-import ./lines { arrival, causes, closure, departure, fault, line, predict, train }
+import ./lines {
+  arrival, causes, closure, departure, fault, line, predict, predict_from, timing, train,
+}
 
 // The down train crosses the up train at B, and a second down train follows it.
 fn crossing() -> Timetable {
@@ -38,6 +40,17 @@ test "where two causes overlap, the train's own fault is blamed first" {
   ])
   expect causes(forecast, departure("down", "B"))
     == ["30 s door > down at B: single_track up", "10 s horn"]
+}
+
+test "of two faults on one departure, the first listed is blamed first, and the longer for any more" {
+  timetable = line("AB", :double, [train("P", "A1 0 30, B1 330 360")])
+  faults = [fault("door", departure("P", "A"), 100), fault("crew", departure("P", "A"), 200)]
+  forecast = predict(timetable, faults)
+  expect timing(forecast, departure("P", "A")).expected == 200
+  expect causes(forecast, departure("P", "A")) == ["100 s crew", "70 s door"]
+
+  later = predict_from(timetable, 260, [(departure("P", "A"), 260)], faults)
+  expect causes(later, departure("P", "A")) == ["160 s crew", "70 s door"]
 }
 
 test "recovered time comes off each cause in proportion" {

@@ -6,12 +6,8 @@ import ../knockon { Railway }
 import ../situation { Event, Incident }
 import ../timetable { Connection, Section, Timetable, Track }
 import ./lines {
-  arrival, causes, closure, departure, fault, headway, line, predict, predict_from, repeated,
-  timing, train, visit,
-}
-
-fn change(from: Str, to: Str, station: Str, transfer: Int = 60, max_wait: Int = 120) -> Connection {
-  Connection { feeder: visit(from, station), onward: visit(to, station), transfer, max_wait }
+  arrival, causes, change, closure, departure, fault, headway, line, predict, predict_from,
+  repeated, timing, train, visit,
 }
 
 // The feeder is due at B at 330, and the branch train leaves there at 420.

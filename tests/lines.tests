@@ -3,7 +3,9 @@
 import ../forecast { Forecast, Overtake, Timing }
 import ../knockon { Railway }
 import ../situation { Event, Incident, Report, Situation }
-import ../timetable { Call, Section, Station, Timetable, Track, Train, Turnaround, Visit }
+import ../timetable {
+  Call, Connection, Section, Station, Timetable, Track, Train, Turnaround, Visit,
+}
 
 pub const headway = 60
 pub const platform_gap = 30
@@ -21,7 +23,8 @@ pub fn line(names: Str, track: Track, trains: List<Train>) -> Timetable {
 }
 
 // Reads calls such as "A1 0 30, B2 330", each with a station and platform, an arrival, and a
-// departure if the train stops. A stop takes at least 30 s, and each run has `slack` to spare.
+// departure if the train stops. A stop takes at least 30 s, unless it has no length, and each run
+// has `slack` to spare.
 pub fn train(name: Str, calls: Str, priority: Int = 1, slack: Int = 0) -> Train {
   var parsed = List<Call>()
   for text in calls.split(',') {
@@ -39,7 +42,7 @@ pub fn train(name: Str, calls: Str, priority: Int = 1, slack: Int = 0) -> Train 
       } else {
         0
       },
-      min_dwell: if is_passenger_stop { 30 } else { 0 },
+      min_dwell: if times.last() != times.first() { 30 } else { 0 },
     })
   }
 
@@ -58,6 +61,16 @@ pub fn repeated(first: Train, count: Size, interval: Int) -> List<Train> {
 
     Train { name: "{first.name}{number}", priority: first.priority, calls }
   })
+}
+
+pub fn change(
+  from: Str,
+  to: Str,
+  station: Str,
+  transfer: Int = 60,
+  max_wait: Int = 120,
+) -> Connection {
+  Connection { feeder: visit(from, station), onward: visit(to, station), transfer, max_wait }
 }
 
 pub fn forms(first: Str, next: Str, min_turn: Int = 180) -> Turnaround {

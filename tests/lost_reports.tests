@@ -8,8 +8,8 @@ import ../timetable { Connection, Timetable, Track, Train }
 import ./generated { reports_of }
 import ./inspector { all_stays, inspect, is_shown_to_have_arrived }
 import ./lines {
-  arrival, delays, departure, fault, known_timing, line, predict, predict_from, timing, train,
-  visit,
+  arrival, change, delays, departure, fault, known_timing, line, predict, predict_from, times,
+  timing, train, visit,
 }
 import ./worlds { random_world }
 
@@ -181,4 +181,19 @@ test "a connection is promised exactly if the latest arrival that the reports al
   is_in_time = arrived + transfer <= timing(forecast, departure("O", "B")).expected
   expect forecast.connections[0] is not :missed
   expect (forecast.connections[0] is :unknown) == not is_in_time
+}
+
+// README.md gives this as a limit.
+test "a connection that's surely missed is unknown until the onward departure is reported" {
+  trains: List<Train> = [train("P", "A1 0 30, B1 330 360"), train("O", "B2 300 450, C1 750 780")]
+  timetable = Timetable { ..line("ABC", :double, trains), connections: [change("P", "O", "B")] }
+  door = fault("door", departure("P", "A"), 2000)
+  reports: List<(Event, Int)> = [(arrival("O", "B"), 300), (arrival("O", "C"), 750)]
+  forecast = predict_from(timetable, 760, reports, [door])
+  expect times(forecast, "P") == "A 0 2000, B 2300 2330"
+  expect times(forecast, "O") == "B 300 -, C 750 780"
+  expect forecast.connections == [:unknown]
+
+  complete = reports + [(departure("O", "B"), 450)]
+  expect predict_from(timetable, 760, complete, [door]).connections == [:missed]
 }

@@ -8,7 +8,7 @@ import ../timetable { Timetable, Track, Train, Visit }
 import ./generated { reports_of }
 import ./inspector { inspect }
 import ./lines {
-  arrival, causes, departure, fault, forms, line, predict, predict_from, times, train,
+  arrival, causes, change, departure, fault, forms, line, predict, predict_from, times, train,
 }
 import ./turning { named, shown_by_next_trains }
 import ./worlds { random_circulation, visit_at }
@@ -77,6 +77,29 @@ test "only the next train's first report counts, which may be of its leaving the
   expect p_after([(departure("V", "B"), 600)]) == "A - 280, B - -"
   expect p_after([(arrival("V", "B"), 570), (departure("V", "B"), 600)]) == "A - 280, B 900 930"
   expect p_after([(arrival("V", "A"), 900)]) == "A - 280, B 900 930"
+}
+
+// P also has passengers for O.
+fn with_connection(track: Track) -> Timetable {
+  Timetable {
+    ..line("ABC", track, terminus(track).trains + [train("O", "B2 870 900, C1 1200 1230")]),
+    connections: [change("P", "O", "B")],
+    turnarounds: [forms("P", "V")],
+  }
+}
+
+test "the next train's report at its platform settles no connection" {
+  forecast = predict_from(with_connection(each(Track.all)), 580, seen(30))
+  expect times(forecast, "P") == "A - 30, B - -"
+  expect times(forecast, "V") == "B 570 600, A 900 930"
+  expect times(forecast, "O") == "B 870 900, C 1200 1230"
+  expect forecast.connections == [:unknown]
+}
+
+test "its leaving settles one only on single track, which the feeder must have come off" {
+  reports = seen(30) + [(departure("V", "B"), 600)]
+  expect predict_from(with_connection(:double), 610, reports).connections == [:unknown]
+  expect predict_from(with_connection(:single), 610, reports).connections == [:made]
 }
 
 fn last_visit(found: Train) -> Visit { visit_at(found, found.calls.size - 1) }
