@@ -5,10 +5,10 @@ import ../forecast { Forecast, Outcome }
 import ../knockon { Railway }
 import ../situation { Event, Incident }
 import ../timetable { Connection, Section, Timetable, Track }
-import ./lines {
-  arrival, causes, change, closure, departure, fault, headway, line, predict, predict_from,
-  repeated, timing, train, visit,
+import ./support/builders {
+  arrival, change, closure, departure, fault, headway, line, repeated, train, visit,
 }
+import ./support/forecasts { causes, predict, predict_from, timing }
 
 // The feeder is due at B at 330, and the branch train leaves there at 420.
 fn junction(connections: List<Connection>) -> Timetable {

@@ -2,9 +2,8 @@
 // forecast, so it should still pass once the failure is fixed.
 
 import ../timetable { Timetable, Train }
-import ./lines {
-  arrival, causes, change, departure, fault, forms, line, predict, predict_from, timing, train,
-}
+import ./support/builders { arrival, change, departure, fault, forms, line, train }
+import ./support/forecasts { causes, predict, predict_from, timing }
 
 // What's wrong: the connection is listed as held for 60 s, where it should be made. F's passengers
 // are aboard at 990, and V's carriages aren't ready until 1430.

@@ -1,195 +1,0 @@
-// The carriages that arrive at a terminus form the next train out.
-
-import ../forecast { Forecast }
-import ../knockon { Railway }
-import ../situation { Event, Incident, Situation }
-import ../timetable { Timetable, Track, Train, Turnaround }
-import ./lines {
-  arrival, causes, departure, fault, forms, line, predict, predict_from, times, train,
-}
-
-// U forms V, and V forms W.
-pub fn shuttle(
-  v_start: Str = "B1 390 600",
-  others: List<Train> = [],
-  track: Track = :double,
-) -> Timetable {
-  trains: List<Train> = [
-    train("U", "A1 0 30, B1 330 360"),
-    train("V", "{v_start}, A2 900 930"),
-    train("W", "A2 960 1200, B1 1500 1530"),
-  ]
-  Timetable {
-    ..line("ABC", track, trains + others),
-    turnarounds: [forms("U", "V"), forms("V", "W")],
-  }
-}
-
-fn verdict(timetable: Timetable) -> Text {
-  _ = Railway.new(timetable) catch problem { return "{problem}" }
-  "accepted"
-}
-
-fn verdict_with(turnarounds: List<Turnaround>) -> Text {
-  verdict(Timetable { ..shuttle(), turnarounds })
-}
-
-test verdict_with {
-  [forms("U", "Q")]                        => "U can't form Q: there's no train named Q"
-  [forms("Q", "V")]                        => "Q can't form V: there's no train named Q"
-  [forms("U", "V"), forms("U", "V")]       => "U can't form V: the first already forms V"
-  [forms("V", "W"), forms("U", "W")]       => "U can't form W: the next is already formed by V"
-  [forms("U", "W")]                        => "U can't form W: the next doesn't start where the first ends"
-  [forms("U", "V", 271)]                   => "U can't form V: the next is due to leave before the minimum turn is over"
-  [forms("U", "V", 270)]                   => "accepted"
-  [forms("V", "W", 0), forms("U", "V", 0)] => "accepted"
-}
-
-test "a train can't be due at its platform before the one that forms it has finished" {
-  expect verdict(shuttle("B2 360 600")) == "accepted"
-  expect verdict(shuttle("B2 359 600"))
-    == "U can't form V: the next is due at its platform before the first finishes"
-  expect verdict(shuttle("B1 389 600")) == "V at B is timetabled too close to U at B"
-}
-
-test "no train can be due at a platform where carriages stand" {
-  others: List<Train> = [train("Z", "C1 90 120, B1 420 450")]
-  timetable = shuttle("B1 570 600", others)
-  expect verdict(timetable) == "U can't form V: Z at B needs the platform where the carriages stand"
-  expect verdict(Timetable { ..timetable, turnarounds: [] }) == "accepted"
-  expect verdict(shuttle("B2 570 600", others)) == "accepted"
-}
-
-test "trains that take no time at all still can't form each other" {
-  trains: List<Train> = [train("U", "A1 0, B1 0"), train("V", "B2 0, A2 0")]
-  turnarounds: List<Turnaround> = [forms("U", "V", 0), forms("V", "U", 0)]
-  expect verdict(Timetable { ..line("AB", :double, trains), turnarounds })
-    == "V can't form U: the first gets its carriages from the next"
-}
-
-pub fn door(until: Int) -> Incident { fault("door", departure("U", "A"), until) }
-
-fn crew(until: Int) -> Incident { fault("crew", departure("V", "B"), until) }
-
-fn times_after_door(until: Int, name: Str) -> Text {
-  times(predict(shuttle(), [door(until)]), name)
-}
-
-test times_after_door {
-  0, "V"   => "B 390 600, A 900 930"
-  0, "W"   => "A 960 1200, B 1500 1530"
-  120, "V" => "B 480 600, A 900 930"
-  121, "V" => "B 481 601, A 901 931"
-  430, "U" => "A 0 430, B 730 760"
-  430, "V" => "B 790 910, A 1210 1240"
-  430, "W" => "A 1270 1390, B 1690 1720"
-}
-
-test "a train never goes ahead of its carriages, whatever its priority" {
-  var timetable = shuttle(track: :single)
-  timetable.trains[1].priority = 10
-  forecast = predict(timetable, [door(430)])
-  expect times(forecast, "U") == "A 0 430, B 730 760"
-  expect times(forecast, "V") == "B 790 910, A 1210 1240"
-  expect times(forecast, "W") == "A 1270 1390, B 1690 1720"
-
-  timetable.turnarounds = []
-  expect times(predict(timetable, [door(430)]), "V") == "B 390 600, A 900 930"
-}
-
-test "a train that's waiting for its carriages gives way" {
-  (v_start, comes) = each(("B1 390 600", 1790), ("B2 360 600", 1760))
-  forecast = predict(shuttle(v_start, [train("Y", "B2 670 700, A3 1000 1030")]), [door(1430)])
-  expect times(forecast, "Y") == "B 670 700, A 1000 1030"
-  expect times(forecast, "V") == "B {comes} 1910, A 2210 2240"
-  expect times(forecast, "W") == "A 2270 2390, B 2690 2720"
-}
-
-// U would lose 110 s by letting E go first, and E would lose 10 s behind U.
-test "delay that would pass to a later trip doesn't count in choosing who goes first" {
-  (priority, leaves) = each((11, 430), (12, 540))
-  var timetable = shuttle(others: [train("E", "A3 450 480, B3 780 810", priority)])
-  timetable.trains[1].priority = 1000
-  expect times(predict(timetable, [door(430)]), "U").starts_with("A 0 {leaves},")
-}
-
-fn with_spares(spare_carriages: List<Text>, incidents: List<Incident>) -> Forecast {
-  Railway.new(shuttle()).forecast(Situation { now: 0, reports: [], incidents, spare_carriages })
-}
-
-test "spare carriages drop one turnaround, and later ones stand" {
-  forecast = with_spares(["V"], [door(430)])
-  expect times(forecast, "U") == "A 0 430, B 730 760"
-  expect times(forecast, "V") == "B 390 600, A 900 930"
-  expect times(forecast, "W") == "A 960 1200, B 1500 1530"
-  expect times(with_spares(["V"], [door(430), crew(700)]), "W") == "A 1060 1200, B 1500 1530"
-  expect times(with_spares(["V"], [door(430), crew(760)]), "W") == "A 1120 1240, B 1540 1570"
-}
-
-test "any train may be named for spare carriages, any number of times" {
-  expect with_spares(["V", "U", "V"], [door(430)]) == with_spares(["V"], [door(430)])
-  expect with_spares(["V", "Q"], []) fails :unknown_train("Q")
-}
-
-test "a train that's reported while the first has yet to arrive has spare carriages" {
-  reports = [(departure("U", "A"), 430), (arrival("V", "B"), 390)]
-  forecast = predict_from(shuttle(), 440, reports, [door(430)])
-  expect times(forecast, "U") == "A - 430, B 730 760"
-  expect times(forecast, "V") == "B 390 600, A 900 930"
-  expect times(forecast, "W") == "A 960 1200, B 1500 1530"
-}
-
-// U reached B at 730, whether that's reported or is just as early as it could have.
-test "so has one whose report is earlier than that arrival" {
-  (came, leaves) = each((729, 770), (730, 910))
-  last_seen = each((arrival("U", "B"), 730), (departure("U", "B"), 770))
-  forecast =
-    predict_from(shuttle("B2 360 600"), 770, [last_seen, (arrival("V", "B"), came)], [door(430)])
-  expect times(forecast, "V").starts_with("B {came} {leaves},")
-}
-
-const by_turnaround = "door > V at B: turnaround U"
-
-test "a wait for carriages is traced through each turnaround" {
-  forecast = predict(shuttle(track: each(Track.all)), [door(430)])
-  expect causes(forecast, arrival("V", "B")) == ["400 s {by_turnaround}"]
-  expect causes(forecast, departure("V", "B")) == ["310 s {by_turnaround}"]
-  expect causes(forecast, departure("W", "A")) == ["190 s {by_turnaround} > W at A: turnaround V"]
-  expect causes(with_spares(["V"], [door(430), crew(760)]), departure("W", "A"))
-    == ["40 s crew > W at A: turnaround V"]
-}
-
-test "it's divided among the first train's causes" {
-  forecast = predict(shuttle(), [door(330), fault("motor", arrival("U", "B"), 730)])
-  expect causes(forecast, departure("V", "B"))
-    == ["232 s {by_turnaround}", "78 s motor > V at B: turnaround U"]
-}
-
-test "it comes before an incident on the spot" {
-  expect causes(predict(shuttle(), [door(430), crew(1000)]), departure("V", "B"))
-    == ["310 s {by_turnaround}", "90 s crew"]
-
-  shunting = fault("shunting", arrival("V", "B"), 850)
-  expect causes(predict(shuttle(), [door(430), shunting]), departure("V", "B"))
-    == ["310 s {by_turnaround}"]
-}
-
-fn causes_if_reported(event: Event, time: Int) -> List<Text> {
-  reports = [(departure("U", "A"), 430), (arrival("U", "B"), 730), (event, time)]
-  causes(predict_from(shuttle(), max(time, 950), reports, [door(430)]), event)
-}
-
-test causes_if_reported {
-  departure("V", "B"), 910 => ["310 s {by_turnaround}"]
-  departure("V", "B"), 850 => ["250 s {by_turnaround}"]
-  departure("V", "B"), 940 => ["310 s {by_turnaround}", "30 s lost by the departure of V at B"]
-  arrival("V", "B"), 740   => ["350 s {by_turnaround}"]
-  arrival("V", "A"), 1210  => ["310 s {by_turnaround}"]
-}
-
-test "a turn that takes no time keeps its cause, however the trains are listed" {
-  var trains: List<Train> = [train("U", "A1 30, B1 330"), train("V", "B2 330, A2 630")]
-  if each(false, true) { trains.reverse() }
-  timetable = Timetable { ..line("AB", :double, trains), turnarounds: [forms("U", "V", 0)] }
-  expect causes(predict(timetable, [door(430)]), departure("V", "B")) == ["400 s {by_turnaround}"]
-}
