@@ -3,12 +3,13 @@
 import random
 import ../forecast { Forecast, Outcome }
 import ../knockon { Railway }
-import ../situation { Event, Incident }
+import ../situation { Incident, Report }
 import ../timetable { Connection, Section, Timetable, Track }
 import ./support/builders {
-  arrival, change, closure, departure, fault, headway, line, repeated, train, visit,
+  arrival, arrived_at, change, closure, departed_from, departure, fault, headway, line, repeated,
+  train, visit,
 }
-import ./support/forecasts { causes, predict, predict_from, timing }
+import ./support/forecasts { causes, predict, timing }
 
 // The feeder is due at B at 330, and the branch train leaves there at 420.
 fn junction(connections: List<Connection>) -> Timetable {
@@ -165,13 +166,13 @@ fn with_onward_reported(repaired: Int, left: Int) -> Forecast {
   trains = [train("F", "A1 0 30, B1 330 360"), train("O", "B2 300 450, C1 750 780")]
   timetable = Timetable { ..line("ABC", :double, trains), connections: [change("F", "O", "B")] }
   reports = [
-    (arrival("F", "A"), 0),
-    (departure("F", "A"), repaired),
-    (arrival("F", "B"), repaired + 300),
-    (arrival("O", "B"), 300),
-    (departure("O", "B"), left),
+    arrived_at("F", "A", 0),
+    departed_from("F", "A", repaired),
+    arrived_at("F", "B", repaired + 300),
+    arrived_at("O", "B", 300),
+    departed_from("O", "B", left),
   ]
-  predict_from(timetable, 600, reports, [fault("door", departure("F", "A"), repaired)])
+  predict(timetable, [fault("door", departure("F", "A"), repaired)], now: 600, reports: reports)
 }
 
 fn reported_hold(repaired: Int, left: Int) -> (Outcome, Text) {
@@ -205,13 +206,13 @@ test "a reported wait is traced to the feeders, in the order that their passenge
   ]
   var timetable = line("ABC", :double, trains)
   (ready, left) = (450 + rng.below(30), 480 + rng.below(150))
-  var reports: List<(Event, Int)> = [(arrival("O", "B"), ready - 30), (departure("O", "B"), left)]
+  var reports: List<Report> = [arrived_at("O", "B", ready - 30), departed_from("O", "B", left)]
   var incidents: List<Incident> = [fault("depot", arrival("O", "B"), ready - 30)]
   var waits: List<(Int, Text)> = [(ready, "depot")]
   for name in ["x", "y"] {
     (arrived, transfer, max_wait) = (400 + rng.below(200), 1 + rng.below(120), rng.below(240))
     timetable.connections.push(change(name, "O", "B", transfer, max_wait))
-    reports.push((arrival(name, "B"), arrived))
+    reports.push(arrived_at(name, "B", arrived))
     incidents.push(fault("{name}'s fault", arrival(name, "B"), arrived))
     if arrived < left and arrived + transfer <= 450 + max_wait {
       waits.push((arrived + transfer, "{name}'s fault > O at B: connection {name}"))
@@ -227,7 +228,7 @@ test "a reported wait is traced to the feeders, in the order that their passenge
     )
   }
 
-  forecast = predict_from(timetable, 700, reports, incidents)
+  forecast = predict(timetable, incidents, now: 700, reports: reports)
   expect causes(forecast, departure("O", "B")).sorted()
     == seconds.map((cause, count) => "{count} s {cause}").sorted()
 }

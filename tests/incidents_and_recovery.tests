@@ -11,7 +11,7 @@ fn lone_train() -> Timetable {
 }
 
 test "with no incident, a train keeps its times and doesn't use its slack to run early" {
-  expect delays(predict(lone_train(), []), "x") == "A 0 0, B 0 0, C 0 0, D 0 0"
+  expect delays(predict(lone_train()), "x") == "A 0 0, B 0 0, C 0 0, D 0 0"
 }
 
 test "a late train recovers time on runs and at stops, until it's on time" {

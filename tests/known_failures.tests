@@ -2,8 +2,8 @@
 // forecast, so it should still pass once the failure is fixed.
 
 import ../timetable { Timetable, Train }
-import ./support/builders { arrival, change, departure, fault, forms, line, train }
-import ./support/forecasts { causes, predict, predict_from, timing }
+import ./support/builders { arrival, arrived_at, change, departure, fault, forms, line, train }
+import ./support/forecasts { causes, predict, timing }
 
 // What's wrong: the connection is listed as held for 60 s, where it should be made. F's passengers
 // are aboard at 990, and V's carriages aren't ready until 1430.
@@ -40,8 +40,9 @@ test "a train whose chain has a false link has the right time and origin" {
     train("U", "C1 2100 2130, B3 2310 2340"),
   ]
   timetable = Timetable { ..line("ABC", :double, trains), turnarounds: [forms("P", "V", 0)] }
-  reports = [(arrival("D", "C"), 690), (arrival("S", "B"), 1260)]
-  forecast = predict_from(timetable, 1680, reports, [fault("door", departure("D", "C"), 2400)])
+  reports = [arrived_at("D", "C", 690), arrived_at("S", "B", 1260)]
+  forecast =
+    predict(timetable, [fault("door", departure("D", "C"), 2400)], now: 1680, reports: reports)
 
   found = timing(forecast, arrival("T", "C"))
   expect found.expected == 2160

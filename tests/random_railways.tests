@@ -12,7 +12,7 @@ import ./support/worlds { random_world }
 
 test "with no incidents, the forecast is the timetable" (seed: u64) {
   var rng = random.new(seed)
-  forecast = predict(random_world(edit rng).timetable, [])
+  forecast = predict(random_world(edit rng).timetable)
   for train in forecast.trains {
     expect train.calls.all(call => call.arrival?.delay == 0 and call.departure?.delay == 0)
   }
@@ -35,8 +35,8 @@ test "trains that are reported on time are predicted on time" (seed: u64) {
   var rng = random.new(seed)
   world = random_world(edit rng)
   now = rng.below(200)
-  reports = reports_of(edit rng, world, predict(world.timetable, []), now, 1 + rng.below(3))
-  forecast = Railway.new(world.timetable).forecast(Situation { now, reports, incidents: [] })
+  reports = reports_of(edit rng, world, predict(world.timetable), now, 1 + rng.below(3))
+  forecast = predict(world.timetable, now: now, reports: reports)
   for train in forecast.trains {
     for call in train.calls {
       expect (call.arrival?.delay else 0) + (call.departure?.delay else 0) == 0

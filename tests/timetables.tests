@@ -72,5 +72,5 @@ test "a train can turn back on single track without waiting a headway for itself
 }
 
 test "a railway with no trains has an empty forecast" {
-  expect predict(line("", :single, []), []).trains.is_empty()
+  expect predict(line("", :single, [])).trains.is_empty()
 }

@@ -6,8 +6,10 @@ import ../../knockon { Railway }
 import ../../situation { Situation }
 import ../../timetable { Track, Train }
 import ../models/inspector { all_stays }
-import ../support/builders { arrival, closure, departure, fault, line, train }
-import ../support/forecasts { causes, predict, predict_from, timing }
+import ../support/builders {
+  arrival, arrived_at, closure, departed_from, departure, fault, line, train,
+}
+import ../support/forecasts { causes, predict, timing }
 import ../support/replaying { forecast_again, reports_of }
 import ../support/worlds { World, random_circulation, random_corridor, random_world }
 
@@ -16,18 +18,16 @@ fn behind_breakdown(now: Int, arrived: Int = 3060) -> List<Text> {
   timetable =
     line("AB", :double, [train("P", "A1 0 30, B1 330 360"), train("Q", "A2 600 630, B1 930 960")])
   reports = [
-    (arrival("Q", "A"), 600),
-    (departure("Q", "A"), 630),
-    (arrival("Q", "B"), 3000),
-    (departure("Q", "B"), 3030),
-    (arrival("P", "A"), 0),
-    (departure("P", "A"), 900),
-    (arrival("P", "B"), arrived),
+    arrived_at("Q", "A", 600),
+    departed_from("Q", "A", 630),
+    arrived_at("Q", "B", 3000),
+    departed_from("Q", "B", 3030),
+    arrived_at("P", "A", 0),
+    departed_from("P", "A", 900),
+    arrived_at("P", "B", arrived),
   ]
-  forecast = predict_from(timetable, now, reports.filter(report => report.1 <= now), [
-    fault("door", departure("P", "A"), 900),
-    fault("motor", arrival("Q", "B"), 3000),
-  ])
+  faults = [fault("door", departure("P", "A"), 900), fault("motor", arrival("Q", "B"), 3000)]
+  forecast = predict(timetable, faults, now, reports.filter(report => report.time <= now))
   expect timing(forecast, arrival("P", "B")).expected == arrived
   causes(forecast, arrival("P", "B"))
 }

@@ -1,8 +1,8 @@
 // What each delay is blamed on.
 
 import ../../timetable { Timetable }
-import ../support/builders { arrival, closure, departure, fault, line, train }
-import ../support/forecasts { causes, predict, predict_from, timing }
+import ../support/builders { arrival, closure, departed_from, departure, fault, line, train }
+import ../support/forecasts { causes, predict, timing }
 
 // The down train crosses the up train at B, and a second down train follows it.
 fn crossing() -> Timetable {
@@ -14,7 +14,7 @@ fn crossing() -> Timetable {
 }
 
 test "a train that's on time has no causes" {
-  expect causes(predict(crossing(), []), departure("down", "B")).is_empty()
+  expect causes(predict(crossing()), departure("down", "B")).is_empty()
 }
 
 test "a delay is traced through other trains to its incident" {
@@ -48,7 +48,7 @@ test "of two faults on one departure, the first listed is blamed first, and the 
   expect timing(forecast, departure("P", "A")).expected == 200
   expect causes(forecast, departure("P", "A")) == ["100 s crew", "70 s door"]
 
-  later = predict_from(timetable, 260, [(departure("P", "A"), 260)], faults)
+  later = predict(timetable, faults, now: 260, reports: [departed_from("P", "A", 260)])
   expect causes(later, departure("P", "A")) == ["160 s crew", "70 s door"]
 }
 

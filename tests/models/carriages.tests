@@ -1,6 +1,6 @@
 // Which turnarounds stand, by the rules in NOTES.md and without any of the library's code.
 
-import ../../situation { Event, Side, Situation }
+import ../../situation { Event, Report, Side, Situation }
 import ../../timetable { Timetable, Train }
 import ../support/builders { train_named, visit_at }
 import ./inspector { Stay, Step, earliest_behind }
@@ -33,33 +33,31 @@ pub fn shown_by_next_trains(timetable: Timetable, situation: Situation) -> Map<T
     (one, other) =
       (train_named(timetable, turnaround.first), train_named(timetable, turnaround.next))
     last = one.calls.size - 1
-    (entry, entered) = try journey_reports(situation, one).last()
-    (place, seen) = try journey_reports(situation, other).first()
+    entry = try journey_reports(situation, one).last()
+    seen = try journey_reports(situation, other).first()
     is_held = situation.incidents.any(
       each => each.effect is :holds(event, until)
         and event == arrival_at(one, last)
-        and until > seen
+        and until > seen.time
     )
 
-    is_shown = entry == (Event { visit: visit_at(one, last - 1), side: :departure })
-      and place.visit == visit_at(other, 0)
+    is_shown = entry.event == (Event { visit: visit_at(one, last - 1), side: :departure })
+      and seen.event.visit == visit_at(other, 0)
       and other.calls[0].platform == one.calls[last].platform
-      and seen >= entered + one.calls[last].min_run
+      and seen.time >= entry.time + one.calls[last].min_run
       and not is_held
       and not situation.spare_carriages.has(other.name)
-    if is_shown { (one.name, seen) } else { none }
+    if is_shown { (one.name, Int(seen.time)) } else { none }
   }))
 }
 
 // A train's reports, in the order of its journey.
-fn journey_reports(situation: Situation, train: Train) -> List<(Event, Int)> {
+fn journey_reports(situation: Situation, train: Train) -> List<Report> {
   List
     .filled_by(2 * train.calls.size, step => {
       Event { visit: visit_at(train, step / 2), side: Side.all[step % 2] }
     })
-    .filter_map(event => {
-      (event, Int(try situation.reports.last_where(report => report.event == event)?.time))
-    })
+    .filter_map(event => situation.reports.last_where(report => report.event == event))
 }
 
 fn arrival_at(train: Train, index: Int) -> Event {

@@ -3,11 +3,13 @@
 import random
 import ../../forecast { Forecast, Outcome }
 import ../../knockon { Railway }
-import ../../situation { BadSituation, Event, Incident, Situation }
+import ../../situation { BadSituation, Incident, Report, Situation }
 import ../../timetable { Connection, Timetable, Track, Train }
 import ../models/inspector { all_stays, inspect, is_shown_to_have_arrived }
-import ../support/builders { arrival, change, departure, fault, line, train, visit }
-import ../support/forecasts { delays, known_timing, predict, predict_from, times, timing }
+import ../support/builders {
+  arrival, arrived_at, change, departed_from, departure, fault, line, train, visit,
+}
+import ../support/forecasts { delays, known_timing, predict, times, timing }
 import ../support/replaying { reports_of }
 import ../support/worlds { random_world }
 
@@ -20,8 +22,8 @@ fn crossing(track: Track = :single) -> Timetable {
 
 // U has left A on time, and V has since left B.
 fn with_v_leaving(left: Int, incidents: List<Incident> = []) -> Forecast {
-  reports = [(departure("U", "A"), 30), (departure("V", "B"), left)]
-  predict_from(crossing(), 430, reports, incidents)
+  reports = [departed_from("U", "A", 30), departed_from("V", "B", left)]
+  predict(crossing(), incidents, now: 430, reports: reports)
 }
 
 test "a train is taken to have arrived once an opposing one has entered the section" {
@@ -31,8 +33,8 @@ test "a train is taken to have arrived once an opposing one has entered the sect
 }
 
 test "that stays so once the opposing train has got through" {
-  reports = [(departure("U", "A"), 30), (departure("V", "B"), 420), (arrival("V", "A"), 720)]
-  expect delays(predict_from(crossing(), 800, reports), "U") == "A - 0, B - 440, C 440 440"
+  reports = [departed_from("U", "A", 30), departed_from("V", "B", 420), arrived_at("V", "A", 720)]
+  expect delays(predict(crossing(), now: 800, reports: reports), "U") == "A - 0, B - 440, C 440 440"
 }
 
 test "a train that couldn't have arrived by then is head-on" {
@@ -43,10 +45,10 @@ test "a train that couldn't have arrived by then is head-on" {
 }
 
 test "an opposing train shows nothing on double track, or if its entry isn't reported" {
-  left: List<(Event, Int)> = [(departure("U", "A"), 30)]
+  left: List<Report> = [departed_from("U", "A", 30)]
   for forecast in [
-    predict_from(crossing(:double), 800, left + [(departure("V", "B"), 420)]),
-    predict_from(crossing(), 800, left + [(arrival("V", "A"), 720)]),
+    predict(crossing(:double), now: 800, reports: left + [departed_from("V", "B", 420)]),
+    predict(crossing(), now: 800, reports: left + [arrived_at("V", "A", 720)]),
   ] {
     expect delays(forecast, "U") == "A - 0, B 470 470, C 470 470"
   }
@@ -64,7 +66,7 @@ fn Run.is_off(self, runs: [Run]) -> Bool {
 
 test "trains are head-on exactly if neither is reported or shown to have arrived" (seed: u64) {
   var rng = random.new(seed), trains = List<Train>(), runs = List<Run>()
-  var reports = List<(Event, Int)>(), incidents = List<Incident>()
+  var reports = List<Report>(), incidents = List<Incident>()
   for number in 0..3 {
     (from, to) = [("A", "B"), ("B", "A")][rng.below(2)]
     (name, platform, due, run) = ("t{number}", number + 1, 100 * number, 10 * rng.below(4))
@@ -72,15 +74,16 @@ test "trains are head-on exactly if neither is reported or shown to have arrived
 
     (entered, held) = (100 + 10 * rng.below(8) + rng.below(2), 10 * rng.below(20))
     is_reported_off = rng.below(4) == 0
-    reports.push((departure(name, from), entered))
-    if is_reported_off { reports.push((arrival(name, to), entered + run)) }
+    reports.push(departed_from(name, from, entered))
+    if is_reported_off { reports.push(arrived_at(name, to, entered + run)) }
     incidents.push(fault("motor", arrival(name, to), held))
     runs.push(Run { name, from, to, entered, soonest: max(entered + run, held), is_reported_off })
   }
 
   still_on = runs.filter(run => not run.is_off(runs))
   is_head_on = still_on.any(run => run.from != still_on[0].from)
-  forecast = predict_from(line("AB", :single, trains), 210, reports, incidents) catch problem {
+  timetable = line("AB", :single, trains)
+  forecast = predict(timetable, incidents, now: 210, reports: reports) catch problem {
     expect is_head_on and problem is BadSituation(:head_on(_, _))
     return
   }
@@ -130,8 +133,8 @@ fn outcome_if_feeder_left(left: Int) -> Outcome {
     train("F", "A1 0 30, B1 330 360, C1 660 690"),
     train("O", "B2 300 700, A2 1000 1030"),
   ])
-  reports = [(arrival("O", "B"), 300), (departure("F", "A"), 30), (departure("F", "B"), left)]
-  forecast = predict_from(with_change(timetable, "F", "O", 300), 650, reports)
+  reports = [arrived_at("O", "B", 300), departed_from("F", "A", 30), departed_from("F", "B", left)]
+  forecast = predict(with_change(timetable, "F", "O", 300), now: 650, reports: reports)
   expect timing(forecast, departure("O", "B")).expected == 700
   forecast.connections[0]
 }
@@ -143,18 +146,18 @@ test outcome_if_feeder_left {
 }
 
 // U's passengers need 320 s to reach O, which is due to leave B at 720.
-fn outcome_if_opposed(entered: Int, more: List<(Event, Int)> = []) -> Outcome {
+fn outcome_if_opposed(entered: Int, more: List<Report> = []) -> Outcome {
   var timetable = crossing()
   timetable.trains.push(train("O", "B3 300 720, C3 1020 1050"))
-  reports: List<(Event, Int)> = [(departure("U", "A"), 30), (departure("V", "B"), entered)]
-  predict_from(with_change(timetable, "U", "O", 320), 440, reports + more).connections[0]
+  reports: List<Report> = [departed_from("U", "A", 30), departed_from("V", "B", entered)]
+  predict(with_change(timetable, "U", "O", 320), now: 440, reports: reports + more).connections[0]
 }
 
 test "a feeder had come off single track by the time that an opposing train entered" {
   expect outcome_if_opposed(400) == :made
   expect outcome_if_opposed(401) == :unknown
-  expect outcome_if_opposed(400, [(departure("U", "B"), 440)]) == :made
-  expect outcome_if_opposed(401, [(departure("U", "B"), 430)]) == :made
+  expect outcome_if_opposed(400, [departed_from("U", "B", 440)]) == :made
+  expect outcome_if_opposed(401, [departed_from("U", "B", 430)]) == :made
 }
 
 test "a connection is promised exactly if the latest arrival that the reports allow would do" (
@@ -169,12 +172,12 @@ test "a connection is promised exactly if the latest arrival that the reports al
 
   // The feeder arrives, and runs on as fast as it can until it's next seen.
   arrived = 350 + 10 * rng.below(10) + rng.below(2)
-  (event, since) = [
-    (departure("F", "B"), 30),
-    (arrival("F", "C"), 30 + feeder.calls[2].min_run),
-    (departure("F", "C"), 60 + feeder.calls[2].min_run),
+  next_seen = [
+    departed_from("F", "B", arrived + 30),
+    arrived_at("F", "C", arrived + 30 + feeder.calls[2].min_run),
+    departed_from("F", "C", arrived + 60 + feeder.calls[2].min_run),
   ][rng.below(3)]
-  forecast = predict_from(timetable, 610, [(event, arrived + since)], incidents)
+  forecast = predict(timetable, incidents, now: 610, reports: [next_seen])
 
   is_in_time = arrived + transfer <= timing(forecast, departure("O", "B")).expected
   expect forecast.connections[0] is not :missed
@@ -186,12 +189,12 @@ test "a connection that's surely missed is unknown until the onward departure is
   trains: List<Train> = [train("P", "A1 0 30, B1 330 360"), train("O", "B2 300 450, C1 750 780")]
   timetable = Timetable { ..line("ABC", :double, trains), connections: [change("P", "O", "B")] }
   door = fault("door", departure("P", "A"), 2000)
-  reports: List<(Event, Int)> = [(arrival("O", "B"), 300), (arrival("O", "C"), 750)]
-  forecast = predict_from(timetable, 760, reports, [door])
+  reports: List<Report> = [arrived_at("O", "B", 300), arrived_at("O", "C", 750)]
+  forecast = predict(timetable, [door], now: 760, reports: reports)
   expect times(forecast, "P") == "A 0 2000, B 2300 2330"
   expect times(forecast, "O") == "B 300 -, C 750 780"
   expect forecast.connections == [:unknown]
 
-  complete = reports + [(departure("O", "B"), 450)]
-  expect predict_from(timetable, 760, complete, [door]).connections == [:missed]
+  complete = reports + [departed_from("O", "B", 450)]
+  expect predict(timetable, [door], now: 760, reports: complete).connections == [:missed]
 }

@@ -8,9 +8,10 @@ import ../../timetable { Timetable, Track, Train, Visit }
 import ../models/carriages { shown_by_next_trains }
 import ../models/inspector { inspect }
 import ../support/builders {
-  arrival, change, departure, fault, forms, line, train, train_named, visit_at,
+  arrival, arrived_at, change, departed_from, departure, fault, forms, line, train, train_named,
+  visit_at,
 }
-import ../support/forecasts { causes, predict, predict_from, times }
+import ../support/forecasts { causes, predict, times }
 import ../support/replaying { reports_of }
 import ../support/worlds { random_circulation }
 
@@ -22,17 +23,22 @@ fn terminus(track: Track, v_platform: Str = "B1", others: List<Train> = []) -> T
   Timetable { ..line("AB", track, trains + others), turnarounds: [forms("P", "V")] }
 }
 
-fn seen(left: Int) -> List<(Event, Int)> { [(departure("P", "A"), left), (arrival("V", "B"), 570)] }
+fn seen(left: Int) -> List<Report> { [departed_from("P", "A", left), arrived_at("V", "B", 570)] }
 
 test "a train is taken to have arrived once the one that it forms is reported at its platform" {
-  forecast = predict_from(terminus(each(Track.all)), 580, seen(30))
+  forecast = predict(terminus(each(Track.all)), now: 580, reports: seen(30))
   expect times(forecast, "P") == "A - 30, B - -"
   expect times(forecast, "V") == "B 570 600, A 900 930"
   expect forecast.origins == []
 }
 
 fn after_door(left: Int) -> Forecast {
-  predict_from(terminus(:single), 580, seen(left), [fault("door", departure("P", "A"), left)])
+  predict(
+    terminus(:single),
+    [fault("door", departure("P", "A"), left)],
+    now: 580,
+    reports: seen(left),
+  )
 }
 
 test "it came as early as it could, and the next train waits for the minimum turn" {
@@ -46,38 +52,39 @@ fn motor(until: Int) -> List<Incident> { [fault("motor", arrival("P", "B"), unti
 
 test "it's still outside if it couldn't have arrived, or the next train has spare carriages" {
   expect after_door(271) fails :gridlock(_)
-  expect predict_from(terminus(:single), 580, seen(30), motor(571)) fails :gridlock(_)
-  expect predict_from(terminus(:single), 580, seen(30), motor(570)) succeeds
-
-  reports = seen(30).map(((event, time)) => Report { event, time })
-  situation = Situation { now: 580, reports, incidents: [], spare_carriages: ["V"] }
-  expect Railway.new(terminus(:single)).forecast(situation) fails :gridlock(_)
+  expect predict(terminus(:single), motor(571), now: 580, reports: seen(30)) fails :gridlock(_)
+  expect predict(terminus(:single), motor(570), now: 580, reports: seen(30)) succeeds
+  expect predict(terminus(:single), now: 580, reports: seen(30), spare_carriages: [
+    "V",
+  ]) fails :gridlock(_)
 }
 
 test "no train is queued behind one that's taken to have arrived" {
   timetable = terminus(:double, others: [train("Q", "A1 370 400, B2 700 730")])
-  reports = seen(30) + [(departure("Q", "A"), 400)]
-  forecast = predict_from(timetable, 580, reports, [fault("crew", departure("V", "B"), 3000)])
+  reports = seen(30) + [departed_from("Q", "A", 400)]
+  forecast =
+    predict(timetable, [fault("crew", departure("V", "B"), 3000)], now: 580, reports: reports)
   expect times(forecast, "P") == "A - 30, B - -"
   expect times(forecast, "Q") == "A - 400, B 700 730"
   expect times(forecast, "V") == "B 570 3000, A 3300 3330"
 }
 
 test "a report at another platform shows nothing" {
-  forecast = predict_from(terminus(:double, "B2"), 580, seen(30))
+  forecast = predict(terminus(:double, "B2"), now: 580, reports: seen(30))
   expect times(forecast, "P") == "A - 30, B 580 610"
   expect times(forecast, "V") == "B 570 600, A 900 930"
 }
 
 // P can't have arrived before 580.
-fn p_after(reports: List<(Event, Int)>) -> Text {
-  times(predict_from(terminus(:double), 900, reports + [(departure("P", "A"), 280)]), "P")
+fn p_after(reports_of_v: List<Report>) -> Text {
+  reports = reports_of_v + [departed_from("P", "A", 280)]
+  times(predict(terminus(:double), now: 900, reports: reports), "P")
 }
 
 test "only the next train's first report counts, which may be of its leaving the platform" {
-  expect p_after([(departure("V", "B"), 600)]) == "A - 280, B - -"
-  expect p_after([(arrival("V", "B"), 570), (departure("V", "B"), 600)]) == "A - 280, B 900 930"
-  expect p_after([(arrival("V", "A"), 900)]) == "A - 280, B 900 930"
+  expect p_after([departed_from("V", "B", 600)]) == "A - 280, B - -"
+  expect p_after([arrived_at("V", "B", 570), departed_from("V", "B", 600)]) == "A - 280, B 900 930"
+  expect p_after([arrived_at("V", "A", 900)]) == "A - 280, B 900 930"
 }
 
 // P also has passengers for O.
@@ -90,7 +97,7 @@ fn with_connection(track: Track) -> Timetable {
 }
 
 test "the next train's report at its platform settles no connection" {
-  forecast = predict_from(with_connection(each(Track.all)), 580, seen(30))
+  forecast = predict(with_connection(each(Track.all)), now: 580, reports: seen(30))
   expect times(forecast, "P") == "A - 30, B - -"
   expect times(forecast, "V") == "B 570 600, A 900 930"
   expect times(forecast, "O") == "B 870 900, C 1200 1230"
@@ -98,9 +105,9 @@ test "the next train's report at its platform settles no connection" {
 }
 
 test "its leaving settles one only on single track, which the feeder must have come off" {
-  reports = seen(30) + [(departure("V", "B"), 600)]
-  expect predict_from(with_connection(:double), 610, reports).connections == [:unknown]
-  expect predict_from(with_connection(:single), 610, reports).connections == [:made]
+  reports = seen(30) + [departed_from("V", "B", 600)]
+  expect predict(with_connection(:double), now: 610, reports: reports).connections == [:unknown]
+  expect predict(with_connection(:single), now: 610, reports: reports).connections == [:made]
 }
 
 fn last_visit(found: Train) -> Visit { visit_at(found, found.calls.size - 1) }

@@ -1,11 +1,13 @@
 // Forecasts that start from where the trains are reported to be.
 
 import random
-import ../../situation { BadSituation, Event }
+import ../../situation { BadSituation, Report }
 import ../../timetable { Connection, Timetable, Track, Train }
 import ../models/inspector { all_stays, is_safely_ahead }
-import ../support/builders { arrival, closure, departure, fault, line, train, visit }
-import ../support/forecasts { causes, delays, predict, predict_from, timing }
+import ../support/builders {
+  arrival, arrived_at, closure, departed_from, departure, fault, line, train, visit,
+}
+import ../support/forecasts { causes, delays, predict, timing }
 
 // They're due to cross at B, where the down train takes passengers from the up train.
 fn crossing() -> Timetable {
@@ -24,8 +26,8 @@ fn crossing() -> Timetable {
 }
 
 test "a reported delay spreads, and is unexplained if no incident is known" {
-  forecast =
-    predict_from(crossing(), 200, [(departure("up", "A"), 130), (departure("down", "C"), 30)])
+  reports = [departed_from("up", "A", 130), departed_from("down", "C", 30)]
+  forecast = predict(crossing(), now: 200, reports: reports)
   expect delays(forecast, "up") == "A - 100, B 100 70, C 70 70"
   expect timing(forecast, departure("up", "A")).is_reported
   expect not timing(forecast, arrival("up", "B")).is_reported
@@ -34,24 +36,21 @@ test "a reported delay spreads, and is unexplained if no incident is known" {
 }
 
 test "a train that's overdue is expected no sooner than now" {
-  forecast =
-    predict_from(crossing(), 340, [(departure("up", "A"), 30), (arrival("down", "B"), 330)])
+  reports = [departed_from("up", "A", 30), arrived_at("down", "B", 330)]
+  forecast = predict(crossing(), now: 340, reports: reports)
   expect causes(forecast, arrival("up", "B")) == ["10 s lost by the arrival of up at B"]
 }
 
 test "a train with no report hasn't set out, and is taken to be ready at its platform" {
-  reports: List<(Event, Int)> = [(departure("down", "C"), 30)]
-  expect delays(predict_from(crossing(), 30, reports), "up") == "A 0 0, B 0 0, C 0 0"
-  expect delays(predict_from(crossing(), 40, reports), "up") == "A 0 10, B 10 0, C 0 0"
+  reports: List<Report> = [departed_from("down", "C", 30)]
+  expect delays(predict(crossing(), now: 30, reports: reports), "up") == "A 0 0, B 0 0, C 0 0"
+  expect delays(predict(crossing(), now: 40, reports: reports), "up") == "A 0 10, B 10 0, C 0 0"
 }
 
 test "a reported delay is traced to its incident, even if only the latest positions are given" {
-  forecast = predict_from(
-    crossing(),
-    500,
-    [(departure("up", "B"), 460), (departure("down", "B"), 495)],
-    [fault("door", departure("up", "A"), 130)],
-  )
+  reports = [departed_from("up", "B", 460), departed_from("down", "B", 495)]
+  forecast =
+    predict(crossing(), [fault("door", departure("up", "A"), 130)], now: 500, reports: reports)
   expect causes(forecast, arrival("up", "C")) == ["70 s door"]
   expect causes(forecast, arrival("down", "A"))
     == ["100 s door > down at B: single_track up", "5 s lost by the departure of down at B"]
@@ -59,14 +58,15 @@ test "a reported delay is traced to its incident, even if only the latest positi
 }
 
 test "a report overrules an incident that ended early" {
-  reports = [(departure("up", "A"), 50), (departure("down", "C"), 30)]
-  forecast = predict_from(crossing(), 60, reports, [fault("door", departure("up", "A"), 600)])
+  reports = [departed_from("up", "A", 50), departed_from("down", "C", 30)]
+  forecast =
+    predict(crossing(), [fault("door", departure("up", "A"), 600)], now: 60, reports: reports)
   expect causes(forecast, arrival("up", "B")) == ["20 s door"]
 }
 
 test "an early report is repeated as it is, and the train then waits for its time" {
-  forecast =
-    predict_from(crossing(), 30, [(departure("up", "A"), 20), (departure("down", "C"), 30)])
+  reports = [departed_from("up", "A", 20), departed_from("down", "C", 30)]
+  forecast = predict(crossing(), now: 30, reports: reports)
   expect timing(forecast, departure("up", "A")).expected == 20
   expect delays(forecast, "up") == "A - 0, B 0 0, C 0 0"
   expect timing(forecast, departure("up", "B")).expected == 390
@@ -75,32 +75,35 @@ test "an early report is repeated as it is, and the train then waits for its tim
 test "a train that has reached its last station clears the platform by itself" {
   timetable =
     line("AB", :double, [train("x", "A1 0 30, B1 330 360"), train("y", "A1 600 630, B1 930 960")])
-  forecast = predict_from(timetable, 900, [(arrival("x", "B"), 330), (departure("y", "A"), 630)])
+  reports = [arrived_at("x", "B", 330), departed_from("y", "A", 630)]
+  forecast = predict(timetable, now: 900, reports: reports)
   expect delays(forecast, "x") == "A - -, B 0 -"
   expect delays(forecast, "y") == "A - 0, B 0 0"
 }
 
 test "a later report of the same event corrects an earlier one" {
-  forecast = predict_from(crossing(), 50, [(departure("up", "A"), 900), (departure("up", "A"), 40)])
+  reports = [departed_from("up", "A", 900), departed_from("up", "A", 40)]
+  forecast = predict(crossing(), now: 50, reports: reports)
   expect timing(forecast, departure("up", "A")).expected == 40
 }
 
 test "reports that can't be true are refused" {
-  expect predict_from(crossing(), 50, [(departure("up", "Z"), 30)]) fails :unknown_visit(_)
-  expect predict_from(crossing(), 50, [(departure("up", "A"), 51)]) fails :report_after_now(_)
-  expect predict_from(crossing(), 50, [
-    (arrival("up", "B"), 39),
-    (departure("up", "A"), 40),
-  ]) fails :report_out_of_order(_)
-  expect predict_from(crossing(), 400, [
-    (departure("up", "A"), 30),
-    (departure("down", "B"), 329),
-  ]) fails :head_on("up", "down")
+  nowhere = [departed_from("up", "Z", 30)]
+  expect predict(crossing(), now: 50, reports: nowhere) fails :unknown_visit(_)
+
+  future = [departed_from("up", "A", 51)]
+  expect predict(crossing(), now: 50, reports: future) fails :report_after_now(_)
+
+  backward = [arrived_at("up", "B", 39), departed_from("up", "A", 40)]
+  expect predict(crossing(), now: 50, reports: backward) fails :report_out_of_order(_)
+
+  facing = [departed_from("up", "A", 30), departed_from("down", "B", 329)]
+  expect predict(crossing(), now: 400, reports: facing) fails :head_on("up", "down")
 }
 
 test "a train that has been sent on out of turn keeps going" {
-  reports = [(departure("down", "B"), 390), (arrival("up", "A"), 0)]
-  forecast = predict_from(crossing(), 400, reports)
+  reports = [departed_from("down", "B", 390), arrived_at("up", "A", 0)]
+  forecast = predict(crossing(), now: 400, reports: reports)
   expect delays(forecast, "down") == "C - -, B - 0, A 0 0"
   expect timing(forecast, departure("up", "A")).expected == 750
   expect forecast.connections == [:missed]
@@ -111,29 +114,28 @@ test "trains that can't get past each other on their platforms are refused" {
     train("up", "A1 0 30, B1 330 360, C1 660 690"),
     train("down", "C2 690 720, B1 1020 1050, A2 1350 1380"),
   ])
-  expect predict_from(timetable, 730, [
-    (departure("up", "A"), 700),
-    (departure("down", "C"), 720),
-  ]) fails :gridlock("down")
+  reports = [departed_from("up", "A", 700), departed_from("down", "C", 720)]
+  expect predict(timetable, now: 730, reports: reports) fails :gridlock("down")
 }
 
 test "a fault that outlasts its estimate is still the cause" {
-  reports = [(departure("down", "C"), 30)]
-  forecast = predict_from(crossing(), 90, reports, [fault("door", departure("up", "A"), 60)])
+  reports = [departed_from("down", "C", 30)]
+  forecast =
+    predict(crossing(), [fault("door", departure("up", "A"), 60)], now: 90, reports: reports)
   expect causes(forecast, departure("up", "A")) == ["60 s door"]
 }
 
 // The train is due to leave at 30, and nothing says why it hasn't when the line closes at 60.
-fn causes_with_closure(now: Int, reports: List<(Event, Int)>) -> List<Text> {
+fn causes_with_closure(now: Int, reports: List<Report>) -> List<Text> {
   timetable = line("AB", :double, [train("x", "A1 0 30, B1 330 360")])
-  forecast = predict_from(timetable, now, reports, [closure("wind", "A", "B", 60, 4000)])
+  forecast = predict(timetable, [closure("wind", "A", "B", 60, 4000)], now, reports)
   causes(forecast, arrival("x", "B"))
 }
 
 test "a closure is blamed for the time that it holds a train that was already overdue" {
   expect causes_with_closure(each(60, 100, 4000), [])
     == ["3940 s wind", "30 s lost by the departure of x at A"]
-  expect causes_with_closure(4100, [(departure("x", "A"), 4005)])
+  expect causes_with_closure(4100, [departed_from("x", "A", 4005)])
     == ["3940 s wind", "35 s lost by the departure of x at A"]
   expect causes_with_closure(59, []) == ["29 s lost by the departure of x at A"]
 }
@@ -145,12 +147,12 @@ fn passed_local_causes(door_fault_until: Int) -> List<Text> {
     train("express", "A1 2350 2380, B1 2580, C1 2780 2810"),
   ])
   reports = [
-    (arrival("local", "B"), door_fault_until + 300),
-    (departure("express", "B"), 2580),
-    (departure("local", "B"), 2640),
+    arrived_at("local", "B", door_fault_until + 300),
+    departed_from("express", "B", 2580),
+    departed_from("local", "B", 2640),
   ]
   door = fault("door", departure("local", "A"), door_fault_until)
-  causes(predict_from(timetable, 2640, reports, [door]), departure("local", "B"))
+  causes(predict(timetable, [door], now: 2640, reports: reports), departure("local", "B"))
 }
 
 test "an earlier incident is blamed for a lost turn only if it put the train in the other's way" {
@@ -164,8 +166,8 @@ test "two trains that are reported at one platform leave it in order, before a t
     train("y", "A1 120 150, B1 450 480, C1 780 810"),
     train("z", "A1 240 270, B1 570 600, C1 900 930"),
   ])
-  reports = [(arrival("x", "B"), 330), (arrival("y", "B"), 450), (departure("z", "A"), 270)]
-  forecast = predict_from(timetable, 560, reports)
+  reports = [arrived_at("x", "B", 330), arrived_at("y", "B", 450), departed_from("z", "A", 270)]
+  forecast = predict(timetable, now: 560, reports: reports)
   events = [departure("x", "B"), departure("y", "B"), arrival("z", "B")]
   expect events.map(event => timing(forecast, event).expected) == [560, 620, 650]
 }
@@ -176,8 +178,13 @@ test "a fault that was made up an hour ago isn't blamed for a wait behind an ear
     train("up", "A1 0 30, B1 330 390, C1 3690 3750, D1 4050 4080"),
     train("down", "D2 3700 4110, C2 4410 4440"),
   ])
-  reports = [(departure("up", "A"), 40), (arrival("up", "C"), 3690), (departure("down", "D"), 3720)]
-  forecast = predict_from(timetable, 3720, reports, [fault("door", departure("up", "A"), 40)])
+  reports = [
+    departed_from("up", "A", 40),
+    arrived_at("up", "C", 3690),
+    departed_from("down", "D", 3720),
+  ]
+  forecast =
+    predict(timetable, [fault("door", departure("up", "A"), 40)], now: 3720, reports: reports)
   expect causes(forecast, arrival("up", "D")) == ["720 s lost by the departure of up at C"]
 }
 
@@ -197,15 +204,15 @@ test "a short fault isn't blamed for a turn that the train would have lost witho
 
   now = 900 + rng.below(120)
   planned = predict(timetable, [door])
-  var reports: List<(Event, Int)> = [(entry, now)]
+  var reports: List<Report> = [Report { event: entry, time: now }]
   for call in own.calls {
     for event in [arrival("own", call.station), departure("own", call.station)] {
       time = timing(planned, event).expected
-      if time <= now { reports.push((event, time)) }
+      if time <= now { reports.push(Report { event, time }) }
     }
   }
 
-  forecast = predict_from(timetable, now, reports, [door])
+  forecast = predict(timetable, [door], now, reports)
   found = timing(forecast, arrival("own", "D"))
   expect found.delay >= 1040
   for cause in found.causes {
@@ -221,15 +228,15 @@ test "a train keeps its headway behind a reported one, even if an older report h
     train("z", "A2 480 510, B3 610 640"),
   ])
   timetable.sections[0].headway = 180
-  reports = [(departure("x", "A"), 30), (departure("y", "A"), 400), (arrival("y", "B"), 500)]
-  expect causes(predict_from(timetable, 510, reports), departure("z", "A"))
+  reports = [departed_from("x", "A", 30), departed_from("y", "A", 400), arrived_at("y", "B", 500)]
+  expect causes(predict(timetable, now: 510, reports: reports), departure("z", "A"))
     == ["70 s lost by the departure of y at A > z at A: following y"]
 }
 
 test "whatever the reports say of each other, no train is predicted too close behind one" (
   seed: u64,
 ) {
-  var rng = random.new(seed), trains = List<Train>(), reports = List<(Event, Int)>()
+  var rng = random.new(seed), trains = List<Train>(), reports = List<Report>()
   for number in 0..4 {
     (from, to) = [("A", "B"), ("B", "A")][rng.below(2)]
     (name, platform, due) = ("t{number}", 1 + rng.below(3), 200 * number)
@@ -239,16 +246,13 @@ test "whatever the reports say of each other, no train is predicted too close be
     events = [arrival(name, from), departure(name, from), arrival(name, to), departure(name, to)]
     for event in events[..rng.below(5)] {
       time += rng.below(20)
-      reports.push((event, time))
+      reports.push(Report { event, time })
     }
   }
 
   timetable = line("AB", Track.all[rng.below(2)], trains)
-  forecast = predict_from(
-    timetable,
-    reports.map(report => report.1).max() else 0,
-    reports,
-  ) catch problem {
+  latest = reports.map(report => report.time).max() else 0
+  forecast = predict(timetable, now: latest, reports: reports) catch problem {
     expect problem is BadSituation(:head_on(_, _) | :gridlock(_))
     return
   }

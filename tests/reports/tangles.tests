@@ -3,12 +3,12 @@
 import random { Rng }
 import ../../forecast { Forecast }
 import ../../knockon { Railway }
-import ../../situation { Event, Report, Situation }
+import ../../situation { Report, Situation }
 import ../../timetable { Section, Station, Timetable }
 import ../models/inspector { all_stays, is_safely_ahead }
 import ../models/wandering { wander }
-import ../support/builders { arrival, departure, headway, line, train }
-import ../support/forecasts { predict, predict_from, times }
+import ../support/builders { arrived_at, departed_from, headway, line, train }
+import ../support/forecasts { predict, times }
 import ../support/replaying { reports_of }
 import ../support/worlds { World, random_circulation, random_world }
 
@@ -23,21 +23,22 @@ fn tangle() -> Timetable {
   timetable
 }
 
-fn tangle_reports() -> List<(Event, Int)> {
-  [
-    (arrival("P", "C"), 900),
-    (departure("P", "C"), 930),
-    (arrival("Q", "D"), 0),
-    (departure("Q", "D"), 1300),
-    (arrival("R", "C"), 1290),
-    (departure("R", "C"), 1320),
+fn tangled() -> Situation {
+  reports: List<Report> = [
+    arrived_at("P", "C", 900),
+    departed_from("P", "C", 930),
+    arrived_at("Q", "D", 0),
+    departed_from("Q", "D", 1300),
+    arrived_at("R", "C", 1290),
+    departed_from("R", "C", 1320),
   ]
+  Situation { now: 1400, reports, incidents: [] }
 }
 
 // Adds single lines, each with two punctual trains on their way to cross. If they're joined to D,
 // the second of each goes on to there.
 fn beside_lines(count: Size, is_joined: Bool) -> Forecast {
-  var timetable = tangle(), reports = tangle_reports()
+  var timetable = tangle(), reports = tangled().reports
   for number in 0..count {
     onward = if is_joined { ", D1 {2290 + 60 * number} {2320 + 60 * number}" } else { "" }
     branch = line("XYZ", :single, [
@@ -60,13 +61,13 @@ fn beside_lines(count: Size, is_joined: Bool) -> Forecast {
     for found in branch.trains {
       var added = copy found
       for edit call in added.calls[..3] { call.station += "{number}" }
-      reports.push((arrival(added.name, added.calls[0].station), 1270))
-      reports.push((departure(added.name, added.calls[0].station), 1300))
+      reports.push(arrived_at(added.name, added.calls[0].station, 1270))
+      reports.push(departed_from(added.name, added.calls[0].station, 1300))
       timetable.trains.push(added)
     }
   }
 
-  predict_from(timetable, 1400, reports)
+  predict(timetable, now: 1400, reports: reports)
 }
 
 test "three trains in a tangle get the same forecast beside punctual ones, which keep their times" {
@@ -88,15 +89,10 @@ fn late_trains(forecast: Forecast, from: Size) -> List<Text> {
     .map(found => found.name)
 }
 
-fn tangled() -> Situation {
-  reports = tangle_reports().map(((event, time)) => Report { event, time })
-  Situation { now: 1400, reports, incidents: [] }
-}
-
 // The reports of a timetable that has been kept so far.
 fn punctual_reports(timetable: Timetable, now: Int) -> List<Report> {
   var rng = random.new(0)
-  reports_of(edit rng, World { timetable, incidents: [] }, predict(timetable, []), now, 1)
+  reports_of(edit rng, World { timetable, incidents: [] }, predict(timetable), now, 1)
 }
 
 // A railway like this one, with other names and later times, and without its connections.
@@ -197,7 +193,7 @@ fn longer_tangle(edit rng: Rng) -> Timetable {
 fn keeps_clear(timetable: Timetable, alone: Forecast) -> Bool {
   stays = all_stays(Timetable { ..timetable, trains: timetable.trains[..3] }, alone)
   others = Timetable { ..timetable, trains: timetable.trains[3..] }
-  all_stays(others, predict(others, [])).all(own => stays.all(other => {
+  all_stays(others, predict(others)).all(own => stays.all(other => {
     is_safely_ahead(timetable, own, other) or is_safely_ahead(timetable, other, own)
   }))
 }

@@ -2,7 +2,7 @@
 // letter.
 
 import ../../forecast { Overtake }
-import ../../situation { Event, Incident }
+import ../../situation { Event, Incident, Report }
 import ../../timetable {
   Call, Connection, Section, Station, Timetable, Track, Train, Turnaround, Visit,
 }
@@ -100,6 +100,14 @@ pub fn arrival(train_name: Str, station: Str) -> Event {
 
 pub fn departure(train_name: Str, station: Str) -> Event {
   Event { visit: visit(train_name, station), side: :departure }
+}
+
+pub fn arrived_at(train_name: Str, station: Str, time: Int) -> Report {
+  Report { event: arrival(train_name, station), time }
+}
+
+pub fn departed_from(train_name: Str, station: Str, time: Int) -> Report {
+  Report { event: departure(train_name, station), time }
 }
 
 pub fn overtake(passing: Str, passed: Str, station: Str, is_timetabled: Bool) -> Overtake {

@@ -5,18 +5,15 @@ import ../../knockon { Railway }
 import ../../situation { Event, Incident, Report, Situation }
 import ../../timetable { Timetable }
 
-pub fn predict(timetable: Timetable, incidents: List<Incident>) -> Forecast {
-  Railway.new(timetable).forecast(Situation { now: 0, reports: [], incidents })
-}
-
-pub fn predict_from(
+pub fn predict(
   timetable: Timetable,
-  now: Int,
-  reports: List<(Event, Int)>,
   incidents: List<Incident> = [],
+  now: Int = 0,
+  reports: List<Report> = [],
+  spare_carriages: List<Text> = [],
+  cancelled: List<Text> = [],
 ) -> Forecast {
-  listed = reports.map(((event, time)) => Report { event, time })
-  Railway.new(timetable).forecast(Situation { now, reports: listed, incidents })
+  Railway.new(timetable).forecast(Situation { now, reports, incidents, spare_carriages, cancelled })
 }
 
 pub fn timing(forecast: Forecast, event: Event) -> Timing {

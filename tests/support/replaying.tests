@@ -2,8 +2,7 @@
 
 import random { Rng }
 import ../../forecast { Forecast }
-import ../../knockon { Railway }
-import ../../situation { Event, Report, Side, Situation }
+import ../../situation { Event, Report, Side }
 import ./builders { visit_at }
 import ./forecasts { predict }
 import ./worlds { World }
@@ -44,5 +43,5 @@ pub fn reports_of(
 pub fn forecast_again(world: World, now: Int) -> Forecast {
   var rng = random.new(0)
   reports = reports_of(edit rng, world, predict(world.timetable, world.incidents), now, 1)
-  Railway.new(world.timetable).forecast(Situation { now, reports, incidents: world.incidents })
+  predict(world.timetable, world.incidents, now, reports)
 }

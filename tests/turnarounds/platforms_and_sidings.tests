@@ -2,12 +2,14 @@
 
 import random { Rng }
 import ../../forecast { Forecast }
-import ../../situation { Event, Incident, Side, Situation }
+import ../../situation { Event, Incident, Report, Side, Situation }
 import ../../timetable { Timetable, Train }
 import ../models/carriages { turnings }
 import ../models/inspector { all_stays }
-import ../support/builders { arrival, departure, fault, forms, line, train, visit_at }
-import ../support/forecasts { causes, predict, predict_from, times }
+import ../support/builders {
+  arrival, arrived_at, departed_from, departure, fault, forms, line, train, visit_at,
+}
+import ../support/forecasts { causes, predict, times }
 import ../support/replaying { forecast_again }
 import ../support/shuttle_line { door_on_u }
 import ../support/worlds { World, random_circulation }
@@ -23,9 +25,9 @@ fn terminus(v_platform: Str = "B1") -> Timetable {
 }
 
 // U has arrived on time.
-fn without_crew(timetable: Timetable, now: Int, more: List<(Event, Int)> = []) -> Forecast {
-  reports: List<(Event, Int)> = [(departure("U", "A"), 30), (arrival("U", "B"), 330)]
-  predict_from(timetable, now, reports + more, [fault("crew", arrival("V", "B"), 3000)])
+fn without_crew(timetable: Timetable, now: Int, more: List<Report> = []) -> Forecast {
+  reports: List<Report> = [departed_from("U", "A", 30), arrived_at("U", "B", 330)]
+  predict(timetable, [fault("crew", arrival("V", "B"), 3000)], now, reports + more)
 }
 
 test "a train isn't sent toward a platform where carriages stand" {
@@ -42,7 +44,7 @@ test "carriages that change platform wait in a siding" {
 }
 
 test "they go to a siding if the reports leave no other way" {
-  forecast = without_crew(terminus(), 1000, [(departure("X", "A"), 960)])
+  forecast = without_crew(terminus(), 1000, [departed_from("X", "A", 960)])
   expect times(forecast, "V") == "B 3000 3030, A 3330 3360"
   expect times(forecast, "X") == "A - 960, B 1260 1290"
 }
@@ -50,7 +52,8 @@ test "they go to a siding if the reports leave no other way" {
 test "they've gone to a siding once another train is reported at their platform" {
   var timetable = terminus()
   timetable.trains.push(train("Y", "C1 1600 1630, B1 1930 1960"))
-  forecast = without_crew(timetable, 1270, [(departure("X", "A"), 960), (arrival("X", "B"), 1260)])
+  forecast =
+    without_crew(timetable, 1270, [departed_from("X", "A", 960), arrived_at("X", "B", 1260)])
   expect times(forecast, "V") == "B 3000 3030, A 3330 3360"
   expect times(forecast, "X") == "A - 960, B 1260 1290"
   expect times(forecast, "Y") == "C 1600 1630, B 1930 1960"

@@ -18,8 +18,8 @@ test "with turnarounds, trains that are reported on time are predicted on time" 
   var rng = random.new(seed)
   world = random_circulation(edit rng)
   now = rng.below(200)
-  reports = reports_of(edit rng, world, predict(world.timetable, []), now, 1 + rng.below(3))
-  forecast = Railway.new(world.timetable).forecast(Situation { now, reports, incidents: [] })
+  reports = reports_of(edit rng, world, predict(world.timetable), now, 1 + rng.below(3))
+  forecast = predict(world.timetable, now: now, reports: reports)
   for call in forecast.trains.flat_map(train => train.calls) {
     expect (call.arrival?.delay else 0) + (call.departure?.delay else 0) == 0
   }

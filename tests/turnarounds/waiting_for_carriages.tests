@@ -1,11 +1,12 @@
 // The carriages that arrive at a terminus form the next train out.
 
-import ../../forecast { Forecast }
 import ../../knockon { Railway }
-import ../../situation { Event, Incident, Situation }
+import ../../situation { Event, Incident, Report }
 import ../../timetable { Timetable, Track, Train, Turnaround }
-import ../support/builders { arrival, departure, fault, forms, line, train }
-import ../support/forecasts { causes, predict, predict_from, times }
+import ../support/builders {
+  arrival, arrived_at, departed_from, departure, fault, forms, line, train,
+}
+import ../support/forecasts { causes, predict, times }
 import ../support/shuttle_line { door_on_u, shuttle }
 
 fn verdict(timetable: Timetable) -> Text {
@@ -94,27 +95,28 @@ test "delay that would pass to a later trip doesn't count in choosing who goes f
   expect times(predict(timetable, [door_on_u(430)]), "U").starts_with("A 0 {leaves},")
 }
 
-fn with_spares(spare_carriages: List<Text>, incidents: List<Incident>) -> Forecast {
-  Railway.new(shuttle()).forecast(Situation { now: 0, reports: [], incidents, spare_carriages })
-}
-
 test "spare carriages drop one turnaround, and later ones stand" {
-  forecast = with_spares(["V"], [door_on_u(430)])
+  forecast = predict(shuttle(), [door_on_u(430)], spare_carriages: ["V"])
   expect times(forecast, "U") == "A 0 430, B 730 760"
   expect times(forecast, "V") == "B 390 600, A 900 930"
   expect times(forecast, "W") == "A 960 1200, B 1500 1530"
-  expect times(with_spares(["V"], [door_on_u(430), crew(700)]), "W") == "A 1060 1200, B 1500 1530"
-  expect times(with_spares(["V"], [door_on_u(430), crew(760)]), "W") == "A 1120 1240, B 1540 1570"
+
+  late = predict(shuttle(), [door_on_u(430), crew(700)], spare_carriages: ["V"])
+  expect times(late, "W") == "A 1060 1200, B 1500 1530"
+
+  later = predict(shuttle(), [door_on_u(430), crew(760)], spare_carriages: ["V"])
+  expect times(later, "W") == "A 1120 1240, B 1540 1570"
 }
 
 test "any train may be named for spare carriages, any number of times" {
-  expect with_spares(["V", "U", "V"], [door_on_u(430)]) == with_spares(["V"], [door_on_u(430)])
-  expect with_spares(["V", "Q"], []) fails :unknown_train("Q")
+  expect predict(shuttle(), [door_on_u(430)], spare_carriages: ["V", "U", "V"])
+    == predict(shuttle(), [door_on_u(430)], spare_carriages: ["V"])
+  expect predict(shuttle(), spare_carriages: ["V", "Q"]) fails :unknown_train("Q")
 }
 
 test "a train that's reported while the first has yet to arrive has spare carriages" {
-  reports = [(departure("U", "A"), 430), (arrival("V", "B"), 390)]
-  forecast = predict_from(shuttle(), 440, reports, [door_on_u(430)])
+  reports = [departed_from("U", "A", 430), arrived_at("V", "B", 390)]
+  forecast = predict(shuttle(), [door_on_u(430)], now: 440, reports: reports)
   expect times(forecast, "U") == "A - 430, B 730 760"
   expect times(forecast, "V") == "B 390 600, A 900 930"
   expect times(forecast, "W") == "A 960 1200, B 1500 1530"
@@ -123,13 +125,9 @@ test "a train that's reported while the first has yet to arrive has spare carria
 // U reached B at 730, whether that's reported or is just as early as it could have.
 test "so has one whose report is earlier than that arrival" {
   (came, leaves) = each((729, 770), (730, 910))
-  last_seen = each((arrival("U", "B"), 730), (departure("U", "B"), 770))
-  forecast = predict_from(
-    shuttle("B2 360 600"),
-    770,
-    [last_seen, (arrival("V", "B"), came)],
-    [door_on_u(430)],
-  )
+  last_seen = each(arrived_at("U", "B", 730), departed_from("U", "B", 770))
+  reports = [last_seen, arrived_at("V", "B", came)]
+  forecast = predict(shuttle("B2 360 600"), [door_on_u(430)], now: 770, reports: reports)
   expect times(forecast, "V").starts_with("B {came} {leaves},")
 }
 
@@ -140,8 +138,9 @@ test "a wait for carriages is traced through each turnaround" {
   expect causes(forecast, arrival("V", "B")) == ["400 s {by_turnaround}"]
   expect causes(forecast, departure("V", "B")) == ["310 s {by_turnaround}"]
   expect causes(forecast, departure("W", "A")) == ["190 s {by_turnaround} > W at A: turnaround V"]
-  expect causes(with_spares(["V"], [door_on_u(430), crew(760)]), departure("W", "A"))
-    == ["40 s crew > W at A: turnaround V"]
+
+  with_spare = predict(shuttle(), [door_on_u(430), crew(760)], spare_carriages: ["V"])
+  expect causes(with_spare, departure("W", "A")) == ["40 s crew > W at A: turnaround V"]
 }
 
 test "it's divided among the first train's causes" {
@@ -160,8 +159,8 @@ test "it comes before an incident on the spot" {
 }
 
 fn causes_if_reported(event: Event, time: Int) -> List<Text> {
-  reports = [(departure("U", "A"), 430), (arrival("U", "B"), 730), (event, time)]
-  causes(predict_from(shuttle(), max(time, 950), reports, [door_on_u(430)]), event)
+  reports = [departed_from("U", "A", 430), arrived_at("U", "B", 730), Report { event, time }]
+  causes(predict(shuttle(), [door_on_u(430)], now: max(time, 950), reports: reports), event)
 }
 
 test causes_if_reported {

@@ -3,14 +3,15 @@
 
 import random { Rng }
 import ../../forecast { Forecast }
-import ../../situation { Event, Incident, Situation }
+import ../../situation { Incident, Report, Situation }
 import ../../timetable { Connection, Section, Timetable, Train }
 import ../models/auditor { Audit }
 import ../models/inspector { all_stays, inspect }
 import ../support/builders {
-  arrival, closure, departure, fault, headway, line, overtake, repeated, train, visit,
+  arrival, arrived_at, closure, departed_from, departure, fault, headway, line, overtake, repeated,
+  train, visit,
 }
-import ../support/forecasts { causes, delays, predict, predict_from, timing }
+import ../support/forecasts { causes, delays, predict, timing }
 import ../support/replaying { forecast_again }
 import ../support/worlds { World, random_corridor, random_world }
 
@@ -19,16 +20,16 @@ fn after_breakdown(
   repaired: Int = 7200,
   others: List<Incident> = [],
   now: Int = 110,
-  more: List<(Event, Int)> = [],
+  more: List<Report> = [],
 ) -> Forecast {
   timetable = line("ABC", :double, [
     train("K", "B1 0 100, C1 400 430"),
     train("L", "A1 100 200, B1 500 530, C1 830 860"),
     train("E", "A2 570 600, B2 900 930, C2 1230 1260", priority: 3),
   ])
-  reports: List<(Event, Int)> = [(arrival("K", "B"), 0), (arrival("L", "A"), 100)]
+  reports: List<Report> = [arrived_at("K", "B", 0), arrived_at("L", "A", 100)]
   motor: List<Incident> = [fault("motor", departure("K", "B"), repaired)]
-  predict_from(timetable, now, reports + more, motor + others)
+  predict(timetable, motor + others, now, reports + more)
 }
 
 test "an express that has passed a late local doesn't wait for the breakdown ahead of that" {
@@ -50,7 +51,7 @@ test "a local that would block the line is kept back for an express" {
 }
 
 test "its wait has the same cause while it's overdue, and once it's reported leaving" {
-  left = [(arrival("E", "A"), 570), (departure("E", "A"), 600), (departure("L", "A"), 660)]
+  left = [arrived_at("E", "A", 570), departed_from("E", "A", 600), departed_from("L", "A", 660)]
   for forecast in [after_breakdown(now: 400), after_breakdown(now: 700, more: left)] {
     expect causes(forecast, departure("L", "A")) == [kept_back]
   }
@@ -68,8 +69,9 @@ test "a local is kept back at the last station where the express can pass it" {
     train("L", "A1 100 200, B1 500 530, C1 830 860, D1 1160 1190"),
     train("E", "A2 570 600, B1 900 930, C2 1230 1260, D2 1560 1590", priority: 3),
   ])
-  reports = [(arrival("K", "C"), 0), (arrival("L", "A"), 100)]
-  forecast = predict_from(timetable, 110, reports, [fault("motor", departure("K", "C"), 7200)])
+  reports = [arrived_at("K", "C", 0), arrived_at("L", "A", 100)]
+  forecast =
+    predict(timetable, [fault("motor", departure("K", "C"), 7200)], now: 110, reports: reports)
   expect delays(forecast, "E") == "A 0 0, B 0 0, C 0 0, D 0 0"
   expect delays(forecast, "L") == "A 0 460, B 460 460, C 6400 6400, D 6400 6400"
 }

@@ -5,9 +5,10 @@ import ../../knockon { Railway }
 import ../../timetable { Connection, Section, Timetable, Track }
 import ../models/clear_runs { needlessly_late }
 import ../support/builders {
-  arrival, departure, due_to_leave, fault, headway, line, repeated, train, visit,
+  arrival, arrived_at, departed_from, departure, due_to_leave, fault, headway, line, repeated,
+  train, visit,
 }
-import ../support/forecasts { delays, predict, predict_from }
+import ../support/forecasts { delays, predict }
 import ../support/worlds { World, random_corridor, random_world }
 
 test "a train with a clear line doesn't wait for a breakdown that another train is stuck behind" {
@@ -31,8 +32,8 @@ test "an express waits behind a local only if that has already been let onto the
   door = fault("door", departure("broken", "B"), 9000)
   expect delays(predict(timetable, [door]), "express") == "A 0 0, B 0 0, C 0 0"
 
-  reports = [(arrival("broken", "B"), 330), (departure("stuck", "A"), 430)]
-  expect delays(predict_from(timetable, 430, reports, [door]), "express")
+  reports = [arrived_at("broken", "B", 330), departed_from("stuck", "A", 430)]
+  expect delays(predict(timetable, [door], now: 430, reports: reports), "express")
     == "A 0 0, B 8060 8060, C 8130 8130"
 
   kept_back = fault("door", departure("stuck", "A"), 8700)

@@ -3,10 +3,12 @@
 
 import random
 import ../../forecast { Forecast }
-import ../../situation { Event, Incident }
+import ../../situation { Incident, Report }
 import ../../timetable { Connection, Timetable, Train }
-import ../support/builders { arrival, closure, departure, fault, line, repeated, train, visit }
-import ../support/forecasts { causes, delays, predict_from, timing }
+import ../support/builders {
+  arrival, arrived_at, closure, departed_from, departure, fault, line, repeated, train, visit,
+}
+import ../support/forecasts { causes, delays, predict, timing }
 import ../support/replaying { forecast_again }
 import ../support/worlds { World }
 
@@ -16,8 +18,8 @@ fn busy_line() -> Timetable {
   line("AB", :double, trains)
 }
 
-fn after_door_fault(now: Int, reports: List<(Event, Int)>) -> Forecast {
-  predict_from(busy_line(), now, reports, [fault("door", departure("L", "A"), 200)])
+fn after_door_fault(now: Int, reports: List<Report>) -> Forecast {
+  predict(busy_line(), [fault("door", departure("L", "A"), 200)], now, reports)
 }
 
 fn late_trains(forecast: Forecast) -> List<Text> {
@@ -26,8 +28,8 @@ fn late_trains(forecast: Forecast) -> List<Text> {
     .filter(text => not text.ends_with("A 0 0, B 0 0"))
 }
 
-fn first_express_gone() -> List<(Event, Int)> {
-  [(arrival("L", "A"), 0), (arrival("E0", "A"), 360), (departure("E0", "A"), 390)]
+fn first_express_gone() -> List<Report> {
+  [arrived_at("L", "A", 0), arrived_at("E0", "A", 360), departed_from("E0", "A", 390)]
 }
 
 test "a local stands aside for one express, and not for every one in turn" {
@@ -43,10 +45,10 @@ test "an express that's reported to have gone first counts as a predicted one do
 }
 
 test "a local that's reported to have let a second express by goes before the third" {
-  more: List<(Event, Int)> = [
-    (arrival("E0", "B"), 690),
-    (arrival("E1", "A"), 660),
-    (departure("E1", "A"), 690),
+  more: List<Report> = [
+    arrived_at("E0", "B", 690),
+    arrived_at("E1", "A", 660),
+    departed_from("E1", "A", 690),
   ]
   expect late_trains(after_door_fault(700, first_express_gone() + more))
     == ["L: A 0 720, B 720 720", "E2: A 0 0, B 120 120"]

@@ -3,8 +3,10 @@
 
 import ../../forecast { Forecast }
 import ../../timetable { Connection, Timetable }
-import ../support/builders { arrival, departure, fault, line, overtake, train, visit }
-import ../support/forecasts { causes, delays, predict, predict_from }
+import ../support/builders {
+  arrival, departed_from, departure, fault, line, overtake, train, visit,
+}
+import ../support/forecasts { causes, delays, predict }
 
 // The express is due to overtake at C. The local also has a platform of its own at B and D.
 fn main_line(express_priority: Int = 3, local_platform_at_b: Str = "2") -> Timetable {
@@ -41,8 +43,8 @@ test "a lost turn is in the chain when it's the larger part" {
 
 test "an express can't overtake a train that's at its platform" {
   door = fault("door", departure("local", "B"), 2000)
-  reports = [(departure("local", "A"), 30)]
-  forecast = predict_from(main_line(local_platform_at_b: "1"), 30, reports, [door])
+  reports = [departed_from("local", "A", 30)]
+  forecast = predict(main_line(local_platform_at_b: "1"), [door], now: 30, reports: reports)
   expect causes(forecast, arrival("express", "B")) == ["1450 s door > express at B: platform local"]
 }
 
@@ -55,7 +57,7 @@ test "a local waits for an express that's a little late, and not for one that's 
 }
 
 test "the forecast says where the express overtakes" {
-  expect predict(main_line(), []).overtakes == [overtake("express", "local", "C", true)]
+  expect predict(main_line()).overtakes == [overtake("express", "local", "C", true)]
   expect with_local_held_at_b(main_line(), 500).overtakes
     == [overtake("express", "local", "B", false)]
   expect predict(main_line(), [fault("door", departure("express", "A"), 900)]).overtakes.is_empty()
@@ -67,7 +69,7 @@ test "a train that starts at a station is overtaken there only by one that was d
     train("starter", "B1 100 500, C1 800 830"),
     train("later", "A1 300 330, B2 630 660, C1 960 990"),
   ])
-  expect predict(timetable, []).overtakes.is_empty()
+  expect predict(timetable).overtakes.is_empty()
   expect predict(timetable, [fault("door", departure("starter", "B"), 2000)]).overtakes
     == [overtake("later", "starter", "B", false)]
   expect predict(timetable, [fault("depot", arrival("starter", "B"), 2000)]).overtakes.is_empty()
