@@ -1,4 +1,4 @@
-// The rules, on random railways.
+// The rules, on random railways without turnarounds. Every seed here is for `random_world`.
 
 import random
 import ../knockon { Railway }
@@ -28,7 +28,7 @@ fn inspect_random_world(seed: u64) {
 test "a forecast keeps every rule of the railway" (seed: u64) { inspect_random_world(seed) }
 
 test "a punctual train that hands back a turn doesn't lose its own to a third train" {
-  inspect_random_world(13529047397888678257)
+  inspect_random_world(seed: 13529047397888678257)
 }
 
 test "trains that are reported on time are predicted on time" (seed: u64) {
@@ -62,7 +62,7 @@ test "if a day goes as forecast, only an overdue train or one that was passed ha
 }
 
 test "a train that was forecast to stand aside may have unexplained time afterward" {
-  check_unexplained_origins(515)
+  check_unexplained_origins(seed: 515)
 }
 
 fn check_unexplained_origins(seed: u64) {
@@ -102,11 +102,11 @@ fn inspect_wandering(seed: u64) {
 }
 
 test "of two trains that get out of the way in the same second, the first to go is blamed" {
-  inspect_wandering(14099858931602801356)
+  inspect_wandering(seed: 14099858931602801356)
 }
 
 // Reports a forecast coming true, at many times of the day. Those positions can all be cleared.
-fn replay(seed: u64, scale: Int) {
+fn replay_random_world(seed: u64, scale: Int) {
   var rng = random.new(seed)
   world = random_world(edit rng, scale)
   railway = Railway.new(world.timetable)
@@ -117,11 +117,15 @@ fn replay(seed: u64, scale: Int) {
   }
 }
 
-test "a forecast that comes true is never called a gridlock" (seed: u64) { replay(seed, 2) }
+test "a forecast that comes true is never called a gridlock" (seed: u64) {
+  replay_random_world(seed, scale: 2)
+}
 
+// These two seeds draw large railways whose tangles were once refused as gridlocks, because trains
+// that had nothing to do with them used up the search's limit.
 test "a tangle is cleared even with many other trains running" {
   set_time_limit(120s)
-  replay(each(4, 369), 4)
+  replay_random_world(seed: each(4, 369), scale: 4)
 }
 
 test "reports that ignore every other train get a forecast or a refusal" (seed: u64) {

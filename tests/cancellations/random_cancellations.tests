@@ -9,11 +9,7 @@ import ../models/inspector { inspect }
 import ../models/wandering { wander }
 import ../support/forecasts { predict }
 import ../support/replaying { reports_of }
-import ../support/worlds { World, random_circulation, random_world }
-
-fn any_world(edit rng: Rng) -> World {
-  if rng.below(2) == 0 { random_world(edit rng) } else { random_circulation(edit rng) }
-}
+import ../support/worlds { World, any_world, random_circulation }
 
 fn some_trains(edit rng: Rng, timetable: Timetable, one_in: Int) -> List<Text> {
   var names = timetable.trains.map(train => train.name).filter(_ => rng.below(one_in) == 0)

@@ -11,7 +11,8 @@ import ../support/builders {
 }
 import ../support/forecasts { causes, predict, timing }
 import ../support/replaying { forecast_again, reports_of }
-import ../support/worlds { World, random_circulation, random_corridor, random_world }
+import ../support/seeds { Generator, sweep }
+import ../support/worlds { World }
 
 // P is late enough to leave A behind Q, which then breaks down before B. P gets there at `arrived`.
 fn behind_breakdown(now: Int, arrived: Int = 3060) -> List<Text> {
@@ -123,23 +124,14 @@ test "behind any trains, and any that then breaks down, a wait keeps its causes 
   }
 }
 
-// The seeds are fixed so that the exceptions can be listed. README.md gives this as a limit.
+// README.md gives the exceptions as a limit.
 test "on random railways, a day that goes as forecast nearly always ends with the same causes" {
   set_time_limit(120s)
-  var changed = List<Int>()
-  for seed in 0..300 {
-    var one = random.new(u64(seed)), other = copy one, third = copy one
-    for world in [
-      random_corridor(edit one),
-      random_world(edit other),
-      random_circulation(edit third),
-    ] {
-      first = predict(world.timetable, world.incidents)
-      if accounts(world, forecast_again(world, 100_000)) != accounts(world, first) {
-        changed.push(seed)
-      }
-    }
-  }
+  found = sweep(Generator.all, seeds: 300, world => {
+    before = accounts(world, predict(world.timetable, world.incidents))
+    afterward = accounts(world, forecast_again(world, now: 100_000))
+    if afterward == before { [] } else { ["changed"] }
+  })
 
-  expect changed == [45, 86]
+  expect found == ["corridor 45: changed", "corridor 86: changed"]
 }

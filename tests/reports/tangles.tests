@@ -8,9 +8,9 @@ import ../../timetable { Section, Station, Timetable }
 import ../models/inspector { all_stays, is_safely_ahead }
 import ../models/wandering { wander }
 import ../support/builders { arrived_at, departed_from, headway, line, train }
-import ../support/forecasts { predict, times }
+import ../support/forecasts { late_trains, predict, times }
 import ../support/replaying { reports_of }
-import ../support/worlds { World, random_circulation, random_world }
+import ../support/worlds { World, any_world }
 
 // R has followed P out of C, and Q has to wait outside until P has been to A and back.
 fn tangle() -> Timetable {
@@ -81,14 +81,6 @@ test "three trains in a tangle get the same forecast beside punctual ones, which
   expect late_trains(forecast, from: 3) == []
 }
 
-fn late_trains(forecast: Forecast, from: Size) -> List<Text> {
-  forecast.trains[from..]
-    .filter(found => {
-      found.calls.any(call => (call.arrival?.delay else 0) + (call.departure?.delay else 0) > 0)
-    })
-    .map(found => found.name)
-}
-
 // The reports of a timetable that has been kept so far.
 fn punctual_reports(timetable: Timetable, now: Int) -> List<Report> {
   var rng = random.new(0)
@@ -127,14 +119,6 @@ fn joined(one: Timetable, other: Timetable) -> Timetable {
     trains: one.trains + other.trains,
     connections: one.connections + other.connections,
     turnarounds: one.turnarounds + other.turnarounds,
-  }
-}
-
-fn any_world(edit rng: Rng, scale: Int) -> World {
-  if rng.below(2) == 0 {
-    random_world(edit rng, scale)
-  } else {
-    random_circulation(edit rng, scale)
   }
 }
 
@@ -229,7 +213,7 @@ test "on its own line too, the trains that keep clear of a tangle keep their tim
 
 // It's the one such day in 3,000. README.md gives this as a limit.
 test "a punctual train that's queued behind the tangle may not get its turn back" {
-  expect late_on_own_line(1528) == ["t4"]
+  expect late_on_own_line(seed: 1528) == ["t4: C 0 0, D 0 0, E 235 235"]
 }
 
 test "any number of separate tangles are each cleared as they would be alone" {

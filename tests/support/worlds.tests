@@ -1,4 +1,5 @@
 // Random railways, which are small and crowded so that their trains often get in each other's way.
+// Tests pin some seeds, so changing what a generator draws changes what those tests are about.
 
 import random { Rng }
 import ../../knockon { Railway }
@@ -56,6 +57,15 @@ pub fn random_circulation(edit rng: Rng, scale: Int = 1) -> World {
   rng.shuffle(edit timetable.trains)
   rng.shuffle(edit timetable.turnarounds)
   disrupted(edit rng, timetable, scale)
+}
+
+// Half of these have turnarounds.
+pub fn any_world(edit rng: Rng, scale: Int = 1) -> World {
+  if rng.below(2) == 0 {
+    random_world(edit rng, scale)
+  } else {
+    random_circulation(edit rng, scale)
+  }
 }
 
 // Adds connections and incidents.

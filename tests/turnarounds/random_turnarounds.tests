@@ -12,6 +12,7 @@ import ../models/inspector { Stay, all_stays, inspect }
 import ../models/wandering { Wandering, wander }
 import ../support/forecasts { predict }
 import ../support/replaying { reports_of }
+import ../support/seeds { sweep }
 import ../support/worlds { World, random_circulation }
 
 test "with turnarounds, trains that are reported on time are predicted on time" (seed: u64) {
@@ -114,16 +115,12 @@ test "wherever trains have got to, turnarounds cause no gridlock and no needless
   inspect_wandering(seed)
 }
 
-// The seeds are fixed so that the exceptions can be listed. README.md gives them as limits.
+// README.md gives the exceptions as a limit.
 test "with turnarounds, waits still pay, and few trains are late that had a clear run" {
   set_time_limit(120s)
-  var late = List<Text>()
-  for seed in 0..300 {
-    var rng = random.new(u64(seed))
-    world = random_circulation(edit rng)
-    for now in [0, 90] { expect unfair_waits(world, now) == [] }
-    for name in needlessly_late(world) { late.push("{seed}: {name}") }
-  }
+  found = sweep([:circulation], seeds: 300, world => {
+    unfair_waits(world, now: 0) + unfair_waits(world, now: 90) + needlessly_late(world)
+  })
 
-  expect late == ["14: t0", "20: t18", "297: t0"]
+  expect found == ["circulation 14: t0", "circulation 20: t18", "circulation 297: t0"]
 }

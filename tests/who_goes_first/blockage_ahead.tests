@@ -11,9 +11,10 @@ import ../support/builders {
   arrival, arrived_at, closure, departed_from, departure, fault, headway, line, overtake, repeated,
   train, visit,
 }
-import ../support/forecasts { causes, delays, predict, timing }
+import ../support/forecasts { causes, delays, is_on_time, predict, timing }
 import ../support/replaying { forecast_again }
-import ../support/worlds { World, random_corridor, random_world }
+import ../support/seeds { Generator }
+import ../support/worlds { World }
 
 // K's motor has failed at B, where L needs its platform.
 fn after_breakdown(
@@ -191,13 +192,6 @@ fn random_scene(edit rng: Rng) -> Scene {
   Scene { timetable, blocked, behind, priority, loops }
 }
 
-fn is_on_time(forecast: Forecast, name: Str) -> Bool {
-  forecast.trains.all(found => {
-    found.name != name
-      or found.calls.all(call => call.arrival?.delay == 0 and call.departure?.delay == 0)
-  })
-}
-
 test "wherever an express passes a late local, and however late that is, it gets through" (
   seed: u64,
 ) {
@@ -303,8 +297,7 @@ test "a local is kept back only while its whole wait costs less than the next ex
 // In each, a change of order that's made afterward takes away the reason for a punctual train's
 // wait.
 test "a train that was kept back in vain is still blamed on what was expected to hold it up" {
-  var one = random.new(28719), other = random.new(85124)
-  for world in [random_world(edit one), random_corridor(edit other)] {
+  for world in [Generator.world.draw(seed: 28719), Generator.corridor.draw(seed: 85124)] {
     situation = Situation { now: 0, reports: [], incidents: world.incidents }
     forecast = predict(world.timetable, world.incidents)
     expect forecast.origins.all(origin => origin is :incident(_))
@@ -313,8 +306,7 @@ test "a train that was kept back in vain is still blamed on what was expected to
 }
 
 test "the model doesn't let a wait in vain be blamed on an origin that had no part in the jam" {
-  var rng = random.new(85124)
-  World { timetable, incidents } = random_corridor(edit rng)
+  World { timetable, incidents } = Generator.corridor.draw(seed: 85124)
 
   elsewhere = fault("elsewhere", departure("t0-7", "s0"), 170)
   situation = Situation { now: 0, reports: [], incidents: incidents + [elsewhere] }

@@ -9,7 +9,8 @@ import ../support/builders {
   train, visit,
 }
 import ../support/forecasts { delays, predict }
-import ../support/worlds { World, random_corridor, random_world }
+import ../support/seeds { sweep }
+import ../support/worlds { World }
 
 test "a train with a clear line doesn't wait for a breakdown that another train is stuck behind" {
   timetable = line("ABC", :double, [
@@ -101,19 +102,11 @@ test "whichever train breaks down at a junction, those with a clear run are on t
   })
 }
 
-// The seeds are fixed so that the exceptions can be listed. README.md gives this as a limit.
+// README.md gives the exceptions as a limit.
 test "on random railways, few trains are late that had a clear run" {
   set_time_limit(120s)
-  var found = List<Text>()
-  for seed in 0..400 {
-    var one = random.new(u64(seed)), other = random.new(u64(seed))
-    for world in [random_corridor(edit one), random_world(edit other)] {
-      for name in needlessly_late(world) { found.push("{seed}: {name}") }
-    }
-  }
-
-  expect found == [
-    "33: t3", "129: t6", "148: t1", "349: t12", "374: t9",
-    "399: t3", "399: t43",
+  expect sweep([:corridor, :world], seeds: 400, needlessly_late) == [
+    "world 33: t3", "world 129: t6", "world 148: t1", "world 349: t12", "world 374: t9",
+    "world 399: t3", "world 399: t43",
   ]
 }

@@ -8,7 +8,7 @@ import ../../timetable { Connection, Timetable, Train }
 import ../support/builders {
   arrival, arrived_at, closure, departed_from, departure, fault, line, repeated, train, visit,
 }
-import ../support/forecasts { causes, delays, predict, timing }
+import ../support/forecasts { causes, late_trains, predict, timing }
 import ../support/replaying { forecast_again }
 import ../support/worlds { World }
 
@@ -20,12 +20,6 @@ fn busy_line() -> Timetable {
 
 fn after_door_fault(now: Int, reports: List<Report>) -> Forecast {
   predict(busy_line(), [fault("door", departure("L", "A"), 200)], now, reports)
-}
-
-fn late_trains(forecast: Forecast) -> List<Text> {
-  forecast.trains
-    .map(found => "{found.name}: {delays(forecast, found.name)}")
-    .filter(text => not text.ends_with("A 0 0, B 0 0"))
 }
 
 fn first_express_gone() -> List<Report> {

@@ -9,7 +9,8 @@ import ../models/fairness { needless_waits_outside }
 import ../support/builders { arrival, closure, departure, fault, forms, line, train }
 import ../support/forecasts { causes, predict, times }
 import ../support/replaying { forecast_again }
-import ../support/worlds { World, random_circulation, random_corridor, random_world }
+import ../support/seeds { Generator, sweep }
+import ../support/worlds { World }
 
 // P is going to be held at B1, which Q is due to use from 1800.
 fn after_door(until: Int) -> Forecast {
@@ -94,20 +95,9 @@ test "whatever is going to hold a train at a platform, that alone doesn't keep i
   }
 }
 
-// The seeds are fixed so that the exceptions can be listed. README.md gives this as a limit.
+// README.md gives the exception as a limit.
 test "on random railways, a train is seldom kept from a platform when it wasn't in the way" {
   set_time_limit(120s)
-  var found = List<Text>()
-  for seed in 0..300 {
-    var one = random.new(u64(seed)), other = copy one, third = copy one
-    for world in [
-      random_corridor(edit one),
-      random_world(edit other),
-      random_circulation(edit third),
-    ] {
-      for wait in needless_waits_outside(world, 0) { found.push("{seed}: {wait}") }
-    }
-  }
-
-  expect found == ["107: the arrival of t4 at s2 (after 1 earlier there), for t8"]
+  expect sweep(Generator.all, seeds: 300, world => needless_waits_outside(world, now: 0))
+    == ["world 107: the arrival of t4 at s2 (after 1 earlier there), for t8"]
 }

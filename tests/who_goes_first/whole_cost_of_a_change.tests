@@ -9,7 +9,8 @@ import ../models/fairness { unfair_waits }
 import ../support/builders { arrival, closure, departure, fault, line, repeated, train }
 import ../support/forecasts { causes, delays, predict, timing }
 import ../support/replaying { forecast_again }
-import ../support/worlds { World, random_corridor, random_world }
+import ../support/seeds { Generator, sweep }
+import ../support/worlds { World }
 
 // Expresses overtake at B and C, which ties each local to the next and leaves no room between them.
 fn commuter_line(count: Size) -> Timetable {
@@ -116,33 +117,24 @@ test "a tie keeps the timetable's order, even if reports have the later train ou
 
 // Clearing t15 out of a late train's way sends it ahead of t11, which could still leave on time.
 test "a punctual train gets back a turn that untangling the reports gave away" {
-  var rng = random.new(16793805559178797901)
-  forecast = forecast_again(random_world(edit rng), 92)
+  forecast = forecast_again(Generator.world.draw(seed: 16793805559178797901), now: 92)
   expect timing(forecast, departure("t11", "s3")).delay == 0
   expect forecast.origins.all(origin => origin is :incident(_))
 }
 
 // README.md gives this as a limit.
 test "a punctual train whose turn can't be handed back has an unexplained wait" {
-  var rng = random.new(588)
-  forecast = forecast_again(random_corridor(edit rng), 65)
+  forecast = forecast_again(Generator.corridor.draw(seed: 588), now: 65)
   expect causes(forecast, departure("t0-1", "s3")) == ["12 s lost by the departure of t0-1 at s3"]
 }
 
-// The seeds are fixed so that the exceptions can be listed. A change is weighed on the order as
-// it stands, so one that's made afterward for other trains can undo its gain, when it's too late to
-// hand the turn back. README.md gives this as a limit.
+// A change is weighed on the order as it stands, so one that's made afterward for other trains can
+// undo its gain, when it's too late to hand the turn back. README.md gives this as a limit.
 test "on random railways, a train waits for later ones only where that pays" {
   set_time_limit(120s)
-  var found = List<Text>()
-  for seed in 0..400 {
-    var one = random.new(u64(seed)), other = random.new(u64(seed))
-    for world in [random_corridor(edit one), random_world(edit other)] {
-      for now in [0, 90] {
-        for wait in unfair_waits(world, now) { found.push_unique("{seed}: {wait}") }
-      }
-    }
-  }
+  found = sweep([:corridor, :world], seeds: 400, world => {
+    Set.of(unfair_waits(world, now: 0) + unfair_waits(world, now: 90)).keys()
+  })
 
-  expect found == ["303: 6 s at the departure of t10 at s1"]
+  expect found == ["world 303: 6 s at the departure of t10 at s1"]
 }
