@@ -2,10 +2,10 @@
 
 import ../../forecast { CallForecast, TrainForecast }
 import ../../situation { Incident }
-import ../../timetable { Connection, Timetable, Train }
+import ../../timetable { Timetable, Train }
 import ../support/builders {
-  arrival, arrived_at, closure, departed_from, departure, fault, forms, line, overtake, train,
-  visit,
+  arrival, arrived_at, change, closure, departed_from, departure, fault, forms, line, overtake,
+  train, visit,
 }
 import ../support/forecasts { causes, predict, times }
 import ../support/shuttle_line { shuttle }
@@ -57,16 +57,10 @@ test "a cancelled train takes no single track" {
 }
 
 fn junction() -> Timetable {
-  change = Connection {
-    feeder: visit("P", "B"),
-    onward: visit("O", "B"),
-    transfer: 60,
-    max_wait: 120,
-  }
-
+  connection = change("P", "O", "B")
   Timetable {
     ..line("ABC", :double, [p(), train("O", "B2 300 450, C1 750 780")]),
-    connections: [change],
+    connections: [connection],
   }
 }
 

@@ -4,10 +4,10 @@ import random
 import ../../forecast { Forecast, Outcome }
 import ../../knockon { Railway }
 import ../../situation { BadSituation, Incident, Report, Situation }
-import ../../timetable { Connection, Timetable, Track, Train }
+import ../../timetable { Timetable, Track, Train }
 import ../models/inspector { all_stays, inspect, is_shown_to_have_arrived }
 import ../support/builders {
-  arrival, arrived_at, change, departed_from, departure, fault, line, train, visit,
+  arrival, arrived_at, change, departed_from, departure, fault, line, train,
 }
 import ../support/forecasts { delays, known_timing, predict, times, timing }
 import ../support/replaying { reports_of }
@@ -117,14 +117,7 @@ test "a day keeps every rule without the arrivals that opposing trains show" (se
 }
 
 fn with_change(timetable: Timetable, feeder: Str, onward: Str, transfer: Int) -> Timetable {
-  change = Connection {
-    feeder: visit(feeder, "B"),
-    onward: visit(onward, "B"),
-    transfer,
-    max_wait: 300,
-  }
-
-  Timetable { ..timetable, connections: [change] }
+  Timetable { ..timetable, connections: [change(feeder, onward, "B", transfer, max_wait: 300)] }
 }
 
 // F's passengers need 300 s to reach O, which is due to leave B at 700. F is next seen leaving B.

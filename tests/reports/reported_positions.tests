@@ -2,10 +2,10 @@
 
 import random
 import ../../situation { BadSituation, Report }
-import ../../timetable { Connection, Timetable, Track, Train }
+import ../../timetable { Timetable, Track, Train }
 import ../models/inspector { all_stays, is_safely_ahead }
 import ../support/builders {
-  arrival, arrived_at, closure, departed_from, departure, fault, line, train, visit,
+  arrival, arrived_at, change, closure, departed_from, departure, fault, line, train,
 }
 import ../support/forecasts { causes, delays, predict, timing }
 
@@ -15,14 +15,8 @@ fn crossing() -> Timetable {
     train("up", "A1 0 30, B1 330 390, C1 690 720"),
     train("down", "C2 0 30, B2 330 390, A2 690 720"),
   ]
-  change = Connection {
-    feeder: visit("up", "B"),
-    onward: visit("down", "B"),
-    transfer: 30,
-    max_wait: 60,
-  }
-
-  Timetable { ..line("ABC", :single, trains), connections: [change] }
+  connection = change("up", "down", "B", transfer: 30, max_wait: 60)
+  Timetable { ..line("ABC", :single, trains), connections: [connection] }
 }
 
 test "a reported delay spreads, and is unexplained if no incident is known" {

@@ -4,12 +4,12 @@
 import random { Rng }
 import ../../forecast { Forecast }
 import ../../situation { Incident, Report, Situation }
-import ../../timetable { Connection, Section, Timetable, Train }
+import ../../timetable { Section, Timetable, Train }
 import ../models/auditor { Audit }
 import ../models/inspector { all_stays, inspect }
 import ../support/builders {
-  arrival, arrived_at, closure, departed_from, departure, fault, headway, line, overtake, repeated,
-  train, visit,
+  arrival, arrived_at, change, closure, departed_from, departure, fault, headway, line, overtake,
+  repeated, train,
 }
 import ../support/forecasts { causes, delays, is_on_time, predict, timing }
 import ../support/replaying { forecast_again }
@@ -118,12 +118,7 @@ test "a local is kept back from a wait for an opposing train" {
 
 test "a local is kept back from a wait for a connection" {
   var timetable = with_others([train("F", "C3 0 130, B3 430 460")])
-  timetable.connections.push(Connection {
-    feeder: visit("F", "B"),
-    onward: visit("L", "B"),
-    transfer: 60,
-    max_wait: 1000,
-  })
+  timetable.connections.push(change("F", "L", "B", max_wait: 1000))
 
   expect wait_at_a(timetable, fault("door", departure("F", "C"), 1000))
     == ["460 s door > L at B: connection F > L at A: lost_turn E"]

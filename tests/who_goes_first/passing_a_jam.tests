@@ -2,11 +2,11 @@
 
 import random { Rng }
 import ../../knockon { Railway }
-import ../../timetable { Connection, Section, Timetable, Track }
+import ../../timetable { Section, Timetable, Track }
 import ../models/clear_runs { needlessly_late }
 import ../support/builders {
-  arrival, arrived_at, departed_from, departure, due_to_leave, fault, headway, line, repeated,
-  train, visit,
+  arrival, arrived_at, change, departed_from, departure, due_to_leave, fault, headway, line,
+  repeated, train, visit,
 }
 import ../support/forecasts { delays, predict }
 import ../support/seeds { sweep }
@@ -69,15 +69,9 @@ fn random_junction(edit rng: Rng) -> Timetable {
   // Passengers change at J from a local to the next of the other trains.
   for local in timetable.trains.filter(each => each.name.starts_with("local")) {
     for other in timetable.trains.filter(each => each.calls[0].platform == "3") {
-      change = Connection {
-        feeder: visit(local.name, "J"),
-        onward: visit(other.name, "J"),
-        transfer: 60,
-        max_wait: 180,
-      }
-
-      spare = due_to_leave(timetable, change.onward) - local.calls[1].arrival
-      if 60 <= spare < 400 { timetable.connections.push(change) }
+      connection = change(local.name, other.name, "J", max_wait: 180)
+      spare = due_to_leave(timetable, connection.onward) - local.calls[1].arrival
+      if 60 <= spare < 400 { timetable.connections.push(connection) }
     }
   }
 

@@ -4,9 +4,9 @@
 import random
 import ../../forecast { Forecast }
 import ../../situation { Incident, Report }
-import ../../timetable { Connection, Timetable, Train }
+import ../../timetable { Timetable, Train }
 import ../support/builders {
-  arrival, arrived_at, closure, departed_from, departure, fault, line, repeated, train, visit,
+  arrival, arrived_at, change, closure, departed_from, departure, fault, line, repeated, train,
 }
 import ../support/forecasts { causes, late_trains, predict, timing }
 import ../support/replaying { forecast_again }
@@ -74,15 +74,9 @@ test "a local stands aside for as long as its whole wait costs less than an expr
     train("L", "A2 60 90, B2 {90 + run} {120 + run}", priority),
   ]
   trains.append(repeated(train("E", "A1 360 390, B1 690 720", express_priority), 12, interval))
-  change = Connection {
-    feeder: visit("F", "A"),
-    onward: visit("L", "A"),
-    transfer: 60,
-    max_wait: 300,
-  }
-
+  connection = change("F", "L", "A", max_wait: 300)
   world = World {
-    timetable: Timetable { ..line("ZAB", :double, trains), connections: [change] },
+    timetable: Timetable { ..line("ZAB", :double, trains), connections: [connection] },
     incidents: Hindrance.all[rng.below(Hindrance.all.size)].incidents(free),
   }
 

@@ -2,9 +2,9 @@
 // which goes first, and so where they overtake or cross.
 
 import ../../forecast { Forecast }
-import ../../timetable { Connection, Timetable }
+import ../../timetable { Timetable }
 import ../support/builders {
-  arrival, departed_from, departure, fault, line, overtake, train, visit,
+  arrival, change, departed_from, departure, fault, line, overtake, train,
 }
 import ../support/forecasts { causes, delays, predict }
 
@@ -102,13 +102,7 @@ test "a feeder keeps its turn while its connection can still be held" {
     train("onward", "B2 360 390, A2 690 720", priority: 100),
   ]
   for (max_wait, delay) in [(200, 200), (199, 0)] {
-    connection = Connection {
-      feeder: visit("feeder", "B"),
-      onward: visit("onward", "B"),
-      transfer: 60,
-      max_wait,
-    }
-
+    connection = change("feeder", "onward", "B", max_wait: max_wait)
     timetable = Timetable { ..line("AB", :single, trains), connections: [connection] }
     forecast = predict(timetable, [fault("door", departure("feeder", "A"), 230)])
     expect delays(forecast, "onward") == "B 0 {delay}, A {delay} {delay}"
@@ -118,12 +112,7 @@ test "a feeder keeps its turn while its connection can still be held" {
 test "a feeder doesn't stand aside for an express if that would lose its connection" {
   var timetable = main_line()
   timetable.trains.push(train("branch", "C3 600 720, B3 1020 1050"))
-  timetable.connections.push(Connection {
-    feeder: visit("local", "C"),
-    onward: visit("branch", "C"),
-    transfer: 60,
-    max_wait: 180,
-  })
+  timetable.connections.push(change("local", "branch", "C", max_wait: 180))
 
   expect with_local_held_at_b(timetable, 500).connections == [:held(140)]
 
