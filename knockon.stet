@@ -110,7 +110,7 @@ fn predict(network: Network, situation: Situation) -> Forecast fails BadSituatio
     translation.minimum_times_are_kept(past, dispatcher.times, forecast)
     translation.opposing_trains_are_apart(past, dispatcher.order, dispatcher.times, forecast)
     translation.margins_are_kept(past, dispatcher.order, dispatcher.times, forecast)
-    translation.turns_are_kept(situation, past, dispatcher.order, dispatcher.times, forecast)
+    translation.turnarounds_are_kept(situation, past, dispatcher.order, dispatcher.times, forecast)
     translation.outcomes_agree(situation, past, incidents, dispatcher.times, forecast)
     translation.blamed_holds_are_allowed(past, dispatcher.times, explanation.links, forecast)
     translation.reasons_are_shown(

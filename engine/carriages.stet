@@ -22,11 +22,11 @@ pub type Carriages {
 pub fn Carriages.new(past: Past) -> Carriages {
   network = past.network
   var trips = List.filled_by(network.routes.size, train => Trip { working: train })
-  for turn in network.turns {
-    if past.turns[turn.next] is none or past.has(turn.start) { continue }
-    trips[turn.first].next = turn.next
-    Trip { working, number, .. } = trips[turn.first]
-    trips[turn.next] = Trip { working, number: number + 1 }
+  for turnaround in network.turnarounds {
+    if past.turnarounds[turnaround.next] is none or past.has(turnaround.start) { continue }
+    trips[turnaround.first].next = turnaround.next
+    Trip { working, number, .. } = trips[turnaround.first]
+    trips[turnaround.next] = Trip { working, number: number + 1 }
   }
 
   Carriages { network, past, trips }

@@ -203,8 +203,8 @@ fn supposed_losses(
   losses(network, id, rival, ignoring_closures, move => {
     if network.moves[move].train != network.moves[id].train {
       rival_time(order.occupied_by(order.vacated_by(move)))
-    } else if order.reservation(move - 1) is some(turn) and move == turn.arrival + 1 {
-      turn.soonest_departure(network, own_time(move - 1), own_time(move))
+    } else if order.reservation(move - 1) is some(turnaround) and move == turnaround.arrival + 1 {
+      turnaround.soonest_departure(network, own_time(move - 1), own_time(move))
     } else {
       own_time(move)
     }

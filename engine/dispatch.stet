@@ -15,7 +15,7 @@ import ./outlook { Outlook }
 import ./past { Past }
 import ./projection { Projection }
 import ./reasons { has_reasons, is_reason, reasons_last }
-import ./spacing { has_turned, has_waited, is_paced, is_spaced, keeps_pace, keeps_turns }
+import ./spacing { has_carriages, has_waited, is_paced, is_spaced, keeps_pace, keeps_turnarounds }
 import ./standstill { Standstill, Stop }
 
 pub type Dispatcher {
@@ -43,7 +43,7 @@ pub type Dispatcher {
   claim @past.has_no_head_on()
   claim keeps_pace(@past, @times)
   claim is_spaced(@past, @order, @times)
-  claim keeps_turns(@past, @order, @times)
+  claim keeps_turnarounds(@past, @order, @times)
   claim has_reasons(@past, @incidents, @order, @times)
 
 pub spec fn keeps_the_past(past: Past, order: Order, times: [Int]) -> Bool {
@@ -136,7 +136,7 @@ fn first_estimates(incidents: Incidents, past: Past, order: ProofOnly<Order>) ->
 pub fn Dispatcher.run(edit self) {
   claim @is_finished()
 
-  for turn in @network.turns { @wait_for_carriages(turn.next) }
+  for turnaround in @network.turnarounds { @wait_for_carriages(turnaround.next) }
 
   ids = layout.by_schedule(@network.moves)
   var cleared = Set<MoveId>()
@@ -169,7 +169,7 @@ fn Dispatcher.settle(edit self, goal: MoveId, edit cleared: Set<MoveId>) {
     } else {
       @keep_behind_reports(id)
       @postpone(id, @ready_time(id))
-      prove has_waited(@order, @times, id) and has_turned(@past, @order, @times, id)
+      prove has_waited(@order, @times, id) and has_carriages(@past, @order, @times, id)
       ahead = foresight.likely_blockages(@outlook(), id)
       if @keeps_train_back(blockage.behind(@outlook(), id))
           or @gives_way(id)
@@ -189,7 +189,7 @@ fn Dispatcher.settle(edit self, goal: MoveId, edit cleared: Set<MoveId>) {
 
 fn Dispatcher.book(edit self, id: MoveId) {
   proved require @order.is_clear(id) and has_waited(@order, @times, id)
-  proved require has_turned(@past, @order, @times, id)
+  proved require has_carriages(@past, @order, @times, id)
   claim @order.books(id, old @order)
 
   @order.book(id)
@@ -414,7 +414,7 @@ fn Dispatcher.adopts(
   claim @keeps_bookings_of(old self)
   claim result or @order.slots == old @order.slots
 
-  found = @order.allowing_for_turns(idle, way, @times)
+  found = @order.allowing_for_turnarounds(idle, way, @times)
   proof reasons_last(@past, @incidents, old @order, @times, @order, @times)
   change = found else return false
   if idle.has_later_trips() or change != way {
@@ -498,8 +498,8 @@ fn Dispatcher.straggler_ahead_of(self, id: MoveId) -> MoveId? {
 // Whether the train that forms a move's own has yet to be given any time. It's then too soon to
 // ask that move to give way.
 fn Dispatcher.is_far_off(self, id: MoveId) -> Bool {
-  turn = @past.turns[@network.moves[id].train] else return false
-  not @order.is_booked(@network.routes[turn.first].first)
+  turnaround = @past.turnarounds[@network.moves[id].train] else return false
+  not @order.is_booked(@network.routes[turnaround.first].first)
 }
 
 // Whether a move that isn't booked would more than double the delay of one behind it.
@@ -537,8 +537,8 @@ fn Dispatcher.ready_time(self, id: MoveId) -> Int {
   proved require @network.has(id) and not @order.has_booked(id) and @order.is_clear(id)
   proved require if @order.just_ahead(id - 1) is some(ahead) { @order.has_booked(ahead + 1) }
   claim @may_postpone(id, result)
-  claim if @past.turn_at(id) is some(turn) {
-    @times.get(turn.awaited(id)) is some(since) and result >= since + turn.gap(id)
+  claim if @past.turnaround_at(id) is some(turnaround) {
+    @times.get(turnaround.awaited(id)) is some(since) and result >= since + turnaround.gap(id)
   }
 
   claim if @order.just_ahead(id - 1) is some(ahead) {
@@ -570,8 +570,8 @@ fn Dispatcher.ready_time(self, id: MoveId) -> Int {
 // A move's estimate, or when its carriages are expected to let it be made if that's later.
 fn Dispatcher.carriage_time(self, id: MoveId) -> Int {
   claim @may_postpone(id, result) and result >= @times[id]
-  claim if @past.turn_at(id) is some(turn) {
-    @times.get(turn.awaited(id)) is some(since) and result >= since + turn.gap(id)
+  claim if @past.turnaround_at(id) is some(turnaround) {
+    @times.get(turnaround.awaited(id)) is some(since) and result >= since + turnaround.gap(id)
   }
 
   wait = @past.carriage_wait(id) else return @times[id]

@@ -13,7 +13,7 @@ import ./foresight
 import ./holding { Policy }
 import ./layout { Layout }
 import ./tracks { Kind, Resource, ResourceId, Tracks }
-import ./turns { Turn, lists_turnarounds }
+import ./turnarounds { Turnaround, lists_turnarounds }
 
 pub type MoveId = Int
 pub type TrainId = Int
@@ -68,7 +68,7 @@ pub type Network {
   // One for each of the timetable's connections.
   pub readonly transfers: List<Transfer> = [],
   // Each comes after the one that forms its first train.
-  pub readonly turns: List<Turn> = [],
+  pub readonly turnarounds: List<Turnaround> = [],
   // For each move, how far down its route to look before it's booked.
   pub readonly horizons: List<MoveId> = [],
   transfers_by_departure: List<List<Transfer>>,
@@ -122,7 +122,7 @@ pub fn Network.new(timetable: Timetable) -> Network fails BadTimetable {
   }
 
   network.refuse_conflicts()
-  network.turns = turns.checked(network)
+  network.turnarounds = turnarounds.checked(network)
   network.horizons = foresight.horizons(network)
   network
 }
@@ -132,7 +132,7 @@ pub spec fn Network.has_all_connections(self) -> Bool {
 }
 
 pub spec fn Network.has_all_turnarounds(self) -> Bool {
-  lists_turnarounds(@timetable, @routes, @turns)
+  lists_turnarounds(@timetable, @routes, @turnarounds)
 }
 
 fn Network.add_connection(edit self, connection: Connection) fails BadTimetable {

@@ -15,7 +15,7 @@ import ./positions { Positions, lists_occupants }
 import ./rehearsal { Rehearsal }
 import ./standstill { Standstill }
 import ./tracks { ResourceId }
-import ./turns { Turn }
+import ./turnarounds { Turnaround }
 
 pub type Order {
   pub readonly network: read Network,
@@ -27,8 +27,8 @@ pub type Order {
   pub readonly slots: List<Int>,
   // For each train, its first move that isn't booked.
   pub readonly next_moves: List<MoveId>,
-  // The turns whose carriages keep their platform, by each of the two moves onto it.
-  reserved: Map<MoveId, Turn> = Map(),
+  // The turnarounds whose carriages keep their platform, by each of the two moves onto it.
+  reserved: Map<MoveId, Turnaround> = Map(),
 }
   claim @queues.size == @network.users.size and @slots.size == @network.moves.size
   claim @next_moves.size == @network.routes.size
@@ -106,8 +106,8 @@ pub spec fn Order.can_apply(self, change: [Span]) -> Bool {
   change.all_distinct(span => span.resource) and every span in change { @fits(span) }
 }
 
-// Whether a change turns the slots `before` into those `after`.
-pub spec fn turns(change: [Span], before: [Int], after: [Int]) -> Bool {
+// Whether a change rearranges the slots `before` into those `after`.
+pub spec fn rearranges(change: [Span], before: [Int], after: [Int]) -> Bool {
   after.size == before.size
     and (every span in change { span.is_in(after) })
     and every id, slot in after {
@@ -409,7 +409,7 @@ fn Order.is_plainly_behind(self, idle: Standstill, id: MoveId) -> Bool {
 //
 // All the moves that this takes keep their order, and so do all the others, which come after them.
 // So the new order can't have a gridlock if the old one had none. That leaves turnarounds aside,
-// which are for `allowing_for_turns`.
+// which are for `allowing_for_turnarounds`.
 pub fn Order.way_past(self, idle: Standstill, rival: MoveId, times: [Int]) -> List<Span>? {
   claim if result is some(spans) { @can_apply(spans) }
 
@@ -454,13 +454,14 @@ spec fn Order.is_open_from(self, resource: Int, slot: Int) -> Bool {
 pub fn Order.apply(edit self, change: [Span]) -> ignorable List<Span> {
   proved require @can_apply(change)
   claim @can_apply(result) and @keeps_bookings_of(old self)
-  claim turns(change, old @slots, @slots) and turns(result, @slots, old @slots)
+  claim rearranges(change, old @slots, @slots) and rearranges(result, @slots, old @slots)
 
   var undo = List<Span>()
   for index, span in change {
     invariant @keeps_bookings_of(old self) and undo.size == index
 
-    invariant turns(change[..index], old @slots, @slots) and turns(undo, @slots, old @slots)
+    invariant rearranges(change[..index], old @slots, @slots)
+      and rearranges(undo, @slots, old @slots)
 
     undo.push(@apply_span(span))
   }
@@ -545,8 +546,8 @@ fn Order.progress_without(
       if @network.moves[id].enters is some(resource)
           and places.get(resource) is some(slot)
           and slot < @slots[id] {
-        turn = @network.moves[@queues[resource][slot]].scheduled
-        if idle.is_on_time and turn < @network.moves[id].scheduled { return none }
+        idle_due = @network.moves[@queues[resource][slot]].scheduled
+        if idle.is_on_time and idle_due < @network.moves[id].scheduled { return none }
         needed.push(id + 1)
       }
     }

@@ -3,7 +3,7 @@
 import ../situation { BadSituation, Report, Situation }
 import ./incidents { Incidents }
 import ./network { MoveId, Network, Route, Wait }
-import ./turns { Turn }
+import ./turnarounds { Turnaround }
 
 pub type Past {
   pub readonly network: read Network,
@@ -14,8 +14,8 @@ pub type Past {
   pub readonly is_reported: List<Bool>,
   // For each train, the first move that it hasn't made.
   pub readonly next_moves: List<MoveId> = [],
-  // For each train, the turn that forms it, unless it has spare carriages.
-  pub readonly turns: List<Turn?>,
+  // For each train, the turnaround that forms it, unless it has spare carriages.
+  pub readonly turnarounds: List<Turnaround?>,
 }
 
 // Each report is of a move that's marked as reported, and each such move has a report's time.
@@ -96,24 +96,29 @@ pub spec fn Past.has_evidence(self, incidents: Incidents) -> Bool {
 pub spec fn Past.is_evident(self, incidents: Incidents, id: Int) -> Bool {
   @is_reported.get(id) == true
     or @shows_arrival(incidents, id, @now)
-    or any turn in @network.turns {
-      turn.arrival == id and @keeps(turn) and @shows_carriages(incidents, turn)
+    or any turnaround in @network.turnarounds {
+      turnaround.arrival == id and @keeps(turnaround) and @shows_carriages(incidents, turnaround)
     }
 }
 
 // The next train is first reported at the first one's platform, when that could have arrived.
-pub spec fn Past.shows_carriages(self, incidents: Incidents, turn: Turn) -> Bool {
+pub spec fn Past.shows_carriages(self, incidents: Incidents, turnaround: Turnaround) -> Bool {
   opaque
 
-  seen = if @is_reported.get(turn.start) == true { turn.start } else { turn.start + 1 }
-  @network.share_resource(turn.arrival, turn.start)
-    and @network.step(turn.arrival).index > 0
-    and @is_reported.get(turn.arrival - 1) == true
+  seen = if @is_reported.get(turnaround.start) == true {
+    turnaround.start
+  } else {
+    turnaround.start + 1
+  }
+
+  @network.share_resource(turnaround.arrival, turnaround.start)
+    and @network.step(turnaround.arrival).index > 0
+    and @is_reported.get(turnaround.arrival - 1) == true
     and @is_reported.get(seen) == true
-    and @times.get(turn.arrival - 1) is some(entered)
+    and @times.get(turnaround.arrival - 1) is some(entered)
     and @times.get(seen) is some(time)
-    and time >= entered + @network.moves[turn.arrival].min_time
-    and not incidents.holds_at(turn.arrival, time)
+    and time >= entered + @network.moves[turnaround.arrival].min_time
+    and not incidents.holds_at(turnaround.arrival, time)
 }
 
 // An opposing train's report shows that an arrival off single track was made by `deadline`.
@@ -149,8 +154,8 @@ proof fn evidence_lasts(before: Past, after: Past, incidents: Incidents) {
     if after.is_reported.get(id) == true { time == before.times[id] }
   }
 
-  require every turn in before.network.turns {
-    if before.keeps(turn) { after.keeps(turn) }
+  require every turnaround in before.network.turnarounds {
+    if before.keeps(turnaround) { after.keeps(turnaround) }
   }
 
   claim every id: Int {
@@ -168,29 +173,33 @@ pub spec fn Past.is_seen_in_time(self, id: Int, deadline: Int) -> Bool {
   if @is_reported[id + 1] { @times[id + 1] <= latest } else { @is_seen_in_time(id + 1, latest) }
 }
 
-// The turns that stand are the network's, apart from those of the named trains and of some that
-// have reports.
-pub spec fn Past.has_turns(self, spare_carriages: [Text]) -> Bool {
+// The turnarounds that stand are the network's, apart from those of the named trains and of some
+// that have reports.
+pub spec fn Past.has_turnarounds(self, spare_carriages: [Text]) -> Bool {
   opaque
 
-  @has_only_turns(spare_carriages)
-    and every turn in @network.turns { @has_turn(spare_carriages, turn) }
+  @has_only_turnarounds(spare_carriages)
+    and every turnaround in @network.turnarounds { @accounts_for(spare_carriages, turnaround) }
 }
 
-spec fn Past.has_only_turns(self, spare_carriages: [Text]) -> Bool {
-  every found in @turns {
-    if found is some(turn) {
-      @network.turns.has(turn) and not is_named(@network, spare_carriages, turn.next)
+spec fn Past.has_only_turnarounds(self, spare_carriages: [Text]) -> Bool {
+  every found in @turnarounds {
+    if found is some(turnaround) {
+      @network.turnarounds.has(turnaround)
+        and not is_named(@network, spare_carriages, turnaround.next)
     }
   }
 }
 
-pub spec fn Past.has_turn(self, spare_carriages: [Text], turn: Turn) -> Bool {
-  is_named(@network, spare_carriages, turn.next) or @may_overrule(turn) or @keeps(turn)
+// The turnaround stands, or its next train may have spare carriages.
+pub spec fn Past.accounts_for(self, spare_carriages: [Text], turnaround: Turnaround) -> Bool {
+  is_named(@network, spare_carriages, turnaround.next)
+    or @may_overrule(turnaround)
+    or @keeps(turnaround)
 }
 
-pub spec fn Past.keeps(self, turn: Turn) -> Bool {
-  @turns.get(turn.next) is some(some(kept)) and kept == turn
+pub spec fn Past.keeps(self, turnaround: Turnaround) -> Bool {
+  @turnarounds.get(turnaround.next) is some(some(kept)) and kept == turnaround
 }
 
 spec fn is_named(network: Network, names: [Text], id: Int) -> Bool {
@@ -198,19 +207,19 @@ spec fn is_named(network: Network, names: [Text], id: Int) -> Bool {
 }
 
 // The next train is at its platform or beyond, and isn't reported coming after the first arrived.
-pub spec fn Past.may_overrule(self, turn: Turn) -> Bool {
-  @has_made(turn.start)
-    and not (@is_reported.get(turn.start) == true
-      and @is_reported.get(turn.arrival) == true
-      and @times.get(turn.start) is some(came)
-      and @times.get(turn.arrival) is some(arrived)
+pub spec fn Past.may_overrule(self, turnaround: Turnaround) -> Bool {
+  @has_made(turnaround.start)
+    and not (@is_reported.get(turnaround.start) == true
+      and @is_reported.get(turnaround.arrival) == true
+      and @times.get(turnaround.start) is some(came)
+      and @times.get(turnaround.arrival) is some(arrived)
       and came >= arrived)
 }
 
-// The turn that a move waits for.
-pub spec fn Past.turn_at(self, id: Int) -> Turn? {
-  turn = try (try @turns.get((try @network.moves.get(id)).train))
-  if id == turn.start or id == turn.start + 1 { turn } else { none }
+// The turnaround that a move waits for.
+pub spec fn Past.turnaround_at(self, id: Int) -> Turnaround? {
+  turnaround = try (try @turnarounds.get((try @network.moves.get(id)).train))
+  if id == turnaround.start or id == turnaround.start + 1 { turnaround } else { none }
 }
 
 pub fn Past.new(network: Network, incidents: Incidents, situation: Situation) -> Past
@@ -222,14 +231,14 @@ pub fn Past.new(network: Network, incidents: Incidents, situation: Situation) ->
 
   claim if succeeds { result.is_sound() and result.records(situation.reports) }
   claim if succeeds { result.has_evidence(incidents) }
-  claim if succeeds { result.has_turns(situation.spare_carriages) }
+  claim if succeeds { result.has_turnarounds(situation.spare_carriages) }
 
   var past = Past {
     network,
     now: situation.now,
     times: network.moves.map(move => move.scheduled),
     is_reported: List.filled(network.moves.size, false),
-    turns: List.filled<Turn?>(network.routes.size, none),
+    turnarounds: List.filled<Turnaround?>(network.routes.size, none),
   }
 
   for index, report in situation.reports {
@@ -247,7 +256,7 @@ pub fn Past.new(network: Network, incidents: Incidents, situation: Situation) ->
     past.add_train(incidents, route)
   }
 
-  past.add_turns(incidents, situation.spare_carriages)
+  past.add_turnarounds(incidents, situation.spare_carriages)
   past
 }
 
@@ -340,34 +349,35 @@ fn Past.add_train(edit self, incidents: Incidents, route: Route) fails BadSituat
 }
 
 // They're taken in order, since each may change the estimate of the arrival that the next goes by.
-fn Past.add_turns(edit self, incidents: Incidents, spare_carriages: [Text]) fails BadSituation {
-  proved require @network.has_all_turnarounds() and every found in @turns { found is none }
+fn Past.add_turnarounds(edit self, incidents: Incidents, spare_carriages: [Text])
+    fails BadSituation {
+  proved require @network.has_all_turnarounds() and every found in @turnarounds { found is none }
   proved require @is_sound() and @has_evidence(incidents)
   claim @is_sound() and @has_evidence(incidents) and @keeps_reports_of(old self)
-  claim if succeeds { @has_turns(spare_carriages) }
+  claim if succeeds { @has_turnarounds(spare_carriages) }
 
   has_spare = named_trains(@network, spare_carriages)
-  for index, turn in @network.turns {
-    invariant every done in @network.turns[..index] { @has_turn(spare_carriages, done) }
+  for index, turnaround in @network.turnarounds {
+    invariant every done in @network.turnarounds[..index] { @accounts_for(spare_carriages, done) }
 
-    if has_spare[turn.next] { continue }
-    seen = @carriages_seen(incidents, turn)
-    if seen is none and @overrules(turn) { continue }
+    if has_spare[turnaround.next] { continue }
+    seen = @carriages_seen(incidents, turnaround)
+    if seen is none and @overrules(turnaround) { continue }
 
-    @turns[turn.next] = turn
-    if seen is some(time) { @add_last_call(incidents, turn, time) }
-    @estimate_start(incidents, turn)
+    @turnarounds[turnaround.next] = turnaround
+    if seen is some(time) { @add_last_call(incidents, turnaround, time) }
+    @estimate_start(incidents, turnaround)
   }
 }
 
 // If the first train's reports end as it enters its last section, this is when the next is first
 // reported at its platform, provided that it could have arrived by then.
-fn Past.carriages_seen(self, incidents: Incidents, turn: Turn) -> Int? {
+fn Past.carriages_seen(self, incidents: Incidents, turnaround: Turnaround) -> Int? {
   proved require @is_sound()
-  require turn.arrival > @network.route(turn.arrival).first
-  claim if result is some(time) { @may_finish(incidents, turn, time) }
+  require turnaround.arrival > @network.route(turnaround.arrival).first
+  claim if result is some(time) { @may_finish(incidents, turnaround, time) }
 
-  Turn { arrival, start, .. } = turn
+  Turnaround { arrival, start, .. } = turnaround
   seen = try @next_report(start)
   time = @times[seen]
   is_shown = seen <= start + 1
@@ -379,28 +389,33 @@ fn Past.carriages_seen(self, incidents: Incidents, turn: Turn) -> Int? {
   if is_shown { time } else { none }
 }
 
-// Takes a turn's first train to have arrived and finished as early as it could, and by `deadline`.
-fn Past.add_last_call(edit self, incidents: Incidents, turn: Turn, deadline: Int) {
-  proved require @is_sound() and @has_evidence(incidents) and @may_finish(incidents, turn, deadline)
-  proved require @network.has_all_turnarounds() and @network.turns.has(turn) and @keeps(turn)
+// Takes a turnaround's first train to have arrived and finished as early as it could, and by
+// `deadline`.
+fn Past.add_last_call(edit self, incidents: Incidents, turnaround: Turnaround, deadline: Int) {
+  proved require @is_sound()
+    and @has_evidence(incidents)
+    and @may_finish(incidents, turnaround, deadline)
+  proved require @network.has_all_turnarounds()
+    and @network.turnarounds.has(turnaround)
+    and @keeps(turnaround)
   claim @is_sound() and @has_evidence(incidents) and @keeps_reports_of(old self)
 
   // An opposing train may already have shown that it arrived, and sooner.
-  arrival = turn.arrival
+  arrival = turnaround.arrival
   soonest = if @has(arrival) { @times[arrival] } else { @earliest(incidents, arrival) }
   @times[arrival] = min(soonest, deadline)
   @times[arrival + 1] = min(@earliest(incidents, arrival + 1), deadline)
-  @next_moves[turn.first] = arrival + 2
+  @next_moves[turnaround.first] = arrival + 2
   proof evidence_lasts(old self, self, incidents)
 }
 
 // The first train's last call has no report, and it can be taken to have been over by `deadline`.
-spec fn Past.may_finish(self, incidents: Incidents, turn: Turn, deadline: Int) -> Bool {
-  @shows_carriages(incidents, turn)
-    and @is_reported.get(turn.arrival) == false
-    and @is_reported.get(turn.arrival + 1) == false
-    and @times.get(turn.arrival - 1) is some(entered)
-    and @network.moves.get(turn.arrival) is some(move)
+spec fn Past.may_finish(self, incidents: Incidents, turnaround: Turnaround, deadline: Int) -> Bool {
+  @shows_carriages(incidents, turnaround)
+    and @is_reported.get(turnaround.arrival) == false
+    and @is_reported.get(turnaround.arrival + 1) == false
+    and @times.get(turnaround.arrival - 1) is some(entered)
+    and @network.moves.get(turnaround.arrival) is some(move)
     and entered + move.min_time <= deadline <= @now
 }
 
@@ -418,7 +433,7 @@ fn named_trains(network: Network, names: [Text]) -> List<Bool> fails BadSituatio
   listed
 }
 
-// Only estimates, turns and the last calls that those show differ.
+// Only estimates, turnarounds and the last calls that those show differ.
 spec fn Past.keeps_reports_of(self, before: Past) -> Bool {
   identical(@network, before.network)
     and @now == before.now
@@ -432,22 +447,22 @@ spec fn Past.keeps_reports_of(self, before: Past) -> Bool {
 }
 
 // If the next train has set out with no report of that, it's taken to have waited.
-fn Past.estimate_start(edit self, incidents: Incidents, turn: Turn) {
+fn Past.estimate_start(edit self, incidents: Incidents, turnaround: Turnaround) {
   proved require @is_sound() and @has_evidence(incidents)
   claim @is_sound() and @has_evidence(incidents) and @keeps_reports_of(old self)
 
-  first = if @is_reported[turn.start] { turn.start + 1 } else { turn.start }
+  first = if @is_reported[turnaround.start] { turnaround.start + 1 } else { turnaround.start }
   if @next_report(first) is some(reported) { @fill_gap(incidents, first, reported) }
   proof evidence_lasts(old self, self, incidents)
 }
 
 // Whether the next train is reported before the first has arrived.
-fn Past.overrules(self, turn: Turn) -> Bool {
+fn Past.overrules(self, turnaround: Turnaround) -> Bool {
   proved require @is_sound()
-  claim if result { @may_overrule(turn) }
+  claim if result { @may_overrule(turnaround) }
 
-  seen = @next_report(turn.start) else return false
-  not @has(turn.arrival) or @times[seen] < @times[turn.arrival]
+  seen = @next_report(turnaround.start) else return false
+  not @has(turnaround.arrival) or @times[seen] < @times[turnaround.arrival]
 }
 
 // A train's first reported move from this one on.
@@ -471,13 +486,13 @@ fn Past.next_report(self, first: MoveId) -> MoveId? {
 
 // What a move waits for in the train that forms its own.
 pub fn Past.carriage_wait(self, id: MoveId) -> Wait? {
-  claim if @turn_at(id) is some(turn) {
-    result is some(wait) and wait.after == turn.awaited(id) and wait.gap == turn.gap(id)
+  claim if @turnaround_at(id) is some(turnaround) {
+    result is some(wait) and wait.after == turnaround.awaited(id) and wait.gap == turnaround.gap(id)
   } else {
     result is none
   }
 
-  (try @turns[@network.moves[id].train]).wait(id)
+  (try @turnarounds[@network.moves[id].train]).wait(id)
 }
 
 // Whether the reports leave no doubt that a move was made by `deadline`.

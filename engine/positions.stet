@@ -7,7 +7,7 @@ import ../situation { BadSituation }
 import ./network { MoveId, Network, TrainId, resources_are_tracks }
 import ./past { Past }
 import ./tracks { ResourceId }
-import ./turns { Turn }
+import ./turnarounds { Turnaround }
 
 pub type Positions {
   pub readonly network: read Network,
@@ -20,9 +20,9 @@ pub type Positions {
   pub readonly occupants: List<List<MoveId>> = [],
   // For each resource, the moves onto it that the reports don't show, in timetable order.
   expected: List<List<MoveId>> = [],
-  // The turns whose carriages stay at their platform, by first train. As soon as that has finished,
-  // the next one stands in its place.
-  standing: Map<TrainId, Turn> = Map(),
+  // The turnarounds whose carriages stay at their platform, by first train. As soon as that has
+  // finished, the next one stands in its place.
+  standing: Map<TrainId, Turnaround> = Map(),
 }
 
 // The list has the moves that brought the trains that the reports leave on a resource, once each.
@@ -77,12 +77,12 @@ fn occupants_of(past: Past, resource: ResourceId) -> List<MoveId> {
   occupants
 }
 
-// Leaves these turns' carriages at their platforms.
-pub fn Positions.with_standing(take self, turns: [Turn]) -> Positions {
-  for turn in turns {
-    if @next_moves[turn.next] > turn.start { continue }
-    @standing[turn.first] = turn
-    if @has_finished(turn.first) { @run_to(turn.start) }
+// Leaves these turnarounds' carriages at their platforms.
+pub fn Positions.with_standing(take self, turnarounds: [Turnaround]) -> Positions {
+  for turnaround in turnarounds {
+    if @next_moves[turnaround.next] > turnaround.start { continue }
+    @standing[turnaround.first] = turnaround
+    if @has_finished(turnaround.first) { @run_to(turnaround.start) }
   }
 
   self
@@ -111,14 +111,17 @@ pub fn Positions.with_way_clear_for(take self, trains: [TrainId]) -> Positions {
 // A train, the one that will stand in its place, and so on.
 pub fn Positions.trips(self, first: TrainId) -> List<TrainId> {
   var trains: List<TrainId> = [first]
-  while @standing.get(trains[trains.size - 1]) is some(turn) { trains.push(turn.next) }
+  while @standing.get(trains[trains.size - 1]) is some(turnaround) { trains.push(turnaround.next) }
   trains
 }
 
 // The train that has this one's carriages now.
 pub fn Positions.current_trip(self, first: TrainId) -> TrainId {
   var train = first
-  while @has_finished(train) and @standing.get(train) is some(turn) { train = turn.next }
+  while @has_finished(train) and @standing.get(train) is some(turnaround) {
+    train = turnaround.next
+  }
+
   train
 }
 
@@ -258,7 +261,7 @@ pub fn Positions.run_to(edit self, last: MoveId) {
   }
 
   @next_moves[train] = last + 1
-  if @has_finished(train) and @standing.get(train) is some(turn) { @run_to(turn.start) }
+  if @has_finished(train) and @standing.get(train) is some(turnaround) { @run_to(turnaround.start) }
 }
 
 // Takes back all but the first `count` of the moves that have been tried out.

@@ -43,9 +43,9 @@ pub spec fn is_reason(
 
 // The carriages may have been put off again since `time` was worked out.
 pub spec fn is_carriage_wait(past: Past, times: [Int], id: Int, time: Int) -> Bool {
-  past.turn_at(id) is some(turn)
-    and times.get(turn.awaited(id)) is some(since)
-    and time <= since + turn.gap(id)
+  past.turnaround_at(id) is some(turnaround)
+    and times.get(turnaround.awaited(id)) is some(since)
+    and time <= since + turnaround.gap(id)
 }
 
 pub spec fn is_hold(order: Order, times: [Int], transfer: Transfer, time: Int) -> Bool {

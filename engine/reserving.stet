@@ -3,35 +3,36 @@
 
 part of order
 
-// Whether no train that's still to come is queued between a turn's two.
-fn Order.is_unbroken(self, turn: Turn) -> Bool {
-  ahead = @ahead_of(turn.start) else return false
-  ahead == turn.arrival or (@is_booked(ahead) and not @is_booked(turn.start))
+// Whether no train that's still to come is queued between a turnaround's two.
+fn Order.is_unbroken(self, turnaround: Turnaround) -> Bool {
+  ahead = @ahead_of(turnaround.start) else return false
+  ahead == turnaround.arrival or (@is_booked(ahead) and not @is_booked(turnaround.start))
 }
 
-// Keeps the platform for each turn that it can, and returns the others that are still to come.
-pub fn Order.reserve_all(edit self, turns: [Turn]) -> List<Turn> {
+// Keeps the platform for each turnaround that it can, and returns the others that are still to
+// come.
+pub fn Order.reserve_all(edit self, turnarounds: [Turnaround]) -> List<Turnaround> {
   claim @keeps_bookings_of(old self)
 
-  var broken = List<Turn>()
-  for turn in turns {
-    if @is_unbroken(turn) {
-      @reserve(turn)
-    } else if not @is_booked(turn.start) {
-      broken.push(turn)
+  var broken = List<Turnaround>()
+  for turnaround in turnarounds {
+    if @is_unbroken(turnaround) {
+      @reserve(turnaround)
+    } else if not @is_booked(turnaround.start) {
+      broken.push(turnaround)
     }
   }
 
   broken
 }
 
-fn Order.reserve(edit self, turn: Turn) {
-  @reserved[turn.arrival] = turn
-  @reserved[turn.start] = turn
+fn Order.reserve(edit self, turnaround: Turnaround) {
+  @reserved[turnaround.arrival] = turnaround
+  @reserved[turnaround.start] = turnaround
 }
 
-// The turn that keeps the platform which a move enters.
-pub fn Order.reservation(self, id: MoveId) -> Turn? { @reserved.get(id) }
+// The turnaround that keeps the platform which a move enters.
+pub fn Order.reservation(self, id: MoveId) -> Turnaround? { @reserved.get(id) }
 
 // The move that brought the carriages onto the resource that a move enters. That's the move itself,
 // unless they were standing there already.
@@ -40,13 +41,13 @@ pub fn Order.occupied_by(self, id: MoveId) -> MoveId { @reserved.get(id)?.arriva
 // The move that takes the carriages off the resource that a move leaves. That's the move itself,
 // unless they go on standing there.
 pub fn Order.vacated_by(self, id: MoveId) -> MoveId {
-  if @reserved.get(id - 1) is some(turn) { turn.start + 1 } else { id }
+  if @reserved.get(id - 1) is some(turnaround) { turnaround.start + 1 } else { id }
 }
 
 // Adds whatever turnarounds call for to a change that lets trains past idle ones. The idle moves
 // also go behind what those trains form at their platforms, and later trips lose the turns that
 // they can't keep. It's none if that can't be done. The order itself is left as it was.
-pub fn Order.allowing_for_turns(
+pub fn Order.allowing_for_turnarounds(
   edit self,
   idle: Standstill,
   take change: List<Span>,
@@ -61,7 +62,8 @@ pub fn Order.allowing_for_turns(
   moved = change.flat_map(span => span.moves)
   put_back = moved.filter(id => idle.holds_back(id))
   undo = @apply(change)
-  broken = moved.filter_map(id => @reservation(id)).filter(turn => not @is_unbroken(turn))
+  broken =
+    moved.filter_map(id => @reservation(id)).filter(turnaround => not @is_unbroken(turnaround))
   var rehearsal = Rehearsal.new(@network, @next_moves, put_back)
   if broken.is_empty() and rehearsal.find_knot(self, _ => []) is none {
     @apply(undo)
@@ -131,13 +133,13 @@ proof fn difference_fits(order: Order, other: Order, span: Span) {
   prove not order.has_booked(queue[span.first])
 }
 
-// Keeps the platform for these broken turns, by putting the trains that come between behind them.
-// That may tie knots, and so may the moves that were just `put_back`. Each is undone by putting
-// back a move that `yields`, and the other moves have to be able to wait for their `feeders`. If
-// this returns false, it found no such way, and the order is left with a gridlock.
+// Keeps the platform for these broken turnarounds, by putting the trains that come between behind
+// them. That may tie knots, and so may the moves that were just `put_back`. Each is undone by
+// putting back a move that `yields`, and the other moves have to be able to wait for their
+// `feeders`. If this returns false, it found no such way, and the order is left with a gridlock.
 pub fn Order.close_up(
   edit self,
-  turns: [Turn],
+  turnarounds: [Turnaround],
   put_back: [MoveId],
   yields: fn(MoveId) -> Bool,
   feeders: fn(MoveId) -> List<MoveId>,
@@ -145,11 +147,11 @@ pub fn Order.close_up(
   claim @keeps_bookings_of(old self)
 
   var rehearsal = Rehearsal.new(@network, @next_moves, put_back)
-  for turn in turns {
-    intruders = @intruders(turn)
+  for turnaround in turnarounds {
+    intruders = @intruders(turnaround)
     for id in intruders { rehearsal.reconsider(id) }
-    if intruders.first() is some(first) { @put_back(first, turn.start, yields) }
-    @reserve(turn)
+    if intruders.first() is some(first) { @put_back(first, turnaround.start, yields) }
+    @reserve(turnaround)
   }
 
   // This ends, since moves that yield only ever go behind those that don't.
@@ -163,10 +165,10 @@ pub fn Order.close_up(
   true
 }
 
-// The moves that are still to come between a turn's two trains.
-pub fn Order.intruders(self, turn: Turn) -> List<MoveId> {
-  queue = @queues[@network.resource(turn.start)]
-  queue[@slots[turn.arrival] + 1..@slots[turn.start]].filter(id => not @is_booked(id))
+// The moves that are still to come between a turnaround's two trains.
+pub fn Order.intruders(self, turnaround: Turnaround) -> List<MoveId> {
+  queue = @queues[@network.resource(turnaround.start)]
+  queue[@slots[turnaround.arrival] + 1..@slots[turnaround.start]].filter(id => not @is_booked(id))
 }
 
 // The move that brings the train just ahead of this one, if it could be put behind.

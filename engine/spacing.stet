@@ -55,17 +55,17 @@ pub spec fn has_waited(order: Order, times: [Int], id: Int) -> Bool {
 }
 
 // Each booked move that's still to come has waited for its carriages.
-pub spec fn keeps_turns(past: Past, order: Order, times: [Int]) -> Bool {
+pub spec fn keeps_turnarounds(past: Past, order: Order, times: [Int]) -> Bool {
   opaque
 
   every id in 0..times.size {
-    if order.has_booked(id) and not past.has_made(id) { has_turned(past, order, times, id) }
+    if order.has_booked(id) and not past.has_made(id) { has_carriages(past, order, times, id) }
   }
 }
 
-pub spec fn has_turned(past: Past, order: Order, times: [Int], id: Int) -> Bool {
-  turn = past.turn_at(id) else return true
-  comes_after(order, times, id, turn.awaited(id), turn.gap(id))
+pub spec fn has_carriages(past: Past, order: Order, times: [Int], id: Int) -> Bool {
+  turnaround = past.turnaround_at(id) else return true
+  comes_after(order, times, id, turnaround.awaited(id), turnaround.gap(id))
 }
 
 // No move that's still to come is before now, or sooner than the train's minimum times allow.

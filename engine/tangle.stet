@@ -78,7 +78,7 @@ fn Tangle.leading_up_to(self, positions: Positions, goal: MoveId) -> List<MoveId
     }
   }
 
-  if needed.is_empty() { panic("the way leaves every train in turn") }
+  if needed.is_empty() { panic("the way leaves every train in turnaround") }
   needed.reversed()
 }
 

@@ -14,7 +14,7 @@ import ./past { Past }
 import ./publish { shows, shows_links, shows_outcomes }
 import ./reasons
 import ./spacing
-import ./turns { Turn }
+import ./turnarounds { Turnaround }
 import ../timetable
 
 pub proof fn reports_are_repeated(
@@ -50,7 +50,7 @@ pub proof fn steps_are_timed(
   forecast: Forecast,
 ) {
   require shows_reports(forecast, situation, past, incidents, times), past.has_evidence(incidents)
-  require past.network.has_all_turnarounds(), past.has_turns(situation.spare_carriages)
+  require past.network.has_all_turnarounds(), past.has_turnarounds(situation.spare_carriages)
   claim rules.times_every_step(past.network.timetable, situation, forecast)
 
   network = past.network
@@ -63,10 +63,12 @@ pub proof fn steps_are_timed(
     latest = past.next_moves[step.train] - 1
     seen = if past.is_evident(incidents, latest) { latest } else { latest - 1 }
     arrival_is_shown(situation, past, incidents, times, forecast, seen, past.now)
-    if network.turns.first_where(
-      turn => turn.arrival == seen and past.keeps(turn) and past.shows_carriages(incidents, turn)
-    ) is some(turn) {
-      carriages_are_shown(situation, past, incidents, times, forecast, turn)
+    if network.turnarounds.first_where(
+      turnaround => turnaround.arrival == seen
+        and past.keeps(turnaround)
+        and past.shows_carriages(incidents, turnaround)
+    ) is some(turnaround) {
+      carriages_are_shown(situation, past, incidents, times, forecast, turnaround)
     }
   }
 }
@@ -77,26 +79,31 @@ proof fn carriages_are_shown(
   incidents: Incidents,
   times: [Int],
   forecast: Forecast,
-  turn: Turn,
+  turnaround: Turnaround,
 ) {
   spec network = past.network
   spec timetable = network.timetable
 
   require shows_reports(forecast, situation, past, incidents, times)
-  require network.has_all_turnarounds(), past.has_turns(situation.spare_carriages)
-  require past.keeps(turn), past.shows_carriages(incidents, turn)
+  require network.has_all_turnarounds(), past.has_turnarounds(situation.spare_carriages)
+  require past.keeps(turnaround), past.shows_carriages(incidents, turnaround)
 
-  claim rules.is_shown_by_next_train(timetable, situation, forecast, network.step(turn.arrival))
+  claim rules.is_shown_by_next_train(
+    timetable,
+    situation,
+    forecast,
+    network.step(turnaround.arrival),
+  )
 
-  turnaround = timetable.turnarounds.first_where(
-    each => turn.stands_for(timetable, network.routes, each)
+  planned = timetable.turnarounds.first_where(
+    each => turnaround.stands_for(timetable, network.routes, each)
   ) else never
-  (arrival, start) = (network.step(turn.arrival), network.step(turn.start))
-  resources_are_tracks(network, turn.arrival, turn.start)
-  prove rules.turns_between(timetable, turnaround, arrival, start)
-  prove not situation.spare_carriages.has(turnaround.next)
-  prove network.move_of(arrival.previous()) == turn.arrival - 1
-  prove network.move_of(start.next()) == turn.start + 1
+  (arrival, start) = (network.step(turnaround.arrival), network.step(turnaround.start))
+  resources_are_tracks(network, turnaround.arrival, turnaround.start)
+  prove rules.turns_between(timetable, planned, arrival, start)
+  prove not situation.spare_carriages.has(planned.next)
+  prove network.move_of(arrival.previous()) == turnaround.arrival - 1
+  prove network.move_of(start.next()) == turnaround.start + 1
   prove rules.shows_carriages(timetable, situation, forecast, arrival, start)
 }
 
@@ -439,8 +446,8 @@ pub proof fn reasons_are_shown(
   require shows_bookings(forecast, past, order, times), spacing.keeps_pace(past, times)
   require reasons.has_reasons(past, incidents, order, times)
   require incidents.comes_from(network, situation.incidents), past.now == situation.now
-  require network.has_all_turnarounds(), past.has_turns(situation.spare_carriages)
-  require spacing.keeps_turns(past, order, times)
+  require network.has_all_turnarounds(), past.has_turnarounds(situation.spare_carriages)
+  require spacing.keeps_turnarounds(past, order, times)
 
   claim rules.waits_only_for_a_reason(network.timetable, situation, forecast)
 
@@ -454,7 +461,7 @@ pub proof fn reasons_are_shown(
     // The engine has a reason. The four kinds that name another train each need a lemma.
     prove reasons.is_reason(past, incidents, order, times, id, times[id])
     if reasons.is_carriage_wait(past, times, id, times[id]) {
-      turn_is_shown(situation, past, order, times, forecast, id)
+      turnaround_is_shown(situation, past, order, times, forecast, id)
     }
 
     prove every transfer in network.transfers {
@@ -483,7 +490,7 @@ pub proof fn reasons_are_shown(
   }
 }
 
-proof fn turn_is_shown(
+proof fn turnaround_is_shown(
   situation: Situation,
   past: Past,
   order: Order,
@@ -495,30 +502,30 @@ proof fn turn_is_shown(
   spec timetable = network.timetable
 
   require shows_bookings(forecast, past, order, times), past.now == situation.now
-  require network.has_all_turnarounds(), past.has_turns(situation.spare_carriages)
-  require network.has(id), spacing.has_turned(past, order, times, id)
+  require network.has_all_turnarounds(), past.has_turnarounds(situation.spare_carriages)
+  require network.has(id), spacing.has_carriages(past, order, times, id)
   require reasons.is_carriage_wait(past, times, id, times[id])
 
   claim rules.is_turn_over(timetable, situation, forecast, network.step(id), times[id])
 
-  turn = past.turn_at(id) else never
-  turnaround = timetable.turnarounds.first_where(
-    each => turn.stands_for(timetable, network.routes, each)
+  turnaround = past.turnaround_at(id) else never
+  planned = timetable.turnarounds.first_where(
+    each => turnaround.stands_for(timetable, network.routes, each)
   ) else never
-  move_is_shown(past, times, forecast, turn.arrival)
-  move_is_shown(past, times, forecast, turn.arrival + 1)
+  move_is_shown(past, times, forecast, turnaround.arrival)
+  move_is_shown(past, times, forecast, turnaround.arrival + 1)
   prove rules.is_turned_by(
     timetable,
     past.now,
     forecast,
     network.step(id),
     times[id],
-    turnaround,
-    network.step(turn.arrival),
+    planned,
+    network.step(turnaround.arrival),
   )
 }
 
-pub proof fn turns_are_kept(
+pub proof fn turnarounds_are_kept(
   situation: Situation,
   past: Past,
   order: Order,
@@ -528,51 +535,61 @@ pub proof fn turns_are_kept(
   spec network = past.network
   spec timetable = network.timetable
 
-  require shows_bookings(forecast, past, order, times), spacing.keeps_turns(past, order, times)
+  require shows_bookings(forecast, past, order, times),
+    spacing.keeps_turnarounds(past, order, times)
   require dispatch.keeps_the_past(past, order, times)
-  require network.has_all_turnarounds(), past.has_turns(situation.spare_carriages)
+  require network.has_all_turnarounds(), past.has_turnarounds(situation.spare_carriages)
 
   claim rules.waits_for_carriages(timetable, situation, forecast)
 
-  prove every turnaround in timetable.turnarounds {
-    if not situation.spare_carriages.has(turnaround.next) {
-      rules.is_kept(timetable, forecast, turnaround)
+  prove every planned in timetable.turnarounds {
+    if not situation.spare_carriages.has(planned.next) {
+      rules.is_kept(timetable, forecast, planned)
     }
   } by {
-    turn = network.turns.first_where(each => each.stands_for(timetable, network.routes, turnaround))
-      else never
-    turn_is_kept(past, order, times, forecast, turnaround, turn)
+    turnaround = network.turnarounds.first_where(
+      each => each.stands_for(timetable, network.routes, planned)
+    ) else never
+    turnaround_is_kept(past, order, times, forecast, planned, turnaround)
   }
 }
 
-proof fn turn_is_kept(
+proof fn turnaround_is_kept(
   past: Past,
   order: Order,
   times: [Int],
   forecast: Forecast,
-  turnaround: timetable.Turnaround,
-  turn: Turn,
+  planned: timetable.Turnaround,
+  turnaround: Turnaround,
 ) {
   spec network = past.network
 
-  require shows_bookings(forecast, past, order, times), spacing.keeps_turns(past, order, times)
+  require shows_bookings(forecast, past, order, times),
+    spacing.keeps_turnarounds(past, order, times)
   require dispatch.keeps_the_past(past, order, times)
-  require turn.stands_for(network.timetable, network.routes, turnaround)
-  require past.may_overrule(turn) or past.keeps(turn)
+  require turnaround.stands_for(network.timetable, network.routes, planned)
+  require past.may_overrule(turnaround) or past.keeps(turnaround)
 
-  claim rules.is_kept(network.timetable, forecast, turnaround)
+  claim rules.is_kept(network.timetable, forecast, planned)
 
-  arrival = Step { train: turn.first, index: turn.arrival - network.routes[turn.first].first }
-  start = Step { train: turn.next, index: 0 }
-  prove network.move_of(arrival) == turn.arrival
-    and network.move_of(arrival.next()) == turn.arrival + 1
-  prove network.move_of(start) == turn.start and network.move_of(start.next()) == turn.start + 1
-  move_is_shown(past, times, forecast, turn.arrival + 1)
-  move_is_shown(past, times, forecast, turn.start + 1)
-  prove past.has_made(turn.start) or spacing.has_turned(past, order, times, turn.start)
-  prove past.has_made(turn.start + 1) or spacing.has_turned(past, order, times, turn.start + 1)
-  prove if past.may_overrule(turn) {
-    rules.keeps_turn(forecast, arrival, start, turnaround.min_turn)
+  arrival = Step {
+    train: turnaround.first,
+    index: turnaround.arrival - network.routes[turnaround.first].first,
+  }
+
+  start = Step { train: turnaround.next, index: 0 }
+  prove network.move_of(arrival) == turnaround.arrival
+    and network.move_of(arrival.next()) == turnaround.arrival + 1
+  prove network.move_of(start) == turnaround.start
+    and network.move_of(start.next()) == turnaround.start + 1
+  move_is_shown(past, times, forecast, turnaround.arrival + 1)
+  move_is_shown(past, times, forecast, turnaround.start + 1)
+  prove past.has_made(turnaround.start)
+    or spacing.has_carriages(past, order, times, turnaround.start)
+  prove past.has_made(turnaround.start + 1)
+    or spacing.has_carriages(past, order, times, turnaround.start + 1)
+  prove if past.may_overrule(turnaround) {
+    rules.keeps_turn(forecast, arrival, start, planned.min_turn)
   }
 }
 
