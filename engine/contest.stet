@@ -92,7 +92,9 @@ pub fn Trial.pays(self, outlook: Outlook) -> Bool {
   train = network.moves[id].train
   var waits = Map<TrainId, Int>()
   for move in @before.moves {
-    if @idle.has(move) and @before.get(move) is some(time) and @after.get(move) is some(later) {
+    if @idle.has_on_stopped_trip(move)
+        and @before.get(move) is some(time)
+        and @after.get(move) is some(later) {
       edit wait = waits.get_or_insert(network.moves[move].train, 0)
       wait = max(wait, later - time)
     }

@@ -427,7 +427,7 @@ fn Dispatcher.adopts(
   @concessions.add((idle.held, rival))
   for span in change {
     for move in span.moves {
-      if idle.has(move) and @delay(move) == 0 {
+      if idle.has_on_stopped_trip(move) and @delay(move) == 0 {
         @jams[move] = idle.stops[@carriages.working(idle.held)].blocked
       }
     }
@@ -458,11 +458,11 @@ fn Dispatcher.weigh(
     var is_passing = span.resource == @network.resource(id)
     for move in span.moves {
       if move == id { is_passing = false }
-      if idle.has(move) {
+      if idle.has_on_stopped_trip(move) {
         edit exit = exits.get_or_insert(@network.moves[move].train, move + 1)
         exit = max(exit, move + 1)
       } else if is_passing
-          and not idle.holds_back(move)
+          and not idle.has_on_any_trip(move)
           and not passing.any(earlier => @carriages.is_later_trip(move, earlier)) {
         passing.push(move)
       }
@@ -474,7 +474,7 @@ fn Dispatcher.weigh(
   undo = @order.apply(change)
   proof reasons_last(@past, @incidents, old @order, @times, @order, @times)
   skips_trips = is_first_look and idle.has_later_trips()
-  after = @outlook().project(goals, move => not (skips_trips and idle.is_on_later_trip(move)))
+  after = @outlook().project(goals, move => not (skips_trips and idle.has_on_later_trip(move)))
   trial = Trial { idle, passing, before, after }
   gets_through = pass.map(each => each.gets_through(trial.after)) else true
   is_better = (gets_through and trial.pays(@outlook()) and not trial.loses_connection(@outlook()))

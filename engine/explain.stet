@@ -169,16 +169,16 @@ fn Explanation.explain(edit self, id: MoveId, may_wait: Bool) fails NotYet {
 
       obstacle = @obstacle(id, holdups[index..], blame)
       if obstacle is none and @was_stopped_anyway(id, holdups[index..], blame) {
-        @blame_standstill(id, @past.now, @fallback(id), edit blame)
+        @blame_until(id, @past.now, @fallback(id), edit blame)
       } else if obstacle is none and @was_passed_early(id, holdups[index..], blame) {
-        @blame_standstill(id, holdup.until, :unexplained(id), edit blame)
+        @blame_until(id, holdup.until, :unexplained(id), edit blame)
       }
 
       @blame_holdup(id, holdup, obstacle, may_wait, edit blame)
       @blame_incidents(id, edit blame)
     }
 
-    @blame_standstill(id, @times[id], @fallback(id), edit blame)
+    @blame_until(id, @times[id], @fallback(id), edit blame)
   }
 
   account = Account.new(scheduled, @times[id], blame)
@@ -228,7 +228,7 @@ fn Explanation.would_hinder(
 }
 
 // Blames the time up to `until` on `source`, apart from any for which the train's way was closed.
-fn Explanation.blame_standstill(self, id: MoveId, until: Int, source: Source, edit blame: Blame) {
+fn Explanation.blame_until(self, id: MoveId, until: Int, source: Source, edit blame: Blame) {
   claim if @is_within_delay(id, old blame) { @is_within_delay(id, blame) }
 
   while @unblamed(id, until, blame) > 0 {

@@ -397,7 +397,7 @@ fn Order.is_plainly_behind(self, idle: Standstill, id: MoveId) -> Bool {
   if departure > id { return false }
 
   while @ahead_of(departure) is some(ahead) and not @is_booked(ahead) {
-    if idle.holds_back(ahead) { return true }
+    if idle.has_on_any_trip(ahead) { return true }
     departure = ahead
   }
 
@@ -420,11 +420,12 @@ pub fn Order.way_past(self, idle: Standstill, rival: MoveId, times: [Int]) -> Li
     invariant every span in change { not _rest.has(span.resource) }
 
     rest = @queues[resource][first..]
-    untouched =
-      rest.find_where(id => not idle.holds_back(id) and id >= progress[@network.moves[id].train])
+    untouched = rest.find_where(
+      id => not idle.has_on_any_trip(id) and id >= progress[@network.moves[id].train]
+    )
     touched = rest[..untouched else rest.size]
-    if touched.any(id => not idle.holds_back(id)) {
-      change.push(@putting_last(resource, first, touched.size, id => idle.holds_back(id)))
+    if touched.any(id => not idle.has_on_any_trip(id)) {
+      change.push(@putting_last(resource, first, touched.size, id => idle.has_on_any_trip(id)))
     }
   }
 
@@ -528,7 +529,7 @@ fn Order.progress_without(
   while needed.pop() is some(target) {
     train = @network.moves[target].train
     if target < progress[train] { continue }
-    if idle.holds_back(target) { return none }
+    if idle.has_on_any_trip(target) { return none }
 
     for id in progress[train]..=target {
       needed.extend(@feeders(id, arrival => idle.estimate(times, arrival)))
@@ -569,6 +570,6 @@ fn Order.ahead_skipping(
   var ahead = try @ahead_of(id)
   if places.is_empty() { return ahead }
 
-  while idle.holds_back(@occupied_by(ahead)) { ahead = try @ahead_of(ahead) }
+  while idle.has_on_any_trip(@occupied_by(ahead)) { ahead = try @ahead_of(ahead) }
   ahead
 }

@@ -44,7 +44,9 @@ spec fn marks(network: Network, is_reported: [Bool], report: Report) -> Bool {
   }
 }
 
-// Every train is where its furthest report left it.
+// Every train has been placed, and no move that it has made is after `now`. It's where its furthest
+// report left it, except that it may also have made the next arrival, and cleared its last
+// platform. `has_evidence` says what may show that arrival.
 pub spec fn Past.is_sound(self) -> Bool {
   @next_moves.size == @network.routes.size and @has_placed_trains()
 }

@@ -60,7 +60,7 @@ pub fn Order.allowing_for_turnarounds(
   if @reserved.is_empty() and not idle.has_later_trips() { return change }
 
   moved = change.flat_map(span => span.moves)
-  put_back = moved.filter(id => idle.holds_back(id))
+  put_back = moved.filter(id => idle.has_on_any_trip(id))
   undo = @apply(change)
   broken =
     moved.filter_map(id => @reservation(id)).filter(turnaround => not @is_unbroken(turnaround))
@@ -75,7 +75,7 @@ pub fn Order.allowing_for_turnarounds(
   is_done = closed.close_up(
     broken,
     put_back,
-    id => idle.holds_back(id),
+    id => idle.has_on_any_trip(id),
     id => { @feeders(id, arrival => idle.estimate(times, arrival)) },
   )
 

@@ -77,7 +77,7 @@ pub fn Standstill.add_those_behind(
     // A train that hasn't set out is in nobody's way, unless its carriages are.
     is_first = stop.move == @network.route(stop.move).first
     entry = if is_first { order.occupied_by(stop.move) } else { stop.move - 1 }
-    if entry == stop.move or @holds_back(entry) { continue }
+    if entry == stop.move or @has_on_any_trip(entry) { continue }
     if not blocked.add(@network.resource(entry)) { continue }
 
     for behind in order.queued_behind(entry) {
@@ -95,21 +95,23 @@ pub fn Standstill.add_those_behind(
 // Returns whether that makes any more moves idle. The held train always stops at its held move.
 pub fn Standstill.add(edit self, stop: Stop) -> ignorable Bool {
   working = @carriages.working(stop.move)
-  if working == @carriages.working(@held) or @holds_back(stop.move) { return false }
+  if working == @carriages.working(@held) or @has_on_any_trip(stop.move) { return false }
   @stops[working] = stop
   true
 }
 
-// Whether a move is idle, and isn't on a later trip.
-pub fn Standstill.has(self, id: MoveId) -> Bool { @stop_before(id) is not none }
+// Whether a move is idle because its own train is stopped.
+pub fn Standstill.has_on_stopped_trip(self, id: MoveId) -> Bool { @stop_before(id) is not none }
 
-// Whether a move is idle.
-pub fn Standstill.holds_back(self, id: MoveId) -> Bool {
+// Whether a move is idle, because its own train is stopped or an earlier trip of its working is.
+pub fn Standstill.has_on_any_trip(self, id: MoveId) -> Bool {
   stop = @stops.get(@carriages.working(id)) else return false
   stop.move <= id <= @network.route(stop.move).last or @carriages.is_later_trip(id, stop.move)
 }
 
-pub fn Standstill.is_on_later_trip(self, id: MoveId) -> Bool { @holds_back(id) and not @has(id) }
+pub fn Standstill.has_on_later_trip(self, id: MoveId) -> Bool {
+  @has_on_any_trip(id) and not @has_on_stopped_trip(id)
+}
 
 pub fn Standstill.has_later_trips(self) -> Bool {
   @stops.any((_, stop) => @carriages.next_trip(@network.moves[stop.move].train) is not none)
