@@ -2,7 +2,7 @@
 // wait instead.
 
 import ./contest
-import ./network { MoveId }
+import ./network { MoveId, is_arrival, is_departure }
 import ./outlook { Outlook }
 import ./projection { Projection }
 import ./standstill { Standstill, Stop }
@@ -98,9 +98,8 @@ fn may_wait_at(outlook: Outlook, id: MoveId, passing: MoveId) -> Bool {
   Outlook { network, order, times, .. } = outlook
   if order.is_booked(id) { return false }
 
-  is_departure = id % 2 == 1
   delay = times[id] - network.moves[id].scheduled
-  is_departure
+  is_departure(id)
     or (delay > 0
       and contest.would_give_way(order, id, delay, passing, times)
       and contest.may_wait_for(outlook, id, passing))
@@ -118,7 +117,7 @@ fn Pass.seems_to_pay(self, outlook: Outlook) -> Bool {
   var saved = until + gap - free
 
   // A rival that gets into a station hasn't got through until it can leave.
-  if @hindered % 2 == 0 {
+  if is_arrival(@hindered) {
     leaves = outlook.soonest(@hindered + 1, @hindered + 1)
     stuck = max(leaves - network.ready_time(@hindered + 1, free), 0)
     if stuck > 0 and leaves + gap >= until { return false }

@@ -3,7 +3,7 @@
 // Once one of them has gone, the other can't get past until their routes part, at a station where
 // they have different platforms. So they're compared over all of that stretch.
 
-import ./network { MoveId, Network, TrainId }
+import ./network { MoveId, Network, TrainId, is_arrival, is_departure }
 import ./order { Order }
 import ./outlook { Outlook }
 import ./projection { Projection }
@@ -36,8 +36,7 @@ pub fn judge(outlook: Outlook, id: MoveId, rival: MoveId) -> Verdict {
 // one's way. So whatever is going to hold it up from there on is left out.
 pub fn may_wait_for(outlook: Outlook, id: MoveId, rival: MoveId) -> Bool {
   Outlook { network, order, times, .. } = outlook
-  is_departure = id % 2 == 1
-  if is_departure or is_earlier(network, rival, id) { return true }
+  if is_departure(id) or is_earlier(network, rival, id) { return true }
 
   var clear_run: List<Int> = [times[id]]
   for move in id + 1..=parting(network, id, rival) {
@@ -223,19 +222,10 @@ fn losses(
   time_of: fn(MoveId) -> Int,
 ) -> (Int, Int) {
   var own_loss = 0, rival_loss = 0
-  rival_route = network.route(rival)
-
-  // An opposing rival meets the stretch's resources in reverse.
-  for step in [1, -1] {
-    var own = id, other = rival
-    while rival_route.first <= other < rival_route.last
-        and network.moves[own].enters == network.moves[other].enters {
-      own_loss = max(own_loss, loss_behind(network, other, own, clear_time, time_of))
-      rival_loss = max(rival_loss, loss_behind(network, own, other, clear_time, time_of))
-      own += 1
-      other += step
-    }
-  }
+  walk_shared_track(network, id, rival, (own, other) => {
+    own_loss = max(own_loss, loss_behind(network, other, own, clear_time, time_of))
+    rival_loss = max(rival_loss, loss_behind(network, own, other, clear_time, time_of))
+  })
 
   (own_loss, rival_loss)
 }
@@ -282,23 +272,27 @@ pub fn passing_place(network: Network, id: MoveId, rival: MoveId) -> (MoveId, Mo
 // The move by which a train leaves the track that it shares with a rival from here on.
 pub fn parting(network: Network, id: MoveId, rival: MoveId) -> MoveId {
   var last = id
+  walk_shared_track(network, id, rival, (own, _) => { last = max(last, own + 1) })
+  last
+}
+
+// Visits each resource that two trains share from here on, with each one's move onto it.
+fn walk_shared_track(network: Network, id: MoveId, rival: MoveId, visit: fn(MoveId, MoveId)) {
   rival_route = network.route(rival)
+
+  // An opposing rival meets the stretch's resources in reverse.
   for step in [1, -1] {
     var own = id, other = rival
     while rival_route.first <= other < rival_route.last
         and network.moves[own].enters == network.moves[other].enters {
+      visit(own, other)
       own += 1
       other += step
     }
-
-    last = max(last, own)
   }
-
-  last
 }
 
 // The move by which a train comes up to the station where it makes this one, or starts there.
 pub fn approach(network: Network, id: MoveId) -> MoveId {
-  is_arrival = id % 2 == 0
-  max(if is_arrival { id - 1 } else { id - 2 }, network.route(id).first)
+  max(if is_arrival(id) { id - 1 } else { id - 2 }, network.route(id).first)
 }

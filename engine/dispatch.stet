@@ -557,14 +557,7 @@ fn Dispatcher.ready_time(self, id: MoveId) -> Int {
     if found is some(wait) { time = max(time, @times[wait.after] + wait.gap) }
   }
 
-  for transfer in @network.transfers_into(id) {
-    if not @order.is_booked(transfer.arrival) { continue }
-    if @incidents.hold_until(transfer, @times[transfer.arrival]) is some(until) {
-      time = max(time, until)
-    }
-  }
-
-  time
+  @outlook().after_booked_feeders(id, time)
 }
 
 // A move's estimate, or when its carriages are expected to let it be made if that's later.

@@ -11,7 +11,7 @@ import ../forecast { Reason }
 import ./blame { Account, Blame, Share, Source }
 import ./contest
 import ./incidents { IncidentId, Incidents }
-import ./network { MoveId, Network, Transfer, Wait }
+import ./network { MoveId, Network, Transfer, Wait, is_arrival }
 import ./order { Order }
 import ./past { Past }
 

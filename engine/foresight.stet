@@ -3,7 +3,7 @@
 
 import ./blockage { Blockage }
 import ./contest
-import ./network { MoveId, Network }
+import ./network { MoveId, Network, is_departure }
 import ./outlook { Outlook }
 
 // For each departure, the last of its train's moves at which it would block a later train that
@@ -95,8 +95,7 @@ pub fn head_of_chain(outlook: Outlook, id: MoveId, edit cleared: Set<MoveId>) ->
 fn next_in_chain(outlook: Outlook, id: MoveId) -> MoveId? {
   Outlook { network, order, .. } = outlook
   horizon = network.horizons[id]
-  is_arrival = horizon % 2 == 0
-  if horizon == id or not is_arrival { return none }
+  if horizon == id or is_departure(horizon) { return none }
 
   // A chain doesn't go on round a terminus.
   ahead = try order.ahead_of(horizon)

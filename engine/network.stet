@@ -18,6 +18,10 @@ import ./turnarounds { Turnaround, lists_turnarounds }
 pub type MoveId = Int
 pub type TrainId = Int
 
+pub fn is_arrival(id: MoveId) -> Bool { id % 2 == 0 }
+
+pub fn is_departure(id: MoveId) -> Bool { not is_arrival(id) }
+
 pub data Move {
   train: TrainId,
   scheduled: Int,
@@ -352,7 +356,7 @@ pub fn Network.visit(self, id: MoveId) -> Visit {
 pub fn Network.event(self, id: MoveId) -> Event {
   claim @has(id) and @step(id).is_named(@timetable, result)
 
-  Event { visit: @visit(id), side: if id % 2 == 0 { :arrival } else { :departure } }
+  Event { visit: @visit(id), side: if is_arrival(id) { :arrival } else { :departure } }
 }
 
 pub fn Network.train_name(self, id: MoveId) -> Str { @timetable.trains[@moves[id].train].name }

@@ -25,8 +25,7 @@ fn Explanation.obstacle(self, id: MoveId, holdups: [Holdup], blame: Blame) -> Ob
   claim is_allowed(result, @network, @times)
 
   first = holdups[0]
-  is_arrival = id % 2 == 0
-  if is_arrival
+  if is_arrival(id)
       or not first.is_out_of_turn
       or (blame.total > 0
         and contest.would_give_way(@order, first.behind, blame.total, first.ahead, @times)) {

@@ -9,7 +9,7 @@ part reserving
 import ./carriages { Carriages }
 import ./incidents { Incidents }
 import ./layout
-import ./network { MoveId, Network, TrainId, Wait }
+import ./network { MoveId, Network, TrainId, Wait, is_arrival }
 import ./past { Past }
 import ./positions { Positions, lists_occupants }
 import ./rehearsal { Rehearsal }
@@ -393,7 +393,7 @@ pub fn Order.can_precede(self, id: MoveId, train: TrainId, times: [Int]) -> Bool
 // A quick look for an idle move ahead of a train on its next section, if it needs that for `id`.
 fn Order.is_plainly_behind(self, idle: Standstill, id: MoveId) -> Bool {
   next = @next_moves[@network.moves[id].train]
-  var departure = if next % 2 == 0 { next + 1 } else { next }
+  var departure = if is_arrival(next) { next + 1 } else { next }
   if departure > id { return false }
 
   while @ahead_of(departure) is some(ahead) and not @is_booked(ahead) {

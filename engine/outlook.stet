@@ -24,7 +24,7 @@ pub fn Outlook.project(self, goals: [MoveId], counts: fn(MoveId) -> Bool) -> Pro
 
     own = Wait { after: id - 1, gap: @network.moves[id].min_time }
     [leaving, entering] = @order.waits(id)
-    var time = @after_connections(id, @times[id])
+    var time = @after_likely_feeders(id, @times[id])
     running = if id > @network.route(id).first { own } else { none }
     for found in [running, @order.carriages.past.carriage_wait(id), leaving, entering] {
       wait = found else continue
@@ -72,14 +72,7 @@ pub fn Outlook.entry_time(self, id: MoveId, ready: Int, counts: fn(MoveId) -> Bo
     time = max(time, @end_of(@network.entry_wait(ahead, id)))
   }
 
-  for transfer in @network.transfers_into(id) {
-    if @order.is_booked(transfer.arrival)
-        and @incidents.hold_until(transfer, @times[transfer.arrival]) is some(until) {
-      time = max(time, until)
-    }
-  }
-
-  @incidents.clear_time(id, time)
+  @incidents.clear_time(id, @after_booked_feeders(id, time))
 }
 
 // When a move would be made in the present order, going by the estimates of those just ahead of it.
@@ -90,7 +83,7 @@ pub fn Outlook.likely(self, id: MoveId) -> Int {
     time = max(time, @end_of(@network.entry_wait(ahead, id)))
   }
 
-  @incidents.clear_time(id, @after_connections(id, time))
+  @incidents.clear_time(id, @after_likely_feeders(id, time))
 }
 
 // The seconds that a move has lost by letting trains that are later in the timetable go first. It's
@@ -99,7 +92,7 @@ pub fn Outlook.likely(self, id: MoveId) -> Int {
 pub fn Outlook.already_lost(self, id: MoveId, projected: Projection = Projection()) -> Int {
   move = @network.moves[id]
   is_first = id == @network.route(id).first
-  var free = @after_connections(id, move.scheduled), passed_until = 0
+  var free = @after_likely_feeders(id, move.scheduled), passed_until = 0
   if not is_first {
     free = max(free, (projected.get(id - 1) else @times[id - 1]) + move.min_time)
   }
@@ -132,11 +125,21 @@ pub fn Outlook.already_lost(self, id: MoveId, projected: Projection = Projection
   max(held_until - @incidents.clear_time(id, free), 0)
 }
 
-// When a move that's ready at `ready` can be made, if it's held for the feeders that seem in time.
-fn Outlook.after_connections(self, id: MoveId, ready: Int) -> Int {
+// When a move that's ready at `ready` can be made, if it's held for the feeders that are booked.
+pub fn Outlook.after_booked_feeders(self, id: MoveId, ready: Int) -> Int {
+  @after_feeders(id, ready, arrival => @order.is_booked(arrival))
+}
+
+// The same, if it's also held for those that only seem to be in time.
+fn Outlook.after_likely_feeders(self, id: MoveId, ready: Int) -> Int {
+  @after_feeders(id, ready, _ => true)
+}
+
+fn Outlook.after_feeders(self, id: MoveId, ready: Int, counts: fn(MoveId) -> Bool) -> Int {
   var time = ready
   for transfer in @network.transfers_into(id) {
-    if @incidents.hold_until(transfer, @times[transfer.arrival]) is some(until) {
+    if counts(transfer.arrival)
+        and @incidents.hold_until(transfer, @times[transfer.arrival]) is some(until) {
       time = max(time, until)
     }
   }

@@ -2,7 +2,7 @@
 
 import ../situation { BadSituation, Report, Situation }
 import ./incidents { Incidents }
-import ./network { MoveId, Network, Route, Wait }
+import ./network { MoveId, Network, Route, Wait, is_departure }
 import ./turnarounds { Turnaround }
 
 pub type Past {
@@ -386,8 +386,7 @@ fn Past.carriages_seen(self, incidents: Incidents, turnaround: Turnaround) -> In
     and @network.resource(arrival) == @network.resource(start)
     and @is_reported[arrival - 1]
     and @next_report(arrival) is none
-    and time >= @times[arrival - 1] + @network.moves[arrival].min_time
-    and not incidents.is_held(arrival, time)
+    and @could_arrive_by(incidents, arrival, time)
   if is_shown { time } else { none }
 }
 
@@ -531,8 +530,7 @@ fn Past.opposing_entry(self, incidents: Incidents, id: MoveId) -> Int? {
   }
 
   own = id - 1
-  is_arrival = id % 2 == 0
-  if not is_arrival
+  if is_departure(id)
       or id == @network.route(id).first
       or not @is_reported[own]
       or @network.kind(own) is not :single_track {
@@ -554,13 +552,17 @@ fn Past.opposing_entry(self, incidents: Incidents, id: MoveId) -> Int? {
     if @is_reported[other]
         and not @network.can_follow(own, other)
         and time > @times[own]
-        and time >= @times[own] + @network.moves[id].min_time
-        and not incidents.is_held(id, time) {
+        and @could_arrive_by(incidents, id, time) {
       first = min(time, first else time)
     }
   }
 
   first
+}
+
+// Whether a train's minimum run and any incident would let it make this arrival by `time`.
+fn Past.could_arrive_by(self, incidents: Incidents, id: MoveId, time: Int) -> Bool {
+  time >= @times[id - 1] + @network.moves[id].min_time and not incidents.is_held(id, time)
 }
 
 // Estimates the moves from `first` up to a reported one. The train is taken to have run as early as
