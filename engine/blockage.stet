@@ -52,12 +52,12 @@ pub fn behind(outlook: Outlook, id: MoveId) -> List<Blockage> {
 
 // The first wanted way of keeping the train back that seems to pay.
 pub fn Blockage.first_pass(self, outlook: Outlook, is_wanted: fn(Pass) -> Bool) -> Pass? {
-  Outlook { network, order, times, .. } = outlook
+  Outlook { network, carriages, order, times, .. } = outlook
   entry = @move - 1
   var refused = List<MoveId>()
   for rival in order.queued_behind(entry) {
     if network.moves[rival].scheduled >= @until { break }
-    if order.carriages.working(rival) == order.carriages.working(entry)
+    if carriages.working(rival) == carriages.working(entry)
         or times[rival] >= @until
         or refused.any(other => is_no_better(outlook, rival, other)) {
       continue

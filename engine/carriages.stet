@@ -14,7 +14,6 @@ data Trip { working: WorkingId, number: Int = 0, next: TrainId? = none }
 
 pub type Carriages {
   pub readonly network: read Network,
-  pub readonly past: read Past,
   // One for each train.
   trips: List<Trip>,
 }
@@ -29,7 +28,7 @@ pub fn Carriages.new(past: Past) -> Carriages {
     trips[turnaround.next] = Trip { working, number: number + 1 }
   }
 
-  Carriages { network, past, trips }
+  Carriages { network, trips }
 }
 
 fn Carriages.trip(self, id: MoveId) -> Trip { @trips[@network.moves[id].train] }

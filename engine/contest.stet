@@ -35,14 +35,12 @@ pub fn judge(outlook: Outlook, id: MoveId, rival: MoveId) -> Verdict {
 // A train is kept from a platform for a later one only if its lateness alone would put it in that
 // one's way. So whatever is going to hold it up from there on is left out.
 pub fn may_wait_for(outlook: Outlook, id: MoveId, rival: MoveId) -> Bool {
-  Outlook { network, order, times, .. } = outlook
+  Outlook { network, past, order, times, .. } = outlook
   if is_departure(id) or is_earlier(network, rival, id) { return true }
 
   var clear_run: List<Int> = [times[id]]
   for move in id + 1..=parting(network, id, rival) {
-    clear_run.push(
-      max(network.ready_time(move, clear_run[move - id - 1]), order.carriages.past.now)
-    )
+    clear_run.push(max(network.ready_time(move, clear_run[move - id - 1]), past.now))
   }
 
   hinders(order, id, rival, move => clear_run[move - id], move => times[move])
@@ -86,7 +84,7 @@ pub data Trial {
 
 // Whether the change saves the passing trains more than it costs those that are put back.
 pub fn Trial.pays(self, outlook: Outlook) -> Bool {
-  Outlook { network, incidents, order, times } = outlook
+  Outlook { network, incidents, order, times, .. } = outlook
   id = @idle.held
   train = network.moves[id].train
   var waits = Map<TrainId, Int>()
@@ -138,7 +136,7 @@ pub fn Trial.pays(self, outlook: Outlook) -> Bool {
 
 // Whether the change lets later trains past a feeder whose connection could otherwise be held.
 pub fn Trial.loses_connection(self, outlook: Outlook) -> Bool {
-  Outlook { network, incidents, order, times } = outlook
+  Outlook { network, incidents, order, times, .. } = outlook
   if @passing.all(other => is_earlier(network, other, @idle.held)) { return false }
 
   for _, stop in @idle.stops {

@@ -529,7 +529,14 @@ fn Dispatcher.brings_passed_train_up(edit self, id: MoveId) -> Bool {
 }
 
 fn Dispatcher.outlook(self) -> Outlook {
-  Outlook { network: @network, incidents: @incidents, order: @order, times: @times }
+  Outlook {
+    network: @network,
+    incidents: @incidents,
+    past: @past,
+    carriages: @carriages,
+    order: @order,
+    times: @times,
+  }
 }
 
 // When the trains ahead, the carriages and the connecting passengers let a move be made.

@@ -25,11 +25,11 @@ fn is_sooner(a: Ready, b: Ready) -> Bool {
 // clear of the trouble always are, and keep their times and so their order.
 pub fn run(carriages: Carriages, edit positions: Positions, is_cautious: Bool) -> Bool {
   network = carriages.network
-  is_clear = clear_moves(carriages, positions)
+  is_clear = clear_moves(positions)
   var ready = Heap<Ready>(), waiting_for = Map<TrainId, List<Ready>>()
   for train, next in positions.next_moves {
-    if next <= network.routes[train].last and has_carriages(carriages, positions, next) {
-      ready.push(ready_at(positions, is_clear, next, carriages.past.now), is_sooner)
+    if next <= network.routes[train].last and has_carriages(positions, next) {
+      ready.push(ready_at(positions, is_clear, next, positions.past.now), is_sooner)
     }
   }
 
@@ -69,8 +69,8 @@ pub fn run(carriages: Carriages, edit positions: Positions, is_cautious: Bool) -
 
 // For each move, whether timetable order keeps it clear of every train that's overdue or out of
 // turn, and of all that would wait for those.
-fn clear_moves(carriages: Carriages, positions: Positions) -> List<Bool> {
-  (network, past) = (carriages.network, carriages.past)
+fn clear_moves(positions: Positions) -> List<Bool> {
+  (network, past) = (positions.network, positions.past)
   entries = positions.trains_out_of_turn().map(train => positions.next_moves[train] - 1)
   var track = Set.of(entries.map(entry => network.resource(entry)))
   var is_clear = List.filled(network.moves.size, true)
@@ -88,8 +88,8 @@ fn clear_moves(carriages: Carriages, positions: Positions) -> List<Bool> {
   is_clear
 }
 
-fn has_carriages(carriages: Carriages, positions: Positions, id: MoveId) -> Bool {
-  wait = carriages.past.carriage_wait(id) else return true
+fn has_carriages(positions: Positions, id: MoveId) -> Bool {
+  wait = positions.past.carriage_wait(id) else return true
   positions.has_made(wait.after)
 }
 

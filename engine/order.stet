@@ -20,7 +20,8 @@ import ./turnarounds { Turnaround }
 pub type Order {
   pub readonly network: read Network,
   incidents: read Incidents,
-  pub readonly carriages: read Carriages,
+  past: read Past,
+  carriages: read Carriages,
   // For each resource, the moves that enter it.
   pub readonly queues: List<List<MoveId>>,
   // For each move that enters a resource, its position in that queue.
@@ -129,7 +130,7 @@ pub fn Order.new(
   positions: Positions,
   first_moves: [MoveId],
 ) -> Order {
-  from network, incidents, carriages
+  from network, incidents, past, carriages
   proved require identical(past.network, network) and past.is_sound()
   proved require every resource, occupants in positions.occupants {
     lists_occupants(past, resource, occupants)
@@ -153,7 +154,7 @@ pub fn Order.new(
     queues.push(queue)
   }
 
-  Order { network, incidents, carriages, queues, slots, next_moves: past.next_moves }
+  Order { network, incidents, past, carriages, queues, slots, next_moves: past.next_moves }
 }
 
 // Trains that have left a resource are ahead of those that are on it, and then come the rest.
@@ -533,7 +534,7 @@ fn Order.progress_without(
 
     for id in progress[train]..=target {
       needed.extend(@feeders(id, arrival => idle.estimate(times, arrival)))
-      if @carriages.past.carriage_wait(id) is some(wait) { needed.push(wait.after) }
+      if @past.carriage_wait(id) is some(wait) { needed.push(wait.after) }
       if id > @network.routes[train].first
           and @ahead_skipping(idle, places, id - 1) is some(ahead) {
         needed.push(@network.exit_wait(ahead, id - 1).after)

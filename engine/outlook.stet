@@ -1,13 +1,17 @@
 // What the present order means for a train, without booking anything.
 
+import ./carriages { Carriages }
 import ./incidents { Incidents }
 import ./network { MoveId, Network, Wait }
 import ./order { Order }
+import ./past { Past }
 import ./projection { Projection }
 
 pub data Outlook {
   network: read Network,
   incidents: read Incidents,
+  past: read Past,
+  carriages: read Carriages,
   order: read Order,
   times: [Int],
 }
@@ -26,7 +30,7 @@ pub fn Outlook.project(self, goals: [MoveId], counts: fn(MoveId) -> Bool) -> Pro
     [leaving, entering] = @order.waits(id)
     var time = @after_likely_feeders(id, @times[id])
     running = if id > @network.route(id).first { own } else { none }
-    for found in [running, @order.carriages.past.carriage_wait(id), leaving, entering] {
+    for found in [running, @past.carriage_wait(id), leaving, entering] {
       wait = found else continue
       if @order.is_booked(wait.after) {
         time = max(time, @times[wait.after] + wait.gap)
@@ -97,7 +101,7 @@ pub fn Outlook.already_lost(self, id: MoveId, projected: Projection = Projection
     free = max(free, (projected.get(id - 1) else @times[id - 1]) + move.min_time)
   }
 
-  if @order.carriages.past.carriage_wait(id) is some(wait) {
+  if @past.carriage_wait(id) is some(wait) {
     free = max(free, (projected.get(wait.after) else @times[wait.after]) + wait.gap)
   }
 

@@ -11,7 +11,7 @@ import ./turnarounds { Turnaround }
 
 pub type Positions {
   pub readonly network: read Network,
-  past: read Past,
+  pub readonly past: read Past,
   pub readonly next_moves: List<MoveId>,
   // The moves that have been tried out since the reports.
   pub readonly made: List<MoveId> = [],

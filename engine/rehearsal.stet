@@ -3,6 +3,7 @@
 
 import ./network { MoveId, Network }
 import ./order { Order }
+import ./past { Past }
 
 // A train can't go on until the move `awaited` is made. If that's for the sake of a queue, `behind`
 // is the train's own move in it.
@@ -10,20 +11,17 @@ data Need { awaited: MoveId, behind: MoveId? = none }
 
 pub type Rehearsal {
   network: read Network,
+  past: read Past,
   next_moves: List<MoveId>,
   made: List<MoveId> = [],
   // Any knot keeps one of these from being made.
   goals: List<MoveId> = [],
 }
 
-pub fn Rehearsal.new(
-  network: Network,
-  take next_moves: List<MoveId>,
-  put_back: [MoveId],
-) -> Rehearsal {
-  from network
+pub fn Rehearsal.new(past: Past, take next_moves: List<MoveId>, put_back: [MoveId]) -> Rehearsal {
+  from past
 
-  Rehearsal { network, next_moves, goals: put_back.map(entry => entry + 1) }
+  Rehearsal { network: past.network, past, next_moves, goals: put_back.map(entry => entry + 1) }
 }
 
 // Takes note that a move has been put back in its queue, which may have tied a knot.
@@ -77,7 +75,7 @@ fn Rehearsal.run_to(
 }
 
 fn Rehearsal.need(self, order: Order, id: MoveId, feeders: [MoveId]) -> Need? {
-  if order.carriages.past.carriage_wait(id) is some(wait) and not @has_made(wait.after) {
+  if @past.carriage_wait(id) is some(wait) and not @has_made(wait.after) {
     return Need { awaited: wait.after }
   }
 

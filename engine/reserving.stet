@@ -64,7 +64,7 @@ pub fn Order.allowing_for_turnarounds(
   undo = @apply(change)
   broken =
     moved.filter_map(id => @reservation(id)).filter(turnaround => not @is_unbroken(turnaround))
-  var rehearsal = Rehearsal.new(@network, @next_moves, put_back)
+  var rehearsal = Rehearsal.new(@past, @next_moves, put_back)
   if broken.is_empty() and rehearsal.find_knot(self, _ => []) is none {
     @apply(undo)
     return change
@@ -146,7 +146,7 @@ pub fn Order.close_up(
 ) -> Bool {
   claim @keeps_bookings_of(old self)
 
-  var rehearsal = Rehearsal.new(@network, @next_moves, put_back)
+  var rehearsal = Rehearsal.new(@past, @next_moves, put_back)
   for turnaround in turnarounds {
     intruders = @intruders(turnaround)
     for id in intruders { rehearsal.reconsider(id) }
