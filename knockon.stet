@@ -3,6 +3,7 @@
 import ./engine/cancellations { Cancellations }
 import ./engine/carriages { Carriages }
 import ./engine/dispatch { Dispatcher }
+import ./engine/draft { Draft }
 import ./engine/explain { Explanation }
 import ./engine/incidents { Incidents }
 import ./engine/network { Network }
@@ -97,25 +98,24 @@ fn predict(network: Network, situation: Situation) -> Forecast fails BadSituatio
   past = Past.new(network, incidents, situation)
   carriages = Carriages.new(past)
   order = sidings.first_order(incidents, past, carriages)
-  var dispatcher = Dispatcher.new(network, incidents, past, carriages, order)
+  var dispatcher =
+    Dispatcher.new(network, carriages, Draft.new(network, incidents, past, carriages, order))
   dispatcher.run()
-  explanation =
-    Explanation.new(network, incidents, dispatcher.order, dispatcher.times, past, dispatcher.jams)
-  passings = overtakes.find(network, past, dispatcher.order, dispatcher.times)
+  draft = dispatcher.draft
+  explanation = Explanation.new(network, incidents, draft.order, draft.times, past, dispatcher.jams)
+  passings = overtakes.find(network, past, draft.order, draft.times)
   forecast = Results { network, situation, incidents, past, explanation, passings }.forecast()
   proof {
-    translation.reports_are_repeated(situation, past, dispatcher.times, forecast)
-    translation.steps_are_timed(situation, past, incidents, dispatcher.times, forecast)
-    translation.nothing_is_early(past, dispatcher.times, forecast)
-    translation.minimum_times_are_kept(past, dispatcher.times, forecast)
-    translation.opposing_trains_are_apart(past, dispatcher.order, dispatcher.times, forecast)
-    translation.margins_are_kept(past, dispatcher.order, dispatcher.times, forecast)
-    translation.turnarounds_are_kept(situation, past, dispatcher.order, dispatcher.times, forecast)
-    translation.outcomes_agree(situation, past, incidents, dispatcher.times, forecast)
-    translation.blamed_holds_are_allowed(past, dispatcher.times, explanation.links, forecast)
-    translation.reasons_are_shown(
-      situation, past, incidents, dispatcher.order, dispatcher.times, forecast,
-    )
+    translation.reports_are_repeated(situation, past, draft.times, forecast)
+    translation.steps_are_timed(situation, past, incidents, draft.times, forecast)
+    translation.nothing_is_early(past, draft.times, forecast)
+    translation.minimum_times_are_kept(past, draft.times, forecast)
+    translation.opposing_trains_are_apart(past, draft.order, draft.times, forecast)
+    translation.margins_are_kept(past, draft.order, draft.times, forecast)
+    translation.turnarounds_are_kept(situation, past, draft.order, draft.times, forecast)
+    translation.outcomes_agree(situation, past, incidents, draft.times, forecast)
+    translation.blamed_holds_are_allowed(past, draft.times, explanation.links, forecast)
+    translation.reasons_are_shown(situation, past, incidents, draft.order, draft.times, forecast)
   }
 
   forecast

@@ -6,6 +6,7 @@ import ./network { MoveId, Network, Wait }
 import ./order { Order }
 import ./past { Past }
 import ./projection { Projection }
+import ./reasons { is_hold }
 
 pub data Outlook {
   network: read Network,
@@ -131,6 +132,11 @@ pub fn Outlook.already_lost(self, id: MoveId, projected: Projection = Projection
 
 // When a move that's ready at `ready` can be made, if it's held for the feeders that are booked.
 pub fn Outlook.after_booked_feeders(self, id: MoveId, ready: Int) -> Int {
+  claim result >= ready
+  claim result == ready or any transfer in @network.transfers {
+    transfer.departure == id and is_hold(@order, @times, transfer, result)
+  }
+
   @after_feeders(id, ready, arrival => @order.is_booked(arrival))
 }
 

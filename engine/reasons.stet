@@ -1,4 +1,4 @@
-// What may put a move off. The dispatcher proves that nothing else does, and that's what keeps a
+// What may put a move off. A draft is proved to have no other waits, and that's what keeps a
 // train from being held for a connection beyond its allowed wait.
 
 import ./incidents { Incidents }

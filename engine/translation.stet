@@ -5,7 +5,7 @@ import ../forecast { Forecast }
 import ../rules
 import ../situation { Situation }
 import ../steps { Step }
-import ./dispatch
+import ./draft
 import ./explain { Link, is_in_reach }
 import ./incidents { Incidents }
 import ./network { Network, Transfer, resources_are_tracks }
@@ -233,7 +233,7 @@ proof fn next_report_is_shown(
 }
 
 pub proof fn nothing_is_early(past: Past, times: [Int], forecast: Forecast) {
-  require shows(forecast, past, times), dispatch.has_risen(past.times, times)
+  require shows(forecast, past, times), draft.has_risen(past.times, times)
   claim rules.is_nowhere_early(past.network.timetable, forecast)
 
   network = past.network
@@ -537,7 +537,7 @@ pub proof fn turnarounds_are_kept(
 
   require shows_bookings(forecast, past, order, times),
     spacing.keeps_turnarounds(past, order, times)
-  require dispatch.keeps_the_past(past, order, times)
+  require draft.keeps_the_past(past, order, times)
   require network.has_all_turnarounds(), past.has_turnarounds(situation.spare_carriages)
 
   claim rules.waits_for_carriages(timetable, situation, forecast)
@@ -566,7 +566,7 @@ proof fn turnaround_is_kept(
 
   require shows_bookings(forecast, past, order, times),
     spacing.keeps_turnarounds(past, order, times)
-  require dispatch.keeps_the_past(past, order, times)
+  require draft.keeps_the_past(past, order, times)
   require turnaround.stands_for(network.timetable, network.routes, planned)
   require past.may_overrule(turnaround) or past.keeps(turnaround)
 
