@@ -3,8 +3,12 @@
 // Once one of them has gone, the other can't get past until their routes part, at a station where
 // they have different platforms. So they're compared over all of that stretch.
 
+part trial
+
+import ./blockage { Pass }
+import ./draft { Draft }
 import ./network { MoveId, Network, TrainId, is_arrival, is_departure }
-import ./order { Order }
+import ./order { Order, Span }
 import ./outlook { Outlook }
 import ./projection { Projection }
 import ./standstill { Standstill }
@@ -71,98 +75,6 @@ fn saving(outlook: Outlook, id: MoveId, rival: MoveId, loss: Int) -> Int {
   } else {
     loss * network.route(rival).priority
   }
-}
-
-// A change that puts the idle trains behind the moves in `passing`, with the times that are
-// projected for those trains and all that they wait for, before and after the change.
-pub data Trial {
-  idle: read Standstill,
-  passing: List<MoveId>,
-  before: Projection,
-  after: Projection,
-}
-
-// Whether the change saves the passing trains more than it costs those that are put back.
-pub fn Trial.pays(self, outlook: Outlook) -> Bool {
-  Outlook { network, incidents, order, times, .. } = outlook
-  id = @idle.held
-  train = network.moves[id].train
-  var waits = Map<TrainId, Int>()
-  for move in @before.moves {
-    if @idle.has_on_stopped_trip(move)
-        and @before.get(move) is some(time)
-        and @after.get(move) is some(later) {
-      edit wait = waits.get_or_insert(network.moves[move].train, 0)
-      wait = max(wait, later - time)
-    }
-  }
-
-  // A train that's kept back may have let others by that aren't booked yet.
-  var lost = 0
-  for each, wait in waits {
-    stop = @idle.stop_before(network.routes[each].last) else panic("the train is idle")
-    lost += if stop.move < stop.blocked {
-      (wait + outlook.already_lost(stop.move, @before)) * network.routes[each].priority
-    } else if each == train {
-      cost(outlook, id, wait)
-    } else {
-      wait * network.routes[each].priority
-    }
-  }
-
-  saved = @passing.sum(rival => {
-    (_, rival_loss) = losses(
-      network,
-      id,
-      rival,
-      (move, ready) => incidents.clear_time(move, ready),
-      move => {
-        leaving = order.vacated_by(move)
-        projected = if network.moves[move].train == train {
-          @before.get(leaving)
-        } else {
-          @after.get(leaving)
-        }
-
-        projected else times[leaving]
-      },
-    )
-
-    saving(outlook, id, rival, rival_loss)
-  })
-
-  outweighs(network, id, @passing, saved, lost)
-}
-
-// Whether the change lets later trains past a feeder whose connection could otherwise be held.
-pub fn Trial.loses_connection(self, outlook: Outlook) -> Bool {
-  Outlook { network, incidents, order, times, .. } = outlook
-  if @passing.all(other => is_earlier(network, other, @idle.held)) { return false }
-
-  for _, stop in @idle.stops {
-    // Beyond the projected times, the train is taken to have a clear run.
-    var sooner = 0, later = 0
-    for id in stop.move..=network.route(stop.move).last {
-      min_time = network.moves[id].min_time
-      sooner = @before.get(id) else max(times[id], sooner + min_time)
-      later = @after.get(id) else max(times[id], later + min_time)
-      for transfer in network.transfers_from(id) {
-        if not order.is_booked(transfer.departure)
-            and incidents.hold_until(transfer, sooner) is not none
-            and incidents.hold_until(transfer, later) is none {
-          return true
-        }
-      }
-    }
-  }
-
-  false
-}
-
-// Whether the change lets a rival go as soon as it's ready, and lets only earlier trains past.
-pub fn Trial.ends_wait(self, outlook: Outlook, rival: MoveId) -> Bool {
-  @after.get(rival) == outlook.times[rival]
-    and @passing.all(other => is_earlier(outlook.network, other, @idle.held))
 }
 
 // Whether a train would hold up a rival by going first, if the two had these times.

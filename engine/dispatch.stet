@@ -1,8 +1,8 @@
 // Chooses who goes first, just before each move is booked.
 
-import ./blockage { Blockage, Pass }
+import ./blockage { Blockage }
 import ./carriages { Carriages }
-import ./contest { Trial }
+import ./contest { Findings, Proposal }
 import ./draft { Draft }
 import ./foresight
 import ./layout
@@ -134,7 +134,8 @@ fn Dispatcher.keeps_train_back(edit self, blockages: [Blockage]) -> Bool {
     }) is some(pass) {
       var idle = Standstill.keeping_back(@carriages, pass.stop())
       pass.add_others(@draft.outlook(), edit idle)
-      if @lets_past(idle, pass.passing, may_ask_others: false, pass) { return true }
+      proposal = Proposal { idle, rival: pass.passing, purpose: :keep_back(pass) }
+      if @decide(proposal) is :adopted { return true }
       refused = @network.route(pass.rival).priority
     }
   }
@@ -142,43 +143,56 @@ fn Dispatcher.keeps_train_back(edit self, blockages: [Blockage]) -> Bool {
   false
 }
 
-// Lets another train go first, if that's better and can be done, and returns whether the order
-// changed. Rivals' times are only estimates, so a rival may hand the turn back when its own comes.
-fn Dispatcher.gives_way(edit self, id: MoveId, may_ask_others: Bool = true) -> Bool {
+// Lets one rival go ahead of a move, if that pays, or else asks a straggler that spoiled the trial
+// to give way. Returns whether the order changed.
+fn Dispatcher.gives_way(edit self, id: MoveId) -> Bool {
   proved require not @draft.order.has_booked(id)
   claim @draft.keeps_bookings_of(old @draft)
   claim result or @draft.order.slots == old @draft.order.slots
 
+  match @offer_turn(id) {
+    :adopted => true
+    :untried => false
+    :rejected(projected) =>
+      @worst_straggler(id, projected) is some(straggler) and @offer_turn(straggler) is :adopted
+  }
+}
+
+// Offers a move's turn to the first rival that seems to have the better claim to it. Rivals' times
+// are only estimates, so a rival may hand the turn back when its own comes.
+fn Dispatcher.offer_turn(edit self, id: MoveId) -> Decision {
+  proved require not @draft.order.has_booked(id)
+  claim @draft.keeps_bookings_of(old @draft)
+  claim result is :adopted or @draft.order.slots == old @draft.order.slots
+
   move = @network.moves[id]
-  resource = move.enters else return false
+  resource = move.enters else return :untried
   for slot in @draft.order.slots[id] + 1..@draft.order.queues[resource].size {
     rival = @draft.order.queues[resource][slot]
     if @carriages.working(rival) == @carriages.working(id) { continue }
 
     // Anyone further back would have to pass this rival too, which is for `lets_past_jam`.
-    if contest.is_stuck_behind(@network, id, rival) { return false }
+    if contest.is_stuck_behind(@network, id, rival) { break }
 
     if @draft.order.ahead_of(id) is some(ahead) and @draft.order.is_booked(ahead) {
       @draft.keep_behind(ahead, rival)
     }
 
     match contest.judge(@draft.outlook(), id, rival) {
-      :no_contest => return false
+      :no_contest => break
       :go_first => if @owes_turn(id, rival)
-          and @lets_past(
-            Standstill.new(@carriages, @draft.times, id),
-            rival,
-            may_ask_others: false,
-          ) {
-        return true
+          and not @concessions.has((id, rival))
+          and @decide(Proposal { idle: Standstill.new(@carriages, @draft.times, id), rival })
+            is :adopted {
+        return :adopted
       }
       :give_way => if not @concessions.has((id, rival)) {
-        return @lets_past(Standstill.new(@carriages, @draft.times, id), rival, may_ask_others)
+        return @decide(Proposal { idle: Standstill.new(@carriages, @draft.times, id), rival })
       }
     }
   }
 
-  false
+  :untried
 }
 
 // Lets a train that's ready sooner go ahead of a late move and of the trains that are stuck behind
@@ -213,7 +227,7 @@ fn Dispatcher.lets_past_jam(edit self, id: MoveId) -> Bool {
         and contest.judge(@draft.outlook(), id, rival) is :give_way {
       var idle = Standstill.new(@carriages, @draft.times, id)
       idle.add_jam(@draft.order, @draft.times, rival)
-      if @lets_past(idle, rival, may_ask_others: false) { return true }
+      if @decide(Proposal { idle, rival }) is :adopted { return true }
       blocked.push(approach)
     }
   }
@@ -247,73 +261,56 @@ fn Dispatcher.lets_past_tangle(edit self, id: MoveId) -> Bool {
         idle.add(Stop { move, blocked: move, until: @draft.times[id] })
       }
 
-      return @lets_past(idle, other, may_ask_others: false)
+      return @decide(Proposal { idle, rival: other }) is :adopted
     }
   }
 
   false
 }
 
-// Whether this move has a rival's turn, and hands it back whatever that costs, since the rival's
-// wait would have no cause. Either untangling the reports took it from a train that's still on
-// time, or this train is now so late that the other is kept from a platform for nothing.
-fn Dispatcher.owes_turn(self, id: MoveId, rival: MoveId) -> Bool {
-  is_punctual = @draft.delay(rival) == 0
-    and @draft.times[rival] < @network.moves[id].scheduled
-    and @passed[@network.resource(id)].has(rival)
-  is_kept_out = @draft.order.next_moves[@network.moves[rival].train] == rival
-    and not contest.may_wait_for(@draft.outlook(), rival, id)
-  (is_punctual or is_kept_out) and not @concessions.has((id, rival))
-}
+type Decision =
+  | adopted
+  // There was no change to try.
+  | untried
+  // A change was tried, and its first trial gave these times.
+  | rejected(Projection)
 
-// Puts the idle moves behind a rival, if that can be done and pays. The rival brings along every
-// train that it has to wait for, and those bring others, so this can cost far more than it seems.
-// If the idle trains are being kept back, `pass` says from what.
-fn Dispatcher.lets_past(
-  edit self,
-  idle: Standstill,
-  rival: MoveId,
-  may_ask_others: Bool,
-  pass: Pass? = none,
-) -> Bool {
+// Adopts a proposal if it can be carried out and passes its trials.
+fn Dispatcher.decide(edit self, proposal: Proposal) -> Decision {
   claim @draft.keeps_bookings_of(old @draft)
-  claim result or @draft.order.slots == old @draft.order.slots
+  claim result is :adopted or @draft.order.slots == old @draft.order.slots
 
-  id = idle.held
-  way = @draft.order.way_past(idle, rival, @draft.times) else return false
+  idle = proposal.idle
+  way = @draft.order.way_past(idle, proposal.rival, @draft.times) else return :untried
 
-  // Allowing for turnarounds can take long, and only adds to the cost, so the first look doesn't.
-  (is_promising, projected) = @weigh(idle, rival, way, pass, is_first_look: true)
-  if is_promising and @adopts(idle, rival, way, pass) { return true }
-  if not may_ask_others { return false }
+  // Allowing for turnarounds can take long, and only adds to the cost, so the first trial doesn't.
+  has_later_trips = idle.has_later_trips()
+  first = proposal.try_out(
+    edit @draft,
+    way,
+    move => not (has_later_trips and idle.has_on_later_trip(move)),
+  )
+  if not @approves(proposal, first) { return :rejected(first.projected) }
 
-  // The trial may have had everyone waiting for a train that just hasn't been asked to give way
-  // yet.
-  stragglers = projected.moves
-    .filter_map(move => @straggler_ahead_of(move))
-    .filter(move => @carriages.working(move) != @carriages.working(id) and not @is_far_off(move))
-  latest = stragglers.max_by(move => @draft.delay(move)) else return false
-  @gives_way(latest, may_ask_others: false)
-}
-
-// Makes a promising change, if it's still better once turnarounds are allowed for.
-fn Dispatcher.adopts(
-  edit self,
-  idle: Standstill,
-  rival: MoveId,
-  way: List<Span>,
-  pass: Pass?,
-) -> Bool {
-  proved require @draft.order.can_apply(way)
-  claim @draft.keeps_bookings_of(old @draft)
-  claim result or @draft.order.slots == old @draft.order.slots
-
-  change = @draft.allowing_for_turnarounds(idle, way) else return false
-  if idle.has_later_trips() or change != way {
-    (is_better, _) = @weigh(idle, rival, change, pass, is_first_look: false)
-    if not is_better { return false }
+  change = @draft.allowing_for_turnarounds(idle, way) else return :rejected(first.projected)
+  if has_later_trips or change != way {
+    second = proposal.try_out(edit @draft, change, _ => true)
+    if not @approves(proposal, second) { return :rejected(first.projected) }
   }
 
+  @adopt(proposal, change)
+  :adopted
+}
+
+fn Dispatcher.approves(self, proposal: Proposal, findings: Findings) -> Bool {
+  findings.is_worthwhile or (findings.ends_wait and @owes_turn(proposal.idle.held, proposal.rival))
+}
+
+fn Dispatcher.adopt(edit self, proposal: Proposal, change: [Span]) {
+  proved require @draft.order.can_apply(change)
+  claim @draft.keeps_bookings_of(old @draft)
+
+  Proposal { idle, rival, .. } = proposal
   @draft.reorder(change)
   @concessions.add((idle.held, rival))
   for span in change {
@@ -323,58 +320,34 @@ fn Dispatcher.adopts(
       }
     }
   }
-
-  true
 }
 
-// Tries a change out and takes it back. Returns whether it's better, and the times that it gave.
-fn Dispatcher.weigh(
-  edit self,
-  idle: Standstill,
-  rival: MoveId,
-  change: [Span],
-  pass: Pass?,
-  is_first_look: Bool,
-) -> (Bool, Projection) {
-  proved require @draft.order.can_apply(change)
-  claim @draft.keeps_bookings_of(old @draft) and @draft.order.slots == old @draft.order.slots
-  claim @draft.order.can_apply(change)
+// Whether a move hands a rival its turn back whatever that costs, since the rival's wait would have
+// no cause.
+fn Dispatcher.owes_turn(self, id: MoveId, rival: MoveId) -> Bool {
+  @has_passed_punctual_train(id, rival) or @keeps_outside_for_nothing(id, rival)
+}
 
-  id = idle.held
+// Whether untangling the reports put a move ahead of a rival that's still on time.
+fn Dispatcher.has_passed_punctual_train(self, id: MoveId, rival: MoveId) -> Bool {
+  @draft.delay(rival) == 0
+    and @draft.times[rival] < @network.moves[id].scheduled
+    and @passed[@network.resource(id)].has(rival)
+}
 
-  // For each train that's put back, the move that takes it off the last track where it is. Later
-  // trips count on neither side.
-  var exits = Map.of_pairs([(@network.moves[id].train, id + 1)]), passing = List<MoveId>()
-  for span in change {
-    var is_passing = span.resource == @network.resource(id)
-    for move in span.moves {
-      if move == id { is_passing = false }
-      if idle.has_on_stopped_trip(move) {
-        edit exit = exits.get_or_insert(@network.moves[move].train, move + 1)
-        exit = max(exit, move + 1)
-      } else if is_passing
-          and not idle.has_on_any_trip(move)
-          and not passing.any(earlier => @carriages.is_later_trip(move, earlier)) {
-        passing.push(move)
-      }
-    }
-  }
+// Whether a move is now so late that a rival which gave it a platform wouldn't be in its way.
+fn Dispatcher.keeps_outside_for_nothing(self, id: MoveId, rival: MoveId) -> Bool {
+  @draft.order.next_moves[@network.moves[rival].train] == rival
+    and not contest.may_wait_for(@draft.outlook(), rival, id)
+}
 
-  goals = exits.map((_, exit) => @draft.order.vacated_by(exit))
-  before = @draft.outlook().project(goals, _ => true)
-  undo = @draft.reorder(change)
-  skips_trips = is_first_look and idle.has_later_trips()
-  after =
-    @draft.outlook().project(goals, move => not (skips_trips and idle.has_on_later_trip(move)))
-  trial = Trial { idle, passing, before, after }
-  gets_through = pass.map(each => each.gets_through(trial.after)) else true
-  is_better = (gets_through
-      and trial.pays(@draft.outlook())
-      and not trial.loses_connection(@draft.outlook()))
-    or (@owes_turn(id, rival) and trial.ends_wait(@draft.outlook(), rival))
-
-  @draft.reorder(undo)
-  (is_better, trial.after)
+// A trial may have had everyone waiting for a train that just hasn't been asked to give way yet.
+// This is the most delayed such move, apart from those of `id`'s own working.
+fn Dispatcher.worst_straggler(self, id: MoveId, projected: Projection) -> MoveId? {
+  projected.moves
+    .filter_map(move => @straggler_ahead_of(move))
+    .filter(move => @carriages.working(move) != @carriages.working(id) and not @is_far_off(move))
+    .max_by(move => @draft.delay(move))
 }
 
 // The move just ahead of this one, if it's a straggler that might give way.
@@ -415,5 +388,5 @@ fn Dispatcher.brings_passed_train_up(edit self, id: MoveId) -> Bool {
       and contest.judge(@draft.outlook(), id, other) is :give_way
   }) else return false
 
-  @gives_way(@draft.order.queues[resource][@draft.order.slots[owed] - 1], may_ask_others: false)
+  @offer_turn(@draft.order.queues[resource][@draft.order.slots[owed] - 1]) is :adopted
 }
