@@ -234,8 +234,8 @@ pub fn Positions.first_blocker(self, first: MoveId, last: MoveId) -> TrainId? {
   none
 }
 
-// Whether a train that goes as far as this move would then be in the way only of trains that are
-// already stuck behind it. Those that haven't set out don't count, since they can wait.
+// Whether this move takes its train to a *refuge*, where it would be in the way only of trains that
+// are already stuck behind it. Those that haven't set out don't count, since they can wait.
 pub fn Positions.is_refuge(self, last: MoveId) -> Bool {
   id = @resting_move(last)
   resource = @network.moves[id].enters else return true

@@ -15,7 +15,7 @@ fn Tangle.new(network: Network, start: Positions, stuck: TrainId, wanted: [Train
   trains = Set.of(present.flat_map(train => start.trips(train)))
   running = start.running_trains().filter(train => trains.has(train))
   var positions = (copy start).with_way_clear_for(running)
-  if not Search { targets: running, helpers: running }.run(network, edit positions) {
+  if not search.thorough(edit positions, running) {
     fail :gridlock(network.timetable.trains[stuck].name)
   }
 
