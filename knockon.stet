@@ -5,12 +5,12 @@ import ./engine/carriages { Carriages }
 import ./engine/dispatch { Dispatcher }
 import ./engine/draft { Draft }
 import ./engine/explain { Explanation }
+import ./engine/first_order
 import ./engine/incidents { Incidents }
 import ./engine/network { Network }
 import ./engine/overtakes
 import ./engine/past { Past }
 import ./engine/publish { Results }
-import ./engine/sidings
 import ./engine/translation
 import ./forecast { Forecast }
 import ./rules
@@ -97,7 +97,7 @@ fn predict(network: Network, situation: Situation) -> Forecast fails BadSituatio
   incidents = Incidents.new(network, situation.incidents)
   past = Past.new(network, incidents, situation)
   carriages = Carriages.new(past)
-  order = sidings.first_order(incidents, past, carriages)
+  order = first_order.find(incidents, past, carriages)
   var dispatcher =
     Dispatcher.new(network, carriages, Draft.new(network, incidents, past, carriages, order))
   dispatcher.run()

@@ -1,46 +1,21 @@
-// Finds the order that the dispatcher starts from, and with it which carriages stay at their
-// platform and which are taken to go to a siding.
+// Decides which carriages stay at their platform, and which are taken to go to a siding. It's the
+// second stage in first_order.stet.
 
-import ../situation { BadSituation }
 import ./carriages { Carriages }
 import ./first_come
-import ./incidents { Incidents }
-import ./network { MoveId }
-import ./order { Order, is_in_stages }
+import ./network { MoveId, TrainId }
 import ./past { Past }
 import ./positions { Positions }
 import ./turnarounds { Turnaround }
-import ./untangle
+import ./untangle { NoWay, Untangling }
 
-pub fn first_order(incidents: Incidents, past: Past, carriages: Carriages) -> Order
-    fails BadSituation {
-  proved require past.is_sound()
-  claim if succeeds {
-    identical(result.network, past.network) and result.next_moves == past.next_moves
-  }
-
-  claim if succeeds { is_in_stages(past, result.slots) and past.has_no_head_on() }
-
-  // Only this search can refuse the reports, and it knows nothing of turnarounds. It moves no train
-  // that hasn't set out, so none goes ahead of its carriages.
-  network = past.network
-  positions = Positions.new(network, past)
-  first_moves = untangle.moves_back_to_order(network, positions)
-  var order = Order.new(network, incidents, past, carriages, positions, first_moves)
-
-  standing = standing_turnarounds(past)
-  broken = order.reserve_all(standing)
-  if moves_with_fewer_sidings(carriages, positions, standing, broken) is some(moves) {
-    order = Order.new(network, incidents, past, carriages, positions, moves)
-    _ = order.reserve_all(standing)
-  }
-
-  order
-}
+// To avoid a siding, the last resort may send carriages round all day before other trains that are
+// out of turn have moved. With more of those than this, that's slow and does more harm than good.
+const max_trains_for_last_resort = 20
 
 // There's a way if the carriages of the `broken` turnarounds go to sidings. This looks for one in
 // which each of those that still do has to. It's none if they all have to.
-fn moves_with_fewer_sidings(
+pub fn way_with_fewer(
   carriages: Carriages,
   start: Positions,
   standing: [Turnaround],
@@ -74,15 +49,57 @@ fn find_way(carriages: Carriages, start: Positions, doubtful: [Turnaround]) -> L
 
   // A search that fails is slow, so a turnaround that got stuck is only searched for by itself.
   if doubtful.first_where(turnaround => not positions.has_finished(turnaround.next)) is some(stuck)
-      and (doubtful.size > 1 or untangle.is_trapped(carriages.network, start, stuck.first)) {
+      and (doubtful.size > 1 or is_trapped(start, stuck.first)) {
     return none
   }
 
-  untangle.moves_back_to_order(carriages.network, start) catch _ { return none }
+  way_by_untangling(start)
+}
+
+// It's none if no way is found, or if one isn't worth the last resort.
+fn way_by_untangling(start: Positions) -> List<MoveId>? {
+  var untangling = Untangling(start)
+  loop {
+    attempt = untangling.attempt() catch NoWay(_) { return none }
+    match attempt {
+      :way(moves) => return moves
+      :stuck(_) if is_too_crowded(start, untangling.loose) => return none
+      :stuck(train) => untangling.add_tangle(train) catch NoWay(_) { return none }
+    }
+  }
+}
+
+fn is_too_crowded(positions: Positions, out_of_turn: [TrainId]) -> Bool {
+  out_of_turn.size > max_trains_for_last_resort
+    and out_of_turn.any(train => positions.leaves_carriages(train))
+}
+
+// Whether a train and those in its way would be stuck even with the railway to themselves. That's
+// far quicker to find out than that there's no way for all the trains.
+fn is_trapped(positions: Positions, train: TrainId) -> Bool {
+  var involved: List<TrainId> = [positions.current_trip(train)], index = 0
+  while involved.get(index) is some(each) {
+    for blocker in first_blockers(positions, each) { involved.push_unique(blocker) }
+    index += 1
+  }
+
+  way_by_untangling(positions.with_only(involved)) is none
+}
+
+// The first trains that this one's carriages would come up against.
+fn first_blockers(positions: Positions, train: TrainId) -> List<TrainId> {
+  for trip in positions.trips(train) {
+    for id in positions.next_moves[trip]..=positions.network.routes[trip].last {
+      blockers = positions.blockers(id).filter(blocker => blocker != train)
+      if not blockers.is_empty() { return blockers }
+    }
+  }
+
+  []
 }
 
 // The turnarounds whose carriages stay at their platform, if there's a way.
-fn standing_turnarounds(past: Past) -> List<Turnaround> {
+pub fn standing_turnarounds(past: Past) -> List<Turnaround> {
   past.network.turnarounds.filter(turnaround => {
     turnaround.platform_gap is not none
       and past.turnarounds[turnaround.next] is not none

@@ -9,23 +9,19 @@ data Tangle { stuck: TrainId, trains: Set<TrainId>, way: List<MoveId> }
 
 // It has the `wanted` trains, any others on the same resources, and those that will stand in their
 // place. If they have no way with the railway to themselves, they have none at all.
-fn Tangle.new(network: Network, start: Positions, stuck: TrainId, wanted: [TrainId]) -> Tangle
-    fails BadSituation {
+fn Tangle.new(start: Positions, stuck: TrainId, wanted: [TrainId]) -> Tangle fails NoWay {
   present = wanted + wanted.flat_map(train => start.trains_with(train))
   trains = Set.of(present.flat_map(train => start.trips(train)))
   running = start.running_trains().filter(train => trains.has(train))
   var positions = (copy start).with_way_clear_for(running)
-  if not search.thorough(edit positions, running) {
-    fail :gridlock(network.timetable.trains[stuck].name)
-  }
+  if not search.thorough(edit positions, running) { fail NoWay { stuck } }
 
   Tangle { stuck, trains, way: positions.made }
 }
 
 // The positions once each tangle is cleared. A train that can't get out of a tangle's way joins it,
 // along with any tangle of its own, and they all start again.
-fn clear_tangles(network: Network, start: Positions, edit tangles: List<Tangle>) -> Positions
-    fails BadSituation {
+fn clear_tangles(start: Positions, edit tangles: List<Tangle>) -> Positions fails NoWay {
   var positions = copy start, index = 0
   while copy tangles.get(index) is some(tangle) {
     kept = Set.of(start.trains_out_of_turn() + tangles.flat_map(each => each.trains.keys()))
@@ -37,7 +33,7 @@ fn clear_tangles(network: Network, start: Positions, edit tangles: List<Tangle>)
       trains += tangles.remove(found).trains.keys()
     }
 
-    tangles.push(Tangle(network, start, tangle.stuck, trains))
+    tangles.push(Tangle(start, tangle.stuck, trains))
     positions.undo_to(start.made.size)
     index = 0
   }
