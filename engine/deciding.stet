@@ -4,8 +4,8 @@ part of dispatch
 
 type Decision =
   | adopted
-  // There was no change to try.
-  | untried
+  // Nothing is changed, and there's no trial to look into.
+  | dropped
   // A change was tried, and its first trial gave these times.
   | rejected(Projection)
 
@@ -15,19 +15,19 @@ fn Dispatcher.decide(edit self, proposal: Proposal) -> Decision {
   claim result is :adopted or @draft.order.slots == old @draft.order.slots
 
   idle = proposal.idle
-  way = @draft.order.way_past(idle, proposal.rival, @draft.times) else return :untried
+  way = @draft.order.way_past(idle, proposal.rival, @draft.times) else return :dropped
 
   // Allowing for turnarounds can take long, and only adds to the cost, so the first trial doesn't.
-  has_later_trips = idle.has_later_trips()
-  first = proposal.try_out(
-    edit @draft,
-    way,
-    move => not (has_later_trips and idle.has_on_later_trip(move)),
-  )
+  first = if idle.has_later_trips() {
+    proposal.try_out(edit @draft, way, move => not idle.has_on_later_trip(move))
+  } else {
+    proposal.try_out(edit @draft, way, _ => true)
+  }
+
   if not @approves(proposal, first) { return :rejected(first.projected) }
 
   change = @draft.allowing_for_turnarounds(idle, way) else return :rejected(first.projected)
-  if has_later_trips or change != way {
+  if idle.has_later_trips() or change != way {
     second = proposal.try_out(edit @draft, change, _ => true)
     if not @approves(proposal, second) { return :rejected(first.projected) }
   }

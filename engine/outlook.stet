@@ -131,7 +131,7 @@ pub fn Outlook.already_lost(self, id: MoveId, projected: Projection = Projection
 }
 
 // When a move that's ready at `ready` can be made, if it's held for the feeders that are booked.
-pub fn Outlook.after_booked_feeders(self, id: MoveId, ready: Int) -> Int {
+pub inline fn Outlook.after_booked_feeders(self, id: MoveId, ready: Int) -> Int {
   claim result >= ready
   claim result == ready or any transfer in @network.transfers {
     transfer.departure == id and is_hold(@order, @times, transfer, result)
@@ -141,11 +141,12 @@ pub fn Outlook.after_booked_feeders(self, id: MoveId, ready: Int) -> Int {
 }
 
 // The same, if it's also held for those that only seem to be in time.
-fn Outlook.after_likely_feeders(self, id: MoveId, ready: Int) -> Int {
+inline fn Outlook.after_likely_feeders(self, id: MoveId, ready: Int) -> Int {
   @after_feeders(id, ready, _ => true)
 }
 
-fn Outlook.after_feeders(self, id: MoveId, ready: Int, counts: fn(MoveId) -> Bool) -> Int {
+// These are inline because they're asked of every move, and few moves have a feeder.
+inline fn Outlook.after_feeders(self, id: MoveId, ready: Int, counts: fn(MoveId) -> Bool) -> Int {
   var time = ready
   for transfer in @network.transfers_into(id) {
     if counts(transfer.arrival)

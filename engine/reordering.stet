@@ -60,7 +60,7 @@ fn Dispatcher.try_giving_way(edit self, id: MoveId) -> Bool {
 
   match @offer_turn(id) {
     :adopted => true
-    :untried => false
+    :dropped => false
     :rejected(projected) =>
       @worst_straggler(id, projected) is some(straggler) and @offer_turn(straggler) is :adopted
   }
@@ -74,7 +74,7 @@ fn Dispatcher.offer_turn(edit self, id: MoveId) -> Decision {
   claim result is :adopted or @draft.order.slots == old @draft.order.slots
 
   move = @network.moves[id]
-  resource = move.enters else return :untried
+  resource = move.enters else return :dropped
   for slot in @draft.order.slots[id] + 1..@draft.order.queues[resource].size {
     rival = @draft.order.queues[resource][slot]
     if @carriages.working(rival) == @carriages.working(id) { continue }
@@ -100,7 +100,7 @@ fn Dispatcher.offer_turn(edit self, id: MoveId) -> Decision {
     }
   }
 
-  :untried
+  :dropped
 }
 
 // A move can't hand a passed train its turn back until those between them have given way, so this
@@ -170,7 +170,7 @@ fn Dispatcher.try_passing_tangle(edit self, id: MoveId) -> Bool {
   claim result or @draft.order.slots == old @draft.order.slots
 
   resource = @network.moves[id].enters else return false
-  if id == @network.route(id).first { return false }
+  if id == @network.route(id).first or @passed[resource].is_empty() { return false }
 
   var stuck = List<MoveId>()
   for slot in @draft.order.slots[id] + 1..@draft.order.queues[resource].size {

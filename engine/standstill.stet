@@ -103,14 +103,15 @@ pub fn Standstill.add(edit self, stop: Stop) -> ignorable Bool {
 // Whether a move is idle because its own train is stopped.
 pub fn Standstill.has_on_stopped_trip(self, id: MoveId) -> Bool { @stop_before(id) is not none }
 
-// Whether a move is idle, because its own train is stopped or an earlier trip of its working is.
+// Whether a move is idle, on the trip that's stopped or on a later one.
 pub fn Standstill.has_on_any_trip(self, id: MoveId) -> Bool {
   stop = @stops.get(@carriages.working(id)) else return false
   stop.move <= id <= @network.route(stop.move).last or @carriages.is_later_trip(id, stop.move)
 }
 
+// Whether a move is idle because an earlier trip of its working is stopped.
 pub fn Standstill.has_on_later_trip(self, id: MoveId) -> Bool {
-  @has_on_any_trip(id) and not @has_on_stopped_trip(id)
+  @stops.get(@carriages.working(id)) is some(stop) and @carriages.is_later_trip(id, stop.move)
 }
 
 pub fn Standstill.has_later_trips(self) -> Bool {
