@@ -1,224 +1,235 @@
 # knockon
 
-A library for Rust that predicts how a train delay spreads. It runs a late railway forward through
-single tracks, overtaking stops, held connections and turnarounds. It returns every arrival and
-departure, with the incidents behind each delay and the chain of trains that passed them on.
+A door fault on one train can make another late an hour afterward. This library, which is written in
+Stet and called from Rust, predicts how such a delay spreads, so that an information service can tell
+passengers when their train will come and why it's late.
 
-## Try it
+You give it a timetable, reports of where the trains are, and the incidents. It runs the railway
+forward, deciding which train goes first and which connections wait. It returns the time of every
+arrival and departure, with the incidents behind each delay and the chain of trains that passed it on.
+
+## Use it
+
+Build the library, and run the example below:
 
     stet release knockon.stet --lib rust -o dist/rust
-    cargo run --offline --quiet --manifest-path hosts/rust/Cargo.toml
+    cargo run --offline --quiet --manifest-path hosts/rust/Cargo.toml --example door_fault
 
-The demo reports a door fault at 08:07. Part of what it prints is:
+```rust
+use stet_knockon::*;
 
-    Branch 503D reaches Tanigawa at 09:29:50, 50 s late
-      50 s from a door fault on Local 101M
-        then at Yamate, Branch 501D waits for passengers from Local 101M
-        then at Tanigawa, Branch 502D waits for Branch 501D to clear the single track
-        then at Yamate, Branch 503D waits for the carriages of Branch 502D
-    Local 104M reaches Sakuradai at 09:23:00, 60 s late
-      60 s from a door fault on Local 101M
-        then at Yamate, Branch 501D waits for passengers from Local 101M
-        then at Tanigawa, Branch 502D waits for Branch 501D to clear the single track
-        then at Yamate, Local 104M waits for passengers from Branch 502D
+fn main() -> Result<(), Box<dyn std::error::Error>> {
+    let station = |name: &str| Station {
+        name: name.into(),
+        platforms: vec!["1".into(), "2".into()],
+        platform_gap: 30,
+    };
+    let call = |station: &str, platform: &str, arrival| Call {
+        station: station.into(),
+        platform: platform.into(),
+        is_passenger_stop: true,
+        arrival,
+        departure: arrival + 30,
+        min_run: 300,
+        min_dwell: 30,
+    };
+    let train = |name: &str, calls| Train { name: name.into(), priority: 1, calls };
 
-    Express 1M will now overtake Local 101M at Sakuradai.
+    // Down leaves B once Up has come off the single track.
+    let section = Section { from: "A".into(), to: "B".into(), track: Track::Single, headway: 60 };
+    let railway = Railway::new(&Timetable {
+        stations: vec![station("A"), station("B")],
+        sections: vec![section],
+        trains: vec![
+            train("Up", vec![call("A", "1", 0), call("B", "1", 330)]),
+            train("Down", vec![call("B", "2", 360), call("A", "2", 690)]),
+        ],
+        connections: vec![],
+        turnarounds: vec![],
+    })?;
 
-## Call it
+    // Up is due to leave A at 30, but can't until 70.
+    let visit = Visit { train: "Up".into(), station: "A".into(), earlier_visits: 0 };
+    let effect = Effect::Holds { event: Event { visit, side: Side::Departure }, until: 70 };
+    let forecast = railway.forecast(&Situation {
+        now: 0,
+        reports: vec![],
+        incidents: vec![Incident { name: "door fault".into(), effect }],
+        spare_carriages: vec![],
+        cancelled: vec![],
+    })?;
 
-Add `stet_knockon = { path = "dist/rust" }` to your dependencies, and start from
-hosts/rust/src/main.rs. There are two calls:
+    let arrival = forecast.trains[1].calls[1].arrival.as_ref().ok_or("it has no time")?;
+    println!("Down reaches A at {}, {} s late", arrival.expected, arrival.delay);
+    for cause in &arrival.causes {
+        println!("{} s from {:?}", cause.seconds, forecast.origins[cause.origin]);
+        let mut position = cause.last_knock_on;
+        while let Some(link) = position.map(|index| &forecast.knock_ons[index]) {
+            let waiting = &link.waiting.visit.train;
+            println!("  {waiting} waits for {}: {:?}", link.other_train, link.reason);
+            position = link.previous;
+        }
+    }
+    Ok(())
+}
+```
 
-- `Railway::new(&timetable)` checks a day's stations, platforms, sections, trains, connections and
-  turnarounds. A turnaround says that one train's carriages form another, and how long that takes.
-- `railway.forecast(&situation)` takes the time now, the day's position reports so far, the incidents,
-  the trains that get spare carriages and those that are cancelled. It keeps nothing between calls, so
-  call it again whenever those change.
+It prints:
 
-Times are whole seconds, on a clock of your choice. The types are described in timetable.stet,
-situation.stet and forecast.stet, and by `cargo doc`. NOTES.md says how trains are dispatched and
-delays are blamed.
+```text
+Down reaches A at 730, 40 s late
+40 s from Incident("door fault")
+  Down waits for Up: SingleTrack
+```
 
-To cancel a train, put its name in the situation's `cancelled`. It keeps its place in the forecast,
-with `is_cancelled` set and no times, and its connections are missed. The others are forecast as if it
-weren't in the timetable. An unknown name is refused with `UnknownTrain`. A train that has a report is
-refused with `CannotCancel`, and so is one that would leave another without carriages. So if it forms
-a train that has no report, cancel that too or name it in `spare_carriages`.
+Leave out `--example door_fault` for a larger demo. In your own program, add
+`stet_knockon = { path = "dist/rust" }` to the dependencies.
 
-A train that's reported leaving after its feeder arrived is taken to have waited for it, until it left
-or the transfer time ran out. If it left at or before the feeder's arrival, or the feeder was too late
-for the allowed wait, it isn't taken to have waited, and that time may be unexplained.
+`Railway::new` checks a day's timetable, and refuses one that the trains couldn't keep.
+`railway.forecast` keeps nothing between calls, so give it all of the day's reports and incidents each
+time. Times are whole seconds, on a clock of your choice. The types are described in timetable.stet,
+situation.stet and forecast.stet, and by `cargo doc`. NOTES.md has the detailed rules, and AGENTS.md has
+a map of the code.
 
-A day of 2,600 trains and 52,000 calls takes about 50 ms to forecast, or 400 to 800 ms when it's badly
-disrupted. It took 1 s and 700 MB when nearly every report was the origin of a delay, and 4 to 7 s when
-a morning's or a whole day's trains had never set out. The worst that we measured was 59 s, when nothing
-had set out and the locals alternated between terminal platforms.
+A *turnaround* in the timetable says that one train's carriages form another, which has to wait for
+them. If that train gets other carriages, name it in `spare_carriages`.
 
-With those trains joined by 2,400 turnarounds, the badly disrupted day takes about 1 s, or 2 to 3 s if
-the platforms are changed so that local and branch trains turn where they arrive. Finding out that
-carriages have to go to a siding can add a few seconds for each train. The worst that we measured were
-8 s and 3.9 GB when nearly every report was a little late, and 28 s, with those platforms, when a
-morning's trains had never set out.
-
-With any train cancelled, each call numbers the rest of the timetable again, which adds 30 to 60 ms.
+To cancel a train, name it in `cancelled`. The others are then forecast as if it, its connections and
+its turnarounds weren't in the timetable. You can't cancel an unknown train, or one that has a report.
+If it forms a train that has no report, you have to cancel that too, or give it spare carriages.
 
 ## Limits
 
-- **One call can need 4 to 5 GB.** That's the large day with turnarounds when nearly every report is a
-  little late. It reached 5.1 GB with the day's incidents still listed.
-- **One call can take a minute,** even without turnarounds, on a day when nothing has set out.
-- **A train can't be cancelled partway.** It's for the whole journey, and only until its first report.
-- **Carriages don't pass over a cancelled round trip.** The train after it has to be named for spare
-  carriages. It's then shown on time, however late the carriages are that it would really use.
-- **Time that was lost for a cancelled train may be unexplained.** If another has already waited for it,
-  the reports still show that delay, but it's never traced to the cancelled train or its incidents.
-- **A real conflict on single track can be hidden.** A train with no arrival report is taken to have
-  arrived once an opposing train is reported entering, if it could have by then. If it's in fact still
-  in the section, the forecast doesn't show that. Never use a forecast to decide that a line is clear.
-- **If spare carriages aren't named, a train that's still outside can be hidden.** A train with no
-  report of its last arrival is taken to have arrived once the one that it forms is reported at the
-  platform where it ends, if it could have by then. So name spare carriages whenever they're used.
-- **A lost last arrival can still pass for spare carriages,** if the next train is reported at another
-  platform, or before the first could have arrived. It no longer waits for the first, which is still
-  forecast to come in, with others queued behind it. On single track, the reports may be refused.
-- **A lost departure report can get the whole forecast refused** as a gridlock. On random railways,
-  about 1 in 30,000 dropped reports did that.
+The figures come from two kinds of test. The *large railway* has 2,600 trains and 52,000 calls in a day,
+with or without 2,400 turnarounds. The *random railways* are small and very crowded.
+
+A train is *out of turn* if it has gone ahead of one that the timetable puts on that track first. A
+*tangle* is a group of trains that block each other as a result, so that they have to be got out
+together. A *gridlock* is a tangle with no way out.
+
+### What a caller has to act on
+
+- **Never use a forecast to decide that a line is clear.** A train on single track is taken to have
+  arrived once an opposing one is reported entering, if it could have by then. If it's really still in
+  the section, the forecast hides the conflict.
+- **Allow a minute and 5 GB for one call.** The large railway takes about 50 ms on a quiet day, and up
+  to 800 ms on a bad one, or 3 s with turnarounds. Cancelling adds 30 to 60 ms, and each train whose
+  carriages have to go to a siding can add a few seconds. The slowest call that we measured took 59 s,
+  when no train had set out all day. The largest needed 5.1 GB, with turnarounds, when nearly every
+  report was a little late.
+- **Be ready for true reports to be refused as a gridlock,** which leaves every train without a
+  forecast. A lost departure report can cause that, and about 1 in 30,000 dropped reports did on random
+  railways. So can a very large tangle that has a way out.
+- **Name spare carriages whenever they're used.** Otherwise the next train's report at the first one's
+  platform is taken to show that the first has arrived, if it could have, though it may still be outside.
+- **Report each train's last arrival.** If that's lost, and the train that it forms is reported at
+  another platform or too soon, that one is taken to have spare carriages. The first is still forecast
+  to come in, with others queued behind it. On single track, the reports may be refused.
+- **Cancel a train before its first report.** It can't be cancelled for part of its journey.
+- **Check the train that follows a cancelled round trip.** It has to be named for spare carriages, so
+  it's shown on time, however late the carriages are that it would really use.
+
+### Times and connections
+
+- **A late train can wait far longer than it needs to, and its time can jump between calls.** On the
+  large railway with turnarounds at platforms, a branch train that hasn't set out may lose 20 minutes or
+  more. Its time can move by as much, even as the forecast comes true.
+- **Who goes first is a rule of thumb,** and doesn't always give the least delay. Each choice is made on
+  the times known then, which later choices can change. On random railways, that had these effects:
+  - In 1 or 2 forecasts in 1,000, a train's wait cost more than it saved the others. Much more rarely,
+    it had no cause, or lost a connection that was in reach.
+  - In about 1 in 1,000, a train was kept outside a station for nothing.
+  - Of 1,000 late trains, 2 or 3 could have kept their timetable without delaying anyone. One may wait
+    behind a jam for a connection that it then misses, even with just three trains and one incident.
+- **Getting trains back in turn can delay a punctual one,** even one on the tangle's track that could
+  have kept clear. Its wait is then unexplained. That happened in 20 of 120,000 random forecasts, and
+  three trains and one incident are enough for it.
+- **Later trips aren't weighed.** A train can be made to give way although the one that it forms then
+  loses more than was saved.
+- **Only the next section's closure stops a connection being held,** so a short hold can still run a
+  train into a closure further on.
 - **A connection that's surely missed can be listed as unknown,** if the onward train's departure has
   no report. That's so even once it's at its next station, and the feeder has yet to set out.
-- **A siding is assumed.** Carriages wait in one if the two trains use different platforms, if another
-  train is reported at theirs, if the train that they'd form is cancelled, or if no other way is found
-  for every train to finish. It always has room, and getting there takes no time or track. That search
-  is limited, so in a very large tangle, or with more than 20 trains out of turn, it could assume a
-  siding that isn't needed.
-- **A tangle that's itself very large may be refused,** although it has a way out.
-- **A late train can wait far longer than it needs to, and the answer can jump between calls.** On the
-  large railway with turnarounds at platforms, a branch train that hasn't set out may lose 20 minutes
-  or more while others use the line. Its time can move by as much, even as the forecast comes true.
-- **Later trips aren't weighed.** Who goes first takes no account of delay that would pass through a
-  turnaround. So a train can be made to give way although its next trip then loses more than was saved.
-- **Only the next section's closure stops a connection being held.** Closures further down the line
-  don't count, so a short hold can still run a train into one.
-- **A train with a clear run can be late.** Each choice is made once, on the times known then, and a
-  train keeps its place behind a feeder that might yet be in time. On crowded random railways, 2 or 3
-  in 1,000 late trains could have kept their whole timetable without delaying anyone. Three trains and
-  one incident are enough for a train to wait behind a jam and still leave without its feeder's
-  passengers, until a later forecast has it leave on time.
-- **A train can be kept outside a station for nothing.** Whether its lateness puts it in another's way
-  is judged on the times known then, which later choices can change. That left such a wait in about 1
-  in 1,000 forecasts for those railways.
-- **A wait may not pay in hindsight.** Who goes first is a rule of thumb, and it doesn't always give
-  the least total delay. Each change of order is weighed when it's made, and a later choice for other
-  trains can take its gain away. That left a wait that didn't pay in 1 or 2 in 1,000 forecasts for
-  those railways. Much more rarely, it left a wait unexplained, or lost a connection that was in reach.
-- **Untangling the reports can cost a punctual train its turn.** The way out of a tangle is chosen only
-  to avoid a gridlock, and the turn can't always be handed back. The train's wait is then unexplained,
-  as it was 20 times in 120,000 forecasts for those railways. Three trains and one incident are enough
-  to show a punctual express late for no reason. It can happen to a train that's queued on the same
-  track as the tangle, even if it could have kept clear.
-- **A wait that the known delay alone didn't call for can turn unexplained as it happens.** That's when
-  a train was put back for what would have held it further on, or on times that later choices changed.
-  It happened on about 2 in 1,000 days for those railways.
-- **A cause that's traced through a connection can be longer than the allowed wait.** An origin that
-  reaches a train by several routes is one cause, with the chain of the larger part. So a hold of
-  120 s, and then 40 s behind another train that the same fault delayed, read as 160 s by way of the
-  connection. The train isn't held for that long.
+- **A siding is assumed** wherever carriages can't stay at their platform. It always has room, and
+  getting there takes no time or track. In a very large tangle, or with more than 20 trains out of turn,
+  one may be assumed that isn't needed.
 
-## What's proved and tested
+### Causes
 
-**Proved,** of every forecast that's returned, against the timetable that you gave. The claims are on
-`Railway.forecast`, and rules.stet spells them out. They're proved of the engine itself, and no check
-of the finished forecast is run.
+- **Time that was lost for a cancelled train may be unexplained,** since it's never traced to that
+  train or its incidents.
+- **A wait can turn unexplained as it happens,** if the train's known delay alone didn't call for it.
+  That happened on about 2 in 1,000 days on random railways.
+- **A cause that's traced through a connection can be longer than the allowed wait.** An incident that
+  reaches a train by several routes is one cause, with the chain of the larger part. So a hold of 120 s,
+  and then 40 s behind another train that the same fault delayed, read as 160 s by way of the connection.
 
-- **A cancelled train has no times and takes no blame.** It's listed in its place with its calls, and
-  only the trains that you name are marked. Every connection from it or to it is missed. No overtake,
-  link or origin names it, or an incident that holds only cancelled trains. Any train that it was to
-  form is cancelled too, is named as having spare carriages or has a report.
+### Known failures
 
-The rest is proved with the cancelled trains taken out, along with their connections, turnarounds and
-the incidents that hold them. So none of those counts as a reason to wait.
-
-- **Nothing is left out.** Every train and call is listed, with its timetabled times. An arrival or
-  departure lacks a time only if the train is known to have got that far, or to its last station. It's
-  known by the train's own report, or by that of an opposing train which entered the single track
-  behind it when it could have arrived. A last arrival is also known by the first report of the train
-  that it forms, if that's at the same platform when it could have arrived, and that train isn't named
-  for spare carriages. A time is marked as reported exactly if there's a report of it, and it's then a
-  reported time.
-- **Nothing is predicted early,** or faster than the train's minimum times. Only a train's coming to its
-  first platform can be predicted before `now`. After an arrival with no time, the minimum run and stop
-  count from the departure before it. A report is repeated even if it's early.
-- **Opposing trains don't share a single track.** Of two opposing runs that have yet to end, one is
-  over before the other begins, whatever reports are missing. Runs that are already over, or are taken
-  to be, aren't covered.
-- **Headways and platform gaps are kept** between any two trains that have both yet to enter the
-  section or platform. Keeping behind a train that has already entered is only tested. That includes
-  not being sent into a platform where one is standing now.
-- **A train waits for its carriages.** It isn't predicted at its platform before the train that forms
-  it has finished, or to leave before that one has arrived and had its minimum turn. That's unless it's
-  named as having spare carriages, or is reported at its platform before they arrived. Where the first
-  train's arrival or finish has no time, the wait for it is only tested.
-- **No train waits without a reason.** Each predicted time is the timetabled one, `now`, the end of a
-  minimum run or stop, the end of an incident there, a headway or platform gap after another train, or
-  the moment that a connection's passengers are aboard or the train's carriages are ready. A train
-  that's named for spare carriages doesn't wait for any. If a wait runs from an event that went by with
-  no report, the proof allows that event any time up to `now`. That the wait was needed, or the best
-  choice, isn't proved.
-- **A connection is held only within its allowed wait.** It counts as a reason above only up to then,
-  so a train that leaves later has another reason. A listed hold is within the allowed wait, and the
-  train doesn't leave before it ends. Where both trains' times are known, it ends when the passengers
-  are aboard, and a connection is listed as missed exactly if the train leaves too soon for them.
-  The choice between listing it as made and as held is only tested.
-- **No connection is promised on a guess.** Where the feeder's arrival has no time and the train has
-  yet to leave, it's listed as made or held only if passengers would make it had the feeder come as
-  late as the reports and its minimum times allow. It's listed as unknown only if they wouldn't. The
-  report of a train that the feeder forms doesn't count for that. Whether it's listed as missed, and
-  the length of a hold, then rest on an estimate. How such a connection is listed once the train has
-  left isn't proved.
-- **A delay is traced to a connection only if its passengers would be aboard within the allowed wait,**
-  where the feeder's time is known. The time that's put down to the hold itself is within that wait. The
-  cause that you see can be longer, as the last of the limits above explains.
-- **Causes add up.** A delay is the expected time minus the scheduled one, or 0 if that's early. Its
-  causes are each at least a second, and add up to exactly its length.
-
-**It isn't proved that a forecast is returned.** That good timetables and reports are accepted, that a
-call ends, and that every train finishes unless the reports show a gridlock are only tested. That a
-lost arrival doesn't get the reports refused is tested only where an opposing train has since entered
-the single track, or the train that it forms is at its platform. Indexes and overflow are checked at run
-time, and so is that the engine's own order has no gridlock, and that the timetable can still be kept
-without its cancelled trains. A failure there would be an error for that call, and not a wrong answer.
-
-**Two rules that are only tested have known failures,** which are bugs 3 and 4 in REVIEWS.md:
+tests/known_failures.tests has an input for each of these bugs.
 
 - **A chain can have a false link.** It can say that a train followed one that it shares no track with.
 - **A connection that's made can be listed as held,** when a wait for carriages has already made the
   train later than its allowed wait. The times are right.
 
-**Only tested,** by examples and on random railways against a plain model: that a quiet day's forecast
-is the timetable, that incidents stop trains, that a connection in reach is held, the list of
-overtakes, and that chains of causes lead back to their origins. Drawn cases test which feeder a
-reported wait is traced to, that later trains don't cost a feeder its connection, that no train is held
-into a closure that outlasts its allowed wait, and that a short fault isn't blamed for a wait behind an
-early train. That the later of two reports counts is tested by an example.
+## What's proved
 
-The other rules for turnarounds are only tested, in the same two ways: that no train is predicted into a
-platform where carriages stand, that they go to a siding only when they have to, that reports can show
-spare carriages or a lost last arrival, that the next train then waits for its minimum turn, and that
-turnarounds never get reports refused. Examples test which turnarounds are refused, and that later trips
-aren't weighed.
+These are proved of every forecast that's returned, and rules.stet states them exactly. All but the last
+leave out cancelled trains, so none of those counts as a reason to wait.
 
-That cancelling trains gives the others exactly the forecast of a timetable without them is only tested,
-in the same two ways. So is that a cancellation is refused only for the reasons above, and with the
-right one. An example tests that an unknown name is refused.
+- **Nothing is left out.** Every train and call is listed. A time is marked as reported exactly if
+  there's a report of it, and it's then a reported time. One is missing only if reports show that the
+  train has got that far, or to its last station. Those may be the reports of an opposing train or of
+  the one that it forms, as the limits describe.
+- **Nothing is predicted early,** or faster than the train's minimum times. Only a train's coming to its
+  first platform can be predicted before `now`.
+- **Opposing trains don't share a single track,** whatever reports are missing. Runs that are over, or
+  are taken to be, aren't covered.
+- **Headways and platform gaps are kept** between any two trains that have both yet to enter the section
+  or platform.
+- **A train waits for its carriages.** It isn't predicted at its platform before the train that forms it
+  has finished, or to leave before that one has arrived and had its minimum turn, where those have times.
+  That's unless it's named for spare carriages, or is reported at its platform before they arrived.
+- **No train waits without a reason.** Each predicted time is the timetabled one, `now`, or the end of a
+  minimum time, an incident, a headway, a platform gap or a wait for passengers or carriages. An event
+  that went by with no report may count as having had any time up to `now`. That the wait was needed
+  isn't proved.
+- **A connection is held only within its allowed wait,** and the train doesn't leave before a listed
+  hold ends. Where both trains have times, the hold ends when the passengers are aboard, and the
+  connection is listed as missed exactly if the train leaves too soon for them.
+- **No connection is promised on a guess.** If the feeder's arrival has no time and the train has yet to
+  leave, the connection is listed as made or held only if the latest arrival that the reports allow
+  would do, and as unknown only if it wouldn't. The report at its platform of a train that the feeder
+  forms doesn't count for this.
+- **Causes add up** to exactly the length of their delay, and each is at least a second. A delay is
+  traced to a connection only if its passengers would be aboard within the allowed wait, where the
+  feeder's arrival has a time.
+- **A cancelled train has no times and takes no blame.** Just the trains that you name are marked, and
+  their connections are missed. No overtake or cause names one, or an incident that holds only those. A
+  train that one was to form is cancelled too, is named for spare carriages or has a report.
 
-That the causes are the right ones is only tested too. With complete reports, the model holds each
-origin to its share of each delay, unexplained time and turnarounds included, to within rounding. A
-punctual train's wait that turned out needless may go to any origin that had a part in that jam. Where
-reports have gaps, it only limits the unexplained time that begins at each arrival or departure. Drawn
-cases test that a wait which a train's known delay brought about keeps its causes as it's reported.
+## What's only tested
 
-Who goes first is only tested, within the limits above: that a train is kept back or waits for later
-ones only where that saves them more than it costs the train, where it waits and what that's blamed on,
-that a train with a clear run isn't held behind a jam, that one is kept outside a station only if its
-lateness alone is in the way, and that a tangle leaves alone the punctual trains that keep clear of it.
+**It isn't proved that a forecast is returned.** That good timetables and reports are accepted, and that
+a call ends, are only tested. For a lost arrival, that's tested only where another train's report shows
+it. Indexes, overflow, that the engine's own order has no gridlock, and that the timetable can be kept
+without its cancelled trains are checked on every call. A failure there is an error for that call, and
+not a wrong answer.
 
-The Rust tests run a whole day on a large railway through the built library.
+These are only tested too, by examples and mostly also on random railways against plain models:
+
+- A quiet day's forecast is the timetable, incidents stop trains, and the right overtakes are listed.
+- A train keeps behind one that has already entered a section or a platform.
+- The right train goes first, within the limits above, and a tangle leaves alone those that keep clear.
+- A connection in reach is held. Whether it's listed as made or as held is only tested, and so is
+  whatever the proofs leave open when a time is missing.
+- Each delay has the right causes, and their chains lead back to where it began. Where reports have
+  gaps, the model only limits how much is unexplained.
+- No train is sent into a platform where carriages stand, and those go to a siding only when they have
+  to. A train waits for carriages whose arrival has no time, and turnarounds never get reports refused.
+- Cancelling trains gives the others exactly the forecast of a timetable without them.
+- Bad timetables, reports and cancellations are refused with the right reason, and the later of two
+  reports of one event counts.
+
+To check all of this, run `stet prove --thorough` and `stet test --thorough --scripts`. The second also
+runs the example above, and whole days on the large railway, through the built library.
